@@ -1,0 +1,24 @@
+# Notes
+
+## Open questions about the spec
+- **Is a size determined when only a system of equations fixes it?** `x: [a + b], y: [a - b]` has at
+  most one answer, but no solving order. We take "a solving order" to mean one size at a time, each
+  from one dimension, and refuse such a signature when it's compiled. Passing `a` as an argument
+  mends it.
+- **What is a size whose dimensions all may stretch, and are all 1?** We say 1, as NumPy does, since
+  nothing asks them to stretch. But if the inputs also use the name in a formula, a 1 that may stretch
+  says nothing about it, and the call is refused unless another dimension fixes it.
+- **Does overflow cover an array's number of elements?** We say no. It covers every number that a
+  signature asks for, and the caller keeps the arrays.
+
+## Rules that must always hold
+1. **One name, one number.** If a call is accepted, each name is the same whole number in every input
+   and output, and every input has the shape that the signature gives it.
+2. **Arithmetic is exact.** A division with a remainder, or a number too large for 64 bits, is an
+   error. Nothing is rounded or wrapped.
+3. **Nothing is guessed.** If two sets of sizes would both fit my inputs, the call is refused.
+4. **A 1 stretches only where I permitted it,** and no other number ever does.
+5. **Good shapes aren't refused.** If my inputs fit, and fix the sizes one at a time, I get them.
+6. **The blame is right.** The arguments that an error names can't fit together, whatever the others
+   are.
+7. **Bad input doesn't crash my program.** Any text and any shapes give an answer or an error.
