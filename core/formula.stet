@@ -1,0 +1,118 @@
+// Formulas over named sizes, such as `(h - k) / s + 1`, and their exact values.
+
+pub type Operator = add | subtract | multiply | divide
+
+// A size is known by its position in the signature's list of names. An operation's operands are
+// the positions of earlier nodes.
+pub type Node = number(Int) | size(Size) | operation(Operator, Size, Size)
+
+// The last node is the whole formula. Keeping the tree flat means that nothing recurses over it, so
+// no formula is too deep for the caller's stack.
+pub data Formula { nodes: List<Node>, text: Text } where nodes.size > 0
+
+// What the names stand for in one call.
+pub data Bindings { sizes: List<Int> }
+
+// Why a formula has no value.
+pub type Fault = uneven(Int, Int) | division_by_zero | overflow
+
+// Returns the size that the formula consists of, if it's just a name.
+pub fn Formula.bare_size(self) -> Size? {
+  if @nodes is [:size(size)] { size } else { none }
+}
+
+// Returns the sizes that the formula mentions, once each.
+pub fn Formula.sizes(self) -> List<Size> {
+  var sizes = Set<Size>()
+  for node in @nodes {
+    if node is :size(size) { sizes.add(size) }
+  }
+
+  sizes.keys()
+}
+
+// An operation on unbounded integers. A division only has a result if it comes out even.
+spec fn exact_result(operator: Operator, left: Int, right: Int) -> Int? {
+  match operator {
+    :add => left + right
+    :subtract => left - right
+    :multiply => left * right
+    :divide => if right != 0 and left / right * right == left { left / right } else { none }
+  }
+}
+
+// The value of one node, on unbounded integers.
+spec fn exact_node(nodes: [Node], at: Int, sizes: [Int]) -> Int? {
+  decreases max(at, 0)
+
+  match try nodes.get(at) {
+    :number(number) => number
+    :size(size) => sizes.get(size)
+    :operation(operator, left, right) => {
+      if left >= at or right >= at { return none }
+      exact_result(
+        operator,
+        try exact_node(nodes, left, sizes),
+        try exact_node(nodes, right, sizes),
+      )
+    }
+  }
+}
+
+pub spec fn Formula.exact_value(self, sizes: [Int]) -> Int? {
+  exact_node(@nodes, @nodes.size - 1, sizes)
+}
+
+spec fn is_in_range(value: Int?) -> Bool {
+  value is some(number) and Int.min_value() <= number <= Int.max_value()
+}
+
+// Whether every division comes out even, and every step fits in 64 bits.
+pub spec fn Formula.is_computable(self, sizes: [Int]) -> Bool {
+  every at in 0..@nodes.size { is_in_range(exact_node(@nodes, at, sizes)) }
+}
+
+pub fn Operator.apply(self, left: Int, right: Int) -> Int fails Fault {
+  claim succeeds == is_in_range(exact_result(self, left, right))
+  claim if succeeds { exact_result(self, left, right) == result }
+
+  // No division ever loses a remainder.
+  claim if succeeds and self is :divide { result * right == left }
+
+  match self {
+    :add => left.checked_add(right) else fail :overflow
+    :subtract => left.checked_sub(right) else fail :overflow
+    :multiply => left.checked_mul(right) else fail :overflow
+    :divide => {
+      if right == 0 { fail :division_by_zero }
+      quotient = left.checked_div(right) else fail :overflow
+      if quotient * right != left { fail :uneven(left, right) }
+      quotient
+    }
+  }
+}
+
+pub fn Formula.evaluate(self, bindings: Bindings) -> Int fails Fault {
+  claim succeeds == @is_computable(bindings.sizes)
+  claim if succeeds { @exact_value(bindings.sizes) == result }
+
+  // Most dimensions are just a name, and need no list of values.
+  if @bare_size() is some(size) { return bindings.sizes[size] }
+
+  var values = List<Int>()
+  values.reserve(@nodes.size)
+  for at, node in @nodes {
+    invariant values.size == at
+    invariant every done in 0..at { exact_node(@nodes, done, bindings.sizes) == values[done] }
+
+    value = match node {
+      :number(number) => number
+      :size(size) => bindings.sizes[size]
+      :operation(operator, left, right) => operator.apply(values[left], values[right])
+    }
+
+    values.push(value)
+  }
+
+  values[values.size - 1]
+}
