@@ -1,0 +1,185 @@
+// Reads a signature's text. README.md has the grammar.
+
+import scan { ParseError }
+import ./formula { Formula, Node, Operator }
+import ./signature { Axis, Input, Output, Signature }
+
+const digits = ascii_set("0123456789")
+const name_bytes = ascii_set_where(byte => byte.is_letter() or byte.is_digit() or byte == '_')
+
+pub fn parse(text: Str) -> Signature fails ParseError {
+  var parser = Parser { scanner: scan.new(text) }
+  inputs = parser.inputs()
+  outputs = if parser.scanner.eat_token("->") { parser.outputs() } else { [] }
+  if parser.scanner.skip_to_token() is not none {
+    fail parser.scanner.error(if outputs.is_empty() { "expected , or ->" } else { "expected ," })
+  }
+
+  Signature { size_names: parser.sizes.keys(), inputs, outputs }
+}
+
+type Parser {
+  scanner: scan.Scanner,
+  sizes: Map<Text, Size> = Map(),
+  // Outputs can only use the names that the inputs brought in.
+  is_in_outputs: Bool = false,
+}
+
+fn Parser.inputs(edit self) -> List<Input> {
+  var inputs = List<Input>(), names = Set<Text>()
+  loop {
+    start = @token_start()
+    name = @argument_name(edit names)
+    if @scanner.eat_token(":") {
+      var axes = List<Axis>()
+      @list(parser => axes.push(parser.axis()))
+      inputs.push(Input { name, kind: :array, axes })
+    } else {
+      formula = Formula { nodes: [:size(@size_named(name, start))], text: name }
+      inputs.push(Input { name, kind: :size, axes: [Axis { formula }] })
+    }
+
+    if not @scanner.eat_token(",") { return inputs }
+  }
+}
+
+fn Parser.outputs(edit self) -> List<Output> {
+  @is_in_outputs = true
+  var outputs = List<Output>(), names = Set<Text>()
+  loop {
+    name = @argument_name(edit names)
+    @scanner.expect_token(":")
+    var parts = List<Formula>()
+    @list(parser => parts.push(parser.formula()))
+    outputs.push(Output { name, parts })
+    if not @scanner.eat_token(",") { return outputs }
+  }
+}
+
+fn Parser.argument_name(edit self, edit taken: Set<Text>) -> Text {
+  start = @token_start()
+  name = @name("an argument's name")
+  if taken.has(name) {
+    fail @scanner.error_at(start, "two arguments are named {name}")
+  }
+
+  taken.add(name)
+  name
+}
+
+// Reads items that are in square brackets, with commas between them.
+fn Parser.list(edit self, read_item: fn(edit Parser) fails ParseError) {
+  @scanner.expect_token("[")
+  if @scanner.eat_token("]") { return }
+  loop {
+    read_item(edit self)
+    if @scanner.eat_token("]") { return }
+    if not @scanner.eat_token(",") { fail @scanner.error("expected , or ]") }
+  }
+}
+
+fn Parser.axis(edit self) -> Axis {
+  if @scanner.eat_keyword("_", name_bytes) { return Axis { formula: none } }
+  Axis { formula: @formula() }
+}
+
+// Reads a formula by the shunting-yard method, which needs no recursion.
+fn Parser.formula(edit self) -> Formula {
+  start = @token_start()
+  var builder = FormulaBuilder {}, open_count = 0
+  loop {
+    while @scanner.eat_token("(") {
+      builder.waiting.push(:parenthesis)
+      open_count += 1
+    }
+
+    builder.push(@operand())
+    while open_count > 0 and @scanner.eat_token(")") {
+      builder.reduce(0)
+      _ = builder.waiting.pop()
+      open_count -= 1
+    }
+
+    operator = @operator() else break
+    builder.reduce(precedence(operator))
+    builder.waiting.push(:operator(operator))
+  }
+
+  if open_count > 0 { fail @scanner.error("expected )") }
+  builder.reduce(0)
+  Formula { nodes: builder.nodes, text: @scanner.text_since(start).trim() }
+}
+
+fn Parser.operator(edit self) -> Operator? {
+  if @scanner.eat_token("+") { return :add }
+  if @scanner.eat_token("-") { return :subtract }
+  if @scanner.eat_token("*") { return :multiply }
+  if @scanner.eat_token("/") { return :divide }
+  none
+}
+
+fn Parser.operand(edit self) -> Node {
+  start = @token_start()
+  number = @scanner.eat_while(digits)
+  if not number.is_empty() {
+    return :number(number.to_int() else fail @scanner.error_at(start, "this number is too large"))
+  }
+
+  name = @name("a name or a number")
+  :size(@size_named(name, start))
+}
+
+fn Parser.size_named(edit self, name: Str, start: Size) -> Size {
+  if @sizes.get(name) is some(size) { return size }
+  if @is_in_outputs {
+    fail @scanner.error_at(start, "no input has a size named {name}")
+  }
+
+  size = @sizes.size
+  @sizes[name] = size
+  size
+}
+
+fn Parser.name(edit self, expected: Str) -> Text {
+  start = @token_start()
+  name = @scanner.eat_while(name_bytes)
+  if name.is_empty() or name == "_" or name[0].is_digit() {
+    fail @scanner.error_at(start, "expected {expected}")
+  }
+
+  name
+}
+
+fn Parser.token_start(edit self) -> Size {
+  _ = @scanner.skip_to_token()
+  @scanner.offset()
+}
+
+table precedence(operator: Operator) -> Int {
+  :add or :subtract    => 1
+  :multiply or :divide => 2
+}
+
+type Waiting = parenthesis | operator(Operator)
+
+type FormulaBuilder {
+  nodes: List<Node> = [],
+  // The nodes that aren't yet part of an operation.
+  operands: List<Size> = [],
+  waiting: List<Waiting> = [],
+}
+
+fn FormulaBuilder.push(edit self, node: Node) {
+  @operands.push(@nodes.size)
+  @nodes.push(node)
+}
+
+// Applies the waiting operators that bind at least this tightly, back to the last open parenthesis.
+fn FormulaBuilder.reduce(edit self, lowest: Int) {
+  while @waiting.last() is some(:operator(operator)) and precedence(operator) >= lowest {
+    _ = @waiting.pop()
+    right = @operands.pop() else panic("an operator has a right operand")
+    left = @operands.pop() else panic("an operator has a left operand")
+    @push(:operation(operator, left, right))
+  }
+}
