@@ -6,8 +6,8 @@ pub type Operator = add | subtract | multiply | divide
 // the positions of earlier nodes.
 pub type Node = number(Int) | size(Size) | operation(Operator, Size, Size)
 
-// The last node is the whole formula. Keeping the tree flat means that nothing recurses over it, so
-// no formula is too deep for the caller's stack.
+// The nodes are in postfix order, so the last is the whole formula. With a flat tree, nothing
+// recurses, and no formula is too deep for the caller's stack.
 pub data Formula { nodes: List<Node>, text: Text } where nodes.size > 0
 
 // What the names stand for in one call.
