@@ -3,9 +3,14 @@
 
 pub module
 
+import ./core/conformance { arguments_fit, output_shape }
+import ./core/draft { Draft }
+import ./core/formula
 import ./core/parser
 import ./core/plan { Plan }
 import ./core/signature { Signature }
+
+pub type Whole = formula.Whole
 
 // A compiled signature. No call changes it, so threads can share one.
 pub type Contract { signature: Signature, plan: Plan }
@@ -49,4 +54,32 @@ export fn Contract.solving_order(self) -> List<Text> {
     place = @plan.equations[step.equation].place(@signature)
     "{@signature.size_names[step.size]} from {place}"
   })
+}
+
+// What a caller passes for one input: an array's shape, or a size.
+pub type Argument = signature.Argument
+
+// The sizes are in the order of `size_names`, and the output shapes in that of `output_names`.
+pub data Solution { sizes: List<Whole>, outputs: List<List<Whole>> }
+
+pub data Mismatch {}
+
+// Solves for the sizes, given an argument for each input, in the signature's order.
+export fn Contract.solve(self, arguments: [Argument]) -> Solution fails Mismatch {
+  if arguments.size != @signature.inputs.size { fail Mismatch {} }
+  for at, input in @signature.inputs {
+    if not input.admits(arguments[at]) { fail Mismatch {} }
+  }
+
+  draft = Draft.new(@signature, @plan, arguments)
+  if not draft.is_complete() or not arguments_fit(@signature.inputs, arguments, draft.bindings) {
+    fail Mismatch {}
+  }
+
+  var outputs = List<List<Whole>>()
+  for output in @signature.outputs {
+    outputs.push(output_shape(output, draft.bindings) else fail Mismatch {})
+  }
+
+  Solution { sizes: draft.bindings.sizes, outputs }
 }

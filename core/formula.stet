@@ -10,8 +10,10 @@ pub type Node = number(Int) | size(Size) | operation(Operator, Size, Size)
 // recurses, and no formula is too deep for the caller's stack.
 pub data Formula { nodes: List<Node>, text: Text } where nodes.size > 0
 
+pub type Whole = Int where it >= 0
+
 // What the names stand for in one call.
-pub data Bindings { sizes: List<Int> }
+pub data Bindings { sizes: List<Whole> }
 
 // Why a formula has no value.
 pub type Fault = uneven(Int, Int) | division_by_zero | overflow
@@ -42,25 +44,25 @@ spec fn exact_result(operator: Operator, left: Int, right: Int) -> Int? {
 }
 
 // The value of one node, on unbounded integers.
-spec fn exact_node(nodes: [Node], at: Int, sizes: [Int]) -> Int? {
+spec fn exact_node(nodes: [Node], at: Int, bindings: Bindings) -> Int? {
   decreases max(at, 0)
 
   match try nodes.get(at) {
     :number(number) => number
-    :size(size) => sizes.get(size)
+    :size(size) => try bindings.sizes.get(size)
     :operation(operator, left, right) => {
       if left >= at or right >= at { return none }
       exact_result(
         operator,
-        try exact_node(nodes, left, sizes),
-        try exact_node(nodes, right, sizes),
+        try exact_node(nodes, left, bindings),
+        try exact_node(nodes, right, bindings),
       )
     }
   }
 }
 
-pub spec fn Formula.exact_value(self, sizes: [Int]) -> Int? {
-  exact_node(@nodes, @nodes.size - 1, sizes)
+pub spec fn Formula.exact_value(self, bindings: Bindings) -> Int? {
+  exact_node(@nodes, @nodes.size - 1, bindings)
 }
 
 spec fn is_in_range(value: Int?) -> Bool {
@@ -68,8 +70,8 @@ spec fn is_in_range(value: Int?) -> Bool {
 }
 
 // Whether every division comes out even, and every step fits in 64 bits.
-pub spec fn Formula.is_computable(self, sizes: [Int]) -> Bool {
-  every at in 0..@nodes.size { is_in_range(exact_node(@nodes, at, sizes)) }
+pub spec fn Formula.is_computable(self, bindings: Bindings) -> Bool {
+  every at in 0..@nodes.size { is_in_range(exact_node(@nodes, at, bindings)) }
 }
 
 pub fn Operator.apply(self, left: Int, right: Int) -> Int fails Fault {
@@ -93,8 +95,8 @@ pub fn Operator.apply(self, left: Int, right: Int) -> Int fails Fault {
 }
 
 pub fn Formula.evaluate(self, bindings: Bindings) -> Int fails Fault {
-  claim succeeds == @is_computable(bindings.sizes)
-  claim if succeeds { @exact_value(bindings.sizes) == result }
+  claim succeeds == @is_computable(bindings)
+  claim if succeeds { @exact_value(bindings) == result }
 
   // Most dimensions are just a name, and need no list of values.
   if @bare_size() is some(size) { return bindings.sizes[size] }
@@ -103,7 +105,7 @@ pub fn Formula.evaluate(self, bindings: Bindings) -> Int fails Fault {
   values.reserve(@nodes.size)
   for at, node in @nodes {
     invariant values.size == at
-    invariant every done in 0..at { exact_node(@nodes, done, bindings.sizes) == values[done] }
+    invariant every done in 0..at { exact_node(@nodes, done, bindings) == values[done] }
 
     value = match node {
       :number(number) => number

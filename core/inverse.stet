@@ -1,11 +1,11 @@
 // Finds the value of a formula's one unknown size that gives the formula a certain value. The size
 // may appear anywhere and any number of times, as in `h*d + 2*g*d` or `n * (n + 1) / 2`.
 
-import ./formula { Bindings, Fault, Formula, Operator }
+import ./formula { Bindings, Fault, Formula, Operator, Whole }
 import ./polynomial { Polynomial }
 
 pub type Inverse =
-  | exactly(Int)
+  | exactly(Whole)
   // No whole number works.
   | impossible
   // More than one number may work, so choosing one would be a guess.
@@ -15,7 +15,7 @@ pub type Inverse =
 
 // All of the formula's other sizes have to be in `bindings`. The unknown's own place there is used
 // to try answers, and may be left with any of them.
-pub fn invert(formula: Formula, unknown: Size, target: Int, edit bindings: Bindings) -> Inverse {
+pub fn invert(formula: Formula, unknown: Size, target: Whole, edit bindings: Bindings) -> Inverse {
   if formula.bare_size() == unknown { return :exactly(target) }
 
   fraction = as_fraction(formula, unknown, bindings) catch fault { return :faulty(fault) }
@@ -39,7 +39,7 @@ pub fn invert(formula: Formula, unknown: Size, target: Int, edit bindings: Bindi
 }
 
 // Returns none if the root is ruled out. One that overflows isn't, since it may be what was meant.
-fn try_answer(formula: Formula, root: Int, bindings: Bindings) -> Inverse? {
+fn try_answer(formula: Formula, root: Whole, bindings: Bindings) -> Inverse? {
   _ = formula.evaluate(bindings) catch fault {
     match fault {
       :uneven(_, _) | :division_by_zero => return none

@@ -3,7 +3,7 @@ import ./parser
 const largest = Int.max_value()
 
 // Solves `text = target` for n.
-fn inverse_of(text: Str, k: Int, target: Int) -> Inverse {
+fn inverse_of(text: Str, k: Whole, target: Whole) -> Inverse {
   signature = parser.parse("n, k -> y: [{text}]")
   var bindings = Bindings { sizes: [0, k] }
   invert(signature.outputs[0].parts[0], 0, target, edit bindings)

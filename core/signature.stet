@@ -15,3 +15,29 @@ pub data Output { name: Text, parts: List<Formula> }
 
 // The names are in the order of their first use.
 pub data Signature { size_names: List<Text>, inputs: List<Input>, outputs: List<Output> }
+
+// What a caller passes for one input.
+pub type Argument = shape([Int]) | size(Int)
+
+// A size counts as having one axis.
+pub fn Argument.rank(self) -> Size {
+  if self is :shape(lengths) { lengths.size } else { 1 }
+}
+
+pub fn Argument.length(self, axis: Size) -> Int {
+  match self {
+    :shape(lengths) => lengths[axis]
+    :size(size) => size
+  }
+}
+
+// Whether the argument has the right kind and rank, and no negative length. No size is needed to
+// tell, and the solver relies on it.
+pub fn Input.admits(self, argument: Argument) -> Bool {
+  if (argument is :shape(_)) != (@kind is :array) or argument.rank() != @axes.size { return false }
+  for axis in 0..argument.rank() {
+    if argument.length(axis) < 0 { return false }
+  }
+
+  true
+}

@@ -1,0 +1,40 @@
+// Decides whether arguments have the shapes that a signature gives them, once every name has a
+// value, and works out the outputs' shapes.
+
+import ./formula { Bindings, Whole }
+import ./signature { Argument, Axis, Input, Output }
+
+pub fn arguments_fit(inputs: [Input], arguments: [Argument], bindings: Bindings) -> Bool {
+  if arguments.size != inputs.size { return false }
+  for at, input in inputs {
+    if not argument_fits(input, arguments[at], bindings) { return false }
+  }
+
+  true
+}
+
+fn argument_fits(input: Input, argument: Argument, bindings: Bindings) -> Bool {
+  if not input.admits(argument) { return false }
+  for at, axis in input.axes {
+    if not axis_fits(axis, argument.length(at), bindings) { return false }
+  }
+
+  true
+}
+
+pub fn axis_fits(axis: Axis, length: Int, bindings: Bindings) -> Bool {
+  formula = axis.formula else return true
+  value = formula.evaluate(bindings) catch _ { return false }
+  value == length
+}
+
+// Returns none if a dimension has no value or is negative.
+pub fn output_shape(output: Output, bindings: Bindings) -> List<Whole>? {
+  var shape = List<Whole>()
+  for formula in output.parts {
+    value = formula.evaluate(bindings) catch _ { return none }
+    shape.push(try Whole.of(value))
+  }
+
+  shape
+}

@@ -1,0 +1,18 @@
+import shapes { Argument, Solution }
+
+// Solves a call that's written as text, such as "[2, 3] 8", where 8 is a size.
+pub fn solve(signature: Str, call: Str) -> Solution {
+  words = call.replace(", ", ",").words().map(word => Text(word))
+  numbers = words.map(word => numbers_in(word))
+  var arguments = List<Argument>()
+  for at, word in words {
+    arguments.push(if word.starts_with("[") { :shape(numbers[at]) } else { :size(numbers[at][0]) })
+  }
+
+  contract = shapes.compile(signature) catch error { panic("{error}") }
+  contract.solve(arguments)
+}
+
+fn numbers_in(word: Str) -> List<Int> {
+  word.trim_chars(ascii_set("[]")).split(',').filter_map(number => number.to_int())
+}

@@ -1,0 +1,31 @@
+import shapes { Mismatch, Solution }
+import ./helpers { solve }
+
+const matmul = "x: [n, k], w: [k, m] -> y: [n, m]"
+
+test "a call gives its sizes and output shapes" {
+  solution = solve(matmul, "[2, 3] [3, 4]")
+  expect solution.sizes == [2, 3, 4] and solution.outputs == [[2, 4]]
+}
+
+test "swapped dimensions are refused" {
+  expect solve(matmul, "[2, 3] [4, 3]") fails Mismatch { .. }
+}
+
+test "sizes are solved from products, sums and quotients" {
+  expect solve("x: [t, heads * d], heads -> y: [heads, t, d]", "[10, 512] 8").outputs
+    == [[8, 10, 64]]
+
+  expect solve("all: [a + b], x: [a] -> y: [b], z: []", "[10] [3]").outputs == [[7], []]
+  expect solve("x: [g*g + 1, _] -> y: [g, g]", "[197, 768]").outputs == [[14, 14]]
+  expect solve("y: [(h - k)/s + 1], k, s -> x: [h]", "[4] 3 2").outputs == [[9]]
+}
+
+test "a step may be negative on the way to a length that isn't" {
+  expect solve("x: [h], k, p -> y: [h - k + 2*p + 1]", "[2] 3 1").outputs == [[2]]
+}
+
+test "a size that a zero hides is taken from another dimension, or else refused" {
+  expect solve("x: [a * b], a -> y: [b]", "[0] 0") fails Mismatch { .. }
+  expect solve("x: [a * b, b + c], y: [b + 1], a -> z: [b, c]", "[0, 9] [5] 0").outputs == [[4, 5]]
+}
