@@ -5,9 +5,11 @@ pub module
 
 import ./core/conformance { arguments_fit, output_shape }
 import ./core/draft { Draft }
+import ./core/explain { Attempt, admission_problems }
 import ./core/formula
 import ./core/parser
 import ./core/plan { Plan }
+import ./core/problem
 import ./core/signature { Signature }
 
 pub type Whole = formula.Whole
@@ -62,23 +64,26 @@ pub type Argument = signature.Argument
 // The sizes are in the order of `size_names`, and the output shapes in that of `output_names`.
 pub data Solution { sizes: List<Whole>, outputs: List<List<Whole>> }
 
-pub data Mismatch {}
+// Why a call was refused.
+pub type Mismatch = problem.Mismatch
+pub type Problem = problem.Problem
+pub type Cause = problem.Cause
 
 // Solves for the sizes, given an argument for each input, in the signature's order.
 export fn Contract.solve(self, arguments: [Argument]) -> Solution fails Mismatch {
-  if arguments.size != @signature.inputs.size { fail Mismatch {} }
-  for at, input in @signature.inputs {
-    if not input.admits(arguments[at]) { fail Mismatch {} }
-  }
+  problems = admission_problems(@signature.inputs, arguments)
+  if not problems.is_empty() { fail Mismatch.of(problems) }
 
   draft = Draft.new(@signature, @plan, arguments)
+  attempt = Attempt { signature: @signature, plan: @plan, arguments, draft }
   if not draft.is_complete() or not arguments_fit(@signature.inputs, arguments, draft.bindings) {
-    fail Mismatch {}
+    fail Mismatch.of(attempt.input_problems())
   }
 
   var outputs = List<List<Whole>>()
   for output in @signature.outputs {
-    outputs.push(output_shape(output, draft.bindings) else fail Mismatch {})
+    shape = output_shape(output, draft.bindings) else fail Mismatch.of(attempt.output_problems())
+    outputs.push(shape)
   }
 
   Solution { sizes: draft.bindings.sizes, outputs }

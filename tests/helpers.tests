@@ -13,6 +13,17 @@ pub fn solve(signature: Str, call: Str) -> Solution {
   contract.solve(arguments)
 }
 
+// Returns each problem of a call on a line, with its cause and the arguments that it blames.
+pub fn refusal(signature: Str, call: Str) -> Text {
+  _ = solve(signature, call) catch mismatch {
+    lines =
+      mismatch.problems.map(problem => "{problem.cause} {problem.arguments}: {problem.message}")
+    return lines.join("\n")
+  }
+
+  "accepted"
+}
+
 fn numbers_in(word: Str) -> List<Int> {
   word.trim_chars(ascii_set("[]")).split(',').filter_map(number => number.to_int())
 }

@@ -1,0 +1,159 @@
+// Says what's wrong with a call that has been refused, and which arguments are to blame.
+
+import ./conformance { axis_fits }
+import ./draft { Draft }
+import ./formula { Fault, Formula }
+import ./inverse { invert }
+import ./plan { Equation, Plan }
+import ./problem { Cause, Problem }
+import ./signature { Argument, Input, Signature }
+
+// Returns a problem for each argument that its input doesn't admit. No size is needed to tell.
+pub fn admission_problems(inputs: [Input], arguments: [Argument]) -> List<Problem> {
+  if arguments.size != inputs.size {
+    expected = inputs.size.with_noun("argument", "arguments")
+    message = "expected {expected}, but got {arguments.size}"
+    return [Problem { cause: :wrong_count, arguments: [], message }]
+  }
+
+  var problems = List<Problem>()
+  for at, input in inputs {
+    if input.admits(arguments[at]) { continue }
+    (cause, complaint) = complaint_about(input, arguments[at])
+    problems.push(Problem { cause, arguments: [at], message: "{input.name} is {complaint}" })
+  }
+
+  problems
+}
+
+fn complaint_about(input: Input, argument: Argument) -> (Cause, Text) {
+  match (input.kind, argument) {
+    (:array, :size(size)) => (:wrong_kind, "{size}, but must be a shape")
+    (:size, :shape(lengths)) => (:wrong_kind, "{lengths}, but must be a size")
+    (:size, :size(size)) => (:negative, "{size}, but can't be negative")
+    (:array, :shape(lengths)) if lengths.any(length => length < 0) =>
+      (:negative, "{lengths}, but no length can be negative")
+    (:array, :shape(lengths)) => {
+      rank = input.axes.size.with_noun("dimension", "dimensions")
+      (:wrong_rank, "{lengths}, but must have {rank}")
+    }
+  }
+}
+
+// A call whose arguments were admitted, and how far it was solved.
+pub data Attempt {
+  signature: read Signature,
+  plan: read Plan,
+  arguments: [Argument],
+  draft: read Draft,
+}
+
+// Explains why the inputs don't fit, or else which sizes they leave open.
+pub fn Attempt.input_problems(self) -> List<Problem> {
+  equations = @plan.equations.sorted_by(equation => (equation.input, equation.axis))
+  problems = equations.filter_map(equation => @equation_problem(equation))
+  if not problems.is_empty() { return problems }
+
+  var open = List<Problem>()
+  for size, name in @signature.size_names {
+    if @draft.knows(size) { continue }
+    uses = equations.filter(equation => equation.sizes.has(size))
+    places = uses.map(equation => equation.place(@signature)).join(" or ")
+    open.push(
+      @problem(
+        :undetermined,
+        "{name} isn't determined by {places}",
+        inputs: uses.map(equation => equation.input),
+        sizes: uses.flat_map(equation => equation.sizes),
+      )
+    )
+  }
+
+  open
+}
+
+fn Attempt.equation_problem(self, equation: Equation) -> Problem? {
+  length = @arguments[equation.input].length(equation.axis)
+  (cause, complaint) = try @complaint_about_length(equation, length)
+  message = "{equation.place(@signature)} is {length}, but {complaint}"
+  @problem(cause, message, inputs: [equation.input], sizes: equation.sizes)
+}
+
+fn Attempt.complaint_about_length(self, equation: Equation, length: Int) -> (Cause, Text)? {
+  formula = equation.formula
+  if equation.sizes.all(size => @draft.knows(size)) {
+    axis = @signature.inputs[equation.input].axes[equation.axis]
+    if axis_fits(axis, length, @draft.bindings) { return none }
+    value = formula.evaluate(@draft.bindings) catch fault { return describe_fault(formula, fault) }
+    return (:disagreement, "must be {with_value(formula, value)}")
+  }
+
+  unknown = try equation.only_unknown(size => @draft.knows(size))
+  var bindings = copy @draft.bindings
+  match invert(formula, unknown, length, edit bindings) {
+    :impossible => {
+      name = @signature.size_names[unknown]
+      (:no_solution, "no whole number {name} makes {formula.text} equal that")
+    }
+    :faulty(fault) => describe_fault(formula, fault)
+    :exactly(_) | :ambiguous => none
+  }
+}
+
+// Explains which of the outputs' dimensions have no length. Every size has to be known.
+pub fn Attempt.output_problems(self) -> List<Problem> {
+  var problems = List<Problem>()
+  for output in @signature.outputs {
+    for axis, formula in output.parts {
+      (cause, complaint) = @complaint_about_output(formula) else continue
+      message = "output {output.name} axis {axis} {complaint}"
+      problems.push(@problem(cause, message, inputs: [], sizes: formula.sizes()))
+    }
+  }
+
+  problems
+}
+
+fn Attempt.complaint_about_output(self, formula: Formula) -> (Cause, Text)? {
+  value = formula.evaluate(@draft.bindings) catch fault { return describe_fault(formula, fault) }
+  if value >= 0 { return none }
+  (:negative, "must be {with_value(formula, value)}")
+}
+
+// Makes a problem that blames some inputs, and all those that the sizes were worked out from. Its
+// message ends by saying where each of those sizes came from.
+fn Attempt.problem(self, cause: Cause, message: Str, inputs: [Size], sizes: [Size]) -> Problem {
+  var blamed = Set.of(inputs), origins = List<Text>()
+  var seen = Set.of(sizes)
+  var queue = Deque<Size>()
+  for size in seen { queue.push_back(size) }
+  while queue.pop_front() is some(size) {
+    source = @plan.equations[@draft.sources[size] else continue]
+    blamed.add(source.input)
+    value = @draft.bindings.sizes[size]
+    origins.push("{@signature.size_names[size]} = {value} from {source.place(@signature)}")
+    for other in source.sizes {
+      if seen.add(other) { queue.push_back(other) }
+    }
+  }
+
+  Problem {
+    cause,
+    arguments: blamed.keys().sorted(),
+    message: if origins.is_empty() { message } else { "{message} ({origins.join(", ")})" },
+  }
+}
+
+fn with_value(formula: Formula, value: Int) -> Text {
+  if formula.nodes.size == 1 { formula.text } else { "{formula.text}, which is {value}" }
+}
+
+fn describe_fault(formula: Formula, fault: Fault) -> (Cause, Text) {
+  (cause, trouble): (Cause, Text) = match fault {
+    :uneven(left, right) => (:uneven_division, "divides {left} by {right}, leaving a remainder")
+    :division_by_zero => (:division_by_zero, "divides by zero")
+    :overflow => (:overflow, "overflows 64 bits")
+  }
+
+  (cause, "must be {formula.text}, which {trouble}")
+}
