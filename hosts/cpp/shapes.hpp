@@ -1,0 +1,249 @@
+// The C++17 interface of the shapes library. It owns what the C interface returns, and turns its
+// failures into exceptions. All the decisions are made in the library.
+#ifndef SHAPES_HPP
+#define SHAPES_HPP
+
+#include <algorithm>
+#include <cstdint>
+#include <initializer_list>
+#include <memory>
+#include <new>
+#include <stdexcept>
+#include <string>
+#include <string_view>
+#include <type_traits>
+#include <utility>
+#include <vector>
+
+#include "shapes.h"
+
+namespace shapes {
+
+using Shape = std::vector<std::int64_t>;
+
+// An array's shape, such as `{2, 3}`, or a size, such as `8`. So `{8}` is a shape.
+class Argument {
+ public:
+  Argument(Shape shape = {}) : shape_(std::move(shape)) {}
+  Argument(std::initializer_list<std::int64_t> shape) : shape_(shape) {}
+
+  // Only integers are accepted, so that 2.5 can't be passed as 2.
+  template <class Integer, class = std::enable_if_t<std::is_integral_v<Integer>>>
+  Argument(Integer size) : size_(static_cast<std::int64_t>(size)), is_size_(true) {}
+
+ private:
+  friend class Contract;
+
+  shapes_Argument borrow() const {
+    shapes_Argument argument{};
+    argument.kind = is_size_ ? shapes_Argument_size : shapes_Argument_shape;
+    if (is_size_) {
+      argument.size = size_;
+    } else {
+      argument.shape = {shape_.data(), shape_.size()};
+    }
+    return argument;
+  }
+
+  Shape shape_;
+  std::int64_t size_ = 0;
+  bool is_size_ = false;
+};
+
+// shapes.h says what each of these means.
+enum class Cause {
+  wrong_count = shapes_Cause_wrong_count,
+  wrong_kind = shapes_Cause_wrong_kind,
+  wrong_rank = shapes_Cause_wrong_rank,
+  negative = shapes_Cause_negative,
+  disagreement = shapes_Cause_disagreement,
+  no_solution = shapes_Cause_no_solution,
+  undetermined = shapes_Cause_undetermined,
+  uneven_division = shapes_Cause_uneven_division,
+  division_by_zero = shapes_Cause_division_by_zero,
+  overflow = shapes_Cause_overflow,
+};
+
+struct Problem {
+  Cause cause;
+  std::vector<std::string> arguments;  // The names of those to blame, in the signature's order.
+  std::string message;
+};
+
+// Thrown when a signature can't be compiled.
+struct SignatureError : std::invalid_argument {
+  using std::invalid_argument::invalid_argument;
+};
+
+// Thrown when a call is refused. `what()` has a line for each problem.
+struct Mismatch : std::invalid_argument {
+  using std::invalid_argument::invalid_argument;
+
+  std::vector<Problem> problems;
+  std::vector<std::string> arguments;  // All that the problems blame.
+};
+
+namespace detail {
+
+// Frees a value that the library made, at the end of a scope.
+template <class Value>
+using Guard = std::unique_ptr<Value, void (*)(Value *)>;
+
+inline std::string to_string(const shapes_Text &text) { return {text.data, text.size}; }
+
+inline Shape to_shape(const shapes_IntList &list) {
+  return Shape(list.data, list.data + list.size);
+}
+
+inline std::vector<Shape> to_shapes(const shapes_IntListList &lists) {
+  std::vector<Shape> shapes;
+  shapes.reserve(lists.size);
+  for (std::size_t at = 0; at < lists.size; ++at) shapes.push_back(to_shape(lists.data[at]));
+  return shapes;
+}
+
+// Without this, a lack of memory or a bug in the library would abort the process.
+inline void check(shapes_TryStatus status) {
+  if (status == shapes_OUT_OF_MEMORY) throw std::bad_alloc();
+  if (status != shapes_RETURNED) throw std::runtime_error(shapes_stopped());
+}
+
+template <class Getter>
+std::vector<std::string> strings(Getter getter, const shapes_Contract &contract) {
+  shapes_TextList list;
+  check(getter(nullptr, &contract, &list));
+  Guard<shapes_TextList> guard(&list, shapes_drop_TextList);
+
+  std::vector<std::string> result;
+  for (std::size_t at = 0; at < list.size; ++at) result.push_back(to_string(list.data[at]));
+  return result;
+}
+
+struct Names {
+  std::vector<std::string> inputs, sizes, outputs;
+};
+
+inline std::size_t position(const std::vector<std::string> &names, std::string_view name,
+                            const char *kind) {
+  auto found = std::find(names.begin(), names.end(), name);
+  if (found != names.end()) return static_cast<std::size_t>(found - names.begin());
+  throw std::out_of_range("the signature has no " + std::string(kind) + " " + std::string(name));
+}
+
+}  // namespace detail
+
+// The answer to one call. A name that the signature doesn't have throws std::out_of_range.
+class Solution {
+ public:
+  std::int64_t size(std::string_view name) const {
+    return sizes_[detail::position(names_->sizes, name, "size")];
+  }
+
+  Shape output(std::string_view name) const {
+    return outputs_[detail::position(names_->outputs, name, "output")];
+  }
+
+ private:
+  friend class Contract;
+  Solution() = default;
+
+  std::shared_ptr<const detail::Names> names_;
+  std::vector<std::int64_t> sizes_;
+  std::vector<Shape> outputs_;
+};
+
+// A compiled signature. It's cheap to copy, and any number of threads may use it at once.
+class Contract {
+ public:
+  explicit Contract(std::string_view signature) {
+    shapes_Bytes text{reinterpret_cast<const std::uint8_t *>(signature.data()), signature.size()};
+    shapes_ContractOrSignatureError result;
+    detail::check(shapes_try_compile(nullptr, text, &result));
+    if (result.kind == shapes_ContractOrSignatureError_failed) {
+      detail::Guard<shapes_SignatureError> guard(&result.failed, shapes_drop_SignatureError);
+      throw SignatureError(detail::to_string(result.failed.message));
+    }
+
+    detail::Guard<shapes_Contract> guard(&result.ok, shapes_drop_Contract);
+    auto *moved = new shapes_Contract(result.ok);
+    guard.release();
+    handle_.reset(moved, [](shapes_Contract *owned) {
+      shapes_drop_Contract(owned);
+      delete owned;
+    });
+
+    names_ = std::make_shared<detail::Names>(detail::Names{
+        detail::strings(shapes_try_Contract_input_names, handle()),
+        detail::strings(shapes_try_Contract_size_names, handle()),
+        detail::strings(shapes_try_Contract_output_names, handle()),
+    });
+  }
+
+  // Takes an argument for each input, in the signature's order. Throws Mismatch if they don't fit.
+  Solution solve(const std::vector<Argument> &arguments) const {
+    std::vector<shapes_Argument> borrowed;
+    borrowed.reserve(arguments.size());
+    for (const Argument &argument : arguments) borrowed.push_back(argument.borrow());
+
+    shapes_SolutionOrMismatch result;
+    shapes_ArgumentSlice slice{borrowed.data(), borrowed.size()};
+    detail::check(shapes_try_Contract_solve(nullptr, &handle(), slice, &result));
+    if (result.kind == shapes_SolutionOrMismatch_failed) {
+      detail::Guard<shapes_Mismatch> guard(&result.failed, shapes_drop_Mismatch);
+      throw to_mismatch(result.failed);
+    }
+
+    detail::Guard<shapes_Solution> guard(&result.ok, shapes_drop_Solution);
+    Solution solution;
+    solution.sizes_ = detail::to_shape(result.ok.sizes);
+    solution.outputs_ = detail::to_shapes(result.ok.outputs);
+    solution.names_ = names_;
+    return solution;
+  }
+
+  const std::vector<std::string> &input_names() const { return names_->inputs; }
+  const std::vector<std::string> &size_names() const { return names_->sizes; }
+  const std::vector<std::string> &output_names() const { return names_->outputs; }
+
+  // Has a line such as "d from x axis 2" for each name.
+  std::vector<std::string> solving_order() const {
+    return detail::strings(shapes_try_Contract_solving_order, handle());
+  }
+
+ private:
+  const shapes_Contract &handle() const {
+    return *static_cast<const shapes_Contract *>(handle_.get());
+  }
+
+  Mismatch to_mismatch(const shapes_Mismatch &failure) const {
+    std::vector<Problem> problems;
+    std::string lines;
+    for (std::size_t at = 0; at < failure.problems.size; ++at) {
+      const shapes_Problem &problem = failure.problems.data[at];
+      problems.push_back({static_cast<Cause>(problem.cause), names_at(problem.arguments),
+                          detail::to_string(problem.message)});
+      lines += (at == 0 ? "" : "\n") + problems.back().message;
+    }
+
+    Mismatch mismatch(lines);
+    mismatch.problems = std::move(problems);
+    mismatch.arguments = names_at(failure.arguments);
+    return mismatch;
+  }
+
+  std::vector<std::string> names_at(const shapes_IntList &positions) const {
+    std::vector<std::string> names;
+    for (std::size_t at = 0; at < positions.size; ++at) {
+      names.push_back(names_->inputs[static_cast<std::size_t>(positions.data[at])]);
+    }
+    return names;
+  }
+
+  // The C types have hidden visibility, so gcc would warn about a field that named one.
+  std::shared_ptr<const void> handle_;
+  std::shared_ptr<const detail::Names> names_;
+};
+
+}  // namespace shapes
+
+#endif

@@ -1,0 +1,121 @@
+// Tests the library through its C++ interface.
+#include <atomic>
+#include <cstdlib>
+#include <iostream>
+#include <limits>
+#include <thread>
+
+#include "shapes.hpp"
+
+using shapes::Cause;
+using shapes::Contract;
+using shapes::Mismatch;
+using shapes::Shape;
+using Strings = std::vector<std::string>;
+
+#define EXPECT(...) expect((__VA_ARGS__), __LINE__, #__VA_ARGS__)
+
+static void expect(bool holds, int line, const char *text) {
+  if (holds) return;
+  std::cerr << "tests.cpp:" << line << ": failed: " << text << "\n";
+  std::exit(1);
+}
+
+template <class Error, class Action>
+static Error thrown_by(Action action) {
+  try {
+    action();
+  } catch (const Error &error) {
+    return error;
+  }
+  std::cerr << "tests.cpp: a call that should have thrown didn't\n";
+  std::exit(1);
+}
+
+static Mismatch refusal(const char *signature, const std::vector<shapes::Argument> &arguments) {
+  return thrown_by<Mismatch>([&] { Contract(signature).solve(arguments); });
+}
+
+static void a_solution_outlives_its_contract() {
+  auto solution = Contract("x: [t, h*d], h -> y: [h, t, d], loss: []").solve({{10, 512}, 8});
+  EXPECT(solution.size("d") == 64);
+  EXPECT(solution.output("y") == Shape{8, 10, 64});
+  EXPECT(solution.output("loss").empty());
+  thrown_by<std::out_of_range>([&] { solution.size("y"); });
+}
+
+static void a_contract_describes_itself() {
+  Contract contract("x: [h*d], h -> y: [d]");
+  EXPECT(contract.input_names() == Strings{"x", "h"});
+  EXPECT(contract.size_names() == Strings{"h", "d"});
+  EXPECT(contract.output_names() == Strings{"y"});
+  EXPECT(contract.solving_order() == Strings{"h from argument h", "d from x axis 0"});
+}
+
+static void braces_make_a_shape() {
+  EXPECT(Contract("x: [n]").solve({{5}}).size("n") == 5);
+  EXPECT(Contract("n").solve({0}).size("n") == 0);
+  EXPECT(Contract("x: [] -> y: [1]").solve({{}}).output("y") == Shape{1});
+  static_assert(!std::is_convertible_v<double, shapes::Argument>);
+}
+
+static void a_mismatch_names_the_arguments() {
+  Mismatch mismatch = refusal("x: [n, k], mask: [_], w: [k, n]", {{2, 3}, {9}, {2, 3}});
+  EXPECT(mismatch.arguments == Strings{"x", "w"});
+  EXPECT(mismatch.problems.size() == 2 && mismatch.problems[1].arguments == Strings{"x", "w"});
+  EXPECT(std::string(mismatch.what()) ==
+         "w axis 0 is 2, but must be k (k = 3 from x axis 1)\n"
+         "w axis 1 is 3, but must be n (n = 2 from x axis 0)");
+}
+
+static void every_cause_arrives() {
+  const auto largest = std::numeric_limits<std::int64_t>::max();
+  auto cause = [](const Mismatch &mismatch) { return mismatch.problems.at(0).cause; };
+  EXPECT(cause(refusal("n", {})) == Cause::wrong_count);
+  EXPECT(cause(refusal("n", {{1}})) == Cause::wrong_kind);
+  EXPECT(cause(refusal("x: [n]", {{1, 2}})) == Cause::wrong_rank);
+  EXPECT(cause(refusal("n", {std::numeric_limits<std::size_t>::max()})) == Cause::negative);
+  EXPECT(cause(refusal("x: [n, n]", {{1, 2}})) == Cause::disagreement);
+  EXPECT(cause(refusal("x: [2*n]", {{7}})) == Cause::no_solution);
+  EXPECT(cause(refusal("x: [a, a*b]", {{0, 0}})) == Cause::undetermined);
+  EXPECT(cause(refusal("n -> y: [n/2]", {7})) == Cause::uneven_division);
+  EXPECT(cause(refusal("n -> y: [2/n]", {0})) == Cause::division_by_zero);
+  EXPECT(cause(refusal("n -> y: [n + 1]", {largest})) == Cause::overflow);
+}
+
+static void a_bad_signature_throws() {
+  auto error = [](std::string_view text) {
+    return std::string(thrown_by<shapes::SignatureError>([&] { Contract{text}; }).what());
+  };
+  EXPECT(error("x: [n") == "line 1, column 6: expected , or ]");
+  EXPECT(error({}) == "line 1, column 1: expected an argument's name");
+  EXPECT(error("x: [\xff]") == "the signature isn't valid UTF-8");
+}
+
+static void threads_share_a_contract() {
+  const Contract contract("x: [h*d], h -> y: [d]");
+  std::atomic<int> right_answers{0};
+  std::vector<std::thread> threads;
+  for (std::int64_t h = 2; h < 6; ++h) {
+    threads.emplace_back([&, h] {
+      for (std::int64_t d = 0; d < 2000; ++d) {
+        auto mismatch = thrown_by<Mismatch>([&] { contract.solve({{h * d + 1}, h}); });
+        bool is_solved = contract.solve({{h * d}, h}).output("y") == Shape{d};
+        right_answers += is_solved && mismatch.arguments == Strings{"x", "h"};
+      }
+    });
+  }
+  for (auto &thread : threads) thread.join();
+  EXPECT(right_answers == 8000);
+}
+
+int main() {
+  a_solution_outlives_its_contract();
+  a_contract_describes_itself();
+  braces_make_a_shape();
+  a_mismatch_names_the_arguments();
+  every_cause_arrives();
+  a_bad_signature_throws();
+  threads_share_a_contract();
+  std::cout << "The C++ tests passed.\n";
+}

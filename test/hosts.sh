@@ -1,0 +1,16 @@
+#!/bin/sh
+# Builds the library, and runs its C++ callers. It runs in the package's folder.
+set -eu
+
+stet build --lib c shapes.stet -o dist/c
+for name in shapes_rt shapes_try; do cc -O2 -c "dist/c/$name.c" -o "dist/c/$name.o"; done
+
+build() {
+  name=$1
+  shift
+  c++ -std=c++17 -Wall -Wextra -Werror "$@" -Idist/c "hosts/cpp/$name.cpp" \
+    dist/c/shapes_rt.o dist/c/shapes_try.o dist/c/libshapes.a -pthread -o "dist/$name"
+}
+
+build tests -O1
+dist/tests
