@@ -44,25 +44,35 @@ export fn compile(text: [u8]) -> Contract fails SignatureError {
 // Returns the names of the sizes, in the order of their first use.
 export fn Contract.size_names(self) -> List<Text> { @signature.size_names }
 
+// Returns the names of the groups, without their stars, in the order of their first use.
+export fn Contract.group_names(self) -> List<Text> { @signature.group_names }
+
 export fn Contract.input_names(self) -> List<Text> { @signature.inputs.map(input => input.name) }
 
 export fn Contract.output_names(self) -> List<Text> {
   @signature.outputs.map(output => output.name)
 }
 
-// Describes how the sizes are found, with a line such as "d from x axis 2" for each.
+// Describes how the names are found, with a line such as "d from x axis 2" for each.
 export fn Contract.solving_order(self) -> List<Text> {
-  @plan.steps.map(step => {
+  var lines = List<Text>()
+  for group, source in @plan.group_sources {
+    lines.push("*{@signature.group_names[group]} from {@signature.inputs[source].name}")
+  }
+
+  for step in @plan.steps {
     place = @plan.equations[step.equation].place(@signature)
-    "{@signature.size_names[step.size]} from {place}"
-  })
+    lines.push("{@signature.size_names[step.size]} from {place}")
+  }
+
+  lines
 }
 
 // What a caller passes for one input: an array's shape, or a size.
 pub type Argument = signature.Argument
 
-// The sizes are in the order of `size_names`, and the output shapes in that of `output_names`.
-pub data Solution { sizes: List<Whole>, outputs: List<List<Whole>> }
+// The lists are in the order of `size_names`, `group_names` and `output_names`.
+pub data Solution { sizes: List<Whole>, groups: List<List<Whole>>, outputs: List<List<Whole>> }
 
 // Why a call was refused.
 pub type Mismatch = problem.Mismatch
@@ -86,5 +96,5 @@ export fn Contract.solve(self, arguments: [Argument]) -> Solution fails Mismatch
     outputs.push(shape)
   }
 
-  Solution { sizes: draft.bindings.sizes, outputs }
+  Solution { sizes: draft.bindings.sizes, groups: draft.bindings.groups, outputs }
 }

@@ -16,10 +16,16 @@ pub fn arguments_fit(inputs: [Input], arguments: [Argument], bindings: Bindings)
 fn argument_fits(input: Input, argument: Argument, bindings: Bindings) -> Bool {
   if not input.admits(argument) { return false }
   for at, axis in input.axes {
-    if not axis_fits(axis, argument.length(at), bindings) { return false }
+    if not axis_fits(axis, input.length_of(at, argument), bindings) { return false }
   }
 
-  true
+  group_fits(input, argument, bindings)
+}
+
+// The input has to admit the argument.
+pub fn group_fits(input: Input, argument: Argument, bindings: Bindings) -> Bool {
+  group = input.variadic?.group else return true
+  input.variadic_lengths(argument) == bindings.groups[group]
 }
 
 pub fn axis_fits(axis: Axis, length: Int, bindings: Bindings) -> Bool {
@@ -31,9 +37,14 @@ pub fn axis_fits(axis: Axis, length: Int, bindings: Bindings) -> Bool {
 // Returns none if a dimension has no value or is negative.
 pub fn output_shape(output: Output, bindings: Bindings) -> List<Whole>? {
   var shape = List<Whole>()
-  for formula in output.parts {
-    value = formula.evaluate(bindings) catch _ { return none }
-    shape.push(try Whole.of(value))
+  for part in output.parts {
+    match part {
+      :group(group) => shape.extend(bindings.groups[group])
+      :length(formula) => {
+        value = formula.evaluate(bindings) catch _ { return none }
+        shape.push(try Whole.of(value))
+      }
+    }
   }
 
   shape

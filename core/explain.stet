@@ -1,6 +1,6 @@
 // Says what's wrong with a call that has been refused, and which arguments are to blame.
 
-import ./conformance { axis_fits }
+import ./conformance { axis_fits, group_fits }
 import ./draft { Draft }
 import ./formula { Fault, Formula }
 import ./inverse { invert }
@@ -35,7 +35,8 @@ fn complaint_about(input: Input, argument: Argument) -> (Cause, Text) {
       (:negative, "{lengths}, but no length can be negative")
     (:array, :shape(lengths)) => {
       rank = input.axes.size.with_noun("dimension", "dimensions")
-      (:wrong_rank, "{lengths}, but must have {rank}")
+      bound = if input.variadic is none { "" } else { "at least " }
+      (:wrong_rank, "{lengths}, but must have {bound}{rank}")
     }
   }
 }
@@ -51,7 +52,12 @@ pub data Attempt {
 // Explains why the inputs don't fit, or else which sizes they leave open.
 pub fn Attempt.input_problems(self) -> List<Problem> {
   equations = @plan.equations.sorted_by(equation => (equation.input, equation.axis))
-  problems = equations.filter_map(equation => @equation_problem(equation))
+  var problems = List<Problem>()
+  for input in 0..@arguments.size {
+    if @group_problem(input) is some(problem) { problems.push(problem) }
+  }
+
+  problems.append(equations.filter_map(equation => @equation_problem(equation)))
   if not problems.is_empty() { return problems }
 
   var open = List<Problem>()
@@ -72,8 +78,26 @@ pub fn Attempt.input_problems(self) -> List<Problem> {
   open
 }
 
+fn Attempt.group_problem(self, at: Size) -> Problem? {
+  input = @signature.inputs[at]
+  group = try input.variadic?.group
+  if group_fits(input, @arguments[at], @draft.bindings) { return none }
+
+  source = @plan.group_sources[group]
+  found = "{input.name} has {@variadic_lengths(at)} for *{@signature.group_names[group]}"
+  Problem {
+    cause: :disagreement,
+    arguments: [at, source].sorted(),
+    message: "{found}, but {@signature.inputs[source].name} has {@variadic_lengths(source)}",
+  }
+}
+
+fn Attempt.variadic_lengths(self, input: Size) -> [Int] {
+  @signature.inputs[input].variadic_lengths(@arguments[input])
+}
+
 fn Attempt.equation_problem(self, equation: Equation) -> Problem? {
-  length = @arguments[equation.input].length(equation.axis)
+  length = equation.length(@signature, @arguments)
   (cause, complaint) = try @complaint_about_length(equation, length)
   message = "{equation.place(@signature)} is {length}, but {complaint}"
   @problem(cause, message, inputs: [equation.input], sizes: equation.sizes)
@@ -104,10 +128,19 @@ fn Attempt.complaint_about_length(self, equation: Equation, length: Int) -> (Cau
 pub fn Attempt.output_problems(self) -> List<Problem> {
   var problems = List<Problem>()
   for output in @signature.outputs {
-    for axis, formula in output.parts {
-      (cause, complaint) = @complaint_about_output(formula) else continue
-      message = "output {output.name} axis {axis} {complaint}"
-      problems.push(@problem(cause, message, inputs: [], sizes: formula.sizes()))
+    var axis = 0
+    for part in output.parts {
+      match part {
+        :group(group) => axis += @draft.bindings.groups[group].size
+        :length(formula) => {
+          if @complaint_about_output(formula) is some((cause, complaint)) {
+            message = "output {output.name} axis {axis} {complaint}"
+            problems.push(@problem(cause, message, inputs: [], sizes: formula.sizes()))
+          }
+
+          axis += 1
+        }
+      }
     }
   }
 

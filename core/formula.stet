@@ -12,8 +12,8 @@ pub data Formula { nodes: List<Node>, text: Text } where nodes.size > 0
 
 pub type Whole = Int where it >= 0
 
-// What the names stand for in one call.
-pub data Bindings { sizes: List<Whole> }
+// What the names stand for in one call. A group is a run of any number of dimensions.
+pub data Bindings { sizes: List<Whole>, groups: List<List<Whole>> = [] }
 
 // Why a formula has no value.
 pub type Fault = uneven(Int, Int) | division_by_zero | overflow

@@ -6,7 +6,8 @@ const largest = Int.max_value()
 fn inverse_of(text: Str, k: Whole, target: Whole) -> Inverse {
   signature = parser.parse("n, k -> y: [{text}]")
   var bindings = Bindings { sizes: [0, k] }
-  invert(signature.outputs[0].parts[0], 0, target, edit bindings)
+  :length(formula) = signature.outputs[0].parts[0] else panic("it's a formula")
+  invert(formula, 0, target, edit bindings)
 }
 
 test inverse_of {

@@ -2,7 +2,7 @@
 
 import scan { ParseError }
 import ./formula { Formula, Node, Operator }
-import ./signature { Axis, Input, Output, Signature }
+import ./signature { Axis, Input, Output, OutputPart, Signature, Variadic }
 
 const digits = ascii_set("0123456789")
 const name_bytes = ascii_set_where(byte => byte.is_letter() or byte.is_digit() or byte == '_')
@@ -15,12 +15,13 @@ pub fn parse(text: Str) -> Signature fails ParseError {
     fail parser.scanner.error(if outputs.is_empty() { "expected , or ->" } else { "expected ," })
   }
 
-  Signature { size_names: parser.sizes.keys(), inputs, outputs }
+  Signature { size_names: parser.sizes.keys(), group_names: parser.groups.keys(), inputs, outputs }
 }
 
 type Parser {
   scanner: scan.Scanner,
   sizes: Map<Text, Size> = Map(),
+  groups: Map<Text, Size> = Map(),
   // Outputs can only use the names that the inputs brought in.
   is_in_outputs: Bool = false,
 }
@@ -31,9 +32,9 @@ fn Parser.inputs(edit self) -> List<Input> {
     start = @token_start()
     name = @argument_name(edit names)
     if @scanner.eat_token(":") {
-      var axes = List<Axis>()
-      @list(parser => axes.push(parser.axis()))
-      inputs.push(Input { name, kind: :array, axes })
+      var input = Input { name, kind: :array, axes: [] }
+      @list(parser => parser.input_part(edit input))
+      inputs.push(input)
     } else {
       formula = Formula { nodes: [:size(@size_named(name, start))], text: name }
       inputs.push(Input { name, kind: :size, axes: [Axis { formula }] })
@@ -49,8 +50,8 @@ fn Parser.outputs(edit self) -> List<Output> {
   loop {
     name = @argument_name(edit names)
     @scanner.expect_token(":")
-    var parts = List<Formula>()
-    @list(parser => parts.push(parser.formula()))
+    var parts = List<OutputPart>()
+    @list(parser => parts.push(parser.output_part()))
     outputs.push(Output { name, parts })
     if not @scanner.eat_token(",") { return outputs }
   }
@@ -76,6 +77,24 @@ fn Parser.list(edit self, read_item: fn(edit Parser) fails ParseError) {
     if @scanner.eat_token("]") { return }
     if not @scanner.eat_token(",") { fail @scanner.error("expected , or ]") }
   }
+}
+
+fn Parser.input_part(edit self, edit input: Input) {
+  start = @token_start()
+  is_group = @scanner.eat("*")
+  if not is_group and not @scanner.eat("...") { return input.axes.push(@axis()) }
+
+  // Nothing would say where one ends and the other begins.
+  if input.variadic is not none {
+    fail @scanner.error_at(start, "an input can only have one group or ...")
+  }
+
+  group = if is_group { @group() } else { none }
+  input.variadic = Variadic { axes_before: input.axes.size, group }
+}
+
+fn Parser.output_part(edit self) -> OutputPart {
+  if @scanner.eat_token("*") { :group(@group()) } else { :length(@formula()) }
 }
 
 fn Parser.axis(edit self) -> Axis {
@@ -131,6 +150,10 @@ fn Parser.operand(edit self) -> Node {
 
 fn Parser.size_named(edit self, name: Str, start: Size) -> Size {
   if @sizes.get(name) is some(size) { return size }
+  if @groups.has(name) {
+    fail @scanner.error_at(start, "{name} is a group, and not a size")
+  }
+
   if @is_in_outputs {
     fail @scanner.error_at(start, "no input has a size named {name}")
   }
@@ -138,6 +161,23 @@ fn Parser.size_named(edit self, name: Str, start: Size) -> Size {
   size = @sizes.size
   @sizes[name] = size
   size
+}
+
+fn Parser.group(edit self) -> Size {
+  start = @token_start()
+  name = @name("a group's name")
+  if @groups.get(name) is some(group) { return group }
+  if @sizes.has(name) {
+    fail @scanner.error_at(start, "{name} is a size, and not a group")
+  }
+
+  if @is_in_outputs {
+    fail @scanner.error_at(start, "no input has a group named {name}")
+  }
+
+  group = @groups.size
+  @groups[name] = group
+  group
 }
 
 fn Parser.name(edit self, expected: Str) -> Text {

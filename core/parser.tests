@@ -2,7 +2,8 @@ import ./formula { Bindings }
 
 fn value_of(formula: Str) -> Int {
   signature = parse("x: [a, b] -> y: [{formula}]")
-  signature.outputs[0].parts[0].evaluate(Bindings { sizes: [12, 3] })
+  :length(parsed) = signature.outputs[0].parts[0] else panic("it's a formula")
+  parsed.evaluate(Bindings { sizes: [12, 3] })
 }
 
 fn error_in(text: Str) -> Text {
@@ -51,6 +52,12 @@ test error_in {
   "x: [n] ->"                => "1:10: expected an argument's name"
   "x: [n] -> y: [_]"         => "1:15: expected a name or a number"
   "x: [n] -> y: [m]"         => "1:15: no input has a size named m"
+  "x: [*a, ...]"             => "1:9: an input can only have one group or ..."
+  "x: [*]"                   => "1:6: expected a group's name"
+  "x: [*a, a]"               => "1:9: a is a group, and not a size"
+  "x: [a, *a]"               => "1:9: a is a size, and not a group"
+  "x: [...] -> y: [*a]"      => "1:18: no input has a group named a"
+  "x: [...] -> y: [...]"     => "1:17: expected a name or a number"
   "x: [n] -> y: [n] -> z"    => "1:18: expected ,"
 }
 

@@ -1,7 +1,7 @@
 // Works out, from a signature alone, which dimension gives each size and in what order.
 
 import ./formula { Formula }
-import ./signature { Signature }
+import ./signature { Argument, Signature }
 
 // Says that a formula equals the length of one axis of an input. `sizes` are the formula's.
 pub data Equation { input: Size, axis: Size, formula: Formula, sizes: List<Size> }
@@ -9,12 +9,14 @@ pub data Equation { input: Size, axis: Size, formula: Formula, sizes: List<Size>
 // Solves one of the plan's equations for a size. Earlier steps give its other sizes.
 pub data Step { equation: Size, size: Size }
 
-pub data Plan { equations: List<Equation>, steps: List<Step> }
+// The groups are found before any step, each from the input that `group_sources` gives for it.
+pub data Plan { group_sources: List<Size>, equations: List<Equation>, steps: List<Step> }
 
 // The sizes that no order of steps reaches.
 pub data Unsolvable { sizes: List<Size> }
 
 pub fn Plan.new(signature: Signature) -> Plan fails Unsolvable {
+  group_sources = List.filled_by(signature.group_names.size, group => source_of(group, signature))
   equations = equations_of(signature)
   var is_known = List.filled(signature.size_names.size, false), steps = List<Step>()
   loop {
@@ -25,7 +27,7 @@ pub fn Plan.new(signature: Signature) -> Plan fails Unsolvable {
       steps.push(Step { equation: index, size })
     }
 
-    if steps.size == is_known.size { return Plan { equations, steps } }
+    if steps.size == is_known.size { return Plan { group_sources, equations, steps } }
     if steps.size == steps_before { break }
   }
 
@@ -41,6 +43,11 @@ pub fn Plan.new(signature: Signature) -> Plan fails Unsolvable {
 pub fn Equation.only_unknown(self, is_known: fn(Size) -> Bool) -> Size? {
   if @sizes.count(size => not is_known(size)) != 1 { return none }
   @sizes.first_where(size => not is_known(size))
+}
+
+fn source_of(group: Size, signature: Signature) -> Size {
+  signature.inputs.find_where(input => input.variadic?.group == group)
+    else panic("the parser only lets an input bring in a group")
 }
 
 // The plainest equations come first. They're the cheapest to solve, and make the clearest errors.
@@ -63,10 +70,16 @@ fn equations_of(signature: Signature) -> List<Equation> {
   equations
 }
 
-// Names the place where the equation is written, as in "x axis 2".
+// Returns the length that the formula has to equal in a call.
+pub fn Equation.length(self, signature: Signature, arguments: [Argument]) -> Int {
+  signature.inputs[@input].length_of(@axis, arguments[@input])
+}
+
+// Names the place where the equation is written, as in "x axis 2", or "x axis -1" for the last.
 pub fn Equation.place(self, signature: Signature) -> Text {
   input = signature.inputs[@input]
   match input.kind {
+    :array if input.counts_from_end(@axis) => "{input.name} axis {@axis - input.axes.size}"
     :array => "{input.name} axis {@axis}"
     :size => "argument {input.name}"
   }

@@ -8,13 +8,24 @@ pub data Axis { formula: Formula? }
 // An argument is either an array's shape or one size, such as a number of heads.
 pub type ArgumentKind = array | size
 
-// A size that's passed by itself has one axis, whose formula is its name.
-pub data Input { name: Text, kind: ArgumentKind, axes: List<Axis> }
+// The part of an input that takes any number of dimensions, after `axes_before` of its axes. It has
+// no group if it's written `...`, which accepts any.
+pub data Variadic { axes_before: Size, group: Size? }
 
-pub data Output { name: Text, parts: List<Formula> }
+// A size that's passed by itself has one axis, whose formula is its name.
+pub data Input { name: Text, kind: ArgumentKind, axes: List<Axis>, variadic: Variadic? = none }
+
+pub type OutputPart = length(Formula) | group(Size)
+
+pub data Output { name: Text, parts: List<OutputPart> }
 
 // The names are in the order of their first use.
-pub data Signature { size_names: List<Text>, inputs: List<Input>, outputs: List<Output> }
+pub data Signature {
+  size_names: List<Text>,
+  group_names: List<Text>,
+  inputs: List<Input>,
+  outputs: List<Output>,
+}
 
 // What a caller passes for one input.
 pub type Argument = shape([Int]) | size(Int)
@@ -34,10 +45,29 @@ pub fn Argument.length(self, axis: Size) -> Int {
 // Whether the argument has the right kind and rank, and no negative length. No size is needed to
 // tell, and the solver relies on it.
 pub fn Input.admits(self, argument: Argument) -> Bool {
-  if (argument is :shape(_)) != (@kind is :array) or argument.rank() != @axes.size { return false }
+  if (argument is :shape(_)) != (@kind is :array) { return false }
+  if argument.rank() < @axes.size { return false }
+  if argument.rank() > @axes.size and @variadic is none { return false }
   for axis in 0..argument.rank() {
     if argument.length(axis) < 0 { return false }
   }
 
   true
+}
+
+// Whether an axis comes after the variadic part, and so is counted from the end of a shape.
+pub fn Input.counts_from_end(self, axis: Size) -> Bool {
+  @variadic is some(variadic) and axis >= variadic.axes_before
+}
+
+// Returns the length that an admitted argument has for one of the input's axes.
+pub fn Input.length_of(self, axis: Size, argument: Argument) -> Int {
+  argument.length(if @counts_from_end(axis) { argument.rank() - @axes.size + axis } else { axis })
+}
+
+// Returns the lengths that an admitted argument has for the input's variadic part.
+pub fn Input.variadic_lengths(self, argument: Argument) -> [Int] {
+  variadic = @variadic else return []
+  :shape(lengths) = argument else return []
+  lengths[variadic.axes_before..variadic.axes_before + lengths.size - @axes.size]
 }

@@ -120,7 +120,7 @@ std::vector<std::string> strings(Getter getter, const shapes_Contract &contract)
 }
 
 struct Names {
-  std::vector<std::string> inputs, sizes, outputs;
+  std::vector<std::string> inputs, sizes, groups, outputs;
 };
 
 inline std::size_t position(const std::vector<std::string> &names, std::string_view name,
@@ -139,6 +139,11 @@ class Solution {
     return sizes_[detail::position(names_->sizes, name, "size")];
   }
 
+  // Takes the group's name without its star.
+  Shape group(std::string_view name) const {
+    return groups_[detail::position(names_->groups, name, "group")];
+  }
+
   Shape output(std::string_view name) const {
     return outputs_[detail::position(names_->outputs, name, "output")];
   }
@@ -149,7 +154,7 @@ class Solution {
 
   std::shared_ptr<const detail::Names> names_;
   std::vector<std::int64_t> sizes_;
-  std::vector<Shape> outputs_;
+  std::vector<Shape> groups_, outputs_;
 };
 
 // A compiled signature. It's cheap to copy, and any number of threads may use it at once.
@@ -175,6 +180,7 @@ class Contract {
     names_ = std::make_shared<detail::Names>(detail::Names{
         detail::strings(shapes_try_Contract_input_names, handle()),
         detail::strings(shapes_try_Contract_size_names, handle()),
+        detail::strings(shapes_try_Contract_group_names, handle()),
         detail::strings(shapes_try_Contract_output_names, handle()),
     });
   }
@@ -196,6 +202,7 @@ class Contract {
     detail::Guard<shapes_Solution> guard(&result.ok, shapes_drop_Solution);
     Solution solution;
     solution.sizes_ = detail::to_shape(result.ok.sizes);
+    solution.groups_ = detail::to_shapes(result.ok.groups);
     solution.outputs_ = detail::to_shapes(result.ok.outputs);
     solution.names_ = names_;
     return solution;
@@ -203,6 +210,7 @@ class Contract {
 
   const std::vector<std::string> &input_names() const { return names_->inputs; }
   const std::vector<std::string> &size_names() const { return names_->sizes; }
+  const std::vector<std::string> &group_names() const { return names_->groups; }
   const std::vector<std::string> &output_names() const { return names_->outputs; }
 
   // Has a line such as "d from x axis 2" for each name.

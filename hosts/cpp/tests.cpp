@@ -52,6 +52,13 @@ static void a_contract_describes_itself() {
   EXPECT(contract.solving_order() == Strings{"h from argument h", "d from x axis 0"});
 }
 
+static void a_group_has_any_rank() {
+  Contract contract("x: [*batch, d] -> y: [*batch]");
+  EXPECT(contract.group_names() == Strings{"batch"});
+  EXPECT(contract.solve({{4, 2, 9}}).group("batch") == Shape{4, 2});
+  EXPECT(contract.solve({{9}}).output("y").empty());
+}
+
 static void braces_make_a_shape() {
   EXPECT(Contract("x: [n]").solve({{5}}).size("n") == 5);
   EXPECT(Contract("n").solve({0}).size("n") == 0);
@@ -112,6 +119,7 @@ static void threads_share_a_contract() {
 int main() {
   a_solution_outlives_its_contract();
   a_contract_describes_itself();
+  a_group_has_any_rank();
   braces_make_a_shape();
   a_mismatch_names_the_arguments();
   every_cause_arrives();
