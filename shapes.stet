@@ -56,8 +56,9 @@ export fn Contract.output_names(self) -> List<Text> {
 // Describes how the names are found, with a line such as "d from x axis 2" for each.
 export fn Contract.solving_order(self) -> List<Text> {
   var lines = List<Text>()
-  for group, source in @plan.group_sources {
-    lines.push("*{@signature.group_names[group]} from {@signature.inputs[source].name}")
+  for group, sources in @plan.group_sources {
+    names = sources.map(source => @signature.inputs[source].name).join(" and ")
+    lines.push("*{@signature.group_names[group]} from {names}")
   }
 
   for step in @plan.steps {

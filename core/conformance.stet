@@ -24,14 +24,23 @@ fn argument_fits(input: Input, argument: Argument, bindings: Bindings) -> Bool {
 
 // The input has to admit the argument.
 pub fn group_fits(input: Input, argument: Argument, bindings: Bindings) -> Bool {
-  group = input.variadic?.group else return true
-  input.variadic_lengths(argument) == bindings.groups[group]
+  variadic = input.variadic else return true
+  group = bindings.groups[variadic.group else return true]
+  lengths = input.variadic_lengths(argument)
+  if not variadic.may_stretch { return lengths == group }
+
+  if lengths.size > group.size { return false }
+  for at, length in lengths {
+    if length != 1 and length != group[group.size - lengths.size + at] { return false }
+  }
+
+  true
 }
 
 pub fn axis_fits(axis: Axis, length: Int, bindings: Bindings) -> Bool {
   formula = axis.formula else return true
   value = formula.evaluate(bindings) catch _ { return false }
-  value == length
+  value == length or (axis.may_stretch and length == 1 and value >= 0)
 }
 
 // Returns none if a dimension has no value or is negative.

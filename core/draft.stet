@@ -16,8 +16,13 @@ pub type Draft {
 // Each input has to admit its argument.
 pub fn Draft.new(signature: Signature, plan: Plan, arguments: [Argument]) -> Draft {
   size_count = signature.size_names.size
-  groups = plan.group_sources.map(source => {
-    signature.inputs[source].variadic_lengths(arguments[source]).map(length => Whole(length))
+  groups = plan.group_sources.map(sources => {
+    var group = List<Whole>()
+    for at in sources {
+      broadcast(edit group, signature.inputs[at].variadic_lengths(arguments[at]))
+    }
+
+    group
   })
 
   var draft = Draft {
@@ -27,8 +32,8 @@ pub fn Draft.new(signature: Signature, plan: Plan, arguments: [Argument]) -> Dra
 
   for step in plan.steps { _ = draft.solve(signature, plan, step.equation, arguments) }
 
-  // A step can fail to give its size, as `a * b = 0` does when a is 0. Another equation may give
-  // it.
+  // A step can fail to give its size, as a 1 that may stretch does, or `a * b = 0` when a is 0.
+  // Another equation may give it.
   while not draft.is_complete() {
     var has_progressed = false
     for equation in 0..plan.equations.size {
@@ -38,7 +43,26 @@ pub fn Draft.new(signature: Signature, plan: Plan, arguments: [Argument]) -> Dra
     if not has_progressed { break }
   }
 
+  // No formula of an input has these sizes, so they can't lead to any other.
+  for step in plan.steps {
+    if plan.is_broadcast[step.size] and not draft.knows(step.size) {
+      draft.bind(step.size, 1, step.equation)
+    }
+  }
+
   draft
+}
+
+// Widens a group so that the lengths stretch to it. Where they can't, the group's length stays.
+fn broadcast(edit group: List<Whole>, lengths: [Int]) {
+  if lengths.size > group.size {
+    group = List<Whole>.filled(lengths.size - group.size, 1) + group
+  }
+
+  offset = group.size - lengths.size
+  for at, length in lengths {
+    if group[offset + at] == 1 { group[offset + at] = length }
+  }
 }
 
 pub fn Draft.knows(self, size: Size) -> Bool { @sources[size] is not none }
@@ -56,8 +80,13 @@ fn Draft.solve(
   equation = plan.equations[index]
   size = equation.only_unknown(size => @knows(size)) else return false
   length = equation.length(signature, arguments)
+  if equation.is_silent_at(length) { return false }
   :exactly(value) = invert(equation.formula, size, length, edit @bindings) else return false
-  @bindings.sizes[size] = value
-  @sources[size] = index
+  @bind(size, value, index)
   true
+}
+
+fn Draft.bind(edit self, size: Size, value: Whole, source: Size) {
+  @bindings.sizes[size] = value
+  @sources[size] = source
 }

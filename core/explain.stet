@@ -83,13 +83,30 @@ fn Attempt.group_problem(self, at: Size) -> Problem? {
   group = try input.variadic?.group
   if group_fits(input, @arguments[at], @draft.bindings) { return none }
 
-  source = @plan.group_sources[group]
+  sources = @plan.group_sources[group]
+  source = if sources is [only] {
+    only
+  } else {
+    sources.first_where(other => clash(@variadic_lengths(at), @variadic_lengths(other)))
+      else panic("lengths that don't stretch to a broadcast clash with one of its sources")
+  }
+
   found = "{input.name} has {@variadic_lengths(at)} for *{@signature.group_names[group]}"
   Problem {
     cause: :disagreement,
     arguments: [at, source].sorted(),
     message: "{found}, but {@signature.inputs[source].name} has {@variadic_lengths(source)}",
   }
+}
+
+// Whether two runs of lengths can't both stretch to any one group.
+fn clash(left: [Int], right: [Int]) -> Bool {
+  for back in 1..=min(left.size, right.size) {
+    (a, b) = (left[left.size - back], right[right.size - back])
+    if a != b and a != 1 and b != 1 { return true }
+  }
+
+  false
 }
 
 fn Attempt.variadic_lengths(self, input: Size) -> [Int] {
@@ -109,9 +126,15 @@ fn Attempt.complaint_about_length(self, equation: Equation, length: Int) -> (Cau
     axis = @signature.inputs[equation.input].axes[equation.axis]
     if axis_fits(axis, length, @draft.bindings) { return none }
     value = formula.evaluate(@draft.bindings) catch fault { return describe_fault(formula, fault) }
-    return (:disagreement, "must be {with_value(formula, value)}")
+    expected = with_value(formula, value)
+    if equation.is_silent_at(length) { return (:negative, "can't stretch to {expected}") }
+    return (
+      :disagreement,
+      if axis.may_stretch { "must be 1 or {expected}" } else { "must be {expected}" },
+    )
   }
 
+  if equation.is_silent_at(length) { return none }
   unknown = try equation.only_unknown(size => @draft.knows(size))
   var bindings = copy @draft.bindings
   match invert(formula, unknown, length, edit bindings) {
@@ -164,6 +187,14 @@ fn Attempt.problem(self, cause: Cause, message: Str, inputs: [Size], sizes: [Siz
     source = @plan.equations[@draft.sources[size] else continue]
     blamed.add(source.input)
     value = @draft.bindings.sizes[size]
+
+    // A broadcast is only 1 because all of its lengths are.
+    if @plan.is_broadcast[size] and value == 1 {
+      for equation in @plan.equations {
+        if equation.sizes.has(size) { blamed.add(equation.input) }
+      }
+    }
+
     origins.push("{@signature.size_names[size]} = {value} from {source.place(@signature)}")
     for other in source.sizes {
       if seen.add(other) { queue.push_back(other) }

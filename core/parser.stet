@@ -81,25 +81,25 @@ fn Parser.list(edit self, read_item: fn(edit Parser) fails ParseError) {
 
 fn Parser.input_part(edit self, edit input: Input) {
   start = @token_start()
-  is_group = @scanner.eat("*")
-  if not is_group and not @scanner.eat("...") { return input.axes.push(@axis()) }
+  if @scanner.eat_keyword("_", name_bytes) { return input.axes.push(Axis { formula: none }) }
+
+  is_dots = @scanner.eat("...")
+  may_stretch = not is_dots and @scanner.eat("#")
+  if not is_dots and not @scanner.eat_token("*") {
+    return input.axes.push(Axis { formula: @formula(), may_stretch })
+  }
 
   // Nothing would say where one ends and the other begins.
   if input.variadic is not none {
     fail @scanner.error_at(start, "an input can only have one group or ...")
   }
 
-  group = if is_group { @group() } else { none }
-  input.variadic = Variadic { axes_before: input.axes.size, group }
+  group = if is_dots { none } else { @group() }
+  input.variadic = Variadic { axes_before: input.axes.size, group, may_stretch }
 }
 
 fn Parser.output_part(edit self) -> OutputPart {
   if @scanner.eat_token("*") { :group(@group()) } else { :length(@formula()) }
-}
-
-fn Parser.axis(edit self) -> Axis {
-  if @scanner.eat_keyword("_", name_bytes) { return Axis { formula: none } }
-  Axis { formula: @formula() }
 }
 
 // Reads a formula by the shunting-yard method, which needs no recursion.

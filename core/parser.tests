@@ -58,6 +58,8 @@ test error_in {
   "x: [a, *a]"               => "1:9: a is a size, and not a group"
   "x: [...] -> y: [*a]"      => "1:18: no input has a group named a"
   "x: [...] -> y: [...]"     => "1:17: expected a name or a number"
+  "x: [#_]"                  => "1:6: expected a name or a number"
+  "x: [n] -> y: [#n]"        => "1:15: expected a name or a number"
   "x: [n] -> y: [n] -> z"    => "1:18: expected ,"
 }
 

@@ -4,20 +4,39 @@ import ./formula { Formula }
 import ./signature { Argument, Signature }
 
 // Says that a formula equals the length of one axis of an input. `sizes` are the formula's.
-pub data Equation { input: Size, axis: Size, formula: Formula, sizes: List<Size> }
+pub data Equation {
+  input: Size,
+  axis: Size,
+  formula: Formula,
+  sizes: List<Size>,
+  may_stretch: Bool,
+}
 
 // Solves one of the plan's equations for a size. Earlier steps give its other sizes.
 pub data Step { equation: Size, size: Size }
 
-// The groups are found before any step, each from the input that `group_sources` gives for it.
-pub data Plan { group_sources: List<Size>, equations: List<Equation>, steps: List<Step> }
+pub data Plan {
+  // For each group, the inputs that it's broadcast from. Groups are found before any size.
+  group_sources: List<List<Size>>,
+  equations: List<Equation>,
+  steps: List<Step>,
+  // For each size, whether the inputs only have it as a plain `#name`. It's then the broadcast of
+  // those lengths, which is 1 if they all are.
+  is_broadcast: List<Bool>,
+}
 
 // The sizes that no order of steps reaches.
 pub data Unsolvable { sizes: List<Size> }
 
 pub fn Plan.new(signature: Signature) -> Plan fails Unsolvable {
-  group_sources = List.filled_by(signature.group_names.size, group => source_of(group, signature))
+  group_sources = List.filled_by(signature.group_names.size, group => sources_of(group, signature))
   equations = equations_of(signature)
+  var is_broadcast = List.filled(signature.size_names.size, true)
+  for equation in equations {
+    if equation.may_stretch and equation.formula.bare_size() is not none { continue }
+    for size in equation.sizes { is_broadcast[size] = false }
+  }
+
   var is_known = List.filled(signature.size_names.size, false), steps = List<Step>()
   loop {
     steps_before = steps.size
@@ -27,7 +46,10 @@ pub fn Plan.new(signature: Signature) -> Plan fails Unsolvable {
       steps.push(Step { equation: index, size })
     }
 
-    if steps.size == is_known.size { return Plan { group_sources, equations, steps } }
+    if steps.size == is_known.size {
+      return Plan { group_sources, equations, steps, is_broadcast }
+    }
+
     if steps.size == steps_before { break }
   }
 
@@ -45,9 +67,17 @@ pub fn Equation.only_unknown(self, is_known: fn(Size) -> Bool) -> Size? {
   @sizes.first_where(size => not is_known(size))
 }
 
-fn source_of(group: Size, signature: Signature) -> Size {
-  signature.inputs.find_where(input => input.variadic?.group == group)
-    else panic("the parser only lets an input bring in a group")
+// Returns the first input whose use of the group can't stretch, or else all that use it.
+fn sources_of(group: Size, signature: Signature) -> List<Size> {
+  var sources = List<Size>()
+  for at, input in signature.inputs {
+    variadic = input.variadic else continue
+    if variadic.group != group { continue }
+    if not variadic.may_stretch { return [at] }
+    sources.push(at)
+  }
+
+  sources
 }
 
 // The plainest equations come first. They're the cheapest to solve, and make the clearest errors.
@@ -56,7 +86,13 @@ fn equations_of(signature: Signature) -> List<Equation> {
   for input, pattern in signature.inputs {
     for axis, written in pattern.axes {
       formula = written.formula else continue
-      equations.push(Equation { input, axis, formula, sizes: formula.sizes() })
+      equations.push(Equation {
+        input,
+        axis,
+        formula,
+        sizes: formula.sizes(),
+        may_stretch: written.may_stretch,
+      })
     }
   }
 
@@ -64,6 +100,7 @@ fn equations_of(signature: Signature) -> List<Equation> {
     equation => (
       signature.inputs[equation.input].kind is :array,
       equation.formula.bare_size() is none,
+      equation.may_stretch,
     )
   )
 
@@ -74,6 +111,9 @@ fn equations_of(signature: Signature) -> List<Equation> {
 pub fn Equation.length(self, signature: Signature, arguments: [Argument]) -> Int {
   signature.inputs[@input].length_of(@axis, arguments[@input])
 }
+
+// Whether a length is a 1 that may stretch, which says nothing about the formula's value.
+pub fn Equation.is_silent_at(self, length: Int) -> Bool { @may_stretch and length == 1 }
 
 // Names the place where the equation is written, as in "x axis 2", or "x axis -1" for the last.
 pub fn Equation.place(self, signature: Signature) -> Text {

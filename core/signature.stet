@@ -3,14 +3,16 @@
 import ./formula { Formula }
 
 // One dimension of an input. It has no formula if it's written `_`, which accepts any length.
-pub data Axis { formula: Formula? }
+// One that's marked `#` may stretch, so it also accepts a length of 1.
+pub data Axis { formula: Formula?, may_stretch: Bool = false }
 
 // An argument is either an array's shape or one size, such as a number of heads.
 pub type ArgumentKind = array | size
 
 // The part of an input that takes any number of dimensions, after `axes_before` of its axes. It has
-// no group if it's written `...`, which accepts any.
-pub data Variadic { axes_before: Size, group: Size? }
+// no group if it's written `...`, which accepts any. One that's marked `#` may stretch: its
+// lengths are lined up with the group's last ones, and each may be 1.
+pub data Variadic { axes_before: Size, group: Size?, may_stretch: Bool }
 
 // A size that's passed by itself has one axis, whose formula is its name.
 pub data Input { name: Text, kind: ArgumentKind, axes: List<Axis>, variadic: Variadic? = none }
