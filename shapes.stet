@@ -56,9 +56,8 @@ export fn Contract.output_names(self) -> List<Text> {
 // Describes how the names are found, with a line such as "d from x axis 2" for each.
 export fn Contract.solving_order(self) -> List<Text> {
   var lines = List<Text>()
-  for group, sources in @plan.group_sources {
-    names = sources.map(source => @signature.inputs[source].name).join(" and ")
-    lines.push("*{@signature.group_names[group]} from {names}")
+  for group, name in @signature.group_names {
+    lines.push("*{name} from {@plan.place_of_group(group, @signature)}")
   }
 
   for step in @plan.steps {

@@ -70,7 +70,7 @@ pub fn Attempt.input_problems(self) -> List<Problem> {
         :undetermined,
         "{name} isn't determined by {places}",
         inputs: uses.map(equation => equation.input),
-        sizes: uses.flat_map(equation => equation.sizes),
+        formulas: uses.map(equation => equation.formula),
       )
     )
   }
@@ -117,7 +117,7 @@ fn Attempt.equation_problem(self, equation: Equation) -> Problem? {
   length = equation.length(@signature, @arguments)
   (cause, complaint) = try @complaint_about_length(equation, length)
   message = "{equation.place(@signature)} is {length}, but {complaint}"
-  @problem(cause, message, inputs: [equation.input], sizes: equation.sizes)
+  @problem(cause, message, inputs: [equation.input], formulas: [equation.formula])
 }
 
 fn Attempt.complaint_about_length(self, equation: Equation, length: Int) -> (Cause, Text)? {
@@ -158,7 +158,7 @@ pub fn Attempt.output_problems(self) -> List<Problem> {
         :length(formula) => {
           if @complaint_about_output(formula) is some((cause, complaint)) {
             message = "output {output.name} axis {axis} {complaint}"
-            problems.push(@problem(cause, message, inputs: [], sizes: formula.sizes()))
+            problems.push(@problem(cause, message, inputs: [], formulas: [formula]))
           }
 
           axis += 1
@@ -176,17 +176,22 @@ fn Attempt.complaint_about_output(self, formula: Formula) -> (Cause, Text)? {
   (:negative, "must be {with_value(formula, value)}")
 }
 
-// Makes a problem that blames some inputs, and all those that the sizes were worked out from. Its
-// message ends by saying where each of those sizes came from.
-fn Attempt.problem(self, cause: Cause, message: Str, inputs: [Size], sizes: [Size]) -> Problem {
+// Makes a problem that blames some inputs, and all those that the formulas' names were worked out
+// from. Its message ends by saying where each of those names came from.
+fn Attempt.problem(
+  self,
+  cause: Cause,
+  message: Str,
+  inputs: [Size],
+  formulas: [Formula],
+) -> Problem {
   var blamed = Set.of(inputs), origins = List<Text>()
-  var seen = Set.of(sizes)
-  var queue = Deque<Size>()
-  for size in seen { queue.push_back(size) }
-  while queue.pop_front() is some(size) {
+  (sizes, groups) = @names_behind(formulas)
+  for size in sizes {
     source = @plan.equations[@draft.sources[size] else continue]
-    blamed.add(source.input)
     value = @draft.bindings.sizes[size]
+    origins.push("{@signature.size_names[size]} = {value} from {source.place(@signature)}")
+    blamed.add(source.input)
 
     // A broadcast is only 1 because all of its lengths are.
     if @plan.is_broadcast[size] and value == 1 {
@@ -194,11 +199,12 @@ fn Attempt.problem(self, cause: Cause, message: Str, inputs: [Size], sizes: [Siz
         if equation.sizes.has(size) { blamed.add(equation.input) }
       }
     }
+  }
 
-    origins.push("{@signature.size_names[size]} = {value} from {source.place(@signature)}")
-    for other in source.sizes {
-      if seen.add(other) { queue.push_back(other) }
-    }
+  for group in groups {
+    place = @plan.place_of_group(group, @signature)
+    origins.push("*{@signature.group_names[group]} = {@draft.bindings.groups[group]} from {place}")
+    blamed.extend(@plan.group_sources[group])
   }
 
   Problem {
@@ -208,8 +214,28 @@ fn Attempt.problem(self, cause: Cause, message: Str, inputs: [Size], sizes: [Siz
   }
 }
 
+// Returns the sizes and groups in the formulas, and then in those that gave the sizes, and so on.
+fn Attempt.names_behind(self, formulas: [Formula]) -> (Set<Size>, Set<Size>) {
+  var sizes = Set<Size>(), groups = Set<Size>(), queue = Deque<Formula>()
+  for formula in formulas { queue.push_back(formula) }
+  while queue.pop_front() is some(formula) {
+    groups.extend(formula.groups())
+    for size in formula.sizes() {
+      if sizes.add(size) and @draft.sources[size] is some(source) {
+        queue.push_back(@plan.equations[source].formula)
+      }
+    }
+  }
+
+  (sizes, groups)
+}
+
 fn with_value(formula: Formula, value: Int) -> Text {
-  if formula.nodes.size == 1 { formula.text } else { "{formula.text}, which is {value}" }
+  if formula.nodes is [:number(_) | :size(_)] {
+    formula.text
+  } else {
+    "{formula.text}, which is {value}"
+  }
 }
 
 fn describe_fault(formula: Formula, fault: Fault) -> (Cause, Text) {

@@ -2,9 +2,9 @@
 
 pub type Operator = add | subtract | multiply | divide
 
-// A size is known by its position in the signature's list of names. An operation's operands are
-// the positions of earlier nodes.
-pub type Node = number(Int) | size(Size) | operation(Operator, Size, Size)
+// A size or a group is known by its position in the signature's names for those. `product`
+// multiplies a group's lengths. An operation's operands are the positions of earlier nodes.
+pub type Node = number(Int) | size(Size) | product(Size) | operation(Operator, Size, Size)
 
 // The nodes are in postfix order, so the last is the whole formula. With a flat tree, nothing
 // recurses, and no formula is too deep for the caller's stack.
@@ -33,6 +33,18 @@ pub fn Formula.sizes(self) -> List<Size> {
   sizes.keys()
 }
 
+// Returns the groups whose products the formula has.
+pub fn Formula.groups(self) -> List<Size> {
+  @nodes.filter_map(node => if node is :product(group) { group } else { none })
+}
+
+spec fn exact_product(lengths: [Whole]) -> Int {
+  claim result >= 0
+
+  last = lengths.last() else return 1
+  exact_product(lengths[..lengths.size - 1]) * last
+}
+
 // An operation on unbounded integers. A division only has a result if it comes out even.
 spec fn exact_result(operator: Operator, left: Int, right: Int) -> Int? {
   match operator {
@@ -50,6 +62,7 @@ spec fn exact_node(nodes: [Node], at: Int, bindings: Bindings) -> Int? {
   match try nodes.get(at) {
     :number(number) => number
     :size(size) => try bindings.sizes.get(size)
+    :product(group) => exact_product(try bindings.groups.get(group))
     :operation(operator, left, right) => {
       if left >= at or right >= at { return none }
       exact_result(
@@ -94,6 +107,24 @@ pub fn Operator.apply(self, left: Int, right: Int) -> Int fails Fault {
   }
 }
 
+pub fn product_of(lengths: [Whole]) -> Int fails Fault {
+  claim succeeds == (exact_product(lengths) <= Int.max_value())
+  claim if succeeds { result == exact_product(lengths) }
+
+  // An overflow isn't final, since a later length may be zero.
+  var product: Int? = 1
+  for at, length in lengths {
+    invariant match product {
+      some(number) => number == exact_product(lengths[..at])
+      none => exact_product(lengths[..at]) > Int.max_value()
+    }
+
+    product = if length == 0 { 0 } else { product?.checked_mul(length) }
+  }
+
+  product else fail :overflow
+}
+
 pub fn Formula.evaluate(self, bindings: Bindings) -> Int fails Fault {
   claim succeeds == @is_computable(bindings)
   claim if succeeds { @exact_value(bindings) == result }
@@ -110,6 +141,7 @@ pub fn Formula.evaluate(self, bindings: Bindings) -> Int fails Fault {
     value = match node {
       :number(number) => number
       :size(size) => bindings.sizes[size]
+      :product(group) => product_of(bindings.groups[group])
       :operation(operator, left, right) => operator.apply(values[left], values[right])
     }
 

@@ -1,7 +1,7 @@
 // Finds the value of a formula's one unknown size that gives the formula a certain value. The size
 // may appear anywhere and any number of times, as in `h*d + 2*g*d` or `n * (n + 1) / 2`.
 
-import ./formula { Bindings, Fault, Formula, Operator, Whole }
+import ./formula { Bindings, Fault, Formula, Operator, Whole, product_of }
 import ./polynomial { Polynomial }
 
 pub type Inverse =
@@ -64,6 +64,7 @@ fn as_fraction(formula: Formula, unknown: Size, bindings: Bindings) -> Fraction 
       :number(number) => :constant(number)
       :size(size) if size == unknown => :varying(whole(Polynomial.of([0, 1])))
       :size(size) => :constant(bindings.sizes[size])
+      :product(group) => :constant(product_of(bindings.groups[group]))
       :operation(operator, _, _) => {
         right = pop_term(edit terms)
         combine(operator, pop_term(edit terms), right)

@@ -10,6 +10,7 @@ const name_bytes = ascii_set_where(byte => byte.is_letter() or byte.is_digit() o
 pub fn parse(text: Str) -> Signature fails ParseError {
   var parser = Parser { scanner: scan.new(text) }
   inputs = parser.inputs()
+  parser.check_groups(inputs)
   outputs = if parser.scanner.eat_token("->") { parser.outputs() } else { [] }
   if parser.scanner.skip_to_token() is not none {
     fail parser.scanner.error(if outputs.is_empty() { "expected , or ->" } else { "expected ," })
@@ -22,6 +23,8 @@ type Parser {
   scanner: scan.Scanner,
   sizes: Map<Text, Size> = Map(),
   groups: Map<Text, Size> = Map(),
+  // Where each group is first named.
+  group_offsets: List<Size> = [],
   // Outputs can only use the names that the inputs brought in.
   is_in_outputs: Bool = false,
 }
@@ -41,6 +44,15 @@ fn Parser.inputs(edit self) -> List<Input> {
     }
 
     if not @scanner.eat_token(",") { return inputs }
+  }
+}
+
+// A product doesn't say what a group's lengths are, so some input has to have the group itself.
+fn Parser.check_groups(self, inputs: [Input]) {
+  for name, group in @groups {
+    if not inputs.any(input => input.variadic?.group == group) {
+      fail @scanner.error_at(@group_offsets[group], "no input has a group named {name}")
+    }
   }
 }
 
@@ -145,7 +157,11 @@ fn Parser.operand(edit self) -> Node {
   }
 
   name = @name("a name or a number")
-  :size(@size_named(name, start))
+  if name != "prod" or not @scanner.eat_token("(") { return :size(@size_named(name, start)) }
+
+  group = @group()
+  @scanner.expect_token(")")
+  :product(group)
 }
 
 fn Parser.size_named(edit self, name: Str, start: Size) -> Size {
@@ -177,6 +193,7 @@ fn Parser.group(edit self) -> Size {
 
   group = @groups.size
   @groups[name] = group
+  @group_offsets.push(start)
   group
 }
 

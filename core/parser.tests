@@ -60,6 +60,8 @@ test error_in {
   "x: [...] -> y: [...]"     => "1:17: expected a name or a number"
   "x: [#_]"                  => "1:6: expected a name or a number"
   "x: [n] -> y: [#n]"        => "1:15: expected a name or a number"
+  "x: [prod(a)]"             => "1:10: no input has a group named a"
+  "x: [a, prod(a)]"          => "1:13: a is a size, and not a group"
   "x: [n] -> y: [n] -> z"    => "1:18: expected ,"
 }
 

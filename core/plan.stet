@@ -124,3 +124,8 @@ pub fn Equation.place(self, signature: Signature) -> Text {
     :size => "argument {input.name}"
   }
 }
+
+// Names the inputs that a group comes from, as in "x and y".
+pub fn Plan.place_of_group(self, group: Size, signature: Signature) -> Text {
+  @group_sources[group].map(source => signature.inputs[source].name).join(" and ")
+}

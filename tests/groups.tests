@@ -38,3 +38,19 @@ test "errors around a group say which axis they mean" {
   expect refusal("x: [*b, n] -> y: [*b, n - 5]", "[2, 2, 4]")
     == "negative [0]: output y axis 2 must be n - 5, which is -1 (n = 4 from x axis -1)"
 }
+
+test "prod multiplies a group's lengths" {
+  flatten = "x: [*batch, d] -> y: [prod(batch), d]"
+  expect solve(flatten, "[2, 3, 7]").outputs == [[6, 7]]
+  expect solve(flatten, "[7]").outputs == [[1, 7]]
+  expect solve("flat: [prod(b) * d], x: [*b] -> y: [*b, d]", "[42] [2, 3]").outputs == [[2, 3, 7]]
+  expect solve("x: [prod] -> y: [prod * 2]", "[4]").outputs == [[8]]
+  expect refusal("x: [*b], flat: [prod(b)]", "[2, 3] [5]")
+    == "disagreement [0, 1]: flat axis 0 is 5, but must be prod(b), which is 6 (*b = [2, 3] from x)"
+}
+
+test "a product only overflows if its value does" {
+  huge = 1 << 32
+  expect solve("x: [*b] -> y: [prod(b)]", "[{huge}, {huge}, 0]").outputs == [[0]]
+  expect refusal("x: [*b] -> y: [prod(b)]", "[{huge}, {huge}, 1]").starts_with("overflow [0]:")
+}
