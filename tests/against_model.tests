@@ -1,0 +1,186 @@
+// Compares the library with the model on random signatures and calls.
+
+import random { Rng }
+import shapes { Argument, Contract, Solution }
+import ./model { Call, Expr, Input, Part, Use, World }
+
+// What a random signature may mention.
+type Vocabulary { names: List<Size>, has_group: Bool }
+
+fn random_expr(edit rng: Rng, words: Vocabulary, depth: Int) -> Expr {
+  if depth > 0 and rng.below(3) > 0 {
+    sign = ['+', '-', '*', '*', '/'][rng.below(5)]
+    left = random_expr(edit rng, words, depth - 1)
+    return :binary(sign, left, random_expr(edit rng, words, depth - 1))
+  }
+
+  if words.has_group and rng.below(8) == 0 { return :product }
+  if rng.below(4) > 0 and rng.choice(words.names) is some(name) { return :name(name) }
+  :number(rng.below(4))
+}
+
+// Returns an input that usually fits the world.
+fn random_input(edit rng: Rng, words: Vocabulary, world: World, has_group: Bool) -> Input {
+  var parts = List<Part>(), runs = List<List<Int>>()
+  for _ in 0..rng.below(4) {
+    expr = random_expr(edit rng, words, rng.below(3))
+    may_stretch = rng.below(4) == 0
+    if expr.value(world) is some(value) and value >= 0 {
+      parts.push(:length(expr, may_stretch))
+      runs.push([if may_stretch and rng.below(2) == 0 { 1 } else { value }])
+    } else {
+      parts.push(if rng.below(4) == 0 { :length(expr, may_stretch) } else { :any_length })
+      runs.push([rng.below(3)])
+    }
+  }
+
+  if has_group or rng.below(8) == 0 {
+    may_stretch = rng.below(3) > 0
+    var run = copy world.group
+    if may_stretch {
+      run = run[rng.below(run.size + 1)..].map(length => if rng.below(3) == 0 { 1 } else { length })
+    }
+
+    at = rng.below(parts.size + 1)
+    parts.insert(at, if has_group { :group(may_stretch) } else { :dots })
+    runs.insert(at, run)
+  }
+
+  Input { parts, lengths: runs.flat_map(run => run) }
+}
+
+fn random_call(edit rng: Rng) -> Call {
+  world = World {
+    sizes: [rng.below(5), rng.below(5), rng.below(5)],
+    group: List.filled_by(rng.below(3), _ => rng.below(4)),
+  }
+
+  var words = Vocabulary { names: [0, 1, 2], has_group: rng.below(2) == 0 }, inputs = List<Input>()
+  for at in 0..1 + rng.below(4) {
+    has_group = words.has_group and (at == 0 or rng.below(2) == 0)
+    inputs.push(random_input(edit rng, words, world, has_group))
+  }
+
+  if rng.below(3) == 0 {
+    inputs.push(Input {
+      parts: [:length(:name(0), false)],
+      lengths: [world.sizes[0]],
+      is_size: true,
+    })
+  }
+
+  // Some calls get a wrong length.
+  edit lengths = inputs[rng.below(inputs.size)].lengths
+  if rng.below(2) == 0 and not lengths.is_empty() {
+    lengths[rng.below(lengths.size)] = rng.below(5)
+  }
+
+  words.names.retain(name => {
+    inputs.any(input => input.parts.any(part => part is :length(expr, _) and expr.has(name)))
+  })
+
+  Call { inputs, output: random_expr(edit rng, words, 1) }
+}
+
+fn arguments_of(call: Call) -> List<Argument> {
+  var arguments = List<Argument>()
+  for input in call.inputs {
+    arguments.push(if input.is_size { :size(input.lengths[0]) } else { :shape(input.lengths) })
+  }
+
+  arguments
+}
+
+// Returns what the library gets wrong in a call, or else how the call ended.
+fn verdict(call: Call) -> Text {
+  var uses = List<Use>()
+  for at in 0..call.inputs.size {
+    uses.append(call.uses_in(at) else panic("a random input has the right rank"))
+  }
+
+  everyone = List.filled_by(call.inputs.size, at => Size(at))
+  worlds = model.worlds_that_fit(uses, everyone)
+  is_solvable = worlds.any(world => model.is_fixed_one_at_a_time(uses, world))
+  contract = shapes.compile(call.signature()) catch error {
+    if is_solvable or not error.message.starts_with("can't solve") { return "WRONG: {error}" }
+    return "not compiled"
+  }
+
+  solution = contract.solve(arguments_of(call)) catch mismatch {
+    for problem in mismatch.problems {
+      if problem.cause is :undetermined {
+        if is_solvable { return "WRONG: it's determined, but {mismatch}" }
+        continue
+      }
+
+      var left = model.worlds_that_fit(uses, problem.arguments)
+      if problem.message.starts_with("output") {
+        left.retain(world => call.output_shape(world) is not none)
+      }
+
+      if not left.is_empty() {
+        return "WRONG: {problem.arguments} can fit, but {problem.message}"
+      }
+    }
+
+    return "{mismatch.problems[0].cause}"
+  }
+
+  found = world_of(contract, solution)
+  if not uses.all(each => each.fits(found)) { return "WRONG: the inputs don't fit" }
+  if not model.stretches_no_further(uses, everyone, found) { return "WRONG: it stretched too far" }
+  if worlds.any(world => world != found) { return "WRONG: it guessed" }
+  if call.output_shape(found) != solution.outputs[0] { return "WRONG: the output differs" }
+  "accepted"
+}
+
+fn world_of(contract: Contract, solution: Solution) -> World {
+  var world = World { sizes: [0, 0, 0], group: solution.groups.flat_map(group => group) }
+  for at, name in contract.size_names() {
+    world.sizes[model.names.find(name) else panic("the model has that name")] = solution.sizes[at]
+  }
+
+  world
+}
+
+fn checked_verdict(seed: u64) -> Text {
+  var rng = random.new(seed)
+  call = random_call(edit rng)
+  result = verdict(call)
+  if result.starts_with("WRONG") {
+    panic("{call.signature()} with {call.inputs.map(input => input.lengths)}: {result}")
+  }
+
+  result
+}
+
+test "a random call ends as the model says" (seed: u64) { _ = checked_verdict(seed) }
+
+test "the random calls end in every way that small numbers can" {
+  set_time_limit(120s)
+  var counts = Map<Text, Int>()
+  for seed in 0..10_000 { counts.increment(checked_verdict(u64(seed))) }
+
+  expect counts.size == 8 and counts.all((_, count) => count >= 20)
+  expect (counts.get("accepted") else 0) >= 3_000
+}
+
+// The model can't search this far, so this only shows that there's an answer or an explanation.
+test "lengths of any size never cause a panic" (seed: u64, extremes: [Int; 4], rank_change: Int) {
+  var rng = random.new(seed)
+  var call = random_call(edit rng)
+  for edit input in call.inputs {
+    for edit length in input.lengths {
+      if rng.below(2) == 0 { length = extremes[rng.below(4)] }
+    }
+  }
+
+  if rank_change == 1 { call.inputs[0].lengths.push(1) }
+  if rank_change == 2 { _ = call.inputs[0].lengths.pop() }
+
+  contract = shapes.compile(call.signature()) catch _ { return }
+  _ = contract.solve(arguments_of(call)) catch mismatch {
+    expect not mismatch.problems.is_empty()
+    return
+  }
+}
