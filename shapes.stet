@@ -7,6 +7,7 @@ import ./core/conformance { arguments_fit, output_shape }
 import ./core/draft { Draft }
 import ./core/explain { Attempt, admission_problems }
 import ./core/formula
+import ./core/meaning
 import ./core/parser
 import ./core/plan { Plan }
 import ./core/problem
@@ -81,6 +82,23 @@ pub type Cause = problem.Cause
 
 // Solves for the sizes, given an argument for each input, in the signature's order.
 export fn Contract.solve(self, arguments: [Argument]) -> Solution fails Mismatch {
+  claim if succeeds {
+    bindings = formula.Bindings { sizes: result.sizes, groups: result.groups }
+    meaning.call_matches(@signature.inputs, arguments, bindings)
+      and meaning.outputs_match(@signature.outputs, result.outputs, bindings)
+  }
+
+  // Swapped dimensions never get through: each that's a plain name has that name's one value.
+  claim if succeeds {
+    every at, input in @signature.inputs {
+      every position, axis in input.axes {
+        if not axis.may_stretch and axis.formula?.nodes is some([:size(size)]) {
+          input.length_of(position, arguments[at]) == result.sizes[size]
+        }
+      }
+    }
+  }
+
   problems = admission_problems(@signature.inputs, arguments)
   if not problems.is_empty() { fail Mismatch.of(problems) }
 

@@ -2,9 +2,12 @@
 // value, and works out the outputs' shapes.
 
 import ./formula { Bindings, Whole }
+import ./meaning
 import ./signature { Argument, Axis, Input, Output }
 
 pub fn arguments_fit(inputs: [Input], arguments: [Argument], bindings: Bindings) -> Bool {
+  claim result == meaning.call_matches(inputs, arguments, bindings)
+
   if arguments.size != inputs.size { return false }
   for at, input in inputs {
     if not argument_fits(input, arguments[at], bindings) { return false }
@@ -14,8 +17,14 @@ pub fn arguments_fit(inputs: [Input], arguments: [Argument], bindings: Bindings)
 }
 
 fn argument_fits(input: Input, argument: Argument, bindings: Bindings) -> Bool {
+  claim result == meaning.argument_matches(input, argument, bindings)
+
   if not input.admits(argument) { return false }
   for at, axis in input.axes {
+    invariant every done in 0..at {
+      meaning.axis_matches(input.axes[done], input.length_of(done, argument), bindings)
+    }
+
     if not axis_fits(axis, input.length_of(at, argument), bindings) { return false }
   }
 
@@ -24,6 +33,12 @@ fn argument_fits(input: Input, argument: Argument, bindings: Bindings) -> Bool {
 
 // The input has to admit the argument.
 pub fn group_fits(input: Input, argument: Argument, bindings: Bindings) -> Bool {
+  claim if input.admits(argument) {
+    result
+      == (input.variadic is not some(part)
+        or meaning.run_matches(part, input.variadic_lengths(argument), bindings))
+  }
+
   variadic = input.variadic else return true
   group = bindings.groups[variadic.group else return true]
   lengths = input.variadic_lengths(argument)
@@ -38,6 +53,8 @@ pub fn group_fits(input: Input, argument: Argument, bindings: Bindings) -> Bool 
 }
 
 pub fn axis_fits(axis: Axis, length: Int, bindings: Bindings) -> Bool {
+  claim if length >= 0 { result == meaning.axis_matches(axis, length, bindings) }
+
   formula = axis.formula else return true
   value = formula.evaluate(bindings) catch _ { return false }
   value == length or (axis.may_stretch and length == 1 and value >= 0)
@@ -45,8 +62,12 @@ pub fn axis_fits(axis: Axis, length: Int, bindings: Bindings) -> Bool {
 
 // Returns none if a dimension has no value or is negative.
 pub fn output_shape(output: Output, bindings: Bindings) -> List<Whole>? {
+  claim if result is some(shape) { meaning.shape_from(output.parts, bindings) == shape }
+
   var shape = List<Whole>()
-  for part in output.parts {
+  for at, part in output.parts {
+    invariant meaning.shape_from(output.parts[..at], bindings) == shape
+
     match part {
       :group(group) => shape.extend(bindings.groups[group])
       :length(formula) => {

@@ -16,6 +16,7 @@ pub data Variadic { axes_before: Size, group: Size?, may_stretch: Bool }
 
 // A size that's passed by itself has one axis, whose formula is its name.
 pub data Input { name: Text, kind: ArgumentKind, axes: List<Axis>, variadic: Variadic? = none }
+  where if variadic is some(part) { kind is :array and part.axes_before <= axes.size }
 
 pub type OutputPart = length(Formula) | group(Size)
 
@@ -47,14 +48,20 @@ pub fn Argument.length(self, axis: Size) -> Int {
 // Whether the argument has the right kind and rank, and no negative length. No size is needed to
 // tell, and the solver relies on it.
 pub fn Input.admits(self, argument: Argument) -> Bool {
+  claim result == match argument {
+    :size(size) => @kind is :size and @axes.size == 1 and size >= 0
+    :shape(lengths) => @kind is :array
+      and (lengths.size == @axes.size or (lengths.size > @axes.size and @variadic is not none))
+      and every length in lengths { length >= 0 }
+  }
+
   if (argument is :shape(_)) != (@kind is :array) { return false }
   if argument.rank() < @axes.size { return false }
   if argument.rank() > @axes.size and @variadic is none { return false }
-  for axis in 0..argument.rank() {
-    if argument.length(axis) < 0 { return false }
+  match argument {
+    :shape(lengths) => lengths.all(length => length >= 0)
+    :size(size) => size >= 0
   }
-
-  true
 }
 
 // Whether an axis comes after the variadic part, and so is counted from the end of a shape.
