@@ -14,3 +14,7 @@ build() {
 
 build tests -O1
 dist/tests
+
+build demo -O1
+dist/demo > dist/demo.printed
+diff hosts/cpp/demo.expected dist/demo.printed

@@ -99,6 +99,18 @@ static void a_bad_signature_throws() {
   EXPECT(error("x: [\xff]") == "the signature isn't valid UTF-8");
 }
 
+static void depth_and_rank_have_no_limit() {
+  const std::size_t count = 200000;
+  std::string formula;
+  for (std::size_t level = 0; level < count; ++level) formula += "(n + ";
+  formula += "0" + std::string(count, ')');
+
+  Shape shape(count, 1);
+  shape.push_back(3 * count);
+  auto solution = Contract("x: [*b, " + formula + "] -> y: [n, *b]").solve({shape});
+  EXPECT(solution.size("n") == 3 && solution.output("y").size() == count + 1);
+}
+
 static void threads_share_a_contract() {
   const Contract contract("x: [h*d], h -> y: [d]");
   std::atomic<int> right_answers{0};
@@ -124,6 +136,7 @@ int main() {
   a_mismatch_names_the_arguments();
   every_cause_arrives();
   a_bad_signature_throws();
+  depth_and_rank_have_no_limit();
   threads_share_a_contract();
   std::cout << "The C++ tests passed.\n";
 }
