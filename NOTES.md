@@ -16,9 +16,23 @@
    and output, and every input has the shape that the signature gives it.
 2. **Arithmetic is exact.** A division with a remainder, or a number too large for 64 bits, is an
    error. Nothing is rounded or wrapped.
-3. **Nothing is guessed.** If two sets of sizes would both fit my inputs, the call is refused.
+3. **Nothing is guessed.** If two sets of sizes would both fit my inputs, the call is refused. (A name
+   that may stretch everywhere has one meaning, which is the broadcast of its lengths.)
 4. **A 1 stretches only where I permitted it,** and no other number ever does.
 5. **Good shapes aren't refused.** If my inputs fit, and fix the sizes one at a time, I get them.
 6. **The blame is right.** The arguments that an error names can't fit together, whatever the others
    are.
 7. **Bad input doesn't crash my program.** Any text and any shapes give an answer or an error.
+
+## Other rules that a user would notice
+- A refused call reports every problem of the first kind that it has, out of: the arguments' number;
+  their kinds, ranks and signs; lengths that don't fit; sizes left open; and outputs.
+- Blame includes every argument that a size was worked out from, and doesn't say which one is wrong.
+- Messages count axes from 0, and those after a group or `...` from the end, so -1 is the last.
+- A step of a formula may be negative, as in `h - k + 2*p`, but a dimension may not.
+- A 1 may stretch to 0, as in NumPy. The formula that it stretches to still has to give a length.
+- If a dimension allows several values for a size, another dimension has to fix it by itself. The
+  two aren't intersected. A value that would overflow still counts as one of the several.
+- A size that only a remainder pins down, as in `0 * (1 / n)`, counts as undetermined.
+- Names have ASCII letters, digits and `_`, and don't begin with a digit. A size and a group can't
+  share one. Every input and output needs a name, and a signature needs at least one input.
