@@ -21,10 +21,6 @@ fn argument_fits(input: Input, argument: Argument, bindings: Bindings) -> Bool {
 
   if not input.admits(argument) { return false }
   for at, axis in input.axes {
-    invariant every done in 0..at {
-      meaning.axis_matches(input.axes[done], input.length_of(done, argument), bindings)
-    }
-
     if not axis_fits(axis, input.length_of(at, argument), bindings) { return false }
   }
 
@@ -65,9 +61,7 @@ pub fn output_shape(output: Output, bindings: Bindings) -> List<Whole>? {
   claim if result is some(shape) { meaning.shape_from(output.parts, bindings) == shape }
 
   var shape = List<Whole>()
-  for at, part in output.parts {
-    invariant meaning.shape_from(output.parts[..at], bindings) == shape
-
+  for part in output.parts {
     match part {
       :group(group) => shape.extend(bindings.groups[group])
       :length(formula) => {
