@@ -8,6 +8,11 @@
 - **What is a size whose dimensions all may stretch, and are all 1?** We say 1, as NumPy does, since
   nothing asks them to stretch. But if the inputs also use the name in a formula, a 1 that may stretch
   says nothing about it, and the call is refused unless another dimension fixes it.
+- **What is a group that may stretch everywhere, if an input has its product?** In
+  `mask: [#*b], flat: [prod(b) * d]`, the shapes [1, 5] and [60] fit b = [1, 5] and b = [3, 5]. Even
+  a mask with no 1 could stretch to more dimensions, so no call determines b, and we refuse the
+  signature when it's compiled. The other reading is that b is the broadcast anyway, which would make
+  d a guess.
 - **Does overflow cover an array's number of elements?** We say no. It covers every number that a
   signature asks for, and the caller keeps the arrays.
 
@@ -17,7 +22,7 @@
 2. **Arithmetic is exact.** A division with a remainder, or a number too large for 64 bits, is an
    error. Nothing is rounded or wrapped.
 3. **Nothing is guessed.** If two sets of sizes would both fit my inputs, the call is refused. (A name
-   that may stretch everywhere has one meaning, which is the broadcast of its lengths.)
+   that the inputs only have as `#n` or `#*b` has one meaning, which is the broadcast of its lengths.)
 4. **A 1 stretches only where I permitted it,** and no other number ever does.
 5. **Good shapes aren't refused.** If my inputs fit, and fix the sizes one at a time, I get them.
 6. **The blame is right.** The arguments that an error names can't fit together, whatever the others

@@ -66,7 +66,8 @@ alone, doesn't compile: make one of those sizes an input.
 **Nothing is guessed.** `x: [a * b], a` refuses a call where `a` is 0, since `b` could be anything. A
 1 under `#` doesn't determine a size either. The exception is a name that the inputs only have as a
 plain `#n`, or a group that they only have as `#*batch`. That's the broadcast of its dimensions, so
-it's 1 where they all are.
+it's 1 where they all are. If an input has `prod(batch)`, some input needs `*batch` without `#`, or
+the signature doesn't compile: no call could say how many dimensions the group has.
 
 ## What's proved, and what's tested
 

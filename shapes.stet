@@ -9,7 +9,7 @@ import ./core/explain { Attempt, admission_problems }
 import ./core/formula
 import ./core/meaning
 import ./core/parser
-import ./core/plan { Plan }
+import ./core/plan { Plan, Unsolvable }
 import ./core/problem
 import ./core/signature { Signature }
 
@@ -33,13 +33,23 @@ export fn compile(text: [u8]) -> Contract fails SignatureError {
   }
 
   plan = Plan.new(signature) catch unsolvable {
-    names = unsolvable.sizes.map(size => signature.size_names[size]).join(", ")
-    fail SignatureError {
-      message: "can't solve for {names}: each size needs a dimension where it's the only unknown",
-    }
+    fail SignatureError { message: describe_unsolvable(unsolvable, signature) }
   }
 
   Contract { signature, plan }
+}
+
+fn describe_unsolvable(unsolvable: Unsolvable, signature: Signature) -> Text {
+  match unsolvable {
+    :sizes(sizes) => {
+      names = sizes.map(size => signature.size_names[size]).join(", ")
+      "can't solve for {names}: each size needs a dimension where it's the only unknown"
+    }
+    :group(group) => {
+      name = signature.group_names[group]
+      "can't solve for *{name}: an input has prod({name}), so one needs *{name} without #"
+    }
+  }
 }
 
 // Returns the names of the sizes, in the order of their first use.

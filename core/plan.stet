@@ -25,12 +25,24 @@ pub data Plan {
   is_broadcast: List<Bool>,
 }
 
-// The sizes that no order of steps reaches.
-pub data Unsolvable { sizes: List<Size> }
+pub type Unsolvable =
+  // No order of steps reaches these sizes.
+  | sizes(List<Size>)
+  // This group may stretch everywhere, but an input has its product, so it isn't just a broadcast.
+  // No call could determine it, since it would fit as well with a 1 put in front of it.
+  | group(Size)
 
 pub fn Plan.new(signature: Signature) -> Plan fails Unsolvable {
   group_sources = List.filled_by(signature.group_names.size, group => sources_of(group, signature))
   equations = equations_of(signature)
+  for equation in equations {
+    for group in equation.formula.groups() {
+      if group_sources[group].all(at => signature.inputs[at].variadic?.may_stretch == true) {
+        fail :group(group)
+      }
+    }
+  }
+
   var is_broadcast = List.filled(signature.size_names.size, true)
   for equation in equations {
     if equation.may_stretch and equation.formula.bare_size() is not none { continue }
@@ -58,7 +70,7 @@ pub fn Plan.new(signature: Signature) -> Plan fails Unsolvable {
     if not known { sizes.push(size) }
   }
 
-  fail Unsolvable { sizes }
+  fail :sizes(sizes)
 }
 
 // Returns the size that the equation can be solved for, which it has if just one is unknown.

@@ -34,6 +34,14 @@ pub fn Expr.has(self, name: Size) -> Bool {
   }
 }
 
+fn Expr.has_product(self) -> Bool {
+  match self {
+    :product => true
+    :binary(_, left, right) => left.has_product() or right.has_product()
+    :number(_) | :name(_) => false
+  }
+}
+
 pub fn Expr.value(self, world: World) -> Int? {
   match self {
     :number(number) => number
@@ -128,6 +136,13 @@ pub fn broadcast_uses(uses: [Use], name: Size) -> List<Use>? {
   if found.all(each => each.part == :length(:name(name), true)) { found } else { none }
 }
 
+// Whether the inputs only have the group as `#*g`.
+fn is_group_broadcast(uses: [Use]) -> Bool {
+  not uses.any(each => {
+    each.part is :group(false) or (each.part is :length(expr, _) and expr.has_product())
+  })
+}
+
 // Whether no broadcast is any larger than its uses make it. One that an input outside `chosen` has
 // a say in may be anything.
 pub fn stretches_no_further(uses: [Use], chosen: [Size], world: World) -> Bool {
@@ -137,6 +152,7 @@ pub fn stretches_no_further(uses: [Use], chosen: [Size], world: World) -> Bool {
     if size != 1 and not found.any(each => each.lengths[0] == size) { return false }
   }
 
+  if not is_group_broadcast(uses) { return true }
   found = uses.filter(each => each.part is :group(_))
   if found.is_empty() or not found.all(each => chosen.has(each.input)) { return true }
   for back in 0..world.group.size {
@@ -180,6 +196,11 @@ pub fn mentions(uses: [Use], name: Size) -> Bool {
 
 // Whether the sizes can be found one at a time, each from one length, given a world that fits.
 pub fn is_fixed_one_at_a_time(uses: [Use], world: World) -> Bool {
+  // If a group fits and may stretch everywhere, it still fits with a 1 put in front of it.
+  if not is_group_broadcast(uses) and not uses.any(each => each.part is :group(false)) {
+    return false
+  }
+
   var open = [0, 1, 2].filter(name => broadcast_uses(uses, name) is none)
   while open.find_where(name => uses.any(each => fixes(each, name, open, world))) is some(at) {
     _ = open.remove(at)

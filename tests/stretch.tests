@@ -53,3 +53,18 @@ test "a group that can't stretch isn't widened by one that can" {
   expect refusal(signature, "[1, 3] [3]")
     == "disagreement [0, 1]: bias has [1, 3] for *all, but x has [3]"
 }
+
+test "a group that may stretch everywhere isn't taken for one that an input's product needs" {
+  // With [1, 5] and [60], b = [1, 5] and d = 12 would fit, but so would b = [3, 5] and d = 4.
+  message = "can't solve for *b: an input has prod(b), so one needs *b without #"
+  expect shapes.compile("mask: [#*b], flat: [prod(b) * d]") fails error and error.message == message
+
+  // With [3, 5], [5] and [15], b could be [3, 5] or [1, 3, 5].
+  expect shapes.compile("x: [#*b], y: [#*b], z: [*a, prod(a), #prod(b)]") fails other
+    and other.message == message
+}
+
+test "a product can be of a group that one input fixes, or of a broadcast in an output" {
+  expect solve("mask: [#*b], flat: [prod(b) * d], x: [*b]", "[1, 5] [60] [3, 5]").sizes == [4]
+  expect solve("x: [#*b], y: [#*b] -> flat: [prod(b)]", "[1, 5] [3, 1]").outputs == [[15]]
+}
