@@ -1,3 +1,4 @@
+import random { Rng }
 import ./formula { Bindings }
 
 fn value_of(formula: Str) -> Int {
@@ -30,6 +31,92 @@ test value_of {
   "a / b * 2"         => 8
   "b - a + 10"        => 1
   "((a)) * (1+(b*b))" => 120
+}
+
+// A formula's text, and the tree that it stands for, in postfix form. Its tightness is 1 for a sum
+// or a difference, 2 for a product or a quotient, and 3 for anything else.
+data Written { text: Text, postfix: Text, tightness: Int = 3 }
+
+const signs: [(Str, Int); 4] = [("+", 1), ("-", 1), ("*", 2), ("/", 2)]
+
+fn Written.within(self, tightness: Int) -> Text {
+  if @tightness < tightness { "({@text})" } else { @text }
+}
+
+// Writes an operation with only the parentheses that it needs.
+fn operation(left: Written, sign: (Str, Int), right: Written) -> Written {
+  (symbol, tightness) = sign
+  Written {
+    text: "{left.within(tightness)}{symbol}{right.within(tightness + 1)}",
+    postfix: "{left.postfix} {right.postfix} {symbol}",
+    tightness,
+  }
+}
+
+// Returns the tree that's read from a formula's text, by following its nodes' operands.
+fn postfix_of(text: Str) -> Text {
+  signature = parse("x: [*g, {text}]")
+  formula = signature.inputs[0].axes[0].formula else panic("it's a formula")
+  var trees = List<Text>()
+  for node in formula.nodes {
+    trees.push(match node {
+      :number(number) => "{number}"
+      :size(size) => signature.size_names[size]
+      :product(group) => "*{signature.group_names[group]}"
+      :operation(:add, left, right) => "{trees[left]} {trees[right]} +"
+      :operation(:subtract, left, right) => "{trees[left]} {trees[right]} -"
+      :operation(:multiply, left, right) => "{trees[left]} {trees[right]} *"
+      :operation(:divide, left, right) => "{trees[left]} {trees[right]} /"
+    })
+  }
+
+  trees[trees.size - 1]
+}
+
+// Returns every tree whose leaves are the numbers from `first` to `last`, in order.
+fn every_tree(first: Int, last: Int) -> List<Written> {
+  if first == last { return [Written { text: "{first}", postfix: "{first}" }] }
+
+  var trees = List<Written>()
+  for split in first..last {
+    for left in every_tree(first, split) {
+      for right in every_tree(split + 1, last) {
+        for sign in signs { trees.push(operation(left, sign, right)) }
+      }
+    }
+  }
+
+  trees
+}
+
+test "every tree of up to four operations is read back from its shortest text" {
+  trees = [0, 1, 2, 3, 4].flat_map(operations => every_tree(0, operations))
+  expect trees.size == 1 + 4 + 2 * 16 + 5 * 64 + 14 * 256
+  for tree in trees { expect postfix_of(tree.text) == tree.postfix }
+}
+
+fn random_blank(edit rng: Rng) -> Text { ["", "", " ", "\n\t"][rng.below(4)] }
+
+fn random_tree(edit rng: Rng, depth: Int) -> Written {
+  (leaf, postfix) = [("a", "a"), ("b_2", "b_2"), ("17", "17"), ("prod ( g )", "*g")][rng.below(4)]
+  var tree = Written { text: leaf, postfix }
+  if depth > 0 and rng.below(5) > 0 {
+    left = random_tree(edit rng, depth - 1)
+    tree = operation(left, signs[rng.below(4)], random_tree(edit rng, depth - 1))
+  }
+
+  while rng.below(4) == 0 {
+    tree = Written { text: "({tree.text})", postfix: tree.postfix }
+  }
+
+  tree.text = "{random_blank(edit rng)}{tree.text}{random_blank(edit rng)}"
+  tree
+}
+
+test "a deep tree is read back, whatever blanks and spare parentheses it has" (seed: u64) {
+  var rng = random.new(seed)
+  tree = random_tree(edit rng, 6)
+  expect postfix_of(tree.text) == tree.postfix
 }
 
 test "a formula can be of any depth" {

@@ -17,12 +17,26 @@ pub data Call { inputs: List<Input>, output: Expr }
 // A value for every name.
 pub data World { sizes: [Int; 3], group: List<Int> }
 
+// Writes only the parentheses that are needed.
 pub fn Expr.text(self) -> Text {
   match self {
     :number(number) => "{number}"
     :name(name) => names[name]
     :product => "prod(g)"
-    :binary(sign, left, right) => "({left.text()} {sign} {right.text()})"
+    :binary(sign, left, right) =>
+      "{left.text_within(@tightness())} {sign} {right.text_within(@tightness() + 1)}"
+  }
+}
+
+fn Expr.text_within(self, tightness: Int) -> Text {
+  if @tightness() < tightness { "({@text()})" } else { @text() }
+}
+
+fn Expr.tightness(self) -> Int {
+  match self {
+    :binary('+' | '-', _, _) => 1
+    :binary(_, _, _) => 2
+    else => 3
   }
 }
 
