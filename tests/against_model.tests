@@ -5,7 +5,7 @@ import shapes { Argument, Contract, Solution }
 import ./model { Call, Expr, Input, Part, Use, World }
 
 // What a random signature may mention.
-type Vocabulary { names: List<Size>, has_group: Bool }
+type Vocabulary { names: List<Size>, group_count: Size }
 
 fn random_expr(edit rng: Rng, words: Vocabulary, depth: Int) -> Expr {
   if depth > 0 and rng.below(3) > 0 {
@@ -14,13 +14,13 @@ fn random_expr(edit rng: Rng, words: Vocabulary, depth: Int) -> Expr {
     return :binary(sign, left, random_expr(edit rng, words, depth - 1))
   }
 
-  if words.has_group and rng.below(8) == 0 { return :product }
+  if words.group_count > 0 and rng.below(8) == 0 { return :product(rng.below(words.group_count)) }
   if rng.below(4) > 0 and rng.choice(words.names) is some(name) { return :name(name) }
   :number(rng.below(4))
 }
 
 // Returns an input that usually fits the world.
-fn random_input(edit rng: Rng, words: Vocabulary, world: World, has_group: Bool) -> Input {
+fn random_input(edit rng: Rng, words: Vocabulary, world: World, group: Size?) -> Input {
   var parts = List<Part>(), runs = List<List<Int>>()
   for _ in 0..rng.below(4) {
     expr = random_expr(edit rng, words, rng.below(3))
@@ -34,31 +34,34 @@ fn random_input(edit rng: Rng, words: Vocabulary, world: World, has_group: Bool)
     }
   }
 
-  if has_group or rng.below(8) == 0 {
-    may_stretch = rng.below(3) > 0
-    var run = copy world.group
+  if group is not none or rng.below(8) == 0 {
+    may_stretch = rng.below(2) > 0
+    var run = copy world.groups[group else 0]
     if may_stretch {
       run = run[rng.below(run.size + 1)..].map(length => if rng.below(3) == 0 { 1 } else { length })
     }
 
     at = rng.below(parts.size + 1)
-    parts.insert(at, if has_group { :group(may_stretch) } else { :dots })
+    parts.insert(at, if group is some(index) { :group(index, may_stretch) } else { :dots })
     runs.insert(at, run)
   }
 
   Input { parts, lengths: runs.flat_map(run => run) }
 }
 
+fn random_group(edit rng: Rng) -> List<Int> { List.filled_by(rng.below(3), _ => rng.below(4)) }
+
 fn random_call(edit rng: Rng) -> Call {
   world = World {
     sizes: [rng.below(5), rng.below(5), rng.below(5)],
-    group: List.filled_by(rng.below(3), _ => rng.below(4)),
+    groups: [random_group(edit rng), random_group(edit rng)],
   }
 
-  var words = Vocabulary { names: [0, 1, 2], has_group: rng.below(2) == 0 }, inputs = List<Input>()
-  for at in 0..1 + rng.below(4) {
-    has_group = words.has_group and (at == 0 or rng.below(2) == 0)
-    inputs.push(random_input(edit rng, words, world, has_group))
+  var words = Vocabulary { names: [0, 1, 2], group_count: rng.below(3) }, inputs = List<Input>()
+  for at in 0..max(words.group_count, 1) + rng.below(4) {
+    choice = if at < words.group_count { at } else { rng.below(3) }
+    group: Size? = if choice < words.group_count { choice } else { none }
+    inputs.push(random_input(edit rng, words, world, group))
   }
 
   if rng.below(3) == 0 {
@@ -69,15 +72,15 @@ fn random_call(edit rng: Rng) -> Call {
     })
   }
 
+  rng.shuffle(edit inputs)
+
   // Some calls get a wrong length.
   edit lengths = inputs[rng.below(inputs.size)].lengths
   if rng.below(2) == 0 and not lengths.is_empty() {
     lengths[rng.below(lengths.size)] = rng.below(5)
   }
 
-  words.names.retain(name => {
-    inputs.any(input => input.parts.any(part => part is :length(expr, _) and expr.has(name)))
-  })
+  words.names.retain(name => inputs.any(input => input.parts.any(part => part.has(name))))
 
   Call { inputs, output: random_expr(edit rng, words, 1) }
 }
@@ -85,7 +88,9 @@ fn random_call(edit rng: Rng) -> Call {
 fn arguments_of(call: Call) -> List<Argument> {
   var arguments = List<Argument>()
   for input in call.inputs {
-    arguments.push(if input.is_size { :size(input.lengths[0]) } else { :shape(input.lengths) })
+    arguments.push(
+      if input.is_size and input.lengths is [size] { :size(size) } else { :shape(input.lengths) }
+    )
   }
 
   arguments
@@ -113,7 +118,7 @@ fn verdict(call: Call) -> Text {
         continue
       }
 
-      var left = model.worlds_that_fit(uses, problem.arguments)
+      var left = model.worlds_that_fit(uses, problem.arguments, call.output)
       if problem.message.starts_with("output") {
         left.retain(world => call.output_shape(world) is not none)
       }
@@ -135,9 +140,14 @@ fn verdict(call: Call) -> Text {
 }
 
 fn world_of(contract: Contract, solution: Solution) -> World {
-  var world = World { sizes: [0, 0, 0], group: solution.groups.flat_map(group => group) }
+  var world = World { sizes: [0, 0, 0], groups: [[], []] }
   for at, name in contract.size_names() {
     world.sizes[model.names.find(name) else panic("the model has that name")] = solution.sizes[at]
+  }
+
+  for at, name in contract.group_names() {
+    group = model.group_names.find(name) else panic("the model has that group")
+    world.groups[group] = solution.groups[at].map(length => Int(length))
   }
 
   world

@@ -1,28 +1,29 @@
 // A slow, plain model of what a signature means, written from README.md. It shares no code with the
-// library, and finds sizes by trying them all. It has the sizes a, b and c, and one group, g.
+// library, and finds sizes by trying them all. It has three sizes and two groups.
 
 pub const names: [Str; 3] = ["a", "b", "c"]
+pub const group_names: [Str; 2] = ["g", "h"]
 
-pub type Expr = number(Int) | name(Size) | product | binary(Char, Expr, Expr)
+pub type Expr = number(Int) | name(Size) | product(Size) | binary(Char, Expr, Expr)
 
 // The Bools say whether the part may stretch.
-pub type Part = length(Expr, Bool) | any_length | group(Bool) | dots
+pub type Part = length(Expr, Bool) | any_length | group(Size, Bool) | dots
 
 // An input that's a size has one part, which is its name.
 pub data Input { parts: List<Part>, lengths: List<Int>, is_size: Bool = false }
 
-// A signature with one output, which is `[*g, output]` if the inputs have g, and a call of it.
+// A signature with one output, which has the inputs' groups and then `output`, and a call of it.
 pub data Call { inputs: List<Input>, output: Expr }
 
 // A value for every name.
-pub data World { sizes: [Int; 3], group: List<Int> }
+pub data World { sizes: [Int; 3], groups: [List<Int>; 2] }
 
 // Writes only the parentheses that are needed.
 pub fn Expr.text(self) -> Text {
   match self {
     :number(number) => "{number}"
     :name(name) => names[name]
-    :product => "prod(g)"
+    :product(group) => "prod({group_names[group]})"
     :binary(sign, left, right) =>
       "{left.text_within(@tightness())} {sign} {right.text_within(@tightness() + 1)}"
   }
@@ -44,14 +45,14 @@ pub fn Expr.has(self, name: Size) -> Bool {
   match self {
     :name(other) => other == name
     :binary(_, left, right) => left.has(name) or right.has(name)
-    :number(_) | :product => false
+    :number(_) | :product(_) => false
   }
 }
 
-fn Expr.has_product(self) -> Bool {
+fn Expr.has_product(self, group: Size) -> Bool {
   match self {
-    :product => true
-    :binary(_, left, right) => left.has_product() or right.has_product()
+    :product(other) => other == group
+    :binary(_, left, right) => left.has_product(group) or right.has_product(group)
     :number(_) | :name(_) => false
   }
 }
@@ -60,9 +61,9 @@ pub fn Expr.value(self, world: World) -> Int? {
   match self {
     :number(number) => number
     :name(name) => world.sizes[name]
-    :product => {
+    :product(group) => {
       var product = 1
-      for length in world.group { product *= length }
+      for length in world.groups[group] { product *= length }
       product
     }
     :binary(sign, left, right) => {
@@ -77,11 +78,19 @@ pub fn Expr.value(self, world: World) -> Int? {
   }
 }
 
+fn Part.is_group(self, group: Size) -> Bool { self is :group(other, _) and other == group }
+
+fn Part.has_product(self, group: Size) -> Bool {
+  self is :length(expr, _) and expr.has_product(group)
+}
+
+pub fn Part.has(self, name: Size) -> Bool { self is :length(expr, _) and expr.has(name) }
+
 fn Part.text(self) -> Text {
   match self {
     :length(expr, may_stretch) => if may_stretch { "#{expr.text()}" } else { expr.text() }
     :any_length => "_"
-    :group(may_stretch) => if may_stretch { "#*g" } else { "*g" }
+    :group(group, may_stretch) => "{if may_stretch { "#" } else { "" }}*{group_names[group]}"
     :dots => "..."
   }
 }
@@ -93,17 +102,18 @@ pub fn Call.signature(self) -> Text {
     inputs.push(if input.is_size { parts } else { "x{at}: [{parts}]" })
   }
 
-  "{inputs.join(", ")} -> y: [{if @has_group() { "*g, " } else { "" }}{@output.text()}]"
+  groups = @groups().map(group => "*{group_names[group]}, ").join("")
+  "{inputs.join(", ")} -> y: [{groups}{@output.text()}]"
 }
 
-pub fn Call.has_group(self) -> Bool {
-  @inputs.any(input => input.parts.any(part => part is :group(_)))
+fn Call.groups(self) -> List<Int> {
+  [0, 1].filter(group => @inputs.any(input => input.parts.any(part => part.is_group(group))))
 }
 
 pub fn Call.output_shape(self, world: World) -> List<Int>? {
   length = try @output.value(world)
   if length < 0 { return none }
-  if @has_group() { world.group + [length] } else { [length] }
+  @groups().flat_map(group => world.groups[group]) + [length]
 }
 
 // One part of an input, with the lengths that the call has for it.
@@ -114,7 +124,7 @@ pub fn Call.uses_in(self, at: Size) -> List<Use>? {
   input = @inputs[at]
   var uses = List<Use>(), start = 0
   for part in input.parts {
-    count = if part is :group(_) | :dots { input.lengths.size - input.parts.size + 1 } else { 1 }
+    count = if part is :group(_, _) | :dots { input.lengths.size - input.parts.size + 1 } else { 1 }
     if count < 0 or start + count > input.lengths.size { return none }
     uses.push(Use { input: at, part, lengths: input.lengths[start..start + count] })
     start += count
@@ -129,12 +139,12 @@ pub fn Use.fits(self, world: World) -> Bool {
     :length(expr, may_stretch) => expr.value(world) is some(value)
       and value >= 0
       and (@lengths[0] == value or (may_stretch and @lengths[0] == 1))
-    :group(false) => @lengths == world.group
-    :group(true) => {
-      if @lengths.size > world.group.size { return false }
+    :group(group, false) => @lengths == world.groups[group]
+    :group(group, true) => {
+      if @lengths.size > world.groups[group].size { return false }
       for back in 0..@lengths.size {
         length = from_end(@lengths, back)
-        if length != 1 and length != from_end(world.group, back) { return false }
+        if length != 1 and length != from_end(world.groups[group], back) { return false }
       }
 
       true
@@ -146,15 +156,13 @@ fn from_end(lengths: [Int], back: Int) -> Int? { lengths.get(lengths.size - 1 - 
 
 // Returns the uses of a size, if they're all a plain `#name`.
 pub fn broadcast_uses(uses: [Use], name: Size) -> List<Use>? {
-  found = uses.filter(each => each.part is :length(expr, _) and expr.has(name))
+  found = uses.filter(each => each.part.has(name))
   if found.all(each => each.part == :length(:name(name), true)) { found } else { none }
 }
 
 // Whether the inputs only have the group as `#*g`.
-fn is_group_broadcast(uses: [Use]) -> Bool {
-  not uses.any(each => {
-    each.part is :group(false) or (each.part is :length(expr, _) and expr.has_product())
-  })
+fn is_group_broadcast(uses: [Use], group: Size) -> Bool {
+  not uses.any(each => each.part == :group(group, false) or each.part.has_product(group))
 }
 
 // Whether no broadcast is any larger than its uses make it. One that an input outside `chosen` has
@@ -166,37 +174,36 @@ pub fn stretches_no_further(uses: [Use], chosen: [Size], world: World) -> Bool {
     if size != 1 and not found.any(each => each.lengths[0] == size) { return false }
   }
 
-  if not is_group_broadcast(uses) { return true }
-  found = uses.filter(each => each.part is :group(_))
-  if found.is_empty() or not found.all(each => chosen.has(each.input)) { return true }
-  for back in 0..world.group.size {
-    length = from_end(world.group, back)
-    if not found.any(each => from_end(each.lengths, back) == length) { return false }
+  for group, lengths in world.groups {
+    if not is_group_broadcast(uses, group) { continue }
+    found = uses.filter(each => each.part.is_group(group))
+    if not found.all(each => chosen.has(each.input)) { continue }
+    for back in 0..lengths.size {
+      length = from_end(lengths, back)
+      if not found.any(each => from_end(each.lengths, back) == length) { return false }
+    }
   }
 
   true
 }
 
-// Returns every small world in which the chosen inputs fit. The other inputs may be anything.
-pub fn worlds_that_fit(uses: [Use], chosen: [Size]) -> List<World> {
+// Returns every small world in which the chosen inputs fit. The other inputs may be anything. A
+// name is left at 0, or empty, if neither the chosen inputs nor `output` have it.
+pub fn worlds_that_fit(uses: [Use], chosen: [Size], output: Expr = :number(0)) -> List<World> {
   checked = uses.filter(each => chosen.has(each.input))
-  var groups: List<List<Int>> = [[]]
-  for x in 0..5 {
-    groups.push([x])
-    for y in 0..5 { groups.push([x, y]) }
-  }
-
-  if not uses.any(each => each.part is :group(_)) { groups.truncate(1) }
-  limits = List.filled_by(3, name => if mentions(uses, name) { 7 } else { 1 })
+  parts = checked.map(each => each.part) + [:length(output, false)]
+  limits = List.filled_by(3, name => if parts.any(part => part.has(name)) { 7 } else { 1 })
+  choices = List.filled_by(2, group => groups_to_try(group, parts, checked))
 
   var worlds = List<World>()
-  for group in groups {
-    var world = World { sizes: [0, 0, 0], group }
-    if checked.any(each => each.part is :group(_) and not each.fits(world)) { continue }
-    for code in 0..limits[0] * limits[1] * limits[2] {
-      world.sizes = [code % limits[0], code / limits[0] % limits[1], code / limits[0] / limits[1]]
-      if checked.all(each => each.fits(world)) and stretches_no_further(uses, chosen, world) {
-        worlds.push(world)
+  for g in choices[0] {
+    for h in choices[1] {
+      var world = World { sizes: [0, 0, 0], groups: [g, h] }
+      for code in 0..limits[0] * limits[1] * limits[2] {
+        world.sizes = [code % limits[0], code / limits[0] % limits[1], code / limits[0] / limits[1]]
+        if checked.all(each => each.fits(world)) and stretches_no_further(uses, chosen, world) {
+          worlds.push(world)
+        }
       }
     }
   }
@@ -204,15 +211,27 @@ pub fn worlds_that_fit(uses: [Use], chosen: [Size]) -> List<World> {
   worlds
 }
 
-pub fn mentions(uses: [Use], name: Size) -> Bool {
-  uses.any(each => each.part is :length(expr, _) and expr.has(name))
+// Returns the small values of a group that fit wherever the checked uses have the group itself.
+fn groups_to_try(group: Size, parts: [Part], checked: [Use]) -> List<List<Int>> {
+  var values: List<List<Int>> = [[]]
+  if not parts.any(part => part.is_group(group) or part.has_product(group)) { return values }
+  for x in 0..5 {
+    values.push([x])
+    for y in 0..5 { values.push([x, y]) }
+  }
+
+  values.filter(value => {
+    world = World { sizes: [0, 0, 0], groups: [value, value] }
+    checked.all(each => not each.part.is_group(group) or each.fits(world))
+  })
 }
 
 // Whether the sizes can be found one at a time, each from one length, given a world that fits.
 pub fn is_fixed_one_at_a_time(uses: [Use], world: World) -> Bool {
   // If a group fits and may stretch everywhere, it still fits with a 1 put in front of it.
-  if not is_group_broadcast(uses) and not uses.any(each => each.part is :group(false)) {
-    return false
+  for group in 0..2 {
+    if is_group_broadcast(uses, group) { continue }
+    if not uses.any(each => each.part == :group(group, false)) { return false }
   }
 
   var open = [0, 1, 2].filter(name => broadcast_uses(uses, name) is none)
