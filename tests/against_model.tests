@@ -1,7 +1,8 @@
 // Compares the library with the model on random signatures and calls.
 
 import random { Rng }
-import shapes { Argument, Contract, Solution }
+import shapes { Argument, Contract, Mismatch, Solution }
+import ./blame
 import ./model { Call, Expr, Input, Part, Use, World }
 
 // What a random signature may mention.
@@ -112,22 +113,7 @@ fn verdict(call: Call) -> Text {
   }
 
   solution = contract.solve(arguments_of(call)) catch mismatch {
-    for problem in mismatch.problems {
-      if problem.cause is :undetermined {
-        if is_solvable { return "WRONG: it's determined, but {mismatch}" }
-        continue
-      }
-
-      var left = model.worlds_that_fit(uses, problem.arguments, call.output)
-      if problem.message.starts_with("output") {
-        left.retain(world => call.output_shape(world) is not none)
-      }
-
-      if not left.is_empty() {
-        return "WRONG: {problem.arguments} can fit, but {problem.message}"
-      }
-    }
-
+    if flaw_in(mismatch, call, uses, worlds) is some(flaw) { return "WRONG: {flaw}: {mismatch}" }
     return "{mismatch.problems[0].cause}"
   }
 
@@ -137,6 +123,42 @@ fn verdict(call: Call) -> Text {
   if worlds.any(world => world != found) { return "WRONG: it guessed" }
   if call.output_shape(found) != solution.outputs[0] { return "WRONG: the output differs" }
   "accepted"
+}
+
+// Returns what's wrong with a refusal, given the worlds in which all the inputs fit.
+fn flaw_in(mismatch: Mismatch, call: Call, uses: [Use], worlds: [World]) -> Text? {
+  for problem in mismatch.problems {
+    if blame.arguments_needed(problem, call, uses) != problem.arguments {
+      return "it shouldn't blame {problem.arguments}"
+    }
+
+    if problem.cause is :undetermined { continue }
+    var left = model.worlds_that_fit(uses, problem.arguments, call.output)
+    if problem.message.starts_with("output") {
+      left.retain(world => call.output_shape(world) is not none)
+    }
+
+    if not left.is_empty() { return "{problem.arguments} can fit" }
+  }
+
+  var blamed = mismatch.problems.flat_map(problem => problem.arguments).sorted()
+  blamed.dedup()
+  if mismatch.arguments != blamed { return "its problems don't blame {mismatch.arguments}" }
+
+  open = mismatch.problems.filter_map(problem => blame.open_size(problem))
+  if not mismatch.problems.any(problem => problem.cause is :undetermined) { return none }
+  if open.size != mismatch.problems.size { return "it mixes two kinds of problem" }
+  for world in worlds {
+    left_open = model.sizes_left_open(uses, world)
+    for size, name in model.names {
+      if open.has(size) and not left_open.has(size) { return "{name} is determined" }
+      if not open.has(size) and world.sizes[size] != worlds[0].sizes[size] {
+        return "{name} is open too"
+      }
+    }
+  }
+
+  none
 }
 
 fn world_of(contract: Contract, solution: Solution) -> World {

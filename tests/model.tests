@@ -78,13 +78,15 @@ pub fn Expr.value(self, world: World) -> Int? {
   }
 }
 
-fn Part.is_group(self, group: Size) -> Bool { self is :group(other, _) and other == group }
+pub fn Part.is_group(self, group: Size) -> Bool { self is :group(other, _) and other == group }
 
-fn Part.has_product(self, group: Size) -> Bool {
+pub fn Part.has_product(self, group: Size) -> Bool {
   self is :length(expr, _) and expr.has_product(group)
 }
 
 pub fn Part.has(self, name: Size) -> Bool { self is :length(expr, _) and expr.has(name) }
+
+fn Part.is_variadic(self) -> Bool { self is :group(_, _) | :dots }
 
 fn Part.text(self) -> Text {
   match self {
@@ -116,17 +118,25 @@ pub fn Call.output_shape(self, world: World) -> List<Int>? {
   @groups().flat_map(group => world.groups[group]) + [length]
 }
 
-// One part of an input, with the lengths that the call has for it.
-pub data Use { input: Size, part: Part, lengths: List<Int> }
+// One part of an input, with the lengths that the call has for it. Messages call it by its `place`.
+pub data Use { input: Size, part: Part, lengths: List<Int>, place: Text }
+
+fn Input.place_of(self, name: Str, position: Size) -> Text {
+  if @is_size { return "argument {@parts[position].text()}" }
+  if @parts[position].is_variadic() { return name }
+  is_from_end = @parts[..position].any(part => part.is_variadic())
+  "{name} axis {if is_from_end { position - @parts.size } else { position }}"
+}
 
 // Returns none if the input has the wrong rank.
 pub fn Call.uses_in(self, at: Size) -> List<Use>? {
   input = @inputs[at]
   var uses = List<Use>(), start = 0
-  for part in input.parts {
-    count = if part is :group(_, _) | :dots { input.lengths.size - input.parts.size + 1 } else { 1 }
+  for position, part in input.parts {
+    count = if part.is_variadic() { input.lengths.size - input.parts.size + 1 } else { 1 }
     if count < 0 or start + count > input.lengths.size { return none }
-    uses.push(Use { input: at, part, lengths: input.lengths[start..start + count] })
+    place = input.place_of("x{at}", position)
+    uses.push(Use { input: at, part, lengths: input.lengths[start..start + count], place })
     start += count
   }
 
@@ -234,12 +244,17 @@ pub fn is_fixed_one_at_a_time(uses: [Use], world: World) -> Bool {
     if not uses.any(each => each.part == :group(group, false)) { return false }
   }
 
+  sizes_left_open(uses, world).is_empty()
+}
+
+// Returns the sizes that can't be found that way.
+pub fn sizes_left_open(uses: [Use], world: World) -> List<Int> {
   var open = [0, 1, 2].filter(name => broadcast_uses(uses, name) is none)
   while open.find_where(name => uses.any(each => fixes(each, name, open, world))) is some(at) {
     _ = open.remove(at)
   }
 
-  open.is_empty()
+  open
 }
 
 fn fixes(each: Use, name: Size, open: [Int], world: World) -> Bool {
