@@ -58,24 +58,38 @@ fn Expr.has_product(self, group: Size) -> Bool {
 }
 
 pub fn Expr.value(self, world: World) -> Int? {
+  @work_out(world) catch _ { return none }
+}
+
+pub type Fault = uneven_division | division_by_zero | overflow
+
+pub fn Expr.work_out(self, world: World) -> Int fails Fault {
   match self {
     :number(number) => number
     :name(name) => world.sizes[name]
     :product(group) => {
+      // Any 0 comes first, so that a product only overflows if its value does.
       var product = 1
-      for length in world.groups[group] { product *= length }
+      for length in world.groups[group].sorted() { product = operate('*', product, length) }
       product
     }
-    :binary(sign, left, right) => {
-      (x, y) = (try left.value(world), try right.value(world))
-      match sign {
-        '+' => x + y
-        '-' => x - y
-        '*' => x * y
-        else => if y != 0 and x % y == 0 { x / y } else { none }
-      }
+    :binary(sign, left, right) => operate(sign, left.work_out(world), right.work_out(world))
+  }
+}
+
+fn operate(sign: Char, x: i128, y: i128) -> Int fails Fault {
+  exact = match sign {
+    '+' => x + y
+    '-' => x - y
+    '*' => x * y
+    else => {
+      if y == 0 { fail :division_by_zero }
+      if x % y != 0 { fail :uneven_division }
+      x / y
     }
   }
+
+  Int.of(exact) else fail :overflow
 }
 
 pub fn Part.is_group(self, group: Size) -> Bool { self is :group(other, _) and other == group }
@@ -129,7 +143,7 @@ fn Input.place_of(self, name: Str, position: Size) -> Text {
 }
 
 // Returns none if the input has the wrong rank.
-pub fn Call.uses_in(self, at: Size) -> List<Use>? {
+fn Call.uses_in(self, at: Size) -> List<Use>? {
   input = @inputs[at]
   var uses = List<Use>(), start = 0
   for position, part in input.parts {
@@ -141,6 +155,12 @@ pub fn Call.uses_in(self, at: Size) -> List<Use>? {
   }
 
   if start == input.lengths.size { uses } else { none }
+}
+
+pub fn Call.everyone(self) -> List<Size> { List.filled_by(@inputs.size, at => Size(at)) }
+
+pub fn Call.all_uses(self) -> List<Use> {
+  @everyone().flat_map(at => @uses_in(at) else panic("each input has the right rank"))
 }
 
 pub fn Use.fits(self, world: World) -> Bool {
@@ -171,7 +191,7 @@ pub fn broadcast_uses(uses: [Use], name: Size) -> List<Use>? {
 }
 
 // Whether the inputs only have the group as `#*g`.
-fn is_group_broadcast(uses: [Use], group: Size) -> Bool {
+pub fn is_group_broadcast(uses: [Use], group: Size) -> Bool {
   not uses.any(each => each.part == :group(group, false) or each.part.has_product(group))
 }
 
@@ -236,32 +256,40 @@ fn groups_to_try(group: Size, parts: [Part], checked: [Use]) -> List<List<Int>> 
   })
 }
 
+// If a group fits and may stretch everywhere, it still fits with a 1 put in front of it.
+pub fn has_open_group(uses: [Use]) -> Bool {
+  [0, 1].any(group => {
+    not is_group_broadcast(uses, group) and not uses.any(each => each.part == :group(group, false))
+  })
+}
+
 // Whether the sizes can be found one at a time, each from one length, given a world that fits.
 pub fn is_fixed_one_at_a_time(uses: [Use], world: World) -> Bool {
-  // If a group fits and may stretch everywhere, it still fits with a 1 put in front of it.
-  for group in 0..2 {
-    if is_group_broadcast(uses, group) { continue }
-    if not uses.any(each => each.part == :group(group, false)) { return false }
-  }
-
-  sizes_left_open(uses, world).is_empty()
+  not has_open_group(uses) and sizes_left_open(uses, world).is_empty()
 }
 
 // Returns the sizes that can't be found that way.
 pub fn sizes_left_open(uses: [Use], world: World) -> List<Int> {
+  sizes_not_reached(uses, (each, expr, name) => has_one_small_answer(each, expr, name, world))
+}
+
+// `fixes` says whether a length fixes a size, once the other sizes in its formula are known.
+pub fn sizes_not_reached(uses: [Use], fixes: fn(Use, Expr, Size) -> Bool) -> List<Int> {
   var open = [0, 1, 2].filter(name => broadcast_uses(uses, name) is none)
-  while open.find_where(name => uses.any(each => fixes(each, name, open, world))) is some(at) {
-    _ = open.remove(at)
+  for _ in names {
+    for each in uses {
+      :length(expr, may_stretch) = each.part else continue
+      if may_stretch and each.lengths[0] == 1 { continue }
+      if open.filter(other => expr.has(other)) is [name] and fixes(each, expr, name) {
+        open.retain(other => other != name)
+      }
+    }
   }
 
   open
 }
 
-fn fixes(each: Use, name: Size, open: [Int], world: World) -> Bool {
-  :length(expr, may_stretch) = each.part else return false
-  if open.filter(other => expr.has(other)) != [name] { return false }
-  if may_stretch and each.lengths[0] == 1 { return false }
-
+fn has_one_small_answer(each: Use, expr: Expr, name: Size, world: World) -> Bool {
   // It doesn't count if only a remainder rules the others out, as in `0 * (1 / a)`.
   var trial = copy world, answers = 0, answers_with_fractions = 0
   for size in 0..100 {
