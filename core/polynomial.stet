@@ -3,36 +3,136 @@
 
 import big { Integer }
 
+part proofs/polynomial
+
 // The constant term comes first, and the last coefficient is never zero.
 pub type Polynomial { coefficients: List<Integer> }
 
+// Lets a claim speak of every integer, and not just those of 64 bits.
+pub spec data Point { x: Int }
+
+spec fn value_of(coefficients: [Integer], x: Int) -> Int {
+  first = coefficients.first() else return 0
+  first.value() + x * value_of(coefficients[1..], x)
+}
+
+pub spec fn Polynomial.at(self, point: Point) -> Int { value_of(@coefficients, point.x) }
+
 pub fn Polynomial.of(coefficients: [Int]) -> Polynomial {
+  claim if coefficients is [constant] {
+    every point: Point { result.at(point) == constant }
+  }
+
+  claim if coefficients is [constant, slope] {
+    every point: Point { result.at(point) == constant + slope * point.x }
+  }
+
   trimmed(coefficients.map(coefficient => Integer.from_int(coefficient)))
 }
 
 fn trimmed(take coefficients: List<Integer>) -> Polynomial {
-  while coefficients.last() is some(last) and last.is_zero() { _ = coefficients.pop() }
+  claim every point: Point { result.at(point) == value_of(old coefficients, point.x) }
+
+  while coefficients.last() is some(last) and last.is_zero() {
+    invariant every point: Point {
+      value_of(coefficients, point.x) == value_of(old coefficients, point.x)
+    }
+
+    proof adds_a_term(coefficients, coefficients.size - 1)
+    _ = coefficients.pop()
+  }
+
   Polynomial { coefficients }
 }
 
-pub fn Polynomial.is_zero(self) -> Bool { @coefficients.is_empty() }
+pub fn Polynomial.is_zero(self) -> Bool {
+  claim if result {
+    every point: Point { @at(point) == 0 }
+  }
+
+  @coefficients.is_empty()
+}
+
+fn add_term(edit coefficients: List<Integer>, power: Size, coefficient: Integer) {
+  claim coefficients.size == old coefficients.size
+  claim every point: Point {
+    value_of(coefficients, point.x)
+      == value_of(old coefficients, point.x) + coefficient.value() * point.x.power(power)
+  }
+
+  coefficients[power] = coefficients[power].add(coefficient)
+  prove every point: Point {
+    value_of(coefficients, point.x)
+      == value_of(old coefficients, point.x) + coefficient.value() * point.x.power(power)
+  } by {
+    changes_a_term(old coefficients, power, coefficients[power], point.x)
+  }
+}
 
 pub fn Polynomial.plus(take self, other: Polynomial) -> Polynomial {
+  claim every point: Point { result.at(point) == (old self).at(point) + other.at(point) }
+
   var sum = take @coefficients
+  spec before = sum
   sum.grow_to(other.coefficients.size, Integer.from_int(0))
-  for power, coefficient in other.coefficients { sum[power] = sum[power].add(coefficient) }
+  prove every point: Point { value_of(sum, point.x) == value_of(before, point.x) } by {
+    zeros_add_nothing(before, sum, point.x)
+  }
+
+  for power, coefficient in other.coefficients {
+    invariant every point: Point {
+      value_of(sum, point.x)
+        == value_of(before, point.x) + value_of(other.coefficients[..power], point.x)
+    }
+
+    proof adds_a_term(other.coefficients, power)
+    add_term(edit sum, power, coefficient)
+  }
+
   trimmed(sum)
 }
 
 pub fn Polynomial.minus(take self, other: Polynomial) -> Polynomial {
-  @plus(Polynomial { coefficients: other.coefficients.map(coefficient => coefficient.neg()) })
+  claim every point: Point { result.at(point) == (old self).at(point) - other.at(point) }
+
+  negated = Polynomial { coefficients: other.coefficients.map(coefficient => coefficient.neg()) }
+  prove every point: Point { negated.at(point) == -other.at(point) } by {
+    negates(other.coefficients, negated.coefficients, point.x)
+  }
+
+  @plus(negated)
 }
 
 pub fn Polynomial.times(self, other: Polynomial) -> Polynomial {
+  claim every point: Point { result.at(point) == @at(point) * other.at(point) }
+
   var product = List.filled(@coefficients.size + other.coefficients.size, Integer.from_int(0))
+  prove every point: Point { value_of(product, point.x) == 0 } by {
+    zeros_add_nothing([], product, point.x)
+  }
+
   for i, left in @coefficients {
+    invariant every point: Point {
+      value_of(product, point.x) == value_of(@coefficients[..i], point.x) * other.at(point)
+    }
+
+    proof adds_a_term(@coefficients, i)
     if left.is_zero() { continue }
-    for j, right in other.coefficients { product[i + j] = product[i + j].add(left.mul(right)) }
+    spec before = product
+    for j, right in other.coefficients {
+      invariant every point: Point {
+        value_of(product, point.x)
+          == value_of(before, point.x)
+            + left.value() * point.x.power(i) * value_of(other.coefficients[..j], point.x)
+      }
+
+      proof adds_a_term(other.coefficients, j)
+      prove every point: Point { point.x.power(i + j) == point.x.power(i) * point.x.power(j) } by {
+        power_of_sum(point.x, i, j)
+      }
+
+      add_term(edit product, i + j, left.mul(right))
+    }
   }
 
   trimmed(product)
