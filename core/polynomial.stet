@@ -142,67 +142,189 @@ pub fn Polynomial.times(self, other: Polynomial) -> Polynomial {
 pub fn Polynomial.whole_roots(self) -> List<Integer> {
   require not @is_zero()
 
+  claim every root in result { root.value() >= 0 and @at(Point { x: root.value() }) == 0 }
+  claim every point: Point {
+    if point.x >= 0 and @at(point) == 0 {
+      any root in result { root.value() == point.x }
+    }
+  }
+
+  claim is_rising(result)
+
   if @coefficients is [constant, slope] {
     division = constant.neg().div_rem_floor(slope) else panic("the last coefficient isn't zero")
-    is_whole = division.remainder.is_zero() and not division.quotient.negative
+    prove every point: Point {
+      (@at(point) == 0)
+        == (division.remainder.value() == 0 and point.x == division.quotient.value())
+    } by {
+      root_of_line(@coefficients, division.quotient.value(), division.remainder.value(), point.x)
+    }
+
+    is_whole = division.remainder.is_zero() and division.quotient.sign() >= 0
+    prove is_whole == (division.remainder.value() == 0 and division.quotient.value() >= 0)
     return if is_whole { [division.quotient] } else { [] }
   }
 
   // By Descartes' rule of signs, the last of these crosses zero at most once among the positives.
-  var derivatives: List<Polynomial> = [self]
-  while derivatives.last() is some(last) and last.sign_changes() > 1 {
-    derivatives.push(last.derivative())
+  var differences: List<Polynomial> = [self]
+  while not differences[differences.size - 1].changes_sign_at_most_once() {
+    invariant differences.size > 0 and differences[0] == self
+    invariant every at in 1..differences.size {
+      is_difference(differences[at], differences[at - 1])
+    }
+
+    differences.push(differences[differences.size - 1].difference())
   }
 
-  // A positive whole root divides the lowest coefficient that isn't zero, so it's no larger.
-  lowest = @coefficients.first_where(coefficient => not coefficient.is_zero())
-    else panic("the polynomial isn't zero")
-
-  // Where a derivative keeps its sign, the polynomial before it crosses zero at most once. So each
+  // Where a difference keeps its sign, the polynomial before it crosses zero at most once. So each
   // round leaves gaps that the next can search by halving, and the last leaves no root in a gap.
-  var points = [0, 1].map(point => Integer.from_int(point))
-  points.push(lowest.abs().add_int(1))
-  for _, derivative in reverse derivatives { points = derivative.with_crossings(points) }
+  var points: List<Integer> = [Integer.from_int(0), Integer.from_int(1), @root_limit()]
+  spec limit = points[2].value()
+  proof rule_of_signs(differences[differences.size - 1], limit)
+  for at in reverse 0..differences.size {
+    invariant spans(points, limit)
+    invariant if at > 0 { crosses_once_in_each_gap(differences[at - 1], points) }
+    invariant if at == 0 { keeps_sign_in_each_gap(self, points) }
+
+    points = differences[at].with_crossings(points)
+    proof if at > 0 {
+      is_steady_in_each_gap(differences[at - 1], differences[at], points)
+    }
+  }
+
+  prove every point: Point {
+    if point.x >= 0 and @at(point) == 0 {
+      any root in points { root.value() == point.x }
+    }
+  } by {
+    no_root_in_a_gap(self, points, point.x, points.size - 1)
+  }
+
   points.filter(point => @sign_at(point) == 0)
 }
 
-// Adds the whole numbers on each side of where the sign changes. It may change at most once in each
-// gap between the points, which are in order.
-fn Polynomial.with_crossings(self, points: [Integer]) -> List<Integer> {
-  var result: List<Integer> = [points[0]]
-  for at in 1..points.size {
-    var low = points[at - 1], high = points[at]
-    low_sign = @sign_at(low)
-    if low_sign * @sign_at(high) < 0 {
-      while low.add_int(1) != high {
-        middle = low.add(high).shr(1)
-        if @sign_at(middle) == low_sign { low = middle } else { high = middle }
-      }
-
-      result.extend([low, high])
-    }
-
-    result.push(points[at])
+// A positive whole root divides the lowest coefficient that isn't zero, so it's no larger.
+fn Polynomial.root_limit(self) -> Integer {
+  claim result.value() > 1
+  claim every point: Point {
+    if point.x >= result.value() { @at(point) != 0 }
   }
 
-  result.dedup()
-  result
+  lowest = @coefficients.find_where(coefficient => not coefficient.is_zero())
+    else panic("the polynomial isn't zero")
+  limit = @coefficients[lowest].abs().add_int(1)
+  prove every point: Point {
+    if point.x >= limit.value() { @at(point) != 0 }
+  } by {
+    no_root_is_larger(@coefficients, lowest, point.x)
+  }
+
+  limit
+}
+
+// Adds the points at which the sign changes. There may be one crossing in each gap between them.
+fn Polynomial.with_crossings(self, points: [Integer]) -> List<Integer> {
+  proved require points.size > 0 and is_rising(points) and crosses_once_in_each_gap(self, points)
+  claim result.size > 0 and is_rising(result) and keeps_sign_in_each_gap(self, result)
+  claim result[0] == points[0]
+    and result[result.size - 1].value() == points[points.size - 1].value()
+
+  var found: List<Integer> = [points[0]]
+  for at in 1..points.size {
+    invariant found.size > 0 and is_rising(found) and keeps_sign_in_each_gap(self, found)
+    invariant found[0] == points[0] and found[found.size - 1].value() == points[at - 1].value()
+
+    crossing = @crossing(points[at - 1], points[at])
+    if crossing.compare(points[at]) < 0 {
+      next = crossing.add_int(1)
+      push_if_larger(edit found, crossing)
+      prove keeps_sign_in_each_gap(self, found)
+      push_if_larger(edit found, next)
+      prove keeps_sign_in_each_gap(self, found)
+    }
+
+    push_if_larger(edit found, points[at])
+  }
+
+  found
+}
+
+fn push_if_larger(edit points: List<Integer>, take point: Integer) {
+  claim if is_rising(old points) { is_rising(points) }
+
+  if point.compare(points[points.size - 1]) > 0 { points.push(point) }
+}
+
+// Returns the first number in a gap at which the polynomial is zero or has a new sign, or else
+// `end`.
+fn Polynomial.crossing(self, start: Integer, end: Integer) -> Integer {
+  proved require start.value() < end.value() and crosses_once(self, start.value(), end.value())
+  claim start.value() <= result.value() <= end.value()
+  claim keeps_sign(self, start.value(), result.value())
+  claim keeps_sign(self, result.value() + 1, end.value())
+
+  sign = @sign_at(start)
+  if sign == 0 {
+    proof splits_at(self, start.value(), start.value(), end.value())
+    return start
+  }
+
+  if @sign_at(end) == sign {
+    proof never_crosses(self, start.value(), end.value())
+    return end
+  }
+
+  var low = copy start, high = copy end
+  while low.add_int(1).compare(high) < 0 {
+    invariant start.value() <= low.value() < high.value() <= end.value()
+    invariant sign_of(self, low.value()) == sign and sign_of(self, high.value()) != sign
+
+    middle = low.add(high).shr(1)
+    if @sign_at(middle) == sign { low = middle } else { high = middle }
+  }
+
+  proof splits_at(self, start.value(), high.value(), end.value())
+  high
 }
 
 fn Polynomial.sign_at(self, point: Integer) -> Int {
+  claim result == sign_of(self, point.value())
+
   var value = Integer.from_int(0)
-  for _, coefficient in reverse @coefficients { value = value.mul(point).add(coefficient) }
+  for at, coefficient in reverse @coefficients {
+    invariant value.value() == value_of(@coefficients[at..], point.value())
+
+    value = value.mul(point).add(coefficient)
+  }
+
   value.sign()
 }
 
-fn Polynomial.sign_changes(self) -> Int {
-  var signs = @coefficients.map(coefficient => coefficient.sign()).filter(sign => sign != 0)
-  signs.dedup()
-  signs.size - 1
+fn Polynomial.changes_sign_at_most_once(self) -> Bool {
+  claim if result {
+    turns_once(@coefficients, 1) or turns_once(@coefficients, -1)
+  }
+
+  sign = @coefficients[@coefficients.size - 1].sign()
+  turn = @coefficients.find_where(coefficient => coefficient.sign() * sign > 0)
+    else panic("the last coefficient isn't zero")
+  @coefficients[turn..].all(coefficient => coefficient.sign() * sign >= 0)
 }
 
-fn Polynomial.derivative(self) -> Polynomial {
-  var coefficients = List<Integer>()
-  for power in 1..@coefficients.size { coefficients.push(@coefficients[power].mul_int(power)) }
-  Polynomial { coefficients }
+// Returns how much the polynomial rises from each number to the next.
+fn Polynomial.difference(self) -> Polynomial {
+  claim is_difference(result, self)
+
+  // This is Horner's rule at x + 1. Putting a coefficient in front multiplies the others by x.
+  var shifted = Polynomial.of([0])
+  for at, coefficient in reverse @coefficients {
+    invariant every point: Point {
+      shifted.at(point) == value_of(@coefficients[at..], point.x + 1)
+    }
+
+    prove ([coefficient] + shifted.coefficients)[1..] == shifted.coefficients
+    shifted = trimmed([coefficient] + copy shifted.coefficients).plus(shifted)
+  }
+
+  shifted.minus(self)
 }
