@@ -46,7 +46,7 @@ spec fn exact_product(lengths: [Whole]) -> Int {
 }
 
 // An operation on unbounded integers. A division only has a result if it comes out even.
-spec fn exact_result(operator: Operator, left: Int, right: Int) -> Int? {
+pub spec fn exact_result(operator: Operator, left: Int, right: Int) -> Int? {
   match operator {
     :add => left + right
     :subtract => left - right
@@ -56,7 +56,7 @@ spec fn exact_result(operator: Operator, left: Int, right: Int) -> Int? {
 }
 
 // The value of one node, on unbounded integers.
-spec fn exact_node(nodes: [Node], at: Int, bindings: Bindings) -> Int? {
+pub spec fn exact_node(nodes: [Node], at: Int, bindings: Bindings) -> Int? {
   decreases max(at, 0)
 
   match try nodes.get(at) {
@@ -78,13 +78,49 @@ pub spec fn Formula.exact_value(self, bindings: Bindings) -> Int? {
   exact_node(@nodes, @nodes.size - 1, bindings)
 }
 
-spec fn is_in_range(value: Int?) -> Bool {
+pub spec fn is_in_range(value: Int?) -> Bool {
   value is some(number) and Int.min_value() <= number <= Int.max_value()
 }
 
 // Whether every division comes out even, and every step fits in 64 bits.
 pub spec fn Formula.is_computable(self, bindings: Bindings) -> Bool {
   every at in 0..@nodes.size { is_in_range(exact_node(@nodes, at, bindings)) }
+}
+
+// Whether two bindings are the same for each of the formula's names, apart from the size `except`.
+pub spec fn Formula.agrees_on(self, left: Bindings, right: Bindings, except: Int?) -> Bool {
+  every node in @nodes {
+    match node {
+      :size(size) => size == except or left.sizes.get(size) == right.sizes.get(size)
+      :product(group) => left.groups.get(group) == right.groups.get(group)
+      :number(_) | :operation(_, _, _) => true
+    }
+  }
+}
+
+proof fn same_node(formula: Formula, at: Int, left: Bindings, right: Bindings) {
+  require formula.agrees_on(left, right, except: none)
+  decreases max(at, 0)
+  claim exact_node(formula.nodes, at, left) == exact_node(formula.nodes, at, right)
+
+  if formula.nodes.get(at) is some(:operation(_, first, second)) and first < at and second < at {
+    same_node(formula, first, left, right)
+    same_node(formula, second, left, right)
+  }
+}
+
+// A formula depends only on the names that it has.
+pub proof fn same_value(formula: Formula, left: Bindings, right: Bindings) {
+  claim if formula.agrees_on(left, right, except: none) {
+    formula.exact_value(left) == formula.exact_value(right)
+      and formula.is_computable(left) == formula.is_computable(right)
+  } by {
+    prove every at in 0..formula.nodes.size {
+      exact_node(formula.nodes, at, left) == exact_node(formula.nodes, at, right)
+    } by {
+      same_node(formula, at, left, right)
+    }
+  }
 }
 
 pub fn Operator.apply(self, left: Int, right: Int) -> Int fails Fault {

@@ -1,8 +1,15 @@
 // Finds the value of a formula's one unknown size that gives the formula a certain value. The size
 // may appear anywhere and any number of times, as in `h*d + 2*g*d` or `n * (n + 1) / 2`.
 
-import ./formula { Bindings, Fault, Formula, Operator, Whole, product_of }
-import ./polynomial { Polynomial }
+import big { Integer }
+import ./formula {
+  Bindings, Fault, Formula, Node, Operator, Whole, exact_node, exact_result, is_in_range,
+  product_of, same_value,
+}
+import ./polynomial { Point, Polynomial }
+import ./ratio { Ratio, balances, combined, depends_on, has_no_other_root, ratio_of }
+
+part proofs/inverse
 
 pub type Inverse =
   | exactly(Whole)
@@ -13,33 +20,126 @@ pub type Inverse =
   // A part of the formula has no value, or the only answer overflows.
   | faulty(Fault)
 
+// Whether `truth` gives the formula the target value, and has the known values for its other names.
+pub spec fn is_answer(
+  truth: Bindings,
+  formula: Formula,
+  unknown: Int,
+  target: Int,
+  known: Bindings,
+) -> Bool {
+  0 <= unknown < truth.sizes.size
+    and formula.agrees_on(known, truth, except: unknown)
+    and formula.is_computable(truth)
+    and formula.exact_value(truth) == target
+}
+
+spec fn differs_only_at(unknown: Int, before: Bindings, after: Bindings) -> Bool {
+  after.groups == before.groups
+    and after.sizes.size == before.sizes.size
+    and every size in 0..after.sizes.size {
+      size == unknown or after.sizes[size] == before.sizes[size]
+    }
+}
+
 // All of the formula's other sizes have to be in `bindings`. The unknown's own place there is used
 // to try answers, and may be left with any of them.
 pub fn invert(formula: Formula, unknown: Size, target: Whole, edit bindings: Bindings) -> Inverse {
+  claim differs_only_at(unknown, old bindings, bindings)
+
+  // No answer is ever missed. So one that's returned is the only one, and no fault is reported
+  // where some size would have worked.
+  claim every truth: Bindings {
+    if is_answer(truth, formula, unknown, target, old bindings) {
+      match result {
+        :exactly(size) => size == truth.sizes[unknown]
+        :ambiguous => not has_no_other_root(formula, unknown, target, truth)
+        :impossible | :faulty(_) => false
+      }
+    }
+  }
+
   if formula.bare_size() == unknown { return :exactly(target) }
 
-  fraction = as_fraction(formula, unknown, bindings) catch fault { return :faulty(fault) }
-  difference = fraction.numerator.minus(fraction.denominator.times(Polynomial.of([target])))
-  if difference.is_zero() { return :ambiguous }
+  difference = equation_for(formula, unknown, target, bindings) catch fault {
+    return :faulty(fault)
+  }
+
+  if difference.is_zero() {
+    prove difference.at(Point { x: 0 }) == 0 and difference.at(Point { x: 1 }) == 0
+    return :ambiguous
+  }
 
   // Every answer is a root. But a root is no answer if it makes a division uneven or by zero.
   var answer = Inverse.impossible
-  for root in difference.whole_roots() {
-    var candidate = Inverse.faulty(:overflow)
-    if root.to_int() is some(value) {
-      bindings.sizes[unknown] = value
-      candidate = try_answer(formula, value, bindings) else continue
+  roots = difference.whole_roots()
+  for at, root in roots {
+    invariant differs_only_at(unknown, old bindings, bindings)
+    invariant answer is not :ambiguous and (at > 0 or answer is :impossible)
+    invariant every truth: Bindings {
+      if is_answer(truth, formula, unknown, target, old bindings) {
+        every done in 0..at {
+          if roots[done].value() == truth.sizes[unknown] {
+            answer == :exactly(truth.sizes[unknown])
+          }
+        }
+      }
     }
 
-    if answer is not :impossible { return :ambiguous }
+    candidate = try_answer(formula, unknown, root, edit bindings) else continue
+    if answer is not :impossible {
+      prove roots[0].value() < root.value()
+      return :ambiguous
+    }
+
     answer = candidate
   }
 
   answer
 }
 
+// Returns a polynomial in the unknown that's zero wherever the formula equals the target.
+fn equation_for(formula: Formula, unknown: Size, target: Whole, bindings: Bindings) -> Polynomial
+    fails Fault {
+  claim every truth: Bindings {
+    if is_answer(truth, formula, unknown, target, bindings) {
+      succeeds and result.at(Point { x: truth.sizes[unknown] }) == 0 and every point: Point {
+        (result.at(point) == 0) == balances(formula, unknown, target, truth, point)
+      }
+    }
+  }
+
+  prove every truth: Bindings {
+    if is_answer(truth, formula, unknown, target, bindings) {
+      balances(formula, unknown, target, truth, Point { x: truth.sizes[unknown] })
+    }
+  } by {
+    ratio.is_the_value(formula.nodes, formula.nodes.size - 1, unknown, truth)
+  }
+
+  fraction = as_fraction(formula, unknown, bindings)
+  fraction.numerator.minus(fraction.denominator.times(Polynomial.of([target])))
+}
+
 // Returns none if the root is ruled out. One that overflows isn't, since it may be what was meant.
-fn try_answer(formula: Formula, root: Whole, bindings: Bindings) -> Inverse? {
+fn try_answer(formula: Formula, unknown: Size, root: Integer, edit bindings: Bindings) -> Inverse? {
+  claim differs_only_at(unknown, old bindings, bindings) and result != :ambiguous
+  claim every truth: Bindings {
+    if may_be(truth, formula, unknown, old bindings) and truth.sizes.get(unknown) == root.value() {
+      result is some(:exactly(size)) and size == root.value()
+    }
+  }
+
+  size = root.to_int() else return :faulty(:overflow)
+  bindings.sizes[unknown] = size
+  prove every truth: Bindings {
+    if may_be(truth, formula, unknown, old bindings) and truth.sizes.get(unknown) == size {
+      formula.is_computable(bindings)
+    }
+  } by {
+    same_value(formula, bindings, truth)
+  }
+
   _ = formula.evaluate(bindings) catch fault {
     match fault {
       :uneven(_, _) | :division_by_zero => return none
@@ -47,7 +147,7 @@ fn try_answer(formula: Formula, root: Whole, bindings: Bindings) -> Inverse? {
     }
   }
 
-  :exactly(root)
+  :exactly(size)
 }
 
 type Fraction { numerator: Polynomial, denominator: Polynomial }
@@ -57,31 +157,61 @@ type Term = constant(Int) | varying(Fraction)
 
 // Returns the formula as a function of the unknown.
 fn as_fraction(formula: Formula, unknown: Size, bindings: Bindings) -> Fraction fails Fault {
+  claim every truth: Bindings {
+    if may_be(truth, formula, unknown, bindings) {
+      succeeds and every point: Point {
+        result.at(point) == ratio_of(formula.nodes, formula.nodes.size - 1, unknown, truth, point)
+      }
+    }
+  }
+
   // Each node is an operand just once, after the nodes of its own operands, so a stack will do.
-  var terms = List<Term>()
-  for node in formula.nodes {
+  var terms = List<(Size, Term)>()
+  for at, node in formula.nodes {
+    invariant every entry in terms {
+      entry.0 < at and stands_for(entry.1, formula, entry.0, unknown, bindings)
+    }
+
     term: Term = match node {
       :number(number) => :constant(number)
       :size(size) if size == unknown => :varying(whole(Polynomial.of([0, 1])))
       :size(size) => :constant(bindings.sizes[size])
       :product(group) => :constant(product_of(bindings.groups[group]))
-      :operation(operator, _, _) => {
-        right = pop_term(edit terms)
-        combine(operator, pop_term(edit terms), right)
+      :operation(operator, left, right) => {
+        second = pop_term(edit terms, right)
+        first = pop_term(edit terms, left)
+        prove stands_for(first, formula, left, unknown, bindings) and left < at
+        prove stands_for(second, formula, right, unknown, bindings) and right < at
+        proof divisor_is_not_zero(second, formula, at, unknown, bindings)
+        combine(operator, first, second)
       }
     }
 
-    terms.push(term)
+    prove stands_for(term, formula, at, unknown, bindings)
+    terms.push((at, term))
   }
 
-  pop_term(edit terms).into_fraction()
+  pop_term(edit terms, formula.nodes.size - 1).into_fraction()
 }
 
-fn pop_term(edit terms: List<Term>) -> Term {
-  terms.pop() else panic("the parser puts a formula's nodes in postfix order")
+fn pop_term(edit terms: List<(Size, Term)>, node: Size) -> Term {
+  (at, term) = terms.pop() else panic("an operation comes after its operands")
+  if at != node { panic("the parser puts a formula's nodes in postfix order") }
+  term
 }
 
 fn combine(operator: Operator, take left: Term, take right: Term) -> Term fails Fault {
+  claim if (old left) is :constant(a) and (old right) is :constant(b) {
+    exact = exact_result(operator, a, b)
+    if is_in_range(exact) { succeeds and result is :constant(value) and exact == value }
+  } else if succeeds {
+    result is :varying(_) and every point: Point {
+      result.at(point) == combined(operator, (old left).at(point), (old right).at(point))
+    }
+  } else {
+    operator is :divide and every point: Point { (old right).at(point).over == 0 }
+  }
+
   if left is :constant(a) and right is :constant(b) { return :constant(operator.apply(a, b)) }
 
   Fraction { numerator: a, denominator: b } = left.into_fraction()
@@ -97,6 +227,8 @@ fn combine(operator: Operator, take left: Term, take right: Term) -> Term fails 
 }
 
 fn Term.into_fraction(take self) -> Fraction {
+  claim every point: Point { result.at(point) == (old self).at(point) }
+
   match take self {
     :constant(number) => whole(Polynomial.of([number]))
     :varying(fraction) => fraction

@@ -1,0 +1,114 @@
+// What a formula is as a function of one of its sizes, once its divisions are kept as a fraction.
+// Only claims use these definitions.
+
+import ./formula { Bindings, Formula, Node, Operator, exact_node, exact_result }
+import ./polynomial { Point }
+
+pub spec data Ratio { over: Int, under: Int }
+
+pub spec fn combined(operator: Operator, left: Ratio, right: Ratio) -> Ratio {
+  under = left.under * right.under
+  match operator {
+    :add => Ratio { over: left.over * right.under + right.over * left.under, under }
+    :subtract => Ratio { over: left.over * right.under - right.over * left.under, under }
+    :multiply => Ratio { over: left.over * right.over, under }
+    :divide => Ratio { over: left.over * right.under, under: left.under * right.over }
+  }
+}
+
+pub spec fn depends_on(nodes: [Node], at: Int, unknown: Int) -> Bool {
+  decreases max(at, 0)
+
+  match nodes.get(at) {
+    some(:size(size)) => size == unknown
+    some(:operation(_, left, right)) if left < at and right < at =>
+      depends_on(nodes, left, unknown) or depends_on(nodes, right, unknown)
+    else => false
+  }
+}
+
+// The value of one node where the unknown is the point, and the other names have their bindings.
+pub spec fn ratio_of(
+  nodes: [Node],
+  at: Int,
+  unknown: Int,
+  bindings: Bindings,
+  point: Point,
+) -> Ratio {
+  decreases max(at, 0)
+
+  if not depends_on(nodes, at, unknown) {
+    return Ratio { over: exact_node(nodes, at, bindings) else 0, under: 1 }
+  }
+
+  match nodes.get(at) {
+    some(:operation(operator, left, right)) if left < at and right < at => combined(
+      operator,
+      ratio_of(nodes, left, unknown, bindings, point),
+      ratio_of(nodes, right, unknown, bindings, point),
+    )
+    else => Ratio { over: point.x, under: 1 }
+  }
+}
+
+// Whether the point solves `formula = target`, once that's multiplied through by its divisors.
+pub spec fn balances(
+  formula: Formula,
+  unknown: Int,
+  target: Int,
+  bindings: Bindings,
+  point: Point,
+) -> Bool {
+  ratio = ratio_of(formula.nodes, formula.nodes.size - 1, unknown, bindings, point)
+  ratio.over == target * ratio.under
+}
+
+// Whether no whole number solves that, however large, apart from the unknown's own binding.
+pub spec fn has_no_other_root(
+  formula: Formula,
+  unknown: Int,
+  target: Int,
+  bindings: Bindings,
+) -> Bool {
+  every point: Point {
+    if point.x >= 0 and balances(formula, unknown, target, bindings, point) {
+      bindings.sizes.get(unknown) == point.x
+    }
+  }
+}
+
+spec fn Ratio.equals(self, value: Int) -> Bool { @under != 0 and @over == value * @under }
+
+proof fn combines_exactly(operator: Operator, left: Ratio, right: Ratio, a: Int, b: Int) {
+  require left.equals(a) and right.equals(b)
+  claim if exact_result(operator, a, b) is some(value) {
+    combined(operator, left, right).equals(value)
+  } by {
+    cases operator
+  }
+}
+
+// Where a node has a value, its ratio at the unknown's own binding is that value.
+pub proof fn is_the_value(nodes: [Node], at: Int, unknown: Int, bindings: Bindings) {
+  require 0 <= unknown < bindings.sizes.size
+  decreases max(at, 0)
+  claim if exact_node(nodes, at, bindings) is some(value) {
+    ratio_of(nodes, at, unknown, bindings, Point { x: bindings.sizes[unknown] }).equals(value)
+  }
+
+  point = Point { x: bindings.sizes[unknown] }
+  if nodes.get(at) is some(:operation(operator, left, right)) and left < at and right < at {
+    is_the_value(nodes, left, unknown, bindings)
+    is_the_value(nodes, right, unknown, bindings)
+    if exact_node(nodes, left, bindings) is some(a)
+        and exact_node(nodes, right, bindings) is some(b) {
+      combines_exactly(
+        operator,
+        ratio_of(nodes, left, unknown, bindings, point),
+        ratio_of(nodes, right, unknown, bindings, point),
+        a,
+        b,
+      )
+    }
+  }
+}
