@@ -17,6 +17,7 @@ pub type Whole = formula.Whole
 
 // A compiled signature. No call changes it, so threads can share one.
 pub type Contract { signature: Signature, plan: Plan }
+  claim @plan.is_for(@signature)
 
 // Why a signature couldn't be compiled.
 pub data SignatureError { message: Text }
@@ -103,11 +104,14 @@ export fn Contract.solve(self, arguments: [Argument]) -> Solution fails Mismatch
     every at, input in @signature.inputs {
       every position, axis in input.axes {
         if not axis.may_stretch and axis.formula?.nodes is some([:size(size)]) {
-          input.length_of(position, arguments[at]) == result.sizes[size]
+          meaning.length_at(input, position, arguments[at]) == result.sizes[size]
         }
       }
     }
   }
+
+  // A refusal always has something to report.
+  claim if fails mismatch { not mismatch.problems.is_empty() }
 
   problems = admission_problems(@signature.inputs, arguments)
   if not problems.is_empty() { fail Mismatch.of(problems) }

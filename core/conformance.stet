@@ -29,10 +29,10 @@ fn argument_fits(input: Input, argument: Argument, bindings: Bindings) -> Bool {
 
 // The input has to admit the argument.
 pub fn group_fits(input: Input, argument: Argument, bindings: Bindings) -> Bool {
-  claim if input.admits(argument) {
+  claim if meaning.is_admitted(input, argument) {
     result
       == (input.variadic is not some(part)
-        or meaning.run_matches(part, input.variadic_lengths(argument), bindings))
+        or meaning.run_matches(part, meaning.run_in(input, argument), bindings))
   }
 
   variadic = input.variadic else return true
@@ -59,6 +59,7 @@ pub fn axis_fits(axis: Axis, length: Int, bindings: Bindings) -> Bool {
 // Returns none if a dimension has no value or is negative.
 pub fn output_shape(output: Output, bindings: Bindings) -> List<Whole>? {
   claim if result is some(shape) { meaning.shape_from(output.parts, bindings) == shape }
+  claim if result is none { meaning.shape_from(output.parts, bindings) is none }
 
   var shape = List<Whole>()
   for part in output.parts {

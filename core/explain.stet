@@ -2,14 +2,17 @@
 
 import ./conformance { axis_fits, group_fits }
 import ./draft { Draft }
-import ./formula { Fault, Formula }
+import ./formula { Bindings, Fault, Formula }
 import ./inverse { invert }
-import ./plan { Equation, Plan }
+import ./meaning
+import ./plan { Equation, Plan, are_equations_of }
 import ./problem { Cause, Problem }
 import ./signature { Argument, Input, Signature }
 
 // Returns a problem for each argument that its input doesn't admit. No size is needed to tell.
 pub fn admission_problems(inputs: [Input], arguments: [Argument]) -> List<Problem> {
+  claim result.is_empty() == meaning.are_admitted(inputs, arguments)
+
   if arguments.size != inputs.size {
     expected = inputs.size.with_noun("argument", "arguments")
     message = "expected {expected}, but got {arguments.size}"
@@ -49,16 +52,65 @@ pub data Attempt {
   draft: read Draft,
 }
 
+spec fn Attempt.is_valid(self) -> Bool {
+  @plan.is_for(@signature)
+    and meaning.are_admitted(@signature.inputs, @arguments)
+    and @draft.sources.size == @signature.size_names.size
+}
+
+spec fn Attempt.run_matches(self, at: Int, bindings: Bindings) -> Bool {
+  @signature.inputs.get(at) is some(input)
+    and @arguments.get(at) is some(argument)
+    and (input.variadic is not some(part)
+      or meaning.run_matches(part, meaning.run_in(input, argument), bindings))
+}
+
+spec fn Attempt.axis_matches(self, at: Int, position: Int, bindings: Bindings) -> Bool {
+  @signature.inputs.get(at) is some(input)
+    and @arguments.get(at) is some(argument)
+    and input.axes.get(position) is some(axis)
+    and meaning.length_at(input, position, argument) is some(length)
+    and meaning.axis_matches(axis, length, bindings)
+}
+
 // Explains why the inputs don't fit, or else which sizes they leave open.
 pub fn Attempt.input_problems(self) -> List<Problem> {
+  proved require @is_valid()
+  claim if result.is_empty() {
+    @draft.is_complete() and meaning.call_matches(@signature.inputs, @arguments, @draft.bindings)
+  }
+
   equations = @plan.equations.sorted_by(equation => (equation.input, equation.axis))
   var problems = List<Problem>()
+  prove are_equations_of(equations, @signature.inputs)
   for input in 0..@arguments.size {
+    invariant if problems.is_empty() {
+      every done in 0..input { @run_matches(done, @draft.bindings) }
+    }
+
     if @group_problem(input) is some(problem) { problems.push(problem) }
   }
 
-  problems.append(equations.filter_map(equation => @equation_problem(equation)))
-  if not problems.is_empty() { return problems }
+  for at, equation in equations {
+    invariant if problems.is_empty() {
+      every done in 0..@arguments.size { @run_matches(done, @draft.bindings) }
+    }
+
+    invariant if problems.is_empty() and @draft.is_complete() {
+      every done in 0..at {
+        @axis_matches(equations[done].input, equations[done].axis, @draft.bindings)
+      }
+    }
+
+    if @equation_problem(equation) is some(problem) { problems.push(problem) }
+  }
+
+  if problems.is_empty() { @open_sizes(equations) } else { problems }
+}
+
+fn Attempt.open_sizes(self, equations: [Equation]) -> List<Problem> {
+  proved require @is_valid()
+  claim result.is_empty() == @draft.is_complete()
 
   var open = List<Problem>()
   for size, name in @signature.size_names {
@@ -79,6 +131,9 @@ pub fn Attempt.input_problems(self) -> List<Problem> {
 }
 
 fn Attempt.group_problem(self, at: Size) -> Problem? {
+  proved require @is_valid()
+  claim (result is none) == @run_matches(at, @draft.bindings)
+
   input = @signature.inputs[at]
   group = try input.variadic?.group
   if group_fits(input, @arguments[at], @draft.bindings) { return none }
@@ -114,6 +169,11 @@ fn Attempt.variadic_lengths(self, input: Size) -> [Int] {
 }
 
 fn Attempt.equation_problem(self, equation: Equation) -> Problem? {
+  proved require @is_valid() and equation.is_written_in(@signature.inputs)
+  claim if result is none and @draft.is_complete() {
+    @axis_matches(equation.input, equation.axis, @draft.bindings)
+  }
+
   length = equation.length(@signature, @arguments)
   (cause, complaint) = try @complaint_about_length(equation, length)
   message = "{equation.place(@signature)} is {length}, but {complaint}"
@@ -149,6 +209,8 @@ fn Attempt.complaint_about_length(self, equation: Equation, length: Int) -> (Cau
 
 // Explains which of the outputs' dimensions have no length. Every size has to be known.
 pub fn Attempt.output_problems(self) -> List<Problem> {
+  claim result.is_empty() == meaning.outputs_have_shapes(@signature.outputs, @draft.bindings)
+
   var problems = List<Problem>()
   for output in @signature.outputs {
     var axis = 0

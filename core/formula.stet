@@ -126,6 +126,9 @@ pub proof fn same_value(formula: Formula, left: Bindings, right: Bindings) {
 pub fn Operator.apply(self, left: Int, right: Int) -> Int fails Fault {
   claim succeeds == is_in_range(exact_result(self, left, right))
   claim if succeeds { exact_result(self, left, right) == result }
+  claim if fails {
+    (fails :overflow) == (exact_result(self, left, right) is not none)
+  }
 
   // No division ever loses a remainder.
   claim if succeeds and self is :divide { result * right == left }
@@ -145,7 +148,7 @@ pub fn Operator.apply(self, left: Int, right: Int) -> Int fails Fault {
 
 pub fn product_of(lengths: [Whole]) -> Int fails Fault {
   claim succeeds == (exact_product(lengths) <= Int.max_value())
-  claim if succeeds { result == exact_product(lengths) }
+  claim if succeeds { result == exact_product(lengths) } else { fails :overflow }
 
   // An overflow isn't final, since a later length may be zero.
   var product: Int? = 1
@@ -164,6 +167,13 @@ pub fn product_of(lengths: [Whole]) -> Int fails Fault {
 pub fn Formula.evaluate(self, bindings: Bindings) -> Int fails Fault {
   claim succeeds == @is_computable(bindings)
   claim if succeeds { @exact_value(bindings) == result }
+
+  // An overflow is only reported if some step really is too large.
+  claim if fails :overflow {
+    any at in 0..@nodes.size {
+      exact_node(@nodes, at, bindings) is some(step) and not is_in_range(step)
+    }
+  }
 
   // Most dimensions are just a name, and need no list of values.
   if @bare_size() is some(size) { return bindings.sizes[size] }

@@ -50,19 +50,81 @@ pub spec fn run_matches(variadic: Variadic, lengths: [Int], bindings: Bindings) 
 }
 
 // A formula gives a length if it can be worked out exactly, and isn't negative.
-spec fn length_from(formula: Formula, bindings: Bindings) -> Int? {
+pub spec fn length_from(formula: Formula, bindings: Bindings) -> Int? {
   value = try formula.exact_value(bindings)
   if formula.is_computable(bindings) and value >= 0 { value } else { none }
 }
 
+// The length that an argument has for one of its input's axes.
+pub spec fn length_at(input: Input, axis: Int, argument: Argument) -> Int? {
+  match argument {
+    :size(size) => size
+    :shape(lengths) if input.variadic is some(part) and axis >= part.axes_before =>
+      lengths.get(lengths.size - input.axes.size + axis)
+    :shape(lengths) => lengths.get(axis)
+  }
+}
+
+// The lengths that an argument has for its input's group or `...`.
+pub spec fn run_in(input: Input, argument: Argument) -> [Int] {
+  if input.variadic is some(part)
+      and argument is :shape(lengths)
+      and lengths.size >= input.axes.size {
+    lengths[part.axes_before..part.axes_before + lengths.size - input.axes.size]
+  } else {
+    []
+  }
+}
+
+// Whether an argument has the right kind and rank, and no negative length.
+pub spec fn is_admitted(input: Input, argument: Argument) -> Bool {
+  match argument {
+    :size(size) => input.kind is :size and input.axes.size == 1 and size >= 0
+    :shape(lengths) => input.kind is :array
+      and (lengths.size == input.axes.size
+        or (lengths.size > input.axes.size and input.variadic is not none))
+      and every length in lengths { length >= 0 }
+  }
+}
+
+pub spec fn are_admitted(inputs: [Input], arguments: [Argument]) -> Bool {
+  arguments.size == inputs.size
+    and every at in 0..inputs.size { is_admitted(inputs[at], arguments[at]) }
+}
+
+// An argument matches just when each of its parts does.
+pub proof fn matches_by_parts(input: Input, argument: Argument, bindings: Bindings) {
+  about argument_matches
+  claim argument_matches(input, argument, bindings)
+    == (is_admitted(input, argument)
+      and (input.variadic is not some(part) or run_matches(part, run_in(input, argument), bindings))
+      and every at in 0..input.axes.size {
+        length_at(input, at, argument) is some(length)
+          and axis_matches(input.axes[at], length, bindings)
+      })
+}
+
 // The shape that an output's parts give, if they all have lengths.
 pub spec fn shape_from(parts: [OutputPart], bindings: Bindings) -> [Int]? {
+  claim (result is not none) == every part in parts { has_lengths(part, bindings) }
+
   last = parts.last() else return []
   before = try shape_from(parts[..parts.size - 1], bindings)
   match last {
     :length(formula) => before + [try length_from(formula, bindings)]
     :group(group) => before + (try bindings.groups.get(group))
   }
+}
+
+pub spec fn has_lengths(part: OutputPart, bindings: Bindings) -> Bool {
+  match part {
+    :length(formula) => length_from(formula, bindings) is not none
+    :group(group) => group < bindings.groups.size
+  }
+}
+
+pub spec fn outputs_have_shapes(outputs: [Output], bindings: Bindings) -> Bool {
+  every output in outputs { shape_from(output.parts, bindings) is not none }
 }
 
 pub spec fn outputs_match(outputs: [Output], shapes: [List<Int>], bindings: Bindings) -> Bool {

@@ -1,7 +1,7 @@
 // Works out, from a signature alone, which dimension gives each size and in what order.
 
 import ./formula { Formula }
-import ./signature { Argument, Signature }
+import ./signature { Argument, Input, Signature }
 
 // Says that a formula equals the length of one axis of an input. `sizes` are the formula's.
 pub data Equation {
@@ -25,6 +25,29 @@ pub data Plan {
   is_broadcast: List<Bool>,
 }
 
+pub spec fn Equation.is_written_in(self, inputs: [Input]) -> Bool {
+  inputs.get(@input) is some(input)
+    and input.axes.get(@axis) is some(axis)
+    and axis.formula == @formula
+    and axis.may_stretch == @may_stretch
+}
+
+spec fn covers(equations: [Equation], inputs: [Input], input: Int, axis: Int) -> Bool {
+  inputs.get(input)?.axes.get(axis)?.formula is none
+    or any equation in equations { equation.input == input and equation.axis == axis }
+}
+
+// Whether the equations say all that the inputs' formulas do, and nothing else.
+pub spec fn are_equations_of(equations: [Equation], inputs: [Input]) -> Bool {
+  every equation in equations { equation.is_written_in(inputs) } and every input in 0..inputs.size {
+    every axis in 0..inputs[input].axes.size { covers(equations, inputs, input, axis) }
+  }
+}
+
+pub spec fn Plan.is_for(self, signature: Signature) -> Bool {
+  are_equations_of(@equations, signature.inputs)
+}
+
 pub type Unsolvable =
   // No order of steps reaches these sizes.
   | sizes(List<Size>)
@@ -33,6 +56,8 @@ pub type Unsolvable =
   | group(Size)
 
 pub fn Plan.new(signature: Signature) -> Plan fails Unsolvable {
+  claim if succeeds { result.is_for(signature) }
+
   group_sources = List.filled_by(signature.group_names.size, group => sources_of(group, signature))
   equations = equations_of(signature)
   for equation in equations {
@@ -94,9 +119,27 @@ fn sources_of(group: Size, signature: Signature) -> List<Size> {
 
 // The plainest equations come first. They're the cheapest to solve, and make the clearest errors.
 fn equations_of(signature: Signature) -> List<Equation> {
+  claim are_equations_of(result, signature.inputs)
+
   var equations = List<Equation>()
   for input, pattern in signature.inputs {
+    invariant every equation in equations { equation.is_written_in(signature.inputs) }
+    invariant every done in 0..input {
+      every at in 0..signature.inputs[done].axes.size {
+        covers(equations, signature.inputs, done, at)
+      }
+    }
+
     for axis, written in pattern.axes {
+      invariant every equation in equations { equation.is_written_in(signature.inputs) }
+      invariant every done in 0..input {
+        every at in 0..signature.inputs[done].axes.size {
+          covers(equations, signature.inputs, done, at)
+        }
+      }
+
+      invariant every at in 0..axis { covers(equations, signature.inputs, input, at) }
+
       formula = written.formula else continue
       equations.push(Equation {
         input,

@@ -27,7 +27,8 @@ pub data Problem { cause: Cause, arguments: List<Size>, message: Text }
 pub data Mismatch { problems: List<Problem>, arguments: List<Size> }
 
 pub fn Mismatch.of(take problems: List<Problem>) -> Mismatch {
-  require not problems.is_empty()
+  proved require not problems.is_empty()
+  claim result.problems == old problems
 
   arguments = Set.of(problems.flat_map(problem => problem.arguments)).keys().sorted()
   Mismatch { problems, arguments }

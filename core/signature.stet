@@ -1,6 +1,7 @@
 // What a signature says, once it has been read.
 
 import ./formula { Formula }
+import ./meaning
 
 // One dimension of an input. It has no formula if it's written `_`, which accepts any length.
 // One that's marked `#` may stretch, so it also accepts a length of 1.
@@ -48,12 +49,7 @@ pub fn Argument.length(self, axis: Size) -> Int {
 // Whether the argument has the right kind and rank, and no negative length. No size is needed to
 // tell, and the solver relies on it.
 pub fn Input.admits(self, argument: Argument) -> Bool {
-  claim result == match argument {
-    :size(size) => @kind is :size and @axes.size == 1 and size >= 0
-    :shape(lengths) => @kind is :array
-      and (lengths.size == @axes.size or (lengths.size > @axes.size and @variadic is not none))
-      and every length in lengths { length >= 0 }
-  }
+  claim result == meaning.is_admitted(self, argument)
 
   if (argument is :shape(_)) != (@kind is :array) { return false }
   if argument.rank() < @axes.size { return false }
@@ -71,11 +67,15 @@ pub fn Input.counts_from_end(self, axis: Size) -> Bool {
 
 // Returns the length that an admitted argument has for one of the input's axes.
 pub fn Input.length_of(self, axis: Size, argument: Argument) -> Int {
+  claim meaning.length_at(self, axis, argument) == result
+
   argument.length(if @counts_from_end(axis) { argument.rank() - @axes.size + axis } else { axis })
 }
 
 // Returns the lengths that an admitted argument has for the input's variadic part.
 pub fn Input.variadic_lengths(self, argument: Argument) -> [Int] {
+  claim result == meaning.run_in(self, argument)
+
   variadic = @variadic else return []
   :shape(lengths) = argument else return []
   lengths[variadic.axes_before..variadic.axes_before + lengths.size - @axes.size]
