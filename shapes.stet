@@ -6,7 +6,7 @@ pub module
 import ./core/conformance { arguments_fit, output_shape }
 import ./core/draft { Draft }
 import ./core/explain { Attempt, admission_problems }
-import ./core/formula
+import ./core/formula { Bindings }
 import ./core/meaning
 import ./core/parser
 import ./core/plan { Plan, Unsolvable }
@@ -94,7 +94,7 @@ pub type Cause = problem.Cause
 // Solves for the sizes, given an argument for each input, in the signature's order.
 export fn Contract.solve(self, arguments: [Argument]) -> Solution fails Mismatch {
   claim if succeeds {
-    bindings = formula.Bindings { sizes: result.sizes, groups: result.groups }
+    bindings = Bindings { sizes: result.sizes, groups: result.groups }
     meaning.call_matches(@signature.inputs, arguments, bindings)
       and meaning.outputs_match(@signature.outputs, result.outputs, bindings)
   }
@@ -107,6 +107,24 @@ export fn Contract.solve(self, arguments: [Argument]) -> Solution fails Mismatch
           meaning.length_at(input, position, arguments[at]) == result.sizes[size]
         }
       }
+    }
+  }
+
+  // No group is guessed. If other values fit too, they differ only in groups that are broadcast.
+  claim if succeeds {
+    every other: Bindings {
+      if meaning.is_solution(other, @signature, arguments) {
+        every group, lengths in result.groups {
+          other.groups.get(group) == lengths or meaning.is_broadcast_group(@signature.inputs, group)
+        }
+      }
+    }
+  }
+
+  // A broadcast has no dimension and no length that its arguments don't.
+  claim if succeeds {
+    every group, lengths in result.groups {
+      meaning.is_group_given(lengths, group, @signature.inputs, arguments)
     }
   }
 

@@ -2,7 +2,9 @@
 // conformance.stet does.
 
 import ./formula { Bindings, Whole }
+import ./groups
 import ./inverse { invert }
+import ./meaning { is_solution }
 import ./plan { Plan }
 import ./signature { Argument, Signature }
 
@@ -13,20 +15,17 @@ pub type Draft {
   pub readonly sources: List<Size?>,
 }
 
-// Each input has to admit its argument.
 pub fn Draft.new(signature: Signature, plan: Plan, arguments: [Argument]) -> Draft {
+  proved require plan.is_for(signature) and meaning.are_admitted(signature.inputs, arguments)
+  claim result.sources.size == signature.size_names.size
+  claim groups.are_found(result.bindings.groups, signature, arguments)
+
   size_count = signature.size_names.size
-  groups = plan.group_sources.map(sources => {
-    var group = List<Whole>()
-    for at in sources {
-      broadcast(edit group, signature.inputs[at].variadic_lengths(arguments[at]))
-    }
-
-    group
-  })
-
   var draft = Draft {
-    bindings: Bindings { sizes: List.filled(size_count, 0), groups },
+    bindings: Bindings {
+      sizes: List.filled(size_count, 0),
+      groups: groups.find(signature, plan, arguments),
+    },
     sources: List.filled(size_count, none),
   }
 
@@ -51,18 +50,6 @@ pub fn Draft.new(signature: Signature, plan: Plan, arguments: [Argument]) -> Dra
   }
 
   draft
-}
-
-// Widens a group so that the lengths stretch to it. Where they can't, the group's length stays.
-fn broadcast(edit group: List<Whole>, lengths: [Int]) {
-  if lengths.size > group.size {
-    group = List<Whole>.filled(lengths.size - group.size, 1) + group
-  }
-
-  offset = group.size - lengths.size
-  for at, length in lengths {
-    if group[offset + at] == 1 { group[offset + at] = length }
-  }
 }
 
 pub fn Draft.knows(self, size: Size) -> Bool { @sources[size] is not none }

@@ -23,8 +23,18 @@ pub fn Formula.bare_size(self) -> Size? {
   if @nodes is [:size(size)] { size } else { none }
 }
 
+pub spec fn Formula.has_size(self, size: Int) -> Bool {
+  any node in @nodes { node is :size(named) and named == size }
+}
+
+pub spec fn Formula.has_product(self, group: Int) -> Bool {
+  any node in @nodes { node is :product(named) and named == group }
+}
+
 // Returns the sizes that the formula mentions, once each.
 pub fn Formula.sizes(self) -> List<Size> {
+  claim every size: Size { result.has(size) == @has_size(size) }
+
   var sizes = Set<Size>()
   for node in @nodes {
     if node is :size(size) { sizes.add(size) }

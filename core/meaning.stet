@@ -1,7 +1,7 @@
 // What it means for a call to match a signature. Only claims use these definitions.
 
 import ./formula { Bindings, Formula }
-import ./signature { Argument, Axis, Input, Output, OutputPart, Variadic }
+import ./signature { Argument, Axis, Input, Output, OutputPart, Signature, Variadic }
 
 pub spec fn call_matches(inputs: [Input], arguments: [Argument], bindings: Bindings) -> Bool {
   arguments.size == inputs.size
@@ -131,3 +131,57 @@ pub spec fn outputs_match(outputs: [Output], shapes: [List<Int>], bindings: Bind
   shapes.size == outputs.size
     and every at in 0..outputs.size { shape_from(outputs[at].parts, bindings) == shapes[at] }
 }
+
+// Whether the bindings have one value for each of the signature's names, and the call matches them.
+pub spec fn is_solution(bindings: Bindings, signature: Signature, arguments: [Argument]) -> Bool {
+  bindings.sizes.size == signature.size_names.size
+    and bindings.groups.size == signature.group_names.size
+    and call_matches(signature.inputs, arguments, bindings)
+}
+
+pub spec fn has_size(axis: Axis, size: Int) -> Bool {
+  axis.formula is some(formula) and formula.has_size(size)
+}
+
+pub spec fn has_group(input: Input, group: Int) -> Bool {
+  input.variadic is some(part) and part.group is some(named) and named == group
+}
+
+pub spec fn group_may_stretch(input: Input) -> Bool {
+  input.variadic is some(part) and part.may_stretch
+}
+
+// Whether the inputs only have a size as a plain `#name`.
+pub spec fn is_broadcast_size(inputs: [Input], size: Int) -> Bool {
+  every input in inputs {
+    every axis in input.axes {
+      if has_size(axis, size) { axis.may_stretch and axis.formula?.nodes is some([:size(_)]) }
+    }
+  }
+}
+
+// Whether the inputs only have a group as `#*name`, and never in a product.
+pub spec fn is_broadcast_group(inputs: [Input], group: Int) -> Bool {
+  every input in inputs {
+    (group_may_stretch(input) or not has_group(input, group)) and every axis in input.axes {
+      axis.formula is not some(formula) or not formula.has_product(group)
+    }
+  }
+}
+
+// Whether each of a group's lengths is one that some argument has for it, counting from the end.
+pub spec fn is_group_given(
+  lengths: [Int],
+  group: Int,
+  inputs: [Input],
+  arguments: [Argument],
+) -> Bool {
+  every back in 0..lengths.size {
+    any at in 0..min(inputs.size, arguments.size) {
+      has_group(inputs[at], group)
+        and from_end(run_in(inputs[at], arguments[at]), back) == from_end(lengths, back)
+    }
+  }
+}
+
+pub spec fn from_end(lengths: [Int], back: Int) -> Int? { lengths.get(lengths.size - 1 - back) }

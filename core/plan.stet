@@ -1,6 +1,7 @@
 // Works out, from a signature alone, which dimension gives each size and in what order.
 
 import ./formula { Formula }
+import ./meaning
 import ./signature { Argument, Input, Signature }
 
 // Says that a formula equals the length of one axis of an input. `sizes` are the formula's.
@@ -30,6 +31,7 @@ pub spec fn Equation.is_written_in(self, inputs: [Input]) -> Bool {
     and input.axes.get(@axis) is some(axis)
     and axis.formula == @formula
     and axis.may_stretch == @may_stretch
+    and every size: Size { @sizes.has(size) == @formula.has_size(size) }
 }
 
 spec fn covers(equations: [Equation], inputs: [Input], input: Int, axis: Int) -> Bool {
@@ -44,8 +46,32 @@ pub spec fn are_equations_of(equations: [Equation], inputs: [Input]) -> Bool {
   }
 }
 
+pub spec fn is_fixed_source(sources: [Size], inputs: [Input]) -> Bool {
+  sources is [only] and inputs.get(only) is some(input) and not meaning.group_may_stretch(input)
+}
+
+// Whether the sources are one input whose group can't stretch, or else all that have the group.
+pub spec fn are_sources_of(sources: [Size], group: Int, inputs: [Input]) -> Bool {
+  every at in sources { at < inputs.size and meaning.has_group(inputs[at], group) }
+    and (is_fixed_source(sources, inputs) or every at in 0..inputs.size {
+      if meaning.has_group(inputs[at], group) {
+        sources.has(at) and meaning.group_may_stretch(inputs[at])
+      }
+    })
+}
+
 pub spec fn Plan.is_for(self, signature: Signature) -> Bool {
-  are_equations_of(@equations, signature.inputs)
+  inputs = signature.inputs
+  are_equations_of(@equations, inputs)
+    and @group_sources.size == signature.group_names.size
+    and every group, sources in @group_sources {
+      are_sources_of(sources, group, inputs)
+        and (is_fixed_source(sources, inputs) or meaning.is_broadcast_group(inputs, group))
+    }
+    and @is_broadcast.size == signature.size_names.size
+    and every size, is_broadcast in @is_broadcast {
+      is_broadcast == meaning.is_broadcast_size(inputs, size)
+    }
 }
 
 pub type Unsolvable =
@@ -58,22 +84,75 @@ pub type Unsolvable =
 pub fn Plan.new(signature: Signature) -> Plan fails Unsolvable {
   claim if succeeds { result.is_for(signature) }
 
-  group_sources = List.filled_by(signature.group_names.size, group => sources_of(group, signature))
   equations = equations_of(signature)
-  for equation in equations {
-    for group in equation.formula.groups() {
-      if group_sources[group].all(at => signature.inputs[at].variadic?.may_stretch == true) {
-        fail :group(group)
+  group_sources = List.filled_by(signature.group_names.size, group => sources_of(group, signature))
+  if open_group(signature, equations, group_sources) is some(group) { fail :group(group) }
+
+  steps = steps_for(signature, equations)
+  is_broadcast = broadcast_sizes(signature, equations)
+  Plan { group_sources, equations, steps, is_broadcast }
+}
+
+// Returns a group that no input fixes, though one has its product.
+fn open_group(signature: Signature, equations: [Equation], group_sources: [List<Size>]) -> Size? {
+  claim if result is none {
+    every equation in equations {
+      every group, sources in group_sources {
+        if equation.formula.has_product(group) { is_fixed_source(sources, signature.inputs) }
       }
     }
   }
 
-  var is_broadcast = List.filled(signature.size_names.size, true)
-  for equation in equations {
-    if equation.may_stretch and equation.formula.bare_size() is not none { continue }
-    for size in equation.sizes { is_broadcast[size] = false }
+  is_fixed = group_sources.map(sources => {
+    sources is [only] and signature.inputs[only].variadic?.may_stretch != true
+  })
+
+  prove every group, sources in group_sources {
+    is_fixed[group] == is_fixed_source(sources, signature.inputs)
   }
 
+  for equation in equations {
+    for node in equation.formula.nodes {
+      if node is :product(group) and not is_fixed[group] { return group }
+    }
+  }
+
+  none
+}
+
+spec fn Equation.needs(self, size: Int) -> Bool {
+  @formula.has_size(size) and not (@may_stretch and @formula.nodes is [:size(_)])
+}
+
+fn broadcast_sizes(signature: Signature, equations: [Equation]) -> List<Bool> {
+  proved require are_equations_of(equations, signature.inputs)
+  claim result.size == signature.size_names.size
+  claim every size in 0..result.size {
+    result[size] == meaning.is_broadcast_size(signature.inputs, size)
+  }
+
+  var is_broadcast = List.filled(signature.size_names.size, true)
+  for at, equation in equations {
+    invariant every size in 0..is_broadcast.size {
+      is_broadcast[size] == every done in 0..at { not equations[done].needs(size) }
+    }
+
+    if equation.may_stretch and equation.formula.bare_size() is not none { continue }
+    spec before = is_broadcast
+    for done, size in equation.sizes {
+      invariant is_broadcast.size == before.size
+      invariant every each in 0..before.size {
+        is_broadcast[each] == (before[each] and not equation.sizes[..done].has(each))
+      }
+
+      is_broadcast[size] = false
+    }
+  }
+
+  is_broadcast
+}
+
+fn steps_for(signature: Signature, equations: [Equation]) -> List<Step> fails Unsolvable {
   var is_known = List.filled(signature.size_names.size, false), steps = List<Step>()
   loop {
     steps_before = steps.size
@@ -83,10 +162,7 @@ pub fn Plan.new(signature: Signature) -> Plan fails Unsolvable {
       steps.push(Step { equation: index, size })
     }
 
-    if steps.size == is_known.size {
-      return Plan { group_sources, equations, steps, is_broadcast }
-    }
-
+    if steps.size == is_known.size { return steps }
     if steps.size == steps_before { break }
   }
 
@@ -106,6 +182,8 @@ pub fn Equation.only_unknown(self, is_known: fn(Size) -> Bool) -> Size? {
 
 // Returns the first input whose use of the group can't stretch, or else all that use it.
 fn sources_of(group: Size, signature: Signature) -> List<Size> {
+  claim are_sources_of(result, group, signature.inputs)
+
   var sources = List<Size>()
   for at, input in signature.inputs {
     variadic = input.variadic else continue

@@ -1,0 +1,188 @@
+// Finds each group's lengths, from the inputs that the plan chose for it.
+
+import ./formula { Bindings, Whole }
+import ./meaning { from_end, is_solution, run_in }
+import ./plan { Plan, are_sources_of, is_fixed_source }
+import ./signature { Argument, Input, Signature }
+
+// Whether the lengths all come from the arguments, and are the group's in every solution. A
+// broadcast may be wider in some solutions, but not in one whose lengths also come from the
+// arguments.
+spec fn is_found(
+  lengths: [Whole],
+  group: Int,
+  signature: Signature,
+  arguments: [Argument],
+) -> Bool {
+  meaning.is_group_given(lengths, group, signature.inputs, arguments) and every truth: Bindings {
+    if is_solution(truth, signature, arguments)
+        and truth.groups.get(group) is some(actual)
+        and actual != lengths {
+      meaning.is_broadcast_group(signature.inputs, group)
+        and not meaning.is_group_given(actual, group, signature.inputs, arguments)
+    }
+  }
+}
+
+pub spec fn are_found(groups: [List<Whole>], signature: Signature, arguments: [Argument]) -> Bool {
+  groups.size == signature.group_names.size
+    and every group, lengths in groups { is_found(lengths, group, signature, arguments) }
+}
+
+pub fn find(signature: Signature, plan: Plan, arguments: [Argument]) -> List<List<Whole>> {
+  proved require plan.is_for(signature) and meaning.are_admitted(signature.inputs, arguments)
+  claim are_found(result, signature, arguments)
+
+  var groups = List<List<Whole>>()
+  for group, sources in plan.group_sources {
+    invariant groups.size == group
+    invariant every done in 0..group { is_found(groups[done], done, signature, arguments) }
+
+    lengths = broadcast_of(sources, signature.inputs, arguments)
+    proof finds_the_group(lengths, sources, group, signature, arguments)
+    groups.push(lengths)
+  }
+
+  groups
+}
+
+spec fn stretches_to(lengths: [Int], wider: [Int]) -> Bool {
+  lengths.size <= wider.size and every back in 0..lengths.size {
+    from_end(lengths, back) == 1 or from_end(lengths, back) == from_end(wider, back)
+  }
+}
+
+// Whether a group has all of a run's dimensions, and is only 1 where the run is.
+spec fn is_as_wide(group: [Int], run: [Int]) -> Bool {
+  run.size <= group.size
+    and every back in 0..run.size { from_end(group, back) != 1 or from_end(run, back) == 1 }
+}
+
+spec fn run_at(at: Int, inputs: [Input], arguments: [Argument]) -> [Int] {
+  input = inputs.get(at) else return []
+  argument = arguments.get(at) else return []
+  run_in(input, argument)
+}
+
+spec fn is_broadcast_of(
+  group: [Int],
+  sources: [Size],
+  inputs: [Input],
+  arguments: [Argument],
+) -> Bool {
+  every at in sources { is_as_wide(group, run_at(at, inputs, arguments)) }
+    and every back in 0..group.size {
+      any at in sources {
+        from_end(run_at(at, inputs, arguments), back) == from_end(group, back)
+      }
+    }
+}
+
+fn broadcast_of(sources: [Size], inputs: [Input], arguments: [Argument]) -> List<Whole> {
+  claim is_broadcast_of(result, sources, inputs, arguments)
+
+  var group = List<Whole>()
+  for done, at in sources {
+    invariant is_broadcast_of(group, sources[..done], inputs, arguments)
+
+    widen(edit group, inputs[at].variadic_lengths(arguments[at]))
+  }
+
+  group
+}
+
+// Widens a group so that the lengths stretch to it. Where they can't, the group's length stays.
+fn widen(edit group: List<Whole>, lengths: [Int]) {
+  claim group.size == max(old group.size, lengths.size)
+  claim every back in 0..group.size {
+    before = from_end(old group, back) else 1
+    from_end(group, back) == if before == 1 { from_end(lengths, back) else 1 } else { before }
+  }
+
+  if lengths.size > group.size {
+    group = List<Whole>.filled(lengths.size - group.size, 1) + group
+  }
+
+  offset = group.size - lengths.size
+  for at, length in lengths {
+    if group[offset + at] == 1 { group[offset + at] = length }
+  }
+}
+
+proof fn same_from_end(left: [Int], right: [Int]) {
+  require left.size == right.size
+    and every back in 0..left.size { from_end(left, back) == from_end(right, back) }
+  claim left == right
+
+  prove every at in 0..left.size { left[at] == right[at] } by {
+    prove from_end(left, left.size - 1 - at) == from_end(right, left.size - 1 - at)
+  }
+}
+
+proof fn run_stretches(input: Input, argument: Argument, group: Int, truth: Bindings) {
+  require meaning.argument_matches(input, argument, truth) and meaning.has_group(input, group)
+  claim truth.groups.get(group) is some(actual)
+    and stretches_to(run_in(input, argument), actual)
+    and (meaning.group_may_stretch(input) or run_in(input, argument) == actual)
+}
+
+proof fn is_the_true_group(
+  lengths: [Whole],
+  sources: [Size],
+  group: Int,
+  inputs: [Input],
+  arguments: [Argument],
+  truth: Bindings,
+) {
+  require are_sources_of(sources, group, inputs)
+    and is_broadcast_of(lengths, sources, inputs, arguments)
+  require meaning.call_matches(inputs, arguments, truth) and 0 <= group < truth.groups.size
+  require is_fixed_source(sources, inputs)
+    or meaning.is_group_given(truth.groups[group], group, inputs, arguments)
+  claim lengths == truth.groups[group]
+
+  actual = truth.groups[group]
+  prove every at in sources { stretches_to(run_at(at, inputs, arguments), actual) } by {
+    run_stretches(inputs[at], arguments[at], group, truth)
+  }
+
+  if is_fixed_source(sources, inputs) {
+    run_stretches(inputs[sources[0]], arguments[sources[0]], group, truth)
+  }
+
+  prove every back in 0..actual.size {
+    any at in sources {
+      from_end(run_at(at, inputs, arguments), back) == from_end(actual, back)
+    }
+  }
+
+  prove lengths.size == 0 or from_end(lengths, lengths.size - 1) is not none
+  prove actual.size == 0 or from_end(actual, actual.size - 1) is not none
+  prove lengths.size == actual.size
+  same_from_end(lengths, actual)
+}
+
+proof fn finds_the_group(
+  lengths: [Whole],
+  sources: [Size],
+  group: Int,
+  signature: Signature,
+  arguments: [Argument],
+) {
+  require are_sources_of(sources, group, signature.inputs)
+  require is_fixed_source(sources, signature.inputs)
+    or meaning.is_broadcast_group(signature.inputs, group)
+  require is_broadcast_of(lengths, sources, signature.inputs, arguments)
+  claim is_found(lengths, group, signature, arguments)
+
+  prove every truth: Bindings {
+    if is_solution(truth, signature, arguments)
+        and 0 <= group < truth.groups.size
+        and (is_fixed_source(sources, signature.inputs)
+          or meaning.is_group_given(truth.groups[group], group, signature.inputs, arguments)) {
+      lengths == truth.groups[group]
+    }
+  } by {
+    is_the_true_group(lengths, sources, group, signature.inputs, arguments, truth)
+  }
+}
