@@ -86,6 +86,8 @@ pub type Argument = signature.Argument
 // The lists are in the order of `size_names`, `group_names` and `output_names`.
 pub data Solution { sizes: List<Whole>, groups: List<List<Whole>>, outputs: List<List<Whole>> }
 
+spec fn Solution.bindings(self) -> Bindings { Bindings { sizes: @sizes, groups: @groups } }
+
 // Why a call was refused.
 pub type Mismatch = problem.Mismatch
 pub type Problem = problem.Problem
@@ -94,9 +96,8 @@ pub type Cause = problem.Cause
 // Solves for the sizes, given an argument for each input, in the signature's order.
 export fn Contract.solve(self, arguments: [Argument]) -> Solution fails Mismatch {
   claim if succeeds {
-    bindings = Bindings { sizes: result.sizes, groups: result.groups }
-    meaning.call_matches(@signature.inputs, arguments, bindings)
-      and meaning.outputs_match(@signature.outputs, result.outputs, bindings)
+    meaning.is_solution(result.bindings(), @signature, arguments)
+      and meaning.outputs_match(@signature.outputs, result.outputs, result.bindings())
   }
 
   // Swapped dimensions never get through: each that's a plain name has that name's one value.
@@ -110,22 +111,25 @@ export fn Contract.solve(self, arguments: [Argument]) -> Solution fails Mismatch
     }
   }
 
-  // No group is guessed. If other values fit too, they differ only in groups that are broadcast.
+  // Nothing is guessed. If other values fit too, they differ only in what's broadcast.
   claim if succeeds {
     every other: Bindings {
       if meaning.is_solution(other, @signature, arguments) {
-        every group, lengths in result.groups {
-          other.groups.get(group) == lengths or meaning.is_broadcast_group(@signature.inputs, group)
+        every size, value in result.sizes {
+          other.sizes.get(size) == value
+            or meaning.is_unstretched(size, @signature.inputs, arguments)
         }
+          and every group, lengths in result.groups {
+            other.groups.get(group) == lengths
+              or meaning.is_broadcast_group(@signature.inputs, group)
+          }
       }
     }
   }
 
   // A broadcast has no dimension and no length that its arguments don't.
   claim if succeeds {
-    every group, lengths in result.groups {
-      meaning.is_group_given(lengths, group, @signature.inputs, arguments)
-    }
+    meaning.stretches_no_further(result.bindings(), @signature.inputs, arguments)
   }
 
   // A refusal always has something to report.

@@ -3,10 +3,12 @@
 
 import ./formula { Bindings, Whole }
 import ./groups
-import ./inverse { invert }
+import ./inverse { invert, is_answer }
 import ./meaning { is_solution }
-import ./plan { Plan }
+import ./plan { Equation, Plan }
 import ./signature { Argument, Signature }
+
+part proofs/draft
 
 pub type Draft {
   // The value of a size that has no source means nothing.
@@ -15,10 +17,31 @@ pub type Draft {
   pub readonly sources: List<Size?>,
 }
 
+pub spec fn Draft.has_found(self, size: Int) -> Bool { @sources.get(size) is some(some(_)) }
+
+// Whether there's a place for each size, and the groups have been found.
+pub spec fn Draft.is_for(self, signature: Signature, arguments: [Argument]) -> Bool {
+  @sources.size == signature.size_names.size
+    and @bindings.sizes.size == signature.size_names.size
+    and groups.are_found(@bindings.groups, signature, arguments)
+}
+
+// Whether a size has this value in every solution, and some length tells of it.
+spec fn is_forced(size: Int, value: Int, signature: Signature, arguments: [Argument]) -> Bool {
+  not meaning.has_only_ones(size, signature.inputs, arguments) and every truth: Bindings {
+    if is_solution(truth, signature, arguments) { truth.sizes.get(size) == value }
+  }
+}
+
 pub fn Draft.new(signature: Signature, plan: Plan, arguments: [Argument]) -> Draft {
   proved require plan.is_for(signature) and meaning.are_admitted(signature.inputs, arguments)
-  claim result.sources.size == signature.size_names.size
-  claim groups.are_found(result.bindings.groups, signature, arguments)
+  claim result.is_for(signature, arguments)
+  claim every size, value in result.bindings.sizes {
+    if result.has_found(size) {
+      is_forced(size, value, signature, arguments)
+        or (value == 1 and meaning.is_unstretched(size, signature.inputs, arguments))
+    }
+  }
 
   size_count = signature.size_names.size
   var draft = Draft {
@@ -29,27 +52,55 @@ pub fn Draft.new(signature: Signature, plan: Plan, arguments: [Argument]) -> Dra
     sources: List.filled(size_count, none),
   }
 
-  for step in plan.steps { _ = draft.solve(signature, plan, step.equation, arguments) }
+  draft.solve_all(signature, plan, arguments)
+  proof only_ones_are_left(draft, signature, plan, arguments)
+  draft.bind_broadcasts(plan)
+  draft
+}
+
+fn Draft.solve_all(edit self, signature: Signature, plan: Plan, arguments: [Argument]) {
+  proved require plan.is_for(signature) and @is_sound(signature, arguments)
+  claim @is_sound(signature, arguments)
+  claim @is_complete()
+    or every equation in plan.equations { @is_stuck_at(equation, signature, arguments) }
+
+  for step in plan.steps {
+    invariant @is_sound(signature, arguments)
+
+    _ = @solve(signature, plan, step.equation, arguments)
+  }
 
   // A step can fail to give its size, as a 1 that may stretch does, or `a * b = 0` when a is 0.
   // Another equation may give it.
-  while not draft.is_complete() {
+  while not @is_complete() {
+    invariant @is_sound(signature, arguments)
+
     var has_progressed = false
     for equation in 0..plan.equations.size {
-      if draft.solve(signature, plan, equation, arguments) { has_progressed = true }
+      invariant @is_sound(signature, arguments)
+      invariant has_progressed
+        or every done in 0..equation { @is_stuck_at(plan.equations[done], signature, arguments) }
+
+      if @solve(signature, plan, equation, arguments) { has_progressed = true }
     }
 
     if not has_progressed { break }
   }
+}
 
-  // No formula of an input has these sizes, so they can't lead to any other.
+// No formula of an input has these sizes, so they can't lead to any other.
+fn Draft.bind_broadcasts(edit self, plan: Plan) {
+  spec before = old self
+
+  claim @bindings.groups == before.bindings.groups
+  claim @sources.size == before.sources.size and @bindings.sizes.size == before.bindings.sizes.size
+  claim @only_adds_ones(before, plan)
+
   for step in plan.steps {
-    if plan.is_broadcast[step.size] and not draft.knows(step.size) {
-      draft.bind(step.size, 1, step.equation)
-    }
-  }
+    invariant @only_adds_ones(before, plan)
 
-  draft
+    if plan.is_broadcast[step.size] and not @knows(step.size) { @bind(step.size, 1, step.equation) }
+  }
 }
 
 pub fn Draft.knows(self, size: Size) -> Bool { @sources[size] is not none }
@@ -64,11 +115,26 @@ fn Draft.solve(
   index: Size,
   arguments: [Argument],
 ) -> Bool {
+  proved require plan.is_for(signature) and @is_sound(signature, arguments)
+  claim @is_sound(signature, arguments)
+  claim result
+    or (@sources == old @sources and @is_stuck_at(plan.equations[index], signature, arguments))
+
   equation = plan.equations[index]
   size = equation.only_unknown(size => @knows(size)) else return false
   length = equation.length(signature, arguments)
   if equation.is_silent_at(length) { return false }
+
+  prove every truth: Bindings {
+    if is_solution(truth, signature, arguments) {
+      is_answer(truth, equation.formula, size, length, @bindings)
+    }
+  } by {
+    answers_the_equation(truth, self, equation, size, signature, arguments)
+  }
+
   :exactly(value) = invert(equation.formula, size, length, edit @bindings) else return false
+  prove is_forced(size, value, signature, arguments)
   @bind(size, value, index)
   true
 }

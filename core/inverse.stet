@@ -46,6 +46,7 @@ spec fn differs_only_at(unknown: Int, before: Bindings, after: Bindings) -> Bool
 // to try answers, and may be left with any of them.
 pub fn invert(formula: Formula, unknown: Size, target: Whole, edit bindings: Bindings) -> Inverse {
   claim differs_only_at(unknown, old bindings, bindings)
+  claim if formula.nodes is [:size(size)] and size == unknown { result is :exactly(_) }
 
   // No answer is ever missed. So one that's returned is the only one, and no fault is reported
   // where some size would have worked.

@@ -185,3 +185,35 @@ pub spec fn is_group_given(
 }
 
 pub spec fn from_end(lengths: [Int], back: Int) -> Int? { lengths.get(lengths.size - 1 - back) }
+
+// Whether an axis has a length that says what its formula is. A 1 that may stretch doesn't.
+pub spec fn is_telling(input: Input, position: Int, argument: Argument) -> Bool {
+  input.axes.get(position) is some(axis)
+    and not (axis.may_stretch and length_at(input, position, argument) == 1)
+}
+
+// Whether the call has nothing for a size but 1s that may stretch.
+pub spec fn has_only_ones(size: Int, inputs: [Input], arguments: [Argument]) -> Bool {
+  every at in 0..min(inputs.size, arguments.size) {
+    every position, axis in inputs[at].axes {
+      not (has_size(axis, size) and is_telling(inputs[at], position, arguments[at]))
+    }
+  }
+}
+
+// Whether a size is broadcast, and the call gives it nothing to stretch to.
+pub spec fn is_unstretched(size: Int, inputs: [Input], arguments: [Argument]) -> Bool {
+  is_broadcast_size(inputs, size) and has_only_ones(size, inputs, arguments)
+}
+
+// Whether no broadcast has a dimension or a length that its arguments don't.
+pub spec fn stretches_no_further(
+  bindings: Bindings,
+  inputs: [Input],
+  arguments: [Argument],
+) -> Bool {
+  every size, value in bindings.sizes { value == 1 or not is_unstretched(size, inputs, arguments) }
+    and every group, lengths in bindings.groups {
+      is_group_given(lengths, group, inputs, arguments)
+    }
+}

@@ -176,8 +176,8 @@ fn steps_for(signature: Signature, equations: [Equation]) -> List<Step> fails Un
 
 // Returns the size that the equation can be solved for, which it has if just one is unknown.
 pub fn Equation.only_unknown(self, is_known: fn(Size) -> Bool) -> Size? {
-  if @sizes.count(size => not is_known(size)) != 1 { return none }
-  @sizes.first_where(size => not is_known(size))
+  unknown = try @sizes.first_where(size => not is_known(size))
+  if @sizes.all(size => size == unknown or is_known(size)) { unknown } else { none }
 }
 
 // Returns the first input whose use of the group can't stretch, or else all that use it.

@@ -1,0 +1,88 @@
+// What holds of a draft while its sizes are being found.
+
+part of draft
+
+spec fn Draft.is_sound(self, signature: Signature, arguments: [Argument]) -> Bool {
+  @is_for(signature, arguments) and every size, value in @bindings.sizes {
+    if @has_found(size) { is_forced(size, value, signature, arguments) }
+  }
+}
+
+spec fn Draft.lacks_only(self, size: Int, equation: Equation) -> Bool {
+  equation.formula.has_size(size)
+    and not @has_found(size)
+    and every other in equation.sizes { other == size or @has_found(other) }
+}
+
+spec fn is_telling(equation: Equation, signature: Signature, arguments: [Argument]) -> Bool {
+  signature.inputs.get(equation.input) is some(input)
+    and arguments.get(equation.input) is some(argument)
+    and meaning.is_telling(input, equation.axis, argument)
+}
+
+// Whether an equation has no size left to give.
+spec fn Draft.is_stuck_at(
+  self,
+  equation: Equation,
+  signature: Signature,
+  arguments: [Argument],
+) -> Bool {
+  every size in 0..@sources.size {
+    if @lacks_only(size, equation) and is_telling(equation, signature, arguments) {
+      equation.formula.nodes is not [:size(_)]
+    }
+  }
+}
+
+spec fn Draft.only_adds_ones(self, before: Draft, plan: Plan) -> Bool {
+  every size, value in @bindings.sizes {
+    if before.has_found(size) {
+      @has_found(size) and before.bindings.sizes.get(size) == value
+    } else {
+      not @has_found(size) or (value == 1 and plan.is_broadcast.get(size) == true)
+    }
+  }
+}
+
+proof fn answers_the_equation(
+  truth: Bindings,
+  draft: Draft,
+  equation: Equation,
+  size: Int,
+  signature: Signature,
+  arguments: [Argument],
+) {
+  require is_solution(truth, signature, arguments) and draft.is_sound(signature, arguments)
+  require equation.is_written_in(signature.inputs) and draft.lacks_only(size, equation)
+  require is_telling(equation, signature, arguments)
+  claim meaning.length_at(
+    signature.inputs[equation.input],
+    equation.axis,
+    arguments[equation.input],
+  ) is some(length) and is_answer(truth, equation.formula, size, length, draft.bindings)
+
+  prove equation.formula.is_computable(truth)
+  prove every at, node in equation.formula.nodes {
+    match node {
+      :size(other) => other < truth.sizes.size and equation.sizes.has(other)
+      :product(group) =>
+        group < truth.groups.size and not meaning.is_broadcast_group(signature.inputs, group)
+      else => true
+    }
+  } by {
+    prove formula.exact_node(equation.formula.nodes, at, truth) is not none
+  }
+
+  prove equation.formula.agrees_on(draft.bindings, truth, except: size)
+}
+
+proof fn only_ones_are_left(draft: Draft, signature: Signature, plan: Plan, arguments: [Argument]) {
+  require plan.is_for(signature)
+  require draft.is_complete()
+    or every equation in plan.equations { draft.is_stuck_at(equation, signature, arguments) }
+  claim every size in 0..draft.sources.size {
+    if not draft.has_found(size) and meaning.is_broadcast_size(signature.inputs, size) {
+      meaning.has_only_ones(size, signature.inputs, arguments)
+    }
+  }
+}
