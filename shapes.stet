@@ -132,6 +132,16 @@ export fn Contract.solve(self, arguments: [Argument]) -> Solution fails Mismatch
     meaning.stretches_no_further(result.bindings(), @signature.inputs, arguments)
   }
 
+  // Arguments that fit are never said to disagree or overflow. They can only leave sizes open.
+  claim if fails mismatch {
+    every truth: Bindings {
+      if meaning.is_meant(truth, @signature, arguments)
+          and meaning.outputs_have_shapes(@signature.outputs, truth) {
+        every each in mismatch.problems { each.cause is :undetermined }
+      }
+    }
+  }
+
   // A refusal always has something to report.
   claim if fails mismatch { not mismatch.problems.is_empty() }
 
@@ -139,6 +149,7 @@ export fn Contract.solve(self, arguments: [Argument]) -> Solution fails Mismatch
   if not problems.is_empty() { fail Mismatch.of(problems) }
 
   draft = Draft.new(@signature, @plan, arguments)
+  proof draft.is_the_meaning(@signature, arguments)
   attempt = Attempt { signature: @signature, plan: @plan, arguments, draft }
   if not draft.is_complete() or not arguments_fit(@signature.inputs, arguments, draft.bindings) {
     fail Mismatch.of(attempt.input_problems())

@@ -33,9 +33,31 @@ spec fn is_forced(size: Int, value: Int, signature: Signature, arguments: [Argum
   }
 }
 
+// Whether all that has been found is as `truth` has it.
+pub spec fn Draft.is_part_of(self, truth: Bindings) -> Bool {
+  @bindings.groups == truth.groups
+    and @bindings.sizes.size == truth.sizes.size
+    and every size, value in truth.sizes {
+      if @has_found(size) { @bindings.sizes[size] == value }
+    }
+}
+
+pub spec fn Draft.is_true_to(self, signature: Signature, arguments: [Argument]) -> Bool {
+  every truth: Bindings {
+    if meaning.is_meant(truth, signature, arguments) { @is_part_of(truth) }
+  }
+}
+
+pub proof fn Draft.is_the_meaning(self, signature: Signature, arguments: [Argument]) {
+  require @is_for(signature, arguments) and @is_true_to(signature, arguments)
+  claim every truth: Bindings {
+    if meaning.is_meant(truth, signature, arguments) and @is_complete() { @bindings == truth }
+  }
+}
+
 pub fn Draft.new(signature: Signature, plan: Plan, arguments: [Argument]) -> Draft {
   proved require plan.is_for(signature) and meaning.are_admitted(signature.inputs, arguments)
-  claim result.is_for(signature, arguments)
+  claim result.is_for(signature, arguments) and result.is_true_to(signature, arguments)
   claim every size, value in result.bindings.sizes {
     if result.has_found(size) {
       is_forced(size, value, signature, arguments)

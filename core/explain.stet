@@ -2,12 +2,14 @@
 
 import ./conformance { axis_fits, group_fits }
 import ./draft { Draft }
-import ./formula { Bindings, Fault, Formula }
-import ./inverse { invert }
+import ./formula { Bindings, Fault, Formula, same_value }
+import ./inverse { invert, is_answer }
 import ./meaning
 import ./plan { Equation, Plan, are_equations_of }
 import ./problem { Cause, Problem }
 import ./signature { Argument, Input, Signature }
+
+part proofs/explain
 
 // Returns a problem for each argument that its input doesn't admit. No size is needed to tell.
 pub fn admission_problems(inputs: [Input], arguments: [Argument]) -> List<Problem> {
@@ -56,21 +58,11 @@ spec fn Attempt.is_valid(self) -> Bool {
   @plan.is_for(@signature)
     and meaning.are_admitted(@signature.inputs, @arguments)
     and @draft.sources.size == @signature.size_names.size
+    and @draft.is_true_to(@signature, @arguments)
 }
 
-spec fn Attempt.run_matches(self, at: Int, bindings: Bindings) -> Bool {
-  @signature.inputs.get(at) is some(input)
-    and @arguments.get(at) is some(argument)
-    and (input.variadic is not some(part)
-      or meaning.run_matches(part, meaning.run_in(input, argument), bindings))
-}
-
-spec fn Attempt.axis_matches(self, at: Int, position: Int, bindings: Bindings) -> Bool {
-  @signature.inputs.get(at) is some(input)
-    and @arguments.get(at) is some(argument)
-    and input.axes.get(position) is some(axis)
-    and meaning.length_at(input, position, argument) is some(length)
-    and meaning.axis_matches(axis, length, bindings)
+spec fn Attempt.can_fit(self) -> Bool {
+  any truth: Bindings { meaning.is_meant(truth, @signature, @arguments) }
 }
 
 // Explains why the inputs don't fit, or else which sizes they leave open.
@@ -80,6 +72,10 @@ pub fn Attempt.input_problems(self) -> List<Problem> {
     @draft.is_complete() and meaning.call_matches(@signature.inputs, @arguments, @draft.bindings)
   }
 
+  claim if @can_fit() {
+    every each in result { each.cause is :undetermined }
+  }
+
   equations = @plan.equations.sorted_by(equation => (equation.input, equation.axis))
   var problems = List<Problem>()
   prove are_equations_of(equations, @signature.inputs)
@@ -87,6 +83,8 @@ pub fn Attempt.input_problems(self) -> List<Problem> {
     invariant if problems.is_empty() {
       every done in 0..input { @run_matches(done, @draft.bindings) }
     }
+
+    invariant if @can_fit() { problems.is_empty() }
 
     if @group_problem(input) is some(problem) { problems.push(problem) }
   }
@@ -102,6 +100,8 @@ pub fn Attempt.input_problems(self) -> List<Problem> {
       }
     }
 
+    invariant if @can_fit() { problems.is_empty() }
+
     if @equation_problem(equation) is some(problem) { problems.push(problem) }
   }
 
@@ -111,6 +111,7 @@ pub fn Attempt.input_problems(self) -> List<Problem> {
 fn Attempt.open_sizes(self, equations: [Equation]) -> List<Problem> {
   proved require @is_valid()
   claim result.is_empty() == @draft.is_complete()
+  claim every each in result { each.cause is :undetermined }
 
   var open = List<Problem>()
   for size, name in @signature.size_names {
@@ -174,7 +175,17 @@ fn Attempt.equation_problem(self, equation: Equation) -> Problem? {
     @axis_matches(equation.input, equation.axis, @draft.bindings)
   }
 
+  claim if @can_fit() { result is none }
+
   length = equation.length(@signature, @arguments)
+  prove every truth: Bindings {
+    if meaning.is_meant(truth, @signature, @arguments) {
+      @has_no_complaint(equation, length, truth)
+    }
+  } by {
+    finds_no_complaint(self, equation, length, truth)
+  }
+
   (cause, complaint) = try @complaint_about_length(equation, length)
   message = "{equation.place(@signature)} is {length}, but {complaint}"
   @problem(cause, message, inputs: [equation.input], formulas: [equation.formula])

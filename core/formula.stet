@@ -133,6 +133,20 @@ pub proof fn same_value(formula: Formula, left: Bindings, right: Bindings) {
   }
 }
 
+// A formula only has a value if each of its names does.
+pub proof fn has_its_names(formula: Formula, bindings: Bindings) {
+  require formula.is_computable(bindings)
+  claim every at, node in formula.nodes {
+    match node {
+      :size(size) => size < bindings.sizes.size and formula.has_size(size)
+      :product(group) => group < bindings.groups.size and formula.has_product(group)
+      :number(_) | :operation(_, _, _) => true
+    }
+  } by {
+    prove exact_node(formula.nodes, at, bindings) is not none
+  }
+}
+
 pub fn Operator.apply(self, left: Int, right: Int) -> Int fails Fault {
   claim succeeds == is_in_range(exact_result(self, left, right))
   claim if succeeds { exact_result(self, left, right) == result }

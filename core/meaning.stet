@@ -1,6 +1,7 @@
 // What it means for a call to match a signature. Only claims use these definitions.
 
 import ./formula { Bindings, Formula }
+import ./ratio { has_no_other_root }
 import ./signature { Argument, Axis, Input, Output, OutputPart, Signature, Variadic }
 
 pub spec fn call_matches(inputs: [Input], arguments: [Argument], bindings: Bindings) -> Bool {
@@ -216,4 +217,10 @@ pub spec fn stretches_no_further(
     and every group, lengths in bindings.groups {
       is_group_given(lengths, group, inputs, arguments)
     }
+}
+
+// Whether the bindings are what a call means: a solution that stretches no further than it has to.
+pub spec fn is_meant(bindings: Bindings, signature: Signature, arguments: [Argument]) -> Bool {
+  is_solution(bindings, signature, arguments)
+    and stretches_no_further(bindings, signature.inputs, arguments)
 }

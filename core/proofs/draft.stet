@@ -62,17 +62,8 @@ proof fn answers_the_equation(
   ) is some(length) and is_answer(truth, equation.formula, size, length, draft.bindings)
 
   prove equation.formula.is_computable(truth)
-  prove every at, node in equation.formula.nodes {
-    match node {
-      :size(other) => other < truth.sizes.size and equation.sizes.has(other)
-      :product(group) =>
-        group < truth.groups.size and not meaning.is_broadcast_group(signature.inputs, group)
-      else => true
-    }
-  } by {
-    prove formula.exact_node(equation.formula.nodes, at, truth) is not none
-  }
 
+  formula.has_its_names(equation.formula, truth)
   prove equation.formula.agrees_on(draft.bindings, truth, except: size)
 }
 
