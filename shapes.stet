@@ -132,6 +132,15 @@ export fn Contract.solve(self, arguments: [Argument]) -> Solution fails Mismatch
     meaning.stretches_no_further(result.bindings(), @signature.inputs, arguments)
   }
 
+  // A good call is accepted, however large its lengths are.
+  claim every truth: Bindings {
+    if meaning.is_meant(truth, @signature, arguments)
+        and meaning.is_fixed_one_at_a_time(truth, @signature.inputs, arguments)
+        and meaning.outputs_have_shapes(@signature.outputs, truth) {
+      succeeds and result.bindings() == truth
+    }
+  }
+
   // Arguments that fit are never said to disagree or overflow. They can only leave sizes open.
   claim if fails mismatch {
     every truth: Bindings {

@@ -65,6 +65,13 @@ pub fn Draft.new(signature: Signature, plan: Plan, arguments: [Argument]) -> Dra
     }
   }
 
+  claim every truth: Bindings {
+    if is_solution(truth, signature, arguments)
+        and meaning.is_fixed_one_at_a_time(truth, signature.inputs, arguments) {
+      result.is_complete()
+    }
+  }
+
   size_count = signature.size_names.size
   var draft = Draft {
     bindings: Bindings {
@@ -76,6 +83,7 @@ pub fn Draft.new(signature: Signature, plan: Plan, arguments: [Argument]) -> Dra
 
   draft.solve_all(signature, plan, arguments)
   proof only_ones_are_left(draft, signature, plan, arguments)
+  proof only_broadcasts_are_left(draft, signature, plan, arguments)
   draft.bind_broadcasts(plan)
   draft
 }
@@ -117,8 +125,15 @@ fn Draft.bind_broadcasts(edit self, plan: Plan) {
   claim @bindings.groups == before.bindings.groups
   claim @sources.size == before.sources.size and @bindings.sizes.size == before.bindings.sizes.size
   claim @only_adds_ones(before, plan)
+  claim every step in plan.steps {
+    @has_found(step.size) or plan.is_broadcast.get(step.size) == false
+  }
 
-  for step in plan.steps {
+  for at, step in plan.steps {
+    invariant every done in 0..at {
+      @has_found(plan.steps[done].size) or plan.is_broadcast.get(plan.steps[done].size) == false
+    }
+
     invariant @only_adds_ones(before, plan)
 
     if plan.is_broadcast[step.size] and not @knows(step.size) { @bind(step.size, 1, step.equation) }

@@ -224,3 +224,86 @@ pub spec fn is_meant(bindings: Bindings, signature: Signature, arguments: [Argum
   is_solution(bindings, signature, arguments)
     and stretches_no_further(bindings, signature.inputs, arguments)
 }
+
+// Whether one axis leaves a size just one value, given the values of its formula's other names.
+pub spec fn fixes(
+  input: Input,
+  position: Int,
+  argument: Argument,
+  size: Int,
+  bindings: Bindings,
+) -> Bool {
+  input.axes.get(position)?.formula is some(formula)
+    and formula.has_size(size)
+    and is_telling(input, position, argument)
+    and length_at(input, position, argument) is some(length)
+    and has_no_other_root(formula, size, length, bindings)
+}
+
+// Whether some axis fixes a size, and has no other size but those that are known.
+pub spec fn is_fixed_after(
+  known: [Size],
+  size: Int,
+  inputs: [Input],
+  arguments: [Argument],
+  bindings: Bindings,
+) -> Bool {
+  any at in 0..min(inputs.size, arguments.size) {
+    any position, axis in inputs[at].axes {
+      fixes(inputs[at], position, arguments[at], size, bindings) and every other: Size {
+        if has_size(axis, other) { other == size or known.has(other) }
+      }
+    }
+  }
+}
+
+pub spec fn is_fixed_in_order(
+  order: [Size],
+  inputs: [Input],
+  arguments: [Argument],
+  bindings: Bindings,
+) -> Bool {
+  every turn, size in order {
+    is_fixed_after(order[..turn], size, inputs, arguments, bindings)
+  }
+}
+
+// Whether the sizes that aren't broadcast can be found one at a time, in some order or other.
+pub spec fn is_fixed_one_at_a_time(
+  bindings: Bindings,
+  inputs: [Input],
+  arguments: [Argument],
+) -> Bool {
+  any order: List<Size> {
+    is_fixed_in_order(order, inputs, arguments, bindings) and every size in 0..bindings.sizes.size {
+      order.has(size) or is_broadcast_size(inputs, size)
+    }
+  }
+}
+
+// The claim that a good call is accepted would say nothing if no call met these definitions. So
+// this shows that `x: [h, h * d]` meets them, for any h but 0 and any d that doesn't overflow.
+pub proof fn a_product_is_fixed(signature: Signature, arguments: [Argument], truth: Bindings) {
+  require signature.size_names.size == 2 and signature.group_names.is_empty()
+  require signature.inputs is [Input { kind: :array, axes: [first, second], variadic: none, .. }]
+    and first.formula?.nodes is some([:size(0)])
+    and second.formula?.nodes is some([:size(0), :size(1), :operation(:multiply, 0, 1)])
+    and not first.may_stretch
+    and not second.may_stretch
+  require truth.groups.is_empty()
+    and truth.sizes is [h, d]
+    and h > 0
+    and h * d <= Int.max_value()
+    and arguments is [:shape(lengths)]
+    and lengths == [h, h * d]
+
+  claim is_meant(truth, signature, arguments)
+  claim is_fixed_one_at_a_time(truth, signature.inputs, arguments)
+
+  order: List<Size> = [0, 1]
+  prove fixes(signature.inputs[0], 0, arguments[0], 0, truth)
+  prove fixes(signature.inputs[0], 1, arguments[0], 1, truth)
+  prove is_fixed_after(order[..0], 0, signature.inputs, arguments, truth)
+  prove is_fixed_after(order[..1], 1, signature.inputs, arguments, truth)
+  prove is_fixed_in_order(order, signature.inputs, arguments, truth)
+}

@@ -68,6 +68,9 @@ pub spec fn Plan.is_for(self, signature: Signature) -> Bool {
       are_sources_of(sources, group, inputs)
         and (is_fixed_source(sources, inputs) or meaning.is_broadcast_group(inputs, group))
     }
+    and every size in 0..signature.size_names.size {
+      any step in @steps { step.size == size }
+    }
     and @is_broadcast.size == signature.size_names.size
     and every size, is_broadcast in @is_broadcast {
       is_broadcast == meaning.is_broadcast_size(inputs, size)
@@ -152,11 +155,29 @@ fn broadcast_sizes(signature: Signature, equations: [Equation]) -> List<Bool> {
   is_broadcast
 }
 
+spec fn has_steps_for(is_known: [Bool], steps: [Step]) -> Bool {
+  steps.size == is_known.count(known => known) and every size, known in is_known {
+    if known {
+      any step in steps { step.size == size }
+    }
+  }
+}
+
 fn steps_for(signature: Signature, equations: [Equation]) -> List<Step> fails Unsolvable {
+  claim if succeeds {
+    every size in 0..signature.size_names.size {
+      any step in result { step.size == size }
+    }
+  }
+
   var is_known = List.filled(signature.size_names.size, false), steps = List<Step>()
   loop {
+    invariant has_steps_for(is_known, steps)
+
     steps_before = steps.size
     for index, equation in equations {
+      invariant has_steps_for(is_known, steps)
+
       size = equation.only_unknown(size => is_known[size]) else continue
       is_known[size] = true
       steps.push(Step { equation: index, size })

@@ -20,6 +20,18 @@ spec fn is_telling(equation: Equation, signature: Signature, arguments: [Argumen
     and meaning.is_telling(input, equation.axis, argument)
 }
 
+spec fn fixes(
+  equation: Equation,
+  size: Int,
+  signature: Signature,
+  arguments: [Argument],
+  truth: Bindings,
+) -> Bool {
+  signature.inputs.get(equation.input) is some(input)
+    and arguments.get(equation.input) is some(argument)
+    and meaning.fixes(input, equation.axis, argument, size, truth)
+}
+
 // Whether an equation has no size left to give.
 spec fn Draft.is_stuck_at(
   self,
@@ -29,7 +41,10 @@ spec fn Draft.is_stuck_at(
 ) -> Bool {
   every size in 0..@sources.size {
     if @lacks_only(size, equation) and is_telling(equation, signature, arguments) {
-      equation.formula.nodes is not [:size(_)]
+      equation.formula.nodes is not [:size(_)] and every truth: Bindings {
+        not (is_solution(truth, signature, arguments)
+          and fixes(equation, size, signature, arguments, truth))
+      }
     }
   }
 }
@@ -75,5 +90,62 @@ proof fn only_ones_are_left(draft: Draft, signature: Signature, plan: Plan, argu
     if not draft.has_found(size) and meaning.is_broadcast_size(signature.inputs, size) {
       meaning.has_only_ones(size, signature.inputs, arguments)
     }
+  }
+}
+
+proof fn finds_in_order(
+  draft: Draft,
+  order: [Size],
+  count: Int,
+  signature: Signature,
+  plan: Plan,
+  arguments: [Argument],
+  truth: Bindings,
+) {
+  require plan.is_for(signature) and draft.is_for(signature, arguments)
+  require every equation in plan.equations { draft.is_stuck_at(equation, signature, arguments) }
+  require is_solution(truth, signature, arguments)
+  require meaning.is_fixed_in_order(order, signature.inputs, arguments, truth)
+  require 0 <= count <= order.size
+  claim every turn in 0..count { draft.has_found(order[turn]) }
+
+  if count > 0 {
+    finds_in_order(draft, order, count - 1, signature, plan, arguments, truth)
+    prove meaning.is_fixed_after(
+      order[..count - 1],
+      order[count - 1],
+      signature.inputs,
+      arguments,
+      truth,
+    )
+    prove every equation in plan.equations {
+      every size in equation.sizes { size < truth.sizes.size }
+    } by {
+      formula.has_its_names(equation.formula, truth)
+    }
+
+    prove draft.has_found(order[count - 1])
+  }
+}
+
+proof fn only_broadcasts_are_left(
+  draft: Draft,
+  signature: Signature,
+  plan: Plan,
+  arguments: [Argument],
+) {
+  require plan.is_for(signature) and draft.is_for(signature, arguments)
+  require draft.is_complete()
+    or every equation in plan.equations { draft.is_stuck_at(equation, signature, arguments) }
+  claim every truth: Bindings {
+    every order: List<Size> {
+      if not draft.is_complete()
+          and is_solution(truth, signature, arguments)
+          and meaning.is_fixed_in_order(order, signature.inputs, arguments, truth) {
+        every size in order { draft.has_found(size) }
+      }
+    }
+  } by {
+    finds_in_order(draft, order, order.size, signature, plan, arguments, truth)
   }
 }
