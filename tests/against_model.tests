@@ -87,7 +87,7 @@ test "the random calls end in every way that small numbers can" {
   expect (counts.get("accepted") else 0) >= 3_000
 }
 
-// The model can't search this far, so this only shows that there's an answer or an explanation.
+// This only shows that there's an answer or an explanation. large.tests checks what they are.
 test "lengths of any size never cause a panic" (seed: u64, extremes: [Int; 4], rank_change: Int) {
   var rng = random.new(seed)
   var call = random_call(edit rng)
@@ -105,4 +105,22 @@ test "lengths of any size never cause a panic" (seed: u64, extremes: [Int; 4], r
     expect not mismatch.problems.is_empty()
     return
   }
+}
+
+// Random text hardly ever compiles, but a signature with one slip in it often does.
+test "a mistyped signature never causes a panic" {
+  set_time_limit(120s)
+  slips = "a g 0 _ ... # * + - / ( ) [ ] , : -> prod( é 9223372036854775807".words().list()
+  var rng = random.new(1), solved_count = 0
+  for _ in 0..20_000 {
+    call = random_call(edit rng)
+    text = call.signature()
+    at = rng.below(text.size)
+    mistyped = "{text[..at]}{slips[rng.below(slips.size)]}{text[at + rng.below(2)..]}"
+    contract = shapes.compile(mistyped) catch _ { continue }
+    _ = contract.solve(arguments_of(call)) catch _ { continue }
+    solved_count += 1
+  }
+
+  expect solved_count >= 500
 }
