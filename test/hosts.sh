@@ -12,7 +12,8 @@ build() {
     dist/c/shapes_rt.o dist/c/shapes_try.o dist/c/libshapes.a -pthread -o "dist/$name"
 }
 
-build tests -O1
+# Only in this dialect, which is gcc's default, does __int128 count as an integer.
+build tests -O1 -std=gnu++17
 dist/tests
 
 build demo -O1

@@ -27,8 +27,9 @@ class Argument {
   Argument(Shape shape = {}) : shape_(std::move(shape)) {}
   Argument(std::initializer_list<std::int64_t> shape) : shape_(shape) {}
 
-  // Only integers are accepted, so that 2.5 can't be passed as 2.
-  template <class Integer, class = std::enable_if_t<std::is_integral_v<Integer>>>
+  // Only integers of up to 64 bits are accepted, so that neither 2.5 nor 2^64 + 2 is taken for 2.
+  template <class Integer,
+            class = std::enable_if_t<std::is_integral_v<Integer> && sizeof(Integer) <= 8>>
   Argument(Integer size) : size_(static_cast<std::int64_t>(size)), is_size_(true) {}
 
  private:

@@ -64,6 +64,7 @@ static void braces_make_a_shape() {
   EXPECT(Contract("n").solve({0}).size("n") == 0);
   EXPECT(Contract("x: [] -> y: [1]").solve({{}}).output("y") == Shape{1});
   static_assert(!std::is_convertible_v<double, shapes::Argument>);
+  static_assert(!std::is_convertible_v<__int128, shapes::Argument>);
 }
 
 static void a_mismatch_names_the_arguments() {
