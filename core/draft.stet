@@ -94,20 +94,13 @@ fn Draft.solve_all(edit self, signature: Signature, plan: Plan, arguments: [Argu
   claim @is_complete()
     or every equation in plan.equations { @is_stuck_at(equation, signature, arguments) }
 
-  for step in plan.steps {
-    invariant @is_sound(signature, arguments)
-
-    _ = @solve(signature, plan, step.equation, arguments)
-  }
+  for step in plan.steps { _ = @solve(signature, plan, step.equation, arguments) }
 
   // A step can fail to give its size, as a 1 that may stretch does, or `a * b = 0` when a is 0.
   // Another equation may give it.
   while not @is_complete() {
-    invariant @is_sound(signature, arguments)
-
     var has_progressed = false
     for equation in 0..plan.equations.size {
-      invariant @is_sound(signature, arguments)
       invariant has_progressed
         or every done in 0..equation { @is_stuck_at(plan.equations[done], signature, arguments) }
 
@@ -129,13 +122,7 @@ fn Draft.bind_broadcasts(edit self, plan: Plan) {
     @has_found(step.size) or plan.is_broadcast.get(step.size) == false
   }
 
-  for at, step in plan.steps {
-    invariant every done in 0..at {
-      @has_found(plan.steps[done].size) or plan.is_broadcast.get(plan.steps[done].size) == false
-    }
-
-    invariant @only_adds_ones(before, plan)
-
+  for step in plan.steps {
     if plan.is_broadcast[step.size] and not @knows(step.size) { @bind(step.size, 1, step.equation) }
   }
 }
@@ -171,7 +158,6 @@ fn Draft.solve(
   }
 
   :exactly(value) = invert(equation.formula, size, length, edit @bindings) else return false
-  prove is_forced(size, value, signature, arguments)
   @bind(size, value, index)
   true
 }

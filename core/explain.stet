@@ -78,29 +78,20 @@ pub fn Attempt.input_problems(self) -> List<Problem> {
 
   equations = @plan.equations.sorted_by(equation => (equation.input, equation.axis))
   var problems = List<Problem>()
-  prove are_equations_of(equations, @signature.inputs)
   for input in 0..@arguments.size {
     invariant if problems.is_empty() {
       every done in 0..input { @run_matches(done, @draft.bindings) }
     }
 
-    invariant if @can_fit() { problems.is_empty() }
-
     if @group_problem(input) is some(problem) { problems.push(problem) }
   }
 
   for at, equation in equations {
-    invariant if problems.is_empty() {
-      every done in 0..@arguments.size { @run_matches(done, @draft.bindings) }
-    }
-
     invariant if problems.is_empty() and @draft.is_complete() {
       every done in 0..at {
         @axis_matches(equations[done].input, equations[done].axis, @draft.bindings)
       }
     }
-
-    invariant if @can_fit() { problems.is_empty() }
 
     if @equation_problem(equation) is some(problem) { problems.push(problem) }
   }

@@ -108,17 +108,6 @@ pub spec fn Formula.agrees_on(self, left: Bindings, right: Bindings, except: Int
   }
 }
 
-proof fn same_node(formula: Formula, at: Int, left: Bindings, right: Bindings) {
-  require formula.agrees_on(left, right, except: none)
-  decreases max(at, 0)
-  claim exact_node(formula.nodes, at, left) == exact_node(formula.nodes, at, right)
-
-  if formula.nodes.get(at) is some(:operation(_, first, second)) and first < at and second < at {
-    same_node(formula, first, left, right)
-    same_node(formula, second, left, right)
-  }
-}
-
 // A formula depends only on the names that it has.
 pub proof fn same_value(formula: Formula, left: Bindings, right: Bindings) {
   claim if formula.agrees_on(left, right, except: none) {
@@ -127,8 +116,6 @@ pub proof fn same_value(formula: Formula, left: Bindings, right: Bindings) {
   } by {
     prove every at in 0..formula.nodes.size {
       exact_node(formula.nodes, at, left) == exact_node(formula.nodes, at, right)
-    } by {
-      same_node(formula, at, left, right)
     }
   }
 }

@@ -35,9 +35,6 @@ pub fn find(signature: Signature, plan: Plan, arguments: [Argument]) -> List<Lis
 
   var groups = List<List<Whole>>()
   for group, sources in plan.group_sources {
-    invariant groups.size == group
-    invariant every done in 0..group { is_found(groups[done], done, signature, arguments) }
-
     lengths = broadcast_of(sources, signature.inputs, arguments)
     proof finds_the_group(lengths, sources, group, signature, arguments)
     groups.push(lengths)
@@ -82,9 +79,7 @@ fn broadcast_of(sources: [Size], inputs: [Input], arguments: [Argument]) -> List
   claim is_broadcast_of(result, sources, inputs, arguments)
 
   var group = List<Whole>()
-  for done, at in sources {
-    invariant is_broadcast_of(group, sources[..done], inputs, arguments)
-
+  for at in sources {
     widen(edit group, inputs[at].variadic_lengths(arguments[at]))
   }
 
@@ -113,10 +108,6 @@ proof fn same_from_end(left: [Int], right: [Int]) {
   require left.size == right.size
     and every back in 0..left.size { from_end(left, back) == from_end(right, back) }
   claim left == right
-
-  prove every at in 0..left.size { left[at] == right[at] } by {
-    prove from_end(left, left.size - 1 - at) == from_end(right, left.size - 1 - at)
-  }
 }
 
 proof fn run_stretches(input: Input, argument: Argument, group: Int, truth: Bindings) {
@@ -144,16 +135,6 @@ proof fn is_the_true_group(
   actual = truth.groups[group]
   prove every at in sources { stretches_to(run_at(at, inputs, arguments), actual) } by {
     run_stretches(inputs[at], arguments[at], group, truth)
-  }
-
-  if is_fixed_source(sources, inputs) {
-    run_stretches(inputs[sources[0]], arguments[sources[0]], group, truth)
-  }
-
-  prove every back in 0..actual.size {
-    any at in sources {
-      from_end(run_at(at, inputs, arguments), back) == from_end(actual, back)
-    }
   }
 
   prove lengths.size == 0 or from_end(lengths, lengths.size - 1) is not none

@@ -76,7 +76,6 @@ pub fn invert(formula: Formula, unknown: Size, target: Whole, edit bindings: Bin
   roots = difference.whole_roots()
   for at, root in roots {
     invariant differs_only_at(unknown, old bindings, bindings)
-    invariant answer is not :ambiguous and (at > 0 or answer is :impossible)
     invariant every truth: Bindings {
       if is_answer(truth, formula, unknown, target, old bindings) {
         every done in 0..at {
@@ -188,7 +187,6 @@ fn as_fraction(formula: Formula, unknown: Size, bindings: Bindings) -> Fraction 
       }
     }
 
-    prove stands_for(term, formula, at, unknown, bindings)
     terms.push((at, term))
   }
 

@@ -301,9 +301,6 @@ pub proof fn a_product_is_fixed(signature: Signature, arguments: [Argument], tru
   claim is_fixed_one_at_a_time(truth, signature.inputs, arguments)
 
   order: List<Size> = [0, 1]
-  prove fixes(signature.inputs[0], 0, arguments[0], 0, truth)
   prove fixes(signature.inputs[0], 1, arguments[0], 1, truth)
   prove is_fixed_after(order[..0], 0, signature.inputs, arguments, truth)
-  prove is_fixed_after(order[..1], 1, signature.inputs, arguments, truth)
-  prove is_fixed_in_order(order, signature.inputs, arguments, truth)
 }

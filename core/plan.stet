@@ -110,10 +110,6 @@ fn open_group(signature: Signature, equations: [Equation], group_sources: [List<
     sources is [only] and signature.inputs[only].variadic?.may_stretch != true
   })
 
-  prove every group, sources in group_sources {
-    is_fixed[group] == is_fixed_source(sources, signature.inputs)
-  }
-
   for equation in equations {
     for node in equation.formula.nodes {
       if node is :product(group) and not is_fixed[group] { return group }
@@ -143,7 +139,6 @@ fn broadcast_sizes(signature: Signature, equations: [Equation]) -> List<Bool> {
     if equation.may_stretch and equation.formula.bare_size() is not none { continue }
     spec before = is_broadcast
     for done, size in equation.sizes {
-      invariant is_broadcast.size == before.size
       invariant every each in 0..before.size {
         is_broadcast[each] == (before[each] and not equation.sizes[..done].has(each))
       }
@@ -176,8 +171,6 @@ fn steps_for(signature: Signature, equations: [Equation]) -> List<Step> fails Un
 
     steps_before = steps.size
     for index, equation in equations {
-      invariant has_steps_for(is_known, steps)
-
       size = equation.only_unknown(size => is_known[size]) else continue
       is_known[size] = true
       steps.push(Step { equation: index, size })
@@ -222,7 +215,6 @@ fn equations_of(signature: Signature) -> List<Equation> {
 
   var equations = List<Equation>()
   for input, pattern in signature.inputs {
-    invariant every equation in equations { equation.is_written_in(signature.inputs) }
     invariant every done in 0..input {
       every at in 0..signature.inputs[done].axes.size {
         covers(equations, signature.inputs, done, at)
@@ -231,13 +223,6 @@ fn equations_of(signature: Signature) -> List<Equation> {
 
     for axis, written in pattern.axes {
       invariant every equation in equations { equation.is_written_in(signature.inputs) }
-      invariant every done in 0..input {
-        every at in 0..signature.inputs[done].axes.size {
-          covers(equations, signature.inputs, done, at)
-        }
-      }
-
-      invariant every at in 0..axis { covers(equations, signature.inputs, input, at) }
 
       formula = written.formula else continue
       equations.push(Equation {

@@ -34,10 +34,6 @@ fn trimmed(take coefficients: List<Integer>) -> Polynomial {
   claim every point: Point { result.at(point) == value_of(old coefficients, point.x) }
 
   while coefficients.last() is some(last) and last.is_zero() {
-    invariant every point: Point {
-      value_of(coefficients, point.x) == value_of(old coefficients, point.x)
-    }
-
     proof adds_a_term(coefficients, coefficients.size - 1)
     _ = coefficients.pop()
   }
@@ -80,11 +76,6 @@ pub fn Polynomial.plus(take self, other: Polynomial) -> Polynomial {
   }
 
   for power, coefficient in other.coefficients {
-    invariant every point: Point {
-      value_of(sum, point.x)
-        == value_of(before, point.x) + value_of(other.coefficients[..power], point.x)
-    }
-
     proof adds_a_term(other.coefficients, power)
     add_term(edit sum, power, coefficient)
   }
@@ -168,7 +159,6 @@ pub fn Polynomial.whole_roots(self) -> List<Integer> {
   // By Descartes' rule of signs, the last of these crosses zero at most once among the positives.
   var differences: List<Polynomial> = [self]
   while not differences[differences.size - 1].changes_sign_at_most_once() {
-    invariant differences.size > 0 and differences[0] == self
     invariant every at in 1..differences.size {
       is_difference(differences[at], differences[at - 1])
     }
@@ -183,6 +173,8 @@ pub fn Polynomial.whole_roots(self) -> List<Integer> {
   proof rule_of_signs(differences[differences.size - 1], limit)
   for at in reverse 0..differences.size {
     invariant spans(points, limit)
+
+    // The rule of signs gives this to the first round, and each round gives it to the next.
     invariant if at > 0 { crosses_once_in_each_gap(differences[at - 1], points) }
     invariant if at == 0 { keeps_sign_in_each_gap(self, points) }
 
@@ -269,10 +261,7 @@ fn Polynomial.crossing(self, start: Integer, end: Integer) -> Integer {
     return start
   }
 
-  if @sign_at(end) == sign {
-    proof never_crosses(self, start.value(), end.value())
-    return end
-  }
+  if @sign_at(end) == sign { return end }
 
   var low = copy start, high = copy end
   while low.add_int(1).compare(high) < 0 {
@@ -283,6 +272,7 @@ fn Polynomial.crossing(self, start: Integer, end: Integer) -> Integer {
     if @sign_at(middle) == sign { low = middle } else { high = middle }
   }
 
+  // The sign changes at `high`, and it can only do that once.
   proof splits_at(self, start.value(), high.value(), end.value())
   high
 }
@@ -322,7 +312,6 @@ fn Polynomial.difference(self) -> Polynomial {
       shifted.at(point) == value_of(@coefficients[at..], point.x + 1)
     }
 
-    prove ([coefficient] + shifted.coefficients)[1..] == shifted.coefficients
     shifted = trimmed([coefficient] + copy shifted.coefficients).plus(shifted)
   }
 

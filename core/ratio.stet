@@ -83,8 +83,6 @@ proof fn combines_exactly(operator: Operator, left: Ratio, right: Ratio, a: Int,
   require left.equals(a) and right.equals(b)
   claim if exact_result(operator, a, b) is some(value) {
     combined(operator, left, right).equals(value)
-  } by {
-    cases operator
   }
 }
 

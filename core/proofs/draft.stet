@@ -76,10 +76,7 @@ proof fn answers_the_equation(
     arguments[equation.input],
   ) is some(length) and is_answer(truth, equation.formula, size, length, draft.bindings)
 
-  prove equation.formula.is_computable(truth)
-
   formula.has_its_names(equation.formula, truth)
-  prove equation.formula.agrees_on(draft.bindings, truth, except: size)
 }
 
 proof fn only_ones_are_left(draft: Draft, signature: Signature, plan: Plan, arguments: [Argument]) {

@@ -2,22 +2,12 @@
 
 part of polynomial
 
-proof fn last_term(coefficients: [Integer], power: Int, x: Int) {
-  require 0 <= power < coefficients.size
-  claim value_of(coefficients[..power + 1], x)
-    == value_of(coefficients[..power], x) + coefficients[power].value() * x.power(power)
-
-  if power > 0 { last_term(coefficients[1..], power - 1, x) }
-}
-
 proof fn adds_a_term(coefficients: [Integer], power: Int) {
   require 0 <= power < coefficients.size
   claim every point: Point {
     value_of(coefficients[..power + 1], point.x)
       == value_of(coefficients[..power], point.x)
         + coefficients[power].value() * point.x.power(power)
-  } by {
-    last_term(coefficients, power, point.x)
   }
 }
 
@@ -26,11 +16,7 @@ proof fn changes_a_term(coefficients: [Integer], power: Int, changed: Integer, x
   claim value_of(coefficients.with_item_at(power, changed), x)
     == value_of(coefficients, x) + (changed.value() - coefficients[power].value()) * x.power(power)
 
-  if power > 0 {
-    prove coefficients.with_item_at(power, changed)[1..]
-      == coefficients[1..].with_item_at(power - 1, changed)
-    changes_a_term(coefficients[1..], power - 1, changed, x)
-  }
+  if power > 0 { changes_a_term(coefficients[1..], power - 1, changed, x) }
 }
 
 proof fn zeros_add_nothing(short: [Integer], long: [Integer], x: Int) {
@@ -144,15 +130,7 @@ proof fn grows_with_one_sign(coefficients: [Integer], sign: Int, x: Int) {
   require every coefficient in coefficients { coefficient.value() * sign >= 0 }
   claim 0 <= value_of(coefficients, x) * sign <= value_of(coefficients, x + 1) * sign
 
-  if coefficients.size > 0 {
-    grows_with_one_sign(coefficients[1..], sign, x)
-    product_grows(
-      x,
-      value_of(coefficients[1..], x) * sign,
-      x + 1,
-      value_of(coefficients[1..], x + 1) * sign,
-    )
-  }
+  if coefficients.size > 0 { grows_with_one_sign(coefficients[1..], sign, x) }
 }
 
 proof fn grows_past_zero(coefficients: [Integer], sign: Int, turn: Int, x: Int) {
@@ -166,13 +144,6 @@ proof fn grows_past_zero(coefficients: [Integer], sign: Int, turn: Int, x: Int) 
   } else {
     grows_with_one_sign(coefficients[1..], sign, x)
   }
-
-  product_grows(
-    x,
-    value_of(coefficients[1..], x) * sign,
-    x,
-    value_of(coefficients[1..], x + 1) * sign,
-  )
 }
 
 proof fn heads_for_last_sign(polynomial: Polynomial, sign: Int, limit: Int) {
@@ -210,15 +181,6 @@ proof fn is_steady(
 ) {
   require is_difference(difference, polynomial) and (sign == 1 or sign == -1)
   claim if has_sign(difference, sign, start, end) { heads_for(polynomial, sign, start, end) }
-
-  prove every x in start..end {
-    if sign_of(difference, x) == sign {
-      sign_of(polynomial, x) == -sign or sign_of(polynomial, x + 1) == sign
-    }
-  } by {
-    prove difference.at(Point { x })
-      == value_of(polynomial.coefficients, x + 1) - polynomial.at(Point { x })
-  }
 }
 
 proof fn is_steady_in_each_gap(polynomial: Polynomial, difference: Polynomial, points: [Integer]) {
@@ -227,6 +189,8 @@ proof fn is_steady_in_each_gap(polynomial: Polynomial, difference: Polynomial, p
     crosses_once(polynomial, points[at - 1].value(), points[at].value())
   } by {
     is_steady(polynomial, difference, 1, points[at - 1].value(), points[at].value())
+
+    // The polynomial may fall across the gap, as well as rise.
     is_steady(polynomial, difference, -1, points[at - 1].value(), points[at].value())
   }
 }
@@ -253,24 +217,6 @@ proof fn signs_around(polynomial: Polynomial, sign: Int, start: Int, middle: Int
   } by {
     stays_across(polynomial, sign, x, middle)
   }
-
-  prove every x in middle + 1..end + 1 {
-    sign_of(polynomial, middle) == -sign or sign_of(polynomial, x) == sign
-  } by {
-    stays_across(polynomial, sign, middle, x)
-  }
-}
-
-proof fn never_crosses(polynomial: Polynomial, start: Int, end: Int) {
-  require start < end and crosses_once(polynomial, start, end)
-  require sign_of(polynomial, start) != 0 and sign_of(polynomial, start) == sign_of(polynomial, end)
-  claim keeps_sign(polynomial, start, end)
-
-  if end > start + 1 {
-    sign = if heads_for(polynomial, 1, start, end) { 1 } else { -1 }
-    signs_around(polynomial, sign, start, start, end)
-    signs_around(polynomial, sign, start, end, end)
-  }
 }
 
 proof fn splits_at(polynomial: Polynomial, start: Int, crossing: Int, end: Int) {
@@ -287,7 +233,6 @@ proof fn splits_at(polynomial: Polynomial, start: Int, crossing: Int, end: Int) 
   if end > start + 1 {
     sign = if heads_for(polynomial, 1, start, end) { 1 } else { -1 }
     signs_around(polynomial, sign, start, crossing, end)
-    if crossing > start { signs_around(polynomial, sign, start, crossing - 1, end) }
   }
 }
 
