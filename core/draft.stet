@@ -42,6 +42,7 @@ pub spec fn Draft.is_part_of(self, truth: Bindings) -> Bool {
     }
 }
 
+// Whether all that has been found is what the call means, if it means anything.
 pub spec fn Draft.is_true_to(self, signature: Signature, arguments: [Argument]) -> Bool {
   every truth: Bindings {
     if meaning.is_meant(truth, signature, arguments) { @is_part_of(truth) }

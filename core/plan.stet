@@ -60,6 +60,7 @@ pub spec fn are_sources_of(sources: [Size], group: Int, inputs: [Input]) -> Bool
     })
 }
 
+// All that the solver's proofs rely on of a plan.
 pub spec fn Plan.is_for(self, signature: Signature) -> Bool {
   inputs = signature.inputs
   are_equations_of(@equations, inputs)
@@ -119,6 +120,7 @@ fn open_group(signature: Signature, equations: [Equation], group_sources: [List<
   none
 }
 
+// Whether the equation has the size as anything but a plain `#name`.
 spec fn Equation.needs(self, size: Int) -> Bool {
   @formula.has_size(size) and not (@may_stretch and @formula.nodes is [:size(_)])
 }

@@ -133,6 +133,7 @@ proof fn grows_with_one_sign(coefficients: [Integer], sign: Int, x: Int) {
   if coefficients.size > 0 { grows_with_one_sign(coefficients[1..], sign, x) }
 }
 
+// This is Descartes' rule for one change of sign: once the value reaches zero, it never comes back.
 proof fn grows_past_zero(coefficients: [Integer], sign: Int, turn: Int, x: Int) {
   require x >= 1 and (sign == 1 or sign == -1) and turns_at(coefficients, sign, turn)
   claim if value_of(coefficients, x) * sign >= 0 {
@@ -172,6 +173,7 @@ proof fn rule_of_signs(polynomial: Polynomial, limit: Int) {
   )
 }
 
+// A polynomial only rises, or only falls, while its difference has one sign.
 proof fn is_steady(
   polynomial: Polynomial,
   difference: Polynomial,

@@ -1,0 +1,99 @@
+// Why the broadcast of a group's sources is the group.
+
+part of groups
+
+spec fn stretches_to(lengths: [Int], wider: [Int]) -> Bool {
+  lengths.size <= wider.size and every back in 0..lengths.size {
+    from_end(lengths, back) == 1 or from_end(lengths, back) == from_end(wider, back)
+  }
+}
+
+// Whether a group has all of a run's dimensions, and is only 1 where the run is.
+spec fn is_as_wide(group: [Int], run: [Int]) -> Bool {
+  run.size <= group.size
+    and every back in 0..run.size { from_end(group, back) != 1 or from_end(run, back) == 1 }
+}
+
+spec fn run_at(at: Int, inputs: [Input], arguments: [Argument]) -> [Int] {
+  input = inputs.get(at) else return []
+  argument = arguments.get(at) else return []
+  run_in(input, argument)
+}
+
+spec fn is_broadcast_of(
+  group: [Int],
+  sources: [Size],
+  inputs: [Input],
+  arguments: [Argument],
+) -> Bool {
+  every at in sources { is_as_wide(group, run_at(at, inputs, arguments)) }
+    and every back in 0..group.size {
+      any at in sources {
+        from_end(run_at(at, inputs, arguments), back) == from_end(group, back)
+      }
+    }
+}
+
+proof fn same_from_end(left: [Int], right: [Int]) {
+  require left.size == right.size
+    and every back in 0..left.size { from_end(left, back) == from_end(right, back) }
+  claim left == right
+}
+
+proof fn run_stretches(input: Input, argument: Argument, group: Int, truth: Bindings) {
+  require meaning.argument_matches(input, argument, truth) and meaning.has_group(input, group)
+  claim truth.groups.get(group) is some(actual)
+    and stretches_to(run_in(input, argument), actual)
+    and (meaning.group_may_stretch(input) or run_in(input, argument) == actual)
+}
+
+proof fn is_the_true_group(
+  lengths: [Whole],
+  sources: [Size],
+  group: Int,
+  inputs: [Input],
+  arguments: [Argument],
+  truth: Bindings,
+) {
+  require are_sources_of(sources, group, inputs)
+    and is_broadcast_of(lengths, sources, inputs, arguments)
+  require meaning.call_matches(inputs, arguments, truth) and 0 <= group < truth.groups.size
+  require is_fixed_source(sources, inputs)
+    or meaning.is_group_given(truth.groups[group], group, inputs, arguments)
+  claim lengths == truth.groups[group]
+
+  actual = truth.groups[group]
+  prove every at in sources { stretches_to(run_at(at, inputs, arguments), actual) } by {
+    run_stretches(inputs[at], arguments[at], group, truth)
+  }
+
+  prove lengths.size == 0 or from_end(lengths, lengths.size - 1) is not none
+  prove actual.size == 0 or from_end(actual, actual.size - 1) is not none
+  prove lengths.size == actual.size
+  same_from_end(lengths, actual)
+}
+
+proof fn finds_the_group(
+  lengths: [Whole],
+  sources: [Size],
+  group: Int,
+  signature: Signature,
+  arguments: [Argument],
+) {
+  require are_sources_of(sources, group, signature.inputs)
+  require is_fixed_source(sources, signature.inputs)
+    or meaning.is_broadcast_group(signature.inputs, group)
+  require is_broadcast_of(lengths, sources, signature.inputs, arguments)
+  claim is_found(lengths, group, signature, arguments)
+
+  prove every truth: Bindings {
+    if is_solution(truth, signature, arguments)
+        and 0 <= group < truth.groups.size
+        and (is_fixed_source(sources, signature.inputs)
+          or meaning.is_group_given(truth.groups[group], group, signature.inputs, arguments)) {
+      lengths == truth.groups[group]
+    }
+  } by {
+    is_the_true_group(lengths, sources, group, signature.inputs, arguments, truth)
+  }
+}
