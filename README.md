@@ -71,18 +71,34 @@ the signature doesn't compile: no call could say how many dimensions the group h
 
 ## What's proved, and what's tested
 
-**Proved,** for every compiled signature and every call that returns:
+**Proved,** for every compiled signature and every call that returns, with lengths of any size. The
+claims are on `Contract.solve` in [shapes.stet](shapes.stet), in the terms of
+[meaning.stet](core/meaning.stet), and on `Formula.evaluate`.
 - If a call is accepted, every argument has the shape that the signature gives it, with one whole
   number for each size and one list for each group. Only a 1 stretches, and only under `#`. This
   holds because each call checks the solver's answer, and that check is proved to accept exactly the
   answers that fit.
 - The output shapes that are returned are exactly what the signature makes of those same values.
+- Nothing is guessed. No other sizes or groups fit an accepted call, except that a broadcast could
+  have stretched further. It never does: it has no dimension and no length that its arguments don't.
+- If the arguments fit and the outputs have shapes, the only problem that can be reported is an
+  undetermined size. So such a call is never said to disagree or to overflow.
+- Such a call is accepted if its dimensions fix the sizes one at a time, in any order. Here a
+  dimension fixes a size if just one whole number solves it, once it's multiplied through by its
+  divisors.
+- A refused call has at least one problem.
 - A formula gives its exact value. It fails just when a division is uneven or by zero, or a step
-  overflows.
+  overflows, and it only reports an overflow if a step does.
 
 **Only tested:**
-- That the solver finds the sizes when the inputs fix them one at a time, never guesses, and
-  broadcasts no further than it has to, and that the arguments it blames can't fit together. Random
-  signatures with small sizes are compared with a model that tries every value.
-- Reading a signature's text, the wording of errors, and the C++ wrapper.
+- Reading a signature's text, since the proofs start from what was read. Every way to combine up to four
+  operations is read back as the right tree, and so are random deeper ones.
+- That a signature compiles if it has a solving order.
+- That a size is found where only a division rules out a second answer, as it does 0 in `n * n / n`.
+- Which problems a refusal has: their causes, their wording and the arguments that they blame. Random
+  calls with small sizes and up to two groups are compared with a model that tries every small value.
+  A problem has to blame just the arguments that its explanation needs, and unless it's about an
+  undetermined size, those mustn't be able to fit together. With large lengths, the causes are
+  compared with exact arithmetic on sizes that the test knows.
+- The C++ wrapper.
 - That no input makes the library panic or hang. A panic would reach C++ as `std::runtime_error`.
