@@ -73,7 +73,8 @@ the signature doesn't compile: no call could say how many dimensions the group h
 
 **Proved,** for every compiled signature and every call that returns, with lengths of any size. The
 claims are on `Contract.solve` in [shapes.stet](shapes.stet), in the terms of
-[meaning.stet](core/meaning.stet), and on `Formula.evaluate`.
+[meaning.stet](core/meaning.stet), and on `Formula.evaluate`. They rely on the claims of Stet's own
+libraries, which are proved separately.
 - If a call is accepted, every argument has the shape that the signature gives it, with one whole
   number for each size and one list for each group. Only a 1 stretches, and only under `#`. This
   holds because each call checks the solver's answer, and that check is proved to accept exactly the
