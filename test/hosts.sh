@@ -19,3 +19,12 @@ dist/tests
 build demo -O1
 dist/demo > dist/demo.printed
 diff hosts/cpp/demo.expected dist/demo.printed
+
+# A fraction has to be an error even where warnings aren't.
+printf '#include "shapes.hpp"\nvoid f(shapes::Contract c, double x) { c.solve({{x, 3}}); }\n' \
+  > dist/numbers.cpp
+if c++ -std=gnu++17 -w -fsyntax-only -Idist/c -Ihosts/cpp dist/numbers.cpp 2> dist/numbers.errors
+then
+  echo "A fraction was taken for a length." >&2
+  exit 1
+fi

@@ -67,6 +67,12 @@ static void braces_make_a_shape() {
   static_assert(!std::is_convertible_v<__int128, shapes::Argument>);
 }
 
+static void an_enumerator_is_a_size() {
+  enum { kernel = 2 };
+  auto solution = Contract("kernel, width -> y: [width - kernel + 1]").solve({kernel, 7});
+  EXPECT(solution.size("kernel") == 2 && solution.output("y") == Shape{6});
+}
+
 static void a_mismatch_names_the_arguments() {
   Mismatch mismatch = refusal("x: [n, k], mask: [_], w: [k, n]", {{2, 3}, {9}, {2, 3}});
   EXPECT(mismatch.arguments == Strings{"x", "w"});
@@ -134,6 +140,7 @@ int main() {
   a_contract_describes_itself();
   a_group_has_any_rank();
   braces_make_a_shape();
+  an_enumerator_is_a_size();
   a_mismatch_names_the_arguments();
   every_cause_arrives();
   a_bad_signature_throws();
