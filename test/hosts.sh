@@ -20,11 +20,21 @@ build demo -O1
 dist/demo > dist/demo.printed
 diff hosts/cpp/demo.expected dist/demo.printed
 
-# A fraction has to be an error even where warnings aren't.
-printf '#include "shapes.hpp"\nvoid f(shapes::Contract c, double x) { c.solve({{x, 3}}); }\n' \
-  > dist/numbers.cpp
-if c++ -std=gnu++17 -w -fsyntax-only -Idist/c -Ihosts/cpp dist/numbers.cpp 2> dist/numbers.errors
-then
-  echo "A fraction was taken for a length." >&2
-  exit 1
-fi
+# A number that 64 bits can't hold has to be an error in each place, even where warnings aren't. A
+# static_assert can't tell, since gcc is stricter about narrowing there than it is in a real call.
+{
+  echo '#include "shapes.hpp"'
+  echo 'enum Huge : __int128 {}; struct Half { operator float() const; };'
+  for type in int float double 'long double' __int128 'unsigned __int128' Huge Half; do
+    echo "void call(shapes::Contract contract, $type x) {"
+    for arguments in 'x' 'x, 3' '3, x' 'x, {3}' '{x}' '{x, 3}' '{3, x}' '{x, 3}, 3' '{x}, {3}'; do
+      echo "  contract.solve({$arguments});  // $type"
+    done
+    echo '}'
+  done
+} > dist/numbers.cpp
+
+c++ -std=gnu++17 -w -fsyntax-only -Idist/c -Ihosts/cpp dist/numbers.cpp 2>&1 \
+  | sed -n 's|^dist/numbers.cpp:\([0-9]*\):[0-9]*: error.*|\1p|p' | uniq > dist/numbers.errors
+sed -n -f dist/numbers.errors dist/numbers.cpp > dist/numbers.refused
+grep solve dist/numbers.cpp | grep -v '// int$' | diff - dist/numbers.refused

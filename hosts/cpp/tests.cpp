@@ -63,6 +63,8 @@ static void braces_make_a_shape() {
   EXPECT(Contract("x: [n]").solve({{5}}).size("n") == 5);
   EXPECT(Contract("n").solve({0}).size("n") == 0);
   EXPECT(Contract("x: [] -> y: [1]").solve({{}}).output("y") == Shape{1});
+  std::initializer_list<std::int64_t> lengths{5, 6};
+  EXPECT(Contract("x: [_, n]").solve({lengths}).size("n") == 6);
   static_assert(!std::is_convertible_v<double, shapes::Argument>);
   static_assert(!std::is_convertible_v<__int128, shapes::Argument>);
 }
@@ -71,6 +73,34 @@ static void an_enumerator_is_a_size() {
   enum { kernel = 2 };
   auto solution = Contract("kernel, width -> y: [width - kernel + 1]").solve({kernel, 7});
   EXPECT(solution.size("kernel") == 2 && solution.output("y") == Shape{6});
+}
+
+// C++ has other ways to read braces, such as a count and a value. Which it tries depends on the
+// types, and on how many there are.
+template <class Number>
+static void arrives_as_two(const Number &two) {
+  EXPECT(Contract("a, b -> y: [a, b]").solve({two, 7}).output("y") == Shape{2, 7});
+  EXPECT(Contract("a, b -> y: [a, b]").solve({7, two}).output("y") == Shape{7, 2});
+  EXPECT(Contract("a, x: [b] -> y: [a, b]").solve({two, {7}}).output("y") == Shape{2, 7});
+  EXPECT(Contract("a").solve({two}).size("a") == 2);
+
+  Contract any_shape("x: [*all]");
+  EXPECT(any_shape.solve({{two}}).group("all") == Shape{2});
+  EXPECT(any_shape.solve({{two, 7}}).group("all") == Shape{2, 7});
+  EXPECT(any_shape.solve({{7, two, two}}).group("all") == Shape{7, 2, 2});
+}
+
+template <class... Numbers>
+static void each_arrives_as_two() {
+  (arrives_as_two(static_cast<Numbers>(2)), ...);
+}
+
+static void every_kind_of_integer_arrives_as_written() {
+  enum Plain { plain = 2 };
+  enum Wide : std::uint64_t { wide = 2 };
+  each_arrives_as_two<signed char, short, int, long, long long, unsigned char, unsigned short,
+                      unsigned, unsigned long, unsigned long long, Plain, Wide>();
+  arrives_as_two(std::integral_constant<std::size_t, 2>());
 }
 
 static void a_mismatch_names_the_arguments() {
@@ -141,6 +171,7 @@ int main() {
   a_group_has_any_rank();
   braces_make_a_shape();
   an_enumerator_is_a_size();
+  every_kind_of_integer_arrives_as_written();
   a_mismatch_names_the_arguments();
   every_cause_arrives();
   a_bad_signature_throws();
