@@ -41,3 +41,6 @@
 - A size that only a remainder pins down, as in `0 * (1 / n)`, counts as undetermined.
 - Names have ASCII letters, digits and `_`, and don't begin with a digit. A size and a group can't
   share one. Every input and output needs a name, and a signature needs at least one input.
+- In C++, a size or a length in a call's braces is an integer of up to 64 bits, or something that
+  stands for one, such as an enumerator. Any other number doesn't compile. An unsigned one from 2^63
+  up is refused as `negative`, so `size_t(0) - 1` is reported as -1.

@@ -21,16 +21,58 @@ namespace shapes {
 
 using Shape = std::vector<std::int64_t>;
 
-// An array's shape, such as `{2, 3}`, or a size, such as `8`. So `{8}` is a shape.
+namespace detail {
+
+// Whether a number is an integer of up to 64 bits. The + turns an enumerator or an
+// integral_constant into the integer that it stands for.
+template <class Number, class Value = decltype(+std::declval<Number>())>
+constexpr bool is_integer = std::is_integral_v<Value> && sizeof(Value) <= 8;
+
+template <class Number>
+using IfNumber = std::enable_if_t<std::is_convertible_v<Number, std::int64_t>, int>;
+
+template <class Number>
+using IfInteger = std::enable_if_t<is_integer<Number>, IfNumber<Number>>;
+
+template <class Number>
+using IfOtherNumber = std::enable_if_t<!is_integer<Number>, IfNumber<Number>>;
+
+// One length between braces. With a plain int64_t there, gcc would only warn of a fraction.
+struct Length {
+  template <class Number, IfInteger<Number> = 0>
+  Length(Number number) : value(static_cast<std::int64_t>(number)) {}
+
+  template <class Number, IfOtherNumber<Number> = 0>
+  Length(Number) = delete;
+
+  std::int64_t value;
+};
+
+}  // namespace detail
+
+// An array's shape, such as `{2, 3}`, or a size, such as `8`. So `{8}` is a shape. Only integers of
+// up to 64 bits are accepted, so that neither 2.5 nor 2^64 + 2 is taken for 2.
 class Argument {
  public:
   Argument(Shape shape = {}) : shape_(std::move(shape)) {}
-  Argument(std::initializer_list<std::int64_t> shape) : shape_(shape) {}
 
-  // Only integers of up to 64 bits are accepted, so that neither 2.5 nor 2^64 + 2 is taken for 2.
-  template <class Integer,
-            class = std::enable_if_t<std::is_integral_v<Integer> && sizeof(Integer) <= 8>>
-  Argument(Integer size) : size_(static_cast<std::int64_t>(size)), is_size_(true) {}
+  Argument(std::initializer_list<detail::Length> lengths) {
+    shape_.reserve(lengths.size());
+    for (detail::Length length : lengths) shape_.push_back(length.value);
+  }
+
+  // Takes a list that the caller already has. It's a template so that braces never choose it.
+  template <class List,
+            class = std::enable_if_t<std::is_same_v<List, std::initializer_list<std::int64_t>>>>
+  Argument(List lengths) : shape_(lengths) {}
+
+  template <class Number, detail::IfInteger<Number> = 0>
+  Argument(Number size) : size_(static_cast<std::int64_t>(size)), is_size_(true) {}
+
+  // If this or Length's were just left out, `solve({size, 3})` would compile as std::vector's
+  // (count, value).
+  template <class Number, detail::IfOtherNumber<Number> = 0>
+  Argument(Number) = delete;
 
  private:
   friend class Contract;
