@@ -29,3 +29,14 @@ test "a size that a zero hides is taken from another dimension, or else refused"
   expect solve("x: [a * b], a -> y: [b]", "[0] 0") fails Mismatch { .. }
   expect solve("x: [a * b, b + c], y: [b + 1], a -> z: [b, c]", "[0, 9] [5] 0").outputs == [[4, 5]]
 }
+
+test "a value that a division rules out doesn't count, even if a step overflows first" {
+  // n = k would divide by zero.
+  k = 1 << 32
+  expect solve("x: [(n - k) / (n - k) * n * k], k", "[{k}] {k}").sizes == [1, k]
+  expect solve("x: [n * k * ((n - k) / (n - k))], k", "[{k}] {k}").sizes == [1, k]
+
+  // n = k would leave a remainder, since k is odd.
+  expect solve("x: [n*k - n/2 * n*2], k", "[0] 7").sizes == [0, 7]
+  expect solve("x: [n*k - n/2 * n*2], k", "[0] {k + 1}").sizes == [0, k + 1]
+}
