@@ -1,6 +1,7 @@
 // What it means for a call to match a signature. Only claims use these definitions.
 
 import ./formula { Bindings, Formula }
+import ./polynomial { Point }
 import ./ratio { has_no_other_root }
 import ./signature { Argument, Axis, Input, Output, OutputPart, Signature, Variadic }
 
@@ -301,6 +302,10 @@ pub proof fn a_product_is_fixed(signature: Signature, arguments: [Argument], tru
   claim is_fixed_one_at_a_time(truth, signature.inputs, arguments)
 
   order: List<Size> = [0, 1]
+  prove signature.inputs[0].axes[1].formula is some(product)
+    and not ratio.balances(product, 1, truth.sizes[0] * truth.sizes[1], truth, Point { x: -1 })
   prove fixes(signature.inputs[0], 1, arguments[0], 1, truth)
+  prove signature.inputs[0].axes[0].formula is some(name)
+    and not ratio.balances(name, 0, truth.sizes[0], truth, Point { x: -1 })
   prove is_fixed_after(order[..0], 0, signature.inputs, arguments, truth)
 }

@@ -63,18 +63,52 @@ pub spec fn balances(
   ratio.over == target * ratio.under
 }
 
-// Whether no whole number solves that, however large, apart from the unknown's own binding.
+// The exact value of one node where the unknown is the point, which may be of any size.
+pub spec fn exact_at(
+  nodes: [Node],
+  at: Int,
+  unknown: Int,
+  bindings: Bindings,
+  point: Point,
+) -> Int? {
+  decreases max(at, 0)
+
+  match try nodes.get(at) {
+    :size(size) if size == unknown => point.x
+    :operation(operator, left, right) if left < at and right < at => exact_result(
+      operator,
+      try exact_at(nodes, left, unknown, bindings, point),
+      try exact_at(nodes, right, unknown, bindings, point),
+    )
+    else => exact_node(nodes, at, bindings)
+  }
+}
+
+// Whether the formula is exactly the target at the point, however large its steps are.
+pub spec fn solves(
+  formula: Formula,
+  unknown: Int,
+  target: Int,
+  bindings: Bindings,
+  point: Point,
+) -> Bool {
+  exact_at(formula.nodes, formula.nodes.size - 1, unknown, bindings, point) == target
+}
+
+// Whether no whole number solves `formula = target` but the unknown's own binding. It doesn't count
+// if the unknown cancels out, so that only a remainder pins it down, as in `1 / n * n`.
 pub spec fn has_no_other_root(
   formula: Formula,
   unknown: Int,
   target: Int,
   bindings: Bindings,
 ) -> Bool {
-  every point: Point {
-    if point.x >= 0 and balances(formula, unknown, target, bindings, point) {
-      bindings.sizes.get(unknown) == point.x
+  any point: Point { not balances(formula, unknown, target, bindings, point) }
+    and every point: Point {
+      if point.x >= 0 and solves(formula, unknown, target, bindings, point) {
+        bindings.sizes.get(unknown) == point.x
+      }
     }
-  }
 }
 
 spec fn Ratio.equals(self, value: Int) -> Bool { @under != 0 and @over == value * @under }
