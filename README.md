@@ -84,9 +84,9 @@ libraries, which are proved separately.
   have stretched further. It never does: it has no dimension and no length that its arguments don't.
 - If the arguments fit and the outputs have shapes, the only problem that can be reported is an
   undetermined size. So such a call is never said to disagree or to overflow.
-- Such a call is accepted if its dimensions fix the sizes one at a time, in any order. Here a
-  dimension fixes a size if just one whole number solves it, once it's multiplied through by its
-  divisors.
+- Such a call is accepted if its dimensions fix the sizes one at a time, in any order. A dimension
+  fixes a size if its other sizes are fixed already, just one whole number solves it, however large,
+  and the size doesn't cancel out, as it does in `1 / n * n`.
 - A refused call has at least one problem.
 - A formula gives its exact value. It fails just when a division is uneven or by zero, or a step
   overflows, and it only reports an overflow if a step does.
@@ -95,7 +95,6 @@ libraries, which are proved separately.
 - Reading a signature's text, since the proofs start from what was read. Every way to combine up to four
   operations is read back as the right tree, and so are random deeper ones.
 - That a signature compiles if it has a solving order.
-- That a size is found where only a division rules out a second answer, as it does 0 in `n * n / n`.
 - Which problems a refusal has: their causes, their wording and the arguments that they blame. Random
   calls with small sizes and up to two groups are compared with a model that tries every small value.
   A problem has to blame just the arguments that its explanation needs, and unless it's about an

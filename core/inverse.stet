@@ -7,7 +7,9 @@ import ./formula {
   product_of, same_value,
 }
 import ./polynomial { Point, Polynomial }
-import ./ratio { Ratio, balances, combined, depends_on, has_no_other_root, ratio_of }
+import ./ratio {
+  Ratio, balances, combined, depends_on, exact_at, has_no_other_root, ratio_of, solves,
+}
 
 part proofs/inverse
 
@@ -66,36 +68,41 @@ pub fn invert(formula: Formula, unknown: Size, target: Whole, edit bindings: Bin
     return :faulty(fault)
   }
 
-  if difference.is_zero() {
-    prove difference.at(Point { x: 0 }) == 0 and difference.at(Point { x: 1 }) == 0
-    return :ambiguous
-  }
+  if difference.is_zero() { return :ambiguous }
 
-  // Every answer is a root. But a root is no answer if it makes a division uneven or by zero.
-  var answer = Inverse.impossible
+  // Every answer is a root. But a root is no answer if it makes a division uneven or by zero. One
+  // that only overflows is still an answer, since it may be what was meant.
+  var answer: Integer? = none
   roots = difference.whole_roots()
   for at, root in roots {
-    invariant differs_only_at(unknown, old bindings, bindings)
+    invariant match answer {
+      some(found) => roots[..at].has(found)
+      none => true
+    }
+
     invariant every truth: Bindings {
-      if is_answer(truth, formula, unknown, target, old bindings) {
+      if is_answer(truth, formula, unknown, target, bindings) {
         every done in 0..at {
-          if roots[done].value() == truth.sizes[unknown] {
-            answer == :exactly(truth.sizes[unknown])
-          }
+          solves(formula, unknown, target, truth, Point { x: roots[done].value() })
+            == (answer is some(found) and found.value() == roots[done].value())
         }
       }
     }
 
-    candidate = try_answer(formula, unknown, root, edit bindings) else continue
-    if answer is not :impossible {
-      prove roots[0].value() < root.value()
-      return :ambiguous
-    }
-
-    answer = candidate
+    if not is_solved_by(root, formula, unknown, target, bindings) { continue }
+    if answer is not none { return :ambiguous }
+    answer = root
   }
 
-  answer
+  prove every truth: Bindings {
+    if is_answer(truth, formula, unknown, target, bindings) {
+      solves(formula, unknown, target, truth, Point { x: truth.sizes[unknown] })
+    }
+  } by {
+    ratio.is_exact_at_its_binding(formula.nodes, formula.nodes.size - 1, unknown, truth)
+  }
+
+  within_64_bits(formula, unknown, answer else return :impossible, edit bindings)
 }
 
 // Returns a polynomial in the unknown that's zero wherever the formula equals the target.
@@ -121,12 +128,82 @@ fn equation_for(formula: Formula, unknown: Size, target: Whole, bindings: Bindin
   fraction.numerator.minus(fraction.denominator.times(Polynomial.of([target])))
 }
 
-// Returns none if the root is ruled out. One that overflows isn't, since it may be what was meant.
-fn try_answer(formula: Formula, unknown: Size, root: Integer, edit bindings: Bindings) -> Inverse? {
+// Whether the formula equals the target at a root. No step has a limit here, so that an overflow
+// can't hide a later division that rules the root out.
+fn is_solved_by(
+  root: Integer,
+  formula: Formula,
+  unknown: Size,
+  target: Whole,
+  bindings: Bindings,
+) -> Bool {
+  spec point = Point { x: root.value() }
+
+  claim every truth: Bindings {
+    if may_be(truth, formula, unknown, bindings) {
+      result == solves(formula, unknown, target, truth, point)
+    }
+  }
+
+  var values = List<Integer?>()
+  for at, node in formula.nodes {
+    invariant values.size == at
+    invariant every truth: Bindings {
+      if may_be(truth, formula, unknown, bindings) {
+        every done in 0..at {
+          exact_at(formula.nodes, done, unknown, truth, point) == values[done]?.value()
+        }
+      }
+    }
+
+    value: Integer? = match node {
+      :number(number) => Integer.from_int(number)
+      :size(size) if size == unknown => root
+      :size(size) => Integer.from_int(bindings.sizes[size])
+      :product(group) => Integer.from_int(product_of(bindings.groups[group]) catch _ {
+        panic("the equation had this product")
+      })
+      :operation(operator, left, right) => apply_exactly(operator, values[left], values[right])
+    }
+
+    values.push(value)
+  }
+
+  values[values.size - 1]?.to_int() == target
+}
+
+fn apply_exactly(operator: Operator, left: Integer?, right: Integer?) -> Integer? {
+  claim result?.value()
+    == if left is some(a) and right is some(b) {
+      exact_result(operator, a.value(), b.value())
+    } else {
+      none
+    }
+
+  a = try left
+  b = try right
+  match operator {
+    :add => a.add(b)
+    :subtract => a.sub(b)
+    :multiply => a.mul(b)
+    :divide => {
+      division = try a.div_rem_truncated(b)
+      if division.remainder.is_zero() { division.quotient } else { none }
+    }
+  }
+}
+
+// Returns the only answer, unless it overflows or makes a step of the formula overflow.
+fn within_64_bits(
+  formula: Formula,
+  unknown: Size,
+  root: Integer,
+  edit bindings: Bindings,
+) -> Inverse {
   claim differs_only_at(unknown, old bindings, bindings) and result != :ambiguous
   claim every truth: Bindings {
     if may_be(truth, formula, unknown, old bindings) and truth.sizes.get(unknown) == root.value() {
-      result is some(:exactly(size)) and size == root.value()
+      result is :exactly(size) and size == root.value()
     }
   }
 
@@ -140,13 +217,7 @@ fn try_answer(formula: Formula, unknown: Size, root: Integer, edit bindings: Bin
     same_value(formula, bindings, truth)
   }
 
-  _ = formula.evaluate(bindings) catch fault {
-    match fault {
-      :uneven(_, _) | :division_by_zero => return none
-      :overflow => return :faulty(:overflow)
-    }
-  }
-
+  _ = formula.evaluate(bindings) catch fault { return :faulty(fault) }
   :exactly(size)
 }
 

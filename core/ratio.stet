@@ -144,3 +144,15 @@ pub proof fn is_the_value(nodes: [Node], at: Int, unknown: Int, bindings: Bindin
     }
   }
 }
+
+pub proof fn is_exact_at_its_binding(nodes: [Node], at: Int, unknown: Int, bindings: Bindings) {
+  require 0 <= unknown < bindings.sizes.size
+  decreases max(at, 0)
+  claim exact_at(nodes, at, unknown, bindings, Point { x: bindings.sizes[unknown] })
+    == exact_node(nodes, at, bindings)
+
+  if nodes.get(at) is some(:operation(_, left, right)) and left < at and right < at {
+    is_exact_at_its_binding(nodes, left, unknown, bindings)
+    is_exact_at_its_binding(nodes, right, unknown, bindings)
+  }
+}
