@@ -1,6 +1,7 @@
 // Tests the library through its C++ interface.
 #include <atomic>
 #include <cstdlib>
+#include <ctime>
 #include <iostream>
 #include <limits>
 #include <thread>
@@ -148,6 +149,16 @@ static void depth_and_rank_have_no_limit() {
   EXPECT(solution.size("n") == 3 && solution.output("y").size() == count + 1);
 }
 
+static void a_high_power_is_solved_promptly() {
+  std::string formula = "(n - k)";
+  for (int power = 1; power < 80; ++power) formula += " * (n - k)";
+
+  const std::int64_t k = std::int64_t{1} << 62;
+  std::clock_t start = std::clock();
+  EXPECT(Contract("x: [" + formula + "], k").solve({{0}, k}).size("n") == k);
+  EXPECT(std::clock() - start < 15 * CLOCKS_PER_SEC);
+}
+
 static void threads_share_a_contract() {
   const Contract contract("x: [h*d], h -> y: [d]");
   std::atomic<int> right_answers{0};
@@ -176,6 +187,7 @@ int main() {
   every_cause_arrives();
   a_bad_signature_throws();
   depth_and_rank_have_no_limit();
+  a_high_power_is_solved_promptly();
   threads_share_a_contract();
   std::cout << "The C++ tests passed.\n";
 }
