@@ -46,3 +46,14 @@ test "a product has the roots of its factors" (base: u32, factors: [(Small, Smal
 
   expect roots_of(product) == expected.keys().sorted()
 }
+
+// Each bit of the limit costs every search a step, and makes the numbers in its steps longer.
+test "the search goes no further than the roots call for" (base: u32, offsets: [Small; 12]) {
+  var product = Polynomial.of([1]), total = 0
+  for offset in offsets {
+    root = Int(base) * offset.sign() + offset
+    product = product.times(Polynomial.of([root, -1]))
+    total += root.abs()
+    expect product.root_limit().to_int() is some(limit) and limit <= 2 * (total + 1)
+  }
+}
