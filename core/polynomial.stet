@@ -195,8 +195,52 @@ pub fn Polynomial.whole_roots(self) -> List<Integer> {
   points.filter(point => @sign_at(point) == 0)
 }
 
-// A positive whole root divides the lowest coefficient that isn't zero, so it's no larger.
+// Returns a number that's beyond every whole root, and not so far beyond that searching is slow.
 fn Polynomial.root_limit(self) -> Integer {
+  claim result.value() > 1
+  claim every point: Point {
+    if point.x >= result.value() { @at(point) != 0 }
+  }
+
+  furthest = @divisor_limit()
+  var limit = Integer.from_int(2)
+  while limit.compare(furthest) < 0 {
+    invariant limit.value() > 1
+
+    if @only_grows_from(limit) { return limit }
+    limit = limit.add(limit)
+  }
+
+  furthest
+}
+
+// Whether every step of Horner's rule has the same sign here. A larger number then only takes each
+// step further from zero.
+fn Polynomial.only_grows_from(self, start: Integer) -> Bool {
+  proved require start.value() >= 0
+  claim every point: Point {
+    if result and point.x >= start.value() { @at(point) != 0 }
+  }
+
+  sign = @coefficients[@coefficients.size - 1].sign()
+  var value = Integer.from_int(0)
+  for at, coefficient in reverse @coefficients {
+    invariant value.value() * sign > 0 or (at == @coefficients.size and value.value() == 0)
+    invariant every point: Point {
+      if point.x >= start.value() {
+        value_of(@coefficients[at..], point.x) * sign >= value.value() * sign
+      }
+    }
+
+    value = value.mul(start).add(coefficient)
+    if value.sign() * sign <= 0 { return false }
+  }
+
+  true
+}
+
+// A positive whole root divides the lowest coefficient that isn't zero, so it's no larger.
+fn Polynomial.divisor_limit(self) -> Integer {
   claim result.value() > 1
   claim every point: Point {
     if point.x >= result.value() { @at(point) != 0 }
