@@ -18,6 +18,13 @@ test "an argument of the wrong form is named" {
     """
 }
 
+test "a negative length doesn't hide a wrong rank" {
+  expect refusal("x: [n, k]", "[-1]") == """
+    wrong_rank [0]: x is [-1], but must have 2 dimensions
+    negative [0]: x is [-1], but no length can be negative
+    """
+}
+
 test "every dimension that disagrees is reported, and bystanders aren't blamed" {
   signature = "x: [n, k], bias: [m], w: [k, m]"
   expect solve(signature, "[2, 3] [4] [5, 4]") fails Mismatch { arguments: [0, 2], .. }
