@@ -25,6 +25,19 @@ test "a negative length doesn't hide a wrong rank" {
     """
 }
 
+test "each fault in each shape's form is reported" (first: List<Int>, second: List<Int>) {
+  var expected = List<Text>()
+  for at, lengths in [first, second] {
+    if lengths.size < 2 or (at == 0 and lengths.size > 2) { expected.push("wrong_rank [{at}]") }
+    if lengths.any(length => length < 0) { expected.push("negative [{at}]") }
+  }
+
+  if expected.is_empty() { expected.push("accepted") }
+
+  lines = refusal("x: [_, _], y: [_, ..., _]", "{first} {second}")
+  expect lines.lines().map(line => Text(line.cut(':').0)) == expected
+}
+
 test "every dimension that disagrees is reported, and bystanders aren't blamed" {
   signature = "x: [n, k], bias: [m], w: [k, m]"
   expect solve(signature, "[2, 3] [4] [5, 4]") fails Mismatch { arguments: [0, 2], .. }
