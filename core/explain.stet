@@ -24,26 +24,36 @@ pub fn admission_problems(inputs: [Input], arguments: [Argument]) -> List<Proble
   var problems = List<Problem>()
   for at, input in inputs {
     if input.admits(arguments[at]) { continue }
-    (cause, complaint) = complaint_about(input, arguments[at])
-    problems.push(Problem { cause, arguments: [at], message: "{input.name} is {complaint}" })
+    for (cause, complaint) in complaints_about(input, arguments[at]) {
+      problems.push(Problem { cause, arguments: [at], message: "{input.name} is {complaint}" })
+    }
   }
 
   problems
 }
 
-fn complaint_about(input: Input, argument: Argument) -> (Cause, Text) {
+fn complaints_about(input: Input, argument: Argument) -> List<(Cause, Text)> {
   match (input.kind, argument) {
-    (:array, :size(size)) => (:wrong_kind, "{size}, but must be a shape")
-    (:size, :shape(lengths)) => (:wrong_kind, "{lengths}, but must be a size")
-    (:size, :size(size)) => (:negative, "{size}, but can't be negative")
-    (:array, :shape(lengths)) if lengths.any(length => length < 0) =>
-      (:negative, "{lengths}, but no length can be negative")
-    (:array, :shape(lengths)) => {
-      rank = input.axes.size.with_noun("dimension", "dimensions")
-      bound = if input.variadic is none { "" } else { "at least " }
-      (:wrong_rank, "{lengths}, but must have {bound}{rank}")
-    }
+    (:array, :size(size)) => [(:wrong_kind, "{size}, but must be a shape")]
+    (:size, :shape(lengths)) => [(:wrong_kind, "{lengths}, but must be a size")]
+    (:size, :size(size)) => [(:negative, "{size}, but can't be negative")]
+    (:array, :shape(lengths)) => complaints_about_shape(input, lengths)
   }
+}
+
+fn complaints_about_shape(input: Input, lengths: [Int]) -> List<(Cause, Text)> {
+  var complaints = List<(Cause, Text)>()
+  if not input.admits_rank(lengths.size) {
+    rank = input.axes.size.with_noun("dimension", "dimensions")
+    bound = if input.variadic is none { "" } else { "at least " }
+    complaints.push((:wrong_rank, "{lengths}, but must have {bound}{rank}"))
+  }
+
+  if lengths.any(length => length < 0) {
+    complaints.push((:negative, "{lengths}, but no length can be negative"))
+  }
+
+  complaints
 }
 
 // A call whose arguments were admitted, and how far it was solved.

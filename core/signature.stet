@@ -52,12 +52,15 @@ pub fn Input.admits(self, argument: Argument) -> Bool {
   claim result == meaning.is_admitted(self, argument)
 
   if (argument is :shape(_)) != (@kind is :array) { return false }
-  if argument.rank() < @axes.size { return false }
-  if argument.rank() > @axes.size and @variadic is none { return false }
+  if not @admits_rank(argument.rank()) { return false }
   match argument {
     :shape(lengths) => lengths.all(length => length >= 0)
     :size(size) => size >= 0
   }
+}
+
+pub fn Input.admits_rank(self, rank: Size) -> Bool {
+  if @variadic is none { rank == @axes.size } else { rank >= @axes.size }
 }
 
 // Whether an axis comes after the variadic part, and so is counted from the end of a shape.
