@@ -3,7 +3,7 @@
 import random
 import shapes { Mismatch }
 import ./blame
-import ./model { Call, Use, World }
+import ./model { Call, Part, Use, World }
 import ./random_calls { arguments_of, random_call, world_of }
 
 // Returns what the library gets wrong in a call, or else how the call ended.
@@ -85,6 +85,44 @@ test "the random calls end in every way that small numbers can" {
 
   expect counts.size == 8 and counts.all((_, count) => count >= 20)
   expect (counts.get("accepted") else 0) >= 3_000
+}
+
+test "a solving order has each name once, after those that it's worked out from" {
+  set_time_limit(120s)
+  var rng = random.new(1), step_count = 0
+  for _ in 0..3_000 {
+    call = random_call(edit rng)
+    contract = shapes.compile(call.signature()) catch _ { continue }
+    uses = call.all_uses()
+    var known = List<Text>()
+    for line in contract.solving_order() {
+      (name, places) = line.cut_text(" from ")
+      known.push(name)
+      for place in (places else panic("a line has a place")).split_text(" and ") {
+        expect uses.first_where(each => each.place == place) is some(source)
+          and names_in(source.part).has(name)
+          and names_in(source.part).all(other => known.has(other))
+      }
+    }
+
+    expect known.sorted() == Set.of(uses.flat_map(each => names_in(each.part))).keys().sorted()
+    step_count += known.size
+  }
+
+  expect step_count >= 3_000
+}
+
+fn names_in(part: Part) -> List<Text> {
+  var names = List<Text>()
+  for size, name in model.names {
+    if part.has(size) { names.push(name) }
+  }
+
+  for group, name in model.group_names {
+    if part.is_group(group) or part.has_product(group) { names.push("*{name}") }
+  }
+
+  names
 }
 
 // This only shows that there's an answer or an explanation. large.tests checks what they are.
