@@ -5,6 +5,18 @@
   most one answer, but no solving order. We take "a solving order" to mean one size at a time, each
   from one dimension, and refuse such a signature when it's compiled. Passing `a` as an argument
   mends it.
+- **Should a call be accepted if it has one answer that no single step finds?** We refuse these as
+  undetermined. The other reading needs a search through the possible values.
+  - Each dimension allows several values, and they share one: `[n + 6/n, n + 12/n]` with [5, 7].
+  - Only a remainder pins the size down: `[1 / n * n]` with [1].
+  - A dimension has two open sizes, but a zero hides one: `[a, a*b, a*b + c, b + c]` with
+    [0, 0, 5, 7].
+- **Does a second answer count if it overflows?** `[(n*n + k) / n]` is 2^32 + 1, where k is 2^32, both
+  for n = 1 and for n = k, whose square overflows. We say that n is undetermined, since the larger may
+  be what was meant. The other reading returns 1.
+- **Should a formula's degree have a limit?** It has none, as we take signatures to be the lab's own.
+  A call can take many seconds if it solves for a size that's multiplied or divided by hundreds of
+  times. Signatures from strangers would need a limit.
 - **What is a size whose dimensions all may stretch, and are all 1?** We say 1, as NumPy does, since
   nothing asks them to stretch. But if the inputs also use the name in a formula, a 1 that may stretch
   says nothing about it, and the call is refused unless another dimension fixes it.
@@ -33,12 +45,14 @@
 - A refused call reports every problem of the first kind that it has, out of: the arguments' number;
   their kinds, ranks and signs; lengths that don't fit; sizes left open; and outputs.
 - Blame includes every argument that a size was worked out from, and doesn't say which one is wrong.
-- Messages count axes from 0, and those after a group or `...` from the end, so -1 is the last.
+- Messages count axes from 0. An input's axes after a group or `...` are counted from the end, so -1
+  is the last.
 - A step of a formula may be negative, as in `h - k + 2*p`, but a dimension may not.
 - A 1 may stretch to 0, as in NumPy. The formula that it stretches to still has to give a length.
-- If a dimension allows several values for a size, another dimension has to fix it by itself. The
-  two aren't intersected. A value that would overflow still counts as one of the several.
-- A size that only a remainder pins down, as in `0 * (1 / n)`, counts as undetermined.
+- `undetermined` doesn't promise that the shapes could fit. A dimension isn't checked while it has two
+  open sizes, and nor is a 1 that may stretch while it has one.
+- `solving_order` gives the dimension that's tried first for each size. If that says nothing in some
+  call, as a 1 that may stretch does, another is used.
 - Names have ASCII letters, digits and `_`, and don't begin with a digit. A size and a group can't
   share one. Every input and output needs a name, and a signature needs at least one input.
 - In C++, a size or a length in a call's braces is an integer of up to 64 bits, or something that

@@ -39,9 +39,10 @@ dist/main
 ```
 
 [shapes.hpp](hosts/cpp/shapes.hpp) is the whole interface. A bad signature throws
-`shapes::SignatureError`. Threads can share a `Contract`, and should have 1 MiB of stack to spare. A
-call takes about 0.5 µs if its dimensions are plain names, 1.5 µs with a product to solve, and 5 to
-20 µs with a square. For a longer example, build [demo.cpp](hosts/cpp/demo.cpp) in place of main.cpp.
+`shapes::SignatureError`. Threads can share a `Contract`, and should have a little over 1 MiB of stack
+to spare. A call takes about 0.5 µs if its dimensions are plain names, 1.5 µs with a product to solve,
+and 5 to 20 µs with a square. A power in the hundreds can take seconds. For a longer example, build
+[demo.cpp](hosts/cpp/demo.cpp) in place of main.cpp.
 
 ## Signatures
 
@@ -94,11 +95,12 @@ libraries, which are proved separately.
 **Only tested:**
 - Reading a signature's text, since the proofs start from what was read. Every way to combine up to four
   operations is read back as the right tree, and so are random deeper ones.
-- That a signature compiles if it has a solving order.
+- That a signature compiles if it has a solving order, and that `solving_order` lists one.
 - Which problems a refusal has: their causes, their wording and the arguments that they blame. Random
   calls with small sizes and up to two groups are compared with a model that tries every small value.
   A problem has to blame just the arguments that its explanation needs, and unless it's about an
   undetermined size, those mustn't be able to fit together. With large lengths, the causes are
-  compared with exact arithmetic on sizes that the test knows.
+  compared with exact arithmetic on sizes that the test knows. Shapes that don't fit are always
+  refused, but if they also leave a size open, that may be all that's reported.
 - The C++ wrapper.
 - That no input makes the library panic or hang. A panic would reach C++ as `std::runtime_error`.
