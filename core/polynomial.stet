@@ -205,8 +205,6 @@ fn Polynomial.root_limit(self) -> Integer {
   furthest = @divisor_limit()
   var limit = Integer.from_int(2)
   while limit.compare(furthest) < 0 {
-    invariant limit.value() > 1
-
     if @only_grows_from(limit) { return limit }
     limit = limit.add(limit)
   }

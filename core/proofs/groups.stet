@@ -63,6 +63,9 @@ proof fn is_the_true_group(
   claim lengths == truth.groups[group]
 
   actual = truth.groups[group]
+
+  // Every run stretches to the true group, and each of the two groups has only what some run gave
+  // it. So they have the same rank, and the same length at each place from the end.
   prove every at in sources { stretches_to(run_at(at, inputs, arguments), actual) } by {
     run_stretches(inputs[at], arguments[at], group, truth)
   }
