@@ -6,7 +6,7 @@ pub module
 import ./core/conformance { arguments_fit, output_shape }
 import ./core/draft { Draft }
 import ./core/explain { Attempt, admission_problems }
-import ./core/formula { Bindings }
+import ./core/formula { Bindings, exact_product }
 import ./core/meaning
 import ./core/parser
 import ./core/plan { Plan, Unsolvable }
@@ -98,6 +98,11 @@ export fn Contract.solve(self, arguments: [Argument]) -> Solution fails Mismatch
   claim if succeeds {
     meaning.is_solution(result.bindings(), @signature, arguments)
       and meaning.outputs_match(@signature.outputs, result.outputs, result.bindings())
+  }
+
+  // A caller can always count an output's elements, and so never allocates too few.
+  claim if succeeds {
+    every shape in result.outputs { exact_product(shape) <= Int.max_value() }
   }
 
   // Swapped dimensions never get through: each that's a plain name has that name's one value.

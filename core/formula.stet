@@ -48,7 +48,7 @@ pub fn Formula.groups(self) -> List<Size> {
   @nodes.filter_map(node => if node is :product(group) { group } else { none })
 }
 
-spec fn exact_product(lengths: [Whole]) -> Int {
+pub spec fn exact_product(lengths: [Whole]) -> Int {
   claim result >= 0
 
   last = lengths.last() else return 1
