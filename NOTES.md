@@ -25,8 +25,6 @@
   a mask with no 1 could stretch to more dimensions, so no call determines b, and we refuse the
   signature when it's compiled. The other reading is that b is the broadcast anyway, which would make
   d a guess.
-- **Does overflow cover an array's number of elements?** We say no. It covers every number that a
-  signature asks for, and the caller keeps the arrays.
 
 ## Rules that must always hold
 1. **One name, one number.** If a call is accepted, each name is the same whole number in every input
@@ -36,15 +34,22 @@
 3. **Nothing is guessed.** If two sets of sizes would both fit my inputs, the call is refused. (A name
    that the inputs only have as `#n` or `#*b` has one meaning, which is the broadcast of its lengths.)
 4. **A 1 stretches only where I permitted it,** and no other number ever does.
-5. **Good shapes aren't refused.** If my inputs fit, and fix the sizes one at a time, I get them.
+5. **Good shapes aren't refused.** If my inputs fit and fix the sizes one at a time, and each output
+   has a shape whose number of elements fits, I get them.
 6. **The blame is right.** The arguments that an error names can't fit together, whatever the others
    are.
 7. **Bad input doesn't crash my program.** Any text and any shapes give an answer or an error.
+8. **I can count every output.** If a call is accepted, each output's number of elements fits in a
+   signed 64-bit integer.
 
 ## Other rules that a user would notice
 - A refused call reports every problem of the first kind that it has, out of: the arguments' number;
   their kinds, ranks and signs; lengths that don't fit; sizes left open; and outputs.
 - Blame includes every argument that a size was worked out from, and doesn't say which one is wrong.
+- An output with too many elements gets one `overflow`, which gives its shape and stands among the
+  other outputs' problems in the signature's order. One that lacks a length isn't counted.
+- That problem blames the arguments that the output's lengths were worked out from. It also blames
+  those that gave it an empty group, as rule 6 needs: with [0] there, the call would have fitted.
 - Messages count axes from 0. An input's axes after a group or `...` are counted from the end, so -1
   is the last.
 - A step of a formula may be negative, as in `h - k + 2*p`, but a dimension may not.

@@ -70,6 +70,10 @@ plain `#n`, or a group that they only have as `#*batch`. That's the broadcast of
 it's 1 where they all are. If an input has `prod(batch)`, some input needs `*batch` without `#`, or
 the signature doesn't compile: no call could say how many dimensions the group has.
 
+**An output has at most 2^63 - 1 elements,** or the call is refused with `overflow`. One with a length
+of 0 has none, however large its other lengths are, so multiply them as unsigned numbers, as the demo
+does. Inputs' elements aren't counted, and nor are bytes or the total of several outputs.
+
 ## What's proved, and what's tested
 
 **Proved,** for every compiled signature and every call that returns, with lengths of any size. The
@@ -81,13 +85,15 @@ libraries, which are proved separately.
   holds because each call checks the solver's answer, and that check is proved to accept exactly the
   answers that fit.
 - The output shapes that are returned are exactly what the signature makes of those same values.
+- The product of each returned output's lengths fits in a signed 64-bit integer.
 - Nothing is guessed. No other sizes or groups fit an accepted call, except that a broadcast could
   have stretched further. It never does: it has no dimension and no length that its arguments don't.
-- If the arguments fit and the outputs have shapes, the only problem that can be reported is an
-  undetermined size. So such a call is never said to disagree or to overflow.
-- Such a call is accepted if its dimensions fix the sizes one at a time, in any order. A dimension
-  fixes a size if its other sizes are fixed already, just one whole number solves it, however large,
-  and the size doesn't cancel out, as it does in `1 / n * n`.
+- If the arguments fit, and the outputs have shapes whose numbers of elements fit, the only problem
+  that can be reported is an undetermined size. So such a call is never said to disagree or to
+  overflow. Where an output does have too many elements, the only other problem is an overflow.
+- A call whose arguments and outputs fit is accepted if its dimensions fix the sizes one at a time, in
+  any order. A dimension fixes a size if its other sizes are fixed already, just one whole number
+  solves it, however large, and the size doesn't cancel out, as it does in `1 / n * n`.
 - A refused call has at least one problem.
 - A formula gives its exact value. It fails just when a division is uneven or by zero, or a step
   overflows, and it only reports an overflow if a step does.
@@ -100,7 +106,8 @@ libraries, which are proved separately.
   calls with small sizes and up to two groups are compared with a model that tries every small value.
   A problem has to blame just the arguments that its explanation needs, and unless it's about an
   undetermined size, those mustn't be able to fit together. With large lengths, the causes are
-  compared with exact arithmetic on sizes that the test knows. Shapes that don't fit are always
-  refused, but if they also leave a size open, that may be all that's reported.
+  compared with exact arithmetic on sizes that the test knows, and so are the order and the blame of
+  outputs with too many elements. Shapes that don't fit are always refused, but if they also leave a
+  size open, that may be all that's reported.
 - The C++ wrapper.
 - That no input makes the library panic or hang. A panic would reach C++ as `std::runtime_error`.

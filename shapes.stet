@@ -3,7 +3,7 @@
 
 pub module
 
-import ./core/conformance { arguments_fit, output_shape }
+import ./core/conformance { arguments_fit, is_countable, output_shape }
 import ./core/draft { Draft }
 import ./core/explain { Attempt, admission_problems }
 import ./core/formula { Bindings, exact_product }
@@ -141,17 +141,23 @@ export fn Contract.solve(self, arguments: [Argument]) -> Solution fails Mismatch
   claim every truth: Bindings {
     if meaning.is_meant(truth, @signature, arguments)
         and meaning.is_fixed_one_at_a_time(truth, @signature.inputs, arguments)
-        and meaning.outputs_have_shapes(@signature.outputs, truth) {
+        and meaning.outputs_have_shapes(@signature.outputs, truth)
+        and not meaning.has_too_many_elements(@signature.outputs, truth) {
       succeeds and result.bindings() == truth
     }
   }
 
-  // Arguments that fit are never said to disagree or overflow. They can only leave sizes open.
+  // Arguments that fit are never said to disagree. They can only leave sizes open, or give an
+  // output too many elements.
   claim if fails mismatch {
     every truth: Bindings {
       if meaning.is_meant(truth, @signature, arguments)
           and meaning.outputs_have_shapes(@signature.outputs, truth) {
-        every each in mismatch.problems { each.cause is :undetermined }
+        every each in mismatch.problems {
+          each.cause is :undetermined
+            or (each.cause is :overflow
+              and meaning.has_too_many_elements(@signature.outputs, truth))
+        }
       }
     }
   }
@@ -172,6 +178,7 @@ export fn Contract.solve(self, arguments: [Argument]) -> Solution fails Mismatch
   var outputs = List<List<Whole>>()
   for output in @signature.outputs {
     shape = output_shape(output, draft.bindings) else fail Mismatch.of(attempt.output_problems())
+    if not is_countable(shape) { fail Mismatch.of(attempt.output_problems()) }
     outputs.push(shape)
   }
 

@@ -1,7 +1,7 @@
 // Decides whether arguments have the shapes that a signature gives them, once every name has a
 // value, and works out the outputs' shapes.
 
-import ./formula { Bindings, Whole }
+import ./formula { Bindings, Whole, product_of }
 import ./meaning
 import ./signature { Argument, Axis, Input, Output }
 
@@ -73,4 +73,10 @@ pub fn output_shape(output: Output, bindings: Bindings) -> List<Whole>? {
   }
 
   shape
+}
+
+// Whether a shape's number of elements fits in 64 bits.
+pub fn is_countable(shape: [Whole]) -> Bool {
+  _ = product_of(shape) catch _ { return false }
+  true
 }

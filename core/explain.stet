@@ -1,13 +1,13 @@
 // Says what's wrong with a call that has been refused, and which arguments are to blame.
 
-import ./conformance { axis_fits, group_fits }
+import ./conformance { axis_fits, group_fits, is_countable, output_shape }
 import ./draft { Draft }
-import ./formula { Bindings, Fault, Formula, same_value }
+import ./formula { Bindings, Fault, Formula, Whole, same_value }
 import ./inverse { invert, is_answer }
 import ./meaning
 import ./plan { Equation, Plan, are_equations_of }
 import ./problem { Cause, Problem }
-import ./signature { Argument, Input, Signature }
+import ./signature { Argument, Input, Output, Signature }
 
 part proofs/explain
 
@@ -219,12 +219,24 @@ fn Attempt.complaint_about_length(self, equation: Equation, length: Int) -> (Cau
   }
 }
 
-// Explains which of the outputs' dimensions have no length. Every size has to be known.
+// Explains which of the outputs' dimensions have no length, and which outputs have too many
+// elements. Every size has to be known.
 pub fn Attempt.output_problems(self) -> List<Problem> {
-  claim result.is_empty() == meaning.outputs_have_shapes(@signature.outputs, @draft.bindings)
+  spec have_shapes = meaning.outputs_have_shapes(@signature.outputs, @draft.bindings)
+
+  claim result.is_empty()
+    == (have_shapes and not meaning.has_too_many_elements(@signature.outputs, @draft.bindings))
+  claim if have_shapes {
+    every each in result { each.cause is :overflow }
+  }
 
   var problems = List<Problem>()
   for output in @signature.outputs {
+    if output_shape(output, @draft.bindings) is some(shape) {
+      if not is_countable(shape) { problems.push(@count_problem(output, shape)) }
+      continue
+    }
+
     var axis = 0
     for part in output.parts {
       match part {
@@ -242,6 +254,20 @@ pub fn Attempt.output_problems(self) -> List<Problem> {
   }
 
   problems
+}
+
+// A group is a factor of the count even if it's empty, since one with a 0 would have mended it.
+fn Attempt.count_problem(self, output: Output, shape: [Whole]) -> Problem {
+  factors = output.parts.map(part => match part {
+    :length(formula) => formula
+    :group(group) => Formula {
+      nodes: [:product(group)],
+      text: "prod({@signature.group_names[group]})",
+    }
+  })
+
+  message = "output {output.name} is {shape}, whose number of elements overflows 64 bits"
+  @problem(:overflow, message, inputs: [], formulas: factors)
 }
 
 fn Attempt.complaint_about_output(self, formula: Formula) -> (Cause, Text)? {

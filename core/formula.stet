@@ -48,8 +48,8 @@ pub fn Formula.groups(self) -> List<Size> {
   @nodes.filter_map(node => if node is :product(group) { group } else { none })
 }
 
-pub spec fn exact_product(lengths: [Whole]) -> Int {
-  claim result >= 0
+pub spec fn exact_product(lengths: [Int]) -> Int {
+  claim if every length in lengths { length >= 0 } { result >= 0 }
 
   last = lengths.last() else return 1
   exact_product(lengths[..lengths.size - 1]) * last

@@ -1,6 +1,6 @@
 // What it means for a call to match a signature. Only claims use these definitions.
 
-import ./formula { Bindings, Formula }
+import ./formula { Bindings, Formula, exact_product }
 import ./polynomial { Point }
 import ./ratio { has_no_other_root }
 import ./signature { Argument, Axis, Input, Output, OutputPart, Signature, Variadic }
@@ -127,6 +127,13 @@ pub spec fn has_lengths(part: OutputPart, bindings: Bindings) -> Bool {
 
 pub spec fn outputs_have_shapes(outputs: [Output], bindings: Bindings) -> Bool {
   every output in outputs { shape_from(output.parts, bindings) is not none }
+}
+
+// Whether some output has a shape whose number of elements doesn't fit in 64 bits.
+pub spec fn has_too_many_elements(outputs: [Output], bindings: Bindings) -> Bool {
+  any output in outputs {
+    shape_from(output.parts, bindings) is some(shape) and exact_product(shape) > Int.max_value()
+  }
 }
 
 pub spec fn outputs_match(outputs: [Output], shapes: [List<Int>], bindings: Bindings) -> Bool {

@@ -17,7 +17,7 @@ pub type Cause =
   | undetermined
   | uneven_division
   | division_by_zero
-  // A size, or a step of a formula, doesn't fit in 64 bits.
+  // A size, a step of a formula or an output's number of elements doesn't fit in 64 bits.
   | overflow
 
 // `arguments` has the positions of those that cause the problem between them, from the first up.

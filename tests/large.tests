@@ -114,8 +114,9 @@ fn check_good_call(call: Call, world: World) -> Text {
     expect found.groups[group] == lengths or model.is_group_broadcast(uses, group)
   }
 
-  // An output has the problems that a stretched 1 would.
-  expected = cause_for(call.output, true, 1, found)
+  // An output's length has the problems that a stretched 1 would, and then its count may overflow.
+  var expected = cause_for(call.output, true, 1, found)
+  if expected is none and call.output_shape(found) is none { expected = "overflow" }
   expect causes_of(call).join(", ") == (expected else "")
   expected else "accepted"
 }

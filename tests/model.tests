@@ -67,14 +67,16 @@ pub fn Expr.work_out(self, world: World) -> Int fails Fault {
   match self {
     :number(number) => number
     :name(name) => world.sizes[name]
-    :product(group) => {
-      // Any 0 comes first, so that a product only overflows if its value does.
-      var product = 1
-      for length in world.groups[group].sorted() { product = operate('*', product, length) }
-      product
-    }
+    :product(group) => product_of(world.groups[group])
     :binary(sign, left, right) => operate(sign, left.work_out(world), right.work_out(world))
   }
+}
+
+// Any 0 comes first, so that a product only overflows if its value does.
+fn product_of(lengths: [Int]) -> Int fails Fault {
+  var product = 1
+  for length in lengths.sorted() { product = operate('*', product, length) }
+  product
 }
 
 fn operate(sign: Char, x: i128, y: i128) -> Int fails Fault {
@@ -126,10 +128,13 @@ fn Call.groups(self) -> List<Int> {
   [0, 1].filter(group => @inputs.any(input => input.parts.any(part => part.is_group(group))))
 }
 
+// Returns none if a length is missing or negative, or if there are too many elements.
 pub fn Call.output_shape(self, world: World) -> List<Int>? {
   length = try @output.value(world)
   if length < 0 { return none }
-  @groups().flat_map(group => world.groups[group]) + [length]
+  shape = @groups().flat_map(group => world.groups[group]) + [length]
+  _ = product_of(shape) catch _ { return none }
+  shape
 }
 
 // One part of an input, with the lengths that the call has for it. Messages call it by its `place`.
