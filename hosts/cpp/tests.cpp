@@ -12,6 +12,7 @@ using shapes::Cause;
 using shapes::Contract;
 using shapes::Mismatch;
 using shapes::Shape;
+using shapes::Solution;
 using Strings = std::vector<std::string>;
 
 #define EXPECT(...) expect((__VA_ARGS__), __LINE__, #__VA_ARGS__)
@@ -43,6 +44,32 @@ static void a_solution_outlives_its_contract() {
   EXPECT(solution.output("y") == Shape{8, 10, 64});
   EXPECT(solution.output("loss").empty());
   thrown_by<std::out_of_range>([&] { solution.size("y"); });
+}
+
+// Mismatch and std::out_of_range are logic errors too, so it's the message that tells.
+template <class Action>
+static bool says_moved_from(Action action) {
+  std::string message = thrown_by<std::logic_error>(action).what();
+  return message.find("was moved from") != std::string::npos;
+}
+
+static void a_moved_from_contract_throws() {
+  Contract a("x: [n] -> y: [n]");
+  Contract b = std::move(a);
+  EXPECT(b.solve({{3}}).size("n") == 3);
+  EXPECT(says_moved_from([&] { a.solve({{3}}); }));
+  EXPECT(says_moved_from([&] { a.input_names(); }));
+  EXPECT(says_moved_from([&] { a.solving_order(); }));
+  a = b;
+  EXPECT(a.solve({{3}}).size("n") == 3);
+}
+
+static void a_moved_from_solution_throws() {
+  Solution s = Contract("x: [n] -> y: [n]").solve({{3}});
+  Solution t = std::move(s);
+  EXPECT(t.output("y") == Shape{3});
+  EXPECT(says_moved_from([&] { s.size("n"); }));
+  EXPECT(says_moved_from([&] { s.output("y"); }));
 }
 
 static void a_contract_describes_itself() {
@@ -178,6 +205,8 @@ static void threads_share_a_contract() {
 
 int main() {
   a_solution_outlives_its_contract();
+  a_moved_from_contract_throws();
+  a_moved_from_solution_throws();
   a_contract_describes_itself();
   a_group_has_any_rank();
   braces_make_a_shape();
