@@ -4,6 +4,7 @@
 #include <ctime>
 #include <iostream>
 #include <limits>
+#include <optional>
 #include <thread>
 
 #include "shapes.hpp"
@@ -70,6 +71,65 @@ static void a_moved_from_solution_throws() {
   EXPECT(t.output("y") == Shape{3});
   EXPECT(says_moved_from([&] { s.size("n"); }));
   EXPECT(says_moved_from([&] { s.output("y"); }));
+}
+
+// Runs every sequence of three copies and moves between two variables, and from each to itself.
+// Afterward, each has to hold the value that it was last given, or else say that it was moved from.
+// `check` gets a variable and the position in `values` of what it should hold, if anything.
+template <class Value, class Check>
+static void try_copies_and_moves(const std::vector<Value> &values, Check check) {
+  static_assert(std::is_nothrow_move_constructible_v<Value>);
+  static_assert(std::is_nothrow_move_assignable_v<Value>);
+
+  for (int sequence = 0; sequence < 16 * 16 * 16; ++sequence) {
+    std::vector<Value> variables = values;
+    std::optional<int> held[] = {0, 1};
+    for (int step : {sequence % 16, sequence / 16 % 16, sequence / 256}) {
+      int from = step & 1, to = step >> 1 & 1;
+      bool moves = step & 4, constructs = step & 8;
+      Value &source = variables[from];
+      if (constructs) {
+        variables[to] = moves ? Value(std::move(source)) : Value(source);
+      } else if (moves) {
+        variables[to] = std::move(source);
+      } else {
+        variables[to] = source;
+      }
+      held[to] = moves ? std::exchange(held[from], std::nullopt) : held[from];
+    }
+    for (int at : {0, 1}) check(variables[at], held[at]);
+  }
+}
+
+static void every_method_of_a_contract_survives_any_moves() {
+  const std::vector<Contract> contracts{Contract("x: [*b, n] -> y: [n]"),
+                                        Contract("w: [*c, m] -> z: [m]")};
+  try_copies_and_moves(contracts, [&](const Contract &contract, std::optional<int> held) {
+    auto check = [&](auto call) {
+      EXPECT(held ? call(contract) == call(contracts[*held])
+                  : says_moved_from([&] { call(contract); }));
+    };
+    check([&](const Contract &each) { return each.solve({{2, 3}}).size(held == 0 ? "n" : "m"); });
+    check([](const Contract &each) { return each.input_names(); });
+    check([](const Contract &each) { return each.size_names(); });
+    check([](const Contract &each) { return each.group_names(); });
+    check([](const Contract &each) { return each.output_names(); });
+    check([](const Contract &each) { return each.solving_order(); });
+  });
+}
+
+static void every_method_of_a_solution_survives_any_moves() {
+  const Contract contract("x: [*b, n] -> y: [n, *b]");
+  const std::vector<Solution> solutions{contract.solve({{2, 3}}), contract.solve({{4, 5, 6}})};
+  try_copies_and_moves(solutions, [&](const Solution &solution, std::optional<int> held) {
+    auto check = [&](auto call) {
+      EXPECT(held ? call(solution) == call(solutions[*held])
+                  : says_moved_from([&] { call(solution); }));
+    };
+    check([](const Solution &each) { return each.size("n"); });
+    check([](const Solution &each) { return each.group("b"); });
+    check([](const Solution &each) { return each.output("y"); });
+  });
 }
 
 static void a_contract_describes_itself() {
@@ -207,6 +267,8 @@ int main() {
   a_solution_outlives_its_contract();
   a_moved_from_contract_throws();
   a_moved_from_solution_throws();
+  every_method_of_a_contract_survives_any_moves();
+  every_method_of_a_solution_survives_any_moves();
   a_contract_describes_itself();
   a_group_has_any_rank();
   braces_make_a_shape();
