@@ -41,6 +41,8 @@
 7. **Bad input doesn't crash my program.** Any text and any shapes give an answer or an error.
 8. **I can count every output.** If a call is accepted, each output's number of elements fits in a
    signed 64-bit integer.
+9. **A move doesn't crash my program.** Every method of a moved-from Contract or Solution throws
+   `std::logic_error`, and says that it was moved from.
 
 ## Other rules that a user would notice
 - A refused call reports every problem of the first kind that it has, out of: the arguments' number;
@@ -63,3 +65,5 @@
 - In C++, a size or a length in a call's braces is an integer of up to 64 bits, or something that
   stands for one, such as an enumerator. Any other number doesn't compile. An unsigned one from 2^63
   up is refused as `negative`, so `size_t(0) - 1` is reported as -1.
+- A copy of a moved-from Contract or Solution counts as moved from too. One that's moved to itself
+  keeps its value.

@@ -44,6 +44,9 @@ to spare. A call takes about 0.5 µs if its dimensions are plain names, 1.5 µs 
 and 5 to 20 µs with a square. A power in the hundreds can take seconds. For a longer example, build
 [demo.cpp](hosts/cpp/demo.cpp) in place of main.cpp.
 
+Every method of a moved-from `Contract` or `Solution` throws `std::logic_error`. It can still be copied,
+destroyed or assigned to, and works again once it's assigned a good value.
+
 ## Signatures
 
 A signature lists its inputs, and then its outputs after `->`, if it has any. Commas separate them.
@@ -109,5 +112,5 @@ libraries, which are proved separately.
   compared with exact arithmetic on sizes that the test knows, and so are the order and the blame of
   outputs with too many elements. Shapes that don't fit are always refused, but if they also leave a
   size open, that may be all that's reported.
-- The C++ wrapper.
+- The C++ wrapper, including every method after any three copies and moves between two variables.
 - That no input makes the library panic or hang. A panic would reach C++ as `std::runtime_error`.

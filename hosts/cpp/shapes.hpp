@@ -162,6 +162,25 @@ std::vector<std::string> strings(Getter getter, const shapes_Contract &contract)
   return result;
 }
 
+// A shared pointer that throws if it's used after a move. Every method of a Contract or a Solution
+// has to go through one, so none can forget to check.
+template <class Value>
+class Shared {
+ public:
+  Shared() = default;
+  explicit Shared(std::shared_ptr<const Value> pointer) : pointer_(std::move(pointer)) {}
+
+  const Value *get() const {
+    if (!pointer_) throw std::logic_error("this Contract or Solution was moved from");
+    return pointer_.get();
+  }
+
+  const Value *operator->() const { return get(); }
+
+ private:
+  std::shared_ptr<const Value> pointer_;
+};
+
 struct Names {
   std::vector<std::string> inputs, sizes, groups, outputs;
 };
@@ -176,8 +195,21 @@ inline std::size_t position(const std::vector<std::string> &names, std::string_v
 }  // namespace detail
 
 // The answer to one call. A name that the signature doesn't have throws std::out_of_range.
+// Once it has been moved from, every method throws std::logic_error until it's assigned a good one.
 class Solution {
  public:
+  Solution(const Solution &) = default;
+  Solution(Solution &&) = default;
+
+  // With the default, a Solution that's moved to itself would keep its names and lose its numbers.
+  Solution &operator=(Solution other) noexcept {
+    names_ = std::move(other.names_);
+    sizes_ = std::move(other.sizes_);
+    groups_ = std::move(other.groups_);
+    outputs_ = std::move(other.outputs_);
+    return *this;
+  }
+
   std::int64_t size(std::string_view name) const {
     return sizes_[detail::position(names_->sizes, name, "size")];
   }
@@ -195,12 +227,13 @@ class Solution {
   friend class Contract;
   Solution() = default;
 
-  std::shared_ptr<const detail::Names> names_;
+  detail::Shared<detail::Names> names_;
   std::vector<std::int64_t> sizes_;
   std::vector<Shape> groups_, outputs_;
 };
 
 // A compiled signature. It's cheap to copy, and any number of threads may use it at once.
+// Once it has been moved from, every method throws std::logic_error until it's assigned a good one.
 class Contract {
  public:
   explicit Contract(std::string_view signature) {
@@ -215,17 +248,17 @@ class Contract {
     detail::Guard<shapes_Contract> guard(&result.ok, shapes_drop_Contract);
     auto *moved = new shapes_Contract(result.ok);
     guard.release();
-    handle_.reset(moved, [](shapes_Contract *owned) {
+    handle_ = detail::Shared<void>(std::shared_ptr<const void>(moved, [](shapes_Contract *owned) {
       shapes_drop_Contract(owned);
       delete owned;
-    });
+    }));
 
-    names_ = std::make_shared<detail::Names>(detail::Names{
+    names_ = detail::Shared<detail::Names>(std::make_shared<detail::Names>(detail::Names{
         detail::strings(shapes_try_Contract_input_names, handle()),
         detail::strings(shapes_try_Contract_size_names, handle()),
         detail::strings(shapes_try_Contract_group_names, handle()),
         detail::strings(shapes_try_Contract_output_names, handle()),
-    });
+    }));
   }
 
   // Takes an argument for each input, in the signature's order. Throws Mismatch if they don't fit.
@@ -291,8 +324,8 @@ class Contract {
   }
 
   // The C types have hidden visibility, so gcc would warn about a field that named one.
-  std::shared_ptr<const void> handle_;
-  std::shared_ptr<const detail::Names> names_;
+  detail::Shared<void> handle_;
+  detail::Shared<detail::Names> names_;
 };
 
 }  // namespace shapes
