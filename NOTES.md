@@ -1,30 +1,9 @@
 # Notes
 
 ## Open questions about the spec
-- **Is a size determined when only a system of equations fixes it?** `x: [a + b], y: [a - b]` has at
-  most one answer, but no solving order. We take "a solving order" to mean one size at a time, each
-  from one dimension, and refuse such a signature when it's compiled. Passing `a` as an argument
-  mends it.
-- **Should a call be accepted if it has one answer that no single step finds?** We refuse these as
-  undetermined. The other reading needs a search through the possible values.
-  - Each dimension allows several values, and they share one: `[n + 6/n, n + 12/n]` with [5, 7].
-  - Only a remainder pins the size down: `[1 / n * n]` with [1].
-  - A dimension has two open sizes, but a zero hides one: `[a, a*b, a*b + c, b + c]` with
-    [0, 0, 5, 7].
-- **Does a second answer count if it overflows?** `[(n*n + k) / n]` is 2^32 + 1, where k is 2^32, both
-  for n = 1 and for n = k, whose square overflows. We say that n is undetermined, since the larger may
-  be what was meant. The other reading returns 1.
-- **Should a formula's degree have a limit?** It has none, as we take signatures to be the lab's own.
-  A call can take many seconds if it solves for a size that's multiplied or divided by hundreds of
-  times. Signatures from strangers would need a limit.
-- **What is a size whose dimensions all may stretch, and are all 1?** We say 1, as NumPy does, since
-  nothing asks them to stretch. But if the inputs also use the name in a formula, a 1 that may stretch
-  says nothing about it, and the call is refused unless another dimension fixes it.
-- **What is a group that may stretch everywhere, if an input has its product?** In
-  `mask: [#*b], flat: [prod(b) * d]`, the shapes [1, 5] and [60] fit b = [1, 5] and b = [3, 5]. Even
-  a mask with no 1 could stretch to more dimensions, so no call determines b, and we refuse the
-  signature when it's compiled. The other reading is that b is the broadcast anyway, which would make
-  d a guess.
+- **Is an argument to blame for a count if it only gave the output an empty group?** We say yes. In
+  `x: [*b], n -> y: [*b, n, n]` with [] and 2^32, no length of y comes from x. But with x = [0] that n
+  would fit, so blaming n alone would break rule 6.
 
 ## Rules that must always hold
 1. **One name, one number.** If a call is accepted, each name is the same whole number in every input
@@ -45,13 +24,26 @@
    `std::logic_error`, and says that it was moved from.
 
 ## Other rules that a user would notice
+The owner has settled these:
+- Sizes are solved one at a time, each from one dimension. A signature that needs a system of
+  equations doesn't compile, and a call with one answer that no single step finds is `undetermined`.
+  README.md has the three kinds.
+- A second answer counts even if it overflows, so the size is `undetermined`.
+- A formula's degree has no limit, since signatures are the lab's own.
+- A name that's a plain `#n` everywhere, and 1 everywhere, is 1. If the inputs also have it in a
+  formula, a 1 that may stretch says nothing about it.
+- An input's `prod(b)` needs a plain `*b` in some input, or the signature doesn't compile.
+- In C++, an unsigned number from 2^63 up is refused as `negative`, so `size_t(0) - 1` is reported
+  as -1.
+
+And the rest:
 - A refused call reports every problem of the first kind that it has, out of: the arguments' number;
   their kinds, ranks and signs; lengths that don't fit; sizes left open; and outputs.
 - Blame includes every argument that a size was worked out from, and doesn't say which one is wrong.
 - An output with too many elements gets one `overflow`, which gives its shape and stands among the
   other outputs' problems in the signature's order. One that lacks a length isn't counted.
-- That problem blames the arguments that the output's lengths were worked out from. It also blames
-  those that gave it an empty group, as rule 6 needs: with [0] there, the call would have fitted.
+- That problem blames the arguments that the output's lengths and groups were worked out from, and no
+  other.
 - Messages count axes from 0. An input's axes after a group or `...` are counted from the end, so -1
   is the last.
 - A step of a formula may be negative, as in `h - k + 2*p`, but a dimension may not.
@@ -63,7 +55,6 @@
 - Names have ASCII letters, digits and `_`, and don't begin with a digit. A size and a group can't
   share one. Every input and output needs a name, and a signature needs at least one input.
 - In C++, a size or a length in a call's braces is an integer of up to 64 bits, or something that
-  stands for one, such as an enumerator. Any other number doesn't compile. An unsigned one from 2^63
-  up is refused as `negative`, so `size_t(0) - 1` is reported as -1.
+  stands for one, such as an enumerator. Any other number doesn't compile.
 - A copy of a moved-from Contract or Solution counts as moved from too. One that's moved to itself
   keeps its value.

@@ -41,8 +41,8 @@ dist/main
 [shapes.hpp](hosts/cpp/shapes.hpp) is the whole interface. A bad signature throws
 `shapes::SignatureError`. Threads can share a `Contract`, and should have a little over 1 MiB of stack
 to spare. A call takes about 0.5 µs if its dimensions are plain names, 1.5 µs with a product to solve,
-and 5 to 20 µs with a square. A power in the hundreds can take seconds. For a longer example, build
-[demo.cpp](hosts/cpp/demo.cpp) in place of main.cpp.
+and 5 to 20 µs with a square. For a longer example, build [demo.cpp](hosts/cpp/demo.cpp) in place of
+main.cpp.
 
 Every method of a moved-from `Contract` or `Solution` throws `std::logic_error`. It can still be copied,
 destroyed or assigned to, and works again once it's assigned a good value.
@@ -73,9 +73,23 @@ plain `#n`, or a group that they only have as `#*batch`. That's the broadcast of
 it's 1 where they all are. If an input has `prod(batch)`, some input needs `*batch` without `#`, or
 the signature doesn't compile: no call could say how many dimensions the group has.
 
-**An output has at most 2^63 - 1 elements,** or the call is refused with `overflow`. One with a length
-of 0 has none, however large its other lengths are, so multiply them as unsigned numbers, as the demo
-does. Inputs' elements aren't counted, and nor are bytes or the total of several outputs.
+## Limits
+
+- **An output has at most 2^63 - 1 elements,** or the call is refused with `overflow`. One with a
+  length of 0 has none, however large its other lengths are, so multiply them as unsigned numbers, as
+  the demo does. Inputs' elements aren't counted, and nor are bytes or the total of several outputs.
+- **No system of equations is solved.** `x: [a + b], y: [a - b]` doesn't compile, until `a` or `b` is
+  an input too.
+- **Three kinds of call are refused as `undetermined`, though they have one answer:**
+  - Each dimension allows several values, and they share one: `[n + 6/n, n + 12/n]` with [5, 7].
+  - Only a remainder pins the size down: `[1 / n * n]` with [1].
+  - A dimension has two open sizes, but a zero hides one: `[a, a*b, a*b + c, b + c]` with
+    [0, 0, 5, 7].
+- **A second answer counts even if it overflows.** Where k is 2^32, `[(n*n + k) / n]` is 2^32 + 1 both
+  for n = 1 and for n = k, whose square doesn't fit. So n is `undetermined`.
+- **A formula's degree has no limit,** and solving for a power in the hundreds can take many seconds.
+  So use your own signatures, and not a stranger's.
+- **An unsigned number from 2^63 up is refused as `negative`.** `size_t(0) - 1` is reported as -1.
 
 ## What's proved, and what's tested
 

@@ -1,5 +1,5 @@
 import shapes { Mismatch, Solution }
-import ./helpers { solve }
+import ./helpers { refusal, solve }
 
 const matmul = "x: [n, k], w: [k, m] -> y: [n, m]"
 
@@ -39,4 +39,25 @@ test "a value that a division rules out doesn't count, even if a step overflows 
   // n = k would leave a remainder, since k is odd.
   expect solve("x: [n*k - n/2 * n*2], k", "[0] 7").sizes == [0, 7]
   expect solve("x: [n*k - n/2 * n*2], k", "[0] {k + 1}").sizes == [0, k + 1]
+}
+
+test "a call with one answer that no single step finds is undetermined" {
+  // Only n = 3 gives both lengths, but 2 also gives the first, and 4 the second.
+  expect leaves_sizes_open("x: [n + 6/n, n + 12/n]", "[5, 7]")
+
+  // Only a remainder rules out every n but 1.
+  expect leaves_sizes_open("x: [1 / n * n]", "[1]")
+
+  // The third length gives c only because a is 0, and its formula has b too.
+  expect leaves_sizes_open("x: [a, a*b, a*b + c, b + c]", "[0, 0, 5, 7]")
+}
+
+test "a second answer counts even if it overflows" {
+  // Both 1 and k solve it, and k * k doesn't fit.
+  k = 1 << 32
+  expect leaves_sizes_open("x: [(n*n + k) / n], k", "[{k + 1}] {k}")
+}
+
+fn leaves_sizes_open(signature: Str, call: Str) -> Bool {
+  refusal(signature, call).lines().all(line => line.starts_with("undetermined"))
 }
