@@ -102,12 +102,14 @@ libraries, which are proved separately.
   holds because each call checks the solver's answer, and that check is proved to accept exactly the
   answers that fit.
 - The output shapes that are returned are exactly what the signature makes of those same values.
-- The product of each returned output's lengths fits in a signed 64-bit integer.
+- The product of each returned output's lengths fits in a signed 64-bit integer. That's checked on
+  every call, and the check is proved to be exact.
 - Nothing is guessed. No other sizes or groups fit an accepted call, except that a broadcast could
   have stretched further. It never does: it has no dimension and no length that its arguments don't.
 - If the arguments fit, and the outputs have shapes whose numbers of elements fit, the only problem
   that can be reported is an undetermined size. So such a call is never said to disagree or to
-  overflow. Where an output does have too many elements, the only other problem is an overflow.
+  overflow. If the outputs all have shapes but one has too many elements, the only other problem that
+  can be reported is an overflow.
 - A call whose arguments and outputs fit is accepted if its dimensions fix the sizes one at a time, in
   any order. A dimension fixes a size if its other sizes are fixed already, just one whole number
   solves it, however large, and the size doesn't cancel out, as it does in `1 / n * n`.
