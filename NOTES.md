@@ -1,17 +1,25 @@
 # Notes
 
 ## Open questions about the spec
-- **Is an argument to blame for a count if it only gave the output an empty group?** We say yes. In
-  `x: [*b], n -> y: [*b, n, n]` with [] and 2^32, no length of y comes from x. But with x = [0] that n
-  would fit, so blaming n alone would break rule 6.
+- **Does a `#` fix a name that an empty list has without `#`?** We say no, by rule 3. In
+  `xs: _ of [*b], mask: [#*b]` with () and [3], b could be [3] or [2, 3], so it's `undetermined`. So
+  is n in `xs: _ of [n], mask: [#n]` with () and [1]. If xs has a `#` too, they're [3] and 1.
+- **What if three or more lists share a ragged length, and differ in count?** It's still one
+  `disagreement`. It blames the first of them, and each whose count differs from that one's. A list
+  with as many items as the one that gives the ragged length is still compared with it.
+- **Is a count's own formula reported as well?** Not if it only says again that the lists differ,
+  as it would in `n, xs: n of [~t], tags: n of [~t]` with n = 3 and counts of 3 and 2. With n = 5,
+  both counts are reported too.
 
 ## Rules that must always hold
 1. **One name, one number.** If a call is accepted, each name is the same whole number in every input
-   and output, and every input has the shape that the signature gives it.
+   and output, and every input has the shape that the signature gives it. So does every item of a
+   list, wherever it stands. A ragged length is one list of numbers, with one for each item.
 2. **Arithmetic is exact.** A division with a remainder, or a number too large for 64 bits, is an
    error. Nothing is rounded or wrapped.
 3. **Nothing is guessed.** If two sets of sizes would both fit my inputs, the call is refused. (A name
    that the inputs only have as `#n` or `#*b` has one meaning, which is the broadcast of its lengths.)
+   An empty list says nothing about the sizes and groups in its brackets, even under `#`.
 4. **A 1 stretches only where I permitted it,** and no other number ever does.
 5. **Good shapes aren't refused.** If my inputs fit and fix the sizes one at a time, and each output
    has a shape whose number of elements fits, I get them.
@@ -22,6 +30,10 @@
    signed 64-bit integer.
 9. **A move doesn't crash my program.** Every method of a moved-from Contract or Solution throws
    `std::logic_error`, and says that it was moved from.
+10. **The items' order doesn't matter.** Reordering a list's items, along with those of any lists tied
+    to it by ragged lengths, never changes whether a call is accepted, or its sizes, groups or outputs.
+11. **A long list is no burden.** Time grows in step with the number of items, and the number of
+    problems doesn't grow with it.
 
 ## Other rules that a user would notice
 The owner has settled these:
@@ -35,6 +47,8 @@ The owner has settled these:
 - An input's `prod(b)` needs a plain `*b` in some input, or the signature doesn't compile.
 - In C++, an unsigned number from 2^63 up is refused as `negative`, so `size_t(0) - 1` is reported
   as -1.
+- An argument that gave an output only an empty group is blamed for its count, since another value
+  could have mended it.
 
 And the rest:
 - A refused call reports every problem of the first kind that it has, out of: the arguments' number;
@@ -46,12 +60,18 @@ And the rest:
   other.
 - Messages count axes from 0. An input's axes after a group or `...` are counted from the end, so -1
   is the last.
+- A list's items are tried in order, where the list stands among the inputs. So in
+  `xs: _ of [d], w: [d]`, d comes from item 0, and if that's the odd one, all the others are reported.
+- A dimension's problems, one for each cause, come in the order of their first items.
+- An empty list is blamed along with the rest of a broadcast, since an item could have widened it.
+- The formulas in an empty list's brackets aren't worked out, and a sum that no formula uses can't
+  overflow.
 - A step of a formula may be negative, as in `h - k + 2*p`, but a dimension may not.
 - A 1 may stretch to 0, as in NumPy. The formula that it stretches to still has to give a length.
 - `undetermined` doesn't promise that the shapes could fit. A dimension isn't checked while it has two
-  open sizes, and nor is a 1 that may stretch while it has one.
+  open sizes or the product of an open group, and nor is a 1 that may stretch while it has one.
 - `solving_order` gives the dimension that's tried first for each size. If that says nothing in some
-  call, as a 1 that may stretch does, another is used.
+  call, as a 1 that may stretch or an empty list does, another is used.
 - Names have ASCII letters, digits and `_`, and don't begin with a digit. A size and a group can't
   share one. Every input and output needs a name, and a signature needs at least one input.
 - In C++, a size or a length in a call's braces is an integer of up to 64 bits, or something that
