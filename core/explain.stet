@@ -3,6 +3,7 @@
 import ./conformance { axis_fits, group_fits, is_countable, output_shape }
 import ./draft { Draft }
 import ./formula { Bindings, Fault, Formula, Whole, same_value }
+import ./groups { fixed_source }
 import ./inverse { invert, is_answer }
 import ./meaning
 import ./plan { Equation, Plan, are_equations_of }
@@ -140,13 +141,10 @@ fn Attempt.group_problem(self, at: Size) -> Problem? {
   group = try input.variadic?.group
   if group_fits(input, @arguments[at], @draft.bindings) { return none }
 
-  sources = @plan.group_sources[group]
-  source = if sources is [only] {
-    only
-  } else {
-    sources.first_where(other => clash(@variadic_lengths(at), @variadic_lengths(other)))
-      else panic("lengths that don't stretch to a broadcast clash with one of its sources")
-  }
+  uses = @plan.group_uses[group]
+  source = @fixed_source(group)
+    else uses.first_where(other => clash(@variadic_lengths(at), @variadic_lengths(other)))
+    else panic("lengths that don't stretch to a broadcast clash with one of its sources")
 
   found = "{input.name} has {@variadic_lengths(at)} for *{@signature.group_names[group]}"
   Problem {
@@ -154,6 +152,10 @@ fn Attempt.group_problem(self, at: Size) -> Problem? {
     arguments: [at, source].sorted(),
     message: "{found}, but {@signature.inputs[source].name} has {@variadic_lengths(source)}",
   }
+}
+
+fn Attempt.fixed_source(self, group: Size) -> Size? {
+  fixed_source(@plan.group_uses[group], @signature.inputs)
 }
 
 // Whether two runs of lengths can't both stretch to any one group.
@@ -304,7 +306,11 @@ fn Attempt.problem(
   for group in groups {
     place = @plan.place_of_group(group, @signature)
     origins.push("*{@signature.group_names[group]} = {@draft.bindings.groups[group]} from {place}")
-    blamed.extend(@plan.group_sources[group])
+    if @fixed_source(group) is some(source) {
+      blamed.add(source)
+    } else {
+      blamed.extend(@plan.group_uses[group])
+    }
   }
 
   Problem {

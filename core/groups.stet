@@ -1,8 +1,8 @@
-// Finds each group's lengths, from the inputs that the plan chose for it.
+// Finds each group's lengths, from the arguments that have it.
 
 import ./formula { Bindings, Whole }
 import ./meaning { from_end, is_solution, run_in }
-import ./plan { Plan, are_sources_of, is_fixed_source }
+import ./plan { Plan, are_uses_of }
 import ./signature { Argument, Input, Signature }
 
 part proofs/groups
@@ -36,13 +36,22 @@ pub fn find(signature: Signature, plan: Plan, arguments: [Argument]) -> List<Lis
   claim are_found(result, signature, arguments)
 
   var groups = List<List<Whole>>()
-  for group, sources in plan.group_sources {
-    lengths = broadcast_of(sources, signature.inputs, arguments)
-    proof finds_the_group(lengths, sources, group, signature, arguments)
-    groups.push(lengths)
+  for group, uses in plan.group_uses {
+    if fixed_source(uses, signature.inputs) is some(at) {
+      groups.push(signature.inputs[at].variadic_lengths(arguments[at]).map(length => Whole(length)))
+    } else {
+      lengths = broadcast_of(uses, signature.inputs, arguments)
+      proof finds_the_broadcast(lengths, uses, group, signature, arguments)
+      groups.push(lengths)
+    }
   }
 
   groups
+}
+
+// Returns the first of a group's uses that can't stretch. Without one, the group is a broadcast.
+pub fn fixed_source(uses: [Size], inputs: [Input]) -> Size? {
+  uses.first_where(at => not inputs[at].group_may_stretch())
 }
 
 fn broadcast_of(sources: [Size], inputs: [Input], arguments: [Argument]) -> List<Whole> {

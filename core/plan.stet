@@ -17,8 +17,8 @@ pub data Equation {
 pub data Step { equation: Size, size: Size }
 
 pub data Plan {
-  // For each group, the inputs that it's broadcast from. Groups are found before any size.
-  group_sources: List<List<Size>>,
+  // For each group, the inputs that have it. Groups are found before any size.
+  group_uses: List<List<Size>>,
   equations: List<Equation>,
   steps: List<Step>,
   // For each size, whether the inputs only have it as a plain `#name`. It's then the broadcast of
@@ -46,28 +46,28 @@ pub spec fn are_equations_of(equations: [Equation], inputs: [Input]) -> Bool {
   }
 }
 
-pub spec fn is_fixed_source(sources: [Size], inputs: [Input]) -> Bool {
-  sources is [only] and inputs.get(only) is some(input) and not meaning.group_may_stretch(input)
+pub spec fn has_fixed_use(uses: [Size], inputs: [Input]) -> Bool {
+  any at in uses {
+    inputs.get(at) is some(input) and not meaning.group_may_stretch(input)
+  }
 }
 
-// Whether the sources are one input whose group can't stretch, or else all that have the group.
-pub spec fn are_sources_of(sources: [Size], group: Int, inputs: [Input]) -> Bool {
-  every at in sources { at < inputs.size and meaning.has_group(inputs[at], group) }
-    and (is_fixed_source(sources, inputs) or every at in 0..inputs.size {
-      if meaning.has_group(inputs[at], group) {
-        sources.has(at) and meaning.group_may_stretch(inputs[at])
-      }
-    })
+// Whether these are just the inputs that have the group.
+pub spec fn are_uses_of(uses: [Size], group: Int, inputs: [Input]) -> Bool {
+  every at in uses { at < inputs.size and meaning.has_group(inputs[at], group) }
+    and every at in 0..inputs.size {
+      if meaning.has_group(inputs[at], group) { uses.has(at) }
+    }
 }
 
 // All that the solver's proofs rely on of a plan.
 pub spec fn Plan.is_for(self, signature: Signature) -> Bool {
   inputs = signature.inputs
   are_equations_of(@equations, inputs)
-    and @group_sources.size == signature.group_names.size
-    and every group, sources in @group_sources {
-      are_sources_of(sources, group, inputs)
-        and (is_fixed_source(sources, inputs) or meaning.is_broadcast_group(inputs, group))
+    and @group_uses.size == signature.group_names.size
+    and every group, uses in @group_uses {
+      are_uses_of(uses, group, inputs)
+        and (has_fixed_use(uses, inputs) or meaning.is_broadcast_group(inputs, group))
     }
     and every size in 0..signature.size_names.size {
       any step in @steps { step.size == size }
@@ -89,28 +89,25 @@ pub fn Plan.new(signature: Signature) -> Plan fails Unsolvable {
   claim if succeeds { result.is_for(signature) }
 
   equations = equations_of(signature)
-  group_sources = List.filled_by(signature.group_names.size, group => sources_of(group, signature))
-  if open_group(signature, equations, group_sources) is some(group) { fail :group(group) }
+  group_uses = List.filled_by(signature.group_names.size, group => uses_of(group, signature))
+  if open_group(signature, equations, group_uses) is some(group) { fail :group(group) }
 
   steps = steps_for(signature, equations)
   is_broadcast = broadcast_sizes(signature, equations)
-  Plan { group_sources, equations, steps, is_broadcast }
+  Plan { group_uses, equations, steps, is_broadcast }
 }
 
 // Returns a group that no input fixes, though one has its product.
-fn open_group(signature: Signature, equations: [Equation], group_sources: [List<Size>]) -> Size? {
+fn open_group(signature: Signature, equations: [Equation], group_uses: [List<Size>]) -> Size? {
   claim if result is none {
     every equation in equations {
-      every group, sources in group_sources {
-        if equation.formula.has_product(group) { is_fixed_source(sources, signature.inputs) }
+      every group, uses in group_uses {
+        if equation.formula.has_product(group) { has_fixed_use(uses, signature.inputs) }
       }
     }
   }
 
-  is_fixed = group_sources.map(sources => {
-    sources is [only] and signature.inputs[only].variadic?.may_stretch != true
-  })
-
+  is_fixed = group_uses.map(uses => uses.any(at => not signature.inputs[at].group_may_stretch()))
   for equation in equations {
     for node in equation.formula.nodes {
       if node is :product(group) and not is_fixed[group] { return group }
@@ -196,19 +193,15 @@ pub fn Equation.only_unknown(self, is_known: fn(Size) -> Bool) -> Size? {
   if @sizes.all(size => size == unknown or is_known(size)) { unknown } else { none }
 }
 
-// Returns the first input whose use of the group can't stretch, or else all that use it.
-fn sources_of(group: Size, signature: Signature) -> List<Size> {
-  claim are_sources_of(result, group, signature.inputs)
+fn uses_of(group: Size, signature: Signature) -> List<Size> {
+  claim are_uses_of(result, group, signature.inputs)
 
-  var sources = List<Size>()
+  var uses = List<Size>()
   for at, input in signature.inputs {
-    variadic = input.variadic else continue
-    if variadic.group != group { continue }
-    if not variadic.may_stretch { return [at] }
-    sources.push(at)
+    if input.variadic?.group == group { uses.push(at) }
   }
 
-  sources
+  uses
 }
 
 // The plainest equations come first. They're the cheapest to solve, and make the clearest errors.
@@ -266,7 +259,10 @@ pub fn Equation.place(self, signature: Signature) -> Text {
   }
 }
 
-// Names the inputs that a group comes from, as in "x and y".
+// Names the first input whose use of a group can't stretch, or else all that have it, as in
+// "x and y".
 pub fn Plan.place_of_group(self, group: Size, signature: Signature) -> Text {
-  @group_sources[group].map(source => signature.inputs[source].name).join(" and ")
+  uses = @group_uses[group]
+  fixed = uses.first_where(at => not signature.inputs[at].group_may_stretch())
+  if fixed is some(at) { signature.inputs[at].name } else { signature.names_of(uses) }
 }

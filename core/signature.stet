@@ -31,6 +31,11 @@ pub data Signature {
   outputs: List<Output>,
 }
 
+// Names some of the inputs, as in "x and y".
+pub fn Signature.names_of(self, inputs: [Size]) -> Text {
+  inputs.map(at => @inputs[at].name).join(" and ")
+}
+
 // What a caller passes for one input.
 pub type Argument = shape([Int]) | size(Int)
 
@@ -62,6 +67,8 @@ pub fn Input.admits(self, argument: Argument) -> Bool {
 pub fn Input.admits_rank(self, rank: Size) -> Bool {
   if @variadic is none { rank == @axes.size } else { rank >= @axes.size }
 }
+
+pub fn Input.group_may_stretch(self) -> Bool { @variadic is some(part) and part.may_stretch }
 
 // Whether an axis comes after the variadic part, and so is counted from the end of a shape.
 pub fn Input.counts_from_end(self, axis: Size) -> Bool {

@@ -1,4 +1,4 @@
-// Why the broadcast of a group's sources is the group.
+// Why the broadcast of a group's runs is the group.
 
 part of groups
 
@@ -47,26 +47,25 @@ proof fn run_stretches(input: Input, argument: Argument, group: Int, truth: Bind
     and (meaning.group_may_stretch(input) or run_in(input, argument) == actual)
 }
 
+// Without a use that can't stretch, a group that has only what the arguments give is the broadcast.
 proof fn is_the_true_group(
   lengths: [Whole],
-  sources: [Size],
+  uses: [Size],
   group: Int,
   inputs: [Input],
   arguments: [Argument],
   truth: Bindings,
 ) {
-  require are_sources_of(sources, group, inputs)
-    and is_broadcast_of(lengths, sources, inputs, arguments)
+  require are_uses_of(uses, group, inputs) and is_broadcast_of(lengths, uses, inputs, arguments)
   require meaning.call_matches(inputs, arguments, truth) and 0 <= group < truth.groups.size
-  require is_fixed_source(sources, inputs)
-    or meaning.is_group_given(truth.groups[group], group, inputs, arguments)
+  require meaning.is_group_given(truth.groups[group], group, inputs, arguments)
   claim lengths == truth.groups[group]
 
   actual = truth.groups[group]
 
   // Every run stretches to the true group, and each of the two groups has only what some run gave
   // it. So they have the same rank, and the same length at each place from the end.
-  prove every at in sources { stretches_to(run_at(at, inputs, arguments), actual) } by {
+  prove every at in uses { stretches_to(run_at(at, inputs, arguments), actual) } by {
     run_stretches(inputs[at], arguments[at], group, truth)
   }
 
@@ -76,27 +75,25 @@ proof fn is_the_true_group(
   same_from_end(lengths, actual)
 }
 
-proof fn finds_the_group(
+proof fn finds_the_broadcast(
   lengths: [Whole],
-  sources: [Size],
+  uses: [Size],
   group: Int,
   signature: Signature,
   arguments: [Argument],
 ) {
-  require are_sources_of(sources, group, signature.inputs)
-  require is_fixed_source(sources, signature.inputs)
-    or meaning.is_broadcast_group(signature.inputs, group)
-  require is_broadcast_of(lengths, sources, signature.inputs, arguments)
+  require are_uses_of(uses, group, signature.inputs)
+  require meaning.is_broadcast_group(signature.inputs, group)
+  require is_broadcast_of(lengths, uses, signature.inputs, arguments)
   claim is_found(lengths, group, signature, arguments)
 
   prove every truth: Bindings {
     if is_solution(truth, signature, arguments)
         and 0 <= group < truth.groups.size
-        and (is_fixed_source(sources, signature.inputs)
-          or meaning.is_group_given(truth.groups[group], group, signature.inputs, arguments)) {
+        and meaning.is_group_given(truth.groups[group], group, signature.inputs, arguments) {
       lengths == truth.groups[group]
     }
   } by {
-    is_the_true_group(lengths, sources, group, signature.inputs, arguments, truth)
+    is_the_true_group(lengths, uses, group, signature.inputs, arguments, truth)
   }
 }
