@@ -80,7 +80,7 @@ export fn Contract.solving_order(self) -> List<Text> {
   lines
 }
 
-// What a caller passes for one input: an array's shape, or a size.
+// What a caller passes for one input: an array's shape, a size, or a list of shapes.
 pub type Argument = signature.Argument
 
 // The lists are in the order of `size_names`, `group_names` and `output_names`.
@@ -110,7 +110,9 @@ export fn Contract.solve(self, arguments: [Argument]) -> Solution fails Mismatch
     every at, input in @signature.inputs {
       every position, axis in input.axes {
         if not axis.may_stretch and axis.formula?.nodes is some([:size(size)]) {
-          meaning.length_at(input, position, arguments[at]) == result.sizes[size]
+          every item in 0..meaning.length_count(input, position, arguments[at]) {
+            meaning.length_at(input, position, arguments[at], item) == result.sizes[size]
+          }
         }
       }
     }

@@ -21,23 +21,29 @@ fn argument_fits(input: Input, argument: Argument, bindings: Bindings) -> Bool {
 
   if not input.admits(argument) { return false }
   for at, axis in input.axes {
-    if not axis_fits(axis, input.length_of(at, argument), bindings) { return false }
+    for item in 0..input.length_count(at, argument) {
+      if not axis_fits(axis, input.length_of(at, argument, item), bindings) { return false }
+    }
   }
 
-  group_fits(input, argument, bindings)
+  for item in 0..argument.item_count() {
+    if not group_fits(input, argument, item, bindings) { return false }
+  }
+
+  true
 }
 
 // The input has to admit the argument.
-pub fn group_fits(input: Input, argument: Argument, bindings: Bindings) -> Bool {
+pub fn group_fits(input: Input, argument: Argument, item: Size, bindings: Bindings) -> Bool {
   claim if meaning.is_admitted(input, argument) {
     result
       == (input.variadic is not some(part)
-        or meaning.run_matches(part, meaning.run_in(input, argument), bindings))
+        or meaning.run_matches(part, meaning.run_in(input, argument, item), bindings))
   }
 
   variadic = input.variadic else return true
   group = bindings.groups[variadic.group else return true]
-  lengths = input.variadic_lengths(argument)
+  lengths = input.variadic_lengths(argument, item)
   if not variadic.may_stretch { return lengths == group }
 
   if lengths.size > group.size { return false }

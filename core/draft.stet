@@ -10,11 +10,14 @@ import ./signature { Argument, Signature }
 
 part proofs/draft
 
+// The length that gave a size: the position of its equation in the plan, and which item had it.
+pub data Source { equation: Size, item: Size }
+
 pub type Draft {
   // The value of a size that has no source means nothing.
   pub readonly bindings: Bindings,
-  // For each size that's known, the position in the plan of the equation that gave it.
-  pub readonly sources: List<Size?>,
+  // Each size that's known has one.
+  pub readonly sources: List<Source?>,
 }
 
 pub spec fn Draft.has_found(self, size: Int) -> Bool { @sources.get(size) is some(some(_)) }
@@ -124,7 +127,9 @@ fn Draft.bind_broadcasts(edit self, plan: Plan) {
   }
 
   for step in plan.steps {
-    if plan.is_broadcast[step.size] and not @knows(step.size) { @bind(step.size, 1, step.equation) }
+    if plan.is_broadcast[step.size] and not @knows(step.size) {
+      @bind(step.size, 1, Source { equation: step.equation, item: 0 })
+    }
   }
 }
 
@@ -147,23 +152,27 @@ fn Draft.solve(
 
   equation = plan.equations[index]
   size = equation.only_unknown(size => @knows(size)) else return false
-  length = equation.length(signature, arguments)
-  if equation.is_silent_at(length) { return false }
+  for item in 0..equation.length_count(signature, arguments) {
+    length = equation.length(signature, arguments, item)
+    if equation.is_silent_at(length) { continue }
 
-  prove every truth: Bindings {
-    if is_solution(truth, signature, arguments) {
-      is_answer(truth, equation.formula, size, length, @bindings)
+    prove every truth: Bindings {
+      if is_solution(truth, signature, arguments) {
+        is_answer(truth, equation.formula, size, length, @bindings)
+      }
+    } by {
+      answers_the_equation(truth, self, equation, item, size, signature, arguments)
     }
-  } by {
-    answers_the_equation(truth, self, equation, size, signature, arguments)
+
+    :exactly(value) = invert(equation.formula, size, length, edit @bindings) else continue
+    @bind(size, value, Source { equation: index, item })
+    return true
   }
 
-  :exactly(value) = invert(equation.formula, size, length, edit @bindings) else return false
-  @bind(size, value, index)
-  true
+  false
 }
 
-fn Draft.bind(edit self, size: Size, value: Whole, source: Size) {
+fn Draft.bind(edit self, size: Size, value: Whole, source: Source) {
   @bindings.sizes[size] = value
   @sources[size] = source
 }

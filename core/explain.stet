@@ -8,7 +8,7 @@ import ./inverse { invert, is_answer }
 import ./meaning
 import ./plan { Equation, Plan, are_equations_of }
 import ./problem { Cause, Problem }
-import ./signature { Argument, Input, Output, Signature }
+import ./signature { Argument, ArgumentKind, Input, Output, Signature }
 
 part proofs/explain
 
@@ -25,8 +25,8 @@ pub fn admission_problems(inputs: [Input], arguments: [Argument]) -> List<Proble
   var problems = List<Problem>()
   for at, input in inputs {
     if input.admits(arguments[at]) { continue }
-    for (cause, complaint) in complaints_about(input, arguments[at]) {
-      problems.push(Problem { cause, arguments: [at], message: "{input.name} is {complaint}" })
+    for (cause, message) in complaints_about(input, arguments[at]) {
+      problems.push(Problem { cause, arguments: [at], message })
     }
   }
 
@@ -35,23 +35,42 @@ pub fn admission_problems(inputs: [Input], arguments: [Argument]) -> List<Proble
 
 fn complaints_about(input: Input, argument: Argument) -> List<(Cause, Text)> {
   match (input.kind, argument) {
-    (:array, :size(size)) => [(:wrong_kind, "{size}, but must be a shape")]
-    (:size, :shape(lengths)) => [(:wrong_kind, "{lengths}, but must be a size")]
-    (:size, :size(size)) => [(:negative, "{size}, but can't be negative")]
-    (:array, :shape(lengths)) => complaints_about_shape(input, lengths)
+    (:size, :size(size)) => [(:negative, "{input.name} is {size}, but can't be negative")]
+    (:array, :shape(_)) | (:list, :list(_)) => complaints_about_shapes(input, argument)
+    else => [
+      (:wrong_kind, "{input.name} is {describe(argument)}, but must be {noun_for(input.kind)}"),
+    ]
   }
 }
 
-fn complaints_about_shape(input: Input, lengths: [Int]) -> List<(Cause, Text)> {
-  var complaints = List<(Cause, Text)>()
-  if not input.admits_rank(lengths.size) {
-    rank = input.axes.size.with_noun("dimension", "dimensions")
-    bound = if input.variadic is none { "" } else { "at least " }
-    complaints.push((:wrong_rank, "{lengths}, but must have {bound}{rank}"))
+fn describe(argument: Argument) -> Text {
+  match argument {
+    :size(size) => "{size}"
+    :shape(lengths) => "{lengths}"
+    :list(items) => "a list of {items.size.with_noun("shape", "shapes")}"
   }
+}
 
-  if lengths.any(length => length < 0) {
-    complaints.push((:negative, "{lengths}, but no length can be negative"))
+table noun_for(kind: ArgumentKind) -> Str {
+  :array => "a shape"
+  :size  => "a size"
+  :list  => "a list of shapes"
+}
+
+fn complaints_about_shapes(input: Input, argument: Argument) -> List<(Cause, Text)> {
+  var complaints = List<(Cause, Text)>()
+  for item in 0..argument.item_count() {
+    lengths = argument.shape_of(item)
+    found = "{input.name_of_item(item)} is {lengths}"
+    if not input.admits_rank(lengths.size) {
+      rank = input.least_rank().with_noun("dimension", "dimensions")
+      bound = if input.variadic is none { "" } else { "at least " }
+      complaints.push((:wrong_rank, "{found}, but must have {bound}{rank}"))
+    }
+
+    if lengths.any(length => length < 0) {
+      complaints.push((:negative, "{found}, but no length can be negative"))
+    }
   }
 
   complaints
@@ -91,20 +110,22 @@ pub fn Attempt.input_problems(self) -> List<Problem> {
   var problems = List<Problem>()
   for input in 0..@arguments.size {
     invariant if problems.is_empty() {
-      every done in 0..input { @run_matches(done, @draft.bindings) }
+      every done in 0..input { @runs_match(done, @draft.bindings) }
     }
 
-    if @group_problem(input) is some(problem) { problems.push(problem) }
+    for item in 0..@arguments[input].item_count() {
+      if @group_problem(input, item) is some(problem) { problems.push(problem) }
+    }
   }
 
   for at, equation in equations {
     invariant if problems.is_empty() and @draft.is_complete() {
-      every done in 0..at {
-        @axis_matches(equations[done].input, equations[done].axis, @draft.bindings)
-      }
+      every done in 0..at { @lengths_match(equations[done], @draft.bindings) }
     }
 
-    if @equation_problem(equation) is some(problem) { problems.push(problem) }
+    for item in 0..equation.length_count(@signature, @arguments) {
+      if @equation_problem(equation, item) is some(problem) { problems.push(problem) }
+    }
   }
 
   if problems.is_empty() { @open_sizes(equations) } else { problems }
@@ -133,29 +154,41 @@ fn Attempt.open_sizes(self, equations: [Equation]) -> List<Problem> {
   open
 }
 
-fn Attempt.group_problem(self, at: Size) -> Problem? {
+// The lengths that an array, or one item of a list, has for a group.
+data Run { input: Size, item: Size }
+
+fn Attempt.group_problem(self, at: Size, item: Size) -> Problem? {
   proved require @is_valid()
-  claim (result is none) == @run_matches(at, @draft.bindings)
 
   input = @signature.inputs[at]
   group = try input.variadic?.group
-  if group_fits(input, @arguments[at], @draft.bindings) { return none }
+  if group_fits(input, @arguments[at], item, @draft.bindings) { return none }
 
-  uses = @plan.group_uses[group]
-  source = @fixed_source(group)
-    else uses.first_where(other => clash(@variadic_lengths(at), @variadic_lengths(other)))
-    else panic("lengths that don't stretch to a broadcast clash with one of its sources")
+  lengths = @variadic_lengths(Run { input: at, item })
+  source = if @fixed_source(group) is some(fixed) {
+    Run { input: fixed, item: 0 }
+  } else {
+    @runs_of(group).first_where(other => clash(lengths, @variadic_lengths(other)))
+      else panic("lengths that don't stretch to a broadcast clash with one of its sources")
+  }
 
-  found = "{input.name} has {@variadic_lengths(at)} for *{@signature.group_names[group]}"
+  found = "{input.name_of_item(item)} has {lengths} for *{@signature.group_names[group]}"
+  other = @signature.inputs[source.input].name_of_item(source.item)
   Problem {
     cause: :disagreement,
-    arguments: [at, source].sorted(),
-    message: "{found}, but {@signature.inputs[source].name} has {@variadic_lengths(source)}",
+    arguments: Set.of([at, source.input]).keys().sorted(),
+    message: "{found}, but {other} has {@variadic_lengths(source)}",
   }
 }
 
+fn Attempt.runs_of(self, group: Size) -> List<Run> {
+  @plan.group_uses[group].flat_map(input => {
+    List.filled_by(@arguments[input].item_count(), item => Run { input, item })
+  })
+}
+
 fn Attempt.fixed_source(self, group: Size) -> Size? {
-  fixed_source(@plan.group_uses[group], @signature.inputs)
+  fixed_source(@plan.group_uses[group], @signature.inputs, @arguments)
 }
 
 // Whether two runs of lengths can't both stretch to any one group.
@@ -168,29 +201,29 @@ fn clash(left: [Int], right: [Int]) -> Bool {
   false
 }
 
-fn Attempt.variadic_lengths(self, input: Size) -> [Int] {
-  @signature.inputs[input].variadic_lengths(@arguments[input])
+fn Attempt.variadic_lengths(self, run: Run) -> [Int] {
+  @signature.inputs[run.input].variadic_lengths(@arguments[run.input], run.item)
 }
 
-fn Attempt.equation_problem(self, equation: Equation) -> Problem? {
+fn Attempt.equation_problem(self, equation: Equation, item: Size) -> Problem? {
   proved require @is_valid() and equation.is_written_in(@signature.inputs)
   claim if result is none and @draft.is_complete() {
-    @axis_matches(equation.input, equation.axis, @draft.bindings)
+    @length_matches(equation, item, @draft.bindings)
   }
 
   claim if @can_fit() { result is none }
 
-  length = equation.length(@signature, @arguments)
+  length = equation.length(@signature, @arguments, item)
   prove every truth: Bindings {
     if meaning.is_meant(truth, @signature, @arguments) {
-      @has_no_complaint(equation, length, truth)
+      @has_no_complaint(equation, item, length, truth)
     }
   } by {
-    finds_no_complaint(self, equation, length, truth)
+    finds_no_complaint(self, equation, item, length, truth)
   }
 
   (cause, complaint) = try @complaint_about_length(equation, length)
-  message = "{equation.place(@signature)} is {length}, but {complaint}"
+  message = "{equation.place(@signature, item)} is {length}, but {complaint}"
   @problem(cause, message, inputs: [equation.input], formulas: [equation.formula])
 }
 
@@ -290,10 +323,11 @@ fn Attempt.problem(
   var blamed = Set.of(inputs), origins = List<Text>()
   (sizes, groups) = @names_behind(formulas)
   for size in sizes {
-    source = @plan.equations[@draft.sources[size] else continue]
+    source = @draft.sources[size] else continue
     value = @draft.bindings.sizes[size]
-    origins.push("{@signature.size_names[size]} = {value} from {source.place(@signature)}")
-    blamed.add(source.input)
+    place = @plan.equations[source.equation].place(@signature, source.item)
+    origins.push("{@signature.size_names[size]} = {value} from {place}")
+    blamed.add(@plan.equations[source.equation].input)
 
     // A broadcast is only 1 because all of its lengths are.
     if @plan.is_broadcast[size] and value == 1 {
@@ -304,11 +338,12 @@ fn Attempt.problem(
   }
 
   for group in groups {
-    place = @plan.place_of_group(group, @signature)
-    origins.push("*{@signature.group_names[group]} = {@draft.bindings.groups[group]} from {place}")
+    found = "*{@signature.group_names[group]} = {@draft.bindings.groups[group]}"
     if @fixed_source(group) is some(source) {
+      origins.push("{found} from {@signature.inputs[source].name_of_item(0)}")
       blamed.add(source)
     } else {
+      origins.push("{found} from {@signature.names_of(@plan.group_uses[group])}")
       blamed.extend(@plan.group_uses[group])
     }
   }
@@ -328,7 +363,7 @@ fn Attempt.names_behind(self, formulas: [Formula]) -> (Set<Size>, Set<Size>) {
     groups.extend(formula.groups())
     for size in formula.sizes() {
       if sizes.add(size) and @draft.sources[size] is some(source) {
-        queue.push_back(@plan.equations[source].formula)
+        queue.push_back(@plan.equations[source.equation].formula)
       }
     }
   }

@@ -37,8 +37,10 @@ pub fn find(signature: Signature, plan: Plan, arguments: [Argument]) -> List<Lis
 
   var groups = List<List<Whole>>()
   for group, uses in plan.group_uses {
-    if fixed_source(uses, signature.inputs) is some(at) {
-      groups.push(signature.inputs[at].variadic_lengths(arguments[at]).map(length => Whole(length)))
+    if fixed_source(uses, signature.inputs, arguments) is some(at) {
+      groups.push(
+        signature.inputs[at].variadic_lengths(arguments[at], 0).map(length => Whole(length))
+      )
     } else {
       lengths = broadcast_of(uses, signature.inputs, arguments)
       proof finds_the_broadcast(lengths, uses, group, signature, arguments)
@@ -49,9 +51,10 @@ pub fn find(signature: Signature, plan: Plan, arguments: [Argument]) -> List<Lis
   groups
 }
 
-// Returns the first of a group's uses that can't stretch. Without one, the group is a broadcast.
-pub fn fixed_source(uses: [Size], inputs: [Input]) -> Size? {
-  uses.first_where(at => not inputs[at].group_may_stretch())
+// Returns the first of a group's uses that can't stretch, and isn't an empty list. Its first item
+// gives the group.
+pub fn fixed_source(uses: [Size], inputs: [Input], arguments: [Argument]) -> Size? {
+  uses.first_where(at => not inputs[at].group_may_stretch() and arguments[at].item_count() > 0)
 }
 
 fn broadcast_of(sources: [Size], inputs: [Input], arguments: [Argument]) -> List<Whole> {
@@ -59,7 +62,9 @@ fn broadcast_of(sources: [Size], inputs: [Input], arguments: [Argument]) -> List
 
   var group = List<Whole>()
   for at in sources {
-    widen(edit group, inputs[at].variadic_lengths(arguments[at]))
+    for item in 0..arguments[at].item_count() {
+      widen(edit group, inputs[at].variadic_lengths(arguments[at], item))
+    }
   }
 
   group

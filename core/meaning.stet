@@ -17,23 +17,40 @@ pub spec fn argument_matches(input: Input, argument: Argument, bindings: Binding
       and size >= 0
       and input.axes is [axis]
       and axis_matches(axis, size, bindings)
+    :list(items) => input.kind is :list
+      and axis_matches(input.axes[0], items.size, bindings)
+      and every lengths in items { shape_matches(input, lengths, bindings) }
   }
 }
 
+// The position of an input's first axis that's in its brackets. A list's count comes before them.
+spec fn first_dimension(input: Input) -> Int {
+  if input.kind is :list { 1 } else { 0 }
+}
+
+// How many more lengths a shape has than its input has axes in brackets.
+spec fn extra_rank(input: Input, lengths: [Int]) -> Int {
+  lengths.size - (input.axes.size - first_dimension(input))
+}
+
 spec fn shape_matches(input: Input, lengths: [Int], bindings: Bindings) -> Bool {
-  if lengths.size < input.axes.size or any length in lengths { length < 0 } { return false }
+  if not has_form(input, lengths) { return false }
 
-  extra = lengths.size - input.axes.size
-  variadic = input.variadic
-    else return extra == 0
-      and every at in 0..input.axes.size { axis_matches(input.axes[at], lengths[at], bindings) }
-
-  start = variadic.axes_before
-  every at in 0..start { axis_matches(input.axes[at], lengths[at], bindings) }
-    and run_matches(variadic, lengths[start..start + extra], bindings)
+  (first, extra) = (first_dimension(input), extra_rank(input, lengths))
+  start = input.variadic?.axes_before else input.axes.size
+  every at in first..start { axis_matches(input.axes[at], lengths[at - first], bindings) }
+    and (input.variadic is not some(part)
+      or run_matches(part, lengths[start - first..start - first + extra], bindings))
     and every at in start..input.axes.size {
-      axis_matches(input.axes[at], lengths[at + extra], bindings)
+      axis_matches(input.axes[at], lengths[at - first + extra], bindings)
     }
+}
+
+// Whether a shape has a rank that the input's brackets allow, and no negative length.
+spec fn has_form(input: Input, lengths: [Int]) -> Bool {
+  extra = extra_rank(input, lengths)
+  (extra == 0 or (extra > 0 and input.variadic is not none))
+    and every length in lengths { length >= 0 }
 }
 
 pub spec fn axis_matches(axis: Axis, length: Int, bindings: Bindings) -> Bool {
@@ -57,35 +74,52 @@ pub spec fn length_from(formula: Formula, bindings: Bindings) -> Int? {
   if formula.is_computable(bindings) and value >= 0 { value } else { none }
 }
 
-// The length that an argument has for one of its input's axes.
-pub spec fn length_at(input: Input, axis: Int, argument: Argument) -> Int? {
+// An argument that isn't a list counts as one item.
+pub spec fn item_count(argument: Argument) -> Int {
+  if argument is :list(items) { items.size } else { 1 }
+}
+
+pub spec fn shape_at(argument: Argument, item: Int) -> [Int] {
   match argument {
-    :size(size) => size
-    :shape(lengths) if input.variadic is some(part) and axis >= part.axes_before =>
-      lengths.get(lengths.size - input.axes.size + axis)
-    :shape(lengths) => lengths.get(axis)
+    :shape(lengths) => lengths
+    :list(items) => items.get(item) else []
+    :size(_) => []
   }
 }
 
-// The lengths that an argument has for its input's group or `...`.
-pub spec fn run_in(input: Input, argument: Argument) -> [Int] {
-  if input.variadic is some(part)
-      and argument is :shape(lengths)
-      and lengths.size >= input.axes.size {
-    lengths[part.axes_before..part.axes_before + lengths.size - input.axes.size]
-  } else {
-    []
+// How many lengths an argument has for one of its input's axes.
+pub spec fn length_count(input: Input, axis: Int, argument: Argument) -> Int {
+  if input.kind is :list and axis > 0 { item_count(argument) } else { 1 }
+}
+
+// One of those lengths.
+pub spec fn length_at(input: Input, axis: Int, argument: Argument, item: Int) -> Int? {
+  lengths = shape_at(argument, item)
+  match argument {
+    :size(size) => size
+    :list(items) if axis == 0 => items.size
+    else => if input.variadic is some(part) and axis >= part.axes_before {
+      lengths.get(lengths.size - input.axes.size + axis)
+    } else {
+      lengths.get(axis - first_dimension(input))
+    }
   }
+}
+
+// The lengths that one item has for its input's group or `...`.
+pub spec fn run_in(input: Input, argument: Argument, item: Int) -> [Int] {
+  lengths = shape_at(argument, item)
+  part = input.variadic else return []
+  (start, extra) = (part.axes_before - first_dimension(input), extra_rank(input, lengths))
+  if extra >= 0 { lengths[start..start + extra] } else { [] }
 }
 
 // Whether an argument has the right kind and rank, and no negative length.
 pub spec fn is_admitted(input: Input, argument: Argument) -> Bool {
   match argument {
     :size(size) => input.kind is :size and input.axes.size == 1 and size >= 0
-    :shape(lengths) => input.kind is :array
-      and (lengths.size == input.axes.size
-        or (lengths.size > input.axes.size and input.variadic is not none))
-      and every length in lengths { length >= 0 }
+    :shape(lengths) => input.kind is :array and has_form(input, lengths)
+    :list(items) => input.kind is :list and every lengths in items { has_form(input, lengths) }
   }
 }
 
@@ -94,15 +128,41 @@ pub spec fn are_admitted(inputs: [Input], arguments: [Argument]) -> Bool {
     and every at in 0..inputs.size { is_admitted(inputs[at], arguments[at]) }
 }
 
+// Whether one item's lengths for its input's group or `...` match.
+pub spec fn item_run_matches(
+  input: Input,
+  argument: Argument,
+  item: Int,
+  bindings: Bindings,
+) -> Bool {
+  input.variadic is not some(part) or run_matches(part, run_in(input, argument, item), bindings)
+}
+
+// Whether one of an argument's lengths for an axis matches.
+pub spec fn length_matches(
+  input: Input,
+  position: Int,
+  argument: Argument,
+  item: Int,
+  bindings: Bindings,
+) -> Bool {
+  input.axes.get(position) is some(axis)
+    and length_at(input, position, argument, item) is some(length)
+    and axis_matches(axis, length, bindings)
+}
+
 // An argument matches just when each of its parts does.
 pub proof fn matches_by_parts(input: Input, argument: Argument, bindings: Bindings) {
   about argument_matches
   claim argument_matches(input, argument, bindings)
     == (is_admitted(input, argument)
-      and (input.variadic is not some(part) or run_matches(part, run_in(input, argument), bindings))
+      and every item in 0..item_count(argument) {
+        item_run_matches(input, argument, item, bindings)
+      }
       and every at in 0..input.axes.size {
-        length_at(input, at, argument) is some(length)
-          and axis_matches(input.axes[at], length, bindings)
+        every item in 0..length_count(input, at, argument) {
+          length_matches(input, at, argument, item, bindings)
+        }
       })
 }
 
@@ -187,8 +247,9 @@ pub spec fn is_group_given(
 ) -> Bool {
   every back in 0..lengths.size {
     any at in 0..min(inputs.size, arguments.size) {
-      has_group(inputs[at], group)
-        and from_end(run_in(inputs[at], arguments[at]), back) == from_end(lengths, back)
+      has_group(inputs[at], group) and any item in 0..item_count(arguments[at]) {
+        from_end(run_in(inputs[at], arguments[at], item), back) == from_end(lengths, back)
+      }
     }
   }
 }
@@ -196,16 +257,18 @@ pub spec fn is_group_given(
 pub spec fn from_end(lengths: [Int], back: Int) -> Int? { lengths.get(lengths.size - 1 - back) }
 
 // Whether an axis has a length that says what its formula is. A 1 that may stretch doesn't.
-pub spec fn is_telling(input: Input, position: Int, argument: Argument) -> Bool {
+pub spec fn is_telling(input: Input, position: Int, argument: Argument, item: Int) -> Bool {
   input.axes.get(position) is some(axis)
-    and not (axis.may_stretch and length_at(input, position, argument) == 1)
+    and not (axis.may_stretch and length_at(input, position, argument, item) == 1)
 }
 
 // Whether the call has nothing for a size but 1s that may stretch.
 pub spec fn has_only_ones(size: Int, inputs: [Input], arguments: [Argument]) -> Bool {
   every at in 0..min(inputs.size, arguments.size) {
     every position, axis in inputs[at].axes {
-      not (has_size(axis, size) and is_telling(inputs[at], position, arguments[at]))
+      every item in 0..length_count(inputs[at], position, arguments[at]) {
+        not (has_size(axis, size) and is_telling(inputs[at], position, arguments[at], item))
+      }
     }
   }
 }
@@ -233,18 +296,19 @@ pub spec fn is_meant(bindings: Bindings, signature: Signature, arguments: [Argum
     and stretches_no_further(bindings, signature.inputs, arguments)
 }
 
-// Whether one axis leaves a size just one value, given the values of its formula's other names.
+// Whether one length leaves a size just one value, given the values of its formula's other names.
 pub spec fn fixes(
   input: Input,
   position: Int,
   argument: Argument,
+  item: Int,
   size: Int,
   bindings: Bindings,
 ) -> Bool {
   input.axes.get(position)?.formula is some(formula)
     and formula.has_size(size)
-    and is_telling(input, position, argument)
-    and length_at(input, position, argument) is some(length)
+    and is_telling(input, position, argument, item)
+    and length_at(input, position, argument, item) is some(length)
     and has_no_other_root(formula, size, length, bindings)
 }
 
@@ -258,9 +322,12 @@ pub spec fn is_fixed_after(
 ) -> Bool {
   any at in 0..min(inputs.size, arguments.size) {
     any position, axis in inputs[at].axes {
-      fixes(inputs[at], position, arguments[at], size, bindings) and every other: Size {
-        if has_size(axis, other) { other == size or known.has(other) }
+      any item in 0..length_count(inputs[at], position, arguments[at]) {
+        fixes(inputs[at], position, arguments[at], item, size, bindings)
       }
+        and every other: Size {
+          if has_size(axis, other) { other == size or known.has(other) }
+        }
     }
   }
 }
@@ -311,7 +378,7 @@ pub proof fn a_product_is_fixed(signature: Signature, arguments: [Argument], tru
   order: List<Size> = [0, 1]
   prove signature.inputs[0].axes[1].formula is some(product)
     and not ratio.balances(product, 1, truth.sizes[0] * truth.sizes[1], truth, Point { x: -1 })
-  prove fixes(signature.inputs[0], 1, arguments[0], 1, truth)
+  prove fixes(signature.inputs[0], 1, arguments[0], 0, 1, truth)
   prove signature.inputs[0].axes[0].formula is some(name)
     and not ratio.balances(name, 0, truth.sizes[0], truth, Point { x: -1 })
   prove is_fixed_after(order[..0], 0, signature.inputs, arguments, truth)

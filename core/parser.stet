@@ -6,6 +6,7 @@ import ./signature { Axis, Input, Output, OutputPart, Signature, Variadic }
 
 const digits = ascii_set("0123456789")
 const name_bytes = ascii_set_where(byte => byte.is_letter() or byte.is_digit() or byte == '_')
+const other_bytes = ascii_set_where(byte => not name_bytes.has(byte))
 
 pub fn parse(text: Str) -> Signature fails ParseError {
   var parser = Parser { scanner: scan.new(text) }
@@ -35,8 +36,13 @@ fn Parser.inputs(edit self) -> List<Input> {
     start = @token_start()
     name = @argument_name(edit names)
     if @scanner.eat_token(":") {
-      var input = Input { name, kind: :array, axes: [] }
-      @list(parser => parser.input_part(edit input))
+      var input = if @is_at_count() {
+        Input { name, kind: :list, axes: [@count()] }
+      } else {
+        Input { name, kind: :array, axes: [] }
+      }
+
+      @brackets(parser => parser.input_part(edit input))
       inputs.push(input)
     } else {
       formula = Formula { nodes: [:size(@size_named(name, start))], text: name }
@@ -45,6 +51,25 @@ fn Parser.inputs(edit self) -> List<Input> {
 
     if not @scanner.eat_token(",") { return inputs }
   }
+}
+
+// Whether the word `of` comes before the next brackets. Anything else there is a slip, and is best
+// reported as the lack of a bracket.
+fn Parser.is_at_count(self) -> Bool {
+  var ahead = copy @scanner
+  ahead.eat_until_one_of(ascii_set("[,:")).split_in(other_bytes).has("of")
+}
+
+// Reads a list's count, and the `of` after it.
+fn Parser.count(edit self) -> Axis {
+  start = @token_start()
+  if @scanner.eat("#") { fail @scanner.error_at(start, "a list's count can't have #") }
+  formula = if @scanner.eat_keyword("_", name_bytes) { none } else { @formula() }
+  if not @scanner.eat_keyword("of", name_bytes) {
+    fail @scanner.error("expected a count, and then of")
+  }
+
+  Axis { formula }
 }
 
 // A product doesn't say what a group's lengths are, so some input has to have the group itself.
@@ -62,8 +87,13 @@ fn Parser.outputs(edit self) -> List<Output> {
   loop {
     name = @argument_name(edit names)
     @scanner.expect_token(":")
+    if @is_at_count() {
+      start = @token_start()
+      fail @scanner.error_at(start, "an output is one array, and can't be a list")
+    }
+
     var parts = List<OutputPart>()
-    @list(parser => parts.push(parser.output_part()))
+    @brackets(parser => parts.push(parser.output_part()))
     outputs.push(Output { name, parts })
     if not @scanner.eat_token(",") { return outputs }
   }
@@ -80,12 +110,12 @@ fn Parser.argument_name(edit self, edit taken: Set<Text>) -> Text {
   name
 }
 
-// Reads items that are in square brackets, with commas between them.
-fn Parser.list(edit self, read_item: fn(edit Parser) fails ParseError) {
+// Reads parts that are in square brackets, with commas between them.
+fn Parser.brackets(edit self, read_part: fn(edit Parser) fails ParseError) {
   @scanner.expect_token("[")
   if @scanner.eat_token("]") { return }
   loop {
-    read_item(edit self)
+    read_part(edit self)
     if @scanner.eat_token("]") { return }
     if not @scanner.eat_token(",") { fail @scanner.error("expected , or ]") }
   }

@@ -149,6 +149,14 @@ test error_in {
   "x: [n] -> y: [#n]"        => "1:15: expected a name or a number"
   "x: [prod(a)]"             => "1:10: no input has a group named a"
   "x: [a, prod(a)]"          => "1:13: a is a size, and not a group"
+  "x: n"                     => "1:4: expected `[`"
+  "x: (n, m), of: [n]"       => "1:4: expected `[`"
+  "xs: of [d]"               => "1:8: expected a count, and then of"
+  "xs: n of d"               => "1:10: expected `[`"
+  "xs: n of m of [d]"        => "1:10: expected `[`"
+  "xs: #n of [d]"            => "1:5: a list's count can't have #"
+  "xs: *b of [d]"            => "1:5: expected a name or a number"
+  "x: [n] -> ys: n of [n]"   => "1:15: an output is one array, and can't be a list"
   "x: [n] -> y: [n] -> z"    => "1:18: expected ,"
 }
 

@@ -4,7 +4,8 @@ import ./formula { Formula }
 import ./meaning
 import ./signature { Argument, Input, Signature }
 
-// Says that a formula equals the length of one axis of an input. `sizes` are the formula's.
+// Says that a formula equals the length of one axis of an input, in every item if it's a list's.
+// `sizes` are the formula's.
 pub data Equation {
   input: Size,
   axis: Size,
@@ -232,7 +233,7 @@ fn equations_of(signature: Signature) -> List<Equation> {
 
   equations.sort_by(
     equation => (
-      signature.inputs[equation.input].kind is :array,
+      signature.inputs[equation.input].kind is not :size,
       equation.formula.bare_size() is none,
       equation.may_stretch,
     )
@@ -241,22 +242,27 @@ fn equations_of(signature: Signature) -> List<Equation> {
   equations
 }
 
-// Returns the length that the formula has to equal in a call.
-pub fn Equation.length(self, signature: Signature, arguments: [Argument]) -> Int {
-  signature.inputs[@input].length_of(@axis, arguments[@input])
+// Returns how many lengths the formula has to equal in a call.
+pub fn Equation.length_count(self, signature: Signature, arguments: [Argument]) -> Size {
+  signature.inputs[@input].length_count(@axis, arguments[@input])
+}
+
+pub fn Equation.length(self, signature: Signature, arguments: [Argument], item: Size) -> Int {
+  signature.inputs[@input].length_of(@axis, arguments[@input], item)
 }
 
 // Whether a length is a 1 that may stretch, which says nothing about the formula's value.
 pub fn Equation.is_silent_at(self, length: Int) -> Bool { @may_stretch and length == 1 }
 
 // Names the place where the equation is written, as in "x axis 2", or "x axis -1" for the last.
-pub fn Equation.place(self, signature: Signature) -> Text {
+// In a list that's "xs count" or "xs axis 2", or with an item, "xs item 0 axis 2".
+pub fn Equation.place(self, signature: Signature, item: Size? = none) -> Text {
   input = signature.inputs[@input]
-  match input.kind {
-    :array if input.counts_from_end(@axis) => "{input.name} axis {@axis - input.axes.size}"
-    :array => "{input.name} axis {@axis}"
-    :size => "argument {input.name}"
-  }
+  if input.kind is :size { return "argument {input.name}" }
+  if @axis < input.axes_before_brackets() { return "{input.name} count" }
+
+  origin = if input.counts_from_end(@axis) { input.axes.size } else { input.axes_before_brackets() }
+  "{input.name_of_item(item)} axis {@axis - origin}"
 }
 
 // Names the first input whose use of a group can't stretch, or else all that have it, as in

@@ -3,7 +3,7 @@
 pub type Cause =
   // There are too many arguments, or too few.
   | wrong_count
-  // A shape was passed for a size, or a size for a shape.
+  // A shape, a size or a list was passed for one of the others.
   | wrong_kind
   // A shape has too many dimensions, or too few.
   | wrong_rank

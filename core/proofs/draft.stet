@@ -14,14 +14,21 @@ spec fn Draft.lacks_only(self, size: Int, equation: Equation) -> Bool {
     and every other in equation.sizes { other == size or @has_found(other) }
 }
 
-spec fn is_telling(equation: Equation, signature: Signature, arguments: [Argument]) -> Bool {
+spec fn is_telling(
+  equation: Equation,
+  item: Int,
+  signature: Signature,
+  arguments: [Argument],
+) -> Bool {
   signature.inputs.get(equation.input) is some(input)
     and arguments.get(equation.input) is some(argument)
-    and meaning.is_telling(input, equation.axis, argument)
+    and 0 <= item < meaning.length_count(input, equation.axis, argument)
+    and meaning.is_telling(input, equation.axis, argument, item)
 }
 
 spec fn fixes(
   equation: Equation,
+  item: Int,
   size: Int,
   signature: Signature,
   arguments: [Argument],
@@ -29,7 +36,23 @@ spec fn fixes(
 ) -> Bool {
   signature.inputs.get(equation.input) is some(input)
     and arguments.get(equation.input) is some(argument)
-    and meaning.fixes(input, equation.axis, argument, size, truth)
+    and meaning.fixes(input, equation.axis, argument, item, size, truth)
+}
+
+// Whether one of an equation's lengths can't give a size, even if its other sizes are known.
+spec fn is_no_help(
+  equation: Equation,
+  item: Int,
+  size: Int,
+  signature: Signature,
+  arguments: [Argument],
+) -> Bool {
+  if is_telling(equation, item, signature, arguments) {
+    equation.formula.nodes is not [:size(_)] and every truth: Bindings {
+      not (is_solution(truth, signature, arguments)
+        and fixes(equation, item, size, signature, arguments, truth))
+    }
+  }
 }
 
 // Whether an equation has no size left to give.
@@ -40,11 +63,8 @@ spec fn Draft.is_stuck_at(
   arguments: [Argument],
 ) -> Bool {
   every size in 0..@sources.size {
-    if @lacks_only(size, equation) and is_telling(equation, signature, arguments) {
-      equation.formula.nodes is not [:size(_)] and every truth: Bindings {
-        not (is_solution(truth, signature, arguments)
-          and fixes(equation, size, signature, arguments, truth))
-      }
+    if @lacks_only(size, equation) {
+      every item: Int { is_no_help(equation, item, size, signature, arguments) }
     }
   }
 }
@@ -63,17 +83,19 @@ proof fn answers_the_equation(
   truth: Bindings,
   draft: Draft,
   equation: Equation,
+  item: Int,
   size: Int,
   signature: Signature,
   arguments: [Argument],
 ) {
   require is_solution(truth, signature, arguments) and draft.is_sound(signature, arguments)
   require equation.is_written_in(signature.inputs) and draft.lacks_only(size, equation)
-  require is_telling(equation, signature, arguments)
+  require is_telling(equation, item, signature, arguments)
   claim meaning.length_at(
     signature.inputs[equation.input],
     equation.axis,
     arguments[equation.input],
+    item,
   ) is some(length) and is_answer(truth, equation.formula, size, length, draft.bindings)
 
   formula.has_its_names(equation.formula, truth)

@@ -2,24 +2,39 @@
 
 part of explain
 
-spec fn Attempt.run_matches(self, at: Int, bindings: Bindings) -> Bool {
+spec fn Attempt.runs_match(self, at: Int, bindings: Bindings) -> Bool {
   @signature.inputs.get(at) is some(input)
     and @arguments.get(at) is some(argument)
-    and (input.variadic is not some(part)
-      or meaning.run_matches(part, meaning.run_in(input, argument), bindings))
+    and every item in 0..meaning.item_count(argument) {
+      meaning.item_run_matches(input, argument, item, bindings)
+    }
 }
 
-spec fn Attempt.axis_matches(self, at: Int, position: Int, bindings: Bindings) -> Bool {
-  @signature.inputs.get(at) is some(input)
-    and @arguments.get(at) is some(argument)
-    and input.axes.get(position) is some(axis)
-    and meaning.length_at(input, position, argument) is some(length)
-    and meaning.axis_matches(axis, length, bindings)
+spec fn Attempt.length_matches(self, equation: Equation, item: Int, bindings: Bindings) -> Bool {
+  @signature.inputs.get(equation.input) is some(input)
+    and @arguments.get(equation.input) is some(argument)
+    and meaning.length_matches(input, equation.axis, argument, item, bindings)
+}
+
+spec fn Attempt.length_count(self, equation: Equation) -> Int {
+  input = @signature.inputs.get(equation.input) else return 0
+  argument = @arguments.get(equation.input) else return 0
+  meaning.length_count(input, equation.axis, argument)
+}
+
+spec fn Attempt.lengths_match(self, equation: Equation, bindings: Bindings) -> Bool {
+  every item in 0..@length_count(equation) { @length_matches(equation, item, bindings) }
 }
 
 // Whether a length fits if its sizes have all been found, and has an answer if one is missing.
-spec fn Attempt.has_no_complaint(self, equation: Equation, length: Int, truth: Bindings) -> Bool {
-  (@axis_matches(equation.input, equation.axis, @draft.bindings)
+spec fn Attempt.has_no_complaint(
+  self,
+  equation: Equation,
+  item: Int,
+  length: Int,
+  truth: Bindings,
+) -> Bool {
+  (@length_matches(equation, item, @draft.bindings)
       or any size in equation.sizes { not @draft.has_found(size) })
     and every unknown in equation.sizes {
       if not (equation.may_stretch and length == 1)
@@ -29,20 +44,28 @@ spec fn Attempt.has_no_complaint(self, equation: Equation, length: Int, truth: B
     }
 }
 
-proof fn finds_no_complaint(attempt: Attempt, equation: Equation, length: Int, truth: Bindings) {
+proof fn finds_no_complaint(
+  attempt: Attempt,
+  equation: Equation,
+  item: Int,
+  length: Int,
+  truth: Bindings,
+) {
   spec inputs = attempt.signature.inputs
 
   require attempt.is_valid() and equation.is_written_in(inputs)
   require meaning.is_meant(truth, attempt.signature, attempt.arguments)
+  require 0 <= item < attempt.length_count(equation)
   require meaning.length_at(
     inputs[equation.input],
     equation.axis,
     attempt.arguments[equation.input],
+    item,
   ) == length
 
-  claim attempt.has_no_complaint(equation, length, truth)
+  claim attempt.has_no_complaint(equation, item, length, truth)
 
-  prove attempt.axis_matches(equation.input, equation.axis, truth)
+  prove attempt.length_matches(equation, item, truth)
   formula.has_its_names(equation.formula, truth)
   same_value(equation.formula, attempt.draft.bindings, truth)
 }

@@ -14,10 +14,15 @@ spec fn is_as_wide(group: [Int], run: [Int]) -> Bool {
     and every back in 0..run.size { from_end(group, back) != 1 or from_end(run, back) == 1 }
 }
 
-spec fn run_at(at: Int, inputs: [Input], arguments: [Argument]) -> [Int] {
+spec fn count_at(at: Int, arguments: [Argument]) -> Int {
+  argument = arguments.get(at) else return 0
+  meaning.item_count(argument)
+}
+
+spec fn run_at(at: Int, item: Int, inputs: [Input], arguments: [Argument]) -> [Int] {
   input = inputs.get(at) else return []
   argument = arguments.get(at) else return []
-  run_in(input, argument)
+  run_in(input, argument, item)
 }
 
 spec fn is_broadcast_of(
@@ -26,10 +31,16 @@ spec fn is_broadcast_of(
   inputs: [Input],
   arguments: [Argument],
 ) -> Bool {
-  every at in sources { is_as_wide(group, run_at(at, inputs, arguments)) }
+  every at in sources {
+    every item in 0..count_at(at, arguments) {
+      is_as_wide(group, run_at(at, item, inputs, arguments))
+    }
+  }
     and every back in 0..group.size {
       any at in sources {
-        from_end(run_at(at, inputs, arguments), back) == from_end(group, back)
+        any item in 0..count_at(at, arguments) {
+          from_end(run_at(at, item, inputs, arguments), back) == from_end(group, back)
+        }
       }
     }
 }
@@ -42,9 +53,11 @@ proof fn same_from_end(left: [Int], right: [Int]) {
 
 proof fn run_stretches(input: Input, argument: Argument, group: Int, truth: Bindings) {
   require meaning.argument_matches(input, argument, truth) and meaning.has_group(input, group)
-  claim truth.groups.get(group) is some(actual)
-    and stretches_to(run_in(input, argument), actual)
-    and (meaning.group_may_stretch(input) or run_in(input, argument) == actual)
+  claim every item in 0..meaning.item_count(argument) {
+    truth.groups.get(group) is some(actual)
+      and stretches_to(run_in(input, argument, item), actual)
+      and (meaning.group_may_stretch(input) or run_in(input, argument, item) == actual)
+  }
 }
 
 // Without a use that can't stretch, a group that has only what the arguments give is the broadcast.
@@ -65,7 +78,11 @@ proof fn is_the_true_group(
 
   // Every run stretches to the true group, and each of the two groups has only what some run gave
   // it. So they have the same rank, and the same length at each place from the end.
-  prove every at in uses { stretches_to(run_at(at, inputs, arguments), actual) } by {
+  prove every at in uses {
+    every item in 0..count_at(at, arguments) {
+      stretches_to(run_at(at, item, inputs, arguments), actual)
+    }
+  } by {
     run_stretches(inputs[at], arguments[at], group, truth)
   }
 

@@ -1,0 +1,59 @@
+// An input that takes any number of shapes.
+
+import shapes
+import ./helpers { refusal, solve }
+
+const stack = "imgs: n of [c, h, w], labels: [n] -> y: [n, c, h, w]"
+const four_images = "([3, 32, 32], [3, 32, 32], [3, 32, 32], [3, 32, 32])"
+
+test "a list's count is solved and checked like a dimension" {
+  expect solve(stack, "{four_images} [4]").outputs == [[4, 3, 32, 32]]
+  expect refusal(stack, "{four_images} [5]")
+    == "disagreement [0, 1]: labels axis 0 is 5, but must be n (n = 4 from imgs count)"
+
+  expect solve("xs: 2 * pairs of []", "([], [], [], [])").sizes == [2]
+  expect refusal("xs: 2 * pairs of []", "([])")
+    == "no_solution [0]: xs count is 1, but no whole number pairs makes 2 * pairs equal that"
+
+  expect refusal("xs: n of [_], n", "([7], [8]) 3")
+    == "disagreement [0, 1]: xs count is 2, but must be n (n = 3 from argument n)"
+}
+
+test "a list is neither a shape nor a size" {
+  expect refusal(stack, "[4, 3, 32, 32] [4]")
+    == "wrong_kind [0]: imgs is [4, 3, 32, 32], but must be a list of shapes"
+
+  expect refusal("xs: _ of [], x: [n], n", "2 ([2]) ()") == """
+    wrong_kind [0]: xs is 2, but must be a list of shapes
+    wrong_kind [1]: x is a list of 1 shape, but must be a shape
+    wrong_kind [2]: n is a list of 0 shapes, but must be a size
+    """
+}
+
+test "sizes and groups are the same in every item, and _ and ... needn't be" {
+  expect solve("xs: _ of [_, ..., d]", "([1, 7], [2, 3, 4, 7])").sizes == [7]
+  expect solve("xs: _ of [c, *b, d]", "([1, 2, 3, 4], [1, 2, 3, 4])").groups == [[2, 3]]
+  expect refusal("xs: _ of [..., d]", "([1, 7], [7], [7, 1])")
+    == "disagreement [0]: xs item 2 axis -1 is 1, but must be d (d = 7 from xs item 0 axis -1)"
+
+  expect refusal("xs: _ of [*b]", "([2], [2, 1])")
+    == "disagreement [0]: xs item 1 has [2, 1] for *b, but xs item 0 has [2]"
+
+  expect refusal("xs: _ of [*b], flat: [prod(b)]", "([2], [2]) [3]")
+    == "disagreement [0, 1]: flat axis 0 is 3, but must be prod(b), which is 2 "
+      + "(*b = [2] from xs item 0)"
+}
+
+test "a broadcast takes in every item" {
+  expect solve("xs: _ of [#*b] -> y: [*b]", "([3, 1], [5], [1])").outputs == [[3, 5]]
+  expect solve("xs: _ of [#n]", "([1], [1])").sizes == [1]
+  expect refusal("xs: _ of [#n]", "([1], [4], [1], [5])")
+    == "disagreement [0]: xs item 3 axis 0 is 5, but must be 1 or n (n = 4 from xs item 1 axis 0)"
+}
+
+test "a list's names are in the solving order" {
+  expect shapes.compile("xs: n of [c, *b, d]").solving_order()
+    == ["*b from xs", "n from xs count", "c from xs axis 0", "d from xs axis -1"]
+}
+
+test "of is still a name" { expect solve("of: of of [of]", "([2], [2])").sizes == [2] }
