@@ -134,6 +134,14 @@ export fn Contract.solve(self, arguments: [Argument]) -> Solution fails Mismatch
     }
   }
 
+  // Nor is anything made of an empty list, even under `#`.
+  claim if succeeds {
+    every size in 0..result.sizes.size { meaning.has_a_length(size, @signature.inputs, arguments) }
+      and every group in 0..result.groups.size {
+        not meaning.is_group_open(group, @signature.inputs, arguments)
+      }
+  }
+
   // A broadcast has no dimension and no length that its arguments don't.
   claim if succeeds {
     meaning.stretches_no_further(result.bindings(), @signature.inputs, arguments)

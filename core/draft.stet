@@ -18,6 +18,8 @@ pub type Draft {
   pub readonly bindings: Bindings,
   // Each size that's known has one.
   pub readonly sources: List<Source?>,
+  // Empty lists leave these unknown. Each is bound to the broadcast of any lengths that it has.
+  pub readonly open_groups: List<Size>,
 }
 
 pub spec fn Draft.has_found(self, size: Int) -> Bool { @sources.get(size) is some(some(_)) }
@@ -27,6 +29,7 @@ pub spec fn Draft.is_for(self, signature: Signature, arguments: [Argument]) -> B
   @sources.size == signature.size_names.size
     and @bindings.sizes.size == signature.size_names.size
     and groups.are_found(@bindings.groups, signature, arguments)
+    and groups.are_left_open(@open_groups, signature, arguments)
 }
 
 // Whether a size has this value in every solution, and some length tells of it.
@@ -38,7 +41,10 @@ spec fn is_forced(size: Int, value: Int, signature: Signature, arguments: [Argum
 
 // Whether all that has been found is as `truth` has it.
 pub spec fn Draft.is_part_of(self, truth: Bindings) -> Bool {
-  @bindings.groups == truth.groups
+  @bindings.groups.size == truth.groups.size
+    and every group, lengths in truth.groups {
+      @open_groups.has(group) or @bindings.groups[group] == lengths
+    }
     and @bindings.sizes.size == truth.sizes.size
     and every size, value in truth.sizes {
       if @has_found(size) { @bindings.sizes[size] == value }
@@ -83,12 +89,13 @@ pub fn Draft.new(signature: Signature, plan: Plan, arguments: [Argument]) -> Dra
       groups: groups.find(signature, plan, arguments),
     },
     sources: List.filled(size_count, none),
+    open_groups: groups.left_open(signature, plan, arguments),
   }
 
   draft.solve_all(signature, plan, arguments)
   proof only_ones_are_left(draft, signature, plan, arguments)
   proof only_broadcasts_are_left(draft, signature, plan, arguments)
-  draft.bind_broadcasts(plan)
+  if not draft.is_complete() { draft.bind_broadcasts(signature, plan, arguments) }
   draft
 }
 
@@ -116,26 +123,33 @@ fn Draft.solve_all(edit self, signature: Signature, plan: Plan, arguments: [Argu
 }
 
 // No formula of an input has these sizes, so they can't lead to any other.
-fn Draft.bind_broadcasts(edit self, plan: Plan) {
+fn Draft.bind_broadcasts(edit self, signature: Signature, plan: Plan, arguments: [Argument]) {
   spec before = old self
 
   claim @bindings.groups == before.bindings.groups
   claim @sources.size == before.sources.size and @bindings.sizes.size == before.bindings.sizes.size
   claim @only_adds_ones(before, plan)
-  claim every step in plan.steps {
-    @has_found(step.size) or plan.is_broadcast.get(step.size) == false
-  }
 
-  for step in plan.steps {
-    if plan.is_broadcast[step.size] and not @knows(step.size) {
-      @bind(step.size, 1, Source { equation: step.equation, item: 0 })
+  for index, equation in plan.equations {
+    size = equation.formula.bare_size() else continue
+    if plan.is_broadcast[size]
+        and not @knows(size)
+        and equation.length_count(signature, arguments) > 0 {
+      @bind(size, 1, Source { equation: index, item: 0 })
     }
   }
 }
 
 pub fn Draft.knows(self, size: Size) -> Bool { @sources[size] is not none }
 
-pub fn Draft.is_complete(self) -> Bool { @sources.all(source => source is not none) }
+pub fn Draft.is_complete(self) -> Bool {
+  @open_groups.is_empty() and @sources.all(source => source is not none)
+}
+
+// Whether all of an equation's names but its sizes have values.
+pub fn Draft.can_use(self, equation: Equation) -> Bool {
+  equation.formula.nodes.all(node => node is not :product(group) or not @open_groups.has(group))
+}
 
 // Returns whether the equation gave a size that wasn't known.
 fn Draft.solve(
@@ -152,6 +166,8 @@ fn Draft.solve(
 
   equation = plan.equations[index]
   size = equation.only_unknown(size => @knows(size)) else return false
+  if not @can_use(equation) { return false }
+
   for item in 0..equation.length_count(signature, arguments) {
     length = equation.length(signature, arguments, item)
     if equation.is_silent_at(length) { continue }

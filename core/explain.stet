@@ -95,7 +95,7 @@ spec fn Attempt.can_fit(self) -> Bool {
   any truth: Bindings { meaning.is_meant(truth, @signature, @arguments) }
 }
 
-// Explains why the inputs don't fit, or else which sizes they leave open.
+// Explains why the inputs don't fit, or else which names they leave open.
 pub fn Attempt.input_problems(self) -> List<Problem> {
   proved require @is_valid()
   claim if result.is_empty() {
@@ -123,28 +123,37 @@ pub fn Attempt.input_problems(self) -> List<Problem> {
       every done in 0..at { @lengths_match(equations[done], @draft.bindings) }
     }
 
+    if not @draft.can_use(equation) { continue }
     for item in 0..equation.length_count(@signature, @arguments) {
       if @equation_problem(equation, item) is some(problem) { problems.push(problem) }
     }
   }
 
-  if problems.is_empty() { @open_sizes(equations) } else { problems }
+  if problems.is_empty() { @open_names(equations) } else { problems }
 }
 
-fn Attempt.open_sizes(self, equations: [Equation]) -> List<Problem> {
+fn Attempt.open_names(self, equations: [Equation]) -> List<Problem> {
   proved require @is_valid()
   claim result.is_empty() == @draft.is_complete()
   claim every each in result { each.cause is :undetermined }
 
-  var open = List<Problem>()
+  var open = @draft.open_groups.map(group => @open_group_problem(group))
   for size, name in @signature.size_names {
     if @draft.knows(size) { continue }
     uses = equations.filter(equation => equation.sizes.has(size))
-    places = uses.map(equation => equation.place(@signature)).join(" or ")
+    var places = uses.map(equation => {
+      if equation.length_count(@signature, @arguments) > 0 {
+        equation.place(@signature)
+      } else {
+        @describe_input(equation.input)
+      }
+    })
+
+    places.dedup()
     open.push(
       @problem(
         :undetermined,
-        "{name} isn't determined by {places}",
+        "{name} isn't determined by {places.join(" or ")}",
         inputs: uses.map(equation => equation.input),
         formulas: uses.map(equation => equation.formula),
       )
@@ -152,6 +161,18 @@ fn Attempt.open_sizes(self, equations: [Equation]) -> List<Problem> {
   }
 
   open
+}
+
+fn Attempt.open_group_problem(self, group: Size) -> Problem {
+  uses = @plan.group_uses[group]
+  places = uses.map(at => @describe_input(at)).join(" or ")
+  message = "*{@signature.group_names[group]} isn't determined by {places}"
+  Problem { cause: :undetermined, arguments: uses, message }
+}
+
+fn Attempt.describe_input(self, at: Size) -> Text {
+  name = @signature.inputs[at].name
+  if @arguments[at].item_count() == 0 { "the empty list {name}" } else { name }
 }
 
 // The lengths that an array, or one item of a list, has for a group.
@@ -338,6 +359,7 @@ fn Attempt.problem(
   }
 
   for group in groups {
+    if @draft.open_groups.has(group) { continue }
     found = "*{@signature.group_names[group]} = {@draft.bindings.groups[group]}"
     if @fixed_source(group) is some(source) {
       origins.push("{found} from {@signature.inputs[source].name_of_item(0)}")

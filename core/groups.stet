@@ -7,9 +7,20 @@ import ./signature { Argument, Input, Signature }
 
 part proofs/groups
 
+spec fn fits_every_run(lengths: [Int], group: Int, inputs: [Input], arguments: [Argument]) -> Bool {
+  every at, input in inputs {
+    every item in 0..count_at(at, arguments) {
+      if meaning.has_group(input, group) {
+        meaning.group_may_stretch(input)
+          and stretches_to(run_at(at, item, inputs, arguments), lengths)
+      }
+    }
+  }
+}
+
 // Whether the lengths all come from the arguments, and are the group's in every solution. A
 // broadcast may be wider in some solutions, but not in one whose lengths also come from the
-// arguments.
+// arguments. An open group may be anything, but the broadcast of the lengths that it has fits them.
 spec fn is_found(
   lengths: [Whole],
   group: Int,
@@ -20,8 +31,12 @@ spec fn is_found(
     if is_solution(truth, signature, arguments)
         and truth.groups.get(group) is some(actual)
         and actual != lengths {
-      meaning.is_broadcast_group(signature.inputs, group)
-        and not meaning.is_group_given(actual, group, signature.inputs, arguments)
+      if meaning.is_group_open(group, signature.inputs, arguments) {
+        fits_every_run(lengths, group, signature.inputs, arguments)
+      } else {
+        meaning.is_broadcast_group(signature.inputs, group)
+          and not meaning.is_group_given(actual, group, signature.inputs, arguments)
+      }
     }
   }
 }
@@ -55,6 +70,28 @@ pub fn find(signature: Signature, plan: Plan, arguments: [Argument]) -> List<Lis
 // gives the group.
 pub fn fixed_source(uses: [Size], inputs: [Input], arguments: [Argument]) -> Size? {
   uses.first_where(at => not inputs[at].group_may_stretch() and arguments[at].item_count() > 0)
+}
+
+pub spec fn are_left_open(open: [Size], signature: Signature, arguments: [Argument]) -> Bool {
+  every group in open { group < signature.group_names.size }
+    and every group in 0..signature.group_names.size {
+      open.has(group) == meaning.is_group_open(group, signature.inputs, arguments)
+    }
+}
+
+// Returns the groups that empty lists leave with nothing to fix them.
+pub fn left_open(signature: Signature, plan: Plan, arguments: [Argument]) -> List<Size> {
+  proved require plan.is_for(signature) and arguments.size == signature.inputs.size
+  claim are_left_open(result, signature, arguments)
+
+  var open = List<Size>()
+  for group, uses in plan.group_uses {
+    if fixed_source(uses, signature.inputs, arguments) is not none { continue }
+    is_broadcast = uses.all(at => signature.inputs[at].group_may_stretch())
+    if not is_broadcast or uses.all(at => arguments[at].item_count() == 0) { open.push(group) }
+  }
+
+  open
 }
 
 fn broadcast_of(sources: [Size], inputs: [Input], arguments: [Argument]) -> List<Whole> {

@@ -238,6 +238,16 @@ pub spec fn is_broadcast_group(inputs: [Input], group: Int) -> Bool {
   }
 }
 
+// Whether empty lists leave a group with nothing to fix it. Lengths that may stretch only fix a
+// broadcast.
+pub spec fn is_group_open(group: Int, inputs: [Input], arguments: [Argument]) -> Bool {
+  every at in 0..min(inputs.size, arguments.size) {
+    if has_group(inputs[at], group) and item_count(arguments[at]) > 0 {
+      group_may_stretch(inputs[at]) and not is_broadcast_group(inputs, group)
+    }
+  }
+}
+
 // Whether each of a group's lengths is one that some argument has for it, counting from the end.
 pub spec fn is_group_given(
   lengths: [Int],
@@ -273,9 +283,20 @@ pub spec fn has_only_ones(size: Int, inputs: [Input], arguments: [Argument]) -> 
   }
 }
 
-// Whether a size is broadcast, and the call gives it nothing to stretch to.
+// Whether the call has any length for a size. An empty list has none.
+pub spec fn has_a_length(size: Int, inputs: [Input], arguments: [Argument]) -> Bool {
+  any at in 0..min(inputs.size, arguments.size) {
+    any position, axis in inputs[at].axes {
+      has_size(axis, size) and length_count(inputs[at], position, arguments[at]) > 0
+    }
+  }
+}
+
+// Whether a size is broadcast, and the call gives it some 1s and nothing to stretch to.
 pub spec fn is_unstretched(size: Int, inputs: [Input], arguments: [Argument]) -> Bool {
-  is_broadcast_size(inputs, size) and has_only_ones(size, inputs, arguments)
+  is_broadcast_size(inputs, size)
+    and has_a_length(size, inputs, arguments)
+    and has_only_ones(size, inputs, arguments)
 }
 
 // Whether no broadcast has a dimension or a length that its arguments don't.
@@ -286,7 +307,7 @@ pub spec fn stretches_no_further(
 ) -> Bool {
   every size, value in bindings.sizes { value == 1 or not is_unstretched(size, inputs, arguments) }
     and every group, lengths in bindings.groups {
-      is_group_given(lengths, group, inputs, arguments)
+      is_group_given(lengths, group, inputs, arguments) or is_group_open(group, inputs, arguments)
     }
 }
 
@@ -343,7 +364,8 @@ pub spec fn is_fixed_in_order(
   }
 }
 
-// Whether the sizes that aren't broadcast can be found one at a time, in some order or other.
+// Whether the sizes that aren't broadcast can be found one at a time, in some order or other, and
+// empty lists leave no group or broadcast open.
 pub spec fn is_fixed_one_at_a_time(
   bindings: Bindings,
   inputs: [Input],
@@ -351,9 +373,9 @@ pub spec fn is_fixed_one_at_a_time(
 ) -> Bool {
   any order: List<Size> {
     is_fixed_in_order(order, inputs, arguments, bindings) and every size in 0..bindings.sizes.size {
-      order.has(size) or is_broadcast_size(inputs, size)
+      order.has(size) or (is_broadcast_size(inputs, size) and has_a_length(size, inputs, arguments))
     }
-  }
+  } and every group in 0..bindings.groups.size { not is_group_open(group, inputs, arguments) }
 }
 
 // The claim that a good call is accepted would say nothing if no call met these definitions. So

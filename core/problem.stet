@@ -13,7 +13,7 @@ pub type Cause =
   | disagreement
   // No whole number for a size gives a length.
   | no_solution
-  // The inputs leave a size open.
+  // The inputs leave a size or a group open.
   | undetermined
   | uneven_division
   | division_by_zero

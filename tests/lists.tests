@@ -57,3 +57,38 @@ test "a list's names are in the solving order" {
 }
 
 test "of is still a name" { expect solve("of: of of [of]", "([2], [2])").sizes == [2] }
+
+test "an empty list says nothing about what's in its brackets" {
+  expect refusal("xs: n of [d, d] -> y: [n, d]", "()")
+    == "undetermined [0]: d isn't determined by the empty list xs"
+
+  expect solve("xs: n of [d / 2], d -> y: [n, d]", "() 81").outputs == [[0, 81]]
+  expect solve("xs: _ of [*b, d], ys: _ of [*b, 2 * d]", "() ([7, 6])").groups == [[7]]
+  expect refusal("xs: _ of [*b], flat: [prod(b) * d]", "() [6]") == """
+    undetermined [0]: *b isn't determined by the empty list xs
+    undetermined [1]: d isn't determined by flat axis 0
+    """
+}
+
+test "an empty list has no broadcast of its own" {
+  expect refusal("xs: _ of [#*b] -> y: [*b]", "()")
+    == "undetermined [0]: *b isn't determined by the empty list xs"
+
+  expect refusal("xs: _ of [#n]", "()")
+    == "undetermined [0]: n isn't determined by the empty list xs"
+
+  expect solve("xs: _ of [#*b], mask: [#*b] -> y: [*b]", "() [3]").outputs == [[3]]
+  expect refusal("xs: _ of [#n], mask: [#n] -> y: [n - 2]", "() [1]")
+    == "negative [0, 1]: output y axis 0 must be n - 2, which is -1 (n = 1 from mask axis 0)"
+}
+
+test "what may stretch doesn't fix a name that an empty list has without #" {
+  expect refusal("xs: _ of [*b], mask: [#*b]", "() [3]")
+    == "undetermined [0, 1]: *b isn't determined by the empty list xs or mask"
+
+  expect refusal("xs: _ of [n], mask: [#n]", "() [1]")
+    == "undetermined [0, 1]: n isn't determined by the empty list xs or mask axis 0"
+
+  expect refusal("xs: _ of [*b], masks: _ of [#*b]", "() ([2], [3])")
+    == "disagreement [1]: masks item 1 has [3] for *b, but masks item 0 has [2]"
+}

@@ -100,7 +100,10 @@ proof fn finds_the_broadcast(
   arguments: [Argument],
 ) {
   require are_uses_of(uses, group, signature.inputs)
-  require meaning.is_broadcast_group(signature.inputs, group)
+  require every at in uses {
+    count_at(at, arguments) == 0 or meaning.group_may_stretch(signature.inputs[at])
+  }
+
   require is_broadcast_of(lengths, uses, signature.inputs, arguments)
   claim is_found(lengths, group, signature, arguments)
 
