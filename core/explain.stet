@@ -1,5 +1,6 @@
 // Says what's wrong with a call that has been refused, and which arguments are to blame.
 
+import ./clashes { Clashes, Run }
 import ./conformance { axis_fits, group_fits, is_countable, output_shape }
 import ./draft { Draft }
 import ./formula { Bindings, Fault, Formula, Whole, same_value }
@@ -24,23 +25,21 @@ pub fn admission_problems(inputs: [Input], arguments: [Argument]) -> List<Proble
 
   var problems = List<Problem>()
   for at, input in inputs {
-    if input.admits(arguments[at]) { continue }
-    for (cause, message) in complaints_about(input, arguments[at]) {
-      problems.push(Problem { cause, arguments: [at], message })
-    }
+    if not input.admits(arguments[at]) { problems.append(form_problems(input, at, arguments[at])) }
   }
 
   problems
 }
 
-fn complaints_about(input: Input, argument: Argument) -> List<(Cause, Text)> {
-  match (input.kind, argument) {
-    (:size, :size(size)) => [(:negative, "{input.name} is {size}, but can't be negative")]
-    (:array, :shape(_)) | (:list, :list(_)) => complaints_about_shapes(input, argument)
-    else => [
-      (:wrong_kind, "{input.name} is {describe(argument)}, but must be {noun_for(input.kind)}"),
-    ]
+fn form_problems(input: Input, at: Size, argument: Argument) -> List<Problem> {
+  (cause, complaint): (Cause, Text) = match (input.kind, argument) {
+    (:array, :shape(_)) | (:list, :list(_)) => return shape_problems(input, at, argument)
+    (:size, :size(_)) => (:negative, "can't be negative")
+    else => (:wrong_kind, "must be {noun_for(input.kind)}")
   }
+
+  message = "{input.name} is {describe(argument)}, but {complaint}"
+  [Problem { cause, arguments: [at], message }]
 }
 
 fn describe(argument: Argument) -> Text {
@@ -57,23 +56,58 @@ table noun_for(kind: ArgumentKind) -> Str {
   :list  => "a list of shapes"
 }
 
-fn complaints_about_shapes(input: Input, argument: Argument) -> List<(Cause, Text)> {
-  var complaints = List<(Cause, Text)>()
+fn shape_problems(input: Input, at: Size, argument: Argument) -> List<Problem> {
+  var misranked = List<Size>(), negative = List<Size>()
   for item in 0..argument.item_count() {
     lengths = argument.shape_of(item)
-    found = "{input.name_of_item(item)} is {lengths}"
-    if not input.admits_rank(lengths.size) {
-      rank = input.least_rank().with_noun("dimension", "dimensions")
-      bound = if input.variadic is none { "" } else { "at least " }
-      complaints.push((:wrong_rank, "{found}, but must have {bound}{rank}"))
-    }
-
-    if lengths.any(length => length < 0) {
-      complaints.push((:negative, "{found}, but no length can be negative"))
-    }
+    if not input.admits_rank(lengths.size) { misranked.push(item) }
+    if lengths.any(length => length < 0) { negative.push(item) }
   }
 
-  complaints
+  var failures = List<Failure>()
+  if not misranked.is_empty() {
+    rank = input.least_rank().with_noun("dimension", "dimensions")
+    bound = if input.variadic is none { "" } else { "at least " }
+    failures.push(Failure {
+      cause: :wrong_rank,
+      complaint: "must have {bound}{rank}",
+      items: misranked,
+    })
+  }
+
+  if not negative.is_empty() {
+    failures.push(Failure {
+      cause: :negative,
+      complaint: "no length can be negative",
+      items: negative,
+    })
+  }
+
+  failures.map(failure => {
+    first = failure.items[0]
+    message = "{input.name_of_item(first)} is {argument.shape_of(first)}, but {failure.complaint}"
+    problem = Problem { cause: failure.cause, arguments: [at], message }
+    if input.kind is :list { with_items(problem, at, failure.items) } else { problem }
+  })
+}
+
+// The items that fail in one place for one cause, and what's wrong with the first of them.
+data Failure { cause: Cause, complaint: Text, items: List<Size> }
+
+fn add_failure(edit failures: List<Failure>, item: Size, cause: Cause, complaint: Str) {
+  claim not failures.is_empty()
+
+  if failures.find_where(failure => failure.cause == cause) is some(at) {
+    failures[at].items.push(item)
+  } else {
+    failures.push(Failure { cause, complaint, items: [item] })
+  }
+}
+
+// Makes a problem that describes one of a list's items stand for all that fail as it does.
+fn with_items(take problem: Problem, list: Size, items: [Size]) -> Problem {
+  count = if items.size == 1 { "1 item fails" } else { "{items.size} items fail" }
+  Problem { ..problem, message: "{problem.message}; {count} like this", list, positions: items }
 }
 
 // A call whose arguments were admitted, and how far it was solved.
@@ -113,9 +147,7 @@ pub fn Attempt.input_problems(self) -> List<Problem> {
       every done in 0..input { @runs_match(done, @draft.bindings) }
     }
 
-    for item in 0..@arguments[input].item_count() {
-      if @group_problem(input, item) is some(problem) { problems.push(problem) }
-    }
+    if @group_problem(input) is some(problem) { problems.push(problem) }
   }
 
   for at, equation in equations {
@@ -123,10 +155,7 @@ pub fn Attempt.input_problems(self) -> List<Problem> {
       every done in 0..at { @lengths_match(equations[done], @draft.bindings) }
     }
 
-    if not @draft.can_use(equation) { continue }
-    for item in 0..equation.length_count(@signature, @arguments) {
-      if @equation_problem(equation, item) is some(problem) { problems.push(problem) }
-    }
+    if @draft.can_use(equation) { problems.append(@equation_problems(equation)) }
   }
 
   if problems.is_empty() { @open_names(equations) } else { problems }
@@ -175,104 +204,127 @@ fn Attempt.describe_input(self, at: Size) -> Text {
   if @arguments[at].item_count() == 0 { "the empty list {name}" } else { name }
 }
 
-// The lengths that an array, or one item of a list, has for a group.
-data Run { input: Size, item: Size }
-
-fn Attempt.group_problem(self, at: Size, item: Size) -> Problem? {
+fn Attempt.group_problem(self, at: Size) -> Problem? {
   proved require @is_valid()
+  claim (result is none) == @runs_match(at, @draft.bindings)
 
   input = @signature.inputs[at]
   group = try input.variadic?.group
-  if group_fits(input, @arguments[at], item, @draft.bindings) { return none }
-
-  lengths = @variadic_lengths(Run { input: at, item })
-  source = if @fixed_source(group) is some(fixed) {
-    Run { input: fixed, item: 0 }
-  } else {
-    @runs_of(group).first_where(other => clash(lengths, @variadic_lengths(other)))
-      else panic("lengths that don't stretch to a broadcast clash with one of its sources")
+  var items = List<Size>()
+  for item in 0..@arguments[at].item_count() {
+    if not group_fits(input, @arguments[at], item, @draft.bindings) { items.push(item) }
   }
 
-  found = "{input.name_of_item(item)} has {lengths} for *{@signature.group_names[group]}"
-  other = @signature.inputs[source.input].name_of_item(source.item)
-  Problem {
+  first = Run { input: at, item: try items.first() }
+  rivals = @rivals_of(at, items, group)
+  found = "{@describe_run(first)} for *{@signature.group_names[group]}"
+  problem = Problem {
     cause: :disagreement,
-    arguments: Set.of([at, source.input]).keys().sorted(),
-    message: "{found}, but {other} has {@variadic_lengths(source)}",
+    arguments: Set.of([at] + rivals.map(rival => rival.input)).keys().sorted(),
+    message: "{found}, but {@describe_run(rivals[0])}",
   }
+
+  if input.kind is :list { with_items(problem, at, items) } else { problem }
 }
 
-fn Attempt.runs_of(self, group: Size) -> List<Run> {
-  @plan.group_uses[group].flat_map(input => {
-    List.filled_by(@arguments[input].item_count(), item => Run { input, item })
+// Returns the run that each of some items disagrees with, given that they don't fit a group.
+fn Attempt.rivals_of(self, at: Size, items: [Size], group: Size) -> List<Run> {
+  if @fixed_source(group) is some(input) { return items.map(_ => Run { input, item: 0 }) }
+
+  var clashes = Clashes.new()
+  for input in @plan.group_uses[group] {
+    for item in 0..@arguments[input].item_count() {
+      run = Run { input, item }
+      clashes.add(run, @variadic_lengths(run))
+    }
+  }
+
+  items.map(item => {
+    clashes.first_with(@variadic_lengths(Run { input: at, item }))
+      else panic("lengths that don't stretch to a broadcast clash with one of its sources")
   })
+}
+
+fn Attempt.describe_run(self, run: Run) -> Text {
+  "{@signature.inputs[run.input].name_of_item(run.item)} has {@variadic_lengths(run)}"
 }
 
 fn Attempt.fixed_source(self, group: Size) -> Size? {
   fixed_source(@plan.group_uses[group], @signature.inputs, @arguments)
 }
 
-// Whether two runs of lengths can't both stretch to any one group.
-fn clash(left: [Int], right: [Int]) -> Bool {
-  for back in 1..=min(left.size, right.size) {
-    (a, b) = (left[left.size - back], right[right.size - back])
-    if a != b and a != 1 and b != 1 { return true }
-  }
-
-  false
-}
-
 fn Attempt.variadic_lengths(self, run: Run) -> [Int] {
   @signature.inputs[run.input].variadic_lengths(@arguments[run.input], run.item)
 }
 
-fn Attempt.equation_problem(self, equation: Equation, item: Size) -> Problem? {
+// Returns a problem for each cause that some of an equation's lengths fail for.
+fn Attempt.equation_problems(self, equation: Equation) -> List<Problem> {
   proved require @is_valid() and equation.is_written_in(@signature.inputs)
-  claim if result is none and @draft.is_complete() {
-    @length_matches(equation, item, @draft.bindings)
+  claim if result.is_empty() and @draft.is_complete() { @lengths_match(equation, @draft.bindings) }
+  claim if @can_fit() { result.is_empty() }
+
+  failures = if equation.sizes.all(size => @draft.knows(size)) {
+    @misfits(equation)
+  } else {
+    @dead_ends(equation, equation.only_unknown(size => @draft.knows(size)) else return [])
   }
 
-  claim if @can_fit() { result is none }
-
-  length = equation.length(@signature, @arguments, item)
-  prove every truth: Bindings {
-    if meaning.is_meant(truth, @signature, @arguments) {
-      @has_no_complaint(equation, item, length, truth)
-    }
-  } by {
-    finds_no_complaint(self, equation, item, length, truth)
-  }
-
-  (cause, complaint) = try @complaint_about_length(equation, length)
-  message = "{equation.place(@signature, item)} is {length}, but {complaint}"
-  @problem(cause, message, inputs: [equation.input], formulas: [equation.formula])
+  is_per_item = @signature.inputs[equation.input].is_per_item(equation.axis)
+  failures.map(failure => {
+    first = failure.items[0]
+    length = equation.length(@signature, @arguments, first)
+    message = "{equation.place(@signature, first)} is {length}, but {failure.complaint}"
+    problem =
+      @problem(failure.cause, message, inputs: [equation.input], formulas: [equation.formula])
+    if is_per_item { with_items(problem, equation.input, failure.items) } else { problem }
+  })
 }
 
-fn Attempt.complaint_about_length(self, equation: Equation, length: Int) -> (Cause, Text)? {
-  formula = equation.formula
-  if equation.sizes.all(size => @draft.knows(size)) {
-    axis = @signature.inputs[equation.input].axes[equation.axis]
-    if axis_fits(axis, length, @draft.bindings) { return none }
-    value = formula.evaluate(@draft.bindings) catch fault { return describe_fault(formula, fault) }
-    expected = with_value(formula, value)
-    if equation.is_silent_at(length) { return (:negative, "can't stretch to {expected}") }
-    return (
-      :disagreement,
-      if axis.may_stretch { "must be 1 or {expected}" } else { "must be {expected}" },
-    )
+// Checks the lengths of an equation whose sizes are all known.
+fn Attempt.misfits(self, equation: Equation) -> List<Failure> {
+  axis = @signature.inputs[equation.input].axes[equation.axis]
+  var failures = List<Failure>()
+  for item in 0..equation.length_count(@signature, @arguments) {
+    length = equation.length(@signature, @arguments, item)
+    if axis_fits(axis, length, @draft.bindings) { continue }
+    (cause, complaint) = @complaint_about_length(equation, length)
+    add_failure(edit failures, item, cause, complaint)
   }
 
-  if equation.is_silent_at(length) { return none }
-  unknown = try equation.only_unknown(size => @draft.knows(size))
-  var bindings = copy @draft.bindings
-  match invert(formula, unknown, length, edit bindings) {
-    :impossible => {
-      name = @signature.size_names[unknown]
-      (:no_solution, "no whole number {name} makes {formula.text} equal that")
+  failures
+}
+
+fn Attempt.complaint_about_length(self, equation: Equation, length: Int) -> (Cause, Text) {
+  formula = equation.formula
+  value = formula.evaluate(@draft.bindings) catch fault { return describe_fault(formula, fault) }
+  expected = with_value(formula, value)
+  if equation.is_silent_at(length) { return (:negative, "can't stretch to {expected}") }
+  (
+    :disagreement,
+    if equation.may_stretch { "must be 1 or {expected}" } else { "must be {expected}" },
+  )
+}
+
+// Finds the lengths of an equation that no value of its one unknown size gives.
+fn Attempt.dead_ends(self, equation: Equation, unknown: Size) -> List<Failure> {
+  formula = equation.formula
+  var failures = List<Failure>(), bindings = copy @draft.bindings
+  for item in 0..equation.length_count(@signature, @arguments) {
+    length = equation.length(@signature, @arguments, item)
+    if equation.is_silent_at(length) { continue }
+    (cause, complaint): (Cause, Text) = match invert(formula, unknown, length, edit bindings) {
+      :impossible => {
+        name = @signature.size_names[unknown]
+        (:no_solution, "no whole number {name} makes {formula.text} equal that")
+      }
+      :faulty(fault) => describe_fault(formula, fault)
+      :exactly(_) | :ambiguous => continue
     }
-    :faulty(fault) => describe_fault(formula, fault)
-    :exactly(_) | :ambiguous => none
+
+    add_failure(edit failures, item, cause, complaint)
   }
+
+  failures
 }
 
 // Explains which of the outputs' dimensions have no length, and which outputs have too many

@@ -21,7 +21,15 @@ pub type Cause =
   | overflow
 
 // `arguments` has the positions of those that cause the problem between them, from the first up.
-pub data Problem { cause: Cause, arguments: List<Size>, message: Text }
+pub data Problem {
+  cause: Cause,
+  arguments: List<Size>,
+  message: Text,
+  // If the problem is with some of a list's items, the list's position among the arguments.
+  list: Size? = none,
+  // The positions of all those items, from the first up. The message describes the first.
+  positions: List<Size> = [],
+}
 
 // There's at least one problem. `arguments` has all of theirs, from the first up.
 pub data Mismatch { problems: List<Problem>, arguments: List<Size> }

@@ -1,4 +1,4 @@
-import shapes { Argument, Solution }
+import shapes { Argument, Problem, Solution }
 
 // Solves a call that's written as text, such as "[2, 3] 8 ([4], [5])", where 8 is a size and the
 // last argument is a list.
@@ -19,15 +19,20 @@ pub fn solve(signature: Str, call: Str) -> Solution {
   contract.solve(arguments)
 }
 
-// Returns each problem of a call on a line, with its cause and the arguments that it blames.
+// Returns each problem of a call on a line, with its cause, the arguments that it blames, and any
+// list and positions.
 pub fn refusal(signature: Str, call: Str) -> Text {
   _ = solve(signature, call) catch mismatch {
-    lines =
-      mismatch.problems.map(problem => "{problem.cause} {problem.arguments}: {problem.message}")
-    return lines.join("\n")
+    return mismatch.problems.map(problem => "{heading(problem)}: {problem.message}").join("\n")
   }
 
   "accepted"
+}
+
+pub fn heading(problem: Problem) -> Text {
+  expect (problem.list is none) == problem.positions.is_empty()
+  items = if problem.list is some(list) { " at {problem.positions} of {list}" } else { "" }
+  "{problem.cause} {problem.arguments}{items}"
 }
 
 fn numbers_in(word: Str) -> List<Int> {

@@ -34,10 +34,12 @@ test "sizes and groups are the same in every item, and _ and ... needn't be" {
   expect solve("xs: _ of [_, ..., d]", "([1, 7], [2, 3, 4, 7])").sizes == [7]
   expect solve("xs: _ of [c, *b, d]", "([1, 2, 3, 4], [1, 2, 3, 4])").groups == [[2, 3]]
   expect refusal("xs: _ of [..., d]", "([1, 7], [7], [7, 1])")
-    == "disagreement [0]: xs item 2 axis -1 is 1, but must be d (d = 7 from xs item 0 axis -1)"
+    == "disagreement [0] at [2] of 0: xs item 2 axis -1 is 1, but must be d "
+      + "(d = 7 from xs item 0 axis -1); 1 item fails like this"
 
   expect refusal("xs: _ of [*b]", "([2], [2, 1])")
-    == "disagreement [0]: xs item 1 has [2, 1] for *b, but xs item 0 has [2]"
+    == "disagreement [0] at [1] of 0: xs item 1 has [2, 1] for *b, but xs item 0 has [2]; "
+      + "1 item fails like this"
 
   expect refusal("xs: _ of [*b], flat: [prod(b)]", "([2], [2]) [3]")
     == "disagreement [0, 1]: flat axis 0 is 3, but must be prod(b), which is 2 "
@@ -48,7 +50,8 @@ test "a broadcast takes in every item" {
   expect solve("xs: _ of [#*b] -> y: [*b]", "([3, 1], [5], [1])").outputs == [[3, 5]]
   expect solve("xs: _ of [#n]", "([1], [1])").sizes == [1]
   expect refusal("xs: _ of [#n]", "([1], [4], [1], [5])")
-    == "disagreement [0]: xs item 3 axis 0 is 5, but must be 1 or n (n = 4 from xs item 1 axis 0)"
+    == "disagreement [0] at [3] of 0: xs item 3 axis 0 is 5, but must be 1 or n "
+      + "(n = 4 from xs item 1 axis 0); 1 item fails like this"
 }
 
 test "a list's names are in the solving order" {
@@ -90,5 +93,42 @@ test "what may stretch doesn't fix a name that an empty list has without #" {
     == "undetermined [0, 1]: n isn't determined by the empty list xs or mask axis 0"
 
   expect refusal("xs: _ of [*b], masks: _ of [#*b]", "() ([2], [3])")
-    == "disagreement [1]: masks item 1 has [3] for *b, but masks item 0 has [2]"
+    == "disagreement [1] at [1] of 1: masks item 1 has [3] for *b, but masks item 0 has [2]; "
+      + "1 item fails like this"
+}
+
+test "the items that fail at one dimension make one problem" {
+  expect refusal("xs: _ of [t, d]", "([10, 80], [10, 80], [80, 10], [10, 80], [80, 10])") == """
+    disagreement [0] at [2, 4] of 0: xs item 2 axis 0 is 80, but must be t (t = 10 from xs item 0 axis 0); 2 items fail like this
+    disagreement [0] at [2, 4] of 0: xs item 2 axis 1 is 10, but must be d (d = 80 from xs item 0 axis 1); 2 items fail like this
+    """
+}
+
+test "so do a list's wrong ranks, and so do its negative lengths" {
+  expect refusal("xs: _ of [t, d]", "([10, 80], [80], [10, 80, 1])")
+    == "wrong_rank [0] at [1, 2] of 0: xs item 1 is [80], but must have 2 dimensions; "
+      + "2 items fail like this"
+
+  expect refusal("n, xs: n of [_, ...]", "9 ([-1], [2], [], [3, -4])") == """
+    wrong_rank [1] at [2] of 1: xs item 2 is [], but must have at least 1 dimension; 1 item fails like this
+    negative [1] at [0, 3] of 1: xs item 0 is [-1], but no length can be negative; 2 items fail like this
+    """
+}
+
+test "each cause at a dimension has its own problem" {
+  expect refusal("n, xs: _ of [#n - 2]", "0 ([5], [1], [6], [1])") == """
+    disagreement [0, 1] at [0, 2] of 1: xs item 0 axis 0 is 5, but must be 1 or n - 2, which is -2 (n = 0 from argument n); 2 items fail like this
+    negative [0, 1] at [1, 3] of 1: xs item 1 axis 0 is 1, but can't stretch to n - 2, which is -2 (n = 0 from argument n); 2 items fail like this
+    """
+
+  expect refusal("xs: _ of [2 * n]", "([3], [5])")
+    == "no_solution [0] at [0, 1] of 0: xs item 0 axis 0 is 3, but no whole number n makes 2 * n "
+      + "equal that; 2 items fail like this"
+}
+
+test "a problem blames every argument that any of its items would" {
+  signature = "p: [#*b], spare: [#*b], q: [#*b], xs: _ of [#*b]"
+  expect refusal(signature, "[2, 1] [1] [3] ([2, 3], [4], [5, 1])")
+    == "disagreement [0, 2, 3] at [1, 2] of 3: xs item 1 has [4] for *b, but q has [3]; "
+      + "2 items fail like this"
 }
