@@ -22,7 +22,7 @@ fn argument_fits(input: Input, argument: Argument, bindings: Bindings) -> Bool {
   if not input.admits(argument) { return false }
   for at, axis in input.axes {
     for item in 0..input.length_count(at, argument) {
-      if not axis_fits(axis, input.length_of(at, argument, item), bindings) { return false }
+      if not axis_fits(axis, input.length_of(at, argument, item), bindings, item) { return false }
     }
   }
 
@@ -54,11 +54,11 @@ pub fn group_fits(input: Input, argument: Argument, item: Size, bindings: Bindin
   true
 }
 
-pub fn axis_fits(axis: Axis, length: Int, bindings: Bindings) -> Bool {
-  claim if length >= 0 { result == meaning.axis_matches(axis, length, bindings) }
+pub fn axis_fits(axis: Axis, length: Int, bindings: Bindings, item: Size) -> Bool {
+  claim if length >= 0 { result == meaning.axis_matches(axis, length, bindings, item) }
 
   formula = axis.formula else return true
-  value = formula.evaluate(bindings) catch _ { return false }
+  value = formula.evaluate(bindings, item) catch _ { return false }
   value == length or (axis.may_stretch and length == 1 and value >= 0)
 }
 
@@ -72,7 +72,7 @@ pub fn output_shape(output: Output, bindings: Bindings) -> List<Whole>? {
     match part {
       :group(group) => shape.extend(bindings.groups[group])
       :length(formula) => {
-        value = formula.evaluate(bindings) catch _ { return none }
+        value = formula.evaluate(bindings, item: 0) catch _ { return none }
         shape.push(try Whole.of(value))
       }
     }

@@ -174,13 +174,13 @@ fn Draft.solve(
 
     prove every truth: Bindings {
       if is_solution(truth, signature, arguments) {
-        is_answer(truth, equation.formula, size, length, @bindings)
+        is_answer(truth, equation.formula, size, length, @bindings, item)
       }
     } by {
       answers_the_equation(truth, self, equation, item, size, signature, arguments)
     }
 
-    :exactly(value) = invert(equation.formula, size, length, edit @bindings) else continue
+    :exactly(value) = invert(equation.formula, size, length, edit @bindings, item) else continue
     @bind(size, value, Source { equation: index, item })
     return true
   }

@@ -286,17 +286,25 @@ fn Attempt.misfits(self, equation: Equation) -> List<Failure> {
   var failures = List<Failure>()
   for item in 0..equation.length_count(@signature, @arguments) {
     length = equation.length(@signature, @arguments, item)
-    if axis_fits(axis, length, @draft.bindings) { continue }
-    (cause, complaint) = @complaint_about_length(equation, length)
+    if axis_fits(axis, length, @draft.bindings, item) { continue }
+    (cause, complaint) = @complaint_about_length(equation, length, item)
     add_failure(edit failures, item, cause, complaint)
   }
 
   failures
 }
 
-fn Attempt.complaint_about_length(self, equation: Equation, length: Int) -> (Cause, Text) {
+fn Attempt.complaint_about_length(
+  self,
+  equation: Equation,
+  length: Int,
+  item: Size,
+) -> (Cause, Text) {
   formula = equation.formula
-  value = formula.evaluate(@draft.bindings) catch fault { return describe_fault(formula, fault) }
+  value = formula.evaluate(@draft.bindings, item) catch fault {
+    return describe_fault(formula, fault)
+  }
+
   expected = with_value(formula, value)
   if equation.is_silent_at(length) { return (:negative, "can't stretch to {expected}") }
   (
@@ -312,7 +320,13 @@ fn Attempt.dead_ends(self, equation: Equation, unknown: Size) -> List<Failure> {
   for item in 0..equation.length_count(@signature, @arguments) {
     length = equation.length(@signature, @arguments, item)
     if equation.is_silent_at(length) { continue }
-    (cause, complaint): (Cause, Text) = match invert(formula, unknown, length, edit bindings) {
+    (cause, complaint): (Cause, Text) = match invert(
+      formula,
+      unknown,
+      length,
+      edit bindings,
+      item,
+    ) {
       :impossible => {
         name = @signature.size_names[unknown]
         (:no_solution, "no whole number {name} makes {formula.text} equal that")
@@ -379,7 +393,10 @@ fn Attempt.count_problem(self, output: Output, shape: [Whole]) -> Problem {
 }
 
 fn Attempt.complaint_about_output(self, formula: Formula) -> (Cause, Text)? {
-  value = formula.evaluate(@draft.bindings) catch fault { return describe_fault(formula, fault) }
+  value = formula.evaluate(@draft.bindings, item: 0) catch fault {
+    return describe_fault(formula, fault)
+  }
+
   if value >= 0 { return none }
   (:negative, "must be {with_value(formula, value)}")
 }

@@ -1,10 +1,23 @@
 // Formulas over named sizes, such as `(h - k) / s + 1`, and their exact values.
 
+import ./ragged { Ragged }
+
 pub type Operator = add | subtract | multiply | divide
 
-// A size or a group is known by its position in the signature's names for those. `product`
-// multiplies a group's lengths. An operation's operands are the positions of earlier nodes.
-pub type Node = number(Int) | size(Size) | product(Size) | operation(Operator, Size, Size)
+// A size, a group or a ragged length is known by its position in the signature's names for those.
+pub type Node =
+  | number(Int)
+  | size(Size)
+  // The product of a group's lengths.
+  | product(Size)
+  // A ragged length's number for one item. A formula that's outside a list's brackets has none of
+  // these, and is worked out for item 0.
+  | ragged(Size)
+  // The sum and the largest of a ragged length's numbers.
+  | sum(Size)
+  | max(Size)
+  // The operands are the positions of earlier nodes.
+  | operation(Operator, Size, Size)
 
 // The nodes are in postfix order, so the last is the whole formula. With a flat tree, nothing
 // recurses, and no formula is too deep for the caller's stack.
@@ -13,7 +26,7 @@ pub data Formula { nodes: List<Node>, text: Text } where nodes.size > 0
 pub type Whole = Int where it >= 0
 
 // What the names stand for in one call. A group is a run of any number of dimensions.
-pub data Bindings { sizes: List<Whole>, groups: List<List<Whole>> = [] }
+pub data Bindings { sizes: List<Whole>, groups: List<List<Whole>> = [], ragged: List<Ragged> = [] }
 
 // Why a formula has no value.
 pub type Fault = uneven(Int, Int) | division_by_zero | overflow
@@ -66,26 +79,29 @@ pub spec fn exact_result(operator: Operator, left: Int, right: Int) -> Int? {
 }
 
 // The value of one node, on unbounded integers.
-pub spec fn exact_node(nodes: [Node], at: Int, bindings: Bindings) -> Int? {
+pub spec fn exact_node(nodes: [Node], at: Int, bindings: Bindings, item: Int) -> Int? {
   decreases max(at, 0)
 
   match try nodes.get(at) {
     :number(number) => number
     :size(size) => try bindings.sizes.get(size)
     :product(group) => exact_product(try bindings.groups.get(group))
+    :ragged(name) => try (try bindings.ragged.get(name)).lengths.get(item)
+    :sum(name) => (try bindings.ragged.get(name)).lengths.sum()
+    :max(name) => (try bindings.ragged.get(name)).lengths.max() else 0
     :operation(operator, left, right) => {
       if left >= at or right >= at { return none }
       exact_result(
         operator,
-        try exact_node(nodes, left, bindings),
-        try exact_node(nodes, right, bindings),
+        try exact_node(nodes, left, bindings, item),
+        try exact_node(nodes, right, bindings, item),
       )
     }
   }
 }
 
-pub spec fn Formula.exact_value(self, bindings: Bindings) -> Int? {
-  exact_node(@nodes, @nodes.size - 1, bindings)
+pub spec fn Formula.exact_value(self, bindings: Bindings, item: Int) -> Int? {
+  exact_node(@nodes, @nodes.size - 1, bindings, item)
 }
 
 pub spec fn is_in_range(value: Int?) -> Bool {
@@ -93,8 +109,8 @@ pub spec fn is_in_range(value: Int?) -> Bool {
 }
 
 // Whether every division comes out even, and every step fits in 64 bits.
-pub spec fn Formula.is_computable(self, bindings: Bindings) -> Bool {
-  every at in 0..@nodes.size { is_in_range(exact_node(@nodes, at, bindings)) }
+pub spec fn Formula.is_computable(self, bindings: Bindings, item: Int) -> Bool {
+  every at in 0..@nodes.size { is_in_range(exact_node(@nodes, at, bindings, item)) }
 }
 
 // Whether two bindings are the same for each of the formula's names, apart from the size `except`.
@@ -103,34 +119,36 @@ pub spec fn Formula.agrees_on(self, left: Bindings, right: Bindings, except: Int
     match node {
       :size(size) => size == except or left.sizes.get(size) == right.sizes.get(size)
       :product(group) => left.groups.get(group) == right.groups.get(group)
+      :ragged(name) | :sum(name) | :max(name) => left.ragged.get(name) == right.ragged.get(name)
       :number(_) | :operation(_, _, _) => true
     }
   }
 }
 
 // A formula depends only on the names that it has.
-pub proof fn same_value(formula: Formula, left: Bindings, right: Bindings) {
+pub proof fn same_value(formula: Formula, left: Bindings, right: Bindings, item: Int) {
   claim if formula.agrees_on(left, right, except: none) {
-    formula.exact_value(left) == formula.exact_value(right)
-      and formula.is_computable(left) == formula.is_computable(right)
+    formula.exact_value(left, item) == formula.exact_value(right, item)
+      and formula.is_computable(left, item) == formula.is_computable(right, item)
   } by {
     prove every at in 0..formula.nodes.size {
-      exact_node(formula.nodes, at, left) == exact_node(formula.nodes, at, right)
+      exact_node(formula.nodes, at, left, item) == exact_node(formula.nodes, at, right, item)
     }
   }
 }
 
 // A formula only has a value if each of its names does.
-pub proof fn has_its_names(formula: Formula, bindings: Bindings) {
-  require formula.is_computable(bindings)
+pub proof fn has_its_names(formula: Formula, bindings: Bindings, item: Int) {
+  require formula.is_computable(bindings, item)
   claim every at, node in formula.nodes {
     match node {
       :size(size) => size < bindings.sizes.size and formula.has_size(size)
       :product(group) => group < bindings.groups.size and formula.has_product(group)
+      :ragged(name) | :sum(name) | :max(name) => name < bindings.ragged.size
       :number(_) | :operation(_, _, _) => true
     }
   } by {
-    prove exact_node(formula.nodes, at, bindings) is not none
+    prove exact_node(formula.nodes, at, bindings, item) is not none
   }
 }
 
@@ -175,14 +193,14 @@ pub fn product_of(lengths: [Whole]) -> Int fails Fault {
   product else fail :overflow
 }
 
-pub fn Formula.evaluate(self, bindings: Bindings) -> Int fails Fault {
-  claim succeeds == @is_computable(bindings)
-  claim if succeeds { @exact_value(bindings) == result }
+pub fn Formula.evaluate(self, bindings: Bindings, item: Size) -> Int fails Fault {
+  claim succeeds == @is_computable(bindings, item)
+  claim if succeeds { @exact_value(bindings, item) == result }
 
   // An overflow is only reported if some step really is too large.
   claim if fails :overflow {
     any at in 0..@nodes.size {
-      exact_node(@nodes, at, bindings) is some(step) and not is_in_range(step)
+      exact_node(@nodes, at, bindings, item) is some(step) and not is_in_range(step)
     }
   }
 
@@ -193,12 +211,15 @@ pub fn Formula.evaluate(self, bindings: Bindings) -> Int fails Fault {
   values.reserve(@nodes.size)
   for at, node in @nodes {
     invariant values.size == at
-    invariant every done in 0..at { exact_node(@nodes, done, bindings) == values[done] }
+    invariant every done in 0..at { exact_node(@nodes, done, bindings, item) == values[done] }
 
     value = match node {
       :number(number) => number
       :size(size) => bindings.sizes[size]
       :product(group) => product_of(bindings.groups[group])
+      :ragged(name) => bindings.ragged[name].lengths[item]
+      :sum(name) => bindings.ragged[name].sum else fail :overflow
+      :max(name) => bindings.ragged[name].max
       :operation(operator, left, right) => operator.apply(values[left], values[right])
     }
 

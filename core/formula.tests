@@ -23,6 +23,24 @@ test "a formula is worked out from its sizes" {
 
   expect formula.sizes() == [1, 0]
   expect formula.bare_size() is none
-  expect formula.evaluate(Bindings { sizes: [6, 2] }) == -2
-  expect formula.evaluate(Bindings { sizes: [1, 2] }) fails :uneven(1, 2)
+  expect formula.evaluate(Bindings { sizes: [6, 2] }, item: 0) == -2
+  expect formula.evaluate(Bindings { sizes: [1, 2] }, item: 0) fails :uneven(1, 2)
+}
+
+fn ragged_value(node: Node, take lengths: List<Whole>, item: Size) -> Int {
+  bindings = Bindings { sizes: [], ragged: [Ragged(lengths)] }
+  Formula { nodes: [node], text: "" }.evaluate(bindings, item)
+}
+
+test "a ragged length has a number for each item, a sum and a largest" {
+  expect ragged_value(:ragged(0), [5, 9, 0], item: 1) == 9
+  expect ragged_value(:sum(0), [5, 9, 0], item: 1) == 14
+  expect ragged_value(:max(0), [5, 9, 0], item: 2) == 9
+  expect ragged_value(each(Node.sum(0), Node.max(0)), [], item: 0) == 0
+}
+
+test "a sum beyond 64 bits is an overflow" {
+  expect ragged_value(:sum(0), [largest - 1, 1], item: 0) == largest
+  expect ragged_value(:sum(0), [largest, 1, 0], item: 0) fails :overflow
+  expect ragged_value(:max(0), [largest, 1, 0], item: 0) == largest
 }

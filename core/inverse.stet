@@ -29,11 +29,12 @@ pub spec fn is_answer(
   unknown: Int,
   target: Int,
   known: Bindings,
+  item: Int,
 ) -> Bool {
   0 <= unknown < truth.sizes.size
     and formula.agrees_on(known, truth, except: unknown)
-    and formula.is_computable(truth)
-    and formula.exact_value(truth) == target
+    and formula.is_computable(truth, item)
+    and formula.exact_value(truth, item) == target
 }
 
 spec fn differs_only_at(unknown: Int, before: Bindings, after: Bindings) -> Bool {
@@ -46,17 +47,23 @@ spec fn differs_only_at(unknown: Int, before: Bindings, after: Bindings) -> Bool
 
 // All of the formula's other sizes have to be in `bindings`. The unknown's own place there is used
 // to try answers, and may be left with any of them.
-pub fn invert(formula: Formula, unknown: Size, target: Whole, edit bindings: Bindings) -> Inverse {
+pub fn invert(
+  formula: Formula,
+  unknown: Size,
+  target: Whole,
+  edit bindings: Bindings,
+  item: Size,
+) -> Inverse {
   claim differs_only_at(unknown, old bindings, bindings)
   claim if formula.nodes is [:size(size)] and size == unknown { result is :exactly(_) }
 
   // No answer is ever missed. So one that's returned is the only one, and no fault is reported
   // where some size would have worked.
   claim every truth: Bindings {
-    if is_answer(truth, formula, unknown, target, old bindings) {
+    if is_answer(truth, formula, unknown, target, old bindings, item) {
       match result {
         :exactly(size) => size == truth.sizes[unknown]
-        :ambiguous => not has_no_other_root(formula, unknown, target, truth)
+        :ambiguous => not has_no_other_root(formula, unknown, target, truth, item)
         :impossible | :faulty(_) => false
       }
     }
@@ -64,7 +71,7 @@ pub fn invert(formula: Formula, unknown: Size, target: Whole, edit bindings: Bin
 
   if formula.bare_size() == unknown { return :exactly(target) }
 
-  difference = equation_for(formula, unknown, target, bindings) catch fault {
+  difference = equation_for(formula, unknown, target, bindings, item) catch fault {
     return :faulty(fault)
   }
 
@@ -81,50 +88,55 @@ pub fn invert(formula: Formula, unknown: Size, target: Whole, edit bindings: Bin
     }
 
     invariant every truth: Bindings {
-      if is_answer(truth, formula, unknown, target, bindings) {
+      if is_answer(truth, formula, unknown, target, bindings, item) {
         every done in 0..at {
-          solves(formula, unknown, target, truth, Point { x: roots[done].value() })
+          solves(formula, unknown, target, truth, Point { x: roots[done].value() }, item)
             == (answer is some(found) and found.value() == roots[done].value())
         }
       }
     }
 
-    if not is_solved_by(root, formula, unknown, target, bindings) { continue }
+    if not is_solved_by(root, formula, unknown, target, bindings, item) { continue }
     if answer is not none { return :ambiguous }
     answer = root
   }
 
   prove every truth: Bindings {
-    if is_answer(truth, formula, unknown, target, bindings) {
-      solves(formula, unknown, target, truth, Point { x: truth.sizes[unknown] })
+    if is_answer(truth, formula, unknown, target, bindings, item) {
+      solves(formula, unknown, target, truth, Point { x: truth.sizes[unknown] }, item)
     }
   } by {
-    ratio.is_exact_at_its_binding(formula.nodes, formula.nodes.size - 1, unknown, truth)
+    ratio.is_exact_at_its_binding(formula.nodes, formula.nodes.size - 1, unknown, truth, item)
   }
 
-  within_64_bits(formula, unknown, answer else return :impossible, edit bindings)
+  within_64_bits(formula, unknown, answer else return :impossible, edit bindings, item)
 }
 
 // Returns a polynomial in the unknown that's zero wherever the formula equals the target.
-fn equation_for(formula: Formula, unknown: Size, target: Whole, bindings: Bindings) -> Polynomial
-    fails Fault {
+fn equation_for(
+  formula: Formula,
+  unknown: Size,
+  target: Whole,
+  bindings: Bindings,
+  item: Size,
+) -> Polynomial fails Fault {
   claim every truth: Bindings {
-    if is_answer(truth, formula, unknown, target, bindings) {
+    if is_answer(truth, formula, unknown, target, bindings, item) {
       succeeds and result.at(Point { x: truth.sizes[unknown] }) == 0 and every point: Point {
-        (result.at(point) == 0) == balances(formula, unknown, target, truth, point)
+        (result.at(point) == 0) == balances(formula, unknown, target, truth, point, item)
       }
     }
   }
 
   prove every truth: Bindings {
-    if is_answer(truth, formula, unknown, target, bindings) {
-      balances(formula, unknown, target, truth, Point { x: truth.sizes[unknown] })
+    if is_answer(truth, formula, unknown, target, bindings, item) {
+      balances(formula, unknown, target, truth, Point { x: truth.sizes[unknown] }, item)
     }
   } by {
-    ratio.is_the_value(formula.nodes, formula.nodes.size - 1, unknown, truth)
+    ratio.is_the_value(formula.nodes, formula.nodes.size - 1, unknown, truth, item)
   }
 
-  fraction = as_fraction(formula, unknown, bindings)
+  fraction = as_fraction(formula, unknown, bindings, item)
   fraction.numerator.minus(fraction.denominator.times(Polynomial.of([target])))
 }
 
@@ -136,12 +148,13 @@ fn is_solved_by(
   unknown: Size,
   target: Whole,
   bindings: Bindings,
+  item: Size,
 ) -> Bool {
   spec point = Point { x: root.value() }
 
   claim every truth: Bindings {
-    if may_be(truth, formula, unknown, bindings) {
-      result == solves(formula, unknown, target, truth, point)
+    if may_be(truth, formula, unknown, bindings, item) {
+      result == solves(formula, unknown, target, truth, point, item)
     }
   }
 
@@ -149,9 +162,9 @@ fn is_solved_by(
   for at, node in formula.nodes {
     invariant values.size == at
     invariant every truth: Bindings {
-      if may_be(truth, formula, unknown, bindings) {
+      if may_be(truth, formula, unknown, bindings, item) {
         every done in 0..at {
-          exact_at(formula.nodes, done, unknown, truth, point) == values[done]?.value()
+          exact_at(formula.nodes, done, unknown, truth, point, item) == values[done]?.value()
         }
       }
     }
@@ -163,6 +176,10 @@ fn is_solved_by(
       :product(group) => Integer.from_int(product_of(bindings.groups[group]) catch _ {
         panic("the equation had this product")
       })
+      :ragged(name) => Integer.from_int(bindings.ragged[name].lengths[item])
+      :sum(name) =>
+        Integer.from_int(bindings.ragged[name].sum else panic("the equation had this sum"))
+      :max(name) => Integer.from_int(bindings.ragged[name].max)
       :operation(operator, left, right) => apply_exactly(operator, values[left], values[right])
     }
 
@@ -199,10 +216,12 @@ fn within_64_bits(
   unknown: Size,
   root: Integer,
   edit bindings: Bindings,
+  item: Size,
 ) -> Inverse {
   claim differs_only_at(unknown, old bindings, bindings) and result != :ambiguous
   claim every truth: Bindings {
-    if may_be(truth, formula, unknown, old bindings) and truth.sizes.get(unknown) == root.value() {
+    if may_be(truth, formula, unknown, old bindings, item)
+        and truth.sizes.get(unknown) == root.value() {
       result is :exactly(size) and size == root.value()
     }
   }
@@ -210,14 +229,14 @@ fn within_64_bits(
   size = root.to_int() else return :faulty(:overflow)
   bindings.sizes[unknown] = size
   prove every truth: Bindings {
-    if may_be(truth, formula, unknown, old bindings) and truth.sizes.get(unknown) == size {
-      formula.is_computable(bindings)
+    if may_be(truth, formula, unknown, old bindings, item) and truth.sizes.get(unknown) == size {
+      formula.is_computable(bindings, item)
     }
   } by {
-    same_value(formula, bindings, truth)
+    same_value(formula, bindings, truth, item)
   }
 
-  _ = formula.evaluate(bindings) catch fault { return :faulty(fault) }
+  _ = formula.evaluate(bindings, item) catch fault { return :faulty(fault) }
   :exactly(size)
 }
 
@@ -227,11 +246,13 @@ type Fraction { numerator: Polynomial, denominator: Polynomial }
 type Term = constant(Int) | varying(Fraction)
 
 // Returns the formula as a function of the unknown.
-fn as_fraction(formula: Formula, unknown: Size, bindings: Bindings) -> Fraction fails Fault {
+fn as_fraction(formula: Formula, unknown: Size, bindings: Bindings, item: Size) -> Fraction
+    fails Fault {
   claim every truth: Bindings {
-    if may_be(truth, formula, unknown, bindings) {
+    if may_be(truth, formula, unknown, bindings, item) {
       succeeds and every point: Point {
-        result.at(point) == ratio_of(formula.nodes, formula.nodes.size - 1, unknown, truth, point)
+        result.at(point)
+          == ratio_of(formula.nodes, formula.nodes.size - 1, unknown, truth, point, item)
       }
     }
   }
@@ -240,7 +261,7 @@ fn as_fraction(formula: Formula, unknown: Size, bindings: Bindings) -> Fraction 
   var terms = List<(Size, Term)>()
   for at, node in formula.nodes {
     invariant every entry in terms {
-      entry.0 < at and stands_for(entry.1, formula, entry.0, unknown, bindings)
+      entry.0 < at and stands_for(entry.1, formula, entry.0, unknown, bindings, item)
     }
 
     term: Term = match node {
@@ -248,12 +269,15 @@ fn as_fraction(formula: Formula, unknown: Size, bindings: Bindings) -> Fraction 
       :size(size) if size == unknown => :varying(whole(Polynomial.of([0, 1])))
       :size(size) => :constant(bindings.sizes[size])
       :product(group) => :constant(product_of(bindings.groups[group]))
+      :ragged(name) => :constant(bindings.ragged[name].lengths[item])
+      :sum(name) => :constant(bindings.ragged[name].sum else fail :overflow)
+      :max(name) => :constant(bindings.ragged[name].max)
       :operation(operator, left, right) => {
         second = pop_term(edit terms, right)
         first = pop_term(edit terms, left)
-        prove stands_for(first, formula, left, unknown, bindings) and left < at
-        prove stands_for(second, formula, right, unknown, bindings) and right < at
-        proof divisor_is_not_zero(second, formula, at, unknown, bindings)
+        prove stands_for(first, formula, left, unknown, bindings, item) and left < at
+        prove stands_for(second, formula, right, unknown, bindings, item) and right < at
+        proof divisor_is_not_zero(second, formula, at, unknown, bindings, item)
         combine(operator, first, second)
       }
     }

@@ -7,7 +7,7 @@ fn inverse_of(text: Str, k: Whole, target: Whole) -> Inverse {
   signature = parser.parse("n, k -> y: [{text}]")
   var bindings = Bindings { sizes: [0, k] }
   :length(formula) = signature.outputs[0].parts[0] else panic("it's a formula")
-  invert(formula, 0, target, edit bindings)
+  invert(formula, 0, target, edit bindings, item: 0)
 }
 
 test inverse_of {

@@ -12,14 +12,14 @@ pub spec fn call_matches(inputs: [Input], arguments: [Argument], bindings: Bindi
 
 pub spec fn argument_matches(input: Input, argument: Argument, bindings: Bindings) -> Bool {
   match argument {
-    :shape(lengths) => input.kind is :array and shape_matches(input, lengths, bindings)
+    :shape(lengths) => input.kind is :array and shape_matches(input, lengths, bindings, item: 0)
     :size(size) => input.kind is :size
       and size >= 0
       and input.axes is [axis]
-      and axis_matches(axis, size, bindings)
+      and axis_matches(axis, size, bindings, item: 0)
     :list(items) => input.kind is :list
-      and axis_matches(input.axes[0], items.size, bindings)
-      and every lengths in items { shape_matches(input, lengths, bindings) }
+      and axis_matches(input.axes[0], items.size, bindings, item: 0)
+      and every item, lengths in items { shape_matches(input, lengths, bindings, item) }
   }
 }
 
@@ -33,16 +33,18 @@ spec fn extra_rank(input: Input, lengths: [Int]) -> Int {
   lengths.size - (input.axes.size - first_dimension(input))
 }
 
-spec fn shape_matches(input: Input, lengths: [Int], bindings: Bindings) -> Bool {
+spec fn shape_matches(input: Input, lengths: [Int], bindings: Bindings, item: Int) -> Bool {
   if not has_form(input, lengths) { return false }
 
   (first, extra) = (first_dimension(input), extra_rank(input, lengths))
   start = input.variadic?.axes_before else input.axes.size
-  every at in first..start { axis_matches(input.axes[at], lengths[at - first], bindings) }
+  every at in first..start {
+    axis_matches(input.axes[at], lengths[at - first], bindings, item)
+  }
     and (input.variadic is not some(part)
       or run_matches(part, lengths[start - first..start - first + extra], bindings))
     and every at in start..input.axes.size {
-      axis_matches(input.axes[at], lengths[at - first + extra], bindings)
+      axis_matches(input.axes[at], lengths[at - first + extra], bindings, item)
     }
 }
 
@@ -53,9 +55,9 @@ spec fn has_form(input: Input, lengths: [Int]) -> Bool {
     and every length in lengths { length >= 0 }
 }
 
-pub spec fn axis_matches(axis: Axis, length: Int, bindings: Bindings) -> Bool {
+pub spec fn axis_matches(axis: Axis, length: Int, bindings: Bindings, item: Int) -> Bool {
   formula = axis.formula else return true
-  wanted = length_from(formula, bindings) else return false
+  wanted = length_from(formula, bindings, item) else return false
   length == wanted or (axis.may_stretch and length == 1)
 }
 
@@ -69,9 +71,9 @@ pub spec fn run_matches(variadic: Variadic, lengths: [Int], bindings: Bindings) 
 }
 
 // A formula gives a length if it can be worked out exactly, and isn't negative.
-pub spec fn length_from(formula: Formula, bindings: Bindings) -> Int? {
-  value = try formula.exact_value(bindings)
-  if formula.is_computable(bindings) and value >= 0 { value } else { none }
+pub spec fn length_from(formula: Formula, bindings: Bindings, item: Int) -> Int? {
+  value = try formula.exact_value(bindings, item)
+  if formula.is_computable(bindings, item) and value >= 0 { value } else { none }
 }
 
 // An argument that isn't a list counts as one item.
@@ -148,7 +150,7 @@ pub spec fn length_matches(
 ) -> Bool {
   input.axes.get(position) is some(axis)
     and length_at(input, position, argument, item) is some(length)
-    and axis_matches(axis, length, bindings)
+    and axis_matches(axis, length, bindings, item)
 }
 
 // An argument matches just when each of its parts does.
@@ -173,14 +175,14 @@ pub spec fn shape_from(parts: [OutputPart], bindings: Bindings) -> [Int]? {
   last = parts.last() else return []
   before = try shape_from(parts[..parts.size - 1], bindings)
   match last {
-    :length(formula) => before + [try length_from(formula, bindings)]
+    :length(formula) => before + [try length_from(formula, bindings, item: 0)]
     :group(group) => before + (try bindings.groups.get(group))
   }
 }
 
 pub spec fn has_lengths(part: OutputPart, bindings: Bindings) -> Bool {
   match part {
-    :length(formula) => length_from(formula, bindings) is not none
+    :length(formula) => length_from(formula, bindings, item: 0) is not none
     :group(group) => group < bindings.groups.size
   }
 }
@@ -330,7 +332,7 @@ pub spec fn fixes(
     and formula.has_size(size)
     and is_telling(input, position, argument, item)
     and length_at(input, position, argument, item) is some(length)
-    and has_no_other_root(formula, size, length, bindings)
+    and has_no_other_root(formula, size, length, bindings, item)
 }
 
 // Whether some axis fixes a size, and has no other size but those that are known.
@@ -399,9 +401,9 @@ pub proof fn a_product_is_fixed(signature: Signature, arguments: [Argument], tru
 
   order: List<Size> = [0, 1]
   prove signature.inputs[0].axes[1].formula is some(product)
-    and not ratio.balances(product, 1, truth.sizes[0] * truth.sizes[1], truth, Point { x: -1 })
+    and not ratio.balances(product, 1, truth.sizes[0] * truth.sizes[1], truth, Point { x: -1 }, 0)
   prove fixes(signature.inputs[0], 1, arguments[0], 0, 1, truth)
   prove signature.inputs[0].axes[0].formula is some(name)
-    and not ratio.balances(name, 0, truth.sizes[0], truth, Point { x: -1 })
+    and not ratio.balances(name, 0, truth.sizes[0], truth, Point { x: -1 }, 0)
   prove is_fixed_after(order[..0], 0, signature.inputs, arguments, truth)
 }

@@ -4,7 +4,7 @@ import ./formula { Bindings }
 fn value_of(formula: Str) -> Int {
   signature = parse("x: [a, b] -> y: [{formula}]")
   :length(parsed) = signature.outputs[0].parts[0] else panic("it's a formula")
-  parsed.evaluate(Bindings { sizes: [12, 3] })
+  parsed.evaluate(Bindings { sizes: [12, 3] }, item: 0)
 }
 
 fn error_in(text: Str) -> Text {
@@ -63,6 +63,7 @@ fn postfix_of(text: Str) -> Text {
       :number(number) => "{number}"
       :size(size) => signature.size_names[size]
       :product(group) => "*{signature.group_names[group]}"
+      :ragged(name) | :sum(name) | :max(name) => panic("no formula here has ragged length {name}")
       :operation(:add, left, right) => "{trees[left]} {trees[right]} +"
       :operation(:subtract, left, right) => "{trees[left]} {trees[right]} -"
       :operation(:multiply, left, right) => "{trees[left]} {trees[right]} *"

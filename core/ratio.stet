@@ -34,18 +34,19 @@ pub spec fn ratio_of(
   unknown: Int,
   bindings: Bindings,
   point: Point,
+  item: Int,
 ) -> Ratio {
   decreases max(at, 0)
 
   if not depends_on(nodes, at, unknown) {
-    return Ratio { over: exact_node(nodes, at, bindings) else 0, under: 1 }
+    return Ratio { over: exact_node(nodes, at, bindings, item) else 0, under: 1 }
   }
 
   match nodes.get(at) {
     some(:operation(operator, left, right)) if left < at and right < at => combined(
       operator,
-      ratio_of(nodes, left, unknown, bindings, point),
-      ratio_of(nodes, right, unknown, bindings, point),
+      ratio_of(nodes, left, unknown, bindings, point, item),
+      ratio_of(nodes, right, unknown, bindings, point, item),
     )
     else => Ratio { over: point.x, under: 1 }
   }
@@ -58,8 +59,9 @@ pub spec fn balances(
   target: Int,
   bindings: Bindings,
   point: Point,
+  item: Int,
 ) -> Bool {
-  ratio = ratio_of(formula.nodes, formula.nodes.size - 1, unknown, bindings, point)
+  ratio = ratio_of(formula.nodes, formula.nodes.size - 1, unknown, bindings, point, item)
   ratio.over == target * ratio.under
 }
 
@@ -70,6 +72,7 @@ pub spec fn exact_at(
   unknown: Int,
   bindings: Bindings,
   point: Point,
+  item: Int,
 ) -> Int? {
   decreases max(at, 0)
 
@@ -77,10 +80,10 @@ pub spec fn exact_at(
     :size(size) if size == unknown => point.x
     :operation(operator, left, right) if left < at and right < at => exact_result(
       operator,
-      try exact_at(nodes, left, unknown, bindings, point),
-      try exact_at(nodes, right, unknown, bindings, point),
+      try exact_at(nodes, left, unknown, bindings, point, item),
+      try exact_at(nodes, right, unknown, bindings, point, item),
     )
-    else => exact_node(nodes, at, bindings)
+    else => exact_node(nodes, at, bindings, item)
   }
 }
 
@@ -91,8 +94,9 @@ pub spec fn solves(
   target: Int,
   bindings: Bindings,
   point: Point,
+  item: Int,
 ) -> Bool {
-  exact_at(formula.nodes, formula.nodes.size - 1, unknown, bindings, point) == target
+  exact_at(formula.nodes, formula.nodes.size - 1, unknown, bindings, point, item) == target
 }
 
 // Whether no whole number solves `formula = target` but the unknown's own binding. It doesn't count
@@ -102,10 +106,13 @@ pub spec fn has_no_other_root(
   unknown: Int,
   target: Int,
   bindings: Bindings,
+  item: Int,
 ) -> Bool {
-  any point: Point { not balances(formula, unknown, target, bindings, point) }
+  any point: Point {
+    not balances(formula, unknown, target, bindings, point, item)
+  }
     and every point: Point {
-      if point.x >= 0 and solves(formula, unknown, target, bindings, point) {
+      if point.x >= 0 and solves(formula, unknown, target, bindings, point, item) {
         bindings.sizes.get(unknown) == point.x
       }
     }
@@ -121,23 +128,23 @@ proof fn combines_exactly(operator: Operator, left: Ratio, right: Ratio, a: Int,
 }
 
 // Where a node has a value, its ratio at the unknown's own binding is that value.
-pub proof fn is_the_value(nodes: [Node], at: Int, unknown: Int, bindings: Bindings) {
+pub proof fn is_the_value(nodes: [Node], at: Int, unknown: Int, bindings: Bindings, item: Int) {
   require 0 <= unknown < bindings.sizes.size
   decreases max(at, 0)
-  claim if exact_node(nodes, at, bindings) is some(value) {
-    ratio_of(nodes, at, unknown, bindings, Point { x: bindings.sizes[unknown] }).equals(value)
+  claim if exact_node(nodes, at, bindings, item) is some(value) {
+    ratio_of(nodes, at, unknown, bindings, Point { x: bindings.sizes[unknown] }, item).equals(value)
   }
 
   point = Point { x: bindings.sizes[unknown] }
   if nodes.get(at) is some(:operation(operator, left, right)) and left < at and right < at {
-    is_the_value(nodes, left, unknown, bindings)
-    is_the_value(nodes, right, unknown, bindings)
-    if exact_node(nodes, left, bindings) is some(a)
-        and exact_node(nodes, right, bindings) is some(b) {
+    is_the_value(nodes, left, unknown, bindings, item)
+    is_the_value(nodes, right, unknown, bindings, item)
+    if exact_node(nodes, left, bindings, item) is some(a)
+        and exact_node(nodes, right, bindings, item) is some(b) {
       combines_exactly(
         operator,
-        ratio_of(nodes, left, unknown, bindings, point),
-        ratio_of(nodes, right, unknown, bindings, point),
+        ratio_of(nodes, left, unknown, bindings, point, item),
+        ratio_of(nodes, right, unknown, bindings, point, item),
         a,
         b,
       )
@@ -145,14 +152,20 @@ pub proof fn is_the_value(nodes: [Node], at: Int, unknown: Int, bindings: Bindin
   }
 }
 
-pub proof fn is_exact_at_its_binding(nodes: [Node], at: Int, unknown: Int, bindings: Bindings) {
+pub proof fn is_exact_at_its_binding(
+  nodes: [Node],
+  at: Int,
+  unknown: Int,
+  bindings: Bindings,
+  item: Int,
+) {
   require 0 <= unknown < bindings.sizes.size
   decreases max(at, 0)
-  claim exact_at(nodes, at, unknown, bindings, Point { x: bindings.sizes[unknown] })
-    == exact_node(nodes, at, bindings)
+  claim exact_at(nodes, at, unknown, bindings, Point { x: bindings.sizes[unknown] }, item)
+    == exact_node(nodes, at, bindings, item)
 
   if nodes.get(at) is some(:operation(_, left, right)) and left < at and right < at {
-    is_exact_at_its_binding(nodes, left, unknown, bindings)
-    is_exact_at_its_binding(nodes, right, unknown, bindings)
+    is_exact_at_its_binding(nodes, left, unknown, bindings, item)
+    is_exact_at_its_binding(nodes, right, unknown, bindings, item)
   }
 }

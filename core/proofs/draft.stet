@@ -96,9 +96,9 @@ proof fn answers_the_equation(
     equation.axis,
     arguments[equation.input],
     item,
-  ) is some(length) and is_answer(truth, equation.formula, size, length, draft.bindings)
+  ) is some(length) and is_answer(truth, equation.formula, size, length, draft.bindings, item)
 
-  formula.has_its_names(equation.formula, truth)
+  formula.has_its_names(equation.formula, truth, item)
 }
 
 proof fn only_ones_are_left(draft: Draft, signature: Signature, plan: Plan, arguments: [Argument]) {
@@ -138,9 +138,13 @@ proof fn finds_in_order(
       truth,
     )
     prove every equation in plan.equations {
-      every size in equation.sizes { size < truth.sizes.size }
+      every item: Int {
+        if is_telling(equation, item, signature, arguments) {
+          every size in equation.sizes { size < truth.sizes.size }
+        }
+      }
     } by {
-      formula.has_its_names(equation.formula, truth)
+      formula.has_its_names(equation.formula, truth, item)
     }
 
     prove draft.has_found(order[count - 1])

@@ -39,7 +39,7 @@ spec fn Attempt.has_no_complaint(
     and every unknown in equation.sizes {
       if not (equation.may_stretch and length == 1)
           and every size in equation.sizes { size == unknown or @draft.has_found(size) } {
-        is_answer(truth, equation.formula, unknown, length, @draft.bindings)
+        is_answer(truth, equation.formula, unknown, length, @draft.bindings, item)
       }
     }
 }
@@ -66,6 +66,6 @@ proof fn finds_no_complaint(
   claim attempt.has_no_complaint(equation, item, length, truth)
 
   prove attempt.length_matches(equation, item, truth)
-  formula.has_its_names(equation.formula, truth)
-  same_value(equation.formula, attempt.draft.bindings, truth)
+  formula.has_its_names(equation.formula, truth, item)
+  same_value(equation.formula, attempt.draft.bindings, truth, item)
 }
