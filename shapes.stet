@@ -11,6 +11,7 @@ import ./core/meaning
 import ./core/parser
 import ./core/plan { Plan, Unsolvable }
 import ./core/problem
+import ./core/ragged { Ragged }
 import ./core/signature { Signature }
 
 pub type Whole = formula.Whole
@@ -50,6 +51,10 @@ fn describe_unsolvable(unsolvable: Unsolvable, signature: Signature) -> Text {
       name = signature.group_names[group]
       "can't solve for *{name}: an input has prod({name}), so one needs *{name} without #"
     }
+    :ragged(ragged) => {
+      name = signature.ragged_names[ragged]
+      "can't solve for ~{name}: it has to stand alone, without #, as a dimension of some list"
+    }
   }
 }
 
@@ -58,6 +63,9 @@ export fn Contract.size_names(self) -> List<Text> { @signature.size_names }
 
 // Returns the names of the groups, without their stars, in the order of their first use.
 export fn Contract.group_names(self) -> List<Text> { @signature.group_names }
+
+// Returns the names of the ragged lengths, without `~`, in the order of their first use.
+export fn Contract.ragged_names(self) -> List<Text> { @signature.ragged_names }
 
 export fn Contract.input_names(self) -> List<Text> { @signature.inputs.map(input => input.name) }
 
@@ -72,6 +80,10 @@ export fn Contract.solving_order(self) -> List<Text> {
     lines.push("*{name} from {@plan.place_of_group(group, @signature)}")
   }
 
+  for ragged, name in @signature.ragged_names {
+    lines.push("~{name} from {@plan.ragged_source(ragged).place(@signature)}")
+  }
+
   for step in @plan.steps {
     place = @plan.equations[step.equation].place(@signature)
     lines.push("{@signature.size_names[step.size]} from {place}")
@@ -83,10 +95,17 @@ export fn Contract.solving_order(self) -> List<Text> {
 // What a caller passes for one input: an array's shape, a size, or a list of shapes.
 pub type Argument = signature.Argument
 
-// The lists are in the order of `size_names`, `group_names` and `output_names`.
-pub data Solution { sizes: List<Whole>, groups: List<List<Whole>>, outputs: List<List<Whole>> }
+// The lists are in the order of `size_names`, `group_names`, `output_names` and `ragged_names`.
+pub data Solution {
+  sizes: List<Whole>,
+  groups: List<List<Whole>>,
+  outputs: List<List<Whole>>,
+  ragged: List<List<Whole>>,
+}
 
-spec fn Solution.bindings(self) -> Bindings { Bindings { sizes: @sizes, groups: @groups } }
+spec fn Solution.bindings(self) -> Bindings {
+  Bindings { sizes: @sizes, groups: @groups, ragged: @ragged.map(lengths => Ragged(lengths)) }
+}
 
 // Why a call was refused.
 pub type Mismatch = problem.Mismatch
@@ -118,14 +137,32 @@ export fn Contract.solve(self, arguments: [Argument]) -> Solution fails Mismatch
     }
   }
 
+  // Lists that share a ragged length can't be out of step, by an item too many or by a single
+  // length.
+  claim if succeeds {
+    every at, input in @signature.inputs {
+      every position, axis in input.axes {
+        if arguments[at] is :list(items)
+            and position > 0
+            and not axis.may_stretch
+            and axis.formula?.nodes is some([:ragged(name)]) {
+          result.ragged[name].size == items.size and every item, length in result.ragged[name] {
+            meaning.length_at(input, position, arguments[at], item) == length
+          }
+        }
+      }
+    }
+  }
+
   // Nothing is guessed. If other values fit too, they differ only in what's broadcast.
   claim if succeeds {
     every other: Bindings {
       if meaning.is_solution(other, @signature, arguments) {
-        every size, value in result.sizes {
-          other.sizes.get(size) == value
-            or meaning.is_unstretched(size, @signature.inputs, arguments)
-        }
+        other.ragged == result.bindings().ragged
+          and every size, value in result.sizes {
+            other.sizes.get(size) == value
+              or meaning.is_unstretched(size, @signature.inputs, arguments)
+          }
           and every group, lengths in result.groups {
             other.groups.get(group) == lengths
               or meaning.is_broadcast_group(@signature.inputs, group)
@@ -192,5 +229,6 @@ export fn Contract.solve(self, arguments: [Argument]) -> Solution fails Mismatch
     outputs.push(shape)
   }
 
-  Solution { sizes: draft.bindings.sizes, groups: draft.bindings.groups, outputs }
+  ragged = draft.bindings.ragged.map(each => copy each.lengths)
+  Solution { sizes: draft.bindings.sizes, groups: draft.bindings.groups, outputs, ragged }
 }

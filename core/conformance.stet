@@ -21,6 +21,7 @@ fn argument_fits(input: Input, argument: Argument, bindings: Bindings) -> Bool {
 
   if not input.admits(argument) { return false }
   for at, axis in input.axes {
+    if not counts_fit(axis, argument, bindings) { return false }
     for item in 0..input.length_count(at, argument) {
       if not axis_fits(axis, input.length_of(at, argument, item), bindings, item) { return false }
     }
@@ -31,6 +32,17 @@ fn argument_fits(input: Input, argument: Argument, bindings: Bindings) -> Bool {
   }
 
   true
+}
+
+// Whether each ragged length in an axis has just one number for each of a list's items.
+pub fn counts_fit(axis: Axis, argument: Argument, bindings: Bindings) -> Bool {
+  claim result == meaning.counts_match(axis, argument, bindings)
+
+  :list(items) = argument else return true
+  formula = axis.formula else return true
+  formula.nodes.all(
+    node => node is not :ragged(name) or bindings.ragged[name].lengths.size == items.size
+  )
 }
 
 // The input has to admit the argument.

@@ -1,11 +1,13 @@
 // Proposes a value for each size, by following the plan. Nothing here accepts a call: the check in
 // conformance.stet does.
 
+import ./conformance { counts_fit }
 import ./formula { Bindings, Whole }
 import ./groups
 import ./inverse { invert, is_answer }
 import ./meaning { is_solution }
 import ./plan { Equation, Plan }
+import ./ragged { Ragged }
 import ./signature { Argument, Signature }
 
 part proofs/draft
@@ -24,12 +26,19 @@ pub type Draft {
 
 pub spec fn Draft.has_found(self, size: Int) -> Bool { @sources.get(size) is some(some(_)) }
 
-// Whether there's a place for each size, and the groups have been found.
+// Whether there's a place for each size, and the groups and ragged lengths have been found.
 pub spec fn Draft.is_for(self, signature: Signature, arguments: [Argument]) -> Bool {
   @sources.size == signature.size_names.size
     and @bindings.sizes.size == signature.size_names.size
     and groups.are_found(@bindings.groups, signature, arguments)
     and groups.are_left_open(@open_groups, signature, arguments)
+    and are_ragged_found(@bindings.ragged, signature, arguments)
+}
+
+spec fn are_ragged_found(ragged: [Ragged], signature: Signature, arguments: [Argument]) -> Bool {
+  ragged.size == signature.ragged_names.size and every truth: Bindings {
+    if is_solution(truth, signature, arguments) { truth.ragged == ragged }
+  }
 }
 
 // Whether a size has this value in every solution, and some length tells of it.
@@ -41,7 +50,8 @@ spec fn is_forced(size: Int, value: Int, signature: Signature, arguments: [Argum
 
 // Whether all that has been found is as `truth` has it.
 pub spec fn Draft.is_part_of(self, truth: Bindings) -> Bool {
-  @bindings.groups.size == truth.groups.size
+  @bindings.ragged == truth.ragged
+    and @bindings.groups.size == truth.groups.size
     and every group, lengths in truth.groups {
       @open_groups.has(group) or @bindings.groups[group] == lengths
     }
@@ -87,6 +97,7 @@ pub fn Draft.new(signature: Signature, plan: Plan, arguments: [Argument]) -> Dra
     bindings: Bindings {
       sizes: List.filled(size_count, 0),
       groups: groups.find(signature, plan, arguments),
+      ragged: find_ragged(signature, plan, arguments),
     },
     sources: List.filled(size_count, none),
     open_groups: groups.left_open(signature, plan, arguments),
@@ -97,6 +108,22 @@ pub fn Draft.new(signature: Signature, plan: Plan, arguments: [Argument]) -> Dra
   proof only_broadcasts_are_left(draft, signature, plan, arguments)
   if not draft.is_complete() { draft.bind_broadcasts(signature, plan, arguments) }
   draft
+}
+
+fn find_ragged(signature: Signature, plan: Plan, arguments: [Argument]) -> List<Ragged> {
+  proved require plan.is_for(signature) and meaning.are_admitted(signature.inputs, arguments)
+  claim are_ragged_found(result, signature, arguments)
+
+  var found = List<Ragged>()
+  for name in 0..plan.ragged_sources.size {
+    source = plan.ragged_source(name)
+    count = source.length_count(signature, arguments)
+    found.push(
+      Ragged(List.filled_by(count, item => Whole(source.length(signature, arguments, item))))
+    )
+  }
+
+  found
 }
 
 fn Draft.solve_all(edit self, signature: Signature, plan: Plan, arguments: [Argument]) {
@@ -146,9 +173,19 @@ pub fn Draft.is_complete(self) -> Bool {
   @open_groups.is_empty() and @sources.all(source => source is not none)
 }
 
-// Whether all of an equation's names but its sizes have values.
-pub fn Draft.can_use(self, equation: Equation) -> Bool {
-  equation.formula.nodes.all(node => node is not :product(group) or not @open_groups.has(group))
+// Whether all of an equation's names but its sizes have values. An open group has none, and nor
+// does a ragged length that came from a list with another count.
+pub fn Draft.can_use(
+  self,
+  equation: Equation,
+  signature: Signature,
+  arguments: [Argument],
+) -> Bool {
+  axis = signature.inputs[equation.input].axes[equation.axis]
+  counts_fit(axis, arguments[equation.input], @bindings)
+    and equation.formula.nodes.all(
+      node => node is not :product(group) or not @open_groups.has(group)
+    )
 }
 
 // Returns whether the equation gave a size that wasn't known.
@@ -166,7 +203,7 @@ fn Draft.solve(
 
   equation = plan.equations[index]
   size = equation.only_unknown(size => @knows(size)) else return false
-  if not @can_use(equation) { return false }
+  if not @can_use(equation, signature, arguments) { return false }
 
   for item in 0..equation.length_count(signature, arguments) {
     length = equation.length(signature, arguments, item)

@@ -3,7 +3,7 @@
 import ./clashes { Clashes, Run }
 import ./conformance { axis_fits, group_fits, is_countable, output_shape }
 import ./draft { Draft }
-import ./formula { Bindings, Fault, Formula, Whole, same_value }
+import ./formula { Bindings, Fault, Formula, Node, Whole, same_value }
 import ./groups { fixed_source }
 import ./inverse { invert, is_answer }
 import ./meaning
@@ -150,12 +150,15 @@ pub fn Attempt.input_problems(self) -> List<Problem> {
     if @group_problem(input) is some(problem) { problems.push(problem) }
   }
 
+  uneven = @uneven_lists(equations)
+  problems.extend(uneven)
   for at, equation in equations {
     invariant if problems.is_empty() and @draft.is_complete() {
       every done in 0..at { @lengths_match(equations[done], @draft.bindings) }
     }
 
-    if @draft.can_use(equation) { problems.append(@equation_problems(equation)) }
+    if not @draft.can_use(equation, @signature, @arguments) { continue }
+    problems.append(@equation_problems(equation))
   }
 
   if problems.is_empty() { @open_names(equations) } else { problems }
@@ -257,6 +260,38 @@ fn Attempt.variadic_lengths(self, run: Run) -> [Int] {
   @signature.inputs[run.input].variadic_lengths(@arguments[run.input], run.item)
 }
 
+// Explains which lists share a ragged length, but differ in count.
+fn Attempt.uneven_lists(self, equations: [Equation]) -> List<Problem> {
+  var names = Set<Size>()
+  for equation in equations {
+    :list(items) = @arguments[equation.input] else continue
+    for node in equation.formula.nodes {
+      if node is :ragged(name) and @draft.bindings.ragged[name].lengths.size != items.size {
+        names.add(name)
+      }
+    }
+  }
+
+  names.keys().map(name => @uneven_problem(name, equations))
+}
+
+// Blames the first list that has a ragged length, and each whose count differs from that one's.
+fn Attempt.uneven_problem(self, name: Size, equations: [Equation]) -> Problem {
+  var lists =
+    equations.filter_map(each => if each.formula.has_ragged(name) { each.input } else { none })
+  lists.dedup()
+  count = @arguments[lists[0]].item_count()
+  others = lists.filter(at => @arguments[at].item_count() != count)
+  found =
+    "{@signature.inputs[lists[0]].name} has {count} {if count == 1 { "item" } else { "items" }}"
+  counts = others.map(at => "{@signature.inputs[at].name} has {@arguments[at].item_count()}")
+  Problem {
+    cause: :disagreement,
+    arguments: [lists[0]] + others,
+    message: "{found}, but {counts.join(" and ")}, though they share ~{@signature.ragged_names[name]}",
+  }
+}
+
 // Returns a problem for each cause that some of an equation's lengths fail for.
 fn Attempt.equation_problems(self, equation: Equation) -> List<Problem> {
   proved require @is_valid() and equation.is_written_in(@signature.inputs)
@@ -274,8 +309,13 @@ fn Attempt.equation_problems(self, equation: Equation) -> List<Problem> {
     first = failure.items[0]
     length = equation.length(@signature, @arguments, first)
     message = "{equation.place(@signature, first)} is {length}, but {failure.complaint}"
-    problem =
-      @problem(failure.cause, message, inputs: [equation.input], formulas: [equation.formula])
+    problem = @problem(
+      failure.cause,
+      message,
+      inputs: [equation.input],
+      formulas: [equation.formula],
+      item: first,
+    )
     if is_per_item { with_items(problem, equation.input, failure.items) } else { problem }
   })
 }
@@ -402,16 +442,18 @@ fn Attempt.complaint_about_output(self, formula: Formula) -> (Cause, Text)? {
 }
 
 // Makes a problem that blames some inputs, and all those that the formulas' names were worked out
-// from. Its message ends by saying where each of those names came from.
+// from. Its message ends by saying where each of those names came from, for one item if it's about
+// one.
 fn Attempt.problem(
   self,
   cause: Cause,
   message: Str,
   inputs: [Size],
   formulas: [Formula],
+  item: Size? = none,
 ) -> Problem {
   var blamed = Set.of(inputs), origins = List<Text>()
-  (sizes, groups) = @names_behind(formulas)
+  Names { sizes, groups, ragged } = @names_behind(formulas, item)
   for size in sizes {
     source = @draft.sources[size] else continue
     value = @draft.bindings.sizes[size]
@@ -439,6 +481,12 @@ fn Attempt.problem(
     }
   }
 
+  for each in ragged {
+    source = @plan.ragged_source(each.name)
+    origins.push("{each.text} from {source.place(@signature, each.item)}")
+    blamed.add(source.input)
+  }
+
   Problem {
     cause,
     arguments: blamed.keys().sorted(),
@@ -446,24 +494,42 @@ fn Attempt.problem(
   }
 }
 
-// Returns the sizes and groups in the formulas, and then in those that gave the sizes, and so on.
-fn Attempt.names_behind(self, formulas: [Formula]) -> (Set<Size>, Set<Size>) {
-  var sizes = Set<Size>(), groups = Set<Size>(), queue = Deque<Formula>()
-  for formula in formulas { queue.push_back(formula) }
-  while queue.pop_front() is some(formula) {
-    groups.extend(formula.groups())
+data Names { sizes: Set<Size> = Set(), groups: Set<Size> = Set(), ragged: Set<RaggedUse> = Set() }
+
+// What a formula took from a ragged length, such as "sum(t) = 14", or "~t = 5" for one item.
+data RaggedUse { name: Size, text: Text, item: Size? = none }
+
+// Returns the names in the formulas, and then in those that gave the sizes, and so on.
+fn Attempt.names_behind(self, formulas: [Formula], item: Size?) -> Names {
+  var names = Names {}, queue = Deque<(Formula, Size?)>()
+  for formula in formulas { queue.push_back((formula, item)) }
+  while queue.pop_front() is some((formula, its_item)) {
+    names.groups.extend(formula.groups())
+    names.ragged.extend(formula.nodes.filter_map(node => @ragged_use(node, its_item)))
     for size in formula.sizes() {
-      if sizes.add(size) and @draft.sources[size] is some(source) {
-        queue.push_back(@plan.equations[source.equation].formula)
+      if names.sizes.add(size) and @draft.sources[size] is some(source) {
+        queue.push_back((@plan.equations[source.equation].formula, source.item))
       }
     }
   }
 
-  (sizes, groups)
+  names
+}
+
+fn Attempt.ragged_use(self, node: Node, item: Size?) -> RaggedUse? {
+  :ragged(name) | :sum(name) | :max(name) = node else return none
+  (written, ragged) = (@signature.ragged_names[name], @draft.bindings.ragged[name])
+  match node {
+    :sum(_) if ragged.sum is some(sum) => RaggedUse { name, text: "sum({written}) = {sum}" }
+    :sum(_) => RaggedUse { name, text: "sum({written})" }
+    :max(_) => RaggedUse { name, text: "max({written}) = {ragged.max}" }
+    _ if item is some(at) => RaggedUse { name, text: "~{written} = {ragged.lengths[at]}", item }
+    else => RaggedUse { name, text: "~{written}" }
+  }
 }
 
 fn with_value(formula: Formula, value: Int) -> Text {
-  if formula.nodes is [:number(_) | :size(_)] {
+  if formula.nodes is [:number(_) | :size(_) | :ragged(_)] {
     formula.text
   } else {
     "{formula.text}, which is {value}"

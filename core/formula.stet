@@ -61,6 +61,9 @@ pub fn Formula.groups(self) -> List<Size> {
   @nodes.filter_map(node => if node is :product(group) { group } else { none })
 }
 
+// Whether the formula has a ragged length's number for each item, and not just its sum or largest.
+pub fn Formula.has_ragged(self, name: Size) -> Bool { @nodes.has(:ragged(name)) }
+
 pub spec fn exact_product(lengths: [Int]) -> Int {
   claim if every length in lengths { length >= 0 } { result >= 0 }
 

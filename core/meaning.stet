@@ -19,7 +19,17 @@ pub spec fn argument_matches(input: Input, argument: Argument, bindings: Binding
       and axis_matches(axis, size, bindings, item: 0)
     :list(items) => input.kind is :list
       and axis_matches(input.axes[0], items.size, bindings, item: 0)
+      and every axis in input.axes { counts_match(axis, argument, bindings) }
       and every item, lengths in items { shape_matches(input, lengths, bindings, item) }
+  }
+}
+
+// Whether each ragged length in an axis has just one number for each of a list's items.
+pub spec fn counts_match(axis: Axis, argument: Argument, bindings: Bindings) -> Bool {
+  formula = axis.formula else return true
+  :list(items) = argument else return true
+  every node in formula.nodes {
+    if node is :ragged(name) { bindings.ragged.get(name)?.lengths.size == items.size }
   }
 }
 
@@ -158,6 +168,7 @@ pub proof fn matches_by_parts(input: Input, argument: Argument, bindings: Bindin
   about argument_matches
   claim argument_matches(input, argument, bindings)
     == (is_admitted(input, argument)
+      and every axis in input.axes { counts_match(axis, argument, bindings) }
       and every item in 0..item_count(argument) {
         item_run_matches(input, argument, item, bindings)
       }
@@ -207,6 +218,7 @@ pub spec fn outputs_match(outputs: [Output], shapes: [List<Int>], bindings: Bind
 pub spec fn is_solution(bindings: Bindings, signature: Signature, arguments: [Argument]) -> Bool {
   bindings.sizes.size == signature.size_names.size
     and bindings.groups.size == signature.group_names.size
+    and bindings.ragged.size == signature.ragged_names.size
     and call_matches(signature.inputs, arguments, bindings)
 }
 
@@ -384,6 +396,7 @@ pub spec fn is_fixed_one_at_a_time(
 // this shows that `x: [h, h * d]` meets them, for any h but 0 and any d that doesn't overflow.
 pub proof fn a_product_is_fixed(signature: Signature, arguments: [Argument], truth: Bindings) {
   require signature.size_names.size == 2 and signature.group_names.is_empty()
+  require signature.ragged_names.is_empty() and truth.ragged.is_empty()
   require signature.inputs is [Input { kind: :array, axes: [first, second], variadic: none, .. }]
     and first.formula?.nodes is some([:size(0)])
     and second.formula?.nodes is some([:size(0), :size(1), :operation(:multiply, 0, 1)])

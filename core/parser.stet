@@ -17,17 +17,26 @@ pub fn parse(text: Str) -> Signature fails ParseError {
     fail parser.scanner.error(if outputs.is_empty() { "expected , or ->" } else { "expected ," })
   }
 
-  Signature { size_names: parser.sizes.keys(), group_names: parser.groups.keys(), inputs, outputs }
+  Signature {
+    size_names: parser.sizes.keys(),
+    group_names: parser.groups.keys(),
+    ragged_names: parser.ragged.keys(),
+    inputs,
+    outputs,
+  }
 }
 
 type Parser {
   scanner: scan.Scanner,
   sizes: Map<Text, Size> = Map(),
   groups: Map<Text, Size> = Map(),
+  ragged: Map<Text, Size> = Map(),
   // Where each group is first named.
   group_offsets: List<Size> = [],
   // Outputs can only use the names that the inputs brought in.
   is_in_outputs: Bool = false,
+  // Whether a list's brackets are being read.
+  is_in_items: Bool = false,
 }
 
 fn Parser.inputs(edit self) -> List<Input> {
@@ -42,7 +51,9 @@ fn Parser.inputs(edit self) -> List<Input> {
         Input { name, kind: :array, axes: [] }
       }
 
+      @is_in_items = input.kind is :list
       @brackets(parser => parser.input_part(edit input))
+      @is_in_items = false
       inputs.push(input)
     } else {
       formula = Formula { nodes: [:size(@size_named(name, start))], text: name }
@@ -186,24 +197,32 @@ fn Parser.operand(edit self) -> Node {
     return :number(number.to_int() else fail @scanner.error_at(start, "this number is too large"))
   }
 
-  name = @name("a name or a number")
-  if name != "prod" or not @scanner.eat_token("(") { return :size(@size_named(name, start)) }
+  if @scanner.eat("~") {
+    if not @is_in_items {
+      fail @scanner.error_at(start, "~ can only be in a list's brackets, so use sum or max here")
+    }
 
-  group = @group()
+    return :ragged(@ragged_name())
+  }
+
+  name = @name("a name or a number")
+  if name is not "prod" | "sum" | "max" or not @scanner.eat_token("(") {
+    return :size(@size_named(name, start))
+  }
+
+  node: Node = match name {
+    "prod" => :product(@group())
+    "sum" => :sum(@ragged_name())
+    else => :max(@ragged_name())
+  }
+
   @scanner.expect_token(")")
-  :product(group)
+  node
 }
 
 fn Parser.size_named(edit self, name: Str, start: Size) -> Size {
   if @sizes.get(name) is some(size) { return size }
-  if @groups.has(name) {
-    fail @scanner.error_at(start, "{name} is a group, and not a size")
-  }
-
-  if @is_in_outputs {
-    fail @scanner.error_at(start, "no input has a size named {name}")
-  }
-
+  @check_new_name(name, "size", start)
   size = @sizes.size
   @sizes[name] = size
   size
@@ -213,18 +232,38 @@ fn Parser.group(edit self) -> Size {
   start = @token_start()
   name = @name("a group's name")
   if @groups.get(name) is some(group) { return group }
-  if @sizes.has(name) {
-    fail @scanner.error_at(start, "{name} is a size, and not a group")
-  }
-
-  if @is_in_outputs {
-    fail @scanner.error_at(start, "no input has a group named {name}")
-  }
-
+  @check_new_name(name, "group", start)
   group = @groups.size
   @groups[name] = group
   @group_offsets.push(start)
   group
+}
+
+fn Parser.ragged_name(edit self) -> Size {
+  start = @token_start()
+  name = @name("a ragged length's name")
+  if @ragged.get(name) is some(ragged) { return ragged }
+  @check_new_name(name, "ragged length", start)
+  ragged = @ragged.size
+  @ragged[name] = ragged
+  ragged
+}
+
+// A name is of just one kind, and only an input can bring one in.
+fn Parser.check_new_name(self, name: Str, kind: Str, start: Size) {
+  message = if @sizes.has(name) {
+    "{name} is a size, and not a {kind}"
+  } else if @groups.has(name) {
+    "{name} is a group, and not a {kind}"
+  } else if @ragged.has(name) {
+    "{name} is a ragged length, and not a {kind}"
+  } else if @is_in_outputs {
+    "no input has a {kind} named {name}"
+  } else {
+    return
+  }
+
+  fail @scanner.error_at(start, message)
 }
 
 fn Parser.name(edit self, expected: Str) -> Text {

@@ -125,40 +125,49 @@ test "a formula can be of any depth" {
 }
 
 test error_in {
-  ""                         => "1:1: expected an argument's name"
-  "[n]"                      => "1:1: expected an argument's name"
-  "x: [n] y: [n]"            => "1:8: expected , or ->"
-  "x: [n m]"                 => "1:7: expected , or ]"
-  "x: [2n]"                  => "1:6: expected , or ]"
-  "x: [n)]"                  => "1:6: expected , or ]"
-  "x: [(n]"                  => "1:7: expected )"
-  "x: [n +]"                 => "1:8: expected a name or a number"
-  "x: [-1]"                  => "1:5: expected a name or a number"
-  "x: [2 * _]"               => "1:9: expected a name or a number"
-  "x: [9223372036854775808]" => "1:5: this number is too large"
-  "x: [n],\n x: [n]"         => "2:2: two arguments are named x"
-  "x: [n] ->"                => "1:10: expected an argument's name"
-  "x: [n] -> y: [_]"         => "1:15: expected a name or a number"
-  "x: [n] -> y: [m]"         => "1:15: no input has a size named m"
-  "x: [*a, ...]"             => "1:9: an input can only have one group or ..."
-  "x: [*]"                   => "1:6: expected a group's name"
-  "x: [*a, a]"               => "1:9: a is a group, and not a size"
-  "x: [a, *a]"               => "1:9: a is a size, and not a group"
-  "x: [...] -> y: [*a]"      => "1:18: no input has a group named a"
-  "x: [...] -> y: [...]"     => "1:17: expected a name or a number"
-  "x: [#_]"                  => "1:6: expected a name or a number"
-  "x: [n] -> y: [#n]"        => "1:15: expected a name or a number"
-  "x: [prod(a)]"             => "1:10: no input has a group named a"
-  "x: [a, prod(a)]"          => "1:13: a is a size, and not a group"
-  "x: n"                     => "1:4: expected `[`"
-  "x: (n, m), of: [n]"       => "1:4: expected `[`"
-  "xs: of [d]"               => "1:8: expected a count, and then of"
-  "xs: n of d"               => "1:10: expected `[`"
-  "xs: n of m of [d]"        => "1:10: expected `[`"
-  "xs: #n of [d]"            => "1:5: a list's count can't have #"
-  "xs: *b of [d]"            => "1:5: expected a name or a number"
-  "x: [n] -> ys: n of [n]"   => "1:15: an output is one array, and can't be a list"
-  "x: [n] -> y: [n] -> z"    => "1:18: expected ,"
+  ""                            => "1:1: expected an argument's name"
+  "[n]"                         => "1:1: expected an argument's name"
+  "x: [n] y: [n]"               => "1:8: expected , or ->"
+  "x: [n m]"                    => "1:7: expected , or ]"
+  "x: [2n]"                     => "1:6: expected , or ]"
+  "x: [n)]"                     => "1:6: expected , or ]"
+  "x: [(n]"                     => "1:7: expected )"
+  "x: [n +]"                    => "1:8: expected a name or a number"
+  "x: [-1]"                     => "1:5: expected a name or a number"
+  "x: [2 * _]"                  => "1:9: expected a name or a number"
+  "x: [9223372036854775808]"    => "1:5: this number is too large"
+  "x: [n],\n x: [n]"            => "2:2: two arguments are named x"
+  "x: [n] ->"                   => "1:10: expected an argument's name"
+  "x: [n] -> y: [_]"            => "1:15: expected a name or a number"
+  "x: [n] -> y: [m]"            => "1:15: no input has a size named m"
+  "x: [*a, ...]"                => "1:9: an input can only have one group or ..."
+  "x: [*]"                      => "1:6: expected a group's name"
+  "x: [*a, a]"                  => "1:9: a is a group, and not a size"
+  "x: [a, *a]"                  => "1:9: a is a size, and not a group"
+  "x: [...] -> y: [*a]"         => "1:18: no input has a group named a"
+  "x: [...] -> y: [...]"        => "1:17: expected a name or a number"
+  "x: [#_]"                     => "1:6: expected a name or a number"
+  "x: [n] -> y: [#n]"           => "1:15: expected a name or a number"
+  "x: [prod(a)]"                => "1:10: no input has a group named a"
+  "x: [a, prod(a)]"             => "1:13: a is a size, and not a group"
+  "x: n"                        => "1:4: expected `[`"
+  "x: (n, m), of: [n]"          => "1:4: expected `[`"
+  "xs: of [d]"                  => "1:8: expected a count, and then of"
+  "xs: n of d"                  => "1:10: expected `[`"
+  "xs: n of m of [d]"           => "1:10: expected `[`"
+  "xs: #n of [d]"               => "1:5: a list's count can't have #"
+  "xs: *b of [d]"               => "1:5: expected a name or a number"
+  "x: [n] -> ys: n of [n]"      => "1:15: an output is one array, and can't be a list"
+  "x: [~t]"                     => "1:5: ~ can only be in a list's brackets, so use sum or max here"
+  "xs: _ of [~t], ys: ~t of []" => "1:20: ~ can only be in a list's brackets, so use sum or max here"
+  "xs: _ of [~t] -> y: [~t]"    => "1:22: ~ can only be in a list's brackets, so use sum or max here"
+  "xs: _ of [~t, t]"            => "1:15: t is a ragged length, and not a size"
+  "xs: _ of [~t, *t]"           => "1:16: t is a ragged length, and not a group"
+  "xs: _ of [*t, ~t]"           => "1:16: t is a group, and not a ragged length"
+  "xs: _ of [t] -> y: [max(t)]" => "1:25: t is a size, and not a ragged length"
+  "xs: _ of [] -> y: [sum(t)]"  => "1:24: no input has a ragged length named t"
+  "xs: _ of [~t, sum(~t)]"      => "1:19: expected a ragged length's name"
+  "x: [n] -> y: [n] -> z"       => "1:18: expected ,"
 }
 
 test "any text is read or refused" (text: Str) {

@@ -21,6 +21,8 @@ pub data Plan {
   // For each group, the inputs that have it. Groups are found before any size.
   group_uses: List<List<Size>>,
   equations: List<Equation>,
+  // For each ragged length, the equation where it first stands alone. These come before sizes too.
+  ragged_sources: List<Size>,
   steps: List<Step>,
   // For each size, whether the inputs only have it as a plain `#name`. It's then the broadcast of
   // those lengths, which is 1 if they all are.
@@ -61,10 +63,26 @@ pub spec fn are_uses_of(uses: [Size], group: Int, inputs: [Input]) -> Bool {
     }
 }
 
+// Whether an equation's lengths are a ragged length's numbers.
+pub spec fn Equation.gives_ragged(self, name: Int, inputs: [Input]) -> Bool {
+  @formula.nodes is [:ragged(named)]
+    and named == name
+    and not @may_stretch
+    and inputs.get(@input)?.kind is some(:list)
+    and @axis > 0
+}
+
+spec fn are_ragged_sources(sources: [Size], equations: [Equation], signature: Signature) -> Bool {
+  sources.size == signature.ragged_names.size and every name, source in sources {
+    equations.get(source) is some(equation) and equation.gives_ragged(name, signature.inputs)
+  }
+}
+
 // All that the solver's proofs rely on of a plan.
 pub spec fn Plan.is_for(self, signature: Signature) -> Bool {
   inputs = signature.inputs
   are_equations_of(@equations, inputs)
+    and are_ragged_sources(@ragged_sources, @equations, signature)
     and @group_uses.size == signature.group_names.size
     and every group, uses in @group_uses {
       are_uses_of(uses, group, inputs)
@@ -85,6 +103,8 @@ pub type Unsolvable =
   // This group may stretch everywhere, but an input has its product, so it isn't just a broadcast.
   // No call could determine it, since it would fit as well with a 1 put in front of it.
   | group(Size)
+  // This ragged length doesn't stand alone anywhere, without `#`.
+  | ragged(Size)
 
 pub fn Plan.new(signature: Signature) -> Plan fails Unsolvable {
   claim if succeeds { result.is_for(signature) }
@@ -93,9 +113,10 @@ pub fn Plan.new(signature: Signature) -> Plan fails Unsolvable {
   group_uses = List.filled_by(signature.group_names.size, group => uses_of(group, signature))
   if open_group(signature, equations, group_uses) is some(group) { fail :group(group) }
 
+  ragged_sources = ragged_sources_in(equations, signature)
   steps = steps_for(signature, equations)
   is_broadcast = broadcast_sizes(signature, equations)
-  Plan { group_uses, equations, steps, is_broadcast }
+  Plan { group_uses, equations, ragged_sources, steps, is_broadcast }
 }
 
 // Returns a group that no input fixes, though one has its product.
@@ -116,6 +137,23 @@ fn open_group(signature: Signature, equations: [Equation], group_uses: [List<Siz
   }
 
   none
+}
+
+fn ragged_sources_in(equations: [Equation], signature: Signature) -> List<Size> fails Unsolvable {
+  claim if succeeds { are_ragged_sources(result, equations, signature) }
+
+  var sources = List<Size>()
+  for name in 0..signature.ragged_names.size {
+    source = equations.find_where(equation => {
+      equation.formula.nodes == [:ragged(name)]
+        and not equation.may_stretch
+        and signature.inputs[equation.input].is_per_item(equation.axis)
+    })
+
+    sources.push(source else fail :ragged(name))
+  }
+
+  sources
 }
 
 // Whether the equation has the size as anything but a plain `#name`.
@@ -272,3 +310,5 @@ pub fn Plan.place_of_group(self, group: Size, signature: Signature) -> Text {
   fixed = uses.first_where(at => not signature.inputs[at].group_may_stretch())
   if fixed is some(at) { signature.inputs[at].name } else { signature.names_of(uses) }
 }
+
+pub fn Plan.ragged_source(self, name: Size) -> read Equation { @equations[@ragged_sources[name]] }

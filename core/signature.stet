@@ -33,6 +33,7 @@ pub data Output { name: Text, parts: List<OutputPart> }
 pub data Signature {
   size_names: List<Text>,
   group_names: List<Text>,
+  ragged_names: List<Text>,
   inputs: List<Input>,
   outputs: List<Output>,
 }
