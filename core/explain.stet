@@ -158,6 +158,7 @@ pub fn Attempt.input_problems(self) -> List<Problem> {
     }
 
     if not @draft.can_use(equation, @signature, @arguments) { continue }
+    if uneven.any(problem => @would_repeat(equation, problem)) { continue }
     problems.append(@equation_problems(equation))
   }
 
@@ -272,7 +273,26 @@ fn Attempt.uneven_lists(self, equations: [Equation]) -> List<Problem> {
     }
   }
 
-  names.keys().map(name => @uneven_problem(name, equations))
+  // Lists may share several ragged lengths, and still make one problem.
+  each = names.keys().sorted().map(name => @uneven_problem(name, equations))
+  var problems = List<Problem>()
+  for problem in each.sorted_by(problem => -problem.arguments.size) {
+    is_told = problems.any(told => problem.arguments.all(at => told.arguments.has(at)))
+    if not is_told { problems.push(problem) }
+  }
+
+  problems
+}
+
+// Whether an equation is the count of one of some uneven lists, and another's count would fit it.
+fn Attempt.would_repeat(self, equation: Equation, uneven: Problem) -> Bool {
+  count = @signature.inputs[equation.input].axes[0]
+  equation.axis == 0
+    and uneven.arguments.has(equation.input)
+    and equation.sizes.all(size => @draft.knows(size))
+    and uneven.arguments.any(
+      at => axis_fits(count, @arguments[at].item_count(), @draft.bindings, item: 0)
+    )
 }
 
 // Blames the first list that has a ragged length, and each whose count differs from that one's.

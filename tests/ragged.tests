@@ -50,6 +50,37 @@ test "they need the same count, even if one is empty" {
     == "disagreement [0, 1]: xs has 2 items, but tags has 0, though they share ~t"
 }
 
+test "that's one problem, though their counts have a name, or they share several lengths" {
+  expect refusal(collate, "{samples} ([5], [9])")
+    == "disagreement [0, 1]: xs has 3 items, but tags has 2, though they share ~t"
+
+  expect refusal("n, xs: n of [~t], tags: n of [~t]", "{each(2, 3)} ([5], [0], [9]) ([5], [9])")
+    == "disagreement [1, 2]: xs has 3 items, but tags has 2, though they share ~t"
+
+  expect refusal("xs: _ of [~h, ~w], ys: _ of [~w, ~h]", "([1, 2]) ()")
+    == "disagreement [0, 1]: xs has 1 item, but ys has 0, though they share ~h"
+}
+
+test "a count that none of those lists has is a problem of its own" {
+  expect refusal("n, xs: n of [~t], tags: n of [~t]", "5 ([5]) ()").lines().list() == [
+    "disagreement [1, 2]: xs has 1 item, but tags has 0, though they share ~t",
+    "disagreement [0, 1]: xs count is 1, but must be n (n = 5 from argument n)",
+    "disagreement [0, 2]: tags count is 0, but must be n (n = 5 from argument n)",
+  ]
+}
+
+test "of three lists, those with the same count are still compared" {
+  signature = "xs: n of [~t], ys: n of [~t], zs: n of [~t]"
+  expect refusal(signature, "([1], [2]) ([3]) ([4])")
+    == "disagreement [0, 1, 2]: xs has 2 items, but ys has 1 and zs has 1, though they share ~t"
+
+  expect refusal(signature, "([1]) ([3]) ()").lines().list() == [
+    "disagreement [0, 2]: xs has 1 item, but zs has 0, though they share ~t",
+    "disagreement [0, 1] at [0] of 1: ys item 0 axis 0 is 3, but must be ~t "
+      + "(~t = 1 from xs item 0 axis 0); 1 item fails like this",
+  ]
+}
+
 test "any item may fix a size" {
   mel = "([0, 80], [3, 80], [2, 80])"
   solution = solve(frames, "([0], [480], [320]) {mel}")
