@@ -333,7 +333,7 @@ fn Attempt.equation_problems(self, equation: Equation) -> List<Problem> {
       failure.cause,
       message,
       inputs: [equation.input],
-      formulas: [equation.formula],
+      formulas: [copy equation.formula],
       item: first,
     )
     if is_per_item { with_items(problem, equation.input, failure.items) } else { problem }

@@ -21,6 +21,9 @@ namespace shapes {
 
 using Shape = std::vector<std::int64_t>;
 
+// What a caller passes for an input such as `xs: n of [h, w]`.
+using ShapeList = std::vector<Shape>;
+
 namespace detail {
 
 // Whether a number is an integer of up to 64 bits. The + turns an enumerator or an
@@ -50,8 +53,8 @@ struct Length {
 
 }  // namespace detail
 
-// An array's shape, such as `{2, 3}`, or a size, such as `8`. So `{8}` is a shape. Only integers of
-// up to 64 bits are accepted, so that neither 2.5 nor 2^64 + 2 is taken for 2.
+// An array's shape, such as `{2, 3}`, a size, such as `8`, or a ShapeList. So `{8}` is a shape.
+// Only integers of up to 64 bits are accepted, so that neither 2.5 nor 2^64 + 2 is taken for 2.
 class Argument {
  public:
   Argument(Shape shape = {}) : shape_(std::move(shape)) {}
@@ -66,8 +69,12 @@ class Argument {
             class = std::enable_if_t<std::is_same_v<List, std::initializer_list<std::int64_t>>>>
   Argument(List lengths) : shape_(lengths) {}
 
+  // Braces never choose this either, since `{{8}}` and `{}` already mean shapes.
+  template <class List, std::enable_if_t<std::is_same_v<List, ShapeList>, int> = 0>
+  Argument(List items) : items_(std::move(items)), kind_(shapes_Argument_list) {}
+
   template <class Number, detail::IfInteger<Number> = 0>
-  Argument(Number size) : size_(static_cast<std::int64_t>(size)), is_size_(true) {}
+  Argument(Number size) : size_(static_cast<std::int64_t>(size)), kind_(shapes_Argument_size) {}
 
   // If this or Length's were just left out, `solve({size, 3})` would compile as std::vector's
   // (count, value).
@@ -77,11 +84,19 @@ class Argument {
  private:
   friend class Contract;
 
-  shapes_Argument borrow() const {
+  // A list is borrowed through views of its items, which are added to `views`. That needs room for
+  // them already, so that earlier ones don't move.
+  shapes_Argument borrow(std::vector<shapes_IntList> &views) const {
     shapes_Argument argument{};
-    argument.kind = is_size_ ? shapes_Argument_size : shapes_Argument_shape;
-    if (is_size_) {
+    argument.kind = kind_;
+    if (kind_ == shapes_Argument_size) {
       argument.size = size_;
+    } else if (kind_ == shapes_Argument_list) {
+      argument.list = {views.data() + views.size(), items_.size()};
+      for (const Shape &item : items_) {
+        // The library only reads these, and a capacity of 0 says that it doesn't own them.
+        views.push_back({const_cast<std::int64_t *>(item.data()), item.size(), 0});
+      }
     } else {
       argument.shape = {shape_.data(), shape_.size()};
     }
@@ -89,8 +104,9 @@ class Argument {
   }
 
   Shape shape_;
+  ShapeList items_;
   std::int64_t size_ = 0;
-  bool is_size_ = false;
+  std::uint8_t kind_ = shapes_Argument_shape;
 };
 
 // shapes.h says what each of these means.
@@ -111,6 +127,11 @@ struct Problem {
   Cause cause;
   std::vector<std::string> arguments;  // The names of those to blame, in the signature's order.
   std::string message;
+
+  // If the problem is with some of a list's items, these are the list's name and the positions of
+  // all those items, from the first up. Otherwise they're empty.
+  std::string list{};
+  std::vector<std::size_t> positions{};
 };
 
 // Thrown when a signature can't be compiled.
@@ -182,7 +203,7 @@ class Shared {
 };
 
 struct Names {
-  std::vector<std::string> inputs, sizes, groups, outputs;
+  std::vector<std::string> inputs, sizes, groups, outputs, ragged;
 };
 
 inline std::size_t position(const std::vector<std::string> &names, std::string_view name,
@@ -207,6 +228,7 @@ class Solution {
     sizes_ = std::move(other.sizes_);
     groups_ = std::move(other.groups_);
     outputs_ = std::move(other.outputs_);
+    ragged_ = std::move(other.ragged_);
     return *this;
   }
 
@@ -219,6 +241,11 @@ class Solution {
     return groups_[detail::position(names_->groups, name, "group")];
   }
 
+  // Takes a ragged length's name without its `~`, and returns its number for each item.
+  std::vector<std::int64_t> ragged(std::string_view name) const {
+    return ragged_[detail::position(names_->ragged, name, "ragged length")];
+  }
+
   Shape output(std::string_view name) const {
     return outputs_[detail::position(names_->outputs, name, "output")];
   }
@@ -229,7 +256,7 @@ class Solution {
 
   detail::Shared<detail::Names> names_;
   std::vector<std::int64_t> sizes_;
-  std::vector<Shape> groups_, outputs_;
+  std::vector<Shape> groups_, outputs_, ragged_;
 };
 
 // A compiled signature. It's cheap to copy, and any number of threads may use it at once.
@@ -258,14 +285,20 @@ class Contract {
         detail::strings(shapes_try_Contract_size_names, handle()),
         detail::strings(shapes_try_Contract_group_names, handle()),
         detail::strings(shapes_try_Contract_output_names, handle()),
+        detail::strings(shapes_try_Contract_ragged_names, handle()),
     }));
   }
 
   // Takes an argument for each input, in the signature's order. Throws Mismatch if they don't fit.
   Solution solve(const std::vector<Argument> &arguments) const {
+    std::size_t item_count = 0;
+    for (const Argument &argument : arguments) item_count += argument.items_.size();
+    std::vector<shapes_IntList> views;
+    views.reserve(item_count);
+
     std::vector<shapes_Argument> borrowed;
     borrowed.reserve(arguments.size());
-    for (const Argument &argument : arguments) borrowed.push_back(argument.borrow());
+    for (const Argument &argument : arguments) borrowed.push_back(argument.borrow(views));
 
     shapes_SolutionOrMismatch result;
     shapes_ArgumentSlice slice{borrowed.data(), borrowed.size()};
@@ -280,6 +313,7 @@ class Contract {
     solution.sizes_ = detail::to_shape(result.ok.sizes);
     solution.groups_ = detail::to_shapes(result.ok.groups);
     solution.outputs_ = detail::to_shapes(result.ok.outputs);
+    solution.ragged_ = detail::to_shapes(result.ok.ragged);
     solution.names_ = names_;
     return solution;
   }
@@ -287,6 +321,7 @@ class Contract {
   const std::vector<std::string> &input_names() const { return names_->inputs; }
   const std::vector<std::string> &size_names() const { return names_->sizes; }
   const std::vector<std::string> &group_names() const { return names_->groups; }
+  const std::vector<std::string> &ragged_names() const { return names_->ragged; }
   const std::vector<std::string> &output_names() const { return names_->outputs; }
 
   // Has a line such as "d from x axis 2" for each name.
@@ -306,6 +341,11 @@ class Contract {
       const shapes_Problem &problem = failure.problems.data[at];
       problems.push_back({static_cast<Cause>(problem.cause), names_at(problem.arguments),
                           detail::to_string(problem.message)});
+      if (problem.list.is_some) {
+        const shapes_IntList &positions = problem.positions;
+        problems.back().list = names_->inputs[static_cast<std::size_t>(problem.list.value)];
+        problems.back().positions.assign(positions.data, positions.data + positions.size);
+      }
       lines += (at == 0 ? "" : "\n") + problems.back().message;
     }
 

@@ -4,6 +4,7 @@
 #include <ctime>
 #include <iostream>
 #include <limits>
+#include <numeric>
 #include <optional>
 #include <thread>
 
@@ -13,7 +14,9 @@ using shapes::Cause;
 using shapes::Contract;
 using shapes::Mismatch;
 using shapes::Shape;
+using shapes::ShapeList;
 using shapes::Solution;
+using Positions = std::vector<std::size_t>;
 using Strings = std::vector<std::string>;
 
 #define EXPECT(...) expect((__VA_ARGS__), __LINE__, #__VA_ARGS__)
@@ -102,25 +105,29 @@ static void try_copies_and_moves(const std::vector<Value> &values, Check check) 
 }
 
 static void every_method_of_a_contract_survives_any_moves() {
-  const std::vector<Contract> contracts{Contract("x: [*b, n] -> y: [n]"),
-                                        Contract("w: [*c, m] -> z: [m]")};
+  const std::vector<Contract> contracts{Contract("x: [*b, n], xs: _ of [~t] -> y: [n]"),
+                                        Contract("w: [*c, m], ws: _ of [~u] -> z: [m]")};
   try_copies_and_moves(contracts, [&](const Contract &contract, std::optional<int> held) {
     auto check = [&](auto call) {
       EXPECT(held ? call(contract) == call(contracts[*held])
                   : says_moved_from([&] { call(contract); }));
     };
-    check([&](const Contract &each) { return each.solve({{2, 3}}).size(held == 0 ? "n" : "m"); });
+    check([&](const Contract &each) {
+      return each.solve({{2, 3}, ShapeList{{4}}}).size(held == 0 ? "n" : "m");
+    });
     check([](const Contract &each) { return each.input_names(); });
     check([](const Contract &each) { return each.size_names(); });
     check([](const Contract &each) { return each.group_names(); });
+    check([](const Contract &each) { return each.ragged_names(); });
     check([](const Contract &each) { return each.output_names(); });
     check([](const Contract &each) { return each.solving_order(); });
   });
 }
 
 static void every_method_of_a_solution_survives_any_moves() {
-  const Contract contract("x: [*b, n] -> y: [n, *b]");
-  const std::vector<Solution> solutions{contract.solve({{2, 3}}), contract.solve({{4, 5, 6}})};
+  const Contract contract("x: [*b, n], xs: _ of [~t] -> y: [n, *b]");
+  const std::vector<Solution> solutions{contract.solve({{2, 3}, ShapeList{{7}}}),
+                                        contract.solve({{4, 5, 6}, ShapeList{{8}, {9}}})};
   try_copies_and_moves(solutions, [&](const Solution &solution, std::optional<int> held) {
     auto check = [&](auto call) {
       EXPECT(held ? call(solution) == call(solutions[*held])
@@ -128,6 +135,7 @@ static void every_method_of_a_solution_survives_any_moves() {
     };
     check([](const Solution &each) { return each.size("n"); });
     check([](const Solution &each) { return each.group("b"); });
+    check([](const Solution &each) { return each.ragged("t"); });
     check([](const Solution &each) { return each.output("y"); });
   });
 }
@@ -215,6 +223,95 @@ static void every_cause_arrives() {
   EXPECT(cause(refusal("n -> y: [n + 1]", {largest})) == Cause::overflow);
 }
 
+static const char *const collate =
+    "xs: n of [~t, d], tags: n of [~t] -> padded: [n, max(t), d], packed: [sum(t), d]";
+
+static void a_list_is_built_at_run_time() {
+  ShapeList xs, tags;
+  for (std::int64_t t : {5, 0, 9}) {
+    xs.push_back({t, 80});
+    tags.push_back({t});
+  }
+
+  Contract contract(collate);
+  Solution solution = contract.solve({xs, tags});
+  EXPECT(contract.ragged_names() == Strings{"t"} && solution.ragged("t") == Shape{5, 0, 9});
+  EXPECT(solution.output("padded") == Shape{3, 9, 80});
+  EXPECT(solution.output("packed") == Shape{14, 80});
+  thrown_by<std::out_of_range>([&] { solution.ragged("n"); });
+}
+
+static void only_a_shape_list_is_a_list() {
+  Contract count("xs: n of [...]");
+  EXPECT(count.solve({ShapeList{}}).size("n") == 0);
+  EXPECT(count.solve({ShapeList{{}}}).size("n") == 1);
+  EXPECT(count.solve({ShapeList{{}, {2, 3}}}).size("n") == 2);
+  EXPECT(refusal("xs: n of [...]", {{}}).problems.at(0).cause == Cause::wrong_kind);
+  EXPECT(refusal("x: [...]", {ShapeList{}}).problems.at(0).cause == Cause::wrong_kind);
+  EXPECT(Contract("x: [n]").solve({{{8}}}).size("n") == 8);
+}
+
+static void a_problem_gives_the_items_to_drop() {
+  ShapeList xs{{5, 80}, {0, 80}, {9, 80}};
+  auto problems = refusal(collate, {xs, ShapeList{{9}, {0}, {5}}}).problems;
+  EXPECT(problems.size() == 1 && problems[0].arguments == Strings{"xs", "tags"});
+  EXPECT(problems[0].list == "tags" && problems[0].positions == Positions{0, 2});
+
+  problems = refusal(collate, {xs, ShapeList{{5}, {9}}}).problems;
+  EXPECT(problems.size() == 1 && problems[0].arguments == Strings{"xs", "tags"});
+  EXPECT(problems[0].list.empty() && problems[0].positions.empty());
+}
+
+// Returns 100,000 items, each made from its position.
+template <class Make>
+static ShapeList long_list(Make make) {
+  ShapeList items;
+  for (std::int64_t at = 0; at < 100000; ++at) items.push_back(make(at));
+  return items;
+}
+
+// Work for every pair of items would take minutes.
+template <class Call>
+static auto promptly(Call call) {
+  std::clock_t start = std::clock();
+  auto result = call();
+  EXPECT(std::clock() - start < CLOCKS_PER_SEC);
+  return result;
+}
+
+static void a_long_list_makes_one_answer_or_one_line() {
+  const char *signature = "xs: n of [~t, d] -> y: [sum(t), d]";
+  ShapeList xs = long_list([](auto at) { return Shape{at, 80}; });
+  Solution solution = promptly([&] { return Contract(signature).solve({xs}); });
+  EXPECT(solution.output("y") == Shape{4999950000, 80});
+
+  xs[0] = {0, 81};
+  Positions others(99999);
+  std::iota(others.begin(), others.end(), 1);
+  Mismatch mismatch = promptly([&] { return refusal(signature, {xs}); });
+  EXPECT(mismatch.problems.size() == 1 && mismatch.problems[0].cause == Cause::disagreement);
+  EXPECT(mismatch.problems[0].positions == others);
+  EXPECT(std::string(mismatch.what()) ==
+         "xs item 1 axis 1 is 80, but must be d (d = 81 from xs item 0 axis 1); "
+         "99999 items fail like this");
+}
+
+static void no_item_costs_more_in_a_long_list() {
+  auto count_of = [](const char *signature, auto make) {
+    ShapeList items = long_list(make);
+    auto problems = promptly([&] { return refusal(signature, {items}); }).problems;
+    EXPECT(problems.size() == 1);
+    return problems[0].positions.size();
+  };
+
+  auto pair = [](auto at) { return Shape{at, 1}; };
+  EXPECT(count_of("xs: _ of [~t, sum(t) + max(t) - ~t]", pair) == 100000);
+  EXPECT(count_of("xs: _ of [~t, 2 * ~t * k]", pair) == 100000);
+  EXPECT(count_of("xs: _ of [~t, #k * 2]", pair) == 0);  // No item determines k.
+  EXPECT(count_of("xs: _ of [_]", pair) == 100000);
+  EXPECT(count_of("xs: _ of [#*b]", [](auto at) { return Shape{at < 50000 ? 1 : at}; }) == 49999);
+}
+
 static void a_bad_signature_throws() {
   auto error = [](std::string_view text) {
     return std::string(thrown_by<shapes::SignatureError>([&] { Contract{text}; }).what());
@@ -263,6 +360,22 @@ static void threads_share_a_contract() {
   EXPECT(right_answers == 8000);
 }
 
+static void threads_share_a_list() {
+  const Contract contract(collate);
+  const std::vector<shapes::Argument> arguments{ShapeList{{5, 80}, {9, 80}}, ShapeList{{5}, {9}}};
+  std::atomic<int> right_answers{0};
+  std::vector<std::thread> threads;
+  for (int each = 0; each < 4; ++each) {
+    threads.emplace_back([&] {
+      for (int call = 0; call < 2000; ++call) {
+        right_answers += contract.solve(arguments).ragged("t") == Shape{5, 9};
+      }
+    });
+  }
+  for (auto &thread : threads) thread.join();
+  EXPECT(right_answers == 8000);
+}
+
 int main() {
   a_solution_outlives_its_contract();
   a_moved_from_contract_throws();
@@ -276,9 +389,15 @@ int main() {
   every_kind_of_integer_arrives_as_written();
   a_mismatch_names_the_arguments();
   every_cause_arrives();
+  a_list_is_built_at_run_time();
+  only_a_shape_list_is_a_list();
+  a_problem_gives_the_items_to_drop();
+  a_long_list_makes_one_answer_or_one_line();
+  no_item_costs_more_in_a_long_list();
   a_bad_signature_throws();
   depth_and_rank_have_no_limit();
   a_high_power_is_solved_promptly();
   threads_share_a_contract();
+  threads_share_a_list();
   std::cout << "The C++ tests passed.\n";
 }
