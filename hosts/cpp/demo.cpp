@@ -1,8 +1,10 @@
 // A small data preparation step. The contracts check the shapes and say what to allocate, and this
 // program keeps the arrays and does the arithmetic.
+#include <algorithm>
 #include <functional>
 #include <iostream>
 #include <numeric>
+#include <set>
 
 #include "shapes.hpp"
 
@@ -41,6 +43,48 @@ static Array center(Array series, const Array &mean) {
   return series;
 }
 
+// Pads each sample with zeros to the longest, and stacks them.
+static Array collate(const std::vector<Array> &samples) {
+  static const shapes::Contract contract("samples: n of [~t, d] -> batch: [n, max(t), d]");
+  shapes::ShapeList sample_shapes;
+  for (const Array &sample : samples) sample_shapes.push_back(sample.shape);
+
+  Array batch(contract.solve({sample_shapes}).output("batch"));
+  std::size_t stride = batch.shape[1] * batch.shape[2];
+  for (std::size_t at = 0; at < samples.size(); ++at) {
+    const auto &values = samples[at].values;
+    std::copy(values.begin(), values.end(), batch.values.begin() + at * stride);
+  }
+  return batch;
+}
+
+static void print(const Array &array) {
+  std::cout << "  shape";
+  for (auto length : array.shape) std::cout << " " << length;
+  std::cout << ", values";
+  for (auto value : array.values) std::cout << " " << value;
+  std::cout << "\n";
+}
+
+// Collates a batch, without any samples that don't fit.
+static void load(const char *title, const shapes::ShapeList &sample_shapes) {
+  std::vector<Array> samples(sample_shapes.begin(), sample_shapes.end());
+  for (Array &sample : samples) std::iota(sample.values.begin(), sample.values.end(), 1.0);
+
+  std::cout << title << "\n";
+  try {
+    print(collate(samples));
+  } catch (const shapes::Mismatch &mismatch) {
+    std::set<std::size_t, std::greater<>> dropped;
+    for (const auto &problem : mismatch.problems) {
+      std::cout << "  " << problem.message << "\n";
+      dropped.insert(problem.positions.begin(), problem.positions.end());
+    }
+    for (std::size_t at : dropped) samples.erase(samples.begin() + at);
+    print(collate(samples));
+  }
+}
+
 static void prepare(const char *title, shapes::Shape shape, int window) {
   Array series(std::move(shape)), mean({2});
   std::iota(series.values.begin(), series.values.end(), 0.0);
@@ -48,12 +92,7 @@ static void prepare(const char *title, shapes::Shape shape, int window) {
 
   std::cout << title << "\n";
   try {
-    Array result = center(pool(series, window), mean);
-    std::cout << "  shape";
-    for (auto length : result.shape) std::cout << " " << length;
-    std::cout << ", values";
-    for (auto value : result.values) std::cout << " " << value;
-    std::cout << "\n";
+    print(center(pool(series, window), mean));
   } catch (const shapes::Mismatch &mismatch) {
     for (const auto &problem : mismatch.problems) std::cout << "  " << problem.message << "\n";
   }
@@ -63,4 +102,6 @@ int main() {
   prepare("One recording, of 4 steps and 2 channels:", {1, 4, 2}, 2);
   prepare("Steps and channels swapped:", {1, 2, 4}, 2);
   prepare("A window that doesn't divide the steps:", {1, 4, 2}, 3);
+  load("A batch of samples with 1, 3 and 2 steps:", {{1, 2}, {3, 2}, {2, 2}});
+  load("The second sample transposed, and so dropped:", {{1, 2}, {2, 3}, {2, 2}});
 }
