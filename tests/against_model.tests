@@ -1,15 +1,15 @@
 // Compares the library with the model on random signatures and calls.
 
-import random
-import shapes { Mismatch }
+import random { Rng }
+import shapes { Mismatch, Problem, Solution }
 import ./blame
 import ./model { Call, Part, Use, World }
-import ./random_calls { arguments_of, random_call, world_of }
+import ./random_calls { arguments_of, random_call, random_list_call, world_of }
 
 // Returns what the library gets wrong in a call, or else how the call ended.
 fn verdict(call: Call) -> Text {
   (uses, everyone) = (call.all_uses(), call.everyone())
-  worlds = model.worlds_that_fit(uses, everyone)
+  worlds = if call.has_uneven_lists() { [] } else { model.worlds_that_fit(uses, everyone) }
   is_solvable = worlds.any(world => model.is_fixed_one_at_a_time(uses, world))
   contract = shapes.compile(call.signature()) catch error {
     if is_solvable or not error.message.starts_with("can't solve") { return "WRONG: {error}" }
@@ -22,7 +22,13 @@ fn verdict(call: Call) -> Text {
   }
 
   found = world_of(contract, solution)
+  if call.has_uneven_lists() { return "WRONG: the lists differ in count" }
   if not uses.all(each => each.fits(found)) { return "WRONG: the inputs don't fit" }
+  for at, name in contract.ragged_names() {
+    numbers = call.ragged()[model.ragged_names.find(name) else panic("the model has that name")]
+    if numbers != solution.ragged[at] { return "WRONG: ~{name} differs" }
+  }
+
   if not model.stretches_no_further(uses, everyone, found) { return "WRONG: it stretched too far" }
   if worlds.any(world => world != found) { return "WRONG: it guessed" }
   if call.output_shape(found) != solution.outputs[0] { return "WRONG: the output differs" }
@@ -31,13 +37,24 @@ fn verdict(call: Call) -> Text {
 
 // Returns what's wrong with a refusal, given the worlds in which all the inputs fit.
 fn flaw_in(mismatch: Mismatch, call: Call, uses: [Use], worlds: [World]) -> Text? {
+  if not blame.have_right_positions(mismatch.problems, uses) { return "its positions are wrong" }
+  if call.has_uneven_lists() != mismatch.problems.any(problem => is_about_counts(problem)) {
+    return "it's wrong about the lists' counts"
+  }
+
   for problem in mismatch.problems {
+    if is_about_counts(problem) {
+      is_tied = [0, 1].any(name => problem.arguments.all(at => call.tied_by(name).has(at)))
+      if is_tied and call.is_uneven(problem.arguments) { continue }
+      return "{problem.arguments} can have their counts"
+    }
+
     if blame.arguments_needed(problem, call, uses) != problem.arguments {
       return "it shouldn't blame {problem.arguments}"
     }
 
     if problem.cause is :undetermined { continue }
-    var left = model.worlds_that_fit(uses, problem.arguments, call.output)
+    var left = model.worlds_that_fit(uses, problem.arguments, call.plain_output())
     if problem.message.starts_with("output") {
       left.retain(world => call.output_shape(world) is not none)
     }
@@ -51,7 +68,12 @@ fn flaw_in(mismatch: Mismatch, call: Call, uses: [Use], worlds: [World]) -> Text
 
   open = mismatch.problems.filter_map(problem => blame.open_size(problem))
   if not mismatch.problems.any(problem => problem.cause is :undetermined) { return none }
-  if open.size != mismatch.problems.size { return "it mixes two kinds of problem" }
+  open_groups = mismatch.problems.filter_map(problem => blame.open_group(problem))
+  if open.size + open_groups.size != mismatch.problems.size {
+    return "it mixes two kinds of problem"
+  }
+
+  if model.groups_left_open(uses) != open_groups.sorted() { return "other groups are open" }
   for world in worlds {
     left_open = model.sizes_left_open(uses, world)
     for size, name in model.names {
@@ -65,12 +87,16 @@ fn flaw_in(mismatch: Mismatch, call: Call, uses: [Use], worlds: [World]) -> Text
   none
 }
 
-fn checked_verdict(seed: u64) -> Text {
+fn is_about_counts(problem: Problem) -> Bool { problem.message.contains("though they share") }
+
+fn checked_verdict(seed: u64, has_lists: Bool = false) -> Text {
   var rng = random.new(seed)
-  call = random_call(edit rng)
+  call = if has_lists { random_list_call(edit rng) } else { random_call(edit rng) }
   result = verdict(call)
   if result.starts_with("WRONG") {
-    panic("{call.signature()} with {call.inputs.map(input => input.lengths)}: {result}")
+    panic(
+      "{call.signature()} with {call.inputs.map(input => (input.lengths, input.items))}: {result}"
+    )
   }
 
   result
@@ -82,6 +108,21 @@ test "the random calls end in every way that small numbers can" {
   set_time_limit(120s)
   var counts = Map<Text, Int>()
   for seed in 0..10_000 { counts.increment(checked_verdict(u64(seed))) }
+
+  expect counts.size == 8 and counts.all((_, count) => count >= 20)
+  expect (counts.get("accepted") else 0) >= 3_000
+}
+
+test "a random call with lists ends as the model says" (seed: u64) {
+  _ = checked_verdict(seed, has_lists: true)
+}
+
+test "the random calls with lists end in every way that small numbers can" {
+  set_time_limit(120s)
+  var counts = Map<Text, Int>()
+  for seed in 0..10_000 {
+    counts.increment(checked_verdict(u64(seed), has_lists: true))
+  }
 
   expect counts.size == 8 and counts.all((_, count) => count >= 20)
   expect (counts.get("accepted") else 0) >= 3_000
@@ -145,13 +186,67 @@ test "lengths of any size never cause a panic" (seed: u64, extremes: [Int; 4], r
   }
 }
 
+test "nor do they in lists, and the items' order never matters" (seed: u64, extremes: [Int; 4]) {
+  var rng = random.new(seed)
+  var call = random_list_call(edit rng)
+  for edit input in call.inputs {
+    for edit item in input.items {
+      for edit length in item {
+        if rng.below(4) == 0 { length = extremes[rng.below(4)] }
+      }
+
+      if rng.below(20) == 0 { item.push(1) }
+    }
+  }
+
+  _ = answer_in_any_order(edit rng, call)
+}
+
+test "reordering a list's items changes no answer" {
+  set_time_limit(120s)
+  var rng = random.new(1), accepted_count = 0
+  for _ in 0..12_000 {
+    call = random_list_call(edit rng)
+    if answer_in_any_order(edit rng, call) is not none { accepted_count += 1 }
+  }
+
+  expect accepted_count >= 3_000
+}
+
+// Expects the same answer once the items are shuffled. Lists with ragged lengths keep in step.
+fn answer_in_any_order(edit rng: Rng, call: Call) -> Solution? {
+  var order: List<Size> = [0, 1, 2], shuffled = copy call
+  rng.shuffle(edit order)
+  for at, edit input in shuffled.inputs {
+    if call.tied_by(0).has(at) or call.tied_by(1).has(at) {
+      input.items = order.filter_map(item => call.inputs[at].items.get(item))
+    } else {
+      rng.shuffle(edit input.items)
+    }
+  }
+
+  answer = answer_to(call)
+  expect answer_to(shuffled) == answer
+  answer
+}
+
+// Leaves out the ragged lengths, which follow the items.
+fn answer_to(call: Call) -> Solution? {
+  contract = shapes.compile(call.signature()) catch _ { return none }
+  solution = contract.solve(arguments_of(call)) catch _ { return none }
+  Solution { ..solution, ragged: [] }
+}
+
 // Random text hardly ever compiles, but a signature with one slip in it often does.
 test "a mistyped signature never causes a panic" {
   set_time_limit(120s)
-  slips = "a g 0 _ ... # * + - / ( ) [ ] , : -> prod( é 9223372036854775807".words().list()
+  slips =
+    "a g t 0 _ ... # ~ * + - / ( ) [ ] , : -> of prod( sum( max( é 9223372036854775807".words()
+      .list()
+  has_lists = each(false, true)
   var rng = random.new(1), solved_count = 0
-  for _ in 0..20_000 {
-    call = random_call(edit rng)
+  for _ in 0..30_000 {
+    call = if has_lists { random_list_call(edit rng) } else { random_call(edit rng) }
     text = call.signature()
     at = rng.below(text.size)
     mistyped = "{text[..at]}{slips[rng.below(slips.size)]}{text[at + rng.below(2)..]}"
