@@ -19,15 +19,29 @@ pub fn arguments_fit(inputs: [Input], arguments: [Argument], bindings: Bindings)
 fn argument_fits(input: Input, argument: Argument, bindings: Bindings) -> Bool {
   claim result == meaning.argument_matches(input, argument, bindings)
 
+  proof meaning.matches_by_parts(input, argument, bindings)
   if not input.admits(argument) { return false }
   for at, axis in input.axes {
+    invariant every done in 0..at {
+      meaning.counts_match(input.axes[done], argument, bindings)
+        and every item in 0..meaning.length_count(input, done, argument) {
+          meaning.length_matches(input, done, argument, item, bindings)
+        }
+    }
+
     if not counts_fit(axis, argument, bindings) { return false }
     for item in 0..input.length_count(at, argument) {
+      invariant every done in 0..item {
+        meaning.length_matches(input, at, argument, done, bindings)
+      }
+
       if not axis_fits(axis, input.length_of(at, argument, item), bindings, item) { return false }
     }
   }
 
   for item in 0..argument.item_count() {
+    invariant every done in 0..item { meaning.item_run_matches(input, argument, done, bindings) }
+
     if not group_fits(input, argument, item, bindings) { return false }
   }
 

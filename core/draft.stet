@@ -106,6 +106,10 @@ pub fn Draft.new(signature: Signature, plan: Plan, arguments: [Argument]) -> Dra
   draft.solve_all(signature, plan, arguments)
   proof only_ones_are_left(draft, signature, plan, arguments)
   proof only_broadcasts_are_left(draft, signature, plan, arguments)
+  prove draft.open_groups.is_empty() or has_open_group(signature, arguments) by {
+    prove draft.open_groups.is_empty() or draft.open_groups.has(draft.open_groups[0])
+  }
+
   if not draft.is_complete() { draft.bind_broadcasts(signature, plan, arguments) }
   draft
 }
@@ -116,11 +120,14 @@ fn find_ragged(signature: Signature, plan: Plan, arguments: [Argument]) -> List<
 
   var found = List<Ragged>()
   for name in 0..plan.ragged_sources.size {
+    invariant found.size == name
+      and every done, each in found { is_ragged_forced(done, each, signature, arguments) }
+
     source = plan.ragged_source(name)
     count = source.length_count(signature, arguments)
-    found.push(
-      Ragged(List.filled_by(count, item => Whole(source.length(signature, arguments, item))))
-    )
+    ragged = Ragged(List.filled_by(count, item => Whole(source.length(signature, arguments, item))))
+    proof reads_the_ragged(ragged, name, source, signature, arguments)
+    found.push(ragged)
   }
 
   found
@@ -153,11 +160,26 @@ fn Draft.solve_all(edit self, signature: Signature, plan: Plan, arguments: [Argu
 fn Draft.bind_broadcasts(edit self, signature: Signature, plan: Plan, arguments: [Argument]) {
   spec before = old self
 
-  claim @bindings.groups == before.bindings.groups
+  proved require plan.is_for(signature)
+    and @is_for(signature, arguments)
+    and arguments.size == signature.inputs.size
+  claim @bindings.groups == before.bindings.groups and @bindings.ragged == before.bindings.ragged
+  claim @open_groups == before.open_groups
   claim @sources.size == before.sources.size and @bindings.sizes.size == before.bindings.sizes.size
-  claim @only_adds_ones(before, plan)
+  claim @only_adds_ones(before, signature, arguments)
+  claim every size in 0..@sources.size {
+    if meaning.is_broadcast_size(signature.inputs, size)
+        and meaning.has_a_length(size, signature.inputs, arguments) {
+      @has_found(size)
+    }
+  }
 
   for index, equation in plan.equations {
+    invariant @only_adds_ones(before, signature, arguments)
+    invariant every done in 0..index {
+      @has_taken_broadcast(plan.equations[done], signature, arguments)
+    }
+
     size = equation.formula.bare_size() else continue
     if plan.is_broadcast[size]
         and not @knows(size)
@@ -173,6 +195,12 @@ pub fn Draft.is_complete(self) -> Bool {
   @open_groups.is_empty() and @sources.all(source => source is not none)
 }
 
+pub spec fn Draft.has_groups_of(self, equation: Equation) -> Bool {
+  every node in equation.formula.nodes {
+    node is not :product(group) or not @open_groups.has(group)
+  }
+}
+
 // Whether all of an equation's names but its sizes have values. An open group has none, and nor
 // does a ragged length that came from a list with another count.
 pub fn Draft.can_use(
@@ -181,6 +209,9 @@ pub fn Draft.can_use(
   signature: Signature,
   arguments: [Argument],
 ) -> Bool {
+  claim result
+    == (equation.counts_match(signature, arguments, @bindings) and @has_groups_of(equation))
+
   axis = signature.inputs[equation.input].axes[equation.axis]
   counts_fit(axis, arguments[equation.input], @bindings)
     and equation.formula.nodes.all(
@@ -203,9 +234,17 @@ fn Draft.solve(
 
   equation = plan.equations[index]
   size = equation.only_unknown(size => @knows(size)) else return false
-  if not @can_use(equation, signature, arguments) { return false }
+  if not @can_use(equation, signature, arguments) {
+    proof is_stuck_if_unusable(self, equation, signature, arguments)
+    return false
+  }
 
   for item in 0..equation.length_count(signature, arguments) {
+    invariant @is_sound(signature, arguments)
+      and @sources == old @sources
+      and @open_groups == old @open_groups
+    invariant every done in 0..item { is_no_help(equation, done, size, signature, arguments) }
+
     length = equation.length(signature, arguments, item)
     if equation.is_silent_at(length) { continue }
 

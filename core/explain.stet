@@ -4,8 +4,8 @@ import ./clashes { Clashes, Run }
 import ./conformance { axis_fits, group_fits, is_countable, output_shape }
 import ./draft { Draft }
 import ./formula { Bindings, Fault, Formula, Node, Whole, same_value }
-import ./groups { fixed_source }
-import ./inverse { invert, is_answer }
+import ./groups { fits_the_found, fixed_source }
+import ./inverse { differs_only_at, invert, is_answer }
 import ./meaning
 import ./plan { Equation, Plan, are_equations_of }
 import ./problem { Cause, Problem }
@@ -32,6 +32,8 @@ pub fn admission_problems(inputs: [Input], arguments: [Argument]) -> List<Proble
 }
 
 fn form_problems(input: Input, at: Size, argument: Argument) -> List<Problem> {
+  claim if not meaning.is_admitted(input, argument) { not result.is_empty() }
+
   (cause, complaint): (Cause, Text) = match (input.kind, argument) {
     (:array, :shape(_)) | (:list, :list(_)) => return shape_problems(input, at, argument)
     (:size, :size(_)) => (:negative, "can't be negative")
@@ -57,8 +59,18 @@ table noun_for(kind: ArgumentKind) -> Str {
 }
 
 fn shape_problems(input: Input, at: Size, argument: Argument) -> List<Problem> {
+  claim if result.is_empty() {
+    every item in 0..meaning.item_count(argument) {
+      meaning.has_form(input, meaning.shape_at(argument, item))
+    }
+  }
+
   var misranked = List<Size>(), negative = List<Size>()
   for item in 0..argument.item_count() {
+    invariant if misranked.is_empty() and negative.is_empty() {
+      every done in 0..item { meaning.has_form(input, meaning.shape_at(argument, done)) }
+    }
+
     lengths = argument.shape_of(item)
     if not input.admits_rank(lengths.size) { misranked.push(item) }
     if lengths.any(length => length < 0) { negative.push(item) }
@@ -121,7 +133,7 @@ pub data Attempt {
 spec fn Attempt.is_valid(self) -> Bool {
   @plan.is_for(@signature)
     and meaning.are_admitted(@signature.inputs, @arguments)
-    and @draft.sources.size == @signature.size_names.size
+    and @draft.is_for(@signature, @arguments)
     and @draft.is_true_to(@signature, @arguments)
 }
 
@@ -147,21 +159,34 @@ pub fn Attempt.input_problems(self) -> List<Problem> {
       every done in 0..input { @runs_match(done, @draft.bindings) }
     }
 
+    invariant if @can_fit() { problems.is_empty() }
+
+    prove every truth: Bindings {
+      if meaning.is_meant(truth, @signature, @arguments) { @runs_match(input, @draft.bindings) }
+    } by {
+      fits_the_found(@draft.bindings, input, @signature, @arguments, truth)
+    }
+
     if @group_problem(input) is some(problem) { problems.push(problem) }
   }
 
   uneven = @uneven_lists(equations)
+  proof counts_match_if_it_can_fit(self, equations)
   problems.extend(uneven)
   for at, equation in equations {
     invariant if problems.is_empty() and @draft.is_complete() {
       every done in 0..at { @lengths_match(equations[done], @draft.bindings) }
     }
 
+    invariant uneven.is_empty() or not problems.is_empty()
+    invariant if @can_fit() { problems.is_empty() }
+
     if not @draft.can_use(equation, @signature, @arguments) { continue }
     if uneven.any(problem => @would_repeat(equation, problem)) { continue }
     problems.append(@equation_problems(equation))
   }
 
+  proof is_matched_by_parts(self, equations)
   if problems.is_empty() { @open_names(equations) } else { problems }
 }
 
@@ -263,8 +288,17 @@ fn Attempt.variadic_lengths(self, run: Run) -> [Int] {
 
 // Explains which lists share a ragged length, but differ in count.
 fn Attempt.uneven_lists(self, equations: [Equation]) -> List<Problem> {
+  proved require @is_valid() and are_equations_of(equations, @signature.inputs)
+  claim result.is_empty() == every equation in equations {
+    equation.counts_match(@signature, @arguments, @draft.bindings)
+  }
+
   var names = Set<Size>()
-  for equation in equations {
+  for done, equation in equations {
+    invariant names.is_empty() == every each in equations[..done] {
+      each.counts_match(@signature, @arguments, @draft.bindings)
+    }
+
     :list(items) = @arguments[equation.input] else continue
     for node in equation.formula.nodes {
       if node is :ragged(name) and @draft.bindings.ragged[name].lengths.size != items.size {
@@ -316,8 +350,9 @@ fn Attempt.uneven_problem(self, name: Size, equations: [Equation]) -> Problem {
 fn Attempt.equation_problems(self, equation: Equation) -> List<Problem> {
   proved require @is_valid() and equation.is_written_in(@signature.inputs)
   claim if result.is_empty() and @draft.is_complete() { @lengths_match(equation, @draft.bindings) }
-  claim if @can_fit() { result.is_empty() }
+  claim if @can_fit() and @draft.has_groups_of(equation) { result.is_empty() }
 
+  proof finds_no_misfit(self, equation)
   failures = if equation.sizes.all(size => @draft.knows(size)) {
     @misfits(equation)
   } else {
@@ -342,9 +377,15 @@ fn Attempt.equation_problems(self, equation: Equation) -> List<Problem> {
 
 // Checks the lengths of an equation whose sizes are all known.
 fn Attempt.misfits(self, equation: Equation) -> List<Failure> {
+  proved require @is_valid() and equation.is_written_in(@signature.inputs)
+  claim result.is_empty() == @lengths_match(equation, @draft.bindings)
+
   axis = @signature.inputs[equation.input].axes[equation.axis]
   var failures = List<Failure>()
   for item in 0..equation.length_count(@signature, @arguments) {
+    invariant failures.is_empty()
+      == every done in 0..item { @length_matches(equation, done, @draft.bindings) }
+
     length = equation.length(@signature, @arguments, item)
     if axis_fits(axis, length, @draft.bindings, item) { continue }
     (cause, complaint) = @complaint_about_length(equation, length, item)
@@ -375,11 +416,28 @@ fn Attempt.complaint_about_length(
 
 // Finds the lengths of an equation that no value of its one unknown size gives.
 fn Attempt.dead_ends(self, equation: Equation, unknown: Size) -> List<Failure> {
+  proved require @is_valid() and equation.is_written_in(@signature.inputs)
+  proved require equation.sizes.has(unknown)
+    and every size in equation.sizes { size == unknown or @draft.has_found(size) }
+  claim if @can_fit() and @draft.has_groups_of(equation) { result.is_empty() }
+
   formula = equation.formula
   var failures = List<Failure>(), bindings = copy @draft.bindings
   for item in 0..equation.length_count(@signature, @arguments) {
+    invariant differs_only_at(unknown, @draft.bindings, bindings)
+    invariant if @can_fit() and @draft.has_groups_of(equation) { failures.is_empty() }
+
     length = equation.length(@signature, @arguments, item)
     if equation.is_silent_at(length) { continue }
+
+    prove every truth: Bindings {
+      if meaning.is_meant(truth, @signature, @arguments) and @draft.has_groups_of(equation) {
+        is_answer(truth, formula, unknown, length, bindings, item)
+      }
+    } by {
+      finds_no_complaint(self, equation, item, length, truth)
+    }
+
     (cause, complaint): (Cause, Text) = match invert(
       formula,
       unknown,

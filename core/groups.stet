@@ -2,7 +2,7 @@
 
 import ./formula { Bindings, Whole }
 import ./meaning { from_end, is_solution, run_in }
-import ./plan { Plan, are_uses_of }
+import ./plan { Plan, are_uses_of, has_fixed_use }
 import ./signature { Argument, Input, Signature }
 
 part proofs/groups
@@ -46,16 +46,47 @@ pub spec fn are_found(groups: [List<Whole>], signature: Signature, arguments: [A
     and every group, lengths in groups { is_found(lengths, group, signature, arguments) }
 }
 
+// A run that fits in some solution fits the groups that were found, even those that are open.
+pub proof fn fits_the_found(
+  found: Bindings,
+  at: Int,
+  signature: Signature,
+  arguments: [Argument],
+  truth: Bindings,
+) {
+  spec (input, argument) = (signature.inputs[at], arguments[at])
+
+  require are_found(found.groups, signature, arguments) and 0 <= at < signature.inputs.size
+  require meaning.is_meant(truth, signature, arguments)
+
+  claim every item in 0..meaning.item_count(argument) {
+    meaning.item_run_matches(input, argument, item, found)
+  } by {
+    meaning.matches_by_parts(input, argument, truth)
+    prove meaning.item_run_matches(input, argument, item, truth)
+    if input.variadic is some(part) and part.group is some(group) {
+      prove group < truth.groups.size and is_found(found.groups[group], group, signature, arguments)
+      if truth.groups[group] != found.groups[group] {
+        prove fits_every_run(found.groups[group], group, signature.inputs, arguments)
+        prove stretches_to(run_at(at, item, signature.inputs, arguments), found.groups[group])
+      }
+    }
+  }
+}
+
 pub fn find(signature: Signature, plan: Plan, arguments: [Argument]) -> List<List<Whole>> {
   proved require plan.is_for(signature) and meaning.are_admitted(signature.inputs, arguments)
   claim are_found(result, signature, arguments)
 
   var groups = List<List<Whole>>()
   for group, uses in plan.group_uses {
+    invariant groups.size == group
+      and every done, lengths in groups { is_found(lengths, done, signature, arguments) }
+
     if fixed_source(uses, signature.inputs, arguments) is some(at) {
-      groups.push(
-        signature.inputs[at].variadic_lengths(arguments[at], 0).map(length => Whole(length))
-      )
+      lengths = signature.inputs[at].variadic_lengths(arguments[at], 0).map(length => Whole(length))
+      proof finds_the_fixed_run(lengths, at, group, signature, arguments)
+      groups.push(lengths)
     } else {
       lengths = broadcast_of(uses, signature.inputs, arguments)
       proof finds_the_broadcast(lengths, uses, group, signature, arguments)
@@ -86,12 +117,31 @@ pub fn left_open(signature: Signature, plan: Plan, arguments: [Argument]) -> Lis
 
   var open = List<Size>()
   for group, uses in plan.group_uses {
-    if fixed_source(uses, signature.inputs, arguments) is not none { continue }
-    is_broadcast = uses.all(at => signature.inputs[at].group_may_stretch())
-    if not is_broadcast or uses.all(at => arguments[at].item_count() == 0) { open.push(group) }
+    invariant every each in open { each < group }
+    invariant every done in 0..group {
+      open.has(done) == meaning.is_group_open(done, signature.inputs, arguments)
+    }
+
+    is_open = has_no_source(uses, signature.inputs, arguments)
+    prove is_open == meaning.is_group_open(group, signature.inputs, arguments)
+    if is_open { open.push(group) }
   }
 
   open
+}
+
+fn has_no_source(uses: [Size], inputs: [Input], arguments: [Argument]) -> Bool {
+  claim every group: Int {
+    if are_uses_of(uses, group, inputs)
+        and arguments.size == inputs.size
+        and (has_fixed_use(uses, inputs) or meaning.is_broadcast_group(inputs, group)) {
+      result == meaning.is_group_open(group, inputs, arguments)
+    }
+  }
+
+  if fixed_source(uses, inputs, arguments) is not none { return false }
+  is_broadcast = uses.all(at => inputs[at].group_may_stretch())
+  not is_broadcast or uses.all(at => arguments[at].item_count() == 0)
 }
 
 fn broadcast_of(sources: [Size], inputs: [Input], arguments: [Argument]) -> List<Whole> {

@@ -37,8 +37,9 @@ pub spec fn is_answer(
     and formula.exact_value(truth, item) == target
 }
 
-spec fn differs_only_at(unknown: Int, before: Bindings, after: Bindings) -> Bool {
+pub spec fn differs_only_at(unknown: Int, before: Bindings, after: Bindings) -> Bool {
   after.groups == before.groups
+    and after.ragged == before.ragged
     and after.sizes.size == before.sizes.size
     and every size in 0..after.sizes.size {
       size == unknown or after.sizes[size] == before.sizes[size]

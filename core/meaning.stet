@@ -59,7 +59,7 @@ spec fn shape_matches(input: Input, lengths: [Int], bindings: Bindings, item: In
 }
 
 // Whether a shape has a rank that the input's brackets allow, and no negative length.
-spec fn has_form(input: Input, lengths: [Int]) -> Bool {
+pub spec fn has_form(input: Input, lengths: [Int]) -> Bool {
   extra = extra_rank(input, lengths)
   (extra == 0 or (extra > 0 and input.variadic is not none))
     and every length in lengths { length >= 0 }

@@ -1,6 +1,6 @@
 // Works out, from a signature alone, which dimension gives each size and in what order.
 
-import ./formula { Formula }
+import ./formula { Bindings, Formula }
 import ./meaning
 import ./signature { Argument, Input, Signature }
 
@@ -35,6 +35,18 @@ pub spec fn Equation.is_written_in(self, inputs: [Input]) -> Bool {
     and axis.formula == @formula
     and axis.may_stretch == @may_stretch
     and every size: Size { @sizes.has(size) == @formula.has_size(size) }
+}
+
+// Whether each of its ragged lengths has just one number for each of its list's items.
+pub spec fn Equation.counts_match(
+  self,
+  signature: Signature,
+  arguments: [Argument],
+  bindings: Bindings,
+) -> Bool {
+  signature.inputs.get(@input)?.axes.get(@axis) is some(axis)
+    and arguments.get(@input) is some(argument)
+    and meaning.counts_match(axis, argument, bindings)
 }
 
 spec fn covers(equations: [Equation], inputs: [Input], input: Int, axis: Int) -> Bool {

@@ -39,7 +39,14 @@ spec fn fixes(
     and meaning.fixes(input, equation.axis, argument, item, size, truth)
 }
 
-// Whether one of an equation's lengths can't give a size, even if its other sizes are known.
+spec fn has_open_group(signature: Signature, arguments: [Argument]) -> Bool {
+  any group in 0..signature.group_names.size {
+    meaning.is_group_open(group, signature.inputs, arguments)
+  }
+}
+
+// Whether one of an equation's lengths can't give a size, even if its other sizes are known. With
+// an open group the call is refused anyway, so then only a plain name has to give its size.
 spec fn is_no_help(
   equation: Equation,
   item: Int,
@@ -50,6 +57,7 @@ spec fn is_no_help(
   if is_telling(equation, item, signature, arguments) {
     equation.formula.nodes is not [:size(_)] and every truth: Bindings {
       not (is_solution(truth, signature, arguments)
+        and not has_open_group(signature, arguments)
         and fixes(equation, item, size, signature, arguments, truth))
     }
   }
@@ -69,14 +77,107 @@ spec fn Draft.is_stuck_at(
   }
 }
 
-spec fn Draft.only_adds_ones(self, before: Draft, plan: Plan) -> Bool {
+spec fn Draft.only_adds_ones(
+  self,
+  before: Draft,
+  signature: Signature,
+  arguments: [Argument],
+) -> Bool {
   every size, value in @bindings.sizes {
     if before.has_found(size) {
       @has_found(size) and before.bindings.sizes.get(size) == value
     } else {
-      not @has_found(size) or (value == 1 and plan.is_broadcast.get(size) == true)
+      not @has_found(size)
+        or (value == 1
+          and meaning.is_broadcast_size(signature.inputs, size)
+          and meaning.has_a_length(size, signature.inputs, arguments))
     }
   }
+}
+
+// Whether an equation's size has been found, if it's a broadcast and the equation has any length.
+spec fn Draft.has_taken_broadcast(
+  self,
+  equation: Equation,
+  signature: Signature,
+  arguments: [Argument],
+) -> Bool {
+  if equation.formula.nodes is [:size(size)]
+      and meaning.is_broadcast_size(signature.inputs, size)
+      and signature.inputs.get(equation.input) is some(input)
+      and arguments.get(equation.input) is some(argument)
+      and meaning.length_count(input, equation.axis, argument) > 0 {
+    @has_found(size)
+  }
+}
+
+spec fn is_ragged_forced(
+  name: Int,
+  ragged: Ragged,
+  signature: Signature,
+  arguments: [Argument],
+) -> Bool {
+  every truth: Bindings {
+    if is_solution(truth, signature, arguments) { truth.ragged.get(name) == ragged }
+  }
+}
+
+proof fn reads_the_ragged(
+  ragged: Ragged,
+  name: Int,
+  source: Equation,
+  signature: Signature,
+  arguments: [Argument],
+) {
+  spec (input, argument) = (signature.inputs[source.input], arguments[source.input])
+
+  require source.is_written_in(signature.inputs) and source.gives_ragged(name, signature.inputs)
+  require arguments.size == signature.inputs.size
+  require ragged.lengths.size == meaning.item_count(argument)
+  require every item, length in ragged.lengths {
+    meaning.length_at(input, source.axis, argument, item) == length
+  }
+
+  claim is_ragged_forced(name, ragged, signature, arguments)
+
+  prove every truth: Bindings {
+    if is_solution(truth, signature, arguments) { truth.ragged.get(name) == ragged }
+  } by {
+    meaning.matches_by_parts(input, argument, truth)
+    prove meaning.counts_match(input.axes[source.axis], argument, truth)
+    prove truth.ragged.get(name)?.lengths.size == ragged.lengths.size
+    prove every item in 0..ragged.lengths.size {
+      meaning.length_matches(input, source.axis, argument, item, truth)
+    }
+
+    prove every item in 0..ragged.lengths.size {
+      truth.ragged[name].lengths[item] == ragged.lengths[item]
+    }
+
+    prove truth.ragged[name].lengths == ragged.lengths
+  }
+}
+
+proof fn is_stuck_if_unusable(
+  draft: Draft,
+  equation: Equation,
+  signature: Signature,
+  arguments: [Argument],
+) {
+  require draft.is_for(signature, arguments) and equation.is_written_in(signature.inputs)
+  require not (equation.counts_match(signature, arguments, draft.bindings)
+    and draft.has_groups_of(equation))
+  claim draft.is_stuck_at(equation, signature, arguments)
+
+  prove every truth: Bindings {
+    if is_solution(truth, signature, arguments) {
+      equation.counts_match(signature, arguments, draft.bindings)
+    }
+  } by {
+    meaning.matches_by_parts(signature.inputs[equation.input], arguments[equation.input], truth)
+  }
+
+  prove draft.has_groups_of(equation) or has_open_group(signature, arguments)
 }
 
 proof fn answers_the_equation(
@@ -90,7 +191,7 @@ proof fn answers_the_equation(
 ) {
   require is_solution(truth, signature, arguments) and draft.is_sound(signature, arguments)
   require equation.is_written_in(signature.inputs) and draft.lacks_only(size, equation)
-  require is_telling(equation, item, signature, arguments)
+  require is_telling(equation, item, signature, arguments) and draft.has_groups_of(equation)
   claim meaning.length_at(
     signature.inputs[equation.input],
     equation.axis,
@@ -123,7 +224,7 @@ proof fn finds_in_order(
 ) {
   require plan.is_for(signature) and draft.is_for(signature, arguments)
   require every equation in plan.equations { draft.is_stuck_at(equation, signature, arguments) }
-  require is_solution(truth, signature, arguments)
+  require is_solution(truth, signature, arguments) and not has_open_group(signature, arguments)
   require meaning.is_fixed_in_order(order, signature.inputs, arguments, truth)
   require 0 <= count <= order.size
   claim every turn in 0..count { draft.has_found(order[turn]) }
@@ -163,6 +264,7 @@ proof fn only_broadcasts_are_left(
   claim every truth: Bindings {
     every order: List<Size> {
       if not draft.is_complete()
+          and not has_open_group(signature, arguments)
           and is_solution(truth, signature, arguments)
           and meaning.is_fixed_in_order(order, signature.inputs, arguments, truth) {
         every size in order { draft.has_found(size) }

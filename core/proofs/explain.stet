@@ -55,6 +55,7 @@ proof fn finds_no_complaint(
 
   require attempt.is_valid() and equation.is_written_in(inputs)
   require meaning.is_meant(truth, attempt.signature, attempt.arguments)
+  require attempt.draft.has_groups_of(equation)
   require 0 <= item < attempt.length_count(equation)
   require meaning.length_at(
     inputs[equation.input],
@@ -65,7 +66,71 @@ proof fn finds_no_complaint(
 
   claim attempt.has_no_complaint(equation, item, length, truth)
 
+  meaning.matches_by_parts(inputs[equation.input], attempt.arguments[equation.input], truth)
   prove attempt.length_matches(equation, item, truth)
   formula.has_its_names(equation.formula, truth, item)
   same_value(equation.formula, attempt.draft.bindings, truth, item)
+}
+
+proof fn finds_no_misfit(attempt: Attempt, equation: Equation) {
+  spec (input, argument) =
+    (attempt.signature.inputs[equation.input], attempt.arguments[equation.input])
+
+  require attempt.is_valid() and equation.is_written_in(attempt.signature.inputs)
+
+  claim every truth: Bindings {
+    every item in 0..attempt.length_count(equation) {
+      if meaning.is_meant(truth, attempt.signature, attempt.arguments)
+          and attempt.draft.has_groups_of(equation)
+          and every size in equation.sizes { attempt.draft.has_found(size) } {
+        attempt.length_matches(equation, item, attempt.draft.bindings)
+      }
+    }
+  } by {
+    meaning.matches_by_parts(input, argument, truth)
+    prove attempt.length_matches(equation, item, truth)
+    finds_no_complaint(
+      attempt,
+      equation,
+      item,
+      meaning.length_at(input, equation.axis, argument, item) else 0,
+      truth,
+    )
+  }
+}
+
+proof fn counts_match_if_it_can_fit(attempt: Attempt, equations: [Equation]) {
+  require attempt.is_valid() and are_equations_of(equations, attempt.signature.inputs)
+  claim every truth: Bindings {
+    every equation in equations {
+      if meaning.is_meant(truth, attempt.signature, attempt.arguments) {
+        equation.counts_match(attempt.signature, attempt.arguments, attempt.draft.bindings)
+      }
+    }
+  } by {
+    meaning.matches_by_parts(
+      attempt.signature.inputs[equation.input],
+      attempt.arguments[equation.input],
+      truth,
+    )
+  }
+}
+
+// A call matches if its groups, its ragged lengths' counts and its equations all do.
+proof fn is_matched_by_parts(attempt: Attempt, equations: [Equation]) {
+  spec (inputs, arguments, bindings) =
+    (attempt.signature.inputs, attempt.arguments, attempt.draft.bindings)
+
+  require attempt.is_valid() and are_equations_of(equations, inputs)
+
+  claim every at in 0..inputs.size {
+    if attempt.runs_match(at, bindings) and every equation in equations {
+      equation.counts_match(attempt.signature, arguments, bindings)
+        and attempt.lengths_match(equation, bindings)
+    } {
+      meaning.argument_matches(inputs[at], arguments[at], bindings)
+    }
+  } by {
+    meaning.matches_by_parts(inputs[at], arguments[at], bindings)
+  }
 }

@@ -60,6 +60,26 @@ proof fn run_stretches(input: Input, argument: Argument, group: Int, truth: Bind
   }
 }
 
+proof fn finds_the_fixed_run(
+  lengths: [Whole],
+  at: Int,
+  group: Int,
+  signature: Signature,
+  arguments: [Argument],
+) {
+  require 0 <= at < signature.inputs.size and arguments.size == signature.inputs.size
+  require meaning.has_group(signature.inputs[at], group)
+    and not meaning.group_may_stretch(signature.inputs[at])
+  require count_at(at, arguments) > 0 and lengths == run_at(at, 0, signature.inputs, arguments)
+  claim is_found(lengths, group, signature, arguments)
+
+  prove every truth: Bindings {
+    if is_solution(truth, signature, arguments) { truth.groups.get(group) == lengths }
+  } by {
+    run_stretches(signature.inputs[at], arguments[at], group, truth)
+  }
+}
+
 // Without a use that can't stretch, a group that has only what the arguments give is the broadcast.
 proof fn is_the_true_group(
   lengths: [Whole],
