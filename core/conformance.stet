@@ -19,7 +19,6 @@ pub fn arguments_fit(inputs: [Input], arguments: [Argument], bindings: Bindings)
 fn argument_fits(input: Input, argument: Argument, bindings: Bindings) -> Bool {
   claim result == meaning.argument_matches(input, argument, bindings)
 
-  proof meaning.matches_by_parts(input, argument, bindings)
   if not input.admits(argument) { return false }
   for at, axis in input.axes {
     invariant every done in 0..at {
@@ -40,8 +39,6 @@ fn argument_fits(input: Input, argument: Argument, bindings: Bindings) -> Bool {
   }
 
   for item in 0..argument.item_count() {
-    invariant every done in 0..item { meaning.item_run_matches(input, argument, done, bindings) }
-
     if not group_fits(input, argument, item, bindings) { return false }
   }
 

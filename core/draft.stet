@@ -175,7 +175,6 @@ fn Draft.bind_broadcasts(edit self, signature: Signature, plan: Plan, arguments:
   }
 
   for index, equation in plan.equations {
-    invariant @only_adds_ones(before, signature, arguments)
     invariant every done in 0..index {
       @has_taken_broadcast(plan.equations[done], signature, arguments)
     }
@@ -234,10 +233,7 @@ fn Draft.solve(
 
   equation = plan.equations[index]
   size = equation.only_unknown(size => @knows(size)) else return false
-  if not @can_use(equation, signature, arguments) {
-    proof is_stuck_if_unusable(self, equation, signature, arguments)
-    return false
-  }
+  if not @can_use(equation, signature, arguments) { return false }
 
   for item in 0..equation.length_count(signature, arguments) {
     invariant @is_sound(signature, arguments)

@@ -67,10 +67,6 @@ fn shape_problems(input: Input, at: Size, argument: Argument) -> List<Problem> {
 
   var misranked = List<Size>(), negative = List<Size>()
   for item in 0..argument.item_count() {
-    invariant if misranked.is_empty() and negative.is_empty() {
-      every done in 0..item { meaning.has_form(input, meaning.shape_at(argument, done)) }
-    }
-
     lengths = argument.shape_of(item)
     if not input.admits_rank(lengths.size) { misranked.push(item) }
     if lengths.any(length => length < 0) { negative.push(item) }
@@ -177,9 +173,6 @@ pub fn Attempt.input_problems(self) -> List<Problem> {
     invariant if problems.is_empty() and @draft.is_complete() {
       every done in 0..at { @lengths_match(equations[done], @draft.bindings) }
     }
-
-    invariant uneven.is_empty() or not problems.is_empty()
-    invariant if @can_fit() { problems.is_empty() }
 
     if not @draft.can_use(equation, @signature, @arguments) { continue }
     if uneven.any(problem => @would_repeat(equation, problem)) { continue }
@@ -425,7 +418,6 @@ fn Attempt.dead_ends(self, equation: Equation, unknown: Size) -> List<Failure> {
   var failures = List<Failure>(), bindings = copy @draft.bindings
   for item in 0..equation.length_count(@signature, @arguments) {
     invariant differs_only_at(unknown, @draft.bindings, bindings)
-    invariant if @can_fit() and @draft.has_groups_of(equation) { failures.is_empty() }
 
     length = equation.length(@signature, @arguments, item)
     if equation.is_silent_at(length) { continue }

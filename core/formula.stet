@@ -133,10 +133,6 @@ pub proof fn same_value(formula: Formula, left: Bindings, right: Bindings, item:
   claim if formula.agrees_on(left, right, except: none) {
     formula.exact_value(left, item) == formula.exact_value(right, item)
       and formula.is_computable(left, item) == formula.is_computable(right, item)
-  } by {
-    prove every at in 0..formula.nodes.size {
-      exact_node(formula.nodes, at, left, item) == exact_node(formula.nodes, at, right, item)
-    }
   }
 }
 

@@ -118,12 +118,8 @@ pub fn left_open(signature: Signature, plan: Plan, arguments: [Argument]) -> Lis
   var open = List<Size>()
   for group, uses in plan.group_uses {
     invariant every each in open { each < group }
-    invariant every done in 0..group {
-      open.has(done) == meaning.is_group_open(done, signature.inputs, arguments)
-    }
 
     is_open = has_no_source(uses, signature.inputs, arguments)
-    prove is_open == meaning.is_group_open(group, signature.inputs, arguments)
     if is_open { open.push(group) }
   }
 

@@ -229,13 +229,6 @@ fn within_64_bits(
 
   size = root.to_int() else return :faulty(:overflow)
   bindings.sizes[unknown] = size
-  prove every truth: Bindings {
-    if may_be(truth, formula, unknown, old bindings, item) and truth.sizes.get(unknown) == size {
-      formula.is_computable(bindings, item)
-    }
-  } by {
-    same_value(formula, bindings, truth, item)
-  }
 
   _ = formula.evaluate(bindings, item) catch fault { return :faulty(fault) }
   :exactly(size)

@@ -143,8 +143,6 @@ proof fn reads_the_ragged(
   prove every truth: Bindings {
     if is_solution(truth, signature, arguments) { truth.ragged.get(name) == ragged }
   } by {
-    meaning.matches_by_parts(input, argument, truth)
-    prove meaning.counts_match(input.axes[source.axis], argument, truth)
     prove truth.ragged.get(name)?.lengths.size == ragged.lengths.size
     prove every item in 0..ragged.lengths.size {
       meaning.length_matches(input, source.axis, argument, item, truth)
@@ -153,31 +151,7 @@ proof fn reads_the_ragged(
     prove every item in 0..ragged.lengths.size {
       truth.ragged[name].lengths[item] == ragged.lengths[item]
     }
-
-    prove truth.ragged[name].lengths == ragged.lengths
   }
-}
-
-proof fn is_stuck_if_unusable(
-  draft: Draft,
-  equation: Equation,
-  signature: Signature,
-  arguments: [Argument],
-) {
-  require draft.is_for(signature, arguments) and equation.is_written_in(signature.inputs)
-  require not (equation.counts_match(signature, arguments, draft.bindings)
-    and draft.has_groups_of(equation))
-  claim draft.is_stuck_at(equation, signature, arguments)
-
-  prove every truth: Bindings {
-    if is_solution(truth, signature, arguments) {
-      equation.counts_match(signature, arguments, draft.bindings)
-    }
-  } by {
-    meaning.matches_by_parts(signature.inputs[equation.input], arguments[equation.input], truth)
-  }
-
-  prove draft.has_groups_of(equation) or has_open_group(signature, arguments)
 }
 
 proof fn answers_the_equation(

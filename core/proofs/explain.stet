@@ -66,7 +66,6 @@ proof fn finds_no_complaint(
 
   claim attempt.has_no_complaint(equation, item, length, truth)
 
-  meaning.matches_by_parts(inputs[equation.input], attempt.arguments[equation.input], truth)
   prove attempt.length_matches(equation, item, truth)
   formula.has_its_names(equation.formula, truth, item)
   same_value(equation.formula, attempt.draft.bindings, truth, item)
@@ -87,8 +86,6 @@ proof fn finds_no_misfit(attempt: Attempt, equation: Equation) {
       }
     }
   } by {
-    meaning.matches_by_parts(input, argument, truth)
-    prove attempt.length_matches(equation, item, truth)
     finds_no_complaint(
       attempt,
       equation,
@@ -107,12 +104,6 @@ proof fn counts_match_if_it_can_fit(attempt: Attempt, equations: [Equation]) {
         equation.counts_match(attempt.signature, attempt.arguments, attempt.draft.bindings)
       }
     }
-  } by {
-    meaning.matches_by_parts(
-      attempt.signature.inputs[equation.input],
-      attempt.arguments[equation.input],
-      truth,
-    )
   }
 }
 

@@ -72,12 +72,6 @@ proof fn finds_the_fixed_run(
     and not meaning.group_may_stretch(signature.inputs[at])
   require count_at(at, arguments) > 0 and lengths == run_at(at, 0, signature.inputs, arguments)
   claim is_found(lengths, group, signature, arguments)
-
-  prove every truth: Bindings {
-    if is_solution(truth, signature, arguments) { truth.groups.get(group) == lengths }
-  } by {
-    run_stretches(signature.inputs[at], arguments[at], group, truth)
-  }
 }
 
 // Without a use that can't stretch, a group that has only what the arguments give is the broadcast.
