@@ -42,7 +42,7 @@ dist/main
 `shapes::SignatureError`. Threads can share a `Contract`, and should have a little over 1 MiB of stack
 to spare. A call takes about 0.5 µs if its dimensions are plain names, 1.5 µs with a product to solve,
 and 5 to 20 µs with a square. For a longer example, build [demo.cpp](hosts/cpp/demo.cpp) in place of
-main.cpp.
+main.cpp. It pools a recording, and collates a batch.
 
 Every method of a moved-from `Contract` or `Solution` throws `std::logic_error`. It can still be copied,
 destroyed or assigned to, and works again once it's assigned a good value.
@@ -62,6 +62,9 @@ A signature lists its inputs, and then its outputs after `->`, if it has any. Co
 | `...` | In an input, any number of dimensions. An input can have one of these or one group. |
 | `#n`, `#n + 1` | In an input, a dimension that may also be 1, and is then stretched. |
 | `#*batch` | In an input, dimensions that broadcast to the group, as in NumPy. |
+| `xs: n of [h, w]` | An input that's a list of any number of shapes. Its count is a formula or `_`, without `#`. |
+| `~t` | In a list's brackets, a ragged length, which may differ from item to item. |
+| `sum(t)`, `max(t)` | A ragged length's total and its largest, in any formula. Both are 0 for an empty list. |
 
 **Sizes are solved one at a time,** each from a dimension where it's the only unknown. It may appear
 there more than once, as in `g * g + 1`. A signature with no such order, such as `x: [heads * d]`
@@ -73,11 +76,56 @@ plain `#n`, or a group that they only have as `#*batch`. That's the broadcast of
 it's 1 where they all are. If an input has `prod(batch)`, some input needs `*batch` without `#`, or
 the signature doesn't compile: no call could say how many dimensions the group has.
 
+## Lists
+
+```cpp
+shapes::Contract collate(
+    "xs: n of [~t, d], tags: n of [~t] -> padded: [n, max(t), d], packed: [sum(t), d]");
+
+// A ShapeList is a std::vector of shapes. Plain braces never make one.
+shapes::ShapeList xs{{5, 80}, {0, 80}, {9, 80}}, tags{{5}, {0}, {9}};
+shapes::Solution solution = collate.solve({xs, tags});
+solution.output("padded");  // {3, 9, 80}
+solution.ragged("t");       // {5, 0, 9}, and collate.ragged_names() is {"t"}
+
+try {
+  collate.solve({xs, shapes::ShapeList{{9}, {0}, {5}}});
+} catch (const shapes::Mismatch &mismatch) {
+  // tags item 0 axis 0 is 9, but must be ~t (~t = 5 from xs item 0 axis 0); 2 items fail like this
+  const shapes::Problem &problem = mismatch.problems[0];
+  // problem.list is "tags", and problem.positions is {0, 2}.
+}
+```
+
+**Each item has to fit the brackets as if it were an input of its own.** So sizes and groups are the
+same in every item, `_` and `...` may differ, and `#` broadcasts across items. Any item may fix a size.
+An empty list says nothing about the sizes and groups in its brackets, so one that no other argument
+fixes is `undetermined`, even under `#`. Outputs are always single arrays.
+
+**A ragged length is one list of numbers throughout a call,** so lists that share it need the same
+count, and have to agree item by item. It has to stand alone, without `#`, as some dimension. Elsewhere
+it may be in a formula or under `#`, as in `~t * hop`. It can't share its name with a size or a group.
+`of`, `sum` and `max` can still be names.
+
+**Items that fail alike make one problem.** Those are a list's items that fail at the same dimension or
+group for the same cause, or that have the wrong rank, or a negative length. The message describes the
+first, and `positions` has them all, counted from 0, so that a loader can drop them. Other problems have
+no positions, and nor does any `undetermined`. Lists that share a ragged length and differ in count get
+one `disagreement`, and their ragged lengths aren't compared.
+
+**Positions say which items differ from the one that gave a size,** and not which are wrong. If item 0
+is the odd one, all the others are reported. Kinds, ranks and signs are checked first, so a call may be
+refused again once those items are dropped.
+
+Time grows in step with the number of items. 100,000 take about 10 ms, or up to half a second if each
+has to be tried for a size that none of them gives.
+
 ## Limits
 
 - **An output has at most 2^63 - 1 elements,** or the call is refused with `overflow`. One with a
   length of 0 has none, however large its other lengths are, so multiply them as unsigned numbers, as
   the demo does. Inputs' elements aren't counted, and nor are bytes or the total of several outputs.
+- **A `sum(t)` beyond 64 bits is an `overflow`,** like any other step of a formula.
 - **No system of equations is solved.** `x: [a + b], y: [a - b]` doesn't compile, until `a` or `b` is
   an input too.
 - **Three kinds of call are refused as `undetermined`, though they have one answer:**
@@ -98,24 +146,28 @@ claims are on `Contract.solve` in [shapes.stet](shapes.stet), in the terms of
 [meaning.stet](core/meaning.stet), and on `Formula.evaluate`. They rely on the claims of Stet's own
 libraries, which are proved separately.
 - If a call is accepted, every argument has the shape that the signature gives it, with one whole
-  number for each size and one list for each group. Only a 1 stretches, and only under `#`. This
-  holds because each call checks the solver's answer, and that check is proved to accept exactly the
-  answers that fit.
+  number for each size and one list for each group. So does every item of a list, and its count fits
+  too. A ragged length has one number for each item, which is the same in every list that has it. Only
+  a 1 stretches, and only under `#`. This holds because each call checks the solver's answer, and that
+  check is proved to accept exactly the answers that fit.
 - The output shapes that are returned are exactly what the signature makes of those same values.
 - The product of each returned output's lengths fits in a signed 64-bit integer. That's checked on
   every call, and the check is proved to be exact.
-- Nothing is guessed. No other sizes or groups fit an accepted call, except that a broadcast could
-  have stretched further. It never does: it has no dimension and no length that its arguments don't.
+- Nothing is guessed. No other sizes, groups or ragged lengths fit an accepted call, except that a
+  broadcast could have stretched further. It never does: it has no dimension and no length that its
+  arguments don't. A call is never accepted if only empty lists' brackets have one of its sizes or
+  groups.
 - If the arguments fit, and the outputs have shapes whose numbers of elements fit, the only problem
-  that can be reported is an undetermined size. So such a call is never said to disagree or to
-  overflow. If the outputs all have shapes but one has too many elements, the only other problem that
-  can be reported is an overflow.
+  that can be reported is an undetermined size or group. So such a call is never said to disagree or
+  to overflow. If the outputs all have shapes but one has too many elements, the only other problem
+  that can be reported is an overflow.
 - A call whose arguments and outputs fit is accepted if its dimensions fix the sizes one at a time, in
-  any order. A dimension fixes a size if its other sizes are fixed already, just one whole number
-  solves it, however large, and the size doesn't cancel out, as it does in `1 / n * n`.
+  any order, and empty lists leave no group or broadcast open. A dimension, in any item, or a count
+  fixes a size if its other sizes are fixed already, just one whole number solves it, however large,
+  and the size doesn't cancel out, as it does in `1 / n * n`.
 - A refused call has at least one problem.
-- A formula gives its exact value. It fails just when a division is uneven or by zero, or a step
-  overflows, and it only reports an overflow if a step does.
+- A formula gives its exact value, `sum` and `max` included. It fails just when a division is uneven
+  or by zero, or a step overflows, and it only reports an overflow if a step does.
 
 **Only tested:**
 - Reading a signature's text, since the proofs start from what was read. Every way to combine up to four
@@ -128,5 +180,9 @@ libraries, which are proved separately.
   compared with exact arithmetic on sizes that the test knows, and so are the order and the blame of
   outputs with too many elements. Shapes that don't fit are always refused, but if they also leave a
   size open, that may be all that's reported.
+- Which items a problem gives, and that those which fail alike make one problem. Random calls with
+  lists of up to three items, and up to two ragged lengths, are compared with the same model.
+- That reordering the items never changes whether a call is accepted, or its sizes, groups or outputs.
+- That time grows in step with the number of items, on lists of 100,000.
 - The C++ wrapper, including every method after any three copies and moves between two variables.
 - That no input makes the library panic or hang. A panic would reach C++ as `std::runtime_error`.
