@@ -1,22 +1,21 @@
 # Notes
 
 ## Open questions about the spec
-- **Does a `#` fix a name that an empty list has without `#`?** We say no, by rule 3. In
-  `xs: _ of [*b], mask: [#*b]` with () and [3], b could be [3] or [2, 3], so it's `undetermined`. So
-  is n in `xs: _ of [n], mask: [#n]` with () and [1]. If xs has a `#` too, they're [3] and 1.
-- **What if three or more lists share a ragged length, and differ in count?** It's still one
-  `disagreement`. It blames the first of them, and each whose count differs from that one's. A list
-  with as many items as the one that gives the ragged length is still compared with it.
-- **Is a count's own formula reported as well?** Not if it only says again that the lists differ,
-  as it would in `n, xs: n of [~t], tags: n of [~t]` with n = 3 and counts of 3 and 2. With n = 5,
-  both counts are reported too.
+- **Is a size solved from inside `floor` or `ceil`?** The ticket doesn't say. We say yes, by rules 3
+  and 5, if just one whole number gives the length. So `x: [floor(n / s)], s` compiles, and gives n
+  where s is 1. Where s is 2, n is `undetermined`.
+- **May the search for such a size give up?** We say yes, though rule 5 then has one more exception.
+  Rounding can ask for a number's factors, so no search is both complete and quick, and rule 7 needs
+  an answer. It only gives up on a size that's in the formula more than once, or in a plain division,
+  and the size is then `undetermined`. README.md has the limit.
 
 ## Rules that must always hold
 1. **One name, one number.** If a call is accepted, each name is the same whole number in every input
    and output, and every input has the shape that the signature gives it. So does every item of a
    list, wherever it stands. A ragged length is one list of numbers, with one for each item.
 2. **Arithmetic is exact.** A division with a remainder, or a number too large for 64 bits, is an
-   error. Nothing is rounded or wrapped.
+   error. Nothing is wrapped, and nothing is rounded but the last division in a `floor` or a `ceil`.
+   That gives exactly the right whole number, however large its sides are.
 3. **Nothing is guessed.** If two sets of sizes would both fit my inputs, the call is refused. (A name
    that the inputs only have as `#n` or `#*b` has one meaning, which is the broadcast of its lengths.)
    An empty list says nothing about the sizes and groups in its brackets, even under `#`.
@@ -39,7 +38,7 @@
 The owner has settled these:
 - Sizes are solved one at a time, each from one dimension. A signature that needs a system of
   equations doesn't compile, and a call with one answer that no single step finds is `undetermined`.
-  README.md has the three kinds.
+  README.md has the kinds.
 - A second answer counts even if it overflows, so the size is `undetermined`.
 - A formula's degree has no limit, since signatures are the lab's own.
 - A name that's a plain `#n` everywhere, and 1 everywhere, is 1. If the inputs also have it in a
@@ -49,6 +48,15 @@ The owner has settled these:
   as -1.
 - An argument that gave an output only an empty group is blamed for its count, since another value
   could have mended it.
+- A `#` doesn't fix a name that an empty list has without `#`. In `xs: _ of [*b], mask: [#*b]` with ()
+  and [3], b is `undetermined`, and so is n in `xs: _ of [n], mask: [#n]` with () and [1]. If xs has a
+  `#` too, they're [3] and 1.
+- Three or more lists that share a ragged length and differ in count make one `disagreement`. It
+  blames the first of them, and each whose count differs from that one's. A list with as many items as
+  the one that gives the ragged length is still compared with it.
+- A count's own formula isn't reported if it only says again that the lists differ, as it would in
+  `n, xs: n of [~t], tags: n of [~t]` with n = 3 and counts of 3 and 2. With n = 5, both counts are
+  reported too.
 
 And the rest:
 - A refused call reports every problem of the first kind that it has, out of: the arguments' number;
@@ -67,6 +75,9 @@ And the rest:
 - The formulas in an empty list's brackets aren't worked out, and a sum that no formula uses can't
   overflow.
 - A step of a formula may be negative, as in `h - k + 2*p`, but a dimension may not.
+- Spare parentheses aren't a step, so `floor((n / 2))` compiles. A rounding is one, so
+  `ceil(floor(n / 2))` doesn't.
+- A size is only tried first inside `floor` or `ceil` if no other dimension is ready to give a size.
 - A 1 may stretch to 0, as in NumPy. The formula that it stretches to still has to give a length.
 - `undetermined` doesn't promise that the shapes could fit. A dimension isn't checked while it has two
   open sizes or the product of an open group, and nor is a 1 that may stretch while it has one.
