@@ -2,7 +2,8 @@
 
 import ./ragged { Ragged }
 
-pub type Operator = add | subtract | multiply | divide
+// `floor` and `ceil` divide too, and round the quotient down or up.
+pub type Operator = add | subtract | multiply | divide | floor | ceil
 
 // A size, a group or a ragged length is known by its position in the signature's names for those.
 pub type Node =
@@ -64,6 +65,60 @@ pub fn Formula.groups(self) -> List<Size> {
 // Whether the formula has a ragged length's number for each item, and not just its sum or largest.
 pub fn Formula.has_ragged(self, name: Size) -> Bool { @nodes.has(:ragged(name)) }
 
+// Whether the size is in a division that's rounded.
+pub fn Formula.rounds(self, size: Size) -> Bool {
+  claim result == (@has_in(:floor, size) or @has_in(:ceil, size))
+
+  @uses_in(:floor, size) or @uses_in(:ceil, size)
+}
+
+// Whether the size is in either side of an operation of one kind.
+pub fn Formula.uses_in(self, operator: Operator, size: Size) -> Bool {
+  claim result == @has_in(operator, size)
+
+  // Most formulas have no such operation, and need no list.
+  if not @nodes.any(node => node is :operation(each, _, _) and each == operator) { return false }
+
+  for at, has_size in @nodes_with(size) {
+    if has_size and @nodes[at] is :operation(each, _, _) and each == operator { return true }
+  }
+
+  false
+}
+
+// Returns, for each node, whether the size is in it.
+pub fn Formula.nodes_with(self, size: Size) -> List<Bool> {
+  claim result.size == @nodes.size
+  claim every at, has_size in result { has_size == depends_on(@nodes, at, size) }
+
+  var found = List<Bool>()
+  for node in @nodes {
+    found.push(match node {
+      :operation(_, left, right) => found[left] or found[right]
+      else => node == :size(size)
+    })
+  }
+
+  found
+}
+
+pub spec fn Formula.has_in(self, operator: Operator, size: Int) -> Bool {
+  any at, node in @nodes {
+    node is :operation(each, _, _) and each == operator and depends_on(@nodes, at, size)
+  }
+}
+
+pub spec fn depends_on(nodes: [Node], at: Int, unknown: Int) -> Bool {
+  decreases max(at, 0)
+
+  match nodes.get(at) {
+    some(:size(size)) => size == unknown
+    some(:operation(_, left, right)) if left < at and right < at =>
+      depends_on(nodes, left, unknown) or depends_on(nodes, right, unknown)
+    else => false
+  }
+}
+
 pub spec fn exact_product(lengths: [Int]) -> Int {
   claim if every length in lengths { length >= 0 } { result >= 0 }
 
@@ -71,13 +126,31 @@ pub spec fn exact_product(lengths: [Int]) -> Int {
   exact_product(lengths[..lengths.size - 1]) * last
 }
 
-// An operation on unbounded integers. A division only has a result if it comes out even.
+// The largest integer that's no more than `left / right`.
+pub spec fn exact_floor(left: Int, right: Int) -> Int? {
+  claim (result is none) == (right == 0)
+  claim if result is some(floor) {
+    floor * right <= left < (floor + 1) * right or floor * right >= left > (floor + 1) * right
+  }
+
+  if right > 0 {
+    left.floor_div(right)
+  } else if right < 0 {
+    (-left).floor_div(-right)
+  } else {
+    none
+  }
+}
+
+// An operation on unbounded integers. A plain division only has a result if it comes out even.
 pub spec fn exact_result(operator: Operator, left: Int, right: Int) -> Int? {
   match operator {
     :add => left + right
     :subtract => left - right
     :multiply => left * right
     :divide => if right != 0 and left / right * right == left { left / right } else { none }
+    :floor => exact_floor(left, right)
+    :ceil => -(try exact_floor(-left, right))
   }
 }
 
@@ -111,7 +184,7 @@ pub spec fn is_in_range(value: Int?) -> Bool {
   value is some(number) and Int.min_value() <= number <= Int.max_value()
 }
 
-// Whether every division comes out even, and every step fits in 64 bits.
+// Whether every plain division comes out even, and every step fits in 64 bits.
 pub spec fn Formula.is_computable(self, bindings: Bindings, item: Int) -> Bool {
   every at in 0..@nodes.size { is_in_range(exact_node(@nodes, at, bindings, item)) }
 }
@@ -158,18 +231,35 @@ pub fn Operator.apply(self, left: Int, right: Int) -> Int fails Fault {
     (fails :overflow) == (exact_result(self, left, right) is not none)
   }
 
-  // No division ever loses a remainder.
+  // No plain division ever loses a remainder.
   claim if succeeds and self is :divide { result * right == left }
+
+  // Rounding goes the way that was asked for, and by less than 1. Both sides are multiplied by the
+  // divisor here, and by its sign.
+  claim if succeeds and self is :floor | :ceil {
+    gain = (result * right - left) * right.sign()
+    -right * right.sign() < gain < right * right.sign()
+      and if self is :floor { gain <= 0 } else { gain >= 0 }
+  }
+
+  // It only fails for a divisor of 0, or for the one quotient that 64 bits can't hold.
+  claim if self is :floor | :ceil {
+    fails == (right == 0 or (left == Int.min_value() and right == -1))
+      and (fails :division_by_zero) == (right == 0)
+  }
 
   match self {
     :add => left.checked_add(right) else fail :overflow
     :subtract => left.checked_sub(right) else fail :overflow
     :multiply => left.checked_mul(right) else fail :overflow
-    :divide => {
+    :divide | :floor | :ceil => {
       if right == 0 { fail :division_by_zero }
       quotient = left.checked_div(right) else fail :overflow
-      if quotient * right != left { fail :uneven(left, right) }
-      quotient
+      if quotient * right == left { return quotient }
+      if self is :divide { fail :uneven(left, right) }
+
+      below = left.floor_div(right)
+      if self is :floor { below } else { below + 1 }
     }
   }
 }

@@ -15,6 +15,30 @@ test "overflow is an error" {
   expect Operator.divide.apply(Int.min_value(), -1) fails :overflow
 }
 
+test "a rounded division goes toward an infinity, whatever the signs" {
+  (left, right, floor, ceil) = each(
+    (7, 2, 3, 4),
+    (-7, 2, -4, -3),
+    (7, -2, -4, -3),
+    (-7, -2, 3, 4),
+    (-6, 2, -3, -3),
+    (0, -5, 0, 0),
+  )
+  expect Operator.floor.apply(left, right) == floor
+  expect Operator.ceil.apply(left, right) == ceil
+}
+
+test "it only fails for a divisor of 0, or a result beyond 64 bits" {
+  (rounded, smallest) = (each(Operator.floor, Operator.ceil), Int.min_value())
+  expect rounded.apply(each(0, 7), 0) fails :division_by_zero
+  expect rounded.apply(smallest, -1) fails :overflow
+  expect rounded.apply(smallest, 1) == smallest and rounded.apply(largest, -1) == -largest
+  expect Operator.ceil.apply(largest, 2) == 1 << 62
+  expect Operator.floor.apply(smallest, largest) == -2
+    and Operator.ceil.apply(smallest, largest) == -1
+  expect Operator.floor.apply(largest, smallest) == -1 and Operator.ceil.apply(-1, smallest) == 1
+}
+
 test "a formula is worked out from its sizes" {
   formula = Formula {
     nodes: [:size(1), :size(0), :operation(:subtract, 0, 1), :size(1), :operation(:divide, 2, 3)],

@@ -3,13 +3,11 @@
 
 import big { Integer }
 import ./formula {
-  Bindings, Fault, Formula, Node, Operator, Whole, exact_node, exact_result, is_in_range,
-  product_of, same_value,
+  Bindings, Fault, Formula, Node, Operator, Whole, depends_on, exact_node, exact_result,
+  is_in_range, product_of, same_value,
 }
 import ./polynomial { Point, Polynomial }
-import ./ratio {
-  Ratio, balances, combined, depends_on, exact_at, has_no_other_root, ratio_of, solves,
-}
+import ./ratio { Ratio, balances, combined, exact_at, has_no_other_root, ratio_of, solves }
 
 part proofs/inverse
 
@@ -71,6 +69,7 @@ pub fn invert(
   }
 
   if formula.bare_size() == unknown { return :exactly(target) }
+  if formula.rounds(unknown) { return :ambiguous }
 
   difference = equation_for(formula, unknown, target, bindings, item) catch fault {
     return :faulty(fault)
@@ -208,6 +207,8 @@ fn apply_exactly(operator: Operator, left: Integer?, right: Integer?) -> Integer
       division = try a.div_rem_truncated(b)
       if division.remainder.is_zero() { division.quotient } else { none }
     }
+    :floor => (try a.div_rem_floor(b)).quotient
+    :ceil => (try a.neg().div_rem_floor(b)).quotient.neg()
   }
 }
 
@@ -311,6 +312,7 @@ fn combine(operator: Operator, take left: Term, take right: Term) -> Term fails 
     :subtract => Fraction { numerator: a.times(d).minus(c.times(b)), denominator: b.times(d) }
     :multiply => Fraction { numerator: a.times(c), denominator: b.times(d) }
     :divide => Fraction { numerator: a.times(d), denominator: b.times(c) }
+    :floor | :ceil => panic("the unknown isn't in a rounded division")
   })
 }
 

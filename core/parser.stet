@@ -7,6 +7,7 @@ import ./signature { Axis, Input, Output, OutputPart, Signature, Variadic }
 const digits = ascii_set("0123456789")
 const name_bytes = ascii_set_where(byte => byte.is_letter() or byte.is_digit() or byte == '_')
 const other_bytes = ascii_set_where(byte => not name_bytes.has(byte))
+const count_ends = ascii_set("[,:")
 
 pub fn parse(text: Str) -> Signature fails ParseError {
   var parser = Parser { scanner: scan.new(text) }
@@ -68,7 +69,14 @@ fn Parser.inputs(edit self) -> List<Input> {
 // reported as the lack of a bracket.
 fn Parser.is_at_count(self) -> Bool {
   var ahead = copy @scanner
-  ahead.eat_until_one_of(ascii_set("[,:")).split_in(other_bytes).has("of")
+  var text = Text(ahead.eat_until_one_of(count_ends))
+
+  // A comma in parentheses, as in `ceil(n, 2) of`, is a slip in the count.
+  if text.count("(") > text.count(")") and ahead.eat(",") {
+    text.add(" {ahead.eat_until_one_of(count_ends)}")
+  }
+
+  text.split_in(other_bytes).has("of")
 }
 
 // Reads a list's count, and the `of` after it.
@@ -160,15 +168,14 @@ fn Parser.formula(edit self) -> Formula {
   start = @token_start()
   var builder = FormulaBuilder {}, open_count = 0
   loop {
-    while @scanner.eat_token("(") {
-      builder.waiting.push(:parenthesis)
+    while @opening() is some(opening) {
+      builder.waiting.push(opening)
       open_count += 1
     }
 
     builder.push(@operand())
     while open_count > 0 and @scanner.eat_token(")") {
-      builder.reduce(0)
-      _ = builder.waiting.pop()
+      @close(edit builder)
       open_count -= 1
     }
 
@@ -177,9 +184,42 @@ fn Parser.formula(edit self) -> Formula {
     builder.waiting.push(:operator(operator))
   }
 
-  if open_count > 0 { fail @scanner.error("expected )") }
+  if open_count > 0 {
+    // The trouble with `ceil(n, 2)` is that it has no division.
+    if @scanner.peek() == ',' { @close(edit builder) }
+    fail @scanner.error("expected )")
+  }
+
   builder.reduce(0)
   Formula { nodes: builder.nodes, text: @scanner.text_since(start).trim() }
+}
+
+// Reads `(`, `floor(` or `ceil(`. Without the parenthesis, those words are names.
+fn Parser.opening(edit self) -> Waiting? {
+  start = @token_start()
+  var ahead = copy @scanner
+  opening: Waiting = match ahead.eat_while(name_bytes) {
+    "" => :parenthesis
+    "floor" => :rounding(:floor, start)
+    "ceil" => :rounding(:ceil, start)
+    else => return none
+  }
+
+  if not ahead.eat_token("(") { return none }
+  @scanner = ahead
+  opening
+}
+
+// Ends the innermost parentheses. If they round, their division becomes a rounded one.
+fn Parser.close(self, edit builder: FormulaBuilder) {
+  builder.reduce(0)
+  some(:rounding(rounded, start)) = builder.waiting.pop() else return
+  :operation(:divide, left, right) = builder.nodes[builder.nodes.size - 1] else {
+    needs = "a formula whose last step is a division, as in {rounded.name}(a / b)"
+    fail @scanner.error_at(start, "{rounded.name} needs {needs}")
+  }
+
+  builder.nodes[builder.nodes.size - 1] = :operation(rounded, left, right)
 }
 
 fn Parser.operator(edit self) -> Operator? {
@@ -282,11 +322,12 @@ fn Parser.token_start(edit self) -> Size {
 }
 
 table precedence(operator: Operator) -> Int {
-  :add or :subtract    => 1
-  :multiply or :divide => 2
+  :add or :subtract => 1
+  else              => 2
 }
 
-type Waiting = parenthesis | operator(Operator)
+// A rounding is the parenthesis after `floor` or `ceil`, with that word's offset.
+type Waiting = parenthesis | rounding(Operator, Size) | operator(Operator)
 
 type FormulaBuilder {
   nodes: List<Node> = [],

@@ -68,6 +68,7 @@ fn postfix_of(text: Str) -> Text {
       :operation(:subtract, left, right) => "{trees[left]} {trees[right]} -"
       :operation(:multiply, left, right) => "{trees[left]} {trees[right]} *"
       :operation(:divide, left, right) => "{trees[left]} {trees[right]} /"
+      :operation(rounded, left, right) => "{trees[left]} {trees[right]} / {rounded.name}"
     })
   }
 
@@ -104,6 +105,11 @@ fn random_tree(edit rng: Rng, depth: Int) -> Written {
   if depth > 0 and rng.below(5) > 0 {
     left = random_tree(edit rng, depth - 1)
     tree = operation(left, signs[rng.below(4)], random_tree(edit rng, depth - 1))
+    if tree.postfix.ends_with("/") and rng.below(2) == 0 {
+      word = ["floor", "ceil"][rng.below(2)]
+      text = "{word}{random_blank(edit rng)}({tree.text})"
+      tree = Written { text, postfix: "{tree.postfix} {word}" }
+    }
   }
 
   while rng.below(4) == 0 {
@@ -122,6 +128,23 @@ test "a deep tree is read back, whatever blanks and spare parentheses it has" (s
 
 test "a formula can be of any depth" {
   expect value_of("(1 + ".repeat(20_000) + "a" + ")".repeat(20_000)) == 20_012
+  expect value_of("ceil(".repeat(20_000) + "a" + " / 2)".repeat(20_000)) == 1
+}
+
+test postfix_of {
+  "floor(a / b / 2)"           => "a b / 2 / floor"
+  "ceil(a * b / 2) / 3"        => "a b * 2 / ceil 3 /"
+  "floor(((a / b)))"           => "a b / floor"
+  "floor(ceil / floor) * ceil" => "ceil floor / floor ceil *"
+  "floor * (floors / 2)"       => "floor floors 2 / *"
+}
+
+test "the last step of a rounding has to be a plain division" {
+  word = each("floor", "ceil")
+  inside = each("n", "n / 2 + 1", "n / 2 * 2", "1 + n / 2", "n, 2", "floor(n / 2)", "(ceil(n / 2))")
+  why = "{word} needs a formula whose last step is a division, as in {word}(a / b)"
+  expect error_in("n -> y: [n / 2 + {word}({inside})]") == "1:18: {why}"
+  expect error_in("xs: {word}({inside}) of [n]") == "1:5: {why}"
 }
 
 test error_in {
@@ -132,6 +155,10 @@ test error_in {
   "x: [2n]"                     => "1:6: expected , or ]"
   "x: [n)]"                     => "1:6: expected , or ]"
   "x: [(n]"                     => "1:7: expected )"
+  "x: [floor(n / 2]"            => "1:16: expected )"
+  "x: [floor(n / 2, 3]"         => "1:16: expected )"
+  "x: [floor()]"                => "1:11: expected a name or a number"
+  "x: [floors(n / 2)]"          => "1:11: expected , or ]"
   "x: [n +]"                    => "1:8: expected a name or a number"
   "x: [-1]"                     => "1:5: expected a name or a number"
   "x: [2 * _]"                  => "1:9: expected a name or a number"

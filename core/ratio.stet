@@ -1,7 +1,7 @@
 // What a formula is as a function of one of its sizes, once its divisions are kept as a fraction.
 // Only claims use these definitions.
 
-import ./formula { Bindings, Formula, Node, Operator, exact_node, exact_result }
+import ./formula { Bindings, Formula, Node, Operator, depends_on, exact_node, exact_result }
 import ./polynomial { Point }
 
 pub spec data Ratio { over: Int, under: Int }
@@ -12,18 +12,10 @@ pub spec fn combined(operator: Operator, left: Ratio, right: Ratio) -> Ratio {
     :add => Ratio { over: left.over * right.under + right.over * left.under, under }
     :subtract => Ratio { over: left.over * right.under - right.over * left.under, under }
     :multiply => Ratio { over: left.over * right.over, under }
-    :divide => Ratio { over: left.over * right.under, under: left.under * right.over }
-  }
-}
-
-pub spec fn depends_on(nodes: [Node], at: Int, unknown: Int) -> Bool {
-  decreases max(at, 0)
-
-  match nodes.get(at) {
-    some(:size(size)) => size == unknown
-    some(:operation(_, left, right)) if left < at and right < at =>
-      depends_on(nodes, left, unknown) or depends_on(nodes, right, unknown)
-    else => false
+    :divide | :floor | :ceil => Ratio {
+      over: left.over * right.under,
+      under: left.under * right.over,
+    }
   }
 }
 
