@@ -1,0 +1,81 @@
+// Arithmetic on integers that are only known to lie between two bounds. The bounds have no limit.
+
+import big { Integer }
+import ./formula { Operator, exact_result }
+import ./polynomial { Point }
+
+// Both ends are included.
+pub data Bounds { low: Integer, high: Integer }
+
+pub spec fn Bounds.holds(self, value: Int) -> Bool { @low.value() <= value <= @high.value() }
+
+pub fn Bounds.of(number: Int) -> Bounds {
+  claim result.low.value() == number and result.high.value() == number
+
+  Bounds { low: Integer.from_int(number), high: Integer.from_int(number) }
+}
+
+pub fn Bounds.has(self, number: Integer) -> Bool {
+  claim result == @holds(number.value())
+
+  @low.compare(number) <= 0 and number.compare(@high) <= 0
+}
+
+// Returns bounds on all the results that an operation can have, or none if it can't have any.
+pub fn Bounds.apply(self, operator: Operator, other: Bounds) -> Bounds? {
+  claim every left: Point, right: Point {
+    if @holds(left.x)
+        and other.holds(right.x)
+        and exact_result(operator, left.x, right.x) is some(value) {
+      result is some(bounds) and bounds.holds(value)
+    }
+  }
+
+  match operator {
+    :add => Bounds { low: @low.add(other.low), high: @high.add(other.high) }
+    :subtract => Bounds { low: @low.sub(other.high), high: @high.sub(other.low) }
+    :multiply => @times(other.low).joined(@times(other.high))
+    :divide | :floor | :ceil => {
+      by_positives = @over_positives(operator, other)
+      if other.low.sign() >= 0 { return by_positives }
+      by_negatives = @negated().over_positives(operator, other.negated()) else return by_positives
+      if by_positives is some(bounds) { by_negatives.joined(bounds) } else { by_negatives }
+    }
+  }
+}
+
+fn Bounds.negated(self) -> Bounds { Bounds { low: @high.neg(), high: @low.neg() } }
+
+fn Bounds.joined(take self, other: Bounds) -> Bounds {
+  Bounds {
+    low: if other.low.compare(@low) < 0 { other.low } else { @low },
+    high: if other.high.compare(@high) > 0 { other.high } else { @high },
+  }
+}
+
+fn Bounds.times(self, factor: Integer) -> Bounds {
+  (a, b) = (@low.mul(factor), @high.mul(factor))
+  if factor.sign() >= 0 { Bounds { low: a, high: b } } else { Bounds { low: b, high: a } }
+}
+
+// Divides by those of the divisors that are above 0.
+fn Bounds.over_positives(self, operator: Operator, divisors: Bounds) -> Bounds? {
+  if divisors.high.sign() <= 0 { return none }
+  (least, most) = (if divisors.low.sign() > 0 { divisors.low } else { one }, divisors.high)
+
+  // A plain division's result is an integer too, so both of its bounds are rounded inward.
+  low = quotient(@low, if @low.sign() >= 0 { most } else { least }, is_up: operator is not :floor)
+  high = quotient(@high, if @high.sign() >= 0 { least } else { most }, is_up: operator is :ceil)
+  if low.compare(high) <= 0 { Bounds { low, high } } else { none }
+}
+
+const one = Integer.from_int(1)
+
+fn quotient(dividend: Integer, divisor: Integer, is_up: Bool) -> Integer {
+  division = dividend.div_rem_floor(divisor) else panic("the divisor is above 0")
+  if is_up and not division.remainder.is_zero() {
+    division.quotient.add_int(1)
+  } else {
+    division.quotient
+  }
+}
