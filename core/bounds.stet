@@ -21,6 +21,8 @@ pub fn Bounds.has(self, number: Integer) -> Bool {
   @low.compare(number) <= 0 and number.compare(@high) <= 0
 }
 
+pub fn Bounds.is_zero(self) -> Bool { @low.is_zero() and @high.is_zero() }
+
 // Returns bounds on all the results that an operation can have, or none if it can't have any.
 pub fn Bounds.apply(self, operator: Operator, other: Bounds) -> Bounds? {
   claim every left: Point, right: Point {

@@ -2,6 +2,7 @@
 // may appear anywhere and any number of times, as in `h*d + 2*g*d` or `n * (n + 1) / 2`.
 
 import big { Integer }
+import ./bounds { Bounds }
 import ./formula {
   Bindings, Fault, Formula, Node, Operator, Whole, depends_on, exact_node, exact_result,
   is_in_range, product_of, same_value,
@@ -9,7 +10,7 @@ import ./formula {
 import ./polynomial { Point, Polynomial }
 import ./ratio { Ratio, balances, combined, exact_at, has_no_other_root, ratio_of, solves }
 
-part proofs/inverse
+part search, proofs/inverse
 
 pub type Inverse =
   | exactly(Whole)
@@ -69,7 +70,7 @@ pub fn invert(
   }
 
   if formula.bare_size() == unknown { return :exactly(target) }
-  if formula.rounds(unknown) { return :ambiguous }
+  if formula.rounds(unknown) { return search(formula, unknown, target, edit bindings, item) }
 
   difference = equation_for(formula, unknown, target, bindings, item) catch fault {
     return :faulty(fault)

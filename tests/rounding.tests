@@ -100,3 +100,29 @@ test "a size that rounding hides is taken from another dimension, or else refuse
   expect solve("x: [floor(n / 2)], y: [n + 1]", "[3] [8]").sizes == [7]
   expect refusal("x: [floor(n / 2)]", "[3]") == "undetermined [0]: n isn't determined by x axis 0"
 }
+
+test "a size inside a rounding is solved if just one number gives the length" {
+  windows = "y: [floor((h + 2*p - k) / s) + 1], k, s, p -> x: [h]"
+  expect solve(windows, "[224] 7 1 3").outputs == [[224]]
+  expect refusal(windows, "[112] 7 2 3").starts_with("undetermined [0, 1, 2, 3]: h isn't")
+  expect solve("x: [n], batches: [ceil(n / size)]", "[1000] [32]").sizes == [1000, 32]
+  expect refusal("x: [n], batches: [ceil(n / size)]", "[1000] [4]").starts_with("undetermined")
+}
+
+test "a length that no such size gives is reported as for any other formula" {
+  expect refusal("x: [ceil(n / 32) * 32]", "[500]")
+    == "no_solution [0]: x axis 0 is 500, but no whole number n makes ceil(n / 32) * 32 equal that"
+
+  expect refusal("x: [ceil(n / size)], size", "[4] 0")
+    == "division_by_zero [0, 1]: x axis 0 is 4, but must be ceil(n / size), which divides by zero "
+      + "(size = 0 from argument size)"
+}
+
+test "any item may fix a size inside a rounding, but one has to do it alone" {
+  signature = "wave: n of [~s], mel: n of [floor(~s / hop) + 1]"
+  expect solve(signature, "([159], [160000]) ([1], [1001])").sizes == [2, 160]
+  expect solve(signature, "([160000], [159]) ([1001], [1])").sizes == [2, 160]
+
+  // The first item allows 160 and up, and the second allows 159 and 160.
+  expect refusal(signature, "([159], [16000]) ([1], [101])").starts_with("undetermined")
+}

@@ -1,0 +1,123 @@
+// Finds an unknown size that's in a rounded division, where no polynomial describes the formula.
+// The whole numbers are tried a range at a time, from 0 up. A range is passed over if bounds on the
+// formula rule the target out, and is otherwise split.
+
+part of inverse
+
+// Rounding can ask for a number's factors, as `k - n * floor(k / n)` does, so no search is always
+// quick. A tangled formula gets this many ranges.
+const most_ranges = 20_000
+
+fn search(
+  formula: Formula,
+  unknown: Size,
+  target: Whole,
+  edit bindings: Bindings,
+  item: Size,
+) -> Inverse {
+  constants = constants_in(formula, unknown, bindings, item) catch fault { return :faulty(fault) }
+  limit = search_limit(constants, target)
+  var range = Bounds { low: Integer.from_int(0), high: limit }
+
+  // A divisor that's 0 for every size is a fault of its own.
+  _ = bounds_in(range, formula, constants) catch fault { return :faulty(fault) }
+
+  may_give_up = is_tangled(formula, unknown)
+  wanted = Integer.from_int(target)
+
+  // `later_ends` has the end of each range that's waiting, with the next one last.
+  var answer: Integer? = none, later_ends = List<Integer>(), range_count = 0
+  loop {
+    range_count += 1
+    if may_give_up and range_count > most_ranges { return :ambiguous }
+
+    if range.low.compare(range.high) == 0 {
+      if is_solved_by(range.low, formula, unknown, target, bindings, item) {
+        if answer is not none { return :ambiguous }
+        answer = range.low
+      }
+    } else if may_give(wanted, range, formula, constants) {
+      middle = split_point(range)
+      later_ends.push(replace(edit range.high, middle))
+      continue
+    }
+
+    range = Bounds { low: range.high.add_int(1), high: later_ends.pop() else break }
+  }
+
+  within_64_bits(formula, unknown, answer else return :impossible, edit bindings, item)
+}
+
+// Without these, a formula only rises or falls between the points where a divisor changes sign. Its
+// bounds are then exact, so the search closes in as fast as halving does.
+fn is_tangled(formula: Formula, unknown: Size) -> Bool {
+  formula.nodes.count(node => node == :size(unknown)) > 1 or formula.uses_in(:divide, unknown)
+}
+
+// Returns the value of each node that the unknown isn't in.
+fn constants_in(formula: Formula, unknown: Size, bindings: Bindings, item: Size) -> List<Int?>
+    fails Fault {
+  var constants = List<Int?>()
+  for node in formula.nodes {
+    constant: Int? = match node {
+      :number(number) => number
+      :size(size) if size == unknown => none
+      :size(size) => bindings.sizes[size]
+      :product(group) => product_of(bindings.groups[group])
+      :ragged(name) => bindings.ragged[name].lengths[item]
+      :sum(name) => bindings.ragged[name].sum else fail :overflow
+      :max(name) => bindings.ragged[name].max
+      :operation(operator, left, right) => match (constants[left], constants[right]) {
+        (some(a), some(b)) => operator.apply(a, b)
+        else => none
+      }
+    }
+
+    constants.push(constant)
+  }
+
+  constants
+}
+
+// Returns the last number to try. An answer counts even if it overflows, so this is beyond 64 bits
+// by as much as undoing each of the formula's steps could make of the target.
+fn search_limit(constants: [Int?], target: Whole) -> Integer {
+  var reach = Integer.from_int(target).add_int(2)
+  for constant in constants {
+    reach = reach.mul(Integer.from_int(constant else 0).abs().add_int(2))
+  }
+
+  reach.add_int(Int.max_value())
+}
+
+// Returns where a range's first part ends. Sizes are mostly small, so that's no further than about
+// twice its start.
+fn split_point(range: Bounds) -> Integer {
+  (middle, double) = (range.low.add(range.high).shr(1), range.low.add(range.low).add_int(1))
+  if double.compare(middle) < 0 { double } else { middle }
+}
+
+fn may_give(wanted: Integer, range: Bounds, formula: Formula, constants: [Int?]) -> Bool {
+  bounds = bounds_in(range, formula, constants) catch _ { return false }
+  bounds is some(found) and found.has(wanted)
+}
+
+// Returns bounds on the formula while the unknown is in a range, or none if it has no value there.
+fn bounds_in(range: Bounds, formula: Formula, constants: [Int?]) -> Bounds? fails Fault {
+  var found = List<Bounds>()
+  found.reserve(formula.nodes.size)
+  for at, node in formula.nodes {
+    bounds = if constants[at] is some(constant) {
+      Bounds.of(constant)
+    } else if node is :operation(operator, left, right) {
+      if operator is :divide | :floor | :ceil and found[right].is_zero() { fail :division_by_zero }
+      try found[left].apply(operator, found[right])
+    } else {
+      range
+    }
+
+    found.push(bounds)
+  }
+
+  found.pop()
+}
