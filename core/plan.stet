@@ -220,14 +220,26 @@ fn steps_for(signature: Signature, equations: [Equation]) -> List<Step> fails Un
     invariant has_steps_for(is_known, steps)
 
     steps_before = steps.size
+    var last_resort: Step? = none
     for index, equation in equations {
       size = equation.only_unknown(size => is_known[size]) else continue
+
+      // Rounding mostly leaves a size several values.
+      if equation.formula.rounds(size) {
+        if last_resort is none { last_resort = Step { equation: index, size } }
+        continue
+      }
+
       is_known[size] = true
       steps.push(Step { equation: index, size })
     }
 
     if steps.size == is_known.size { return steps }
-    if steps.size == steps_before { break }
+    if steps.size == steps_before {
+      step = last_resort else break
+      is_known[step.size] = true
+      steps.push(step)
+    }
   }
 
   var sizes = List<Size>()

@@ -23,6 +23,12 @@ test "a size comes from the plainest place that has it" {
   expect compiled("x: [n], n") == "n from argument n"
 }
 
+test "a rounding gives a size only when nothing else can" {
+  expect compiled("x: [floor(n / 2), n + m, m + 1]") == "m from x axis 2; n from x axis 1"
+  expect compiled("x: [floor(n / 2), ceil(m / 2), n + m]") == "n from x axis 0; m from x axis 2"
+  expect compiled("x: [floor(k / 2) + n, 2 * n], k") == "k from argument k; n from x axis 0"
+}
+
 test "a signature with no solving order is refused" {
   reason = "each size needs a dimension where it's the only unknown"
   expect compiled("x: [n, heads * d]") == "can't solve for heads, d: {reason}"
