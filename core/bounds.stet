@@ -21,7 +21,15 @@ pub fn Bounds.has(self, number: Integer) -> Bool {
   @low.compare(number) <= 0 and number.compare(@high) <= 0
 }
 
+pub fn Bounds.is_single(self) -> Bool { @low.compare(@high) == 0 }
+
 pub fn Bounds.is_zero(self) -> Bool { @low.is_zero() and @high.is_zero() }
+
+pub fn Bounds.overlap(self, other: Bounds) -> Bounds? {
+  low = if other.low.compare(@low) > 0 { other.low } else { @low }
+  high = if other.high.compare(@high) < 0 { other.high } else { @high }
+  if low.compare(high) <= 0 { Bounds { low, high } } else { none }
+}
 
 // Returns bounds on all the results that an operation can have, or none if it can't have any.
 pub fn Bounds.apply(self, operator: Operator, other: Bounds) -> Bounds? {
@@ -34,7 +42,7 @@ pub fn Bounds.apply(self, operator: Operator, other: Bounds) -> Bounds? {
   }
 
   match operator {
-    :add => Bounds { low: @low.add(other.low), high: @high.add(other.high) }
+    :add => @plus(other)
     :subtract => Bounds { low: @low.sub(other.high), high: @high.sub(other.low) }
     :multiply => @times(other.low).joined(@times(other.high))
     :divide | :floor | :ceil => {
@@ -55,7 +63,11 @@ fn Bounds.joined(take self, other: Bounds) -> Bounds {
   }
 }
 
-fn Bounds.times(self, factor: Integer) -> Bounds {
+pub fn Bounds.plus(self, other: Bounds) -> Bounds {
+  Bounds { low: @low.add(other.low), high: @high.add(other.high) }
+}
+
+pub fn Bounds.times(self, factor: Integer) -> Bounds {
   (a, b) = (@low.mul(factor), @high.mul(factor))
   if factor.sign() >= 0 { Bounds { low: a, high: b } } else { Bounds { low: b, high: a } }
 }

@@ -3,6 +3,7 @@
 
 import big { Integer }
 import ./bounds { Bounds }
+import ./estimate { Estimate }
 import ./formula {
   Bindings, Fault, Formula, Node, Operator, Whole, depends_on, exact_node, exact_result,
   is_in_range, product_of, same_value,

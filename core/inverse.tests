@@ -85,12 +85,21 @@ test rounded_inverse_of {
   "floor(n * k / k)", 4, largest           => :faulty(:overflow)
 }
 
+test "a size may cancel out of a part of a rounded formula" {
+  expect inverse_of("floor(n / n) * n", 0, 1) == :exactly(1)
+  expect inverse_of("floor((n + 1) / n) * n", 0, 9) == :exactly(9)
+  expect inverse_of("n - n + floor(2 / n)", 0, 2) == :exactly(1)
+  expect inverse_of("n - floor(n / k) * k + floor(n / k)", 1000, 0) == :exactly(0)
+  expect inverse_of("n + k * (n - 2 * floor(n / 2))", 1_000_000, 8) == :exactly(8)
+  expect inverse_of("n - floor(n / k) * k", 32, 31) == :ambiguous
+  expect inverse_of("n - floor(n / k) * k", 32, 32) == :impossible
+  expect inverse_of("ceil(n / k) * k - n", largest, largest) == :impossible
+  expect inverse_of("floor(k / (n - n))", 1, 1) == :faulty(:division_by_zero)
+}
+
 test "a search gives up, rather than take as long as factoring does" {
   // The one answer is the prime itself.
   expect inverse_of("ceil(k / n) * n + floor(1 / n)", 10_007, 10_007) == :exactly(10_007)
   prime = (1 << 61) - 1
   expect inverse_of("ceil(k / n) * n + floor(1 / n)", prime, prime) == :ambiguous
-
-  // No remainder is that large, but bounds on the two terms never show it.
-  expect inverse_of("n - floor(n / k) * k", 32, 40) == :ambiguous
 }

@@ -5,7 +5,7 @@
 part of inverse
 
 // Rounding can ask for a number's factors, as `k - n * floor(k / n)` does, so no search is always
-// quick. A tangled formula gets this many ranges.
+// quick. One that may be slow gives up after this many ranges.
 const most_ranges = 20_000
 
 fn search(
@@ -18,11 +18,14 @@ fn search(
   constants = constants_in(formula, unknown, bindings, item) catch fault { return :faulty(fault) }
   limit = search_limit(constants, target)
   var range = Bounds { low: Integer.from_int(0), high: limit }
+  is_repeated = formula.nodes.count(node => node == :size(unknown)) > 1
 
   // A divisor that's 0 for every size is a fault of its own.
-  _ = bounds_in(range, formula, constants) catch fault { return :faulty(fault) }
+  _ = bounds_in(range, formula, constants, is_repeated) catch fault { return :faulty(fault) }
 
-  may_give_up = is_tangled(formula, unknown)
+  // Any other formula only rises or falls between the points where a divisor changes sign. Its
+  // bounds are then exact, so the search closes in as fast as halving does.
+  may_give_up = is_repeated or formula.uses_in(:divide, unknown)
   wanted = Integer.from_int(target)
 
   // `later_ends` has the end of each range that's waiting, with the next one last.
@@ -31,12 +34,12 @@ fn search(
     range_count += 1
     if may_give_up and range_count > most_ranges { return :ambiguous }
 
-    if range.low.compare(range.high) == 0 {
+    if range.is_single() {
       if is_solved_by(range.low, formula, unknown, target, bindings, item) {
         if answer is not none { return :ambiguous }
         answer = range.low
       }
-    } else if may_give(wanted, range, formula, constants) {
+    } else if may_give(wanted, range, formula, constants, is_repeated) {
       middle = split_point(range)
       later_ends.push(replace(edit range.high, middle))
       continue
@@ -46,12 +49,6 @@ fn search(
   }
 
   within_64_bits(formula, unknown, answer else return :impossible, edit bindings, item)
-}
-
-// Without these, a formula only rises or falls between the points where a divisor changes sign. Its
-// bounds are then exact, so the search closes in as fast as halving does.
-fn is_tangled(formula: Formula, unknown: Size) -> Bool {
-  formula.nodes.count(node => node == :size(unknown)) > 1 or formula.uses_in(:divide, unknown)
 }
 
 // Returns the value of each node that the unknown isn't in.
@@ -97,27 +94,37 @@ fn split_point(range: Bounds) -> Integer {
   if double.compare(middle) < 0 { double } else { middle }
 }
 
-fn may_give(wanted: Integer, range: Bounds, formula: Formula, constants: [Int?]) -> Bool {
-  bounds = bounds_in(range, formula, constants) catch _ { return false }
+fn may_give(
+  wanted: Integer,
+  range: Bounds,
+  formula: Formula,
+  constants: [Int?],
+  is_repeated: Bool,
+) -> Bool {
+  bounds = bounds_in(range, formula, constants, is_repeated) catch _ { return false }
   bounds is some(found) and found.has(wanted)
 }
 
 // Returns bounds on the formula while the unknown is in a range, or none if it has no value there.
-fn bounds_in(range: Bounds, formula: Formula, constants: [Int?]) -> Bounds? fails Fault {
-  var found = List<Bounds>()
+fn bounds_in(range: Bounds, formula: Formula, constants: [Int?], is_repeated: Bool) -> Bounds?
+    fails Fault {
+  var found = List<Estimate>()
   found.reserve(formula.nodes.size)
   for at, node in formula.nodes {
-    bounds = if constants[at] is some(constant) {
-      Bounds.of(constant)
+    estimate = if constants[at] is some(constant) {
+      Estimate { bounds: Bounds.of(constant) }
     } else if node is :operation(operator, left, right) {
-      if operator is :divide | :floor | :ceil and found[right].is_zero() { fail :division_by_zero }
-      try found[left].apply(operator, found[right])
+      if operator is :divide | :floor | :ceil and found[right].bounds.is_zero() {
+        fail :division_by_zero
+      }
+
+      try found[left].apply(operator, found[right], range)
     } else {
-      range
+      Estimate.of_size(range, is_repeated)
     }
 
-    found.push(bounds)
+    found.push(estimate)
   }
 
-  found.pop()
+  found.pop()?.bounds
 }
