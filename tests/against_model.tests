@@ -89,9 +89,14 @@ fn flaw_in(mismatch: Mismatch, call: Call, uses: [Use], worlds: [World]) -> Text
 
 fn is_about_counts(problem: Problem) -> Bool { problem.message.contains("though they share") }
 
-fn checked_verdict(seed: u64, has_lists: Bool = false) -> Text {
+fn checked_verdict(seed: u64, has_lists: Bool = false, may_round: Bool = false) -> Text {
   var rng = random.new(seed)
-  call = if has_lists { random_list_call(edit rng) } else { random_call(edit rng) }
+  call = if has_lists {
+    random_list_call(edit rng, may_round)
+  } else {
+    random_call(edit rng, may_round)
+  }
+
   result = verdict(call)
   if result.starts_with("WRONG") {
     panic(
@@ -122,6 +127,22 @@ test "the random calls with lists end in every way that small numbers can" {
   var counts = Map<Text, Int>()
   for seed in 0..10_000 {
     counts.increment(checked_verdict(u64(seed), has_lists: true))
+  }
+
+  expect counts.size == 8 and counts.all((_, count) => count >= 20)
+  expect (counts.get("accepted") else 0) >= 3_000
+}
+
+test "a random call with rounding ends as the model says" (seed: u64, has_lists: Bool) {
+  _ = checked_verdict(seed, has_lists, may_round: true)
+}
+
+test "the random calls with rounding end in every way that small numbers can" {
+  set_time_limit(120s)
+  has_lists = each(false, true)
+  var counts = Map<Text, Int>()
+  for seed in 0..12_000 {
+    counts.increment(checked_verdict(u64(seed), has_lists, may_round: true))
   }
 
   expect counts.size == 8 and counts.all((_, count) => count >= 20)
@@ -169,7 +190,7 @@ fn names_in(part: Part) -> List<Text> {
 // This only shows that there's an answer or an explanation. large.tests checks what they are.
 test "lengths of any size never cause a panic" (seed: u64, extremes: [Int; 4], rank_change: Int) {
   var rng = random.new(seed)
-  var call = random_call(edit rng)
+  var call = random_call(edit rng, may_round: each(false, true))
   for edit input in call.inputs {
     for edit length in input.lengths {
       if rng.below(2) == 0 { length = extremes[rng.below(4)] }
@@ -188,7 +209,7 @@ test "lengths of any size never cause a panic" (seed: u64, extremes: [Int; 4], r
 
 test "nor do they in lists, and the items' order never matters" (seed: u64, extremes: [Int; 4]) {
   var rng = random.new(seed)
-  var call = random_list_call(edit rng)
+  var call = random_list_call(edit rng, may_round: each(false, true))
   for edit input in call.inputs {
     for edit item in input.items {
       for edit length in item {
@@ -204,9 +225,10 @@ test "nor do they in lists, and the items' order never matters" (seed: u64, extr
 
 test "reordering a list's items changes no answer" {
   set_time_limit(120s)
+  may_round = each(false, true)
   var rng = random.new(1), accepted_count = 0
-  for _ in 0..12_000 {
-    call = random_list_call(edit rng)
+  for _ in 0..14_000 {
+    call = random_list_call(edit rng, may_round)
     if answer_in_any_order(edit rng, call) is not none { accepted_count += 1 }
   }
 
@@ -240,13 +262,17 @@ fn answer_to(call: Call) -> Solution? {
 // Random text hardly ever compiles, but a signature with one slip in it often does.
 test "a mistyped signature never causes a panic" {
   set_time_limit(120s)
-  slips =
-    "a g t 0 _ ... # ~ * + - / ( ) [ ] , : -> of prod( sum( max( é 9223372036854775807".words()
-      .list()
-  has_lists = each(false, true)
+  slips = "a g t 0 _ ... # ~ * + - / ( ) [ ] , : -> of prod( sum( max( floor( ceil( é 9223372036854775807".words()
+    .list()
+  (has_lists, may_round) = (each(false, true), each(false, true))
   var rng = random.new(1), solved_count = 0
-  for _ in 0..30_000 {
-    call = if has_lists { random_list_call(edit rng) } else { random_call(edit rng) }
+  for _ in 0..40_000 {
+    call = if has_lists {
+      random_list_call(edit rng, may_round)
+    } else {
+      random_call(edit rng, may_round)
+    }
+
     text = call.signature()
     at = rng.below(text.size)
     mistyped = "{text[..at]}{slips[rng.below(slips.size)]}{text[at + rng.below(2)..]}"

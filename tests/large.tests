@@ -63,6 +63,13 @@ fn only_grows(expr: Expr) -> Bool {
 
 // Returns a formula's value as a numerator and a denominator, with one of its sizes raised by 1.
 fn next_fraction(expr: Expr, name: Size, world: World) -> (Integer, Integer) {
+  if expr is :binary('⌊' | '⌈', _, _) {
+    return (
+      Integer.from_int(expr.value(world) else panic("it fits the world")),
+      Integer.from_int(1),
+    )
+  }
+
   :binary(sign, left, right) = expr else {
     leaf = Integer.from_int(expr.value(world) else panic("the formula fits the world"))
     return (leaf.add_int(mentions(expr, name)), Integer.from_int(1))
@@ -81,8 +88,26 @@ fn next_fraction(expr: Expr, name: Size, world: World) -> (Integer, Integer) {
 // A formula that has a size just once, or only adds and multiplies, either ignores that size or
 // never gives the same length twice. So one more try tells which.
 fn surely_fixes(each: Use, expr: Expr, name: Size, world: World) -> Bool {
+  if expr.rounds(name) { return is_alone_on_its_step(expr, name, world) }
+
   (over, under) = next_fraction(expr, name, world)
   (mentions(expr, name) == 1 or only_grows(expr)) and over != under.mul_int(each.lengths[0])
+}
+
+// A rounded formula that has a size just once, and has neither a plain division nor the size in a
+// divisor, only rises or only falls. So it's enough to try the size's neighbors.
+fn is_alone_on_its_step(expr: Expr, name: Size, world: World) -> Bool {
+  mentions(expr, name) == 1 and is_staircase(expr, name) and [-1, 1].all(step => {
+    var beside = copy world
+    beside.sizes[name] = world.sizes[name].checked_add(step) else return false
+    beside.sizes[name] < 0 or (expr.value(beside) is some(value) and value != expr.value(world))
+  })
+}
+
+fn is_staircase(expr: Expr, name: Size) -> Bool {
+  :binary(sign, left, right) = expr else return true
+  if sign == '/' or (sign is '⌊' | '⌈' and right.has(name)) { return false }
+  is_staircase(left, name) and is_staircase(right, name)
 }
 
 // Checks a call that fits the world, and returns how it ended.
@@ -130,19 +155,24 @@ fn cause_for(expr: Expr, may_stretch: Bool, length: Int, world: World) -> Text? 
   if value != length { "disagreement" } else { none }
 }
 
-fn try_good_call(seed: u64) -> Text? {
+fn try_good_call(seed: u64, may_round: Bool) -> Text? {
   var rng = random.new(seed)
   world = large_world(edit rng)
-  call = random_call_in(edit rng, world)
+  call = random_call_in(edit rng, world, may_round)
   if call.all_uses().all(each => each.fits(world)) { check_good_call(call, world) } else { none }
 }
 
-test "a good call with large lengths gets its sizes back" (seed: u64) { _ = try_good_call(seed) }
+test "a good call with large lengths gets its sizes back" (seed: u64, may_round: Bool) {
+  _ = try_good_call(seed, may_round)
+}
 
 test "the good calls end in every way that they can" {
   set_time_limit(120s)
+  may_round = each(false, true)
   var counts = Map<Text, Int>()
-  for seed in 0..10_000 { counts.increment(try_good_call(u64(seed)) else continue) }
+  for seed in 0..10_000 {
+    counts.increment(try_good_call(u64(seed), may_round) else continue)
+  }
 
   expect counts.size == 7 and counts.all((_, count) => count >= 20)
   expect (counts.get("accepted") else 0) >= 3_000
@@ -150,10 +180,11 @@ test "the good calls end in every way that they can" {
 
 test "once every name is given, each problem has the cause that exact arithmetic finds" {
   set_time_limit(120s)
+  may_round = each(false, true)
   var rng = random.new(1), seen = Set<Text>()
   for _ in 0..3_000 {
     var world = large_world(edit rng)
-    var call = Call { ..random_call_in(edit rng, world), output: :number(0) }
+    var call = Call { ..random_call_in(edit rng, world, may_round), output: :number(0) }
     world.sizes[rng.below(3)] = large_size(edit rng)
     call.inputs.retain(input => not input.is_size)
     for name, size in world.sizes {
@@ -207,4 +238,43 @@ test "solving for a size reports an overflow just when its true answer has one" 
 
     expect found == solved_by_hand(length, b, c, d)
   }
+}
+
+// Solves floor((n - b) * c / d) = length by hand, or the same with ceil.
+fn rounded_by_hand(word: Str, length: i128, b: i128, c: i128, d: i128) -> Text {
+  if d == 0 { return "division_by_zero" }
+  if c == 0 {
+    return if length == 0 { "undetermined" } else { "no_solution" }
+  }
+
+  // The dividend is one of the d numbers from `least` up, and so n - b is from `first` to `last`.
+  least = if word == "floor" { length * d } else { length * d - d + 1 }
+  first = max(if least > 0 { (least + c - 1) / c } else { least / c }, -b)
+  last = (least + d - 1) / c
+  if first != last {
+    return if first < last { "undetermined" } else { "no_solution" }
+  }
+
+  if first * c > largest or first + b > largest { "overflow" } else { "{first + b}" }
+}
+
+test "a size inside a rounding is solved just when it has one answer, however large" {
+  set_time_limit(120s)
+  word = each("floor", "ceil")
+  contract = shapes.compile("x: [{word}((n - b) * c / d)], b, c, d")
+  var rng = random.new(1), solved_count = 0
+  for _ in 0..5_000 {
+    [length, b, c, d] = List.filled_by(4, _ => large_size(edit rng)) else panic("there are four")
+    arguments: List<shapes.Argument> = [:shape([length]), :size(b), :size(c), :size(d)]
+    found = {
+      "{contract.solve(arguments).sizes[0]}"
+    } catch mismatch {
+      mismatch.problems.map(problem => "{problem.cause}").join(", ")
+    }
+
+    expect found == rounded_by_hand(word, length, b, c, d)
+    if found[0].is_digit() { solved_count += 1 }
+  }
+
+  expect solved_count >= 100
 }

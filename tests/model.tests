@@ -11,6 +11,7 @@ pub type Expr =
   | name(Size)
   | product(Size)
   | ragged(Size, Reading)
+  // The sign is one of `+ - * /`, or else `⌊` or `⌈` for a division that's rounded down or up.
   | binary(Char, Expr, Expr)
 
 // What a formula takes from a ragged length.
@@ -43,6 +44,8 @@ pub fn Expr.text(self) -> Text {
     :product(group) => "prod({group_names[group]})"
     :ragged(name, :own) => "~{ragged_names[name]}"
     :ragged(name, reading) => "{reading}({ragged_names[name]})"
+    :binary('⌊', left, right) => "floor({Expr.binary('/', left, right).text()})"
+    :binary('⌈', left, right) => "ceil({Expr.binary('/', left, right).text()})"
     :binary(sign, left, right) =>
       "{left.text_within(@tightness())} {sign} {right.text_within(@tightness() + 1)}"
   }
@@ -55,7 +58,7 @@ fn Expr.text_within(self, tightness: Int) -> Text {
 fn Expr.tightness(self) -> Int {
   match self {
     :binary('+' | '-', _, _) => 1
-    :binary(_, _, _) => 2
+    :binary('*' | '/', _, _) => 2
     else => 3
   }
 }
@@ -66,6 +69,12 @@ pub fn Expr.has(self, name: Size) -> Bool {
     :binary(_, left, right) => left.has(name) or right.has(name)
     :number(_) | :product(_) | :ragged(_, _) => false
   }
+}
+
+// Whether the name is in a division that's rounded.
+pub fn Expr.rounds(self, name: Size) -> Bool {
+  :binary(sign, left, right) = self else return false
+  if sign is '⌊' | '⌈' { @has(name) } else { left.rounds(name) or right.rounds(name) }
 }
 
 fn Expr.has_product(self, group: Size) -> Bool {
@@ -126,8 +135,15 @@ fn operate(sign: Char, x: i128, y: i128) -> Int fails Fault {
     '*' => x * y
     else => {
       if y == 0 { fail :division_by_zero }
-      if x % y != 0 { fail :uneven_division }
-      x / y
+      if x % y != 0 and sign == '/' { fail :uneven_division }
+
+      // Stet's `/` rounds toward 0.
+      is_negative = (x < 0) != (y < 0)
+      match sign {
+        '⌊' if x % y != 0 and is_negative => x / y - 1
+        '⌈' if x % y != 0 and not is_negative => x / y + 1
+        else => x / y
+      }
     }
   }
 
@@ -503,6 +519,7 @@ fn has_one_small_answer(each: Use, expr: Expr, name: Size, world: World) -> Bool
   for size in 0..100 {
     trial.sizes[name] = size
     if each.fits(trial) { answers += 1 }
+    if expr.rounds(name) { continue }
     (over, under) = expr.fraction(trial)
     if over == under * each.lengths[0] { answers_with_fractions += 1 }
   }
@@ -511,6 +528,7 @@ fn has_one_small_answer(each: Use, expr: Expr, name: Size, world: World) -> Bool
 }
 
 fn Expr.fraction(self, world: World) -> (Int, Int) {
+  if self is :binary('⌊' | '⌈', _, _) { return (@value(world) else panic("the formula fits"), 1) }
   :binary(sign, left, right) = self else return (@value(world) else panic("a leaf has a value"), 1)
   (a, b) = left.fraction(world)
   (c, d) = right.fraction(world)

@@ -5,11 +5,16 @@ import shapes { Argument, Contract, Solution }
 import ./model { Call, Expr, Input, Part, Reading, World }
 
 // What a random signature may mention.
-type Vocabulary { names: List<Size>, group_count: Size, readings: List<(Size, Reading)> = [] }
+type Vocabulary {
+  names: List<Size>,
+  group_count: Size,
+  may_round: Bool,
+  readings: List<(Size, Reading)> = [],
+}
 
 fn random_expr(edit rng: Rng, words: Vocabulary, depth: Int) -> Expr {
   if depth > 0 and rng.below(3) > 0 {
-    sign = ['+', '-', '*', '*', '/'][rng.below(5)]
+    sign = ['+', '-', '*', '*', '/', '⌊', '⌈'][rng.below(if words.may_round { 7 } else { 5 })]
     left = random_expr(edit rng, words, depth - 1)
     return :binary(sign, left, random_expr(edit rng, words, depth - 1))
   }
@@ -67,9 +72,9 @@ fn random_world(edit rng: Rng) -> World {
 }
 
 // Returns a call whose sizes are small enough for the model to search.
-pub fn random_call(edit rng: Rng) -> Call {
+pub fn random_call(edit rng: Rng, may_round: Bool = false) -> Call {
   world = random_world(edit rng)
-  var call = random_call_in(edit rng, world)
+  var call = random_call_in(edit rng, world, may_round)
 
   // Some calls get a wrong length.
   spoil_shape(edit rng, edit call.inputs[rng.below(call.inputs.size)].lengths)
@@ -77,8 +82,9 @@ pub fn random_call(edit rng: Rng) -> Call {
 }
 
 // Returns a call that usually fits the world.
-pub fn random_call_in(edit rng: Rng, world: World) -> Call {
-  var words = Vocabulary { names: [0, 1, 2], group_count: rng.below(3) }, inputs = List<Input>()
+pub fn random_call_in(edit rng: Rng, world: World, may_round: Bool = false) -> Call {
+  var words = Vocabulary { names: [0, 1, 2], group_count: rng.below(3), may_round }
+  var inputs = List<Input>()
   for at in 0..max(words.group_count, 1) + rng.below(4) {
     choice = if at < words.group_count { at } else { rng.below(3) }
     group: Size? = if choice < words.group_count { choice } else { none }
@@ -101,11 +107,12 @@ pub fn random_call_in(edit rng: Rng, world: World) -> Call {
 }
 
 // Returns a call with lists, whose sizes are small enough for the model to search.
-pub fn random_list_call(edit rng: Rng) -> Call {
+pub fn random_list_call(edit rng: Rng, may_round: Bool = false) -> Call {
   world = random_world(edit rng)
   count = rng.below(4)
   ragged = List.filled_by(rng.below(3), _ => List.filled_by(count, _ => rng.below(4)))
-  var words = Vocabulary { names: [0, 1, 2], group_count: rng.below(3) }, inputs = List<Input>()
+  var words = Vocabulary { names: [0, 1, 2], group_count: rng.below(3), may_round }
+  var inputs = List<Input>()
   for name in 0..ragged.size { words.readings += [(name, :sum), (name, :max)] }
 
   for at in 0..max(max(words.group_count, ragged.size), 1) + rng.below(3) {
