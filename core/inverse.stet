@@ -1,7 +1,7 @@
 // Finds the value of a formula's one unknown size that gives the formula a certain value. The size
 // may appear anywhere and any number of times, as in `h*d + 2*g*d` or `n * (n + 1) / 2`.
 
-import big { Integer }
+import big { Integer, Nat }
 import ./bounds { Bounds }
 import ./estimate { Estimate }
 import ./formula {
@@ -285,7 +285,7 @@ fn as_fraction(formula: Formula, unknown: Size, bindings: Bindings, item: Size) 
   pop_term(edit terms, formula.nodes.size - 1).into_fraction()
 }
 
-fn pop_term(edit terms: List<(Size, Term)>, node: Size) -> Term {
+fn pop_term<T: Owned>(edit terms: List<(Size, T)>, node: Size) -> T {
   (at, term) = terms.pop() else panic("an operation comes after its operands")
   if at != node { panic("the parser puts a formula's nodes in postfix order") }
   term

@@ -46,43 +46,46 @@ test inverse_of {
 fn rounded_inverse_of(text: Str, k: Whole, target: Whole) -> Inverse { inverse_of(text, k, target) }
 
 test rounded_inverse_of {
-  "floor(n / k)", 1, 7                     => :exactly(7)
-  "ceil(n / k)", 1, largest                => :exactly(largest)
-  "ceil(n / k)", 32, 0                     => :exactly(0)
-  "ceil(k / n)", 1000, 32                  => :exactly(32)
-  "floor(k / n)", largest, largest / 1000  => :exactly(1000)
-  "floor(k / (n - 9)) + k", 12, 0          => :exactly(8)
-  "floor(3 * n / 2)", 0, 3_000_000_000_000 => :exactly(2_000_000_000_000)
-  "floor(n / 2) + ceil(n / 2)", 0, largest => :exactly(largest)
-  "n - floor(n / k)", 10, 900_005          => :exactly(1_000_005)
-  "floor((n * n - n) / 2)", 0, 45          => :exactly(10)
-  "ceil(k / n) * n", 1_000_000, 1_000_003  => :exactly(1_000_003)
+  "floor(n / k)", 1, 7                                  => :exactly(7)
+  "ceil(n / k)", 1, largest                             => :exactly(largest)
+  "ceil(n / k)", 32, 0                                  => :exactly(0)
+  "ceil(k / n)", 1000, 32                               => :exactly(32)
+  "floor(k / n)", largest, largest / 1000               => :exactly(1000)
+  "floor(k / (n - 9)) + k", 12, 0                       => :exactly(8)
+  "floor(3 * n / 2)", 0, 3_000_000_000_000              => :exactly(2_000_000_000_000)
+  "floor(n / 2) + ceil(n / 2)", 0, largest              => :exactly(largest)
+  "n - floor(n / k)", 10, 900_005                       => :exactly(1_000_005)
+  "floor((n * n - n) / 2)", 0, 45                       => :exactly(10)
+  "ceil(k / n) * n", 1_000_000, 1_000_003               => :exactly(1_000_003)
   // 7 and 8 are ruled out, since the first division is uneven for them.
-  "floor(n / 3 / k)", 1, 2                 => :exactly(6)
+  "floor(n / 3 / k)", 1, 2                              => :exactly(6)
 
-  "floor(n / 2) * 2", 0, 7                 => :impossible
-  "floor(3 * n / 2)", 0, 2                 => :impossible
-  "ceil(k / n)", 10, 6                     => :impossible
-  "ceil(k / n)", 10, 0                     => :impossible
-  "floor(n / 2) / 2 * 2", 0, 3             => :impossible
+  "floor(n / 2) * 2", 0, 7                              => :impossible
+  "floor(3 * n / 2)", 0, 2                              => :impossible
+  "ceil(k / n)", 10, 6                                  => :impossible
+  "ceil(k / n)", 10, 0                                  => :impossible
+  "floor(n / 2) / 2 * 2", 0, 3                          => :impossible
 
-  "floor(n / 2)", 0, 3                     => :ambiguous
-  "floor(n / k)", largest, 0               => :ambiguous
-  "floor(k / n)", 10, 0                    => :ambiguous
-  "ceil(n / k) * k - n", 32, 5             => :ambiguous
-  "floor(n / 2) * k", 0, 0                 => :ambiguous
+  "floor(n / 2)", 0, 3                                  => :ambiguous
+  "floor(n / k)", largest, 0                            => :ambiguous
+  "floor(k / n)", 10, 0                                 => :ambiguous
+  "ceil(n / k) * k - n", 32, 5                          => :ambiguous
+  "floor(n / 2) * k", 0, 0                              => :ambiguous
 
   // Answers count even if they overflow, and here one or both do.
-  "ceil(n / 2)", 0, 1 << 62                => :ambiguous
-  "floor(k / n)", largest - 1, 0           => :ambiguous
-  "floor(n / k)", largest, largest         => :ambiguous
+  "floor(k / (n / k))", largest, 0                      => :ambiguous
+  "floor(floor(n / k) / k)", largest, largest           => :ambiguous
+  "(floor(floor(n / k) / k) - 9) * (n - 5)", largest, 0 => :ambiguous
+  "ceil(n / 2)", 0, 1 << 62                             => :ambiguous
+  "floor(k / n)", largest - 1, 0                        => :ambiguous
+  "floor(n / k)", largest, largest                      => :ambiguous
 
-  "floor(n / k)", 0, 1                     => :faulty(:division_by_zero)
-  "floor(7 / (n * k))", 0, 1               => :faulty(:division_by_zero)
-  "floor(n / 2) / k", 0, 1                 => :faulty(:division_by_zero)
-  "floor(n / 2) + k / 2", 3, 5             => :faulty(:uneven(3, 2))
-  "floor(n / 1) - k", largest, largest     => :faulty(:overflow)
-  "floor(n * k / k)", 4, largest           => :faulty(:overflow)
+  "floor(n / k)", 0, 1                                  => :faulty(:division_by_zero)
+  "floor(7 / (n * k))", 0, 1                            => :faulty(:division_by_zero)
+  "floor(n / 2) / k", 0, 1                              => :faulty(:division_by_zero)
+  "floor(n / 2) + k / 2", 3, 5                          => :faulty(:uneven(3, 2))
+  "floor(n / 1) - k", largest, largest                  => :faulty(:overflow)
+  "floor(n * k / k)", 4, largest                        => :faulty(:overflow)
 }
 
 test "a size may cancel out of a part of a rounded formula" {

@@ -16,7 +16,7 @@ fn search(
   item: Size,
 ) -> Inverse {
   constants = constants_in(formula, unknown, bindings, item) catch fault { return :faulty(fault) }
-  limit = search_limit(constants, target)
+  limit = search_limit(formula, constants, target)
   var range = Bounds { low: Integer.from_int(0), high: limit }
   is_repeated = formula.nodes.count(node => node == :size(unknown)) > 1
 
@@ -77,14 +77,35 @@ fn constants_in(formula: Formula, unknown: Size, bindings: Bindings, item: Size)
 }
 
 // Returns the last number to try. An answer counts even if it overflows, so this is beyond 64 bits
-// by as much as undoing each of the formula's steps could make of the target.
-fn search_limit(constants: [Int?], target: Whole) -> Integer {
-  var reach = Integer.from_int(target).add_int(2)
-  for constant in constants {
-    reach = reach.mul(Integer.from_int(constant else 0).abs().add_int(2))
+// by twice Cauchy's bound on the equation's roots, taking each rounding to move its quotient by 1.
+fn search_limit(formula: Formula, constants: [Int?], target: Whole) -> Integer {
+  claim result.value() >= Int.max_value()
+
+  // Each is a node's numerator and denominator, with the unknown as 1 and no term negative.
+  var heights = List<(Size, (Nat, Nat))>()
+  for at, node in formula.nodes {
+    :operation(operator, left, right) = node else {
+      number = Integer.from_int(constants[at] else 1).magnitude
+      heights.push((at, (number.add(Nat.from_u64(1)), Nat.from_u64(1))))
+      continue
+    }
+
+    (c, d) = pop_term(edit heights, right)
+    (a, b) = pop_term(edit heights, left)
+    heights.push(
+      (
+        at,
+        match operator {
+          :add | :subtract => (a.mul(d).add(c.mul(b)), b.mul(d))
+          :multiply => (a.mul(c), b.mul(d))
+          :divide | :floor | :ceil => (a.mul(d).add(b.mul(c)), b.mul(c))
+        },
+      )
+    )
   }
 
-  reach.add_int(Int.max_value())
+  (over, under) = pop_term(edit heights, formula.nodes.size - 1)
+  over.add(under.mul(Nat.from_u64(u64(target)))).shl(1).to_integer().add_int(Int.max_value())
 }
 
 // Returns where a range's first part ends. Sizes are mostly small, so that's no further than about
@@ -108,23 +129,21 @@ fn may_give(
 // Returns bounds on the formula while the unknown is in a range, or none if it has no value there.
 fn bounds_in(range: Bounds, formula: Formula, constants: [Int?], is_repeated: Bool) -> Bounds?
     fails Fault {
-  var found = List<Estimate>()
-  found.reserve(formula.nodes.size)
+  var found = List<(Size, Estimate)>()
   for at, node in formula.nodes {
-    estimate = if constants[at] is some(constant) {
+    estimate = if node is :operation(operator, left, right) {
+      second = pop_term(edit found, right)
+      first = pop_term(edit found, left)
+      if operator is :divide | :floor | :ceil and second.bounds.is_zero() { fail :division_by_zero }
+      try first.apply(operator, second, range)
+    } else if constants[at] is some(constant) {
       Estimate { bounds: Bounds.of(constant) }
-    } else if node is :operation(operator, left, right) {
-      if operator is :divide | :floor | :ceil and found[right].bounds.is_zero() {
-        fail :division_by_zero
-      }
-
-      try found[left].apply(operator, found[right], range)
     } else {
       Estimate.of_size(range, is_repeated)
     }
 
-    found.push(estimate)
+    found.push((at, estimate))
   }
 
-  found.pop()?.bounds
+  pop_term(edit found, formula.nodes.size - 1).bounds
 }

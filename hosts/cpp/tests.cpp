@@ -333,6 +333,19 @@ static void depth_and_rank_have_no_limit() {
   EXPECT(solution.size("n") == 3 && solution.output("y").size() == count + 1);
 }
 
+static void a_deep_formula_is_rounded_too() {
+  const std::int64_t count = 200000;
+  std::string sum, halves;
+  for (std::int64_t level = 0; level < count; ++level) sum += "(1 + ";
+  sum += "n" + std::string(count, ')');
+  EXPECT(Contract("x: [floor(" + sum + " / 1)]").solve({{count + 3}}).size("n") == 3);
+
+  for (int level = 0; level < 20000; ++level) halves += "ceil(";
+  halves += "n";
+  for (int level = 0; level < 20000; ++level) halves += " / 2)";
+  EXPECT(Contract("x: [" + halves + "]").solve({{0}}).size("n") == 0);
+}
+
 static void a_high_power_is_solved_promptly() {
   std::string formula = "(n - k)";
   for (int power = 1; power < 80; ++power) formula += " * (n - k)";
@@ -396,6 +409,7 @@ int main() {
   no_item_costs_more_in_a_long_list();
   a_bad_signature_throws();
   depth_and_rank_have_no_limit();
+  a_deep_formula_is_rounded_too();
   a_high_power_is_solved_promptly();
   threads_share_a_contract();
   threads_share_a_list();
