@@ -7,6 +7,8 @@ import ./bounds { Bounds }
 import ./formula { Operator, exact_result }
 import ./polynomial { Point }
 
+part proofs/estimate
+
 pub data Estimate { bounds: Bounds, line: Line? = none }
 
 // Says that `scale * value - slope * size` is within `rest`.
@@ -60,15 +62,41 @@ pub fn Estimate.apply(self, operator: Operator, other: Estimate, range: Bounds) 
   Estimate { bounds: try bounds.overlap(try line.bounds_in(range)), line }
 }
 
-fn Estimate.as_line(self) -> Line { @line else level(@bounds) }
+fn Estimate.as_line(self) -> Line {
+  claim every size: Point, value: Point {
+    if @holds(size.x, value.x) { result.holds(size.x, value.x) }
+  }
 
-fn level(take rest: Bounds) -> Line { Line { scale: one, slope: Integer.from_int(0), rest } }
+  @line else level(@bounds)
+}
+
+fn level(take rest: Bounds) -> Line {
+  claim every size: Point, value: Point {
+    result.holds(size.x, value.x) == (old rest).holds(value.x)
+  }
+
+  Line { scale: one, slope: Integer.from_int(0), rest }
+}
 
 fn Line.bounds_in(self, range: Bounds) -> Bounds? {
+  claim every size: Point, value: Point {
+    if range.holds(size.x) and @holds(size.x, value.x) {
+      result is some(bounds) and bounds.holds(value.x)
+    }
+  } by {
+    undoes_a_product(Point { x: @scale.value() * value.x }, Point { x: @scale.value() }, value.x)
+  }
+
   range.times(@slope).plus(@rest).apply(:divide, Bounds { low: @scale, high: @scale })
 }
 
 fn Line.plus(self, other: Line) -> Line {
+  claim every size: Point, left: Point, right: Point {
+    if @holds(size.x, left.x) and other.holds(size.x, right.x) {
+      result.holds(size.x, left.x + right.x)
+    }
+  }
+
   Line {
     scale: @scale.mul(other.scale),
     slope: @slope.mul(other.scale).add(other.slope.mul(@scale)),
@@ -77,16 +105,35 @@ fn Line.plus(self, other: Line) -> Line {
 }
 
 fn Line.times(self, factor: Integer) -> Line {
+  claim every size: Point, value: Point {
+    if @holds(size.x, value.x) { result.holds(size.x, value.x * factor.value()) }
+  }
+
   Line { scale: @scale, slope: @slope.mul(factor), rest: @rest.times(factor) }
 }
 
 // Rounding moves the dividend to a multiple of the divisor, which is less than the divisor away.
 fn Line.over(self, operator: Operator, divisor: Integer) -> Line {
+  proved require operator is :divide | :floor | :ceil
+  claim every size: Point, left: Point {
+    if @holds(size.x, left.x) and exact_result(operator, left.x, divisor.value()) is some(value) {
+      result.holds(size.x, value)
+    }
+  }
+
   dividend = @times(Integer.from_int(divisor.sign()))
   furthest = divisor.abs().sub_int(1).mul(@scale)
   var move = Bounds.of(0)
   if operator is :floor { move.low = furthest.neg() }
   if operator is :ceil { move.high = furthest }
+  prove every left: Point {
+    if @scale.value() > 0 and exact_result(operator, left.x, divisor.value()) is some(value) {
+      move.holds(@scale.value() * (value * divisor.value() - left.x) * divisor.value().sign())
+    }
+  } by {
+    moves_less_than_the_divisor(operator, left.x, divisor.value(), @scale.value())
+  }
+
   Line { scale: @scale.mul(divisor.abs()), slope: dividend.slope, rest: dividend.rest.plus(move) }
 }
 
@@ -98,8 +145,33 @@ fn quotient_of_lines(
   divisors: Bounds,
   range: Bounds,
 ) -> Bounds? {
+  proved require operator is :divide | :floor | :ceil
+  claim every size: Point, left: Point, right: Point {
+    if range.holds(size.x)
+        and dividend.holds(size.x, left.x)
+        and divisor.holds(size.x, right.x)
+        and divisors.holds(right.x)
+        and exact_result(operator, left.x, right.x) is some(value) {
+      result is some(bounds) and bounds.holds(value)
+    }
+  }
+
   slopes = dividend.slope.mul(divisor.scale).div_rem_floor(divisor.slope.mul(dividend.scale))
   count = slopes?.quotient else Integer.from_int(0)
-  left_over = try dividend.plus(divisor.times(count.neg())).bounds_in(range)
-  (try left_over.apply(operator, divisors)).plus(Bounds { low: count, high: count })
+  left_over = dividend.plus(divisor.times(count.neg())).bounds_in(range)
+  prove every size: Point, left: Point, right: Point {
+    if range.holds(size.x) and dividend.holds(size.x, left.x) and divisor.holds(size.x, right.x) {
+      left_over is some(bounds) and bounds.holds(left.x + right.x * -count.value())
+    }
+  }
+
+  prove every left: Point, right: Point {
+    if exact_result(operator, left.x, right.x) is some(value) {
+      exact_result(operator, left.x + right.x * -count.value(), right.x) == value - count.value()
+    }
+  } by {
+    takes_out_divisors(operator, left.x, right.x, count.value())
+  }
+
+  (try (try left_over).apply(operator, divisors)).plus(Bounds { low: count, high: count })
 }

@@ -67,7 +67,7 @@ pub fn Formula.has_ragged(self, name: Size) -> Bool { @nodes.has(:ragged(name)) 
 
 // Whether the size is in a division that's rounded.
 pub fn Formula.rounds(self, size: Size) -> Bool {
-  claim result == (@has_in(:floor, size) or @has_in(:ceil, size))
+  claim result == @has_rounded(size)
 
   @uses_in(:floor, size) or @uses_in(:ceil, size)
 }
@@ -92,14 +92,21 @@ pub fn Formula.nodes_with(self, size: Size) -> List<Bool> {
   claim every at, has_size in result { has_size == depends_on(@nodes, at, size) }
 
   var found = List<Bool>()
-  for node in @nodes {
+  for at, node in @nodes {
+    invariant found.size == at
+    invariant every done, has_size in found { has_size == depends_on(@nodes, done, size) }
+
     found.push(match node {
-      :operation(_, left, right) => found[left] or found[right]
+      :operation(_, left, right) => [found[left], found[right]].has(true)
       else => node == :size(size)
     })
   }
 
   found
+}
+
+pub spec fn Formula.has_rounded(self, size: Int) -> Bool {
+  @has_in(:floor, size) or @has_in(:ceil, size)
 }
 
 pub spec fn Formula.has_in(self, operator: Operator, size: Int) -> Bool {

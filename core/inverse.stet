@@ -103,14 +103,7 @@ pub fn invert(
     answer = root
   }
 
-  prove every truth: Bindings {
-    if is_answer(truth, formula, unknown, target, bindings, item) {
-      solves(formula, unknown, target, truth, Point { x: truth.sizes[unknown] }, item)
-    }
-  } by {
-    ratio.is_exact_at_its_binding(formula.nodes, formula.nodes.size - 1, unknown, truth, item)
-  }
-
+  proof answers_solve(formula, unknown, target, bindings, item)
   within_64_bits(formula, unknown, answer else return :impossible, edit bindings, item)
 }
 
@@ -122,6 +115,7 @@ fn equation_for(
   bindings: Bindings,
   item: Size,
 ) -> Polynomial fails Fault {
+  proved require not formula.has_rounded(unknown)
   claim every truth: Bindings {
     if is_answer(truth, formula, unknown, target, bindings, item) {
       succeeds and result.at(Point { x: truth.sizes[unknown] }) == 0 and every point: Point {
@@ -135,7 +129,7 @@ fn equation_for(
       balances(formula, unknown, target, truth, Point { x: truth.sizes[unknown] }, item)
     }
   } by {
-    ratio.is_the_value(formula.nodes, formula.nodes.size - 1, unknown, truth, item)
+    ratio.is_the_value(formula, formula.nodes.size - 1, unknown, truth, item)
   }
 
   fraction = as_fraction(formula, unknown, bindings, item)
@@ -245,6 +239,7 @@ type Term = constant(Int) | varying(Fraction)
 // Returns the formula as a function of the unknown.
 fn as_fraction(formula: Formula, unknown: Size, bindings: Bindings, item: Size) -> Fraction
     fails Fault {
+  proved require not formula.has_rounded(unknown)
   claim every truth: Bindings {
     if may_be(truth, formula, unknown, bindings, item) {
       succeeds and every point: Point {

@@ -420,3 +420,9 @@ pub proof fn a_product_is_fixed(signature: Signature, arguments: [Argument], tru
     and not ratio.balances(name, 0, truth.sizes[0], truth, Point { x: -1 }, 0)
   prove is_fixed_after(order[..0], 0, signature.inputs, arguments, truth)
 }
+
+// And a rounding can fix a size: `ceil(n / 2)` is only 0 where n is.
+pub proof fn a_rounding_is_fixed(formula: Formula, truth: Bindings) {
+  require formula.nodes is [:size(0), :number(2), :operation(:ceil, 0, 1)] and truth.sizes is [0]
+  claim has_no_other_root(formula, 0, 0, truth, 0)
+}

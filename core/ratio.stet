@@ -6,6 +6,7 @@ import ./polynomial { Point }
 
 pub spec data Ratio { over: Int, under: Int }
 
+// This ignores rounding, so it's only used where the unknown isn't rounded.
 pub spec fn combined(operator: Operator, left: Ratio, right: Ratio) -> Ratio {
   under = left.under * right.under
   match operator {
@@ -92,7 +93,8 @@ pub spec fn solves(
 }
 
 // Whether no whole number solves `formula = target` but the unknown's own binding. It doesn't count
-// if the unknown cancels out, so that only a remainder pins it down, as in `1 / n * n`.
+// if the unknown cancels out, so that only a remainder pins it down, as in `1 / n * n`. An unknown
+// that's rounded only counts if it's in the formula just once, and in no plain division.
 pub spec fn has_no_other_root(
   formula: Formula,
   unknown: Int,
@@ -100,37 +102,49 @@ pub spec fn has_no_other_root(
   bindings: Bindings,
   item: Int,
 ) -> Bool {
-  any point: Point {
-    not balances(formula, unknown, target, bindings, point, item)
-  }
-    and every point: Point {
-      if point.x >= 0 and solves(formula, unknown, target, bindings, point, item) {
-        bindings.sizes.get(unknown) == point.x
-      }
+  is_in_reach = if formula.has_rounded(unknown) {
+    formula.nodes.count(node => node is :size(size) and size == unknown) <= 1
+      and not formula.has_in(:divide, unknown)
+  } else {
+    any point: Point {
+      not balances(formula, unknown, target, bindings, point, item)
     }
+  }
+
+  is_in_reach and every point: Point {
+    if point.x >= 0 and solves(formula, unknown, target, bindings, point, item) {
+      bindings.sizes.get(unknown) == point.x
+    }
+  }
 }
 
 spec fn Ratio.equals(self, value: Int) -> Bool { @under != 0 and @over == value * @under }
 
 proof fn combines_exactly(operator: Operator, left: Ratio, right: Ratio, a: Int, b: Int) {
-  require left.equals(a) and right.equals(b)
+  require left.equals(a) and right.equals(b) and operator is not :floor | :ceil
   claim if exact_result(operator, a, b) is some(value) {
     combined(operator, left, right).equals(value)
   }
 }
 
 // Where a node has a value, its ratio at the unknown's own binding is that value.
-pub proof fn is_the_value(nodes: [Node], at: Int, unknown: Int, bindings: Bindings, item: Int) {
-  require 0 <= unknown < bindings.sizes.size
+pub proof fn is_the_value(formula: Formula, at: Int, unknown: Int, bindings: Bindings, item: Int) {
+  spec nodes = formula.nodes
+
+  require 0 <= unknown < bindings.sizes.size and not formula.has_rounded(unknown)
   decreases max(at, 0)
+
   claim if exact_node(nodes, at, bindings, item) is some(value) {
     ratio_of(nodes, at, unknown, bindings, Point { x: bindings.sizes[unknown] }, item).equals(value)
   }
 
   point = Point { x: bindings.sizes[unknown] }
-  if nodes.get(at) is some(:operation(operator, left, right)) and left < at and right < at {
-    is_the_value(nodes, left, unknown, bindings, item)
-    is_the_value(nodes, right, unknown, bindings, item)
+  if nodes.get(at) is some(:operation(operator, left, right))
+      and left < at
+      and right < at
+      and depends_on(nodes, at, unknown) {
+    is_the_value(formula, left, unknown, bindings, item)
+    is_the_value(formula, right, unknown, bindings, item)
     if exact_node(nodes, left, bindings, item) is some(a)
         and exact_node(nodes, right, bindings, item) is some(b) {
       combines_exactly(

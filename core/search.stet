@@ -15,9 +15,22 @@ fn search(
   edit bindings: Bindings,
   item: Size,
 ) -> Inverse {
+  proved require formula.has_rounded(unknown)
+  claim differs_only_at(unknown, old bindings, bindings)
+  claim every truth: Bindings {
+    if is_answer(truth, formula, unknown, target, old bindings, item) {
+      match result {
+        :exactly(size) => size == truth.sizes[unknown]
+        :ambiguous => not has_no_other_root(formula, unknown, target, truth, item)
+        :impossible | :faulty(_) => false
+      }
+    }
+  }
+
+  proof answers_solve(formula, unknown, target, bindings, item)
   constants = constants_in(formula, unknown, bindings, item) catch fault { return :faulty(fault) }
-  limit = search_limit(formula, constants, target)
-  var range = Bounds { low: Integer.from_int(0), high: limit }
+  var range = Bounds { low: Integer.from_int(0), high: search_limit(formula, constants, target) }
+  spec limit = range.high.value()
   is_repeated = formula.nodes.count(node => node == :size(unknown)) > 1
 
   // A divisor that's 0 for every size is a fault of its own.
@@ -31,6 +44,16 @@ fn search(
   // `later_ends` has the end of each range that's waiting, with the next one last.
   var answer: Integer? = none, later_ends = List<Integer>(), range_count = 0
   loop {
+    invariant lead_to(limit, range, later_ends)
+    invariant answer is not some(found) or 0 <= found.value() < range.low.value()
+    invariant every truth: Bindings {
+      if is_answer(truth, formula, unknown, target, bindings, item) {
+        (truth.sizes[unknown] >= range.low.value() or answer?.value() == truth.sizes[unknown])
+          and (answer is not some(found)
+            or solves(formula, unknown, target, truth, Point { x: found.value() }, item))
+      }
+    }
+
     range_count += 1
     if may_give_up and range_count > most_ranges { return :ambiguous }
 
@@ -54,8 +77,21 @@ fn search(
 // Returns the value of each node that the unknown isn't in.
 fn constants_in(formula: Formula, unknown: Size, bindings: Bindings, item: Size) -> List<Int?>
     fails Fault {
+  claim every truth: Bindings {
+    if may_be(truth, formula, unknown, bindings, item) {
+      succeeds and are_constants(result, formula, unknown, truth, item)
+    }
+  }
+
   var constants = List<Int?>()
-  for node in formula.nodes {
+  for at, node in formula.nodes {
+    invariant constants.size == at
+    invariant every truth: Bindings {
+      if may_be(truth, formula, unknown, bindings, item) {
+        are_constants(constants, formula, unknown, truth, item)
+      }
+    }
+
     constant: Int? = match node {
       :number(number) => number
       :size(size) if size == unknown => none
@@ -111,6 +147,10 @@ fn search_limit(formula: Formula, constants: [Int?], target: Whole) -> Integer {
 // Returns where a range's first part ends. Sizes are mostly small, so that's no further than about
 // twice its start.
 fn split_point(range: Bounds) -> Integer {
+  claim if 0 <= range.low.value() < range.high.value() {
+    range.low.value() <= result.value() < range.high.value()
+  }
+
   (middle, double) = (range.low.add(range.high).shr(1), range.low.add(range.low).add_int(1))
   if double.compare(middle) < 0 { double } else { middle }
 }
@@ -129,8 +169,27 @@ fn may_give(
 // Returns bounds on the formula while the unknown is in a range, or none if it has no value there.
 fn bounds_in(range: Bounds, formula: Formula, constants: [Int?], is_repeated: Bool) -> Bounds?
     fails Fault {
+  claim every truth: Bindings, unknown: Size, item: Size {
+    if is_in(range, constants, formula, unknown, truth, item) {
+      succeeds
+        and result is some(bounds)
+        and formula.exact_value(truth, item) is some(value)
+        and bounds.holds(value)
+    }
+  }
+
   var found = List<(Size, Estimate)>()
   for at, node in formula.nodes {
+    invariant every truth: Bindings, unknown: Size, item: Size {
+      if is_in(range, constants, formula, unknown, truth, item) {
+        every entry in found {
+          entry.0 < at
+            and exact_node(formula.nodes, entry.0, truth, item) is some(value)
+            and entry.1.holds(truth.sizes[unknown], value)
+        }
+      }
+    }
+
     estimate = if node is :operation(operator, left, right) {
       second = pop_term(edit found, right)
       first = pop_term(edit found, left)

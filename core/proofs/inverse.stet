@@ -1,4 +1,4 @@
-// What the terms of a formula stand for.
+// What the terms of a formula stand for, and what holds during a search.
 
 part of inverse
 
@@ -64,6 +64,7 @@ proof fn divisor_is_not_zero(
   known: Bindings,
   item: Int,
 ) {
+  require not formula.has_rounded(unknown)
   claim every truth: Bindings {
     if formula.nodes.get(at) is some(:operation(:divide, _, right))
         and may_be(truth, formula, unknown, known, item)
@@ -72,7 +73,57 @@ proof fn divisor_is_not_zero(
     }
   } by {
     if formula.nodes[at] is :operation(_, _, divided_by) {
-      ratio.is_the_value(formula.nodes, divided_by, unknown, truth, item)
+      ratio.is_the_value(formula, divided_by, unknown, truth, item)
     }
+  }
+}
+
+// Whether each constant is its node's value, and each leaf without one is the unknown.
+spec fn are_constants(
+  constants: [Int?],
+  formula: Formula,
+  unknown: Int,
+  truth: Bindings,
+  item: Int,
+) -> Bool {
+  constants.size <= formula.nodes.size and every at, constant in constants {
+    if constant is some(number) {
+      exact_node(formula.nodes, at, truth, item) == number
+    } else {
+      formula.nodes[at] is :operation(_, _, _)
+        or (formula.nodes[at] is :size(size) and size == unknown)
+    }
+  }
+}
+
+// Whether `truth` gives the formula some value, with these constants and its unknown in the range.
+spec fn is_in(
+  range: Bounds,
+  constants: [Int?],
+  formula: Formula,
+  unknown: Int,
+  truth: Bindings,
+  item: Int,
+) -> Bool {
+  truth.sizes.get(unknown) is some(size)
+    and range.holds(size)
+    and formula.is_computable(truth, item)
+    and are_constants(constants, formula, unknown, truth, item)
+}
+
+// Whether the ends are in falling order, from the limit down to just above the range.
+spec fn lead_to(limit: Int, range: Bounds, ends: [Integer]) -> Bool {
+  0 <= range.low.value() <= range.high.value()
+    and (ends.first() else range.high).value() == limit
+    and every at, end in ends { end.value() > (ends.get(at + 1) else range.high).value() }
+}
+
+proof fn answers_solve(formula: Formula, unknown: Int, target: Int, bindings: Bindings, item: Int) {
+  claim every truth: Bindings {
+    if is_answer(truth, formula, unknown, target, bindings, item) {
+      solves(formula, unknown, target, truth, Point { x: truth.sizes[unknown] }, item)
+    }
+  } by {
+    ratio.is_exact_at_its_binding(formula.nodes, formula.nodes.size - 1, unknown, truth, item)
   }
 }
