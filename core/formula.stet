@@ -92,10 +92,7 @@ pub fn Formula.nodes_with(self, size: Size) -> List<Bool> {
   claim every at, has_size in result { has_size == depends_on(@nodes, at, size) }
 
   var found = List<Bool>()
-  for at, node in @nodes {
-    invariant found.size == at
-    invariant every done, has_size in found { has_size == depends_on(@nodes, done, size) }
-
+  for node in @nodes {
     found.push(match node {
       :operation(_, left, right) => [found[left], found[right]].has(true)
       else => node == :size(size)

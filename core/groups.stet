@@ -117,8 +117,6 @@ pub fn left_open(signature: Signature, plan: Plan, arguments: [Argument]) -> Lis
 
   var open = List<Size>()
   for group, uses in plan.group_uses {
-    invariant every each in open { each < group }
-
     is_open = has_no_source(uses, signature.inputs, arguments)
     if is_open { open.push(group) }
   }

@@ -31,5 +31,6 @@ proof fn is_no_less(low: Int, a: Int, b: Int, value: Int, left: Int, right: Int,
   require is_quotient(low, a, b, is_up) and is_quotient(value, left, right, is_up)
   claim low <= value
 
+  // That's a / b <= left / right, before either is rounded.
   prove a * right <= left * b
 }

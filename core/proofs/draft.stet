@@ -143,7 +143,6 @@ proof fn reads_the_ragged(
   prove every truth: Bindings {
     if is_solution(truth, signature, arguments) { truth.ragged.get(name) == ragged }
   } by {
-    prove truth.ragged.get(name)?.lengths.size == ragged.lengths.size
     prove every item in 0..ragged.lengths.size {
       meaning.length_matches(input, source.axis, argument, item, truth)
     }
