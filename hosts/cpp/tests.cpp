@@ -312,6 +312,17 @@ static void no_item_costs_more_in_a_long_list() {
   EXPECT(count_of("xs: _ of [#*b]", [](auto at) { return Shape{at < 50000 ? 1 : at}; }) == 49999);
 }
 
+static void a_long_list_is_rounded_item_by_item() {
+  ShapeList wave = long_list([](auto at) { return Shape{at}; });
+  ShapeList mel = long_list([](auto at) { return Shape{at / 160 + 1, 80}; });
+  const char *signature = "wave: n of [~s], mel: n of [floor(~s / hop) + 1, 80]";
+  EXPECT(promptly([&] { return Contract(signature).solve({wave, mel}); }).size("hop") == 160);
+
+  mel[99999][0] += 1;
+  auto problems = promptly([&] { return refusal(signature, {wave, mel}); }).problems;
+  EXPECT(problems.size() == 1 && problems[0].positions == Positions{99999});
+}
+
 static void a_bad_signature_throws() {
   auto error = [](std::string_view text) {
     return std::string(thrown_by<shapes::SignatureError>([&] { Contract{text}; }).what());
@@ -407,6 +418,7 @@ int main() {
   a_problem_gives_the_items_to_drop();
   a_long_list_makes_one_answer_or_one_line();
   no_item_costs_more_in_a_long_list();
+  a_long_list_is_rounded_item_by_item();
   a_bad_signature_throws();
   depth_and_rank_have_no_limit();
   a_deep_formula_is_rounded_too();
