@@ -77,6 +77,8 @@ And the rest:
 - A step of a formula may be negative, as in `h - k + 2*p`, but a dimension may not.
 - Spare parentheses aren't a step, so `floor((n / 2))` compiles. A rounding is one, so
   `ceil(floor(n / 2))` doesn't.
+- The search for a rounded size goes beyond 64 bits, but only as far as a bound that grows with the
+  formula's numbers. A second answer past that isn't counted.
 - A size is only tried first inside `floor` or `ceil` if no other dimension is ready to give a size.
 - A 1 may stretch to 0, as in NumPy. The formula that it stretches to still has to give a length.
 - `undetermined` doesn't promise that the shapes could fit. A dimension isn't checked while it has two

@@ -55,7 +55,8 @@ A signature lists its inputs, and then its outputs after `->`, if it has any. Co
 |-|-|
 | `x: [n, 3]` | An array. A name is the same whole number, 0 or more, everywhere in a call. |
 | `heads` | An input that's a size, and not an array. |
-| `h * d`, `(n - k) / s + 1` | A formula, with `+ - * /` and parentheses. Every division has to come out even, and every step has to fit in a signed 64-bit integer. |
+| `h * d`, `(n - k) / s + 1` | A formula, with `+ - * /` and parentheses. Every plain division has to come out even, and every step has to fit in a signed 64-bit integer. |
+| `floor(a / b)`, `ceil(a / b)` | A division that's rounded down or up, in any formula. |
 | `*batch` | A group of any number of dimensions, which is the same everywhere in a call. |
 | `prod(batch)` | The product of a group's dimensions, in a formula. |
 | `_` | In an input, any one dimension. |
@@ -75,6 +76,29 @@ alone, doesn't compile: make one of those sizes an input.
 plain `#n`, or a group that they only have as `#*batch`. That's the broadcast of its dimensions, so
 it's 1 where they all are. If an input has `prod(batch)`, some input needs `*batch` without `#`, or
 the signature doesn't compile: no call could say how many dimensions the group has.
+
+## Rounding
+
+```cpp
+shapes::Contract convolve(
+    "x: [n, c, h, w], f: [o, c, k, k], s, p -> "
+    "y: [n, o, floor((h + 2*p - k) / s) + 1, floor((w + 2*p - k) / s) + 1]");
+
+// A 7-wide filter, with stride 2 and padding 3.
+convolve.solve({{8, 3, 224, 225}, {64, 3, 7, 7}, 2, 3}).output("y");  // {8, 64, 112, 113}
+```
+
+`floor` rounds toward minus infinity and `ceil` toward plus infinity, and either side may be negative.
+Dividing by 0 is still `division_by_zero`. Rounding is never an `overflow` if both sides and the
+rounded result fit in 64 bits. `floor` and `ceil` can still be names.
+
+**Only the last step in the parentheses is rounded,** and the signature doesn't compile unless that's a
+division. So `floor(n / 2 / 2)` needs an even n, where `floor(floor(n / 2) / 2)` doesn't.
+
+**A size is solved from inside a rounding if just one whole number gives the length.** With [1000] and
+[32], `x: [n], batches: [ceil(n / size)]` finds that size is 32. With [1000] and [4] it could be
+anything from 250 to 333, so it's `undetermined`. That's the usual outcome, so give such a size by
+another dimension or as an input. The search for one takes tens of microseconds.
 
 ## Lists
 
@@ -118,7 +142,8 @@ is the odd one, all the others are reported. Kinds, ranks and signs are checked 
 refused again once those items are dropped.
 
 Time grows in step with the number of items. 100,000 take about 10 ms, or up to half a second if each
-has to be tried for a size that none of them gives.
+has to be tried for a size that none of them gives. If that size is inside a rounding, they take
+seconds.
 
 ## Limits
 
@@ -128,15 +153,19 @@ has to be tried for a size that none of them gives.
 - **A `sum(t)` beyond 64 bits is an `overflow`,** like any other step of a formula.
 - **No system of equations is solved.** `x: [a + b], y: [a - b]` doesn't compile, until `a` or `b` is
   an input too.
-- **Three kinds of call are refused as `undetermined`, though they have one answer:**
+- **Four kinds of call are refused as `undetermined`, though they have one answer:**
   - Each dimension allows several values, and they share one: `[n + 6/n, n + 12/n]` with [5, 7].
   - Only a remainder pins the size down: `[1 / n * n]` with [1].
   - A dimension has two open sizes, but a zero hides one: `[a, a*b, a*b + c, b + c]` with
     [0, 0, 5, 7].
+  - The search for a rounded size gives up: `[ceil(k / n) * n], k` with [10000019] and 10000000. It
+    only does that if the size is in the formula more than once, or in a plain division, and 20,000
+    ranges of values haven't settled it. That takes about a tenth of a second, for each item of a list.
 - **A second answer counts even if it overflows.** Where k is 2^32, `[(n*n + k) / n]` is 2^32 + 1 both
   for n = 1 and for n = k, whose square doesn't fit. So n is `undetermined`.
 - **A formula's degree has no limit,** and solving for a power in the hundreds can take many seconds.
-  So use your own signatures, and not a stranger's.
+  So can solving for a size inside thousands of roundings. Use your own signatures, and not a
+  stranger's.
 - **An unsigned number from 2^63 up is refused as `negative`.** `size_t(0) - 1` is reported as -1.
 
 ## What's proved, and what's tested
@@ -164,14 +193,17 @@ libraries, which are proved separately.
 - A call whose arguments and outputs fit is accepted if its dimensions fix the sizes one at a time, in
   any order, and empty lists leave no group or broadcast open. A dimension, in any item, or a count
   fixes a size if its other sizes are fixed already, just one whole number solves it, however large,
-  and the size doesn't cancel out, as it does in `1 / n * n`.
+  and the size doesn't cancel out, as it does in `1 / n * n`. A size inside a rounding only counts here
+  if it's in that formula just once, and in no plain division.
 - A refused call has at least one problem.
-- A formula gives its exact value, `sum` and `max` included. It fails just when a division is uneven
-  or by zero, or a step overflows, and it only reports an overflow if a step does.
+- A formula gives its exact value, `sum` and `max` included. It fails just when a plain division is
+  uneven, any division is by zero, or a step overflows, and it only reports an overflow if a step does.
+- A rounded division is less than 1 from the true quotient, on the side that was asked for. It only
+  fails for a divisor of 0, or for -2^63 / -1. That claim is on `Operator.apply`.
 
 **Only tested:**
 - Reading a signature's text, since the proofs start from what was read. Every way to combine up to four
-  operations is read back as the right tree, and so are random deeper ones.
+  operations is read back as the right tree, and so are random deeper ones, which have roundings too.
 - That a signature compiles if it has a solving order, and that `solving_order` lists one.
 - Which problems a refusal has: their causes, their wording and the arguments that they blame. Random
   calls with small sizes and up to two groups are compared with a model that tries every small value.
@@ -180,6 +212,9 @@ libraries, which are proved separately.
   compared with exact arithmetic on sizes that the test knows, and so are the order and the blame of
   outputs with too many elements. Shapes that don't fit are always refused, but if they also leave a
   size open, that may be all that's reported.
+- That a size is found inside a rounding if it's in the formula more than once, or in a plain division,
+  and that a second answer beyond 64 bits is noticed there. Random calls with roundings are compared
+  with the same model, and a few large cases are tried.
 - Which items a problem gives, and that those which fail alike make one problem. Random calls with
   lists of up to three items, and up to two ragged lengths, are compared with the same model.
 - That reordering the items never changes whether a call is accepted, or its sizes, groups or outputs.
