@@ -173,7 +173,8 @@ seconds.
 **Proved,** for every compiled signature and every call that returns, with lengths of any size. The
 claims are on `Contract.solve` in [shapes.stet](shapes.stet), in the terms of
 [meaning.stet](core/meaning.stet), and on `Formula.evaluate`. They rely on the claims of Stet's own
-libraries, which are proved separately.
+libraries, which are proved separately. Here, values only *fit* if every size and every step of a
+formula is within 64 bits.
 - If a call is accepted, every argument has the shape that the signature gives it, with one whole
   number for each size and one list for each group. So does every item of a list, and its count fits
   too. A ragged length has one number for each item, which is the same in every list that has it. Only
@@ -182,19 +183,22 @@ libraries, which are proved separately.
 - The output shapes that are returned are exactly what the signature makes of those same values.
 - The product of each returned output's lengths fits in a signed 64-bit integer. That's checked on
   every call, and the check is proved to be exact.
-- Nothing is guessed. No other sizes, groups or ragged lengths fit an accepted call, except that a
-  broadcast could have stretched further. It never does: it has no dimension and no length that its
-  arguments don't. A call is never accepted if only empty lists' brackets have one of its sizes or
-  groups.
+- Nothing is guessed. No other sizes, groups or ragged lengths fit an accepted call. The exception is a
+  broadcast, which gets only the dimensions and lengths that its arguments have: `x: [#n]` with [1]
+  gives n = 1, though any n would fit. A call is refused if a size or a group is only in the brackets of
+  empty lists.
 - If the arguments fit, and the outputs have shapes whose numbers of elements fit, the only problem
   that can be reported is an undetermined size or group. So such a call is never said to disagree or
   to overflow. If the outputs all have shapes but one has too many elements, the only other problem
   that can be reported is an overflow.
 - A call whose arguments and outputs fit is accepted if its dimensions fix the sizes one at a time, in
   any order, and empty lists leave no group or broadcast open. A dimension, in any item, or a count
-  fixes a size if its other sizes are fixed already, just one whole number solves it, however large,
-  and the size doesn't cancel out, as it does in `1 / n * n`. A size inside a rounding only counts here
-  if it's in that formula just once, and in no plain division.
+  fixes a size if its other sizes are fixed already, and just one whole number solves it, even counting
+  those beyond 64 bits. This leaves out:
+  - A 1 under `#`.
+  - A formula where the size cancels out, as in `1 / n * n`.
+  - A formula that rounds the size, and also has it twice or in a plain division, as `ceil(k / n) * n`
+    and `floor(n / 2 / 2)` do with n.
 - A refused call has at least one problem.
 - A formula gives its exact value, `sum` and `max` included. It fails just when a plain division is
   uneven, any division is by zero, or a step overflows, and it only reports an overflow if a step does.
@@ -213,8 +217,9 @@ libraries, which are proved separately.
   outputs with too many elements. Shapes that don't fit are always refused, but if they also leave a
   size open, that may be all that's reported.
 - That a size is found inside a rounding if it's in the formula more than once, or in a plain division,
-  and that a second answer beyond 64 bits is noticed there. Random calls with roundings are compared
-  with the same model, and a few large cases are tried.
+  unless the search gives up. Random calls with roundings are compared with the same model, and a few
+  large cases are tried.
+- That a second answer which overflows makes a size `undetermined`, with or without rounding.
 - Which items a problem gives, and that those which fail alike make one problem. Random calls with
   lists of up to three items, and up to two ragged lengths, are compared with the same model.
 - That reordering the items never changes whether a call is accepted, or its sizes, groups or outputs.
