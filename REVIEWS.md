@@ -61,3 +61,65 @@ All of these calls are refused, so none lets a bad shape through.
   `x: [#a], y: [a * b]` with [1] and [1] has only a = b = 1, and is `undetermined`. No zero hides a size.
 - **Two wrong counts can both go unreported.** `n, m, xs: n of [~t], ys: m of [~t]` with 2, 3 and lists
   of 3 and 2 items only says that the lists differ, and not that either differs from its n or m.
+
+## 2027-01-08, at 27197f0 (a second look at the same code)
+
+Two small bugs. No integer shapes were wrongly accepted, and no signature or shapes caused a panic. The
+two bugs above are still open, so these are numbered after them.
+
+**Tried,** through C++ callers of the release build, where the review above didn't look:
+- 1.6 million random calls, for what their refusals say. The places, lengths and origins in messages
+  about a dimension were checked against the arguments, and so were its causes and `positions` wherever
+  the messages gave its sizes. `solving_order` had to be a true order, and no signature that has one
+  could be refused for the lack of it.
+- 980,000 of those, without rounding, against the build from before the ticket (fd28f83). Every answer
+  and message was the same. In 840,000, each item was also passed as an input of its own, which never
+  changed what was accepted, or its answer.
+- 3.5 million damaged signatures, and 50 odd ones by hand.
+- The host: 16 threads on one Contract, Contracts passed between threads, `fork` while busy, calls before
+  and after `main`, small stacks, fibers, a lack of memory, and two shared objects in one process.
+  Memory stayed level over 150,000 rounds of good and bad calls. Valgrind and Helgrind found nothing,
+  and nor did ASan and UBSan on the C++ tests, moves included, which were run without their 1 s limit.
+- 26 ways to write a call's braces, README.md's first example, 4,000 inputs, and a million items.
+
+### Bug 3: a fraction in a list's braces compiles, and is cut to a whole number
+    double t = 2.5;
+    shapes::Contract("xs: n of [~t, d]").solve({shapes::ShapeList{{t, 80}}}).ragged("t");
+
+**Right:** it doesn't compile, as `solve({{t, 80}})` doesn't. NOTES.md says that a length in a call's
+braces is an integer of up to 64 bits, and "Any other number doesn't compile". This is how README.md
+writes a list in a call.
+
+**Got:** with README.md's command, gcc 12 only gives a narrowing warning, as it does for a harmless
+`size_t` there. The call is accepted, with t = {2}. An `__int128` of 2^64 + 2 also becomes 2, and
+`Shape{t, 3}` is taken for [2, 3].
+
+### Bug 4: a long list with no rounding takes up to ten times what README.md says
+Each list has 100,000 copies of the item shown. The first two rows unfold images into patches:
+
+    xs: n of [c, ~h, ~w], cols: n of [(~h - k + 1) * (~w - k + 1), c * k * k]
+
+| Signature | Items | Answer | Time |
+|-|-|-|-|
+| as above | [3, 480, 640] and [304964, 27] | k = 3 | **2.5 s** |
+| as above | [3, 480, 640] and [27, 304964] (transposed) | `no_solution` | **4.8 s** |
+| `tokens: n of [g * g + 1, d]` | [768, 197] (transposed) | `no_solution` | **1.2 s** |
+
+**Right:** the same answers in "about 10 ms, or up to half a second if each has to be tried for a size
+that none of them gives". README.md makes an exception only for rounding. The first row is a good call,
+in which item 0 alone gives k.
+
+### For the owner to decide
+- **Should a filter that's larger than its image get through?** A step may be negative, and two such
+  cancel. `x: [h, w], k -> y: [(h - k + 1) * (w - k + 1)]` with [3, 3] and 7 is **accepted**, with
+  y = [9], though there are no windows. `y: [h - k + 1, w - k + 1]` is refused. The same rule makes
+  `x: [h, w], y: [(h - k + 1) * (w - k + 1)]` with [28, 28] and [676] `undetermined`: k is 3 or 55.
+- **Should one bad item, anywhere in a list, get all the good ones dropped?** README.md says that
+  positions don't tell which items are wrong, but its example is item 0. With rounding it can be any.
+  `wave: n of [~s], mel: n of [floor(~s / hop) + 1]` with ([32000], [32000], [480000]) and
+  ([63], [63], [938]) gives hop = 512. With [201] as mel's item 1, the positions are 0 and 2. A loader
+  that drops them keeps only the bad item, and is then accepted with hop = 160. Among 1,000 such
+  recordings, a bad item 700 had the other 999 reported.
+- **Should a call that runs out of memory give back what it took?** It throws `std::bad_alloc`, and later
+  calls work, but what it held is leaked. `xs: n of [3, ~h, ~w]` with a million items and 40 MiB to spare
+  lost 23 MiB. That matters to a loader that tries again with a smaller batch, and README.md doesn't say.
