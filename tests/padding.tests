@@ -1,6 +1,8 @@
 // Lengths that are padded or cut to a multiple of a block that the call doesn't give.
 
-import ./helpers { refusal }
+import random
+import shapes
+import ./helpers { refusal, solve }
 
 const largest = Int.max_value()
 
@@ -23,4 +25,46 @@ test "no block pads a recording to less, or cuts it to more" {
 
   expect refusal(signature, "([{recording}]) ([{length}])").lines() is [line]
     and line.starts_with("no_solution [0, 1] at [0] of 1:")
+}
+
+// Ways to write a length that's never below the recording's, and some for one that's never above
+// it.
+const paddings: List<Text> = [
+  "ceil(~s / block) * block",
+  "block * ceil(~s / block)",
+  "floor((~s + block - 1) / block) * block",
+  "(floor(~s / block) + 1) * block",
+  "ceil(~s / (2 * block)) * 2 * block",
+  "ceil((~s - 400) / block) * block + 400",
+]
+
+const cuts: List<Text> = [
+  "floor(~s / block) * block",
+  "(ceil(~s / block) - 1) * block",
+  "400 + block * floor((~s - 400) / block)",
+]
+
+test "the positions are just the lengths on the wrong side of their recordings" (seed: u64) {
+  formula = each(paddings + cuts)
+  var rng = random.new(seed), waves = List<List<Int>>(), lengths = List<List<Int>>()
+  var wrong = List<Size>()
+  for item in 0..4 {
+    // With this many blocks in a recording, a good length doesn't fix the block.
+    recording = 4_000 + rng.below((largest >> 2) >> rng.below(60))
+    waves.push([recording])
+    if item == 3 or rng.below(2) == 0 {
+      gap = 1 + rng.below(max(recording >> rng.below(62), 1))
+      lengths.push([if cuts.has(formula) { recording + gap } else { recording - gap }])
+      wrong.push(item)
+    } else {
+      signature = "s, block -> y: [{formula.replace("~", "")}]"
+      lengths.push([solve(signature, "{recording} 512").outputs[0][0]])
+    }
+  }
+
+  contract = shapes.compile("wave: n of [~s], blocks: n of [{formula}]")
+  expect contract.solve([:list(waves), :list(lengths)]) fails mismatch
+    and mismatch.problems is [problem]
+    and problem.cause is :no_solution
+    and problem.positions == wrong
 }
