@@ -100,6 +100,9 @@ division. So `floor(n / 2 / 2)` needs an even n, where `floor(floor(n / 2) / 2)`
 anything from 250 to 333, so it's `undetermined`. That's the usual outcome, so give such a size by
 another dimension or as an input. The search for one takes tens of microseconds.
 
+**No block pads a length to less, or cuts it to more.** So `ceil(s / block) * block` is `no_solution`
+for a length below s, however large s is, and so is `floor(s / block) * block` for one above it.
+
 ## Lists
 
 ```cpp
@@ -160,7 +163,10 @@ seconds.
     [0, 0, 5, 7].
   - The search for a rounded size gives up: `[ceil(k / n) * n], k` with [10000019] and 10000000. It
     only does that if the size is in the formula more than once, or in a plain division, and 20,000
-    ranges of values haven't settled it. That takes about a tenth of a second, for each item of a list.
+    ranges of values haven't settled it. That takes about a twentieth of a second, for each item of a
+    list.
+- **An item whose search gives up isn't among the positions,** even if no size gives its length. So a
+  loader that drops the others may be refused again, as `undetermined`.
 - **A second answer counts even if it overflows.** Where k is 2^32, `[(n*n + k) / n]` is 2^32 + 1 both
   for n = 1 and for n = k, whose square doesn't fit. So n is `undetermined`.
 - **A formula's degree has no limit,** and solving for a power in the hundreds can take many seconds.

@@ -82,7 +82,7 @@ fn Bounds.over(self, operator: Operator, divisors: Bounds) -> Bounds? {
 
 fn Bounds.negated(self) -> Bounds { Bounds { low: @high.neg(), high: @low.neg() } }
 
-fn Bounds.joined(take self, other: Bounds) -> Bounds {
+pub fn Bounds.joined(take self, other: Bounds) -> Bounds {
   Bounds {
     low: if other.low.compare(@low) < 0 { other.low } else { @low },
     high: if other.high.compare(@high) > 0 { other.high } else { @high },

@@ -1,21 +1,23 @@
 // What's known of a part of a formula while its unknown size is in some range. Bounds alone can't
 // show that the size cancels out, as it does in `n - floor(n / k) * k`. So an estimate may also
-// have a line that the value stays close to.
+// have a line that the value stays close to, and a quotient may have a wedge.
 
 import big { Integer }
 import ./bounds { Bounds }
 import ./formula { Operator, exact_result }
 import ./polynomial { Point }
 
-part proofs/estimate
+part wedge, proofs/estimate
 
-pub data Estimate { bounds: Bounds, line: Line? = none }
+pub data Estimate { bounds: Bounds, line: Line? = none, wedge: Wedge? = none }
 
 // Says that `scale * value - slope * size` is within `rest`.
 pub data Line { scale: Integer, slope: Integer, rest: Bounds }
 
 pub spec fn Estimate.holds(self, size: Int, value: Int) -> Bool {
-  @bounds.holds(value) and (@line is not some(line) or line.holds(size, value))
+  @bounds.holds(value)
+    and (@line is not some(line) or line.holds(size, value))
+    and (@wedge is not some(wedge) or wedge.holds(size, value))
 }
 
 spec fn Line.holds(self, size: Int, value: Int) -> Bool {
@@ -54,12 +56,17 @@ pub fn Estimate.apply(self, operator: Operator, other: Estimate, range: Bounds) 
     :subtract => first.plus(second.times(one.neg()))
     :multiply if other.bounds.is_single() => first.times(other.bounds.low)
     :multiply if @bounds.is_single() => second.times(@bounds.low)
-    :multiply => return Estimate { bounds }
+    :multiply => {
+      padded = padded_bounds(self, other, range) else padded_bounds(other, self, range)
+      return Estimate { bounds: try bounds.overlap(padded else return Estimate { bounds }) }
+    }
     _ if other.bounds.is_single() => first.over(operator, other.bounds.low)
     else => level(try quotient_of_lines(operator, first, second, other.bounds, range))
   }
 
-  Estimate { bounds: try bounds.overlap(try line.bounds_in(range)), line }
+  // A wedge can rule out every size at once, and isn't worth its time on the later ranges.
+  wedge = if range.low.is_zero() { wedge_of(operator, self, other) } else { none }
+  Estimate { bounds: try bounds.overlap(try line.bounds_in(range)), line, wedge }
 }
 
 fn Estimate.as_line(self) -> Line {
