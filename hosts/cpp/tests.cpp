@@ -272,10 +272,10 @@ static ShapeList long_list(Make make) {
 
 // Work for every pair of items would take minutes.
 template <class Call>
-static auto promptly(Call call) {
+static auto promptly(Call call, double seconds = 1) {
   std::clock_t start = std::clock();
   auto result = call();
-  EXPECT(std::clock() - start < CLOCKS_PER_SEC);
+  EXPECT(std::clock() - start < seconds * CLOCKS_PER_SEC);
   return result;
 }
 
@@ -321,6 +321,38 @@ static void a_long_list_is_rounded_item_by_item() {
   mel[99999][0] += 1;
   auto problems = promptly([&] { return refusal(signature, {wave, mel}); }).problems;
   EXPECT(problems.size() == 1 && problems[0].positions == Positions{99999});
+}
+
+static void a_long_padded_list_takes_seconds_at_most() {
+  ShapeList wave = long_list([](auto at) { return Shape{160000 + at}; });
+  ShapeList frames = long_list([&](auto at) { return Shape{(wave[at][0] + 511) / 512}; });
+  ShapeList padded = long_list([&](auto at) { return Shape{frames[at][0] * 512}; });
+
+  auto solve = [](const char *signature, const std::vector<shapes::Argument> &arguments) {
+    Solution solution = promptly([&] { return Contract(signature).solve(arguments); }, 5);
+    return Shape{solution.size("n"), solution.size("block")};
+  };
+  EXPECT(solve("wave: n of [~s], padded: n of [ceil(~s / block) * block], "
+               "frames: n of [ceil(~s / block)]",
+               {wave, padded, frames}) == Shape{100000, 512});
+  EXPECT(solve("wave: n of [~s], frames: n of [ceil(~s / block)], "
+               "padded: n of [ceil(~s / block) * block]",
+               {wave, frames, padded}) == Shape{100000, 512});
+
+  Positions uneven;
+  for (std::size_t at = 0; at < wave.size(); ++at) {
+    if (wave[at][0] % 512 != 0) uneven.push_back(at);
+  }
+
+  const char *signature = "wave: n of [~s], padded: n of [ceil(~s / block) * block]";
+  auto problems = promptly([&] { return refusal(signature, {padded, wave}); }, 5).problems;
+  EXPECT(problems.size() == 1 && problems[0].cause == Cause::no_solution);
+  EXPECT(problems[0].arguments == Strings{"wave", "padded"});
+  EXPECT(problems[0].positions == uneven && uneven.size() == 99805);
+
+  problems = promptly([&] { return refusal(signature, {wave, padded}); }, 5).problems;
+  EXPECT(problems.size() == 1 && problems[0].cause == Cause::undetermined);
+  EXPECT(problems[0].message.find("block isn't determined") == 0 && problems[0].positions.empty());
 }
 
 static void a_bad_signature_throws() {
@@ -419,6 +451,7 @@ int main() {
   a_long_list_makes_one_answer_or_one_line();
   no_item_costs_more_in_a_long_list();
   a_long_list_is_rounded_item_by_item();
+  a_long_padded_list_takes_seconds_at_most();
   a_bad_signature_throws();
   depth_and_rank_have_no_limit();
   a_deep_formula_is_rounded_too();
