@@ -6,6 +6,7 @@
 #include <limits>
 #include <numeric>
 #include <optional>
+#include <random>
 #include <thread>
 
 #include "shapes.hpp"
@@ -262,11 +263,11 @@ static void a_problem_gives_the_items_to_drop() {
   EXPECT(problems[0].list.empty() && problems[0].positions.empty());
 }
 
-// Returns 100,000 items, each made from its position.
+// Returns items that are each made from their position.
 template <class Make>
-static ShapeList long_list(Make make) {
+static ShapeList long_list(Make make, std::int64_t count = 100000) {
   ShapeList items;
-  for (std::int64_t at = 0; at < 100000; ++at) items.push_back(make(at));
+  for (std::int64_t at = 0; at < count; ++at) items.push_back(make(at));
   return items;
 }
 
@@ -353,6 +354,33 @@ static void a_long_padded_list_takes_seconds_at_most() {
   problems = promptly([&] { return refusal(signature, {wave, padded}); }, 5).problems;
   EXPECT(problems.size() == 1 && problems[0].cause == Cause::undetermined);
   EXPECT(problems[0].message.find("block isn't determined") == 0 && problems[0].positions.empty());
+}
+
+// Each list has recordings of 10 seconds to an hour, in no order, and gets 100 µs for each.
+static void any_padding_to_any_block_is_prompt() {
+  std::mt19937_64 random(1);
+  for (std::string formula : {"ceil(s / block) * block", "block * floor(s / block)",
+                              "floor((s + block - 1) / block) * block",
+                              "(floor(s / block) + 1) * block",
+                              "ceil(s / (2 * block)) * 2 * block",
+                              "ceil((s - 400) / block) * block + 400"}) {
+    Contract pad("s, block -> y: [" + formula + "]");
+    std::string signature =
+        "wave: n of [~s], padded: n of [" + formula.insert(formula.find('s'), "~") + "]";
+
+    for (std::int64_t block : {1, 441, 509, 4096}) {
+      ShapeList wave = long_list([&](auto) { return Shape(1, 160000 + random() % 57440000); }, 3000);
+      ShapeList padded =
+          long_list([&](auto at) { return pad.solve({wave[at][0], block}).output("y"); }, 3000);
+      auto cause_of = [&](const ShapeList &first, const ShapeList &second) {
+        auto call = [&] { return refusal(signature.c_str(), {first, second}); };
+        return promptly(call, 0.3).problems.at(0).cause;
+      };
+
+      EXPECT(cause_of(wave, padded) == Cause::undetermined);
+      EXPECT(wave == padded || cause_of(padded, wave) == Cause::no_solution);
+    }
+  }
 }
 
 static void a_bad_signature_throws() {
@@ -451,6 +479,7 @@ int main() {
   a_long_list_makes_one_answer_or_one_line();
   no_item_costs_more_in_a_long_list();
   a_long_list_is_rounded_item_by_item();
+  any_padding_to_any_block_is_prompt();
   a_long_padded_list_takes_seconds_at_most();
   a_bad_signature_throws();
   depth_and_rank_have_no_limit();
