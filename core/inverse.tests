@@ -100,6 +100,24 @@ test "a size may cancel out of a part of a rounded formula" {
   expect inverse_of("floor(k / (n - n))", 1, 1) == :faulty(:division_by_zero)
 }
 
+test "a padded length gives its block just when trying each block finds only one" {
+  set_time_limit(120s)
+  word = each("floor", "ceil")
+  for k in 1..50 {
+    for target in 1..70 {
+      blocks = List.filled_by(target, at => at + 1).filter(n => {
+        (if word == "floor" { k.floor_div(n) } else { k.ceil_div(n) }) * n == target
+      })
+
+      expect inverse_of("{word}(k / n) * n", k, target) == match blocks {
+        [] => :impossible
+        [block] => :exactly(block)
+        else => :ambiguous
+      }
+    }
+  }
+}
+
 test "a search gives up, rather than take as long as factoring does" {
   // The one answer is the prime itself.
   expect inverse_of("ceil(k / n) * n + floor(1 / n)", 10_007, 10_007) == :exactly(10_007)

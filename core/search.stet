@@ -34,12 +34,16 @@ fn search(
   is_repeated = formula.nodes.count(node => node == :size(unknown)) > 1
 
   // A divisor that's 0 for every size is a fault of its own.
-  _ = bounds_in(range, formula, constants, is_repeated) catch fault { return :faulty(fault) }
+  overall = bounds_in(range, formula, constants, is_repeated) catch fault { return :faulty(fault) }
+  wanted = Integer.from_int(target)
+  if overall is not some(bounds) or not bounds.has(wanted) { return :impossible }
+  if has_two_factors_as_answers(formula, unknown, target, constants, bindings, item) {
+    return :ambiguous
+  }
 
   // Any other formula only rises or falls between the points where a divisor changes sign. Its
   // bounds are then exact, so the search closes in as fast as halving does.
   may_give_up = is_repeated or formula.uses_in(:divide, unknown)
-  wanted = Integer.from_int(target)
 
   // `later_ends` has the end of each range that's waiting, with the next one last.
   var answer: Integer? = none, later_ends = List<Integer>(), range_count = 0
@@ -72,6 +76,73 @@ fn search(
   }
 
   within_64_bits(formula, unknown, answer else return :impossible, edit bindings, item)
+}
+
+// Every block that gives a padded length is a factor of it. Bounds can't tell factors from their
+// neighbors, so the search would take hundreds of ranges to find two that this finds at once. If
+// this doesn't find two, the search decides.
+fn has_two_factors_as_answers(
+  formula: Formula,
+  unknown: Size,
+  target: Whole,
+  constants: [Int?],
+  bindings: Bindings,
+  item: Size,
+) -> Bool {
+  // A size that has just one answer is never taken for one that has two.
+  claim every truth: Bindings {
+    if result and may_be(truth, formula, unknown, bindings, item) {
+      any other: Point {
+        other.x >= 0
+          and other.x != truth.sizes[unknown]
+          and solves(formula, unknown, target, truth, other, item)
+      }
+    }
+  }
+
+  product = product_needed(formula, constants, target) else return false
+  var answer: Whole? = none
+  for small in 1..min(product.isqrt(), most_ranges) + 1 {
+    invariant every truth: Bindings {
+      if answer is some(found) and may_be(truth, formula, unknown, bindings, item) {
+        solves(formula, unknown, target, truth, Point { x: found }, item)
+      }
+    }
+
+    if product % small != 0 { continue }
+    for factor in [product / small, small] {
+      invariant every truth: Bindings {
+        if answer is some(found) and may_be(truth, formula, unknown, bindings, item) {
+          solves(formula, unknown, target, truth, Point { x: found }, item)
+        }
+      }
+
+      if is_solved_by(Integer.from_int(factor), formula, unknown, target, bindings, item) {
+        if answer is some(other) and other != factor { return true }
+        answer = factor
+      }
+    }
+  }
+
+  false
+}
+
+// Undoes a formula's last steps as far as a product that has the unknown on both sides, and returns
+// what that has to be. It only suggests sizes to try, so a remainder doesn't matter.
+fn product_needed(formula: Formula, constants: [Int?], target: Whole) -> Whole? {
+  var at = formula.nodes.size - 1, needed: Int = target
+  loop {
+    :operation(operator, left, right) = formula.nodes[at] else return none
+    (at, needed) = match (operator, constants[left], constants[right]) {
+      (:multiply, none, none) => return Whole.of(needed)
+      (:multiply, some(known), none) => (right, try needed.checked_div(known))
+      (:multiply, none, some(known)) => (left, try needed.checked_div(known))
+      (:add, some(known), none) => (right, try needed.checked_sub(known))
+      (:add, none, some(known)) => (left, try needed.checked_sub(known))
+      (:subtract, none, some(known)) => (left, try needed.checked_add(known))
+      else => return none
+    }
+  }
 }
 
 // Returns the value of each node that the unknown isn't in.
