@@ -383,6 +383,26 @@ static void any_padding_to_any_block_is_prompt() {
   }
 }
 
+static void a_long_list_of_unfolded_images_is_prompt() {
+  const char *signature =
+      "xs: n of [c, ~h, ~w], cols: n of [(~h - k + 1) * (~w - k + 1), c * k * k]";
+  ShapeList xs = long_list([](auto at) { return Shape{3, 480, 640 + at}; });
+  ShapeList cols = long_list([](auto at) { return Shape{478 * (638 + at), 27}; });
+  Solution solution = promptly([&] { return Contract(signature).solve({xs, cols}); }, 0.5);
+  EXPECT(solution.size("c") == 3 && solution.size("k") == 3);
+
+  Positions all(100000);
+  std::iota(all.begin(), all.end(), 0);
+  xs.assign(100000, {3, 480, 640});
+  cols.assign(100000, {27, 304964});
+  auto problems = refusal(signature, {xs, cols}).problems;
+  EXPECT(problems.size() == 2);
+  for (int axis : {0, 1}) {
+    EXPECT(problems[axis].cause == Cause::no_solution && problems[axis].positions == all);
+    EXPECT(problems[axis].message.find("cols item 0 axis " + std::to_string(axis)) == 0);
+  }
+}
+
 static void a_bad_signature_throws() {
   auto error = [](std::string_view text) {
     return std::string(thrown_by<shapes::SignatureError>([&] { Contract{text}; }).what());
@@ -481,6 +501,7 @@ int main() {
   a_long_list_is_rounded_item_by_item();
   any_padding_to_any_block_is_prompt();
   a_long_padded_list_takes_seconds_at_most();
+  a_long_list_of_unfolded_images_is_prompt();
   a_bad_signature_throws();
   depth_and_rank_have_no_limit();
   a_deep_formula_is_rounded_too();
