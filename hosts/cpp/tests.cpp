@@ -1,4 +1,5 @@
 // Tests the library through its C++ interface.
+#include <algorithm>
 #include <atomic>
 #include <cstdlib>
 #include <ctime>
@@ -403,6 +404,39 @@ static void a_long_list_of_unfolded_images_is_prompt() {
   }
 }
 
+static void no_slow_list_holds_up_a_size_that_another_gives() {
+  using List = std::pair<std::string, ShapeList>;
+  auto list = [](std::string text, auto make) {
+    return List{text, long_list([&](auto at) { return make(160000 + at); }, 20000)};
+  };
+
+  // With k = 512, each of these has several answers for every item, and is slow to show it.
+  const std::vector<List> slow{
+      list("a: n of [~s, (~s - k) * (~s - k)]",
+           [](auto s) { return Shape{s, (s - 512) * (s - 512)}; }),
+      list("b: n of [floor(~s / (k * 1000))]", [](auto) { return Shape{0}; }),
+      list("c: n of [ceil(~s / k) * k + floor(1 / k)]",
+           [](auto s) { return Shape{(s + 511) / 512 * 512}; })};
+
+  // The first item of each of these gives k, though the last has to give another size first.
+  for (const List &quick :
+       {list("d: n of [k * k]", [](auto) { return Shape{512 * 512}; }),
+        list("d: n of [ceil(~s / k)]", [](auto s) { return Shape{(s + 511) / 512}; }),
+        list("d: n of [m * k, m + 1]", [](auto) { return Shape{3 * 512, 4}; })}) {
+    std::vector<int> order{0, 1, 2, 3};
+    do {
+      std::string signature = "n";
+      std::vector<shapes::Argument> arguments{20000};
+      for (int at : order) {
+        const List &each = at < 3 ? slow[at] : quick;
+        signature += ", " + each.first;
+        arguments.push_back(each.second);
+      }
+      EXPECT(promptly([&] { return Contract(signature).solve(arguments); }, 0.1).size("k") == 512);
+    } while (std::next_permutation(order.begin(), order.end()));
+  }
+}
+
 static void a_bad_signature_throws() {
   auto error = [](std::string_view text) {
     return std::string(thrown_by<shapes::SignatureError>([&] { Contract{text}; }).what());
@@ -501,6 +535,7 @@ int main() {
   a_long_list_is_rounded_item_by_item();
   any_padding_to_any_block_is_prompt();
   a_long_padded_list_takes_seconds_at_most();
+  no_slow_list_holds_up_a_size_that_another_gives();
   a_long_list_of_unfolded_images_is_prompt();
   a_bad_signature_throws();
   depth_and_rank_have_no_limit();
