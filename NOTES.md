@@ -33,6 +33,8 @@
     to it by ragged lengths, never changes whether a call is accepted, or its sizes, groups or outputs.
 11. **A long list is no burden.** Time grows in step with the number of items, and the number of
     problems doesn't grow with it.
+12. **Speed costs no answers.** However long a list is, every item is tried before a size is said to be
+    `undetermined`.
 
 ## Other rules that a user would notice
 The owner has settled these:
@@ -70,6 +72,9 @@ And the rest:
   is the last.
 - A list's items are tried in order, where the list stands among the inputs. So in
   `xs: _ of [d], w: [d]`, d comes from item 0, and if that's the odd one, all the others are reported.
+- Where a size is rounded or repeated in a formula, that dimension's items are tried for about a
+  millisecond at a time, and then the others get a turn. So a later dimension may give the size, and
+  those that follow from it. The turns go by work and not by a clock, so a call's answer never varies.
 - A dimension's problems, one for each cause, come in the order of their first items.
 - An empty list is blamed along with the rest of a broadcast, since an item could have widened it.
 - The formulas in an empty list's brackets aren't worked out, and a sum that no formula uses can't
@@ -84,7 +89,7 @@ And the rest:
 - `undetermined` doesn't promise that the shapes could fit. A dimension isn't checked while it has two
   open sizes or the product of an open group, and nor is a 1 that may stretch while it has one.
 - `solving_order` gives the dimension that's tried first for each size. If that says nothing in some
-  call, as a 1 that may stretch or an empty list does, another is used.
+  call, as a 1 that may stretch or an empty list does, or is slow to, another is used.
 - Names have ASCII letters, digits and `_`, and don't begin with a digit. A size and a group can't
   share one. Every input and output needs a name, and a signature needs at least one input.
 - In C++, a size or a length in a call's braces is an integer of up to 64 bits, or something that

@@ -139,17 +139,29 @@ fn Draft.solve_all(edit self, signature: Signature, plan: Plan, arguments: [Argu
   claim @is_complete()
     or every equation in plan.equations { @is_stuck_at(equation, signature, arguments) }
 
-  for step in plan.steps { _ = @solve(signature, plan, step.equation, arguments) }
+  var trials = List.filled(plan.equations.size, Trial {})
+  for step in plan.steps {
+    invariant @is_sound(signature, arguments) and @has_tried_all(trials, plan, signature, arguments)
+
+    _ = @solve(signature, plan, step.equation, arguments, edit trials[step.equation])
+  }
 
   // A step can fail to give its size, as a 1 that may stretch does, or `a * b = 0` when a is 0.
-  // Another equation may give it.
+  // Another equation may give it. They take turns, so that a long list that's slow to give a size
+  // doesn't hold up a dimension that has it at once.
   while not @is_complete() {
+    invariant @is_sound(signature, arguments) and @has_tried_all(trials, plan, signature, arguments)
+
     var has_progressed = false
     for equation in 0..plan.equations.size {
+      invariant @is_sound(signature, arguments)
+        and @has_tried_all(trials, plan, signature, arguments)
       invariant has_progressed
         or every done in 0..equation { @is_stuck_at(plan.equations[done], signature, arguments) }
 
-      if @solve(signature, plan, equation, arguments) { has_progressed = true }
+      if @solve(signature, plan, equation, arguments, edit trials[equation]) {
+        has_progressed = true
+      }
     }
 
     if not has_progressed { break }
@@ -218,16 +230,32 @@ pub fn Draft.can_use(
     )
 }
 
-// Returns whether the equation gave a size that wasn't known.
+// How many of an equation's lengths have been tried for its size, and the effort that they took
+// beyond its earlier turns. So one that overruns a turn sits out the next ones.
+data Trial { item_count: Size = 0, effort: Int = 0 }
+
+// This is about a millisecond. A size that's neither rounded nor repeated takes no effort, so all
+// of its equation's lengths are tried in one turn.
+const effort_per_turn = 1_000
+
+// Gives an equation a turn. Returns whether it gave a new size, or needs another turn.
 fn Draft.solve(
   edit self,
   signature: Signature,
   plan: Plan,
   index: Size,
   arguments: [Argument],
+  edit trial: Trial,
 ) -> Bool {
   proved require plan.is_for(signature) and @is_sound(signature, arguments)
+  proved require index < plan.equations.size
+    and @has_tried(trial, plan.equations[index], signature, arguments)
   claim @is_sound(signature, arguments)
+  claim @has_tried(trial, plan.equations[index], signature, arguments)
+  claim every size in 0..@sources.size {
+    if (old self).has_found(size) { @has_found(size) }
+  }
+
   claim result
     or (@sources == old @sources and @is_stuck_at(plan.equations[index], signature, arguments))
 
@@ -235,12 +263,16 @@ fn Draft.solve(
   size = equation.only_unknown(size => @knows(size)) else return false
   if not @can_use(equation, signature, arguments) { return false }
 
-  for item in 0..equation.length_count(signature, arguments) {
+  trial.effort = max(trial.effort - effort_per_turn, 0)
+  for item in trial.item_count..equation.length_count(signature, arguments) {
     invariant @is_sound(signature, arguments)
       and @sources == old @sources
       and @open_groups == old @open_groups
+    invariant trial.item_count == item
     invariant every done in 0..item { is_no_help(equation, done, size, signature, arguments) }
 
+    if trial.effort >= effort_per_turn { return true }
+    trial.item_count += 1
     length = equation.length(signature, arguments, item)
     if equation.is_silent_at(length) { continue }
 
@@ -252,7 +284,8 @@ fn Draft.solve(
       answers_the_equation(truth, self, equation, item, size, signature, arguments)
     }
 
-    :exactly(value) = invert(equation.formula, size, length, edit @bindings, item) else continue
+    :exactly(value) =
+      invert(equation.formula, size, length, edit @bindings, item, edit trial.effort) else continue
     @bind(size, value, Source { equation: index, item })
     return true
   }

@@ -415,7 +415,7 @@ fn Attempt.dead_ends(self, equation: Equation, unknown: Size) -> List<Failure> {
   claim if @can_fit() and @draft.has_groups_of(equation) { result.is_empty() }
 
   formula = equation.formula
-  var failures = List<Failure>(), bindings = copy @draft.bindings
+  var failures = List<Failure>(), bindings = copy @draft.bindings, effort = 0
   for item in 0..equation.length_count(@signature, @arguments) {
     invariant differs_only_at(unknown, @draft.bindings, bindings)
 
@@ -436,6 +436,7 @@ fn Attempt.dead_ends(self, equation: Equation, unknown: Size) -> List<Failure> {
       length,
       edit bindings,
       item,
+      edit effort,
     ) {
       :impossible => {
         name = @signature.size_names[unknown]

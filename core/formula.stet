@@ -65,6 +65,9 @@ pub fn Formula.groups(self) -> List<Size> {
 // Whether the formula has a ragged length's number for each item, and not just its sum or largest.
 pub fn Formula.has_ragged(self, name: Size) -> Bool { @nodes.has(:ragged(name)) }
 
+// Whether the size is in the formula more than once.
+pub fn Formula.repeats(self, size: Size) -> Bool { @nodes.count(node => node == :size(size)) > 1 }
+
 // Whether the size is in a division that's rounded.
 pub fn Formula.rounds(self, size: Size) -> Bool {
   claim result == @has_rounded(size)

@@ -22,6 +22,9 @@ pub type Inverse =
   // A part of the formula has no value, or the only answer overflows.
   | faulty(Fault)
 
+// The effort of finding a polynomial's roots, or of starting a search. Each range then adds 1.
+const least_effort = 10
+
 // Whether `truth` gives the formula the target value, and has the known values for its other names.
 pub spec fn is_answer(
   truth: Bindings,
@@ -47,13 +50,15 @@ pub spec fn differs_only_at(unknown: Int, before: Bindings, after: Bindings) -> 
 }
 
 // All of the formula's other sizes have to be in `bindings`. The unknown's own place there is used
-// to try answers, and may be left with any of them.
+// to try answers, and may be left with any of them. If the size is rounded or repeated, `effort`
+// grows by about the number of microseconds that it took, though no clock is read.
 pub fn invert(
   formula: Formula,
   unknown: Size,
   target: Whole,
   edit bindings: Bindings,
   item: Size,
+  edit effort: Int,
 ) -> Inverse {
   claim differs_only_at(unknown, old bindings, bindings)
   claim if formula.nodes is [:size(size)] and size == unknown { result is :exactly(_) }
@@ -71,7 +76,11 @@ pub fn invert(
   }
 
   if formula.bare_size() == unknown { return :exactly(target) }
-  if formula.rounds(unknown) { return search(formula, unknown, target, edit bindings, item) }
+  if formula.rounds(unknown) {
+    return search(formula, unknown, target, edit bindings, item, edit effort)
+  }
+
+  if formula.repeats(unknown) { effort += least_effort }
 
   difference = equation_for(formula, unknown, target, bindings, item) catch fault {
     return :faulty(fault)

@@ -14,6 +14,7 @@ fn search(
   target: Whole,
   edit bindings: Bindings,
   item: Size,
+  edit effort: Int,
 ) -> Inverse {
   proved require formula.has_rounded(unknown)
   claim differs_only_at(unknown, old bindings, bindings)
@@ -28,10 +29,11 @@ fn search(
   }
 
   proof answers_solve(formula, unknown, target, bindings, item)
+  effort += least_effort
   constants = constants_in(formula, unknown, bindings, item) catch fault { return :faulty(fault) }
   var range = Bounds { low: Integer.from_int(0), high: search_limit(formula, constants, target) }
   spec limit = range.high.value()
-  is_repeated = formula.nodes.count(node => node == :size(unknown)) > 1
+  is_repeated = formula.repeats(unknown)
 
   // A divisor that's 0 for every size is a fault of its own.
   overall = bounds_in(range, formula, constants, is_repeated) catch fault { return :faulty(fault) }
@@ -58,6 +60,7 @@ fn search(
       }
     }
 
+    effort += 1
     range_count += 1
     if may_give_up and range_count > most_ranges { return :ambiguous }
 

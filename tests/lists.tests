@@ -132,3 +132,14 @@ test "a problem blames every argument that any of its items would" {
     == "disagreement [0, 2, 3] at [1, 2] of 3: xs item 1 has [4] for *b, but q has [3]; "
       + "2 items fail like this"
 }
+
+// Dimensions take turns on a list this long, and each has to go on from where it stopped.
+test "one item gives a size, wherever it stands in a long list" {
+  set_time_limit(120s)
+  contract = shapes.compile("xs: _ of [~t, (~t - k) * (~t - k), floor(~t / (k * 9))]")
+  for at in 0..210 {
+    var items: List<List<Int>> = List.filled(210, [9, 4, 0])
+    items[at] = [7, 0, 0]
+    expect contract.solve([:list(items)]).sizes == [7]
+  }
+}

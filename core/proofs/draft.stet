@@ -77,6 +77,32 @@ spec fn Draft.is_stuck_at(
   }
 }
 
+// Whether the lengths that a trial has been through can't give any size that's still unknown.
+spec fn Draft.has_tried(
+  self,
+  trial: Trial,
+  equation: Equation,
+  signature: Signature,
+  arguments: [Argument],
+) -> Bool {
+  every size in 0..@sources.size {
+    if equation.formula.has_size(size) and not @has_found(size) {
+      every item in 0..trial.item_count { is_no_help(equation, item, size, signature, arguments) }
+    }
+  }
+}
+
+spec fn Draft.has_tried_all(
+  self,
+  trials: [Trial],
+  plan: Plan,
+  signature: Signature,
+  arguments: [Argument],
+) -> Bool {
+  trials.size == plan.equations.size
+    and every at, trial in trials { @has_tried(trial, plan.equations[at], signature, arguments) }
+}
+
 spec fn Draft.only_adds_ones(
   self,
   before: Draft,
