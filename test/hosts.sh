@@ -38,3 +38,17 @@ c++ -std=gnu++17 -w -fsyntax-only -Idist/c -Ihosts/cpp dist/numbers.cpp 2>&1 \
   | sed -n 's|^dist/numbers.cpp:\([0-9]*\):[0-9]*: error.*|\1p|p' | uniq > dist/numbers.errors
 sed -n -f dist/numbers.errors dist/numbers.cpp > dist/numbers.refused
 grep solve dist/numbers.cpp | grep -v '// int$' | diff - dist/numbers.refused
+
+# These are built as README.md says, where a warning wouldn't stop the build.
+compiles() {
+  printf '#include "shapes.hpp"\nvoid call(shapes::Contract contract, %s v) { %s; }\n' "$1" "$2" \
+    | c++ -std=c++17 -O2 -fsyntax-only -Idist/c -Ihosts/cpp -x c++ - 2> dist/compiles.errors
+}
+
+for argument in 'shapes::ShapeList{{v, 80}}' 'shapes::Shape{v, 3}'; do
+  compiles long "contract.solve({$argument})"
+  if compiles double "contract.solve({$argument})"; then
+    echo "$argument compiles with a fraction" >&2
+    exit 1
+  fi
+done

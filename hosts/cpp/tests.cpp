@@ -253,6 +253,17 @@ static void only_a_shape_list_is_a_list() {
   EXPECT(Contract("x: [n]").solve({{{8}}}).size("n") == 8);
 }
 
+static void shapes_and_lists_are_written_out_or_already_held() {
+  Contract list("xs: n of [~t, d]"), array("x: [t, d]");
+  int v = 2;
+  EXPECT(list.solve({ShapeList{{v, 80}}}).ragged("t") == Shape{2});
+  EXPECT(array.solve({Shape{v, 3}}).size("t") == 2);
+
+  std::vector<std::int64_t> shape{2, 3};
+  std::vector<std::vector<std::int64_t>> items{shape};
+  EXPECT(list.solve({items}).ragged("t") == Shape{2} && array.solve({shape}).size("t") == 2);
+}
+
 static void a_problem_gives_the_items_to_drop() {
   ShapeList xs{{5, 80}, {0, 80}, {9, 80}};
   auto problems = refusal(collate, {xs, ShapeList{{9}, {0}, {5}}}).problems;
@@ -529,6 +540,7 @@ int main() {
   every_cause_arrives();
   a_list_is_built_at_run_time();
   only_a_shape_list_is_a_list();
+  shapes_and_lists_are_written_out_or_already_held();
   a_problem_gives_the_items_to_drop();
   a_long_list_makes_one_answer_or_one_line();
   no_item_costs_more_in_a_long_list();
