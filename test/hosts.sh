@@ -20,35 +20,36 @@ build demo -O1
 dist/demo > dist/demo.printed
 diff hosts/cpp/demo.expected dist/demo.printed
 
-# A number that 64 bits can't hold has to be an error in each place, even where warnings aren't. A
-# static_assert can't tell, since gcc is stricter about narrowing there than it is in a real call.
-{
-  echo '#include "shapes.hpp"'
-  echo 'enum Huge : __int128 {}; struct Half { operator float() const; };'
-  for type in int float double 'long double' __int128 'unsigned __int128' Huge Half; do
-    echo "void call(shapes::Contract contract, $type x) {"
-    for arguments in 'x' 'x, 3' '3, x' 'x, {3}' '{x}' '{x, 3}' '{3, x}' '{x, 3}, 3' '{x}, {3}'; do
-      echo "  contract.solve({$arguments});  // $type"
+# Expects an error for each number that 64 bits can't hold, in each of some calls, and none for an int.
+# A static_assert can't tell, since gcc is stricter about narrowing there than it is in a real call.
+only_integers_compile() {
+  flags=$1
+  shift
+  {
+    echo '#include "shapes.hpp"'
+    echo 'using shapes::Shape, shapes::ShapeList;'
+    echo 'enum Huge : __int128 {}; struct Half { operator float() const; };'
+    for type in int float double 'long double' __int128 'unsigned __int128' Huge Half; do
+      echo "void call(shapes::Contract contract, $type x) {"
+      for arguments in "$@"; do
+        echo "  contract.solve({$arguments});  // $type"
+      done
+      echo '}'
     done
-    echo '}'
-  done
-} > dist/numbers.cpp
+  } > dist/numbers.cpp
 
-c++ -std=gnu++17 -w -fsyntax-only -Idist/c -Ihosts/cpp dist/numbers.cpp 2>&1 \
-  | sed -n 's|^dist/numbers.cpp:\([0-9]*\):[0-9]*: error.*|\1p|p' | uniq > dist/numbers.errors
-sed -n -f dist/numbers.errors dist/numbers.cpp > dist/numbers.refused
-grep solve dist/numbers.cpp | grep -v '// int$' | diff - dist/numbers.refused
-
-# These are built as README.md says, where a warning wouldn't stop the build.
-compiles() {
-  printf '#include "shapes.hpp"\nvoid call(shapes::Contract contract, %s v) { %s; }\n' "$1" "$2" \
-    | c++ -std=c++17 -O2 -fsyntax-only -Idist/c -Ihosts/cpp -x c++ - 2> dist/compiles.errors
+  c++ $flags -fsyntax-only -Idist/c -Ihosts/cpp dist/numbers.cpp 2>&1 \
+    | sed -n 's|^dist/numbers.cpp:\([0-9]*\):[0-9]*: error.*|\1p|p' | uniq > dist/numbers.errors
+  sed -n -f dist/numbers.errors dist/numbers.cpp > dist/numbers.refused
+  grep solve dist/numbers.cpp | grep -v '// int$' | diff - dist/numbers.refused
 }
 
-for argument in 'shapes::ShapeList{{v, 80}}' 'shapes::Shape{v, 3}'; do
-  compiles long "contract.solve({$argument})"
-  if compiles double "contract.solve({$argument})"; then
-    echo "$argument compiles with a fraction" >&2
-    exit 1
-  fi
-done
+# In plain braces it's an error even with warnings turned off.
+only_integers_compile '-std=gnu++17 -w' \
+  'x' 'x, 3' '3, x' 'x, {3}' '{x}' '{x, 3}' '{3, x}' '{x, 3}, 3' '{x}, {3}'
+
+# After a type's name, it's an error with README.md's flags.
+only_integers_compile '-std=c++17 -O2' \
+  'Shape{x}' 'Shape{x, 3}' 'Shape{3, x}' '3, Shape{x, x, x}' 'Shape({x, 3})' \
+  'ShapeList{{x}}' 'ShapeList{{x, 80}}' 'ShapeList{{5, 80}, {80, x}}' 'ShapeList{Shape{x, 80}}' \
+  'ShapeList(2, {x, 80})' 'std::vector<std::int64_t>{x, 3}' 'std::vector<Shape>{{x, 80}}'
