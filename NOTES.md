@@ -35,6 +35,7 @@
     problems doesn't grow with it.
 12. **Speed costs no answers.** However long a list is, every item is tried before a size is said to be
     `undetermined`.
+13. **A fraction is never taken for a whole number,** anywhere in a call's braces.
 
 ## Other rules that a user would notice
 The owner has settled these:
@@ -93,6 +94,7 @@ And the rest:
 - Names have ASCII letters, digits and `_`, and don't begin with a digit. A size and a group can't
   share one. Every input and output needs a name, and a signature needs at least one input.
 - In C++, a size or a length in a call's braces is an integer of up to 64 bits, or something that
-  stands for one, such as an enumerator. Any other number doesn't compile.
+  stands for one, such as an enumerator. Any other number doesn't compile. In the braces of a `Shape`
+  or a `ShapeList`, nor does an unsigned 64-bit variable.
 - A copy of a moved-from Contract or Solution counts as moved from too. One that's moved to itself
   keeps its value.

@@ -44,6 +44,10 @@ to spare. A call takes about 0.5 µs if its dimensions are plain names, 1.5 µs 
 and 5 to 20 µs with a square. For a longer example, build [demo.cpp](hosts/cpp/demo.cpp) in place of
 main.cpp. It pools a recording, and collates a batch.
 
+A fraction in a call's braces doesn't compile. For `Shape{v, 3}` and `ShapeList{{v, 80}}`, that's because
+shapes.hpp makes gcc's narrowing warning an error, for the rest of any file that includes it. So a
+`size_t` there needs a cast too, and you shouldn't build with `-w`, which turns that error off.
+
 Every method of a moved-from `Contract` or `Solution` throws `std::logic_error`. It can still be copied,
 destroyed or assigned to, and works again once it's assigned a good value.
 

@@ -17,6 +17,12 @@
 
 #include "shapes.h"
 
+// The braces of `Shape{v, 3}` are std::vector's. C++ forbids them to lose a fraction, but gcc would
+// only warn. This has to stay in force after the header, since that's where the calls are.
+#ifdef __GNUC__
+#pragma GCC diagnostic error "-Wnarrowing"
+#endif
+
 namespace shapes {
 
 using Shape = std::vector<std::int64_t>;
