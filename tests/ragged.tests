@@ -69,6 +69,18 @@ test "a count that none of those lists has is a problem of its own" {
   ]
 }
 
+test "so is each count, if no one count would suit both lists" {
+  (signature, lists) = ("n, m, xs: n of [~t], ys: m of [~t]", "([1], [1], [1]) ([1], [1])")
+  uneven = "disagreement [2, 3]: xs has 3 items, but ys has 2, though they share ~t"
+  expect refusal(signature, "2 3 {lists}").lines().list() == [
+    uneven,
+    "disagreement [0, 2]: xs count is 3, but must be n (n = 2 from argument n)",
+    "disagreement [1, 3]: ys count is 2, but must be m (m = 3 from argument m)",
+  ]
+
+  expect refusal(signature, "3 3 {lists}") == uneven
+}
+
 test "of three lists, those with the same count are still compared" {
   signature = "xs: n of [~t], ys: n of [~t], zs: n of [~t]"
   expect refusal(signature, "([1], [2]) ([3]) ([4])")
