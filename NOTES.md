@@ -59,7 +59,8 @@ The owner has settled these:
   the one that gives the ragged length is still compared with it.
 - A count's own formula isn't reported if it only says again that the lists differ, as it would in
   `n, xs: n of [~t], tags: n of [~t]` with n = 3 and counts of 3 and 2. With n = 5, both counts are
-  reported too.
+  reported too. And every count that doesn't fit is reported if no one count would suit all the lists
+  that are tied together, as where xs has n and tags has m, and those are swapped.
 
 And the rest:
 - A refused call reports every problem of the first kind that it has, out of: the arguments' number;

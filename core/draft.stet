@@ -103,7 +103,7 @@ pub fn Draft.new(signature: Signature, plan: Plan, arguments: [Argument]) -> Dra
     open_groups: groups.left_open(signature, plan, arguments),
   }
 
-  draft.solve_all(signature, plan, arguments)
+  draft.solve_all(signature, plan, arguments, ignored: [])
   proof only_ones_are_left(draft, signature, plan, arguments)
   proof only_broadcasts_are_left(draft, signature, plan, arguments)
   prove draft.open_groups.is_empty() or has_open_group(signature, arguments) by {
@@ -133,16 +133,39 @@ fn find_ragged(signature: Signature, plan: Plan, arguments: [Argument]) -> List<
   found
 }
 
-fn Draft.solve_all(edit self, signature: Signature, plan: Plan, arguments: [Argument]) {
+// Solves the call again, with no size taken from the equations at some positions in the plan.
+pub fn Draft.without(
+  self,
+  ignored: [Size],
+  signature: Signature,
+  plan: Plan,
+  arguments: [Argument],
+) -> Draft {
+  proved require plan.is_for(signature) and @is_for(signature, arguments)
+
+  var draft = Draft { ..self, sources: List.filled(@sources.size, none) }
+  draft.solve_all(signature, plan, arguments, ignored)
+  draft
+}
+
+fn Draft.solve_all(
+  edit self,
+  signature: Signature,
+  plan: Plan,
+  arguments: [Argument],
+  ignored: [Size],
+) {
   proved require plan.is_for(signature) and @is_sound(signature, arguments)
   claim @is_sound(signature, arguments)
-  claim @is_complete()
-    or every equation in plan.equations { @is_stuck_at(equation, signature, arguments) }
+  claim @is_complete() or every at, equation in plan.equations {
+    ignored.has(at) or @is_stuck_at(equation, signature, arguments)
+  }
 
   var trials = List.filled(plan.equations.size, Trial {})
   for step in plan.steps {
     invariant @is_sound(signature, arguments) and @has_tried_all(trials, plan, signature, arguments)
 
+    if ignored.has(step.equation) { continue }
     _ = @solve(signature, plan, step.equation, arguments, edit trials[step.equation])
   }
 
@@ -156,9 +179,11 @@ fn Draft.solve_all(edit self, signature: Signature, plan: Plan, arguments: [Argu
     for equation in 0..plan.equations.size {
       invariant @is_sound(signature, arguments)
         and @has_tried_all(trials, plan, signature, arguments)
-      invariant has_progressed
-        or every done in 0..equation { @is_stuck_at(plan.equations[done], signature, arguments) }
+      invariant has_progressed or every done in 0..equation {
+        ignored.has(done) or @is_stuck_at(plan.equations[done], signature, arguments)
+      }
 
+      if ignored.has(equation) { continue }
       if @solve(signature, plan, equation, arguments, edit trials[equation]) {
         has_progressed = true
       }

@@ -169,13 +169,14 @@ pub fn Attempt.input_problems(self) -> List<Problem> {
   uneven = @uneven_lists(equations)
   proof counts_match_if_it_can_fit(self, equations)
   problems.extend(uneven)
+  mendable = uneven.filter(problem => @could_share_a_count(problem.arguments[0]))
   for at, equation in equations {
     invariant if problems.is_empty() and @draft.is_complete() {
       every done in 0..at { @lengths_match(equations[done], @draft.bindings) }
     }
 
     if not @draft.can_use(equation, @signature, @arguments) { continue }
-    if uneven.any(problem => @would_repeat(equation, problem)) { continue }
+    if mendable.any(problem => @would_repeat(equation, problem)) { continue }
     problems.append(@equation_problems(equation))
   }
 
@@ -320,6 +321,60 @@ fn Attempt.would_repeat(self, equation: Equation, uneven: Problem) -> Bool {
     and uneven.arguments.any(
       at => axis_fits(count, @arguments[at].item_count(), @draft.bindings, item: 0)
     )
+}
+
+// Whether some one count would suit a list, and all those that ragged lengths tie it to.
+fn Attempt.could_share_a_count(self, list: Size) -> Bool {
+  proved require @is_valid()
+
+  lists = @lists_tied_to(list)
+  var positions = List<Size>()
+  for at, equation in @plan.equations {
+    if equation.axis == 0 and lists.has(equation.input) { positions.push(at) }
+  }
+
+  // A size that only these counts give would change along with them.
+  given = @draft.without(positions, @signature, @plan, @arguments)
+  counts = positions
+    .map(at => @plan.equations[at])
+    .filter(each => given.can_use(each, @signature, @arguments))
+  fixed = counts.first_where(each => each.sizes.all(size => given.knows(size))) else return true
+  value = fixed.formula.evaluate(given.bindings, item: 0) catch _ { return false }
+  count = Whole.of(value) else return false
+  var bindings = copy given.bindings, is_known = given.sources.map(source => source is not none)
+  var effort = 0
+  for each in counts {
+    if each.sizes.all(size => is_known[size]) {
+      if not axis_fits(@signature.inputs[each.input].axes[0], count, bindings, item: 0) {
+        return false
+      }
+    } else if each.only_unknown(size => is_known[size]) is some(size) {
+      match invert(each.formula, size, count, edit bindings, item: 0, edit effort) {
+        :exactly(found) => (bindings.sizes[size], is_known[size]) = (found, true)
+        :ambiguous => {}
+        :impossible | :faulty(_) => return false
+      }
+    }
+  }
+
+  true
+}
+
+// Returns all the lists that ragged lengths tie to one, directly or not, and that one too.
+fn Attempt.lists_tied_to(self, list: Size) -> Set<Size> {
+  var lists = Set.of([list]), names = Set<Size>()
+  loop {
+    count_before = lists.size + names.size
+    for equation in @plan.equations {
+      for node in equation.formula.nodes {
+        :ragged(name) = node else continue
+        if lists.has(equation.input) { names.add(name) }
+        if names.has(name) { lists.add(equation.input) }
+      }
+    }
+
+    if lists.size + names.size == count_before { return lists }
+  }
 }
 
 // Blames the first list that has a ragged length, and each whose count differs from that one's.
