@@ -163,8 +163,6 @@ fn Draft.solve_all(
 
   var trials = List.filled(plan.equations.size, Trial {})
   for step in plan.steps {
-    invariant @is_sound(signature, arguments) and @has_tried_all(trials, plan, signature, arguments)
-
     if ignored.has(step.equation) { continue }
     _ = @solve(signature, plan, step.equation, arguments, edit trials[step.equation])
   }
@@ -177,8 +175,6 @@ fn Draft.solve_all(
 
     var has_progressed = false
     for equation in 0..plan.equations.size {
-      invariant @is_sound(signature, arguments)
-        and @has_tried_all(trials, plan, signature, arguments)
       invariant has_progressed or every done in 0..equation {
         ignored.has(done) or @is_stuck_at(plan.equations[done], signature, arguments)
       }

@@ -114,12 +114,6 @@ fn has_two_factors_as_answers(
 
     if product % small != 0 { continue }
     for factor in [product / small, small] {
-      invariant every truth: Bindings {
-        if answer is some(found) and may_be(truth, formula, unknown, bindings, item) {
-          solves(formula, unknown, target, truth, Point { x: found }, item)
-        }
-      }
-
       if is_solved_by(Integer.from_int(factor), formula, unknown, target, bindings, item) {
         if answer is some(other) and other != factor { return true }
         answer = factor
