@@ -1,13 +1,9 @@
 # Notes
 
 ## Open questions about the spec
-- **Is a size solved from inside `floor` or `ceil`?** The ticket doesn't say. We say yes, by rules 3
-  and 5, if just one whole number gives the length. So `x: [floor(n / s)], s` compiles, and gives n
-  where s is 1. Where s is 2, n is `undetermined`.
-- **May the search for such a size give up?** We say yes, though rule 5 then has one more exception.
-  Rounding can ask for a number's factors, so no search is both complete and quick, and rule 7 needs
-  an answer. It only gives up on a size that's in the formula more than once, or in a plain division,
-  and the size is then `undetermined`. README.md has the limit.
+- **May shapes.hpp make narrowing an error outside a call's braces too?** We say yes. A `Shape` has to
+  stay a `std::vector` for callers who hold one, so only the compiler can refuse a fraction in its
+  braces, and it can't be told to do that for just one type. It's code that C++ forbids anyway.
 
 ## Rules that must always hold
 1. **One name, one number.** If a call is accepted, each name is the same whole number in every input
@@ -42,6 +38,13 @@ The owner has settled these:
 - Sizes are solved one at a time, each from one dimension. A signature that needs a system of
   equations doesn't compile, and a call with one answer that no single step finds is `undetermined`.
   README.md has the kinds.
+- A size is solved from inside `floor` or `ceil` if just one whole number gives the length. So
+  `x: [floor(n / s)], s` compiles, and gives n where s is 1. Where s is 2, n is `undetermined`.
+- The search for such a size may give up, which is one more exception to rule 5. It only does that if
+  the size is in the formula more than once, or in a plain division, and the size is then
+  `undetermined`. README.md has the limit.
+- README.md's limits on rounded lengths together, on `#a` beside `a * b`, on negative steps, on which
+  item gives a size and on running out of memory are meant to stay.
 - A second answer counts even if it overflows, so the size is `undetermined`.
 - A formula's degree has no limit, since signatures are the lab's own.
 - A name that's a plain `#n` everywhere, and 1 everywhere, is 1. If the inputs also have it in a
@@ -86,6 +89,8 @@ And the rest:
   `ceil(floor(n / 2))` doesn't.
 - The search for a rounded size goes beyond 64 bits, but only as far as a bound that grows with the
   formula's numbers. A second answer past that isn't counted.
+- Whether one count would suit tied lists goes by the sizes that the rest of the call gives. If those
+  fix none of their counts, it's taken that one would.
 - A size is only tried first inside `floor` or `ceil` if no other dimension is ready to give a size.
 - A 1 may stretch to 0, as in NumPy. The formula that it stretches to still has to give a length.
 - `undetermined` doesn't promise that the shapes could fit. A dimension isn't checked while it has two

@@ -44,7 +44,7 @@ to spare. A call takes about 0.5 µs if its dimensions are plain names, 1.5 µs 
 and 5 to 20 µs with a square. For a longer example, build [demo.cpp](hosts/cpp/demo.cpp) in place of
 main.cpp. It pools a recording, and collates a batch.
 
-A fraction in a call's braces doesn't compile. For `Shape{v, 3}` and `ShapeList{{v, 80}}`, that's because
+A fraction in a call's braces doesn't compile. In `Shape{v, 3}` or `ShapeList{{v, 80}}`, that's because
 shapes.hpp makes gcc's narrowing warning an error, for the rest of any file that includes it. So a
 `size_t` there needs a cast too, and you shouldn't build with `-w`, which turns that error off.
 
@@ -142,15 +142,29 @@ it may be in a formula or under `#`, as in `~t * hop`. It can't share its name w
 group for the same cause, or that have the wrong rank, or a negative length. The message describes the
 first, and `positions` has them all, counted from 0, so that a loader can drop them. Other problems have
 no positions, and nor does any `undetermined`. Lists that share a ragged length and differ in count get
-one `disagreement`, and their ragged lengths aren't compared.
+one `disagreement`, and their ragged lengths aren't compared. If no one count would suit them all, as
+when two counts are swapped, each count that doesn't fit is reported too.
 
 **Positions say which items differ from the one that gave a size,** and not which are wrong. If item 0
 is the odd one, all the others are reported. Kinds, ranks and signs are checked first, so a call may be
 refused again once those items are dropped.
 
-Time grows in step with the number of items. 100,000 take about 10 ms, or up to half a second if each
-has to be tried for a size that none of them gives. If that size is inside a rounding, they take
-seconds.
+Time grows in step with the number of items. Dimensions take turns at giving a size, so a list that's
+slow to give one doesn't hold up another, in whatever order they stand. These times were measured on
+100,000 items:
+
+| The call | Time |
+|-|-|
+| Some dimension's first items give each size | 10 to 50 ms |
+| Every item has to be tried, for a size that's in its formula just once and isn't rounded | 0.2 s |
+| The same, for the block in `ceil(~s / block) * block`, whether or not the lists are swapped | 0.6 to 1.5 s |
+| The same, for g in `g * g + 1` | 1 s |
+| The same, for k in `(~h - k + 1) * (~w - k + 1)`, as when unfolded images are transposed | 4 s |
+| The same, for hop in `floor(~s / hop) + 1` | 3.5 s |
+
+Other lengths that no block gives can take much longer. Where each `floor(~s / block) * block` is under
+half of its s, it's 20 s. Where each `ceil(~s / block) * block * 2` is odd, it's 17 ms an item, which
+is half an hour. Passing the size as an input avoids all of this.
 
 ## Limits
 
@@ -160,8 +174,11 @@ seconds.
 - **A `sum(t)` beyond 64 bits is an `overflow`,** like any other step of a formula.
 - **No system of equations is solved.** `x: [a + b], y: [a - b]` doesn't compile, until `a` or `b` is
   an input too.
-- **Four kinds of call are refused as `undetermined`, though they have one answer:**
+- **Six kinds of call are refused as `undetermined`, though they have one answer:**
   - Each dimension allows several values, and they share one: `[n + 6/n, n + 12/n]` with [5, 7].
+  - Rounded lengths only fix a size together, even as a list's items: `[floor(n / 2), ceil(n / 2)]`
+    with [3, 4].
+  - A 1 that may stretch is all that's known of one factor: `x: [#a], y: [a * b]` with [1] and [1].
   - Only a remainder pins the size down: `[1 / n * n]` with [1].
   - A dimension has two open sizes, but a zero hides one: `[a, a*b, a*b + c, b + c]` with
     [0, 0, 5, 7].
@@ -171,12 +188,19 @@ seconds.
     list.
 - **An item whose search gives up isn't among the positions,** even if no size gives its length. So a
   loader that drops the others may be refused again, as `undetermined`.
+- **Rounded lengths don't disagree about a size that none of them fixes.** No n fits
+  `[floor(n / 2), ceil(n / 2)]` with [3, 9], but it's `undetermined` too.
+- **Any item may be the one that gives a size,** and if it's wrong, the good ones are reported. A loader
+  that drops items by position should pass that size as an input.
+- **Two negative steps can cancel.** So a filter that's larger than its image gets through
+  `(h - k + 1) * (w - k + 1)`, unless each factor is also a dimension.
 - **A second answer counts even if it overflows.** Where k is 2^32, `[(n*n + k) / n]` is 2^32 + 1 both
   for n = 1 and for n = k, whose square doesn't fit. So n is `undetermined`.
 - **A formula's degree has no limit,** and solving for a power in the hundreds can take many seconds.
   So can solving for a size inside thousands of roundings. Use your own signatures, and not a
   stranger's.
 - **An unsigned number from 2^63 up is refused as `negative`.** `size_t(0) - 1` is reported as -1.
+- **A call that runs out of memory may not give back what it took.** It throws `std::bad_alloc`.
 
 ## What's proved, and what's tested
 
@@ -229,10 +253,16 @@ formula is within 64 bits.
 - That a size is found inside a rounding if it's in the formula more than once, or in a plain division,
   unless the search gives up. Random calls with roundings are compared with the same model, and a few
   large cases are tried.
+- That a length which is padded to less than its recording, or cut to more, is `no_solution`, with its
+  position. Nine ways to write that are tried, with lengths of any size.
 - That a second answer which overflows makes a size `undetermined`, with or without rounding.
 - Which items a problem gives, and that those which fail alike make one problem. Random calls with
   lists of up to three items, and up to two ragged lengths, are compared with the same model.
+- Which counts are reported when lists that share a ragged length differ in count. Random calls with
+  three such lists are compared with trying each count for them all.
 - That reordering the items never changes whether a call is accepted, or its sizes, groups or outputs.
-- That time grows in step with the number of items, on lists of 100,000.
-- The C++ wrapper, including every method after any three copies and moves between two variables.
+- That time grows in step with the number of items, on lists of 100,000, and that a slow dimension
+  doesn't hold up a quick one.
+- The C++ wrapper, including every method after any three copies and moves between two variables, and
+  that a fraction doesn't compile.
 - That no input makes the library panic or hang. A panic would reach C++ as `std::runtime_error`.
