@@ -20,7 +20,7 @@ build demo -O1
 dist/demo > dist/demo.printed
 diff hosts/cpp/demo.expected dist/demo.printed
 
-# Expects an error for each number that 64 bits can't hold, in each of some calls, and none for an int.
+# Expects an error in each of some calls for each number that 64 bits can't hold, but not for an int.
 # A static_assert can't tell, since gcc is stricter about narrowing there than it is in a real call.
 only_integers_compile() {
   flags=$1

@@ -381,7 +381,8 @@ static void any_padding_to_any_block_is_prompt() {
         "wave: n of [~s], padded: n of [" + formula.insert(formula.find('s'), "~") + "]";
 
     for (std::int64_t block : {1, 441, 509, 4096}) {
-      ShapeList wave = long_list([&](auto) { return Shape(1, 160000 + random() % 57440000); }, 3000);
+      ShapeList wave =
+          long_list([&](auto) { return Shape(1, 160000 + random() % 57440000); }, 3000);
       ShapeList padded =
           long_list([&](auto at) { return pad.solve({wave[at][0], block}).output("y"); }, 3000);
       auto cause_of = [&](const ShapeList &first, const ShapeList &second) {
