@@ -88,6 +88,14 @@ test rounded_inverse_of {
   "floor(n * k / k)", 4, largest                        => :faulty(:overflow)
 }
 
+test "of two faults, the first is reported, unless the size is rounded" {
+  expect inverse_of("n / 0 + k / 2", 3, 1) == :faulty(:division_by_zero)
+  expect inverse_of("k / 2 + n / 0", 3, 1) == :faulty(:uneven(3, 2))
+
+  // A search looks at the parts that the size isn't in before any others.
+  expect inverse_of("floor(n / 0) + k / 2", 3, 1) == :faulty(:uneven(3, 2))
+}
+
 test "a size may cancel out of a part of a rounded formula" {
   expect inverse_of("floor(n / n) * n", 0, 1) == :exactly(1)
   expect inverse_of("floor((n + 1) / n) * n", 0, 9) == :exactly(9)

@@ -143,3 +143,15 @@ test "one item gives a size, wherever it stands in a long list" {
     expect contract.solve([:list(items)]).sizes == [7]
   }
 }
+
+test "a size comes from a later argument, if a list uses up its turn before it gives one" {
+  signature = "xs: _ of [~s, (~s - k) * (~s - k)], y: [k * k]"
+  expect refusal(signature, "({"[9, 4], ".repeat(10)}[7, 0]) [121]")
+    == "disagreement [0, 1]: y axis 0 is 121, but must be k * k, which is 49 "
+      + "(k = 7 from xs item 10 axis 1, ~s = 7 from xs item 10 axis 0)"
+
+  expect refusal(signature, "({"[9, 4], ".repeat(1000)}[7, 0]) [121]")
+    == "disagreement [0, 1] at [1000] of 0: xs item 1000 axis 1 is 0, but must be "
+      + "(~s - k) * (~s - k), which is 16 (k = 11 from y axis 0, ~s = 7 from xs item 1000 axis 0); "
+      + "1 item fails like this"
+}

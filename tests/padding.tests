@@ -68,3 +68,12 @@ test "the positions are just the lengths on the wrong side of their recordings" 
     and problem.cause is :no_solution
     and problem.positions == wrong
 }
+
+test "an item whose search gives up isn't among the positions" {
+  signature = "wave: n of [~s], padded: n of [ceil(~s / block) * block * 2]"
+  expect refusal(signature, "([1000], [10000000000]) ([2049], [20000000001])").lines() is [both]
+    and both.starts_with("no_solution [0, 1] at [0] of 1:")
+
+  expect refusal(signature, "([10000000000]) ([20000000001])").lines() is [alone]
+    and alone.starts_with("undetermined [0, 1]:")
+}

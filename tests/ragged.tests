@@ -93,6 +93,14 @@ test "of three lists, those with the same count are still compared" {
   ]
 }
 
+test "a list that isn't blamed for being uneven still has its count reported" {
+  signature = "n, xs: _ of [~t], ys: n of [~t], zs: n of [~t]"
+  expect refusal(signature, "1 ([5], [6]) ([5], [6]) ([5])") == """
+    disagreement [1, 3]: xs has 2 items, but zs has 1, though they share ~t
+    disagreement [0, 2]: ys count is 2, but must be n (n = 1 from argument n)
+    """
+}
+
 test "any item may fix a size" {
   mel = "([0, 80], [3, 80], [2, 80])"
   solution = solve(frames, "([0], [480], [320]) {mel}")

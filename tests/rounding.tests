@@ -126,3 +126,19 @@ test "any item may fix a size inside a rounding, but one has to do it alone" {
   // The first item allows 160 and up, and the second allows 159 and 160.
   expect refusal(signature, "([159], [16000]) ([1], [101])").starts_with("undetermined")
 }
+
+test "a bad item that gives a size gets the good ones reported, unless the size is passed" {
+  signature = "wave: n of [~s], mel: n of [floor(~s / hop) + 1]"
+  lists = "([32000], [32000], [480000]) ([63], [201], [938])"
+  expect refusal(signature, lists).lines() is [found]
+    and found.starts_with("disagreement [0, 1] at [0, 2] of 1:")
+    and found.contains("hop = 160 from mel item 1 axis 0")
+
+  expect refusal("{signature}, hop", "{lists} 512").lines() is [given]
+    and given.starts_with("disagreement [0, 1, 2] at [1] of 1:")
+}
+
+test "rounded lengths neither fix a size together, nor disagree about one" {
+  expect refusal("x: [floor(n / 2), ceil(n / 2)]", each("[3, 4]", "[3, 9]"))
+    == "undetermined [0]: n isn't determined by x axis 0 or x axis 1"
+}

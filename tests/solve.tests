@@ -25,6 +25,14 @@ test "a step may be negative on the way to a length that isn't" {
   expect solve("x: [h], k, p -> y: [h - k + 2*p + 1]", "[2] 3 1").outputs == [[2]]
 }
 
+test "two negative steps cancel, unless each is a dimension" {
+  expect solve("x: [h, w], k -> y: [(h - k + 1) * (w - k + 1)]", "[3, 3] 7").outputs == [[9]]
+  expect refusal("x: [h, w], k -> y: [h - k + 1, w - k + 1]", "[3, 3] 7") == """
+    negative [0, 1]: output y axis 0 must be h - k + 1, which is -3 (h = 3 from x axis 0, k = 7 from argument k)
+    negative [0, 1]: output y axis 1 must be w - k + 1, which is -3 (w = 3 from x axis 1, k = 7 from argument k)
+    """
+}
+
 test "a size that a zero hides is taken from another dimension, or else refused" {
   expect solve("x: [a * b], a -> y: [b]", "[0] 0") fails Mismatch { .. }
   expect solve("x: [a * b, b + c], y: [b + 1], a -> z: [b, c]", "[0, 9] [5] 0").outputs == [[4, 5]]
