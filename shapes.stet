@@ -3,9 +3,10 @@
 
 pub module
 
+import ./core/admission { admission_problems }
 import ./core/conformance { arguments_fit, is_countable, output_shape }
 import ./core/draft { Draft }
-import ./core/explain { Attempt, admission_problems }
+import ./core/explain { Attempt }
 import ./core/formula { Bindings, exact_product }
 import ./core/meaning
 import ./core/parser
