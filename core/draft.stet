@@ -223,6 +223,16 @@ fn Draft.bind_broadcasts(edit self, signature: Signature, plan: Plan, arguments:
 
 pub fn Draft.knows(self, size: Size) -> Bool { @sources[size] is not none }
 
+pub fn Draft.knows_sizes_of(self, equation: Equation) -> Bool {
+  equation.sizes.all(size => @knows(size))
+}
+
+// Returns none if a size isn't known, or the formula has no value. It can't be one for each item.
+pub fn Draft.value_of(self, equation: Equation) -> Int? {
+  if not @knows_sizes_of(equation) { return none }
+  equation.formula.evaluate(@bindings, item: 0) catch _ { return none }
+}
+
 pub fn Draft.is_complete(self) -> Bool {
   @open_groups.is_empty() and @sources.all(source => source is not none)
 }

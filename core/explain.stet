@@ -47,36 +47,12 @@ pub fn Attempt.input_problems(self) -> List<Problem> {
   }
 
   equations = @plan.equations.sorted_by(equation => (equation.input, equation.axis))
-  var problems = List<Problem>()
-  for input in 0..@arguments.size {
-    invariant if problems.is_empty() {
-      every done in 0..input { @runs_match(done, @draft.bindings) }
-    }
-
-    invariant if @can_fit() { problems.is_empty() }
-
-    prove every truth: Bindings {
-      if meaning.is_meant(truth, @signature, @arguments) { @runs_match(input, @draft.bindings) }
-    } by {
-      fits_the_found(@draft.bindings, input, @signature, @arguments, truth)
-    }
-
-    if @group_problem(input) is some(problem) { problems.push(problem) }
-  }
-
-  uneven = @uneven_lists(equations)
-  proof counts_match_if_it_can_fit(self, equations)
-  problems.extend(uneven)
-  mendable = uneven.filter(problem => @could_share_a_count(problem.arguments[0]))
-  for at, equation in equations {
-    invariant if problems.is_empty() and @draft.is_complete() {
-      every done in 0..at { @lengths_match(equations[done], @draft.bindings) }
-    }
-
-    if not @draft.can_use(equation, @signature, @arguments) { continue }
-    if mendable.any(problem => @would_repeat(equation, problem)) { continue }
-    problems.append(@equation_problems(equation))
-  }
+  var problems = @group_problems()
+  uneven = @uneven_problems()
+  proof counts_match_if_it_can_fit(self, @plan.equations)
+  covered_counts = @counts_covered_by(uneven)
+  problems.append(uneven)
+  problems.append(@length_problems(equations, covered_counts))
 
   proof is_matched_by_parts(self, equations)
   if problems.is_empty() { @open_names(equations) } else { problems }

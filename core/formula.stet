@@ -62,9 +62,6 @@ pub fn Formula.groups(self) -> List<Size> {
   @nodes.filter_map(node => if node is :product(group) { group } else { none })
 }
 
-// Whether the formula has a ragged length's number for each item, and not just its sum or largest.
-pub fn Formula.has_ragged(self, name: Size) -> Bool { @nodes.has(:ragged(name)) }
-
 // Whether the size is in the formula more than once.
 pub fn Formula.repeats(self, size: Size) -> Bool { @nodes.count(node => node == :size(size)) > 1 }
 

@@ -23,6 +23,8 @@ pub data Plan {
   equations: List<Equation>,
   // For each ragged length, the equation where it first stands alone. These come before sizes too.
   ragged_sources: List<Size>,
+  // For each ragged length, the lists that have it in their brackets, from the first up.
+  ragged_uses: List<List<Size>>,
   steps: List<Step>,
   // For each size, whether the inputs only have it as a plain `#name`. It's then the broadcast of
   // those lengths, which is 1 if they all are.
@@ -90,11 +92,29 @@ spec fn are_ragged_sources(sources: [Size], equations: [Equation], signature: Si
   }
 }
 
+// Whether each ragged length's uses are just the inputs whose equations have it.
+spec fn are_ragged_uses(uses: [List<Size>], equations: [Equation]) -> Bool {
+  every equation in equations {
+    every node in equation.formula.nodes {
+      node is not :ragged(name) or (name < uses.size and uses[name].has(equation.input))
+    }
+  }
+    and every name, lists in uses {
+      every list in lists {
+        any equation in equations {
+          equation.input == list and equation.formula.nodes.has(:ragged(name))
+        }
+      }
+    }
+}
+
 // All that the solver's proofs rely on of a plan.
 pub spec fn Plan.is_for(self, signature: Signature) -> Bool {
   inputs = signature.inputs
   are_equations_of(@equations, inputs)
     and are_ragged_sources(@ragged_sources, @equations, signature)
+    and @ragged_uses.size == signature.ragged_names.size
+    and are_ragged_uses(@ragged_uses, @equations)
     and @group_uses.size == signature.group_names.size
     and every group, uses in @group_uses {
       are_uses_of(uses, group, inputs)
@@ -126,9 +146,10 @@ pub fn Plan.new(signature: Signature) -> Plan fails Unsolvable {
   if open_group(signature, equations, group_uses) is some(group) { fail :group(group) }
 
   ragged_sources = ragged_sources_in(equations, signature)
+  ragged_uses = ragged_uses_in(equations, signature)
   steps = steps_for(signature, equations)
   is_broadcast = broadcast_sizes(signature, equations)
-  Plan { group_uses, equations, ragged_sources, steps, is_broadcast }
+  Plan { group_uses, equations, ragged_sources, ragged_uses, steps, is_broadcast }
 }
 
 // Returns a group that no input fixes, though one has its product.
@@ -166,6 +187,20 @@ fn ragged_sources_in(equations: [Equation], signature: Signature) -> List<Size> 
   }
 
   sources
+}
+
+fn ragged_uses_in(equations: [Equation], signature: Signature) -> List<List<Size>> {
+  claim result.size == signature.ragged_names.size and are_ragged_uses(result, equations)
+
+  var uses = List.filled(signature.ragged_names.size, List<Size>())
+  for equation in equations {
+    for node in equation.formula.nodes {
+      if node is :ragged(name) { uses[name].push_unique(equation.input) }
+    }
+  }
+
+  for edit lists in uses { lists.sort() }
+  uses
 }
 
 // Whether the equation has the size as anything but a plain `#name`.
@@ -304,6 +339,10 @@ fn equations_of(signature: Signature) -> List<Equation> {
   equations
 }
 
+pub fn Equation.is_count(self, signature: Signature) -> Bool {
+  signature.inputs[@input].is_count(@axis)
+}
+
 // Returns how many lengths the formula has to equal in a call.
 pub fn Equation.length_count(self, signature: Signature, arguments: [Argument]) -> Size {
   signature.inputs[@input].length_count(@axis, arguments[@input])
@@ -321,7 +360,7 @@ pub fn Equation.is_silent_at(self, length: Int) -> Bool { @may_stretch and lengt
 pub fn Equation.place(self, signature: Signature, item: Size? = none) -> Text {
   input = signature.inputs[@input]
   if input.kind is :size { return "argument {input.name}" }
-  if @axis < input.axes_before_brackets() { return "{input.name} count" }
+  if input.is_count(@axis) { return "{input.name} count" }
 
   origin = if input.counts_from_end(@axis) { input.axes.size } else { input.axes_before_brackets() }
   "{input.name_of_item(item)} axis {@axis - origin}"

@@ -89,6 +89,9 @@ pub fn Input.axes_before_brackets(self) -> Size {
   if @kind is :list { 1 } else { 0 }
 }
 
+// Whether an axis is a list's number of items.
+pub fn Input.is_count(self, axis: Size) -> Bool { @kind is :list and axis == 0 }
+
 // Whether an axis has a length in each item of a list. Any other has just one length in a call.
 pub fn Input.is_per_item(self, axis: Size) -> Bool { @kind is :list and axis > 0 }
 

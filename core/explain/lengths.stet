@@ -2,6 +2,29 @@
 
 part of explain
 
+// Leaves out the counts of the lists in `covered_counts`, which another problem speaks for.
+fn Attempt.length_problems(self, equations: [Equation], covered_counts: [Size]) -> List<Problem> {
+  proved require @is_valid() and are_equations_of(equations, @signature.inputs)
+  claim if result.is_empty() and covered_counts.is_empty() and @draft.is_complete() {
+    every equation in equations {
+      if equation.counts_match(@signature, @arguments, @draft.bindings) {
+        @lengths_match(equation, @draft.bindings)
+      }
+    }
+  }
+
+  claim if @can_fit() { result.is_empty() }
+
+  var problems = List<Problem>()
+  for equation in equations {
+    if not @draft.can_use(equation, @signature, @arguments) { continue }
+    if covered_counts.has(equation.input) and equation.is_count(@signature) { continue }
+    problems.append(@equation_problems(equation))
+  }
+
+  problems
+}
+
 // Returns a problem for each cause that some of an equation's lengths fail for.
 fn Attempt.equation_problems(self, equation: Equation) -> List<Problem> {
   proved require @is_valid() and equation.is_written_in(@signature.inputs)
@@ -9,7 +32,7 @@ fn Attempt.equation_problems(self, equation: Equation) -> List<Problem> {
   claim if @can_fit() and @draft.has_groups_of(equation) { result.is_empty() }
 
   proof finds_no_misfit(self, equation)
-  failures = if equation.sizes.all(size => @draft.knows(size)) {
+  failures = if @draft.knows_sizes_of(equation) {
     @misfits(equation)
   } else {
     @dead_ends(equation, equation.only_unknown(size => @draft.knows(size)) else return [])

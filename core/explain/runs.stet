@@ -2,6 +2,34 @@
 
 part of explain
 
+fn Attempt.group_problems(self) -> List<Problem> {
+  proved require @is_valid()
+  claim if result.is_empty() {
+    every input in 0..@arguments.size { @runs_match(input, @draft.bindings) }
+  }
+
+  claim if @can_fit() { result.is_empty() }
+
+  var problems = List<Problem>()
+  for input in 0..@arguments.size {
+    invariant if problems.is_empty() {
+      every done in 0..input { @runs_match(done, @draft.bindings) }
+    }
+
+    invariant if @can_fit() { problems.is_empty() }
+
+    prove every truth: Bindings {
+      if meaning.is_meant(truth, @signature, @arguments) { @runs_match(input, @draft.bindings) }
+    } by {
+      fits_the_found(@draft.bindings, input, @signature, @arguments, truth)
+    }
+
+    if @group_problem(input) is some(problem) { problems.push(problem) }
+  }
+
+  problems
+}
+
 fn Attempt.group_problem(self, at: Size) -> Problem? {
   proved require @is_valid()
   claim (result is none) == @runs_match(at, @draft.bindings)
