@@ -103,7 +103,7 @@ pub fn Draft.new(signature: Signature, plan: Plan, arguments: [Argument]) -> Dra
     open_groups: groups.left_open(signature, plan, arguments),
   }
 
-  draft.solve_all(signature, plan, arguments, ignored: [])
+  draft.solve_all(signature, plan, arguments, List.filled(plan.equations.size, Trial {}))
   proof only_ones_are_left(draft, signature, plan, arguments)
   proof only_broadcasts_are_left(draft, signature, plan, arguments)
   prove draft.open_groups.is_empty() or has_open_group(signature, arguments) by {
@@ -136,34 +136,58 @@ fn find_ragged(signature: Signature, plan: Plan, arguments: [Argument]) -> List<
 // Solves the call again, with no size taken from the equations at some positions in the plan.
 pub fn Draft.without(
   self,
-  ignored: [Size],
+  positions: [Size],
   signature: Signature,
   plan: Plan,
   arguments: [Argument],
 ) -> Draft {
   proved require plan.is_for(signature) and @is_for(signature, arguments)
 
+  // Those equations start with no lengths left to try.
+  var trials = List.filled(plan.equations.size, Trial {})
+  for at in positions {
+    trials[at].item_count = plan.equations[at].length_count(signature, arguments)
+  }
+
   var draft = Draft { ..self, sources: List.filled(@sources.size, none) }
-  draft.solve_all(signature, plan, arguments, ignored)
+  draft.solve_all(signature, plan, arguments, trials)
   draft
 }
 
+// Goes on as if an equation had some other length, and takes any size that it would then give.
+// Returns false if the sizes that are known rule that length out.
+pub fn Draft.suppose(edit self, plan: Plan, index: Size, length: Whole) -> Bool {
+  equation = plan.equations[index]
+  if @knows_sizes_of(equation) { return @value_of(equation) == length }
+
+  size = equation.only_unknown(size => @knows(size)) else return true
+  var effort = 0
+  match invert(equation.formula, size, length, edit @bindings, item: 0, edit effort) {
+    :exactly(value) => @bind(size, value, Source { equation: index, item: 0 })
+    :ambiguous => {}
+    :impossible | :faulty(_) => return false
+  }
+
+  true
+}
+
+// Takes a trial for each of the plan's equations, and goes on from where that stands.
 fn Draft.solve_all(
   edit self,
   signature: Signature,
   plan: Plan,
   arguments: [Argument],
-  ignored: [Size],
+  take trials: List<Trial>,
 ) {
+  spec skips_nothing = (old self).has_tried_all(old trials, plan, signature, arguments)
+
   proved require plan.is_for(signature) and @is_sound(signature, arguments)
   claim @is_sound(signature, arguments)
-  claim @is_complete() or every at, equation in plan.equations {
-    ignored.has(at) or @is_stuck_at(equation, signature, arguments)
+  claim if skips_nothing and not @is_complete() {
+    every equation in plan.equations { @is_stuck_at(equation, signature, arguments) }
   }
 
-  var trials = List.filled(plan.equations.size, Trial {})
   for step in plan.steps {
-    if ignored.has(step.equation) { continue }
     _ = @solve(signature, plan, step.equation, arguments, edit trials[step.equation])
   }
 
@@ -171,15 +195,15 @@ fn Draft.solve_all(
   // Another equation may give it. They take turns, so that a long list that's slow to give a size
   // doesn't hold up a dimension that has it at once.
   while not @is_complete() {
-    invariant @is_sound(signature, arguments) and @has_tried_all(trials, plan, signature, arguments)
+    invariant @is_sound(signature, arguments)
+    invariant if skips_nothing { @has_tried_all(trials, plan, signature, arguments) }
 
     var has_progressed = false
     for equation in 0..plan.equations.size {
-      invariant has_progressed or every done in 0..equation {
-        ignored.has(done) or @is_stuck_at(plan.equations[done], signature, arguments)
+      invariant if skips_nothing and not has_progressed {
+        every done in 0..equation { @is_stuck_at(plan.equations[done], signature, arguments) }
       }
 
-      if ignored.has(equation) { continue }
       if @solve(signature, plan, equation, arguments, edit trials[equation]) {
         has_progressed = true
       }
@@ -278,17 +302,23 @@ fn Draft.solve(
   arguments: [Argument],
   edit trial: Trial,
 ) -> Bool {
+  spec skips_nothing = (old self).has_tried(old trial, plan.equations[index], signature, arguments)
+
   proved require plan.is_for(signature) and @is_sound(signature, arguments)
   proved require index < plan.equations.size
-    and @has_tried(trial, plan.equations[index], signature, arguments)
   claim @is_sound(signature, arguments)
-  claim @has_tried(trial, plan.equations[index], signature, arguments)
+  claim if skips_nothing {
+    @has_tried(trial, plan.equations[index], signature, arguments)
+  }
+
   claim every size in 0..@sources.size {
     if (old self).has_found(size) { @has_found(size) }
   }
 
-  claim result
-    or (@sources == old @sources and @is_stuck_at(plan.equations[index], signature, arguments))
+  claim if not result { @sources == old @sources }
+  claim if skips_nothing and not result {
+    @is_stuck_at(plan.equations[index], signature, arguments)
+  }
 
   equation = plan.equations[index]
   size = equation.only_unknown(size => @knows(size)) else return false
@@ -300,7 +330,9 @@ fn Draft.solve(
       and @sources == old @sources
       and @open_groups == old @open_groups
     invariant trial.item_count == item
-    invariant every done in 0..item { is_no_help(equation, done, size, signature, arguments) }
+    invariant if skips_nothing {
+      every done in 0..item { is_no_help(equation, done, size, signature, arguments) }
+    }
 
     if trial.effort >= effort_per_turn { return true }
     trial.item_count += 1

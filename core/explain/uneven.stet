@@ -95,31 +95,16 @@ fn Attempt.count_equations(self, lists: [Size]) -> List<Size> {
   positions
 }
 
-// Whether some one count would suit all of the lists.
+// Whether some one count would suit all of the lists. It's taken that one would, if the rest of the
+// call fixes none of their counts.
 fn Attempt.could_share_a_count(self, lists: [Size]) -> Bool {
   proved require @is_valid()
 
-  positions = @count_equations(lists)
-
   // A size that only these counts give would change along with them.
-  given = @draft.without(positions, @signature, @plan, @arguments)
-  counts = positions.map(at => @plan.equations[at])
-  fixed = counts.first_where(each => given.knows_sizes_of(each)) else return true
-  count = Whole.of(given.value_of(fixed) else return false) else return false
-  var bindings = copy given.bindings, is_known = given.sources.map(source => source is not none)
-  var effort = 0
-  for each in counts {
-    if each.sizes.all(size => is_known[size]) {
-      value = each.formula.evaluate(bindings, item: 0) catch _ { return false }
-      if value != count { return false }
-    } else if each.only_unknown(size => is_known[size]) is some(size) {
-      match invert(each.formula, size, count, edit bindings, item: 0, edit effort) {
-        :exactly(found) => (bindings.sizes[size], is_known[size]) = (found, true)
-        :ambiguous => {}
-        :impossible | :faulty(_) => return false
-      }
-    }
-  }
+  counts = @count_equations(lists)
+  var rest = @draft.without(counts, @signature, @plan, @arguments)
 
-  true
+  fixed = counts.first_where(at => rest.knows_sizes_of(@plan.equations[at])) else return true
+  shared_count = rest.value_of(@plan.equations[fixed]) else return false
+  shared_count >= 0 and counts.all(at => rest.suppose(@plan, at, shared_count))
 }
