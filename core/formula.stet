@@ -286,6 +286,19 @@ pub fn product_of(lengths: [Whole]) -> Int fails Fault {
   product else fail :overflow
 }
 
+// Returns what a number or a name stands for.
+pub fn Node.leaf_value(self, bindings: Bindings, item: Size) -> Int fails Fault {
+  match self {
+    :number(number) => number
+    :size(size) => bindings.sizes[size]
+    :product(group) => product_of(bindings.groups[group])
+    :ragged(name) => bindings.ragged[name].lengths[item]
+    :sum(name) => bindings.ragged[name].sum else fail :overflow
+    :max(name) => bindings.ragged[name].max
+    :operation(_, _, _) => panic("an operation isn't a leaf")
+  }
+}
+
 pub fn Formula.evaluate(self, bindings: Bindings, item: Size) -> Int fails Fault {
   claim succeeds == @is_computable(bindings, item)
   claim if succeeds { @exact_value(bindings, item) == result }
@@ -306,14 +319,10 @@ pub fn Formula.evaluate(self, bindings: Bindings, item: Size) -> Int fails Fault
     invariant values.size == at
     invariant every done in 0..at { exact_node(@nodes, done, bindings, item) == values[done] }
 
-    value = match node {
-      :number(number) => number
-      :size(size) => bindings.sizes[size]
-      :product(group) => product_of(bindings.groups[group])
-      :ragged(name) => bindings.ragged[name].lengths[item]
-      :sum(name) => bindings.ragged[name].sum else fail :overflow
-      :max(name) => bindings.ragged[name].max
-      :operation(operator, left, right) => operator.apply(values[left], values[right])
+    value = if node is :operation(operator, left, right) {
+      operator.apply(values[left], values[right])
+    } else {
+      node.leaf_value(bindings, item)
     }
 
     values.push(value)

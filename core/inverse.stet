@@ -11,7 +11,7 @@ import ./formula {
 import ./polynomial { Point, Polynomial }
 import ./ratio { Ratio, balances, combined, exact_at, has_no_other_root, ratio_of, solves }
 
-part search, proofs/inverse
+part constants, search, proofs/inverse
 
 pub type Inverse =
   | exactly(Whole)
@@ -76,16 +76,17 @@ pub fn invert(
   }
 
   if formula.bare_size() == unknown { return :exactly(target) }
+
+  constants = constants_in(formula, unknown, bindings, item)
   if formula.rounds(unknown) {
-    return search(formula, unknown, target, edit bindings, item, edit effort)
+    return search(formula, constants, unknown, target, edit bindings, item, edit effort)
   }
 
   if formula.repeats(unknown) { effort += least_effort }
 
-  difference = equation_for(formula, unknown, target, bindings, item) catch fault {
-    return :faulty(fault)
-  }
+  difference = equation_for(formula, constants, target) catch fault { return :faulty(fault) }
 
+  proof answers_balance(formula, unknown, target, bindings, item)
   if difference.is_zero() { return :ambiguous }
 
   // Every answer is a root. But a root is no answer if it makes a division uneven or by zero. One
@@ -107,7 +108,7 @@ pub fn invert(
       }
     }
 
-    if not is_solved_by(root, formula, unknown, target, bindings, item) { continue }
+    if not is_solved_by(root, formula, constants.values, target) { continue }
     if answer is not none { return :ambiguous }
     answer = root
   }
@@ -117,48 +118,26 @@ pub fn invert(
 }
 
 // Returns a polynomial in the unknown that's zero wherever the formula equals the target.
-fn equation_for(
-  formula: Formula,
-  unknown: Size,
-  target: Whole,
-  bindings: Bindings,
-  item: Size,
-) -> Polynomial fails Fault {
-  proved require not formula.has_rounded(unknown)
-  claim every truth: Bindings {
-    if is_answer(truth, formula, unknown, target, bindings, item) {
-      succeeds and result.at(Point { x: truth.sizes[unknown] }) == 0 and every point: Point {
+fn equation_for(formula: Formula, constants: Constants, target: Whole) -> Polynomial fails Fault {
+  claim every truth: Bindings, unknown: Size, item: Size {
+    if constants.are_for(formula, unknown, truth, item) and not formula.has_rounded(unknown) {
+      succeeds and every point: Point {
         (result.at(point) == 0) == balances(formula, unknown, target, truth, point, item)
       }
     }
   }
 
-  prove every truth: Bindings {
-    if is_answer(truth, formula, unknown, target, bindings, item) {
-      balances(formula, unknown, target, truth, Point { x: truth.sizes[unknown] }, item)
-    }
-  } by {
-    ratio.is_the_value(formula, formula.nodes.size - 1, unknown, truth, item)
-  }
-
-  fraction = as_fraction(formula, unknown, bindings, item)
-  fraction.numerator.minus(fraction.denominator.times(Polynomial.of([target])))
+  fraction = as_fraction(formula, constants)
+  fraction.numerator.plus(fraction.denominator.times(Polynomial.of([-target])))
 }
 
 // Whether the formula equals the target at a root. No step has a limit here, so that an overflow
 // can't hide a later division that rules the root out.
-fn is_solved_by(
-  root: Integer,
-  formula: Formula,
-  unknown: Size,
-  target: Whole,
-  bindings: Bindings,
-  item: Size,
-) -> Bool {
+fn is_solved_by(root: Integer, formula: Formula, constants: [Int?], target: Whole) -> Bool {
   spec point = Point { x: root.value() }
 
-  claim every truth: Bindings {
-    if may_be(truth, formula, unknown, bindings, item) {
+  claim every truth: Bindings, unknown: Size, item: Size {
+    if are_constants(constants, formula, unknown, truth, item) {
       result == solves(formula, unknown, target, truth, point, item)
     }
   }
@@ -166,26 +145,20 @@ fn is_solved_by(
   var values = List<Integer?>()
   for at, node in formula.nodes {
     invariant values.size == at
-    invariant every truth: Bindings {
-      if may_be(truth, formula, unknown, bindings, item) {
+    invariant every truth: Bindings, unknown: Size, item: Size {
+      if are_constants(constants, formula, unknown, truth, item) {
         every done in 0..at {
           exact_at(formula.nodes, done, unknown, truth, point, item) == values[done]?.value()
         }
       }
     }
 
-    value: Integer? = match node {
-      :number(number) => Integer.from_int(number)
-      :size(size) if size == unknown => root
-      :size(size) => Integer.from_int(bindings.sizes[size])
-      :product(group) => Integer.from_int(product_of(bindings.groups[group]) catch _ {
-        panic("the equation had this product")
-      })
-      :ragged(name) => Integer.from_int(bindings.ragged[name].lengths[item])
-      :sum(name) =>
-        Integer.from_int(bindings.ragged[name].sum else panic("the equation had this sum"))
-      :max(name) => Integer.from_int(bindings.ragged[name].max)
-      :operation(operator, left, right) => apply_exactly(operator, values[left], values[right])
+    value: Integer? = if constants[at] is some(constant) {
+      Integer.from_int(constant)
+    } else if node is :operation(operator, left, right) {
+      apply_exactly(operator, values[left], values[right])
+    } else {
+      root
     }
 
     values.push(value)
@@ -242,51 +215,46 @@ fn within_64_bits(
 
 type Fraction { numerator: Polynomial, denominator: Polynomial }
 
-// The value of a node, which varies if the unknown is in it.
-type Term = constant(Int) | varying(Fraction)
-
-// Returns the formula as a function of the unknown.
-fn as_fraction(formula: Formula, unknown: Size, bindings: Bindings, item: Size) -> Fraction
-    fails Fault {
-  proved require not formula.has_rounded(unknown)
-  claim every truth: Bindings {
-    if may_be(truth, formula, unknown, bindings, item) {
-      succeeds and every point: Point {
-        result.at(point)
-          == ratio_of(formula.nodes, formula.nodes.size - 1, unknown, truth, point, item)
-      }
+// Returns the formula as a function of the unknown, or else the first fault in it.
+fn as_fraction(formula: Formula, constants: Constants) -> Fraction fails Fault {
+  claim every truth: Bindings, unknown: Size, item: Size {
+    if constants.are_for(formula, unknown, truth, item) and not formula.has_rounded(unknown) {
+      succeeds and result.describes(formula.nodes, formula.nodes.size - 1, unknown, truth, item)
     }
   }
 
-  // Each node is an operand just once, after the nodes of its own operands, so a stack will do.
-  var terms = List<(Size, Term)>()
-  for at, node in formula.nodes {
-    invariant every entry in terms {
-      entry.0 < at and stands_for(entry.1, formula, entry.0, unknown, bindings, item)
-    }
-
-    term: Term = match node {
-      :number(number) => :constant(number)
-      :size(size) if size == unknown => :varying(whole(Polynomial.of([0, 1])))
-      :size(size) => :constant(bindings.sizes[size])
-      :product(group) => :constant(product_of(bindings.groups[group]))
-      :ragged(name) => :constant(bindings.ragged[name].lengths[item])
-      :sum(name) => :constant(bindings.ragged[name].sum else fail :overflow)
-      :max(name) => :constant(bindings.ragged[name].max)
-      :operation(operator, left, right) => {
-        second = pop_term(edit terms, right)
-        first = pop_term(edit terms, left)
-        prove stands_for(first, formula, left, unknown, bindings, item) and left < at
-        prove stands_for(second, formula, right, unknown, bindings, item) and right < at
-        proof divisor_is_not_zero(second, formula, at, unknown, bindings, item)
-        combine(operator, first, second)
+  // Each node is an operand just once, after the nodes of its own operands, so a stack will do. It
+  // only has those that the unknown is in.
+  var varying = List<(Size, Fraction)>()
+  for at, constant in constants.values {
+    invariant every truth: Bindings, unknown: Size, item: Size {
+      if constants.are_for(formula, unknown, truth, item) and not formula.has_rounded(unknown) {
+        every entry in varying {
+          entry.1.describes(formula.nodes, entry.0, unknown, truth, item)
+        }
       }
     }
 
-    terms.push((at, term))
+    if constant is not none { continue }
+    fraction = if formula.nodes[at] is :operation(operator, left, right) {
+      second = pop_fraction(edit varying, constants.values, right)
+      first = pop_fraction(edit varying, constants.values, left)
+      proof divisor_is_not_zero(second, formula, at)
+      combine(operator, first, second)
+    } else {
+      whole(Polynomial.of([0, 1]))
+    }
+
+    varying.push((at, fraction))
   }
 
-  pop_term(edit terms, formula.nodes.size - 1).into_fraction()
+  if constants.fault is some(fault) { fail fault }
+  pop_fraction(edit varying, constants.values, formula.nodes.size - 1)
+}
+
+fn pop_fraction(edit varying: List<(Size, Fraction)>, constants: [Int?], node: Size) -> Fraction {
+  constant = constants[node] else return pop_term(edit varying, node)
+  whole(Polynomial.of([constant]))
 }
 
 fn pop_term<T: Owned>(edit terms: List<(Size, T)>, node: Size) -> T {
@@ -295,39 +263,25 @@ fn pop_term<T: Owned>(edit terms: List<(Size, T)>, node: Size) -> T {
   term
 }
 
-fn combine(operator: Operator, take left: Term, take right: Term) -> Term fails Fault {
-  claim if (old left) is :constant(a) and (old right) is :constant(b) {
-    exact = exact_result(operator, a, b)
-    if is_in_range(exact) { succeeds and result is :constant(value) and exact == value }
-  } else if succeeds {
-    result is :varying(_) and every point: Point {
+fn combine(operator: Operator, take left: Fraction, take right: Fraction) -> Fraction fails Fault {
+  claim if succeeds {
+    every point: Point {
       result.at(point) == combined(operator, (old left).at(point), (old right).at(point))
     }
   } else {
     operator is :divide and every point: Point { (old right).at(point).over == 0 }
   }
 
-  if left is :constant(a) and right is :constant(b) { return :constant(operator.apply(a, b)) }
-
-  Fraction { numerator: a, denominator: b } = left.into_fraction()
-  Fraction { numerator: c, denominator: d } = right.into_fraction()
+  Fraction { numerator: a, denominator: b } = take left
+  Fraction { numerator: c, denominator: d } = take right
   if operator is :divide and c.is_zero() { fail :division_by_zero }
 
-  :varying(match operator {
+  match operator {
     :add => Fraction { numerator: a.times(d).plus(c.times(b)), denominator: b.times(d) }
     :subtract => Fraction { numerator: a.times(d).minus(c.times(b)), denominator: b.times(d) }
     :multiply => Fraction { numerator: a.times(c), denominator: b.times(d) }
     :divide => Fraction { numerator: a.times(d), denominator: b.times(c) }
     :floor | :ceil => panic("the unknown isn't in a rounded division")
-  })
-}
-
-fn Term.into_fraction(take self) -> Fraction {
-  claim every point: Point { result.at(point) == (old self).at(point) }
-
-  match take self {
-    :constant(number) => whole(Polynomial.of([number]))
-    :varying(fraction) => fraction
   }
 }
 

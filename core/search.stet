@@ -10,6 +10,7 @@ const most_ranges = 20_000
 
 fn search(
   formula: Formula,
+  parts: Constants,
   unknown: Size,
   target: Whole,
   edit bindings: Bindings,
@@ -17,6 +18,7 @@ fn search(
   edit effort: Int,
 ) -> Inverse {
   proved require formula.has_rounded(unknown)
+    and parts.follow_from(formula, unknown, bindings, item)
   claim differs_only_at(unknown, old bindings, bindings)
   claim every truth: Bindings {
     if is_answer(truth, formula, unknown, target, old bindings, item) {
@@ -30,7 +32,9 @@ fn search(
 
   proof answers_solve(formula, unknown, target, bindings, item)
   effort += least_effort
-  constants = constants_in(formula, unknown, bindings, item) catch fault { return :faulty(fault) }
+  if parts.fault is some(fault) { return :faulty(fault) }
+
+  constants = parts.values
   var range = Bounds { low: Integer.from_int(0), high: search_limit(formula, constants, target) }
   spec limit = range.high.value()
   is_repeated = formula.repeats(unknown)
@@ -39,9 +43,7 @@ fn search(
   overall = bounds_in(range, formula, constants, is_repeated) catch fault { return :faulty(fault) }
   wanted = Integer.from_int(target)
   if overall is not some(bounds) or not bounds.has(wanted) { return :impossible }
-  if has_two_factors_as_answers(formula, unknown, target, constants, bindings, item) {
-    return :ambiguous
-  }
+  if has_two_factors_as_answers(formula, constants, target) { return :ambiguous }
 
   // Any other formula only rises or falls between the points where a divisor changes sign. Its
   // bounds are then exact, so the search closes in as fast as halving does.
@@ -65,7 +67,7 @@ fn search(
     if may_give_up and range_count > most_ranges { return :ambiguous }
 
     if range.is_single() {
-      if is_solved_by(range.low, formula, unknown, target, bindings, item) {
+      if is_solved_by(range.low, formula, constants, target) {
         if answer is not none { return :ambiguous }
         answer = range.low
       }
@@ -84,17 +86,12 @@ fn search(
 // Every block that gives a padded length is a factor of it. Bounds can't tell factors from their
 // neighbors, so the search would take hundreds of ranges to find two that this finds at once. If
 // this doesn't find two, the search decides.
-fn has_two_factors_as_answers(
-  formula: Formula,
-  unknown: Size,
-  target: Whole,
-  constants: [Int?],
-  bindings: Bindings,
-  item: Size,
-) -> Bool {
+fn has_two_factors_as_answers(formula: Formula, constants: [Int?], target: Whole) -> Bool {
   // A size that has just one answer is never taken for one that has two.
-  claim every truth: Bindings {
-    if result and may_be(truth, formula, unknown, bindings, item) {
+  claim every truth: Bindings, unknown: Size, item: Size {
+    if result
+        and unknown < truth.sizes.size
+        and are_constants(constants, formula, unknown, truth, item) {
       any other: Point {
         other.x >= 0
           and other.x != truth.sizes[unknown]
@@ -106,15 +103,15 @@ fn has_two_factors_as_answers(
   product = product_needed(formula, constants, target) else return false
   var answer: Whole? = none
   for small in 1..min(product.isqrt(), most_ranges) + 1 {
-    invariant every truth: Bindings {
-      if answer is some(found) and may_be(truth, formula, unknown, bindings, item) {
+    invariant every truth: Bindings, unknown: Size, item: Size {
+      if answer is some(found) and are_constants(constants, formula, unknown, truth, item) {
         solves(formula, unknown, target, truth, Point { x: found }, item)
       }
     }
 
     if product % small != 0 { continue }
     for factor in [product / small, small] {
-      if is_solved_by(Integer.from_int(factor), formula, unknown, target, bindings, item) {
+      if is_solved_by(Integer.from_int(factor), formula, constants, target) {
         if answer is some(other) and other != factor { return true }
         answer = factor
       }
@@ -140,44 +137,6 @@ fn product_needed(formula: Formula, constants: [Int?], target: Whole) -> Whole? 
       else => return none
     }
   }
-}
-
-// Returns the value of each node that the unknown isn't in.
-fn constants_in(formula: Formula, unknown: Size, bindings: Bindings, item: Size) -> List<Int?>
-    fails Fault {
-  claim every truth: Bindings {
-    if may_be(truth, formula, unknown, bindings, item) {
-      succeeds and are_constants(result, formula, unknown, truth, item)
-    }
-  }
-
-  var constants = List<Int?>()
-  for at, node in formula.nodes {
-    invariant constants.size == at
-    invariant every truth: Bindings {
-      if may_be(truth, formula, unknown, bindings, item) {
-        are_constants(constants, formula, unknown, truth, item)
-      }
-    }
-
-    constant: Int? = match node {
-      :number(number) => number
-      :size(size) if size == unknown => none
-      :size(size) => bindings.sizes[size]
-      :product(group) => product_of(bindings.groups[group])
-      :ragged(name) => bindings.ragged[name].lengths[item]
-      :sum(name) => bindings.ragged[name].sum else fail :overflow
-      :max(name) => bindings.ragged[name].max
-      :operation(operator, left, right) => match (constants[left], constants[right]) {
-        (some(a), some(b)) => operator.apply(a, b)
-        else => none
-      }
-    }
-
-    constants.push(constant)
-  }
-
-  constants
 }
 
 // Returns the last number to try. An answer counts even if it overflows, so this is beyond 64 bits

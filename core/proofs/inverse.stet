@@ -19,56 +19,27 @@ spec fn Fraction.at(self, point: Point) -> Ratio {
   Ratio { over: @numerator.at(point), under: @denominator.at(point) }
 }
 
-spec fn Term.at(self, point: Point) -> Ratio {
-  match self {
-    :constant(number) => Ratio { over: number, under: 1 }
-    :varying(fraction) => fraction.at(point)
-  }
-}
-
-spec fn describes(
-  term: Term,
+// Whether the fraction is one of the nodes, as a function of the unknown.
+spec fn Fraction.describes(
+  self,
   nodes: [Node],
   at: Int,
   unknown: Int,
   truth: Bindings,
   item: Int,
 ) -> Bool {
-  (term is :varying(_)) == depends_on(nodes, at, unknown)
-    and (term is not :constant(number) or exact_node(nodes, at, truth, item) == number)
-    and every point: Point {
-      term.at(point) == ratio_of(nodes, at, unknown, truth, point, item)
-    }
-}
-
-spec fn stands_for(
-  term: Term,
-  formula: Formula,
-  at: Int,
-  unknown: Int,
-  known: Bindings,
-  item: Int,
-) -> Bool {
-  every truth: Bindings {
-    if may_be(truth, formula, unknown, known, item) {
-      describes(term, formula.nodes, at, unknown, truth, item)
-    }
+  every point: Point {
+    @at(point) == ratio_of(nodes, at, unknown, truth, point, item)
   }
 }
 
-proof fn divisor_is_not_zero(
-  divisor: Term,
-  formula: Formula,
-  at: Int,
-  unknown: Int,
-  known: Bindings,
-  item: Int,
-) {
-  require not formula.has_rounded(unknown)
-  claim every truth: Bindings {
+proof fn divisor_is_not_zero(divisor: Fraction, formula: Formula, at: Int) {
+  claim every truth: Bindings, unknown: Size, item: Size {
     if formula.nodes.get(at) is some(:operation(:divide, _, right))
-        and may_be(truth, formula, unknown, known, item)
-        and describes(divisor, formula.nodes, right, unknown, truth, item) {
+        and unknown < truth.sizes.size
+        and formula.is_computable(truth, item)
+        and not formula.has_rounded(unknown)
+        and divisor.describes(formula.nodes, right, unknown, truth, item) {
       divisor.at(Point { x: truth.sizes[unknown] }).over != 0
     }
   } by {
@@ -78,7 +49,7 @@ proof fn divisor_is_not_zero(
   }
 }
 
-// Whether each constant is its node's value, and each leaf without one is the unknown.
+// Whether just the nodes that the unknown isn't in have constants, and each is its node's value.
 spec fn are_constants(
   constants: [Int?],
   formula: Formula,
@@ -87,12 +58,36 @@ spec fn are_constants(
   item: Int,
 ) -> Bool {
   constants.size <= formula.nodes.size and every at, constant in constants {
-    if constant is some(number) {
-      exact_node(formula.nodes, at, truth, item) == number
-    } else {
-      formula.nodes[at] is :operation(_, _, _)
-        or (formula.nodes[at] is :size(size) and size == unknown)
-    }
+    (constant is none) == depends_on(formula.nodes, at, unknown)
+      and (constant is not some(number) or exact_node(formula.nodes, at, truth, item) == number)
+  }
+}
+
+// Whether `truth` gives the formula some value, with these constants for all of its nodes.
+spec fn Constants.are_for(
+  self,
+  formula: Formula,
+  unknown: Int,
+  truth: Bindings,
+  item: Int,
+) -> Bool {
+  0 <= unknown < truth.sizes.size
+    and formula.is_computable(truth, item)
+    and @fault is none
+    and @values.size == formula.nodes.size
+    and are_constants(@values, formula, unknown, truth, item)
+}
+
+// Whether they're the constants whatever the unknown is, given the known values of the other names.
+spec fn Constants.follow_from(
+  self,
+  formula: Formula,
+  unknown: Int,
+  known: Bindings,
+  item: Int,
+) -> Bool {
+  every truth: Bindings {
+    if may_be(truth, formula, unknown, known, item) { @are_for(formula, unknown, truth, item) }
   }
 }
 
@@ -125,5 +120,22 @@ proof fn answers_solve(formula: Formula, unknown: Int, target: Int, bindings: Bi
     }
   } by {
     ratio.is_exact_at_its_binding(formula.nodes, formula.nodes.size - 1, unknown, truth, item)
+  }
+}
+
+proof fn answers_balance(
+  formula: Formula,
+  unknown: Int,
+  target: Int,
+  bindings: Bindings,
+  item: Int,
+) {
+  require not formula.has_rounded(unknown)
+  claim every truth: Bindings {
+    if is_answer(truth, formula, unknown, target, bindings, item) {
+      balances(formula, unknown, target, truth, Point { x: truth.sizes[unknown] }, item)
+    }
+  } by {
+    ratio.is_the_value(formula, formula.nodes.size - 1, unknown, truth, item)
   }
 }
