@@ -4,13 +4,13 @@
 import ./conformance { counts_fit }
 import ./formula { Bindings, Whole }
 import ./groups
-import ./inverse { invert, is_answer }
+import ./inverse { Inversion, Work, invert, is_answer }
 import ./meaning { is_solution }
 import ./plan { Equation, Plan }
 import ./ragged { Ragged }
 import ./signature { Argument, Signature }
 
-part proofs/draft
+part turns, proofs/draft
 
 // The length that gave a size: the position of its equation in the plan, and which item had it.
 pub data Source { equation: Size, item: Size }
@@ -161,56 +161,13 @@ pub fn Draft.suppose(edit self, plan: Plan, index: Size, length: Whole) -> Bool 
   if @knows_sizes_of(equation) { return @value_of(equation) == length }
 
   size = equation.only_unknown(size => @knows(size)) else return true
-  var effort = 0
-  match invert(equation.formula, size, length, edit @bindings, item: 0, edit effort) {
+  match invert(equation.formula, size, length, edit @bindings, item: 0).inverse {
     :exactly(value) => @bind(size, value, Source { equation: index, item: 0 })
     :ambiguous => {}
     :impossible | :faulty(_) => return false
   }
 
   true
-}
-
-// Takes a trial for each of the plan's equations, and goes on from where that stands.
-fn Draft.solve_all(
-  edit self,
-  signature: Signature,
-  plan: Plan,
-  arguments: [Argument],
-  take trials: List<Trial>,
-) {
-  spec skips_nothing = (old self).has_tried_all(old trials, plan, signature, arguments)
-
-  proved require plan.is_for(signature) and @is_sound(signature, arguments)
-  claim @is_sound(signature, arguments)
-  claim if skips_nothing and not @is_complete() {
-    every equation in plan.equations { @is_stuck_at(equation, signature, arguments) }
-  }
-
-  for step in plan.steps {
-    _ = @solve(signature, plan, step.equation, arguments, edit trials[step.equation])
-  }
-
-  // A step can fail to give its size, as a 1 that may stretch does, or `a * b = 0` when a is 0.
-  // Another equation may give it. They take turns, so that a long list that's slow to give a size
-  // doesn't hold up a dimension that has it at once.
-  while not @is_complete() {
-    invariant @is_sound(signature, arguments)
-    invariant if skips_nothing { @has_tried_all(trials, plan, signature, arguments) }
-
-    var has_progressed = false
-    for equation in 0..plan.equations.size {
-      invariant if skips_nothing and not has_progressed {
-        every done in 0..equation { @is_stuck_at(plan.equations[done], signature, arguments) }
-      }
-
-      if @solve(signature, plan, equation, arguments, edit trials[equation]) {
-        has_progressed = true
-      }
-    }
-
-    if not has_progressed { break }
-  }
 }
 
 // No formula of an input has these sizes, so they can't lead to any other.
@@ -283,77 +240,6 @@ pub fn Draft.can_use(
     and equation.formula.nodes.all(
       node => node is not :product(group) or not @open_groups.has(group)
     )
-}
-
-// How many of an equation's lengths have been tried for its size, and the effort that they took
-// beyond its earlier turns. So one that overruns a turn sits out the next ones.
-data Trial { item_count: Size = 0, effort: Int = 0 }
-
-// This is about a millisecond. A size that's neither rounded nor repeated takes no effort, so all
-// of its equation's lengths are tried in one turn.
-const effort_per_turn = 1_000
-
-// Gives an equation a turn. Returns whether it gave a new size, or needs another turn.
-fn Draft.solve(
-  edit self,
-  signature: Signature,
-  plan: Plan,
-  index: Size,
-  arguments: [Argument],
-  edit trial: Trial,
-) -> Bool {
-  spec skips_nothing = (old self).has_tried(old trial, plan.equations[index], signature, arguments)
-
-  proved require plan.is_for(signature) and @is_sound(signature, arguments)
-  proved require index < plan.equations.size
-  claim @is_sound(signature, arguments)
-  claim if skips_nothing {
-    @has_tried(trial, plan.equations[index], signature, arguments)
-  }
-
-  claim every size in 0..@sources.size {
-    if (old self).has_found(size) { @has_found(size) }
-  }
-
-  claim if not result { @sources == old @sources }
-  claim if skips_nothing and not result {
-    @is_stuck_at(plan.equations[index], signature, arguments)
-  }
-
-  equation = plan.equations[index]
-  size = equation.only_unknown(size => @knows(size)) else return false
-  if not @can_use(equation, signature, arguments) { return false }
-
-  trial.effort = max(trial.effort - effort_per_turn, 0)
-  for item in trial.item_count..equation.length_count(signature, arguments) {
-    invariant @is_sound(signature, arguments)
-      and @sources == old @sources
-      and @open_groups == old @open_groups
-    invariant trial.item_count == item
-    invariant if skips_nothing {
-      every done in 0..item { is_no_help(equation, done, size, signature, arguments) }
-    }
-
-    if trial.effort >= effort_per_turn { return true }
-    trial.item_count += 1
-    length = equation.length(signature, arguments, item)
-    if equation.is_silent_at(length) { continue }
-
-    prove every truth: Bindings {
-      if is_solution(truth, signature, arguments) {
-        is_answer(truth, equation.formula, size, length, @bindings, item)
-      }
-    } by {
-      answers_the_equation(truth, self, equation, item, size, signature, arguments)
-    }
-
-    :exactly(value) =
-      invert(equation.formula, size, length, edit @bindings, item, edit trial.effort) else continue
-    @bind(size, value, Source { equation: index, item })
-    return true
-  }
-
-  false
 }
 
 fn Draft.bind(edit self, size: Size, value: Whole, source: Source) {

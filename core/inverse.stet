@@ -22,8 +22,16 @@ pub type Inverse =
   // A part of the formula has no value, or the only answer overflows.
   | faulty(Fault)
 
-// The effort of finding a polynomial's roots, or of starting a search. Each range then adds 1.
-const least_effort = 10
+// What it took to solve a formula, so that a caller can share out its time.
+pub type Work =
+  // The size is in the formula just once, and isn't rounded.
+  | direct
+  // It's repeated, so a polynomial's roots had to be found.
+  | roots
+  // It's rounded, so this many ranges were searched.
+  | search(Int)
+
+pub data Inversion { inverse: Inverse, work: Work }
 
 // Whether `truth` gives the formula the target value, and has the known values for its other names.
 pub spec fn is_answer(
@@ -49,40 +57,69 @@ pub spec fn differs_only_at(unknown: Int, before: Bindings, after: Bindings) -> 
     }
 }
 
-// All of the formula's other sizes have to be in `bindings`. The unknown's own place there is used
-// to try answers, and may be left with any of them. If the size is rounded or repeated, `effort`
-// grows by about the number of microseconds that it took, though no clock is read.
-pub fn invert(
+// Whether no answer was missed. So one that's returned is the only one, and no fault is reported
+// where some size would have worked.
+pub spec fn Inverse.misses_no_answer(
+  self,
   formula: Formula,
-  unknown: Size,
-  target: Whole,
-  edit bindings: Bindings,
-  item: Size,
-  edit effort: Int,
-) -> Inverse {
-  claim differs_only_at(unknown, old bindings, bindings)
-  claim if formula.nodes is [:size(size)] and size == unknown { result is :exactly(_) }
-
-  // No answer is ever missed. So one that's returned is the only one, and no fault is reported
-  // where some size would have worked.
-  claim every truth: Bindings {
-    if is_answer(truth, formula, unknown, target, old bindings, item) {
-      match result {
+  unknown: Int,
+  target: Int,
+  known: Bindings,
+  item: Int,
+) -> Bool {
+  every truth: Bindings {
+    if is_answer(truth, formula, unknown, target, known, item) {
+      match self {
         :exactly(size) => size == truth.sizes[unknown]
         :ambiguous => not has_no_other_root(formula, unknown, target, truth, item)
         :impossible | :faulty(_) => false
       }
     }
   }
+}
 
-  if formula.bare_size() == unknown { return :exactly(target) }
+// All of the formula's other sizes have to be in `bindings`. The unknown's own place there is used
+// to try answers, and may be left with any of them.
+pub fn invert(
+  formula: Formula,
+  unknown: Size,
+  target: Whole,
+  edit bindings: Bindings,
+  item: Size,
+) -> Inversion {
+  claim differs_only_at(unknown, old bindings, bindings)
+  claim if formula.nodes is [:size(size)] and size == unknown { result.inverse is :exactly(_) }
+  claim result.inverse.misses_no_answer(formula, unknown, target, old bindings, item)
+
+  if formula.bare_size() == unknown {
+    return Inversion { inverse: :exactly(target), work: :direct }
+  }
 
   constants = constants_in(formula, unknown, bindings, item)
   if formula.rounds(unknown) {
-    return search(formula, constants, unknown, target, edit bindings, item, edit effort)
+    (inverse, range_count) = search(formula, constants, unknown, target, edit bindings, item)
+    return Inversion { inverse, work: :search(range_count) }
   }
 
-  if formula.repeats(unknown) { effort += least_effort }
+  Inversion {
+    inverse: try_roots(formula, constants, unknown, target, edit bindings, item),
+    work: if formula.repeats(unknown) { :roots } else { :direct },
+  }
+}
+
+// Finds an unknown that isn't rounded, among the roots of a polynomial.
+fn try_roots(
+  formula: Formula,
+  constants: Constants,
+  unknown: Size,
+  target: Whole,
+  edit bindings: Bindings,
+  item: Size,
+) -> Inverse {
+  proved require not formula.has_rounded(unknown)
+    and constants.follow_from(formula, unknown, bindings, item)
+  claim differs_only_at(unknown, old bindings, bindings)
+  claim result.misses_no_answer(formula, unknown, target, old bindings, item)
 
   difference = equation_for(formula, constants, target) catch fault { return :faulty(fault) }
 

@@ -5,9 +5,9 @@ const largest = Int.max_value()
 // Solves `text = target` for n.
 fn inverse_of(text: Str, k: Whole, target: Whole) -> Inverse {
   signature = parser.parse("n, k -> y: [{text}]")
-  var bindings = Bindings { sizes: [0, k] }, effort = 0
+  var bindings = Bindings { sizes: [0, k] }
   :length(formula) = signature.outputs[0].parts[0] else panic("it's a formula")
-  invert(formula, 0, target, edit bindings, item: 0, edit effort)
+  invert(formula, 0, target, edit bindings, item: 0).inverse
 }
 
 test inverse_of {

@@ -8,6 +8,7 @@ part of inverse
 // quick. One that may be slow gives up after this many ranges.
 const most_ranges = 20_000
 
+// Also returns how many ranges it tried.
 fn search(
   formula: Formula,
   parts: Constants,
@@ -15,24 +16,14 @@ fn search(
   target: Whole,
   edit bindings: Bindings,
   item: Size,
-  edit effort: Int,
-) -> Inverse {
+) -> (Inverse, Int) {
   proved require formula.has_rounded(unknown)
     and parts.follow_from(formula, unknown, bindings, item)
   claim differs_only_at(unknown, old bindings, bindings)
-  claim every truth: Bindings {
-    if is_answer(truth, formula, unknown, target, old bindings, item) {
-      match result {
-        :exactly(size) => size == truth.sizes[unknown]
-        :ambiguous => not has_no_other_root(formula, unknown, target, truth, item)
-        :impossible | :faulty(_) => false
-      }
-    }
-  }
+  claim result.0.misses_no_answer(formula, unknown, target, old bindings, item)
 
   proof answers_solve(formula, unknown, target, bindings, item)
-  effort += least_effort
-  if parts.fault is some(fault) { return :faulty(fault) }
+  if parts.fault is some(fault) { return (:faulty(fault), 0) }
 
   constants = parts.values
   var range = Bounds { low: Integer.from_int(0), high: search_limit(formula, constants, target) }
@@ -40,10 +31,13 @@ fn search(
   is_repeated = formula.repeats(unknown)
 
   // A divisor that's 0 for every size is a fault of its own.
-  overall = bounds_in(range, formula, constants, is_repeated) catch fault { return :faulty(fault) }
+  overall = bounds_in(range, formula, constants, is_repeated) catch fault {
+    return (:faulty(fault), 0)
+  }
+
   wanted = Integer.from_int(target)
-  if overall is not some(bounds) or not bounds.has(wanted) { return :impossible }
-  if has_two_factors_as_answers(formula, constants, target) { return :ambiguous }
+  if overall is not some(bounds) or not bounds.has(wanted) { return (:impossible, 0) }
+  if has_two_factors_as_answers(formula, constants, target) { return (:ambiguous, 0) }
 
   // Any other formula only rises or falls between the points where a divisor changes sign. Its
   // bounds are then exact, so the search closes in as fast as halving does.
@@ -62,13 +56,12 @@ fn search(
       }
     }
 
-    effort += 1
     range_count += 1
-    if may_give_up and range_count > most_ranges { return :ambiguous }
+    if may_give_up and range_count > most_ranges { return (:ambiguous, range_count) }
 
     if range.is_single() {
       if is_solved_by(range.low, formula, constants, target) {
-        if answer is not none { return :ambiguous }
+        if answer is not none { return (:ambiguous, range_count) }
         answer = range.low
       }
     } else if may_give(wanted, range, formula, constants, is_repeated) {
@@ -80,7 +73,8 @@ fn search(
     range = Bounds { low: range.high.add_int(1), high: later_ends.pop() else break }
   }
 
-  within_64_bits(formula, unknown, answer else return :impossible, edit bindings, item)
+  only_answer = answer else return (:impossible, range_count)
+  (within_64_bits(formula, unknown, only_answer, edit bindings, item), range_count)
 }
 
 // Every block that gives a padded length is a factor of it. Bounds can't tell factors from their

@@ -101,7 +101,7 @@ fn Attempt.dead_ends(self, equation: Equation, unknown: Size) -> List<Failure> {
   claim if @can_fit() and @draft.has_groups_of(equation) { result.is_empty() }
 
   formula = equation.formula
-  var failures = List<Failure>(), bindings = copy @draft.bindings, effort = 0
+  var failures = List<Failure>(), bindings = copy @draft.bindings
   for item in 0..equation.length_count(@signature, @arguments) {
     invariant differs_only_at(unknown, @draft.bindings, bindings)
 
@@ -116,14 +116,8 @@ fn Attempt.dead_ends(self, equation: Equation, unknown: Size) -> List<Failure> {
       finds_no_complaint(self, equation, item, length, truth)
     }
 
-    (cause, complaint): (Cause, Text) = match invert(
-      formula,
-      unknown,
-      length,
-      edit bindings,
-      item,
-      edit effort,
-    ) {
+    inverse = invert(formula, unknown, length, edit bindings, item).inverse
+    (cause, complaint): (Cause, Text) = match inverse {
       :impossible => {
         name = @signature.size_names[unknown]
         (:no_solution, "no whole number {name} makes {formula.text} equal that")
