@@ -11,7 +11,7 @@ import ./formula {
 import ./polynomial { Point, Polynomial }
 import ./ratio { Ratio, balances, combined, exact_at, has_no_other_root, ratio_of, solves }
 
-part constants, search, proofs/inverse
+part constants, search, factors, proofs/inverse
 
 pub type Inverse =
   | exactly(Whole)

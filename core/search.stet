@@ -1,6 +1,19 @@
 // Finds an unknown size that's in a rounded division, where no polynomial describes the formula.
-// The whole numbers are tried a range at a time, from 0 up. A range is passed over if bounds on the
-// formula rule the target out, and is otherwise split.
+// There are three stages, and the first two are shortcuts past the third:
+// 1. If bounds on the formula for all sizes at once rule the target out, there's no answer.
+// 2. If the formula is a product, and two of the target's factors are answers, the size is
+//    ambiguous (factors.stet).
+// 3. The whole numbers are tried a range at a time, from 0 up. A range is passed over if bounds on
+//    the formula rule the target out, and is otherwise split, down to single numbers that are tried
+//    exactly. This ends at a second answer, after the last range, or by giving up.
+//
+// The first and the third get their bounds from `bounds_in`, which makes an estimate of each node.
+// An estimate has up to three parts, and the last two are only there to narrow the first:
+// - Plain bounds (bounds.stet) are enough where the size is in the formula just once.
+// - Where it's repeated, a line (estimate.stet) shows that it cancels out, as it does in
+//   `n - floor(n / k) * k`.
+// - In a range that starts at 0, a wedge (wedge.stet) shows that `ceil(k / n) * n` is never below
+//   k. That's how the first stage rules out a padded length that's too short, however large k is.
 
 part of inverse
 
@@ -75,62 +88,6 @@ fn search(
 
   only_answer = answer else return (:impossible, range_count)
   (within_64_bits(formula, unknown, only_answer, edit bindings, item), range_count)
-}
-
-// Every block that gives a padded length is a factor of it. Bounds can't tell factors from their
-// neighbors, so the search would take hundreds of ranges to find two that this finds at once. If
-// this doesn't find two, the search decides.
-fn has_two_factors_as_answers(formula: Formula, constants: [Int?], target: Whole) -> Bool {
-  // A size that has just one answer is never taken for one that has two.
-  claim every truth: Bindings, unknown: Size, item: Size {
-    if result
-        and unknown < truth.sizes.size
-        and are_constants(constants, formula, unknown, truth, item) {
-      any other: Point {
-        other.x >= 0
-          and other.x != truth.sizes[unknown]
-          and solves(formula, unknown, target, truth, other, item)
-      }
-    }
-  }
-
-  product = product_needed(formula, constants, target) else return false
-  var answer: Whole? = none
-  for small in 1..min(product.isqrt(), most_ranges) + 1 {
-    invariant every truth: Bindings, unknown: Size, item: Size {
-      if answer is some(found) and are_constants(constants, formula, unknown, truth, item) {
-        solves(formula, unknown, target, truth, Point { x: found }, item)
-      }
-    }
-
-    if product % small != 0 { continue }
-    for factor in [product / small, small] {
-      if is_solved_by(Integer.from_int(factor), formula, constants, target) {
-        if answer is some(other) and other != factor { return true }
-        answer = factor
-      }
-    }
-  }
-
-  false
-}
-
-// Undoes a formula's last steps as far as a product that has the unknown on both sides, and returns
-// what that has to be. It only suggests sizes to try, so a remainder doesn't matter.
-fn product_needed(formula: Formula, constants: [Int?], target: Whole) -> Whole? {
-  var at = formula.nodes.size - 1, needed: Int = target
-  loop {
-    :operation(operator, left, right) = formula.nodes[at] else return none
-    (at, needed) = match (operator, constants[left], constants[right]) {
-      (:multiply, none, none) => return Whole.of(needed)
-      (:multiply, some(known), none) => (right, try needed.checked_div(known))
-      (:multiply, none, some(known)) => (left, try needed.checked_div(known))
-      (:add, some(known), none) => (right, try needed.checked_sub(known))
-      (:add, none, some(known)) => (left, try needed.checked_sub(known))
-      (:subtract, none, some(known)) => (left, try needed.checked_add(known))
-      else => return none
-    }
-  }
 }
 
 // Returns the last number to try. An answer counts even if it overflows, so this is beyond 64 bits
