@@ -4,7 +4,7 @@
 pub module
 
 import ./core/admission { admission_problems }
-import ./core/conformance { arguments_fit, is_countable, output_shape }
+import ./core/conformance { arguments_fit, elements_fit, output_shape }
 import ./core/draft { Draft }
 import ./core/explain { Attempt }
 import ./core/formula { Bindings, exact_product }
@@ -226,7 +226,7 @@ export fn Contract.solve(self, arguments: [Argument]) -> Solution fails Mismatch
   var outputs = List<List<Whole>>()
   for output in @signature.outputs {
     shape = output_shape(output, draft.bindings) else fail Mismatch.of(attempt.output_problems())
-    if not is_countable(shape) { fail Mismatch.of(attempt.output_problems()) }
+    if not elements_fit(shape) { fail Mismatch.of(attempt.output_problems()) }
     outputs.push(shape)
   }
 

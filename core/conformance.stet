@@ -105,7 +105,7 @@ pub fn output_shape(output: Output, bindings: Bindings) -> List<Whole>? {
 }
 
 // Whether a shape's number of elements fits in 64 bits.
-pub fn is_countable(shape: [Whole]) -> Bool {
+pub fn elements_fit(shape: [Whole]) -> Bool {
   _ = product_of(shape) catch _ { return false }
   true
 }

@@ -143,7 +143,7 @@ pub fn Plan.new(signature: Signature) -> Plan fails Unsolvable {
 
   equations = equations_of(signature)
   group_uses = List.filled_by(signature.group_names.size, group => uses_of(group, signature))
-  if open_group(signature, equations, group_uses) is some(group) { fail :group(group) }
+  if unsolvable_group(signature, equations, group_uses) is some(group) { fail :group(group) }
 
   ragged_sources = ragged_sources_in(equations, signature)
   ragged_uses = ragged_uses_in(equations, signature)
@@ -153,7 +153,11 @@ pub fn Plan.new(signature: Signature) -> Plan fails Unsolvable {
 }
 
 // Returns a group that no input fixes, though one has its product.
-fn open_group(signature: Signature, equations: [Equation], group_uses: [List<Size>]) -> Size? {
+fn unsolvable_group(
+  signature: Signature,
+  equations: [Equation],
+  group_uses: [List<Size>],
+) -> Size? {
   claim if result is none {
     every equation in equations {
       every group, uses in group_uses {

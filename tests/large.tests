@@ -115,7 +115,7 @@ fn check_good_call(call: Call, world: World) -> Text {
   uses = call.all_uses()
   open = model.sizes_not_reached(uses, (each, expr, name) => surely_fixes(each, expr, name, world))
   contract = shapes.compile(Call { ..call, output: :number(0) }.signature()) catch _ {
-    expect model.has_open_group(uses) or not open.is_empty()
+    expect model.has_unsolvable_group(uses) or not open.is_empty()
     return "not compiled"
   }
 
@@ -139,7 +139,7 @@ fn check_good_call(call: Call, world: World) -> Text {
     expect found.groups[group] == lengths or model.is_group_broadcast(uses, group)
   }
 
-  // An output's length has the problems that a stretched 1 would, and then its count may overflow.
+  // An output's length has the problems that a stretched 1 would, and its elements may overflow.
   var expected = cause_for(call.output, true, 1, found)
   if expected is none and call.output_shape(found) is none { expected = "overflow" }
   expect causes_of(call).join(", ") == (expected else "")

@@ -467,8 +467,9 @@ fn groups_to_try(group: Size, parts: [Part], checked: [Use]) -> List<List<Int>> 
   })
 }
 
-// If a group fits and may stretch everywhere, it still fits with a 1 put in front of it.
-pub fn has_open_group(uses: [Use]) -> Bool {
+// Whether an input has the product of a group that none fixes, which stops a signature from
+// compiling. If a group fits and may stretch everywhere, it still fits with a 1 in front of it.
+pub fn has_unsolvable_group(uses: [Use]) -> Bool {
   [0, 1].any(group => {
     not is_group_broadcast(uses, group) and not uses.any(each => each.part == :group(group, false))
   })
@@ -476,7 +477,7 @@ pub fn has_open_group(uses: [Use]) -> Bool {
 
 // Whether the sizes can be found one at a time, each from one length, given a world that fits.
 pub fn is_fixed_one_at_a_time(uses: [Use], world: World) -> Bool {
-  not has_open_group(uses)
+  not has_unsolvable_group(uses)
     and groups_left_open(uses).is_empty()
     and sizes_left_open(uses, world).is_empty()
 }

@@ -6,11 +6,11 @@ import shapes { Argument, Problem }
 const lengths = [0, 1, 2, 3]
 
 // An input's signature, and what's passed for it. A list's signature ends before its brackets.
-type Input = other(Text, Argument) | list(Text, Size)
+type Parameter = other(Text, Argument) | list(Text, Size)
 
 // Three lists, among some sizes and shapes that may give their counts.
-fn random_inputs(edit rng: Rng) -> List<Input> {
-  var inputs = List<Input>()
+fn random_inputs(edit rng: Rng) -> List<Parameter> {
+  var inputs = List<Parameter>()
   for name in ["xs", "ys", "zs"] {
     count = ["n", "n", "m", "m", "2 * m", "_"][rng.below(6)]
     inputs.push(:list("{name}: {count} of", rng.below(4)))
@@ -30,7 +30,7 @@ fn random_inputs(edit rng: Rng) -> List<Input> {
 }
 
 // The lists have these dimensions in turn. If there's a `count`, they all have that many items.
-fn problems_of(inputs: [Input], dimensions: [Str], count: Size? = none) -> List<Problem> {
+fn problems_of(inputs: [Parameter], dimensions: [Str], count: Size? = none) -> List<Problem> {
   var texts = List<Text>(), arguments = List<Argument>(), list_count = 0
   items = inputs.map(input => List.filled(count else count_of(input), List.filled(2, 1)))
   for at, input in inputs {
@@ -52,12 +52,12 @@ fn problems_of(inputs: [Input], dimensions: [Str], count: Size? = none) -> List<
   []
 }
 
-fn count_of(input: Input) -> Size {
+fn count_of(input: Parameter) -> Size {
   if input is :list(_, count) { count } else { 0 }
 }
 
 // Whether a problem is with one of some uneven lists, and asks for the count that another has.
-fn only_repeats(problem: Problem, uneven: Problem, inputs: [Input]) -> Bool {
+fn only_repeats(problem: Problem, uneven: Problem, inputs: [Parameter]) -> Bool {
   uneven.arguments.any(at => {
     inputs[at] is :list(text, _) and problem.message.starts_with("{text[..2]} count")
   })

@@ -16,7 +16,7 @@ pub fn Attempt.output_problems(self) -> List<Problem> {
   var problems = List<Problem>()
   for output in @signature.outputs {
     if output_shape(output, @draft.bindings) is some(shape) {
-      if not is_countable(shape) { problems.push(@count_problem(output, shape)) }
+      if not elements_fit(shape) { problems.push(@too_many_elements_problem(output, shape)) }
       continue
     }
 
@@ -39,8 +39,8 @@ pub fn Attempt.output_problems(self) -> List<Problem> {
   problems
 }
 
-// A group is a factor of the count even if it's empty, since one with a 0 would have mended it.
-fn Attempt.count_problem(self, output: Output, shape: [Whole]) -> Problem {
+// An empty group is blamed too, since one with a 0 would have left the output no elements.
+fn Attempt.too_many_elements_problem(self, output: Output, shape: [Whole]) -> Problem {
   factors = output.parts.map(part => match part {
     :length(formula) => formula
     :group(group) => Formula {

@@ -6,7 +6,7 @@ import ./helpers { refusal, solve }
 
 const one_hot = "labels: [n], classes -> y: [n, classes]"
 
-test "an output with too many elements to count is refused" {
+test "an output with too many elements is refused" {
   expect refusal(one_hot, "[4] 4611686018427387904")
     == "overflow [0, 1]: output y is [4, 4611686018427387904], whose number of elements overflows "
       + "64 bits (n = 4 from labels axis 0, classes = 4611686018427387904 from argument classes)"
@@ -14,48 +14,48 @@ test "an output with too many elements to count is refused" {
 
 test "an output can have 2^63 - 1 elements, and no more" {
   expect solve(one_hot, "[7] 1317624576693539401").outputs == [[7, 1317624576693539401]]
-  expect blame(one_hot, "[7] 1317624576693539402") == ["overflow [0, 1]"]
+  expect headings(one_hot, "[7] 1317624576693539402") == ["overflow [0, 1]"]
 }
 
-test "a count only blames the arguments that its lengths came from" {
+test "too many elements only blame the arguments that their lengths came from" {
   signature = "x: [n, d], w: [d] -> y: [n, n]"
   expect solve(signature, "[3037000499, 8] [8]").outputs == [[3037000499, 3037000499]]
-  expect blame(signature, "[3037000500, 8] [8]") == ["overflow [0]"]
-  expect blame("n -> y: [4294967296, 4294967296]", "1") == ["overflow []"]
+  expect headings(signature, "[3037000500, 8] [8]") == ["overflow [0]"]
+  expect headings("n -> y: [4294967296, 4294967296]", "1") == ["overflow []"]
 }
 
 test "an output with a length of 0 has no elements" {
   signature = "x: [n], m -> y: [n, n, m]"
   expect solve(signature, "[4294967296] 0").outputs == [[4294967296, 4294967296, 0]]
-  expect blame(signature, "[4294967296] 1") == ["overflow [0, 1]"]
+  expect headings(signature, "[4294967296] 1") == ["overflow [0, 1]"]
 }
 
-test "a group's lengths count like any others" {
+test "a group's lengths make elements like any others" {
   expect refusal("a: [#*b], c: [#*b] -> y: [*b]", "[4294967296, 1] [4294967296]")
     == "overflow [0, 1]: output y is [4294967296, 4294967296], whose number of elements overflows "
       + "64 bits (*b = [4294967296, 4294967296] from a and c)"
 }
 
-test "an empty group shares the blame, since another value could have mended the count" {
+test "an empty group shares the blame, since another value could have left no elements" {
   signature = "x: [*b], n -> y: [*b, n, n]"
-  expect blame(signature, "[] 4294967296") == ["overflow [0, 1]"]
+  expect headings(signature, "[] 4294967296") == ["overflow [0, 1]"]
   expect solve(signature, "[0] 4294967296").outputs == [[0, 4294967296, 4294967296]]
 }
 
-test "a count is reported with the other outputs' problems, unless it lacks a length" {
-  expect blame("x: [n], k -> y: [n, n], z: [n / k]", "[4294967296] 3")
+test "too many elements are reported with other outputs' problems, unless a length is missing" {
+  expect headings("x: [n], k -> y: [n, n], z: [n / k]", "[4294967296] 3")
     == ["overflow [0]", "uneven_division [0, 1]"]
 
-  expect blame("x: [n], k -> y: [n, n, n / k]", "[4294967296] 3") == ["uneven_division [0, 1]"]
+  expect headings("x: [n], k -> y: [n, n, n / k]", "[4294967296] 3") == ["uneven_division [0, 1]"]
 }
 
-test "neither an input nor the total of the outputs is counted" {
+test "neither an input's elements nor the total of the outputs' has a limit" {
   expect solve("x: [n, m] -> y: [n], z: [m]", "[4611686018427387904, 4611686018427387904]").outputs
     == [[4611686018427387904], [4611686018427387904]]
 }
 
 // Returns each problem's cause and the arguments that it blames.
-fn blame(signature: Str, call: Str) -> List<Text> {
+fn headings(signature: Str, call: Str) -> List<Text> {
   refusal(signature, call).lines().map(line => Text(line.cut(':').0))
 }
 
@@ -83,59 +83,59 @@ fn random_group(edit rng: Rng) -> List<Int> {
 
 // Something that an output can have, with its lengths in one call and the arguments that they come
 // from. It has none if it's an uneven division.
-type Part { text: Text, lengths: List<Int>?, sources: List<Int> }
+type Piece { text: Text, lengths: List<Int>?, sources: List<Int> }
 
 // The last input only repeats what the others say, so it's never to blame.
 const inputs = "a, x: [b], w: [b - c], p: [*g], q: [#*h], r: [#*h], spare: [b, *g]"
 
-// Returns a call that fits `inputs`, and the parts that outputs can be made of.
-fn random_call(edit rng: Rng) -> (Text, List<Part>) {
+// Returns arguments that fit `inputs`, and the pieces that outputs can be made of.
+fn random_arguments(edit rng: Rng) -> (Text, List<Piece>) {
   (a, b, number) = (random_length(edit rng), random_length(edit rng), random_length(edit rng))
   c = min(b, random_length(edit rng))
   (g, h) = (random_group(edit rng), random_group(edit rng))
   stretched = h.map(length => if rng.below(2) == 0 { 1 } else { length })
-  parts: List<Part> = [
-    Part { text: "{number}", lengths: [number], sources: [] },
-    Part { text: "a", lengths: [a], sources: [0] },
-    Part { text: "a / 2", lengths: if a % 2 == 0 { [a / 2] } else { none }, sources: [0] },
-    Part { text: "b", lengths: [b], sources: [1] },
-    Part { text: "c", lengths: [c], sources: [1, 2] },
-    Part { text: "*g", lengths: g, sources: [3] },
-    Part { text: "*h", lengths: h, sources: [4, 5] },
+  pieces: List<Piece> = [
+    Piece { text: "{number}", lengths: [number], sources: [] },
+    Piece { text: "a", lengths: [a], sources: [0] },
+    Piece { text: "a / 2", lengths: if a % 2 == 0 { [a / 2] } else { none }, sources: [0] },
+    Piece { text: "b", lengths: [b], sources: [1] },
+    Piece { text: "c", lengths: [c], sources: [1, 2] },
+    Piece { text: "*g", lengths: g, sources: [3] },
+    Piece { text: "*h", lengths: h, sources: [4, 5] },
   ]
 
-  ("{a} [{b}] [{b - c}] {g} {stretched} {h} {[b] + g}", parts)
+  ("{a} [{b}] [{b - c}] {g} {stretched} {h} {[b] + g}", pieces)
 }
 
-fn shape_of(parts: [Part]) -> List<Int> {
-  parts.flat_map(part => part.lengths else panic("each part has its lengths"))
+fn shape_of(pieces: [Piece]) -> List<Int> {
+  pieces.flat_map(piece => piece.lengths else panic("each piece has its lengths"))
 }
 
 // Returns how each of an output's problems has to begin.
-fn problems_of(name: Str, parts: [Part]) -> List<Text> {
-  uneven = parts.filter(part => part.lengths is none)
+fn expected_problems(name: Str, pieces: [Piece]) -> List<Text> {
+  uneven = pieces.filter(piece => piece.lengths is none)
   if not uneven.is_empty() {
-    return uneven.map(part => "uneven_division {part.sources}: output {name} axis ")
+    return uneven.map(piece => "uneven_division {piece.sources}: output {name} axis ")
   }
 
-  var count = Integer.from_int(1)
-  for length in shape_of(parts) { count = count.mul_int(length) }
-  if count.to_int() is not none { return [] }
+  var elements = Integer.from_int(1)
+  for length in shape_of(pieces) { elements = elements.mul_int(length) }
+  if elements.to_int() is not none { return [] }
 
-  sources = Set.of(parts.flat_map(part => part.sources)).keys().sorted()
-  ["overflow {sources}: output {name} is {shape_of(parts)}, whose number of elements overflows"]
+  sources = Set.of(pieces.flat_map(piece => piece.sources)).keys().sorted()
+  ["overflow {sources}: output {name} is {shape_of(pieces)}, whose number of elements overflows"]
 }
 
 test "random outputs are refused just where exact arithmetic says, with the right blame" {
   set_time_limit(120s)
   var rng = random.new(1), endings = Map<Text, Int>()
   for _ in 0..3_000 {
-    (call, parts) = random_call(edit rng)
-    var written = List<Text>(), outputs = List<List<Part>>(), expected = List<Text>()
+    (call, pieces) = random_arguments(edit rng)
+    var written = List<Text>(), outputs = List<List<Piece>>(), expected = List<Text>()
     for at in 0..=rng.below(3) {
-      output = List.filled_by(rng.below(5), _ => parts[rng.below(parts.size)])
-      written.push("y{at}: [{output.map(part => part.text).join(", ")}]")
-      expected.append(problems_of("y{at}", output))
+      output = List.filled_by(rng.below(5), _ => pieces[rng.below(pieces.size)])
+      written.push("y{at}: [{output.map(piece => piece.text).join(", ")}]")
+      expected.append(expected_problems("y{at}", output))
       outputs.push(output)
     }
 
