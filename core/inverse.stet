@@ -190,6 +190,15 @@ fn is_solved_by(root: Integer, formula: Formula, constants: [Int?], target: Whol
       }
     }
 
+    prove every truth: Bindings, unknown: Size, item: Size {
+      if are_constants(constants, formula, unknown, truth, item)
+          and constants.get(at) is some(some(constant)) {
+        exact_at(formula.nodes, at, unknown, truth, point, item) == constant
+      }
+    } by {
+      ratio.is_the_same_everywhere(formula.nodes, at, unknown, truth, point, item)
+    }
+
     value: Integer? = if constants[at] is some(constant) {
       Integer.from_int(constant)
     } else if node is :operation(operator, left, right) {

@@ -175,3 +175,23 @@ pub proof fn is_exact_at_its_binding(
     is_exact_at_its_binding(nodes, right, unknown, bindings, item)
   }
 }
+
+// A node that the unknown isn't in has the same value at every point.
+pub proof fn is_the_same_everywhere(
+  nodes: [Node],
+  at: Int,
+  unknown: Int,
+  bindings: Bindings,
+  point: Point,
+  item: Int,
+) {
+  decreases max(at, 0)
+  claim if not depends_on(nodes, at, unknown) {
+    exact_at(nodes, at, unknown, bindings, point, item) == exact_node(nodes, at, bindings, item)
+  }
+
+  if nodes.get(at) is some(:operation(_, left, right)) and left < at and right < at {
+    is_the_same_everywhere(nodes, left, unknown, bindings, point, item)
+    is_the_same_everywhere(nodes, right, unknown, bindings, point, item)
+  }
+}

@@ -42,6 +42,7 @@ fn Draft.solve_all(
   spec skips_nothing = (old self).has_tried_all(old trials, plan, signature, arguments)
 
   proved require plan.is_for(signature) and @is_sound(signature, arguments)
+  proved require trials.size == plan.equations.size
   claim @is_sound(signature, arguments)
   claim if skips_nothing and not @is_complete() {
     every equation in plan.equations { @is_stuck_at(equation, signature, arguments) }

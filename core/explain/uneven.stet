@@ -17,6 +17,8 @@ fn Attempt.uneven_problems(self) -> List<Problem> {
 
   var each = List<Problem>()
   for name, lists in @plan.ragged_uses {
+    invariant each.is_empty() == every done in 0..name { @are_even(done) }
+
     count = @draft.bindings.ragged[name].lengths.size
     if lists.any(at => @arguments[at] is :list(items) and items.size != count) {
       each.push(@uneven_problem(name, lists))
@@ -26,7 +28,7 @@ fn Attempt.uneven_problems(self) -> List<Problem> {
   // Lists may share several ragged lengths, and still make one problem.
   each.sort_by(problem => -problem.arguments.size)
   var problems = List<Problem>()
-  for problem in take each {
+  for problem in each {
     is_told = problems.any(told => problem.arguments.all(at => told.arguments.has(at)))
     if not is_told { problems.push(problem) }
   }

@@ -26,6 +26,15 @@ spec fn Attempt.lengths_match(self, equation: Equation, bindings: Bindings) -> B
   every item in 0..@length_count(equation) { @length_matches(equation, item, bindings) }
 }
 
+// Whether each list that has a ragged length has an item for each of its numbers.
+spec fn Attempt.are_even(self, name: Int) -> Bool {
+  lists = @plan.ragged_uses.get(name) else return true
+  every at in lists {
+    @arguments.get(at) is not some(:list(items))
+      or @draft.bindings.ragged.get(name)?.lengths.size == items.size
+  }
+}
+
 // Whether a length fits if its sizes have all been found, and has an answer if one is missing.
 spec fn Attempt.has_no_complaint(
   self,
