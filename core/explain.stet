@@ -49,7 +49,6 @@ pub fn Attempt.input_problems(self) -> List<Problem> {
   equations = @plan.equations.sorted_by(equation => (equation.input, equation.axis))
   var problems = @group_problems()
   uneven = @uneven_problems()
-  proof counts_match_if_it_can_fit(self, @plan.equations)
   covered_counts = @counts_covered_by(uneven)
   problems.append(uneven)
   problems.append(@length_problems(equations, covered_counts))

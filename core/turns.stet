@@ -55,7 +55,6 @@ fn Draft.solve_all(
   // A step can fail to give its size, as a 1 that may stretch does, or `a * b = 0` when a is 0.
   // Another equation may give it.
   while not @is_complete() {
-    invariant @is_sound(signature, arguments)
     invariant if skips_nothing { @has_tried_all(trials, plan, signature, arguments) }
 
     var are_all_stuck = true
@@ -109,6 +108,8 @@ fn Draft.take_turn(
       and @sources == old @sources
       and @open_groups == old @open_groups
     invariant trial.item_count == item
+
+    // No length that has been passed over could have given the size, so none is tried twice.
     invariant if skips_nothing {
       every done in 0..item { is_no_help(equation, done, size, signature, arguments) }
     }

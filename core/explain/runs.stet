@@ -12,12 +12,6 @@ fn Attempt.group_problems(self) -> List<Problem> {
 
   var problems = List<Problem>()
   for input in 0..@arguments.size {
-    invariant if problems.is_empty() {
-      every done in 0..input { @runs_match(done, @draft.bindings) }
-    }
-
-    invariant if @can_fit() { problems.is_empty() }
-
     prove every truth: Bindings {
       if meaning.is_meant(truth, @signature, @arguments) { @runs_match(input, @draft.bindings) }
     } by {

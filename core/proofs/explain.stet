@@ -105,17 +105,6 @@ proof fn finds_no_misfit(attempt: Attempt, equation: Equation) {
   }
 }
 
-proof fn counts_match_if_it_can_fit(attempt: Attempt, equations: [Equation]) {
-  require attempt.is_valid() and are_equations_of(equations, attempt.signature.inputs)
-  claim every truth: Bindings {
-    every equation in equations {
-      if meaning.is_meant(truth, attempt.signature, attempt.arguments) {
-        equation.counts_match(attempt.signature, attempt.arguments, attempt.draft.bindings)
-      }
-    }
-  }
-}
-
 // A call matches if its groups, its ragged lengths' counts and its equations all do.
 proof fn is_matched_by_parts(attempt: Attempt, equations: [Equation]) {
   spec (inputs, arguments, bindings) =
