@@ -89,14 +89,13 @@ fn flaw_in(mismatch: Mismatch, call: Call, uses: [Use], worlds: [World]) -> Text
 
 fn is_about_counts(problem: Problem) -> Bool { problem.message.contains("though they share") }
 
-fn checked_verdict(seed: u64, has_lists: Bool = false, may_round: Bool = false) -> Text {
-  var rng = random.new(seed)
-  call = if has_lists {
-    random_list_call(edit rng, may_round)
-  } else {
-    random_call(edit rng, may_round)
-  }
+fn random_call_with(edit rng: Rng, has_lists: Bool, may_round: Bool) -> Call {
+  if has_lists { random_list_call(edit rng, may_round) } else { random_call(edit rng, may_round) }
+}
 
+fn checked_verdict(seed: u64, has_lists: Bool, may_round: Bool) -> Text {
+  var rng = random.new(seed)
+  call = random_call_with(edit rng, has_lists, may_round)
   result = verdict(call)
   if result.starts_with("WRONG") {
     panic(
@@ -107,42 +106,19 @@ fn checked_verdict(seed: u64, has_lists: Bool = false, may_round: Bool = false) 
   result
 }
 
-test "a random call ends as the model says" (seed: u64) { _ = checked_verdict(seed) }
+test "a random call ends as the model says" (seed: u64) {
+  for has_lists in [false, true] {
+    for may_round in [false, true] { _ = checked_verdict(seed, has_lists, may_round) }
+  }
+}
 
 test "the random calls end in every way that small numbers can" {
   set_time_limit(120s)
+  (has_lists, may_round) = (each(false, true), each(false, true))
+  seed_count = if may_round { 12_000 } else { 10_000 }
   var counts = Map<Text, Int>()
-  for seed in 0..10_000 { counts.increment(checked_verdict(u64(seed))) }
-
-  expect counts.size == 8 and counts.all((_, count) => count >= 20)
-  expect (counts.get("accepted") else 0) >= 3_000
-}
-
-test "a random call with lists ends as the model says" (seed: u64) {
-  _ = checked_verdict(seed, has_lists: true)
-}
-
-test "the random calls with lists end in every way that small numbers can" {
-  set_time_limit(120s)
-  var counts = Map<Text, Int>()
-  for seed in 0..10_000 {
-    counts.increment(checked_verdict(u64(seed), has_lists: true))
-  }
-
-  expect counts.size == 8 and counts.all((_, count) => count >= 20)
-  expect (counts.get("accepted") else 0) >= 3_000
-}
-
-test "a random call with rounding ends as the model says" (seed: u64, has_lists: Bool) {
-  _ = checked_verdict(seed, has_lists, may_round: true)
-}
-
-test "the random calls with rounding end in every way that small numbers can" {
-  set_time_limit(120s)
-  has_lists = each(false, true)
-  var counts = Map<Text, Int>()
-  for seed in 0..12_000 {
-    counts.increment(checked_verdict(u64(seed), has_lists, may_round: true))
+  for seed in 0..seed_count {
+    counts.increment(checked_verdict(u64(seed), has_lists, may_round))
   }
 
   expect counts.size == 8 and counts.all((_, count) => count >= 20)
@@ -267,12 +243,7 @@ test "a mistyped signature never causes a panic" {
   (has_lists, may_round) = (each(false, true), each(false, true))
   var rng = random.new(1), solved_count = 0
   for _ in 0..40_000 {
-    call = if has_lists {
-      random_list_call(edit rng, may_round)
-    } else {
-      random_call(edit rng, may_round)
-    }
-
+    call = random_call_with(edit rng, has_lists, may_round)
     text = call.signature()
     at = rng.below(text.size)
     mistyped = "{text[..at]}{slips[rng.below(slips.size)]}{text[at + rng.below(2)..]}"

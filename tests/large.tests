@@ -211,6 +211,25 @@ test "once every name is given, each problem has the cause that exact arithmetic
   expect seen.size == 5
 }
 
+// Solves a contract for `x: [FORMULA], b, c, d`, given x's length and those three sizes. Returns
+// the formula's unknown or else the refusal's causes, which have to be as `by_hand` has them.
+fn checked_answer(
+  contract: shapes.Contract,
+  numbers: [Int],
+  by_hand: fn(Int, Int, Int, Int) -> Text,
+) -> Text {
+  [length, b, c, d] = numbers else panic("there are four")
+  arguments: List<shapes.Argument> = [:shape([length]), :size(b), :size(c), :size(d)]
+  found = {
+    "{contract.solve(arguments).sizes[0]}"
+  } catch mismatch {
+    mismatch.problems.map(problem => "{problem.cause}").join(", ")
+  }
+
+  expect found == by_hand(length, b, c, d)
+  found
+}
+
 // Solves (n - b) * c / d = length by hand.
 fn solved_by_hand(length: i128, b: i128, c: i128, d: i128) -> Text {
   if d == 0 { return "division_by_zero" }
@@ -227,16 +246,8 @@ test "solving for a size reports an overflow just when its true answer has one" 
   set_time_limit(120s)
   contract = shapes.compile("x: [(n - b) * c / d], b, c, d")
   for code in 0..edges.size.pow(4) {
-    [length, b, c, d] = List.filled_by(4, at => edges[code / edges.size.pow(at) % edges.size])
-      else panic("there are four")
-    arguments: List<shapes.Argument> = [:shape([length]), :size(b), :size(c), :size(d)]
-    found = {
-      "{contract.solve(arguments).sizes[0]}"
-    } catch mismatch {
-      mismatch.problems.map(problem => "{problem.cause}").join(", ")
-    }
-
-    expect found == solved_by_hand(length, b, c, d)
+    numbers = List.filled_by(4, at => edges[code / edges.size.pow(at) % edges.size])
+    _ = checked_answer(contract, numbers, (length, b, c, d) => solved_by_hand(length, b, c, d))
   }
 }
 
@@ -264,15 +275,9 @@ test "a size inside a rounding is solved just when it has one answer, however la
   contract = shapes.compile("x: [{word}((n - b) * c / d)], b, c, d")
   var rng = random.new(1), solved_count = 0
   for _ in 0..5_000 {
-    [length, b, c, d] = List.filled_by(4, _ => large_size(edit rng)) else panic("there are four")
-    arguments: List<shapes.Argument> = [:shape([length]), :size(b), :size(c), :size(d)]
-    found = {
-      "{contract.solve(arguments).sizes[0]}"
-    } catch mismatch {
-      mismatch.problems.map(problem => "{problem.cause}").join(", ")
-    }
-
-    expect found == rounded_by_hand(word, length, b, c, d)
+    numbers = List.filled_by(4, _ => large_size(edit rng))
+    found =
+      checked_answer(contract, numbers, (length, b, c, d) => rounded_by_hand(word, length, b, c, d))
     if found[0].is_digit() { solved_count += 1 }
   }
 
