@@ -2,7 +2,8 @@
 
 import big { Integer }
 import random { Rng }
-import ./helpers { refusal, solve }
+import shapes { Cause }
+import ./helpers { headings, problems, refusal, solve }
 
 const one_hot = "labels: [n], classes -> y: [n, classes]"
 
@@ -52,11 +53,6 @@ test "too many elements are reported with other outputs' problems, unless a leng
 test "neither an input's elements nor the total of the outputs' has a limit" {
   expect solve("x: [n, m] -> y: [n], z: [m]", "[4611686018427387904, 4611686018427387904]").outputs
     == [[4611686018427387904], [4611686018427387904]]
-}
-
-// Returns each problem's cause and the arguments that it blames.
-fn headings(signature: Str, call: Str) -> List<Text> {
-  refusal(signature, call).lines().map(line => Text(line.cut(':').0))
 }
 
 // Many pairs of these have a product that's just inside the limit, or just past it.
@@ -128,7 +124,7 @@ fn expected_problems(name: Str, pieces: [Piece]) -> List<Text> {
 
 test "random outputs are refused just where exact arithmetic says, with the right blame" {
   set_time_limit(120s)
-  var rng = random.new(1), endings = Map<Text, Int>()
+  var rng = random.new(1), endings = Map<Cause?, Int>()
   for _ in 0..3_000 {
     (call, pieces) = random_arguments(edit rng)
     var written = List<Text>(), outputs = List<List<Piece>>(), expected = List<Text>()
@@ -140,11 +136,11 @@ test "random outputs are refused just where exact arithmetic says, with the righ
     }
 
     signature = "{inputs} -> {written.join(", ")}"
-    found = refusal(signature, call)
-    endings.increment(found.cut(' ').0)
+    endings.increment(problems(signature, call).first()?.cause)
     if expected.is_empty() {
       expect "{solve(signature, call).outputs}" == "{outputs.map(output => shape_of(output))}"
     } else {
+      found = refusal(signature, call)
       expect found.lines().size == expected.size
       for at, line in found.lines() { expect line.first_bytes(expected[at].size) == expected[at] }
     }

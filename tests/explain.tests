@@ -1,5 +1,5 @@
 import shapes { Mismatch }
-import ./helpers { refusal, solve }
+import ./helpers { headings, refusal, solve }
 
 const largest = Int.max_value()
 
@@ -32,10 +32,7 @@ test "each fault in each shape's form is reported" (first: List<Int>, second: Li
     if lengths.any(length => length < 0) { expected.push("negative [{at}]") }
   }
 
-  if expected.is_empty() { expected.push("accepted") }
-
-  lines = refusal("x: [_, _], y: [_, ..., _]", "{first} {second}")
-  expect lines.lines().map(line => Text(line.cut(':').0)) == expected
+  expect headings("x: [_, _], y: [_, ..., _]", "{first} {second}") == expected
 }
 
 test "every dimension that disagrees is reported, and bystanders aren't blamed" {

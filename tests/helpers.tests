@@ -19,17 +19,24 @@ pub fn solve(signature: Str, call: Str) -> Solution {
   contract.solve(arguments)
 }
 
-// Returns each problem of a call on a line, with its cause, the arguments that it blames, and any
-// list and positions.
-pub fn refusal(signature: Str, call: Str) -> Text {
-  _ = solve(signature, call) catch mismatch {
-    return mismatch.problems.map(problem => "{heading(problem)}: {problem.message}").join("\n")
-  }
-
-  "accepted"
+// There are none if the call is accepted.
+pub fn problems(signature: Str, call: Str) -> List<Problem> {
+  _ = solve(signature, call) catch mismatch { return mismatch.problems }
+  []
 }
 
-pub fn heading(problem: Problem) -> Text {
+// Returns each problem of a call on a line, as its heading and then its message.
+pub fn refusal(signature: Str, call: Str) -> Text {
+  lines = problems(signature, call).map(problem => "{heading(problem)}: {problem.message}")
+  if lines.is_empty() { "accepted" } else { lines.join("\n") }
+}
+
+pub fn headings(signature: Str, call: Str) -> List<Text> {
+  problems(signature, call).map(problem => heading(problem))
+}
+
+// Gives a problem's cause, the arguments that it blames, and any list and positions.
+fn heading(problem: Problem) -> Text {
   expect (problem.list is none) == problem.positions.is_empty()
   items = if problem.list is some(list) { " at {problem.positions} of {list}" } else { "" }
   "{problem.cause} {problem.arguments}{items}"

@@ -2,7 +2,7 @@
 
 import random
 import shapes
-import ./helpers { refusal, solve }
+import ./helpers { headings, refusal, solve }
 
 const largest = Int.max_value()
 
@@ -23,8 +23,7 @@ test "no block pads a recording to less, or cuts it to more" {
     (cut, 57_600_001, 57_600_512),
   )
 
-  expect refusal(signature, "([{recording}]) ([{length}])").lines() is [line]
-    and line.starts_with("no_solution [0, 1] at [0] of 1:")
+  expect headings(signature, "([{recording}]) ([{length}])") == ["no_solution [0, 1] at [0] of 1"]
 }
 
 // Ways to write a length that's never below the recording's, and some for one that's never above
@@ -71,9 +70,8 @@ test "the positions are just the lengths on the wrong side of their recordings" 
 
 test "an item whose search gives up isn't among the positions" {
   signature = "wave: n of [~s], padded: n of [ceil(~s / block) * block * 2]"
-  expect refusal(signature, "([1000], [10000000000]) ([2049], [20000000001])").lines() is [both]
-    and both.starts_with("no_solution [0, 1] at [0] of 1:")
+  expect headings(signature, "([1000], [10000000000]) ([2049], [20000000001])")
+    == ["no_solution [0, 1] at [0] of 1"]
 
-  expect refusal(signature, "([10000000000]) ([20000000001])").lines() is [alone]
-    and alone.starts_with("undetermined [0, 1]:")
+  expect headings(signature, "([10000000000]) ([20000000001])") == ["undetermined [0, 1]"]
 }

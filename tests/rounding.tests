@@ -1,7 +1,7 @@
 // Divisions that are rounded down or up.
 
 import shapes
-import ./helpers { refusal, solve }
+import ./helpers { headings, refusal, solve }
 
 const largest = Int.max_value()
 
@@ -130,12 +130,9 @@ test "any item may fix a size inside a rounding, but one has to do it alone" {
 test "a bad item that gives a size gets the good ones reported, unless the size is passed" {
   signature = "wave: n of [~s], mel: n of [floor(~s / hop) + 1]"
   lists = "([32000], [32000], [480000]) ([63], [201], [938])"
-  expect refusal(signature, lists).lines() is [found]
-    and found.starts_with("disagreement [0, 1] at [0, 2] of 1:")
-    and found.contains("hop = 160 from mel item 1 axis 0")
-
-  expect refusal("{signature}, hop", "{lists} 512").lines() is [given]
-    and given.starts_with("disagreement [0, 1, 2] at [1] of 1:")
+  expect headings(signature, lists) == ["disagreement [0, 1] at [0, 2] of 1"]
+  expect refusal(signature, lists).contains("hop = 160 from mel item 1 axis 0")
+  expect headings("{signature}, hop", "{lists} 512") == ["disagreement [0, 1, 2] at [1] of 1"]
 }
 
 test "rounded lengths neither fix a size together, nor disagree about one" {

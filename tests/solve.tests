@@ -1,5 +1,5 @@
 import shapes { Mismatch, Solution }
-import ./helpers { refusal, solve }
+import ./helpers { problems, refusal, solve }
 
 const matmul = "x: [n, k], w: [k, m] -> y: [n, m]"
 
@@ -67,5 +67,6 @@ test "a second answer counts even if it overflows" {
 }
 
 fn leaves_sizes_open(signature: Str, call: Str) -> Bool {
-  refusal(signature, call).lines().all(line => line.starts_with("undetermined"))
+  found = problems(signature, call)
+  not found.is_empty() and found.all(problem => problem.cause is :undetermined)
 }
