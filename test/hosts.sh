@@ -16,6 +16,9 @@ build() {
 build tests -O1 -std=gnu++17
 dist/tests
 
+build timings -O1
+dist/timings
+
 build demo -O1
 dist/demo > dist/demo.printed
 diff hosts/cpp/demo.expected dist/demo.printed
