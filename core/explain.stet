@@ -2,7 +2,7 @@
 // kind of problem has a file in explain/, and this one puts the inputs' problems in order.
 
 import ./clashes { Clashes, Run }
-import ./conformance { axis_fits, group_fits, elements_fit, output_shape }
+import ./conformance { axis_fits, elements_fit, group_fits, output_shape }
 import ./draft { Draft }
 import ./failure { Failure, add_failure, with_items }
 import ./formula { Bindings, Fault, Formula, Node, Whole, same_value }

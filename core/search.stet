@@ -24,33 +24,36 @@ const most_ranges = 20_000
 // Also returns how many ranges it tried.
 fn search(
   formula: Formula,
-  parts: Constants,
+  constants: Constants,
   unknown: Size,
   target: Whole,
   edit bindings: Bindings,
   item: Size,
 ) -> (Inverse, Int) {
   proved require formula.has_rounded(unknown)
-    and parts.follow_from(formula, unknown, bindings, item)
+    and constants.follow_from(formula, unknown, bindings, item)
   claim differs_only_at(unknown, old bindings, bindings)
   claim result.0.misses_no_answer(formula, unknown, target, old bindings, item)
 
   proof answers_solve(formula, unknown, target, bindings, item)
-  if parts.fault is some(fault) { return (:faulty(fault), 0) }
+  if constants.fault is some(fault) { return (:faulty(fault), 0) }
 
-  constants = parts.values
-  var range = Bounds { low: Integer.from_int(0), high: search_limit(formula, constants, target) }
+  var range = Bounds {
+    low: Integer.from_int(0),
+    high: search_limit(formula, constants.values, target),
+  }
+
   spec limit = range.high.value()
   is_repeated = formula.repeats(unknown)
 
   // A divisor that's 0 for every size is a fault of its own.
-  overall = bounds_in(range, formula, constants, is_repeated) catch fault {
+  overall = bounds_in(range, formula, constants.values, is_repeated) catch fault {
     return (:faulty(fault), 0)
   }
 
   wanted = Integer.from_int(target)
   if overall is not some(bounds) or not bounds.has(wanted) { return (:impossible, 0) }
-  if has_two_factors_as_answers(formula, constants, target) { return (:ambiguous, 0) }
+  if has_two_factors_as_answers(formula, constants.values, target) { return (:ambiguous, 0) }
 
   // Any other formula only rises or falls between the points where a divisor changes sign. Its
   // bounds are then exact, so the search closes in as fast as halving does.
@@ -73,11 +76,11 @@ fn search(
     if may_give_up and range_count > most_ranges { return (:ambiguous, range_count) }
 
     if range.is_single() {
-      if is_solved_by(range.low, formula, constants, target) {
+      if is_solved_by(range.low, formula, constants.values, target) {
         if answer is not none { return (:ambiguous, range_count) }
         answer = range.low
       }
-    } else if may_give(wanted, range, formula, constants, is_repeated) {
+    } else if may_give(wanted, range, formula, constants.values, is_repeated) {
       middle = split_point(range)
       later_ends.push(replace(edit range.high, middle))
       continue
